@@ -1,6 +1,8 @@
-// Short ways for tests to write a deal.
+// Short ways for tests to write a deal or a product.
+import ./checkout { Checkout }
 import ./deals { AmountOff, BuyPay, Deal, FixedPrice, Percent, PercentOff, SecondItem }
 import ./money { Packs, Price }
+import ./savings { Pricing }
 
 pub fn percent_off(percent: Percent, packs: Packs = 1) -> Deal {
   :percent_off(PercentOff { percent, packs })
@@ -13,3 +15,8 @@ pub fn amount_off(amount: Price, packs: Packs = 1) -> Deal {
 pub fn second_item(percent: Percent) -> Deal { :second_item(SecondItem { percent }) }
 pub fn buy_pay(buy: Packs, pay: Packs) -> Deal { :buy_pay(BuyPay { buy, pay }) }
 pub fn fixed_price(price: Price, packs: Packs = 1) -> Deal { :price(FixedPrice { price, packs }) }
+
+// A product whose price hasn't changed.
+pub fn product(price: Price, offer: Deal? = none, checkout: Checkout = Checkout {}) -> Pricing {
+  Pricing { sku: "A", checkout, shelf_price: price, reference_price: price, offer }
+}

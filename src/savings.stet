@@ -1,0 +1,99 @@
+// Tests a claimed saving against the checkout's rounded totals.
+import ./checkout { Checkout }
+import ./deals { Deal }
+import ./money { Packs, Pesos, Price, Total }
+
+// All that decides what one product costs today.
+pub data Pricing {
+  sku: Text,
+  checkout: Checkout,
+  shelf_price: Price,
+  reference_price: Price,
+  offer: Deal?,
+}
+
+// Some packs of one product. `before` is their total at the reference price, with no offer.
+pub data Basket { packs: Packs, before: Total, paid: Total }
+
+pub fn Pricing.basket(self, packs: Packs) -> Basket {
+  Basket {
+    packs,
+    before: @checkout.total(@reference_price, none, packs),
+    paid: @checkout.total(@shelf_price, @offer, packs),
+  }
+}
+
+// This is negative if the basket costs more than it did before.
+pub fn Basket.saving(self) -> Pesos { @before - @paid }
+
+// Whether a customer who buys this basket gets all that the deal promises. Every deal promises to
+// save something, even one that only names a price.
+pub spec fn is_delivered(deal: Deal, basket: Basket) -> Bool {
+  before = basket.before.units
+  paid = basket.paid.units
+  paid < before and match deal {
+    :percent_off(off) => 100 * paid <= (100 - off.percent) * before
+    :amount_off(off) => paid + basket.packs / off.packs * off.amount.units <= before
+    :second_item(off) => 200 * paid <= (200 - off.percent) * before
+    :buy_pay(multi) => multi.buy * paid <= multi.pay * before
+    :price(fixed) => paid <= basket.packs / fixed.packs * fixed.price.units
+  }
+}
+
+// Whether the deal's packs can be bought, and every whole multiple of them delivers it.
+pub spec fn is_true_of(deal: Deal, product: Pricing) -> Bool {
+  deal.packs() <= product.checkout.max_packs and every packs in 1..=product.checkout.max_packs {
+    if packs % deal.packs() == 0 { is_delivered(deal, product.basket(packs)) }
+  }
+}
+
+pub spec fn is_true_of_all(deal: Deal, products: [Pricing]) -> Bool {
+  every product in products { is_true_of(deal, product) }
+}
+
+fn Basket.delivers(self, deal: Deal) -> Bool {
+  claim result == is_delivered(deal, self)
+
+  saving = @saving()
+  sets = @packs / deal.packs()
+  saving > 0 and match deal {
+    :percent_off(off) => saving * 100 >= @before * off.percent
+    :amount_off(off) => saving >= off.amount * sets
+    :second_item(off) => saving * 200 >= @before * off.percent
+    :buy_pay(multi) => saving * multi.buy >= @before * (multi.buy - multi.pay)
+    :price(fixed) => @paid <= fixed.price * sets
+  }
+}
+
+// Why a claim is false.
+pub type Shortfall = too_many_packs | basket(sku: Text, basket: Basket)
+
+fn Pricing.shortfall(self, deal: Deal) -> Shortfall? {
+  claim (result is none) == is_true_of(deal, self)
+
+  if deal.packs() > @checkout.max_packs { return :too_many_packs }
+  for packs in 1..=@checkout.max_packs {
+    if packs % deal.packs() != 0 { continue }
+    basket = @basket(packs)
+    if not basket.delivers(deal) { return :basket(@sku, basket) }
+  }
+
+  none
+}
+
+// Returns the first basket that doesn't deliver the deal, or none if they all do.
+pub fn find_shortfall(deal: Deal, products: [Pricing]) -> Shortfall? {
+  claim (result is none) == is_true_of_all(deal, products)
+
+  for product in products {
+    if product.shortfall(deal) is some(shortfall) { return shortfall }
+  }
+
+  none
+}
+
+pub fn holds(deal: Deal, products: [Pricing]) -> Bool {
+  claim result == is_true_of_all(deal, products)
+
+  find_shortfall(deal, products) is none
+}
