@@ -2,7 +2,8 @@
 // sum or product can overflow.
 
 pub type Pesos = Decimal(2)
-pub type Price = Pesos where 0.01 <= it <= 10_000_000
+pub const max_price: Pesos = 10_000_000
+pub type Price = Pesos where 0.01 <= it <= max_price
 
 // How many packs of one product are in a basket.
 pub type Packs = Int where 1 <= it <= 100
