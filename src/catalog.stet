@@ -1,0 +1,145 @@
+// Reads the digital team's catalog, checks that it makes sense, and works out what's in force on
+// its date.
+import json { Json }
+import time { Date }
+import unicode
+import ./checkout { Checkout }
+import ./contents { Contents, Measure, Parts }
+import ./deals { Deal }
+import ./history { PriceChange, price_on, reference_price }
+import ./savings { Pricing }
+
+pub type Name = Text where is_printable(it), "can't be blank or have control characters"
+
+fn is_printable(text: Str) -> Bool {
+  not unicode.trim(text).is_empty() and not text.chars.any(char => char.is_unsafe_to_print())
+}
+
+data CatalogFile {
+  date: Date,
+  lookback_days: Days = 30,
+  checkout: Checkout = Checkout {},
+  products: List<ProductEntry>,
+  offers: List<Offer> = [],
+}
+
+CatalogFile is Json
+
+type Days = Size where it >= 1
+
+data ProductEntry {
+  sku: Name,
+  name: Name,
+  category: Name,
+  contents: Contents,
+  prices: List<PriceChange>,
+  claims: List<Deal> = [],
+}
+
+// An offer runs on both of its dates.
+data Offer { skus: List<Name>, from: Date, until: Date? = none, terms: Deal }
+  where from <= (until else from), "until is before from"
+
+fn Offer.is_running(self, date: Date) -> Bool { @from <= date <= (@until else date) }
+
+pub data Product {
+  name: Text,
+  pack_parts: Parts,
+  pricing: Pricing,
+  has_short_history: Bool,  // Its prices don't go back as far as its offer's window.
+  claims: List<Deal>,
+}
+
+// Products whose unit prices are compared.
+pub data Category { name: Text, measure: Measure, products: List<Product> }
+
+pub data Catalog { date: Date, categories: List<Category> }
+
+pub table Problem | message: Str {
+  repeated_sku    | "two products have this SKU"
+  unknown_sku     | "no product has this SKU"
+  no_price        | "it has no price on the catalog's date"
+  repeated_date   | "it has two prices from the same date"
+  pack_too_large  | "its pack holds more than 100,000 times the basis of its unit price"
+  other_measure   | "its unit can't be compared with the others in its category"
+  two_offers      | "two offers are running on it at once"
+  offer_too_big   | "its offer needs more packs than the checkout's max_packs"
+}
+
+pub data Invalid { sku: Text, problem: Problem }
+
+// An offer without its list of SKUs, which may be long.
+data RunningOffer { from: Date, terms: Deal }
+
+fn running_offers(file: CatalogFile) -> Map<Text, RunningOffer> {
+  var skus = Set<Text>()
+  for entry in file.products {
+    if skus.has(entry.sku) { fail Invalid { sku: entry.sku, problem: :repeated_sku } }
+    skus.add(entry.sku)
+  }
+
+  var running = Map<Text, RunningOffer>()
+  for offer in file.offers {
+    if not offer.is_running(file.date) { continue }
+    for sku in Set.of(offer.skus) {
+      if not skus.has(sku) { fail Invalid { sku, problem: :unknown_sku } }
+      if running.has(sku) { fail Invalid { sku, problem: :two_offers } }
+      running[sku] = RunningOffer { from: offer.from, terms: offer.terms }
+    }
+  }
+
+  running
+}
+
+fn product_of(entry: ProductEntry, offer: RunningOffer?, file: CatalogFile) -> Product {
+  sku = entry.sku
+  if Set.of(entry.prices.map(change => change.from)).size < entry.prices.size {
+    fail Invalid { sku, problem: :repeated_date }
+  }
+
+  pack_parts = entry.contents.parts() else fail Invalid { sku, problem: :pack_too_large }
+  shelf_price = price_on(entry.prices, file.date) else fail Invalid { sku, problem: :no_price }
+  var pricing = Pricing {
+    sku,
+    checkout: file.checkout,
+    shelf_price,
+    reference_price: shelf_price,
+    offer: none,
+  }
+
+  var has_short_history = false
+  if offer is some(running) {
+    if running.terms.packs() > file.checkout.max_packs {
+      fail Invalid { sku, problem: :offer_too_big }
+    }
+
+    pricing.offer = running.terms
+    pricing.reference_price = reference_price(
+      entry.prices, running.from, file.lookback_days, file.date,
+    ) else panic("a product that has a price has a reference price")
+    has_short_history =
+      entry.prices.all(change => time.days_between(change.from, running.from) < file.lookback_days)
+  }
+
+  Product { name: entry.name, pack_parts, pricing, has_short_history, claims: entry.claims }
+}
+
+pub fn read(source: [u8]) -> Catalog {
+  file = json.decode_strict<CatalogFile>(source)
+  offers = running_offers(file)
+
+  var categories = Map<Text, Category>()
+  for entry in file.products {
+    measure = entry.contents.unit.measure
+    edit category = categories.get_or_insert(unicode.name_key(entry.category), Category {
+      name: entry.category,
+      measure,
+      products: [],
+    })
+
+    if category.measure != measure { fail Invalid { sku: entry.sku, problem: :other_measure } }
+    category.products.push(product_of(entry, offers.get(entry.sku), file))
+  }
+
+  Catalog { date: file.date, categories: categories.values() }
+}

@@ -1,0 +1,90 @@
+import ./examples { percent_off }
+
+const sample = `
+  {
+    "date": "2027-01-07",
+    "products": [
+      {"sku": "A", "name": "Jabón", "category": "Jabón", "contents": {"amount": 90, "unit": "g"},
+       "prices": [{"from": "2026-06-01", "price": 20}, {"from": "2026-12-28", "price": 25.00}]},
+      {"sku": "B", "name": "Caja", "category": " JABÓN", "contents": {"amount": 1, "unit": "kg"},
+       "prices": [{"from": "2026-12-03", "price": 150}]}
+    ],
+    "offers": [
+      {"skus": ["A"], "from": "2027-01-01", "until": "2027-01-07",
+       "terms": {"type": "percent_off", "percent": 30}},
+      {"skus": ["B"], "from": "2027-01-08", "terms": {"type": "buy_pay", "buy": 3, "pay": 2}}
+    ]
+  }
+  `
+
+// Reads the sample with one piece of its text changed.
+fn read_with(old_text: Str, new_text: Str) -> Catalog {
+  expect sample.contains(old_text)
+  read(sample.replace(old_text, new_text))
+}
+
+fn products(catalog: Catalog) -> List<Product> { catalog.categories[0].products }
+
+test "a category's name is matched whatever its case and spaces" {
+  categories = read(sample).categories
+  expect categories.map(category => category.name) == ["Jabón"]
+  expect categories[0].products.map(product => product.pack_parts) == [90_000, 1_000_000]
+}
+
+test "a running offer is measured against the lowest recent price" {
+  expect products(read(sample))[0].pricing == Pricing {
+    sku: "A",
+    checkout: Checkout {},
+    shelf_price: 25,
+    reference_price: 20,
+    offer: percent_off(30),
+  }
+
+  shorter = read_with(`"products"`, `"lookback_days": 4, "products"`)
+  expect products(shorter)[0].pricing.reference_price == 25
+}
+
+test "an offer runs from its first day to its last" {
+  expect products(read(sample)).map(product => product.pricing.offer is not none) == [true, false]
+
+  next_day = products(read_with(`"date": "2027-01-07"`, `"date": "2027-01-08"`))
+  expect next_day.map(product => product.pricing.offer is not none) == [false, true]
+}
+
+test "a history that starts inside the window is flagged" {
+  expect not products(read_with("2026-06-01", "2026-12-02"))[0].has_short_history
+  expect products(read_with("2026-06-01", "2026-12-03"))[0].has_short_history
+}
+
+test "a catalog that makes no sense is refused" {
+  (old_text, new_text, sku, problem) = each(
+    (`"sku": "B"`, `"sku": "A"`, "A", Problem.repeated_sku),
+    (`["A"]`, `["C"]`, "C", Problem.unknown_sku),
+    ("2026-12-03", "2027-01-08", "B", Problem.no_price),
+    ("2026-12-28", "2026-06-01", "A", Problem.repeated_date),
+    (`"amount": 1,`, `"amount": 10000.001,`, "B", Problem.pack_too_large),
+    (`"kg"`, `"l"`, "B", Problem.other_measure),
+    (`["B"], "from": "2027-01-08"`, `["A"], "from": "2027-01-07"`, "A", Problem.two_offers),
+    (`"percent": 30`, `"percent": 30, "packs": 11`, "A", Problem.offer_too_big),
+  )
+
+  expect read_with(old_text, new_text) fails Invalid { sku, problem }
+}
+
+test "a value that's misspelled or out of range is refused" {
+  (old_text, new_text) = each(
+    (`"until"`, `"untill"`),
+    (`"until": "2027-01-07"`, `"until": "2026-12-31"`),
+    ("25.00", "25.001"),
+    ("25.00", "0"),
+    ("25.00", "10000000.01"),
+    (`"percent": 30`, `"percent": 101`),
+    (`"percent": 30`, `"percent": 30, "pack": 2`),
+    (`"pay": 2`, `"pay": 3`),
+    (`"amount": 90`, `"amount": 0`),
+    (`"Caja"`, `" "`),
+    (`"Caja"`, `"Ca\u001bja"`),
+  )
+
+  expect read_with(old_text, new_text) fails json.Error { .. }
+}
