@@ -7,7 +7,9 @@ import ./checkout { Checkout }
 import ./contents { Contents, Measure, Parts }
 import ./deals { Deal }
 import ./history { PriceChange, price_on, reference_price }
+import ./money { Packs }
 import ./savings { Pricing }
+import ./unit_prices { Rate }
 
 pub type Name = Text where is_printable(it), "can't be blank or have control characters"
 
@@ -48,6 +50,10 @@ pub data Product {
   pricing: Pricing,
   has_short_history: Bool,  // Its prices don't go back as far as its offer's window.
   claims: List<Deal>,
+}
+
+pub fn Product.rate(self, packs: Packs) -> Rate {
+  Rate { paid: @pricing.basket(packs).paid, packs, pack_parts: @pack_parts }
 }
 
 // Products whose unit prices are compared.

@@ -1,0 +1,100 @@
+// Makes the labels for a category of comparable products.
+import ./catalog { Category, Product }
+import ./contents { Measure }
+import ./deals { Deal }
+import ./headlines { strongest }
+import ./money { Packs }
+import ./savings { Basket, Pricing, is_true_of_all }
+import ./unit_prices { Decimals, Rate, UnitPrice, fewest_decimals, is_cheaper, is_rounded_up }
+import ./verdicts { Verdict, judge }
+
+pub data PriceLine { basket: Basket, rate: Rate, unit_price: UnitPrice }
+
+pub data Label {
+  product: Product,
+  lines: List<PriceLine>,
+  verdicts: List<Verdict>,
+  claims: List<Deal>,  // the savings that it prints
+}
+
+pub data Shelf { name: Text, measure: Measure, decimals: Decimals, labels: List<Label> }
+
+// A label prices one pack, and also one set if its offer needs more than that.
+fn rates_shown(product: Product) -> List<Rate> {
+  claim every rate in result { rate == product.rate(rate.packs) }
+
+  set_packs: Packs = product.pricing.offer?.packs() else 1
+  if set_packs == 1 { [product.rate(1)] } else { [product.rate(1), product.rate(set_packs)] }
+}
+
+// The advertised claims as corrected. If none is left, the strongest true one takes their place.
+fn claims_shown(verdicts: [Verdict], pricing: Pricing) -> List<Deal> {
+  proved require every verdict in verdicts {
+    if verdict.printed is some(deal) { is_true_of_all(deal, [pricing]) }
+  }
+
+  claim every deal in result { is_true_of_all(deal, [pricing]) }
+  claim every verdict in verdicts {
+    if verdict.printed is some(deal) { result.has(deal) }
+  }
+
+  var claims = List<Deal>()
+  for verdict in verdicts {
+    if verdict.printed is some(deal) { claims.push_unique(deal) }
+  }
+
+  if claims.is_empty() and strongest([pricing]) is some(deal) { claims.push(deal) }
+
+  claims
+}
+
+spec fn is_honest(label: Label) -> Bool {
+  product = label.product
+  (every deal in label.claims { is_true_of_all(deal, [product.pricing]) })
+    and every line in label.lines {
+      line.basket == product.pricing.basket(line.rate.packs)
+        and line.rate.paid == line.basket.paid
+        and line.rate.pack_parts == product.pack_parts
+        and is_rounded_up(line.unit_price, line.rate)
+    }
+}
+
+fn label_for(product: Product, decimals: Decimals) -> Label {
+  claim result.product == product and is_honest(result)
+  claim every line in result.lines {
+    rates_shown(product).has(line.rate) and line.unit_price == line.rate.rounded_up(decimals)
+  }
+
+  lines = rates_shown(product).map(rate => {
+    PriceLine {
+      basket: product.pricing.basket(rate.packs),
+      rate,
+      unit_price: rate.rounded_up(decimals),
+    }
+  })
+
+  verdicts = product.claims.map(deal => judge(deal, [product.pricing]))
+  Label { product, lines, verdicts, claims: claims_shown(verdicts, product.pricing) }
+}
+
+spec fn compare_truly(a: Label, b: Label) -> Bool {
+  every x in a.lines {
+    every y in b.lines {
+      x.unit_price.decimals == y.unit_price.decimals
+        and is_cheaper(x.rate, y.rate) == (x.unit_price.digits < y.unit_price.digits)
+    }
+  }
+}
+
+pub fn shelf_for(category: Category) -> Shelf {
+  claim result.labels.size == category.products.size
+  claim every at, label in result.labels { label.product == category.products[at] }
+  claim every label in result.labels { is_honest(label) }
+  claim every a in result.labels {
+    every b in result.labels { compare_truly(a, b) }
+  }
+
+  decimals = fewest_decimals(category.products.flat_map(product => rates_shown(product)))
+  labels = category.products.map(product => label_for(product, decimals))
+  Shelf { name: category.name, measure: category.measure, decimals, labels }
+}

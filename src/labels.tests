@@ -1,0 +1,32 @@
+import ./contents { parts_per_basis }
+import ./examples { amount_off, buy_pay, percent_off, product, second_item }
+
+fn box(pieces: Int, pricing: Pricing, claims: List<Deal> = []) -> Product {
+  pack_parts = pieces * parts_per_basis
+  Product { name: "Caja", pack_parts, pricing, has_short_history: false, claims }
+}
+
+fn labels(products: [Product]) -> List<Label> {
+  shelf_for(Category { name: "Cajas", measure: :pieces, products }).labels
+}
+
+fn claims(pricing: Pricing, advertised: [Deal]) -> List<Deal> {
+  labels([box(1, pricing, advertised)])[0].claims
+}
+
+test "an offer's unit price is compared with the other products' too" {
+  shelf = labels([box(10, product(37.40, buy_pay(3, 2))), box(10, product(25))])
+  expect shelf.map(label => label.lines.map(line => line.unit_price.text()).join(" "))
+    == ["$3.740 $2.494", "$2.500"]
+}
+
+test "true claims stay, false ones are corrected, and none is printed twice" {
+  advertised = [amount_off(5), percent_off(30), percent_off(40), buy_pay(2, 1)]
+  expect claims(product(100, percent_off(20)), advertised) == [amount_off(5), percent_off(20)]
+}
+
+test "a label with no claim left gets the strongest true one" {
+  expect claims(product(100, second_item(50)), []) == [second_item(50)]
+  expect claims(product(100, second_item(50)), [percent_off(50)]) == [second_item(50)]
+  expect claims(product(100), [percent_off(50)]) == []
+}
