@@ -61,7 +61,7 @@ pub data Category { name: Text, measure: Measure, products: List<Product> }
 
 pub data Catalog { date: Date, categories: List<Category> }
 
-pub table Problem | message: Str {
+pub table Problem | message: LogLine {
   repeated_sku    | "two products have this SKU"
   unknown_sku     | "no product has this SKU"
   no_price        | "it has no price on the catalog's date"

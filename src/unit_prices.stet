@@ -95,6 +95,9 @@ proof fn most_decimals_are_enough(a: Rate, b: Rate) {
   ceilings_apart(numerator(a, most_decimals), a.parts(), numerator(b, most_decimals), b.parts())
 }
 
+// Keys compare just as the exact rates do.
+fn Rate.sort_key(self) -> i128 { @rounded_up(most_decimals).digits }
+
 fn Rate.is_cheaper_than(self, other: Rate) -> Bool {
   claim result == is_cheaper(self, other)
 
@@ -154,10 +157,34 @@ pub fn fewest_decimals(rates: [Rate]) -> Decimals {
     most_decimals_are_enough(a, b)
   }
 
-  sorted = rates.sorted_by(rate => rate.rounded_up(most_decimals).digits)
+  sorted = rates.sorted_by(rate => rate.sort_key())
   for decimals in 2..most_decimals {
     if tells_apart(sorted, decimals) { return decimals }
   }
 
   most_decimals
+}
+
+pub fn cheapest(rates: [Rate]) -> Rate {
+  require not rates.is_empty()
+  claim rates.has(result) and every rate in rates { not is_cheaper(rate, result) }
+
+  best = rates.min_by(rate => rate.sort_key()) else panic("there is a rate")
+  prove every rate in rates { not is_cheaper(rate, best) } by {
+    most_decimals_are_enough(rate, best)
+  }
+
+  best
+}
+
+pub fn dearest(rates: [Rate]) -> Rate {
+  require not rates.is_empty()
+  claim rates.has(result) and every rate in rates { not is_cheaper(result, rate) }
+
+  worst = rates.max_by(rate => rate.sort_key()) else panic("there is a rate")
+  prove every rate in rates { not is_cheaper(worst, rate) } by {
+    most_decimals_are_enough(worst, rate)
+  }
+
+  worst
 }

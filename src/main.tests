@@ -1,0 +1,79 @@
+// These tests run the real main on a simulated machine.
+import server/scenarios { CommandResult, run_command }
+
+const shampoo = `
+  {
+    "date": "2027-01-07",
+    "products": [
+      {"sku": "S", "name": "Chico", "category": "Shampoo", "contents": {"amount": 400, "unit": "ml"},
+       "prices": [{"from": "2026-06-01", "price": 89.99}],
+       "claims": [{"type": "second_item", "percent": 50}, {"type": "percent_off", "percent": 25},
+                  {"type": "amount_off", "amount": 40, "packs": 2}]},
+      {"sku": "L", "name": "Grande", "category": "Shampoo", "contents": {"amount": 1, "unit": "l"},
+       "prices": [{"from": "2026-12-20", "price": 200}]}
+    ],
+    "offers": [
+      {"skus": ["S"], "from": "2027-01-01", "terms": {"type": "second_item", "percent": 50}},
+      {"skus": ["L"], "from": "2027-01-01", "terms": {"type": "price", "price": 180}}
+    ]
+  }
+  `
+
+fn with_tool(scene: fn()) {
+  files: [(Str, [u8])] = [("shampoo.json", shampoo)]
+  scenarios.run(main, autostart: false, files: files, scene)
+}
+
+test "it prints the labels and what became of each claim" with scenarios {
+  stdout = `
+    Labels for 2027-01-07
+
+    == Shampoo ==
+
+    S  Chico
+      | $89.99 · $22.50 por 100 ml
+      | 2 por $134.99 (antes $179.98) · $16.88 por 100 ml
+      | 2.ª pieza con 49% de descuento
+      | Ahorra $40.00 por cada 2
+      corrected: "2.ª pieza a mitad de precio" becomes "2.ª pieza con 49% de descuento"
+        2 × S costs $134.99 against $179.98 before, which saves $44.99 (24.99%)
+      withdrawn: "25% de descuento"
+        1 × S costs $89.99 against $89.99 before, which saves nothing
+      holds: "Ahorra $40.00 por cada 2"
+
+    L  Grande
+      | $180.00 (antes $200.00) · $18.00 por 100 ml
+      | 10% de descuento
+      warning: its price history doesn't cover all the days before the offer
+
+    False claims: 2 of 3
+
+    `
+
+  with_tool(() => {
+    expect run_command("shampoo.json") == CommandResult { exit_code: 1, stdout }
+    expect run_command("-", input: shampoo) == CommandResult { exit_code: 1, stdout }
+  })
+}
+
+test "it exits with 0 if no claim is false" with scenarios {
+  with_tool(() => {
+    expect run_command("-", input: `{"date": "2027-01-07", "products": []}`)
+      == CommandResult { stdout: "Labels for 2027-01-07\n\nFalse claims: 0 of 0\n" }
+  })
+}
+
+fn refusal(message: Str) -> CommandResult {
+  CommandResult { exit_code: 2, stderr: "honest-labels: {message}\n" }
+}
+
+test "bad input prints no labels, and says where the mistake is" with scenarios {
+  with_tool(() => {
+    expect run_command("none") == refusal(`"none": no such file or folder`)
+    expect run_command("-", input: shampoo.replace(`["L"]`, `["X"]`))
+      == refusal(`"X": no product has this SKU`)
+    expect run_command("-", input: shampoo.replace("89.99", "-1"))
+      == refusal(`"products[0].prices[0].price": must be 0.01 to 10000000`)
+    expect run_command("").exit_code == 2
+  })
+}

@@ -1,0 +1,38 @@
+// The report for people to read. What customers are shown comes after a bar.
+import ./audit { Audit }
+import ./contents { Measure }
+import ./findings { Finding, label_findings }
+import ./labels { Label }
+import ./wording { label_text }
+
+fn add_finding(edit report: Text, finding: Finding) {
+  report.add("  {finding.outcome.name}: \"{finding.advertised}\"")
+  if finding.outcome is :corrected and finding.printed is some(printed) {
+    report.add(" becomes \"{printed}\"")
+  }
+
+  if finding.reason is some(reason) { report.add("\n    {reason}") }
+
+  report.add("\n")
+}
+
+fn add_label(edit report: Text, label: Label, measure: Measure) {
+  report.add("\n{label.product.pricing.sku}  {label.product.name}\n")
+  for line in label_text(label, measure) { report.add("  | {line}\n") }
+  for finding in label_findings(label) { add_finding(edit report, finding) }
+  if label.product.has_short_history {
+    report.add("  warning: its price history doesn't cover all the days before the offer\n")
+  }
+}
+
+pub fn text_report(audit: Audit) -> Text {
+  var report = "Labels for {audit.date}\n"
+  for shelf in audit.shelves {
+    report.add("\n== {shelf.name} ==\n")
+    for label in shelf.labels { add_label(edit report, label, shelf.measure) }
+  }
+
+  tally = audit.tally()
+  report.add("\nFalse claims: {tally.untrue} of {tally.advertised}\n")
+  report
+}

@@ -1,0 +1,36 @@
+// The Spanish that customers read. Each figure is printed just as it was tested.
+import ./contents { Measure }
+import ./deals { Deal }
+import ./labels { Label, PriceLine }
+import ./money { show }
+
+// A claim is only tested on whole sets, so this mustn't read as "2 or more".
+fn in_sets_of(packs: Int) -> Text {
+  if packs == 1 { "" } else { " llevando de {packs} en {packs}" }
+}
+
+pub fn deal_text(deal: Deal) -> Text {
+  match deal {
+    :percent_off(off) => "{off.percent}% de descuento{in_sets_of(off.packs)}"
+    :amount_off(off) if off.packs == 1 => "Ahorra {show(off.amount)}"
+    :amount_off(off) => "Ahorra {show(off.amount)} por cada {off.packs}"
+    :second_item(off) if off.percent == 100 => "2.ª pieza gratis"
+    :second_item(off) if off.percent == 50 => "2.ª pieza a mitad de precio"
+    :second_item(off) => "2.ª pieza con {off.percent}% de descuento"
+    :buy_pay(multi) => "{multi.buy}x{multi.pay}"
+    :price(fixed) if fixed.packs == 1 => "A solo {show(fixed.price)}"
+    :price(fixed) => "{fixed.packs} por {show(fixed.price)}"
+  }
+}
+
+fn price_text(line: PriceLine, measure: Measure) -> Text {
+  basket = line.basket
+  quantity = if basket.packs == 1 { "" } else { "{basket.packs} por " }
+  before = if basket.saving() > 0 { " (antes {show(basket.before)})" } else { "" }
+  "{quantity}{show(basket.paid)}{before} · {line.unit_price.text()} por {measure.basis}"
+}
+
+// Every line that's printed on the label, below the product's name.
+pub fn label_text(label: Label, measure: Measure) -> List<Text> {
+  label.lines.map(line => price_text(line, measure)) + label.claims.map(deal => deal_text(deal))
+}

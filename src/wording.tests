@@ -1,0 +1,14 @@
+import ./examples { amount_off, buy_pay, fixed_price, percent_off, second_item }
+
+test "each deal names its figure, and its packs if it needs several" {
+  expect deal_text(percent_off(20)) == "20% de descuento"
+  expect deal_text(percent_off(25, packs: 2)) == "25% de descuento llevando de 2 en 2"
+  expect deal_text(amount_off(1500)) == "Ahorra $1,500.00"
+  expect deal_text(amount_off(9.99, packs: 3)) == "Ahorra $9.99 por cada 3"
+  expect deal_text(second_item(100)) == "2.ª pieza gratis"
+  expect deal_text(second_item(50)) == "2.ª pieza a mitad de precio"
+  expect deal_text(second_item(49)) == "2.ª pieza con 49% de descuento"
+  expect deal_text(buy_pay(3, 2)) == "3x2"
+  expect deal_text(fixed_price(79.90)) == "A solo $79.90"
+  expect deal_text(fixed_price(100, packs: 3)) == "3 por $100.00"
+}
