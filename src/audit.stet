@@ -21,6 +21,7 @@ pub fn Audit.tally(self) -> Tally {
   for shelf in @shelves {
     for label in shelf.labels {
       for verdict in label.verdicts { tally.count(verdict.shortfall is none) }
+      for verdict in label.pack_verdicts { tally.count(verdict.shortfall is none) }
     }
   }
 

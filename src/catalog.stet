@@ -4,12 +4,11 @@ import json { Json }
 import time { Date }
 import unicode
 import ./checkout { Checkout }
-import ./contents { Contents, Measure, Parts }
-import ./deals { Deal }
+import ./contents { Contents, Measure }
+import ./deals { Deal, Percent }
 import ./history { PriceChange, price_on, reference_price }
-import ./money { Packs }
+import ./packs { Pack, PackClaim }
 import ./savings { Pricing }
-import ./unit_prices { Rate }
 
 pub type Name = Text where is_printable(it), "can't be blank or have control characters"
 
@@ -36,7 +35,10 @@ data ProductEntry {
   contents: Contents,
   prices: List<PriceChange>,
   claims: List<Deal> = [],
+  better_value_than: List<Comparison> = [],
 }
+
+data Comparison { sku: Name, percent: Percent? = none }
 
 // An offer runs on both of its dates.
 data Offer { skus: List<Name>, from: Date, until: Date? = none, terms: Deal }
@@ -45,15 +47,10 @@ data Offer { skus: List<Name>, from: Date, until: Date? = none, terms: Deal }
 fn Offer.is_running(self, date: Date) -> Bool { @from <= date <= (@until else date) }
 
 pub data Product {
-  name: Text,
-  pack_parts: Parts,
-  pricing: Pricing,
+  pack: Pack,
   has_short_history: Bool,  // Its prices don't go back as far as its offer's window.
   claims: List<Deal>,
-}
-
-pub fn Product.rate(self, packs: Packs) -> Rate {
-  Rate { paid: @pricing.basket(packs).paid, packs, pack_parts: @pack_parts }
+  pack_claims: List<PackClaim>,
 }
 
 // Products whose unit prices are compared.
@@ -68,6 +65,7 @@ pub table Problem | message: LogLine {
   repeated_date   | "it has two prices from the same date"
   pack_too_large  | "its pack holds more than 100,000 times the basis of its unit price"
   other_measure   | "its unit can't be compared with the others in its category"
+  other_category  | "it's compared with a product in another category"
   two_offers      | "two offers are running on it at once"
   offer_too_big   | "its offer needs more packs than the checkout's max_packs"
 }
@@ -97,13 +95,16 @@ fn running_offers(file: CatalogFile) -> Map<Text, RunningOffer> {
   running
 }
 
-fn product_of(entry: ProductEntry, offer: RunningOffer?, file: CatalogFile) -> Product {
+// A product as it's sold today, before any claims about it.
+data Listing { pack: Pack, category_key: Text, has_short_history: Bool }
+
+fn listing_of(entry: ProductEntry, offer: RunningOffer?, file: CatalogFile) -> Listing {
   sku = entry.sku
   if Set.of(entry.prices.map(change => change.from)).size < entry.prices.size {
     fail Invalid { sku, problem: :repeated_date }
   }
 
-  pack_parts = entry.contents.parts() else fail Invalid { sku, problem: :pack_too_large }
+  parts = entry.contents.parts() else fail Invalid { sku, problem: :pack_too_large }
   shelf_price = price_on(entry.prices, file.date) else fail Invalid { sku, problem: :no_price }
   var pricing = Pricing {
     sku,
@@ -127,25 +128,57 @@ fn product_of(entry: ProductEntry, offer: RunningOffer?, file: CatalogFile) -> P
       entry.prices.all(change => time.days_between(change.from, running.from) < file.lookback_days)
   }
 
-  Product { name: entry.name, pack_parts, pricing, has_short_history, claims: entry.claims }
+  Listing {
+    pack: Pack { name: entry.name, parts, pricing },
+    category_key: unicode.name_key(entry.category),
+    has_short_history,
+  }
 }
 
-pub fn read(source: [u8]) -> Catalog {
-  file = json.decode_strict<CatalogFile>(source)
-  offers = running_offers(file)
+fn product_of(entry: ProductEntry, listing: Listing, listings: Map<Text, Listing>) -> Product {
+  pack_claims = entry.better_value_than.map(comparison => {
+    other = listings.get(comparison.sku)
+      else fail Invalid { sku: comparison.sku, problem: :unknown_sku }
+    if other.category_key != listing.category_key {
+      fail Invalid { sku: entry.sku, problem: :other_category }
+    }
 
+    PackClaim { smaller: other.pack, percent: comparison.percent }
+  })
+
+  Product {
+    pack: listing.pack,
+    has_short_history: listing.has_short_history,
+    claims: entry.claims,
+    pack_claims,
+  }
+}
+
+fn categories_of(entries: [ProductEntry], listings: Map<Text, Listing>) -> List<Category> {
   var categories = Map<Text, Category>()
-  for entry in file.products {
+  for entry in entries {
+    listing = listings.get(entry.sku) else panic("every entry is listed")
     measure = entry.contents.unit.measure
-    edit category = categories.get_or_insert(unicode.name_key(entry.category), Category {
+    edit category = categories.get_or_insert(listing.category_key, Category {
       name: entry.category,
       measure,
       products: [],
     })
 
     if category.measure != measure { fail Invalid { sku: entry.sku, problem: :other_measure } }
-    category.products.push(product_of(entry, offers.get(entry.sku), file))
+    category.products.push(product_of(entry, listing, listings))
   }
 
-  Catalog { date: file.date, categories: categories.values() }
+  categories.values()
+}
+
+pub fn read(source: [u8]) -> Catalog {
+  file = json.decode_strict<CatalogFile>(source)
+  offers = running_offers(file)
+  var listings = Map<Text, Listing>()
+  for entry in file.products {
+    listings[entry.sku] = listing_of(entry, offers.get(entry.sku), file)
+  }
+
+  Catalog { date: file.date, categories: categories_of(file.products, listings) }
 }

@@ -7,7 +7,8 @@ const sample = `
       {"sku": "A", "name": "Jabón", "category": "Jabón", "contents": {"amount": 90, "unit": "g"},
        "prices": [{"from": "2026-06-01", "price": 20}, {"from": "2026-12-28", "price": 25.00}]},
       {"sku": "B", "name": "Caja", "category": " JABÓN", "contents": {"amount": 1, "unit": "kg"},
-       "prices": [{"from": "2026-12-03", "price": 150}]}
+       "prices": [{"from": "2026-12-03", "price": 150}],
+       "better_value_than": [{"sku": "A", "percent": 5}]}
     ],
     "offers": [
       {"skus": ["A"], "from": "2027-01-01", "until": "2027-01-07",
@@ -28,11 +29,11 @@ fn products(catalog: Catalog) -> List<Product> { catalog.categories[0].products 
 test "a category's name is matched whatever its case and spaces" {
   categories = read(sample).categories
   expect categories.map(category => category.name) == ["Jabón"]
-  expect categories[0].products.map(product => product.pack_parts) == [90_000, 1_000_000]
+  expect categories[0].products.map(product => product.pack.parts) == [90_000, 1_000_000]
 }
 
 test "a running offer is measured against the lowest recent price" {
-  expect products(read(sample))[0].pricing == Pricing {
+  expect products(read(sample))[0].pack.pricing == Pricing {
     sku: "A",
     checkout: Checkout {},
     shelf_price: 25,
@@ -41,14 +42,20 @@ test "a running offer is measured against the lowest recent price" {
   }
 
   shorter = read_with(`"products"`, `"lookback_days": 4, "products"`)
-  expect products(shorter)[0].pricing.reference_price == 25
+  expect products(shorter)[0].pack.pricing.reference_price == 25
 }
 
 test "an offer runs from its first day to its last" {
-  expect products(read(sample)).map(product => product.pricing.offer is not none) == [true, false]
+  expect products(read(sample)).map(product => product.pack.pricing.offer is not none)
+    == [true, false]
 
   next_day = products(read_with(`"date": "2027-01-07"`, `"date": "2027-01-08"`))
-  expect next_day.map(product => product.pricing.offer is not none) == [false, true]
+  expect next_day.map(product => product.pack.pricing.offer is not none) == [false, true]
+}
+
+test "a bigger pack is compared with the smaller one as it's sold today" {
+  listed = products(read(sample))
+  expect listed[1].pack_claims == [PackClaim { smaller: listed[0].pack, percent: 5 }]
 }
 
 test "a history that starts inside the window is flagged" {
@@ -58,6 +65,8 @@ test "a history that starts inside the window is flagged" {
 
 test "a catalog that makes no sense is refused" {
   (old_text, new_text, sku, problem) = each(
+    (`"sku": "A", "percent"`, `"sku": "C", "percent"`, "C", Problem.unknown_sku),
+    (`" JABÓN"`, `"Jabón líquido"`, "B", Problem.other_category),
     (`"sku": "B"`, `"sku": "A"`, "A", Problem.repeated_sku),
     (`["A"]`, `["C"]`, "C", Problem.unknown_sku),
     ("2026-12-03", "2027-01-08", "B", Problem.no_price),

@@ -1,9 +1,11 @@
 // Tells the digital team, in English, what became of each claim that it advertised.
+import ./contents { Measure }
 import ./labels { Label }
 import ./money { show }
+import ./packs { PackShortfall, PackVerdict, percent_cheaper }
 import ./savings { Shortfall }
 import ./verdicts { Verdict }
-import ./wording { deal_text }
+import ./wording { comparison_text, deal_text }
 
 pub type Outcome = holds | corrected | withdrawn
 
@@ -40,6 +42,29 @@ pub fn deal_finding(verdict: Verdict) -> Finding {
   )
 }
 
-pub fn label_findings(label: Label) -> List<Finding> {
+fn pack_shortfall_text(shortfall: PackShortfall, sku: Str, other_sku: Str) -> Text {
+  :rates(bigger, smaller) = shortfall else return "{sku} holds no more than {other_sku}"
+  difference = match percent_cheaper(bigger, smaller) {
+    none => "no cheaper"
+    some(0) => "under 1% cheaper"
+    some(percent) => "{percent}% cheaper"
+  }
+
+  "{bigger.packs} × {sku} for {show(bigger.paid)} is {difference} per unit than "
+    + "{smaller.packs} × {other_sku} for {show(smaller.paid)}"
+}
+
+fn pack_finding(verdict: PackVerdict, sku: Str, measure: Measure) -> Finding {
+  other_sku = verdict.advertised.smaller.pricing.sku
+  finding(
+    comparison_text(verdict.advertised, measure),
+    verdict.printed.map(comparison => comparison_text(comparison, measure)),
+    verdict.shortfall.map(shortfall => pack_shortfall_text(shortfall, sku, other_sku)),
+  )
+}
+
+pub fn label_findings(label: Label, measure: Measure) -> List<Finding> {
+  sku = label.product.pack.pricing.sku
   label.verdicts.map(verdict => deal_finding(verdict))
+    + label.pack_verdicts.map(verdict => pack_finding(verdict, sku, measure))
 }

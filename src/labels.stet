@@ -4,6 +4,7 @@ import ./contents { Measure }
 import ./deals { Deal }
 import ./headlines { strongest }
 import ./money { Packs }
+import ./packs { Pack, PackVerdict, is_better_value, judge_pack }
 import ./savings { Basket, Pricing, is_true_of_all }
 import ./unit_prices { Decimals, Rate, UnitPrice, fewest_decimals, is_cheaper, is_rounded_up }
 import ./verdicts { Verdict, judge }
@@ -15,16 +16,17 @@ pub data Label {
   lines: List<PriceLine>,
   verdicts: List<Verdict>,
   claims: List<Deal>,  // the savings that it prints
+  pack_verdicts: List<PackVerdict>,
 }
 
 pub data Shelf { name: Text, measure: Measure, decimals: Decimals, labels: List<Label> }
 
 // A label prices one pack, and also one set if its offer needs more than that.
-fn rates_shown(product: Product) -> List<Rate> {
-  claim every rate in result { rate == product.rate(rate.packs) }
+fn rates_shown(pack: Pack) -> List<Rate> {
+  claim every rate in result { rate == pack.rate(rate.packs) }
 
-  set_packs: Packs = product.pricing.offer?.packs() else 1
-  if set_packs == 1 { [product.rate(1)] } else { [product.rate(1), product.rate(set_packs)] }
+  set_packs: Packs = pack.pricing.offer?.packs() else 1
+  if set_packs == 1 { [pack.rate(1)] } else { [pack.rate(1), pack.rate(set_packs)] }
 }
 
 // The advertised claims as corrected. If none is left, the strongest true one takes their place.
@@ -49,32 +51,42 @@ fn claims_shown(verdicts: [Verdict], pricing: Pricing) -> List<Deal> {
 }
 
 spec fn is_honest(label: Label) -> Bool {
-  product = label.product
-  (every deal in label.claims { is_true_of_all(deal, [product.pricing]) })
-    and every line in label.lines {
-      line.basket == product.pricing.basket(line.rate.packs)
-        and line.rate.paid == line.basket.paid
-        and line.rate.pack_parts == product.pack_parts
-        and is_rounded_up(line.unit_price, line.rate)
+  pack = label.product.pack
+  has_true_prices = every line in label.lines {
+    line.basket == pack.pricing.basket(line.rate.packs)
+      and line.rate.paid == line.basket.paid
+      and line.rate.pack_parts == pack.parts
+      and is_rounded_up(line.unit_price, line.rate)
+  }
+
+  has_true_savings = every deal in label.claims { is_true_of_all(deal, [pack.pricing]) }
+  has_true_comparisons = every verdict in label.pack_verdicts {
+    if verdict.printed is some(printed) {
+      is_better_value(pack, printed.smaller, printed.percent else 0)
     }
+  }
+
+  has_true_prices and has_true_savings and has_true_comparisons
 }
 
 fn label_for(product: Product, decimals: Decimals) -> Label {
   claim result.product == product and is_honest(result)
   claim every line in result.lines {
-    rates_shown(product).has(line.rate) and line.unit_price == line.rate.rounded_up(decimals)
+    rates_shown(product.pack).has(line.rate) and line.unit_price == line.rate.rounded_up(decimals)
   }
 
-  lines = rates_shown(product).map(rate => {
+  pack = product.pack
+  lines = rates_shown(pack).map(rate => {
     PriceLine {
-      basket: product.pricing.basket(rate.packs),
+      basket: pack.pricing.basket(rate.packs),
       rate,
       unit_price: rate.rounded_up(decimals),
     }
   })
 
-  verdicts = product.claims.map(deal => judge(deal, [product.pricing]))
-  Label { product, lines, verdicts, claims: claims_shown(verdicts, product.pricing) }
+  verdicts = product.claims.map(deal => judge(deal, [pack.pricing]))
+  pack_verdicts = product.pack_claims.map(advertised => judge_pack(pack, advertised))
+  Label { product, lines, verdicts, claims: claims_shown(verdicts, pack.pricing), pack_verdicts }
 }
 
 spec fn compare_truly(a: Label, b: Label) -> Bool {
@@ -94,7 +106,7 @@ pub fn shelf_for(category: Category) -> Shelf {
     every b in result.labels { compare_truly(a, b) }
   }
 
-  decimals = fewest_decimals(category.products.flat_map(product => rates_shown(product)))
+  decimals = fewest_decimals(category.products.flat_map(product => rates_shown(product.pack)))
   labels = category.products.map(product => label_for(product, decimals))
   Shelf { name: category.name, measure: category.measure, decimals, labels }
 }

@@ -2,8 +2,8 @@ import ./contents { parts_per_basis }
 import ./examples { amount_off, buy_pay, percent_off, product, second_item }
 
 fn box(pieces: Int, pricing: Pricing, claims: List<Deal> = []) -> Product {
-  pack_parts = pieces * parts_per_basis
-  Product { name: "Caja", pack_parts, pricing, has_short_history: false, claims }
+  pack = Pack { name: "Caja", parts: pieces * parts_per_basis, pricing }
+  Product { pack, has_short_history: false, claims, pack_claims: [] }
 }
 
 fn labels(products: [Product]) -> List<Label> {

@@ -10,7 +10,7 @@ const shampoo = `
        "claims": [{"type": "second_item", "percent": 50}, {"type": "percent_off", "percent": 25},
                   {"type": "amount_off", "amount": 40, "packs": 2}]},
       {"sku": "L", "name": "Grande", "category": "Shampoo", "contents": {"amount": 1, "unit": "l"},
-       "prices": [{"from": "2026-12-20", "price": 200}]}
+       "prices": [{"from": "2026-12-20", "price": 200}], "better_value_than": [{"sku": "S"}]}
     ],
     "offers": [
       {"skus": ["S"], "from": "2027-01-01", "terms": {"type": "second_item", "percent": 50}},
@@ -44,15 +44,26 @@ test "it prints the labels and what became of each claim" with scenarios {
     L  Grande
       | $180.00 (antes $200.00) · $18.00 por 100 ml
       | 10% de descuento
+      withdrawn: "Cuesta menos por 100 ml que Chico"
+        1 × L for $180.00 is no cheaper per unit than 4 × S for $269.97
       warning: its price history doesn't cover all the days before the offer
 
-    False claims: 2 of 3
+    False claims: 3 of 4
 
     `
 
   with_tool(() => {
     expect run_command("shampoo.json") == CommandResult { exit_code: 1, stdout }
     expect run_command("-", input: shampoo) == CommandResult { exit_code: 1, stdout }
+  })
+}
+
+test "a bigger pack's label gives the saving that it really has" with scenarios {
+  input = shampoo.replace(`"price": 180`, `"price": 150`).replace(`"S"}`, `"S", "percent": 33}`)
+  with_tool(() => {
+    stdout = run_command("-", input: input).stdout
+    expect stdout.contains("  | Cuesta 11% menos por 100 ml que Chico\n")
+    expect stdout.contains("1 × L for $150.00 is 11% cheaper per unit than 4 × S for $269.97\n")
   })
 }
 

@@ -17,9 +17,9 @@ fn add_finding(edit report: Text, finding: Finding) {
 }
 
 fn add_label(edit report: Text, label: Label, measure: Measure) {
-  report.add("\n{label.product.pricing.sku}  {label.product.name}\n")
+  report.add("\n{label.product.pack.pricing.sku}  {label.product.pack.name}\n")
   for line in label_text(label, measure) { report.add("  | {line}\n") }
-  for finding in label_findings(label) { add_finding(edit report, finding) }
+  for finding in label_findings(label, measure) { add_finding(edit report, finding) }
   if label.product.has_short_history {
     report.add("  warning: its price history doesn't cover all the days before the offer\n")
   }

@@ -3,6 +3,7 @@ import ./contents { Measure }
 import ./deals { Deal }
 import ./labels { Label, PriceLine }
 import ./money { show }
+import ./packs { PackClaim }
 
 // A claim is only tested on whole sets, so this mustn't read as "2 or more".
 fn in_sets_of(packs: Int) -> Text {
@@ -23,6 +24,11 @@ pub fn deal_text(deal: Deal) -> Text {
   }
 }
 
+pub fn comparison_text(comparison: PackClaim, measure: Measure) -> Text {
+  figure = if comparison.percent is some(percent) { "{percent}% " } else { "" }
+  "Cuesta {figure}menos por {measure.basis} que {comparison.smaller.name}"
+}
+
 fn price_text(line: PriceLine, measure: Measure) -> Text {
   basket = line.basket
   quantity = if basket.packs == 1 { "" } else { "{basket.packs} por " }
@@ -32,5 +38,8 @@ fn price_text(line: PriceLine, measure: Measure) -> Text {
 
 // Every line that's printed on the label, below the product's name.
 pub fn label_text(label: Label, measure: Measure) -> List<Text> {
-  label.lines.map(line => price_text(line, measure)) + label.claims.map(deal => deal_text(deal))
+  comparisons = label.pack_verdicts.filter_map(verdict => verdict.printed)
+  label.lines.map(line => price_text(line, measure))
+    + label.claims.map(deal => deal_text(deal))
+    + comparisons.map(comparison => comparison_text(comparison, measure))
 }
