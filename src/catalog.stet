@@ -22,6 +22,7 @@ data CatalogFile {
   checkout: Checkout = Checkout {},
   products: List<ProductEntry>,
   offers: List<Offer> = [],
+  groups: List<GroupEntry> = [],
 }
 
 CatalogFile is Json
@@ -40,6 +41,9 @@ data ProductEntry {
 
 data Comparison { sku: Name, percent: Percent? = none }
 
+data GroupEntry { name: Name, skus: List<Name>, claims: List<Deal> = [] }
+  where not skus.is_empty(), "a group needs at least one SKU"
+
 // An offer runs on both of its dates.
 data Offer { skus: List<Name>, from: Date, until: Date? = none, terms: Deal }
   where from <= (until else from), "until is before from"
@@ -56,7 +60,10 @@ pub data Product {
 // Products whose unit prices are compared.
 pub data Category { name: Text, measure: Measure, products: List<Product> }
 
-pub data Catalog { date: Date, categories: List<Category> }
+// Products that share a headline. They may be from any categories.
+pub data Group { name: Text, products: List<Pricing>, claims: List<Deal> }
+
+pub data Catalog { date: Date, categories: List<Category>, groups: List<Group> }
 
 pub table Problem | message: LogLine {
   repeated_sku    | "two products have this SKU"
@@ -172,6 +179,15 @@ fn categories_of(entries: [ProductEntry], listings: Map<Text, Listing>) -> List<
   categories.values()
 }
 
+fn group_of(entry: GroupEntry, listings: Map<Text, Listing>) -> Group {
+  products = Set.of(entry.skus).map(sku => {
+    listing = listings.get(sku) else fail Invalid { sku, problem: :unknown_sku }
+    listing.pack.pricing
+  })
+
+  Group { name: entry.name, products, claims: entry.claims }
+}
+
 pub fn read(source: [u8]) -> Catalog {
   file = json.decode_strict<CatalogFile>(source)
   offers = running_offers(file)
@@ -180,5 +196,9 @@ pub fn read(source: [u8]) -> Catalog {
     listings[entry.sku] = listing_of(entry, offers.get(entry.sku), file)
   }
 
-  Catalog { date: file.date, categories: categories_of(file.products, listings) }
+  Catalog {
+    date: file.date,
+    categories: categories_of(file.products, listings),
+    groups: file.groups.map(entry => group_of(entry, listings)),
+  }
 }

@@ -14,7 +14,8 @@ const sample = `
       {"skus": ["A"], "from": "2027-01-01", "until": "2027-01-07",
        "terms": {"type": "percent_off", "percent": 30}},
       {"skus": ["B"], "from": "2027-01-08", "terms": {"type": "buy_pay", "buy": 3, "pay": 2}}
-    ]
+    ],
+    "groups": [{"name": "Baño", "skus": ["B", "A", "B"]}]
   }
   `
 
@@ -58,6 +59,10 @@ test "a bigger pack is compared with the smaller one as it's sold today" {
   expect listed[1].pack_claims == [PackClaim { smaller: listed[0].pack, percent: 5 }]
 }
 
+test "a group has each of its products once" {
+  expect read(sample).groups[0].products.map(product => product.sku) == ["B", "A"]
+}
+
 test "a history that starts inside the window is flagged" {
   expect not products(read_with("2026-06-01", "2026-12-02"))[0].has_short_history
   expect products(read_with("2026-06-01", "2026-12-03"))[0].has_short_history
@@ -66,6 +71,7 @@ test "a history that starts inside the window is flagged" {
 test "a catalog that makes no sense is refused" {
   (old_text, new_text, sku, problem) = each(
     (`"sku": "A", "percent"`, `"sku": "C", "percent"`, "C", Problem.unknown_sku),
+    (`["B", "A", "B"]`, `["B", "C"]`, "C", Problem.unknown_sku),
     (`" JABÓN"`, `"Jabón líquido"`, "B", Problem.other_category),
     (`"sku": "B"`, `"sku": "A"`, "A", Problem.repeated_sku),
     (`["A"]`, `["C"]`, "C", Problem.unknown_sku),
@@ -91,6 +97,7 @@ test "a value that's misspelled or out of range is refused" {
     (`"percent": 30`, `"percent": 30, "pack": 2`),
     (`"pay": 2`, `"pay": 3`),
     (`"amount": 90`, `"amount": 0`),
+    (`["B", "A", "B"]`, "[]"),
     (`"Caja"`, `" "`),
     (`"Caja"`, `"Ca\u001bja"`),
   )

@@ -15,6 +15,10 @@ const shampoo = `
     "offers": [
       {"skus": ["S"], "from": "2027-01-01", "terms": {"type": "second_item", "percent": 50}},
       {"skus": ["L"], "from": "2027-01-01", "terms": {"type": "price", "price": 180}}
+    ],
+    "groups": [
+      {"name": "Cabello", "skus": ["S", "L"],
+       "claims": [{"type": "percent_off", "percent": 20, "packs": 2}]}
     ]
   }
   `
@@ -48,7 +52,14 @@ test "it prints the labels and what became of each claim" with scenarios {
         1 × L for $180.00 is no cheaper per unit than 4 × S for $269.97
       warning: its price history doesn't cover all the days before the offer
 
-    False claims: 3 of 4
+    == Headlines ==
+
+    Cabello
+      | Cabello: 10% de descuento llevando de 2 en 2, en piezas del mismo producto
+      corrected: "20% de descuento llevando de 2 en 2" becomes "10% de descuento llevando de 2 en 2"
+        2 × L costs $360.00 against $400.00 before, which saves $40.00 (10.00%)
+
+    False claims: 4 of 5
 
     `
 
@@ -64,6 +75,13 @@ test "a bigger pack's label gives the saving that it really has" with scenarios 
     stdout = run_command("-", input: input).stdout
     expect stdout.contains("  | Cuesta 11% menos por 100 ml que Chico\n")
     expect stdout.contains("1 × L for $150.00 is 11% cheaper per unit than 4 × S for $269.97\n")
+  })
+}
+
+test "a group with no headline names the products that prevent one" with scenarios {
+  input = shampoo.replace(`"price": 180`, `"price": 200`)
+  with_tool(() => {
+    expect run_command("-", input: input).stdout.contains("  no headline: nothing is saved on L\n")
   })
 }
 

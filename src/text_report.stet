@@ -1,9 +1,10 @@
 // The report for people to read. What customers are shown comes after a bar.
 import ./audit { Audit }
+import ./banners { Banner }
 import ./contents { Measure }
-import ./findings { Finding, label_findings }
+import ./findings { Finding, deal_finding, label_findings }
 import ./labels { Label }
-import ./wording { label_text }
+import ./wording { headline_text, label_text }
 
 fn add_finding(edit report: Text, finding: Finding) {
   report.add("  {finding.outcome.name}: \"{finding.advertised}\"")
@@ -25,12 +26,26 @@ fn add_label(edit report: Text, label: Label, measure: Measure) {
   }
 }
 
+fn add_banner(edit report: Text, banner: Banner) {
+  report.add("\n{banner.name}\n")
+  report.add(match banner.headline {
+    some(deal) => "  | {headline_text(banner.name, deal)}\n"
+    none if banner.without_saving.is_empty() => "  no headline: no saving holds for every product\n"
+    none => "  no headline: nothing is saved on {banner.without_saving.join(", ")}\n"
+  })
+
+  for verdict in banner.verdicts { add_finding(edit report, deal_finding(verdict)) }
+}
+
 pub fn text_report(audit: Audit) -> Text {
   var report = "Labels for {audit.date}\n"
   for shelf in audit.shelves {
     report.add("\n== {shelf.name} ==\n")
     for label in shelf.labels { add_label(edit report, label, shelf.measure) }
   }
+
+  if not audit.banners.is_empty() { report.add("\n== Headlines ==\n") }
+  for banner in audit.banners { add_banner(edit report, banner) }
 
   tally = audit.tally()
   report.add("\nFalse claims: {tally.untrue} of {tally.advertised}\n")

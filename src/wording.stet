@@ -24,6 +24,12 @@ pub fn deal_text(deal: Deal) -> Text {
   }
 }
 
+// Baskets that mix a group's products aren't tested, so a headline doesn't offer them.
+pub fn headline_text(group_name: Str, deal: Deal) -> Text {
+  scope = if deal.packs() == 1 { " en cada producto" } else { ", en piezas del mismo producto" }
+  "{group_name}: {deal_text(deal)}{scope}"
+}
+
 pub fn comparison_text(comparison: PackClaim, measure: Measure) -> Text {
   figure = if comparison.percent is some(percent) { "{percent}% " } else { "" }
   "Cuesta {figure}menos por {measure.basis} que {comparison.smaller.name}"

@@ -1,5 +1,7 @@
 import ./examples { amount_off, buy_pay, fixed_price, percent_off, second_item }
 
+expect headline_text("Solares", percent_off(15)) == "Solares: 15% de descuento en cada producto"
+
 test "each deal names its figure, and its packs if it needs several" {
   expect deal_text(percent_off(20)) == "20% de descuento"
   expect deal_text(percent_off(25, packs: 2)) == "25% de descuento llevando de 2 en 2"

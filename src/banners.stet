@@ -1,0 +1,35 @@
+// Makes the banner for a group of products that are advertised together.
+import ./catalog { Group }
+import ./deals { Deal }
+import ./headlines { strongest }
+import ./savings { is_true_of }
+import ./verdicts { Verdict, judge }
+
+pub data Banner {
+  name: Text,
+  headline: Deal?,
+  verdicts: List<Verdict>,
+  without_saving: List<Text>,  // if there's no headline, the SKUs that have no saving of their own
+}
+
+pub fn banner_for(group: Group) -> Banner {
+  claim result.headline == strongest(group.products)
+
+  // Whichever product a customer picks, all that the banner may say is true of it.
+  claim every product in group.products {
+    if result.headline is some(deal) { is_true_of(deal, product) }
+  }
+
+  claim every product in group.products {
+    every verdict in result.verdicts {
+      if verdict.printed is some(deal) { is_true_of(deal, product) }
+    }
+  }
+
+  headline = strongest(group.products)
+  without_saving = group.products
+    .filter(product => headline is none and strongest([product]) is none)
+    .map(product => product.sku)
+  verdicts = group.claims.map(deal => judge(deal, group.products))
+  Banner { name: group.name, headline, verdicts, without_saving }
+}
