@@ -3,13 +3,18 @@ import ./catalog { Category, Product }
 import ./contents { Measure }
 import ./deals { Deal }
 import ./headlines { strongest }
-import ./money { Packs }
+import ./money { Packs, Pesos }
 import ./packs { Pack, PackVerdict, is_better_value, judge_pack }
 import ./savings { Basket, Pricing, is_true_of_all }
 import ./unit_prices { Decimals, Rate, UnitPrice, fewest_decimals, is_cheaper, is_rounded_up }
 import ./verdicts { Verdict, judge }
 
 pub data PriceLine { basket: Basket, rate: Rate, unit_price: UnitPrice }
+
+// A "before" price is only shown if it's higher.
+pub fn PriceLine.before(self) -> Pesos? {
+  if @basket.saving() > 0 { @basket.before } else { none }
+}
 
 pub data Label {
   product: Product,

@@ -3,19 +3,21 @@ import io
 import json
 import ./audit { audit_of }
 import ./catalog
+import ./json_report { json_report }
 import ./text_report { text_report }
 
 // Tests a pharmacy's advertised savings against its checkout, and prints honest labels.
 // Exits with 0 if every claim is true, 1 if any is false, and 2 if it couldn't do the job.
 data Options {
   catalog: cli.FileOrDash,  // a JSON file, or - for standard input
+  as_json: Bool,            // print JSON for the website
 }
 
-Options is cli.Cli { catalog as "CATALOG" }
+Options is cli.Cli { catalog as "CATALOG", as_json as "--json" }
 
 fn run(options: Options) -> u8 {
   audit = audit_of(catalog.read(io.reader_or_stdin(options.catalog.path()).read_all()))
-  io.write_stdout(text_report(audit))
+  io.write_stdout(if options.as_json { json_report(audit) } else { text_report(audit) })
   if audit.tally().untrue == 0 { 0 } else { 1 }
 }
 

@@ -85,6 +85,23 @@ test "a group with no headline names the products that prevent one" with scenari
   })
 }
 
+test "--json gives the same labels, with their figures" with scenarios {
+  with_tool(() => {
+    run = run_command("--json shampoo.json")
+    expect run.exit_code == 1
+
+    report = json.parse(run.stdout)
+    expect report.at("false_claims").int() == 4
+    expect report.at("groups").item(0).at("deal").at("percent").int() == 10
+
+    small = report.at("categories").item(0).at("products").item(0)
+    expect small.at("label").item(0).text() == "$89.99 · $22.50 por 100 ml"
+    expect small.at("prices").item(1).at("unit_price").text() == "16.88"
+    expect small.at("claims").item(0).at("percent").int() == 49
+    expect small.at("findings").item(1).at("outcome").text() == "withdrawn"
+  })
+}
+
 test "it exits with 0 if no claim is false" with scenarios {
   with_tool(() => {
     expect run_command("-", input: `{"date": "2027-01-07", "products": []}`)

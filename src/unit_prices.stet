@@ -20,11 +20,13 @@ pub type Decimals = Int where 2 <= it <= most_decimals
 // The number of pesos for one basis is `digits`, with the last `decimals` of them after the point.
 pub data UnitPrice { digits: i128, decimals: Decimals }
 
-pub fn UnitPrice.text(self) -> Text {
+pub fn UnitPrice.number(self) -> Text {
   digits = @digits.text().pad_start(@decimals + 1, '0')
   point = digits.size - @decimals
-  "${digits[..point].with_commas()}.{digits[point..]}"
+  "{digits[..point]}.{digits[point..]}"
 }
+
+pub fn UnitPrice.text(self) -> Text { "${@number().with_commas()}" }
 
 // The rate in pesos a basis, times 10^decimals, is this over the rate's parts.
 spec fn numerator(rate: Rate, decimals: Int) -> Int {

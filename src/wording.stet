@@ -38,7 +38,7 @@ pub fn comparison_text(comparison: PackClaim, measure: Measure) -> Text {
 fn price_text(line: PriceLine, measure: Measure) -> Text {
   basket = line.basket
   quantity = if basket.packs == 1 { "" } else { "{basket.packs} por " }
-  before = if basket.saving() > 0 { " (antes {show(basket.before)})" } else { "" }
+  before = if line.before() is some(total) { " (antes {show(total)})" } else { "" }
   "{quantity}{show(basket.paid)}{before} · {line.unit_price.text()} por {measure.basis}"
 }
 
