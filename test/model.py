@@ -1,0 +1,203 @@
+#!/usr/bin/env python3
+"""Reads the built program's Spanish as a customer would, and checks it against a slow model of the
+checkout in exact fractions. The catalogs are random, from fixed seeds."""
+import json
+import math
+import os
+import random
+import re
+import subprocess
+from datetime import date, timedelta
+from fractions import Fraction as F
+
+TODAY = date(2027, 1, 7)
+BASES = {"g": F(1, 100), "kg": 10, "ml": F(1, 100), "l": 10, "m": 1, "piece": 1, "dose": 1}
+
+
+def days_ago(days):
+    return str(TODAY - timedelta(days))
+
+
+def pesos(value):
+    return F(str(value).replace(",", ""))
+
+
+def random_deal(rng, most_packs):
+    packs, buy = min(rng.choice([1, 1, 2, 3]), most_packs), rng.randint(2, most_packs)
+    amount = rng.randint(1, 9000) / 100
+    return rng.choice([
+        {"type": "percent_off", "percent": rng.choice([1, 15, 25, 33, 50, 100]), "packs": packs},
+        {"type": "amount_off", "amount": amount, "packs": packs},
+        {"type": "second_item", "percent": rng.choice([30, 50, 100])},
+        {"type": "buy_pay", "buy": buy, "pay": rng.randint(1, buy - 1)},
+        {"type": "price", "price": amount, "packs": packs},
+    ])
+
+
+def random_catalog(rng):
+    max_packs = rng.choice([2, 5, 10])
+    units = rng.choice([["g", "kg"], ["ml", "l"], ["piece"], ["dose"], ["m"]])
+    skus, products, offers = list("ABCDEF"), [], []
+    for sku in skus:
+        usual, terms = rng.choice([50, 1003, 8999, rng.randint(20, 30000)]), random_deal(rng, 2 + (max_packs > 2))
+        starts = rng.sample(range(-5, 60), rng.randint(0, 2)) + [rng.choice([60, 400])]
+        products.append({
+            "sku": sku, "name": sku, "category": "All",
+            "contents": {"count": rng.randint(1, 3), "amount": rng.choice([1, 7, 10, 399]), "unit": rng.choice(units)},
+            "prices": [{"from": days_ago(n), "price": (usual + rng.choice([0, 0, 1, usual // 9])) / 100} for n in starts],
+            "claims": [terms, random_deal(rng, 3)],
+            "better_value_than": [{"sku": rng.choice(skus), "percent": rng.choice([None, 10, 90])}],
+        })
+        if rng.random() < 0.9:
+            offers.append({"skus": [sku], "from": days_ago(rng.randint(-1, 20)), "terms": terms,
+                           "until": rng.choice([None, days_ago(-3)])})
+    return {
+        "date": str(TODAY), "lookback_days": rng.choice([7, 30]), "products": products, "offers": offers,
+        "checkout": {"round_to": rng.choice([0.01, 0.01, 0.1, 0.5, 1]), "max_packs": max_packs,
+                     "rounding": rng.choice(["nearest", "up", "down"])},
+        "groups": [{"name": "G", "skus": rng.sample(skus, size), "claims": [random_deal(rng, 3)]} for size in (1, 2, 3)],
+    }
+
+
+def set_size(deal):
+    return 2 if deal["type"] == "second_item" else deal.get("buy") or deal["packs"]
+
+
+def cost_under(deal, packs, price):
+    """What the deal says these packs cost, at this price for each."""
+    sets, left = divmod(packs, set_size(deal))
+    full = set_size(deal) * price
+    return left * price + sets * {
+        "percent_off": lambda: full - full * deal["percent"] / 100,
+        "amount_off": lambda: max(full - pesos(deal["amount"]), 0),
+        "second_item": lambda: full - price * deal["percent"] / 100,
+        "buy_pay": lambda: deal["pay"] * price,
+        "price": lambda: pesos(deal["price"]),
+    }[deal["type"]]()
+
+
+class Product:
+    def __init__(self, entry, catalog):
+        def price_on(day):
+            return pesos(max((p["from"], p["price"]) for p in entry["prices"] if p["from"] <= days_ago(day))[1])
+
+        def rounded(amount):
+            step = pesos(checkout["round_to"])
+            rule = {"up": math.ceil, "down": math.floor, "nearest": lambda x: math.floor(x + F(1, 2))}
+            return rule[checkout["rounding"]](amount / step) * step
+
+        checkout, contents = catalog["checkout"], entry["contents"]
+        offer = next((o for o in catalog["offers"] if entry["sku"] in o["skus"] and o["from"] <= str(TODAY)), None)
+        window = (TODAY - date.fromisoformat(offer["from"])).days + catalog["lookback_days"] if offer else 0
+        lowest = min(price_on(day) for day in range(window + 1))
+        self.entry, self.set_size = entry, set_size(offer["terms"]) if offer else 1
+        self.size = contents["count"] * contents["amount"] * F(BASES[contents["unit"]])
+        self.baskets = range(1, checkout["max_packs"] + 1)
+        self.before = {n: rounded(n * lowest) for n in self.baskets}
+        self.paid = {n: rounded(cost_under(offer["terms"], n, price_on(0)) if offer else n * price_on(0)) for n in self.baskets}
+        self.unit_price = {n: self.paid[n] / n / self.size for n in self.baskets}
+
+    def keeps(self, deal):
+        def is_delivered(n):
+            saving = self.before[n] - self.paid[n]
+            if deal["type"] == "amount_off":
+                return saving >= pesos(deal["amount"]) * n / deal["packs"]
+            return saving > 0 and self.paid[n] <= cost_under(deal, n, self.before[n] / n)
+
+        qualifying = [n for n in self.baskets if n % set_size(deal) == 0]
+        return bool(qualifying) and all(map(is_delivered, qualifying))
+
+    def undercuts(self, other, percent):
+        return self.size > other.size and all(
+            mine < theirs and mine <= theirs * (100 - percent) / 100
+            for mine in self.unit_price.values() for theirs in other.unit_price.values())
+
+
+def read_deal(text):
+    if m := re.fullmatch(r"(\d+)% de descuento(?: llevando de (\d+) en \2)?", text):
+        return {"type": "percent_off", "percent": int(m[1]), "packs": int(m[2] or 1)}
+    if m := re.fullmatch(r"Ahorra \$(\S+)(?: por cada (\d+))?", text):
+        return {"type": "amount_off", "amount": m[1], "packs": int(m[2] or 1)}
+    if m := re.fullmatch(r"2\.ª pieza (?:(gratis)|a mitad de precio|con (\d+)% de descuento)", text):
+        return {"type": "second_item", "percent": 100 if m[1] else int(m[2] or 50)}
+    if m := re.fullmatch(r"(\d+)x(\d+)", text):
+        return {"type": "buy_pay", "buy": int(m[1]), "pay": int(m[2])}
+    m = re.fullmatch(r"(?:A solo|(\d+) por) \$(\S+)", text)
+    return {"type": "price", "price": m[2], "packs": int(m[1] or 1)}
+
+
+def check_label(report, product, products, decimals):
+    """Returns the true and the printed unit price of each of the label's baskets."""
+    unit_prices = []
+    for line in report["label"]:
+        if m := re.fullmatch(r"(?:(\d+) por )?\$(\S+)(?: \(antes \$(\S+)\))? · \$(\S+) por .+", line):
+            n = int(m[1] or 1)
+            assert pesos(m[2]) == product.paid[n], line
+            assert (m[3] and pesos(m[3])) == (product.before[n] if product.before[n] > product.paid[n] else None), line
+            assert len(m[4].split(".")[1]) == decimals, line
+            assert 0 <= pesos(m[4]) - product.unit_price[n] < F(1, 10**decimals), line
+            unit_prices.append((product.unit_price[n], pesos(m[4])))
+        elif m := re.fullmatch(r"Cuesta (?:(\d+)% )?menos por .+ que (.+)", line):
+            assert product.undercuts(products[m[2]], int(m[1] or 0)), line
+        else:
+            assert product.keeps(read_deal(line)), line
+    assert len(unit_prices) == len({1, product.set_size})
+
+    truths = [product.keeps(deal) for deal in product.entry["claims"]]
+    truths += [product.undercuts(products[c["sku"]], c["percent"] or 0) for c in product.entry["better_value_than"]]
+    assert [finding["outcome"] == "holds" for finding in report["findings"]] == truths
+    assert all(finding["printed"] in report["label"] for finding in report["findings"] if "printed" in finding)
+    return unit_prices
+
+
+def check_group(report, group, members):
+    def holds(deal):
+        return all(member.keeps(deal) for member in members)
+
+    assert [finding["outcome"] == "holds" for finding in report["findings"]] == list(map(holds, group["claims"]))
+    assert all(holds(read_deal(finding["printed"])) for finding in report["findings"] if "printed" in finding)
+
+    percent = 0
+    if "headline" in report:
+        deal = read_deal(re.fullmatch(r"G: (.+?)( en cada producto|, en piezas del mismo producto)", report["headline"])[1])
+        assert holds(deal), deal
+        if deal["type"] != "amount_off":
+            percent = math.floor(100 - cost_under(deal, set_size(deal), F(100)) / set_size(deal))
+    for packs in range(1, math.lcm(*(member.set_size for member in members)) + 1):
+        assert percent == 100 or not holds({"type": "percent_off", "percent": percent + 1, "packs": packs})
+        assert "headline" in report or not holds({"type": "amount_off", "amount": 0.01, "packs": packs})
+
+
+def check(catalog):
+    run = subprocess.run([os.environ["PROGRAM"], "--json", "-"], input=json.dumps(catalog).encode(), capture_output=True)
+    assert not run.stderr, run.stderr
+    report = json.loads(run.stdout)
+    products = {entry["sku"]: Product(entry, catalog) for entry in catalog["products"]}
+
+    [category] = report["categories"]
+    decimals, labels = category["decimals"], category["products"]
+    assert [label["sku"] for label in labels] == list(products)
+    pairs = [pair for label in labels for pair in check_label(label, products[label["sku"]], products, decimals)]
+    assert all((a < b) == (printed_a < printed_b) for a, printed_a in pairs for b, printed_b in pairs)
+    true_prices = {price for price, _ in pairs}
+    assert decimals == 2 or len({math.ceil(price * 10 ** (decimals - 1)) for price in true_prices}) < len(true_prices)
+
+    for group_report, group in zip(report["groups"], catalog["groups"], strict=True):
+        check_group(group_report, group, [products[sku] for sku in group["skus"]])
+
+    outcomes = [finding["outcome"] for part in labels + report["groups"] for finding in part["findings"]]
+    assert report["false_claims"] == len(outcomes) - outcomes.count("holds")
+    assert run.returncode == (report["false_claims"] > 0)
+    return outcomes
+
+
+seen = []
+for seed in range(500):
+    try:
+        seen += check(random_catalog(random.Random(seed)))
+    except Exception:
+        print(f"seed {seed} failed")
+        raise
+counts = {outcome: seen.count(outcome) for outcome in ("holds", "corrected", "withdrawn")}
+assert min(counts.values()) > 1000, counts
+print(counts)
