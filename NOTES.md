@@ -9,6 +9,9 @@ SPEC.md is a short brief. Each question has the answer that the program uses for
 - **What is a saving measured against?** The same basket, rounded the same way, at the lowest shelf
   price from 30 days before the offer began up to the labels' date. So raising a price just before
   an offer gains nothing. The catalog can set another number of days.
+- **Is a lower shelf price an offer?** No. To advertise a markdown, keep the usual price in the
+  history and add an offer with `price` terms. Offers that have ended are ignored, so an earlier
+  sale lowers the "before" price only if it's in the history.
 - **Which baskets qualify?** Every whole multiple of the packs that a claim names, up to the most
   that the checkout sells at once. A claim has to hold for all of them, since each rounds
   differently.
@@ -16,14 +19,36 @@ SPEC.md is a short brief. Each question has the answer that the program uses for
   and a catalog that has two offers running on one product is refused.
 - **Which headline is strongest?** The one that promises the largest share of the total. "Up to 50%"
   is never offered, since that figure doesn't hold for every product.
+- **Is half a centavo enough to make a claim false?** Yes, since the spec says "never". So 15% off
+  $89.90, which the checkout rounds up to $76.42, is printed as 14%. A checkout that rounds down
+  avoids most such corrections.
 
 ## Rules that must always hold
 1. I save at least what the label says, on the rounded total that I pay.
-2. The "before" price is never above a price that the product had just before the offer.
+2. The "before" total is never more than I'd have paid on any day just before the offer.
 3. If one product really costs less per unit than a similar one, its printed unit price is lower.
    If they cost the same, they print the same.
-4. A printed unit price is never less than what I really pay per unit.
+4. A printed unit price is never less than what I really pay per unit for the packs beside it.
 5. A bigger pack that says it saves money costs less per unit than the smaller one, even when the
    smaller one is on offer.
 6. A group's headline is true of whichever product I pick from the group.
 7. A true claim is left as it is, and a false one is weakened no more than it has to be.
+
+## Other rules
+- Every deal has to save something, even one that only names a price.
+- A label prices one pack, and one set if the offer needs several. Those totals, their "before"
+  totals and their unit prices are for just those baskets, as the checkout rounds them.
+- Unit prices are per 100 g, 100 ml, metre, piece or dose. A category shares one number of decimals.
+- Packs that don't complete a set cost the shelf price. An amount off never takes a set below zero,
+  and a fixed price is charged even if it's above the shelf price.
+- A label with no advertised deal left gets the strongest true one. A bigger-pack claim is only
+  printed if it was advertised.
+- A headline asks for no more packs than it takes to complete a set of every offer in the group, and
+  a tie goes to the fewest. It says "3x2" or "2.ª pieza" only if every offer is of that kind and no
+  percentage says more. A saving of under 1% is given in pesos.
+- A history that starts inside the lookback window is used as far as it goes, with a warning. The
+  warning doesn't change the exit code.
+- Categories are matched whatever their case and outer spaces. SKUs are matched exactly.
+- A catalog is refused whole, at its first mistake: a repeated SKU or price date, an unknown SKU in
+  a running offer, a group or a comparison, a product with no price yet, a category that mixes
+  measures, a comparison across categories, or a running offer that needs more than `max_packs`.
