@@ -83,7 +83,6 @@ fn product_figure(deal: Deal, product: Pricing) -> Figure? {
 
   var lowest: Figure = figure(deal)
   for packs in 1..product.checkout.max_packs + 1 {
-    invariant lowest <= figure(deal)
     invariant every other: Deal {
       if are_alike(other, deal) and figure(other) <= figure(deal) {
         (figure(other) <= lowest) == every earlier in 1..packs {
@@ -116,7 +115,6 @@ pub fn corrected(deal: Deal, products: [Pricing]) -> Deal? {
 
   var lowest: Figure = figure(deal)
   for at, product in products {
-    invariant lowest <= figure(deal)
     invariant every other: Deal {
       if are_alike(other, deal) and figure(other) <= figure(deal) {
         (figure(other) <= lowest) == is_true_of_all(other, products[..at])

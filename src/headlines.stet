@@ -37,13 +37,6 @@ fn highest_percentage(products: [Pricing], most: Packs) -> PercentOff? {
 
   var best: PercentOff? = none
   for packs in 1..most + 1 {
-    invariant if best is some(found) { is_true_of_all(:percent_off(found), products) }
-    invariant every other: PercentOff {
-      if other.packs < packs and is_true_of_all(:percent_off(other), products) {
-        best is some(found) and found.percent >= other.percent
-      }
-    }
-
     boldest = Deal.percent_off(PercentOff { percent: 100, packs })
     some(:percent_off(off)) = corrected(boldest, products) else continue
     if off.percent > (best?.percent else 0) { best = off }

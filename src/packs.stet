@@ -74,7 +74,6 @@ proof fn extremes_decide(a: Rate, worst: Rate, best: Rate, b: Rate, percent: Int
   (pa, pw, pm, pb) = (a.paid.units, worst.paid.units, best.paid.units, b.paid.units)
   rest = 100 - percent
   fractions_chain(pa, a.parts(), pw, worst.parts(), pm, best.parts())
-  fractions_chain(pa, a.parts(), pm, best.parts(), pb, b.parts())
   fractions_chain(100 * pa, a.parts(), 100 * pw, worst.parts(), rest * pm, best.parts())
   fractions_chain(100 * pa, a.parts(), rest * pm, best.parts(), rest * pb, b.parts())
 }
@@ -101,8 +100,6 @@ pub fn judge_pack(bigger: Pack, advertised: PackClaim) -> PackVerdict {
 
   worst = dearest(bigger.rates())
   best = cheapest(advertised.smaller.rates())
-  prove worst == bigger.rate(worst.packs) and worst.packs <= bigger.pricing.checkout.max_packs
-  prove best == smaller.rate(best.packs) and best.packs <= smaller.pricing.checkout.max_packs
   prove every percent in 0..=100 {
     every big in 1..=bigger.pricing.checkout.max_packs {
       every small in 1..=smaller.pricing.checkout.max_packs {

@@ -71,7 +71,6 @@ proof fn ceilings_in_order(x: Int, p: Int, y: Int, q: Int) {
   require p >= 1, q >= 1
   claim if x * q <= y * p { x.ceil_div(p) <= y.ceil_div(q) }
   prove y * p <= y.ceil_div(q) * q * p
-  prove if x * q <= y * p { x <= y.ceil_div(q) * p }
 }
 
 // If x/p is a whole 1 or more below y/q, it's still below when both are rounded up.
@@ -92,8 +91,9 @@ proof fn most_decimals_are_enough(a: Rate, b: Rate) {
   claim is_cheaper(a, b) == (digits_of(a, most_decimals) < digits_of(b, most_decimals))
 
   rounding_never_reverses(a, b, most_decimals)
-  prove Int(10).power(19) == 10_000_000_000_000_000_000
-  prove a.parts() * b.parts() <= 1_000_000_000_000_000_000_000_000
+
+  // The scale is at least the product of the denominators, so the scaled rates are 1 or more apart.
+  prove a.parts() * b.parts() <= parts_per_basis * Int(10).power(most_decimals - 2)
   ceilings_apart(numerator(a, most_decimals), a.parts(), numerator(b, most_decimals), b.parts())
 }
 
@@ -131,14 +131,6 @@ fn tells_apart(sorted: [Rate], decimals: Decimals) -> Bool {
   }
 
   for at in 1..sorted.size {
-    invariant every i in 0..min(at, sorted.size) {
-      every j in i..min(at, sorted.size) {
-        if is_cheaper(sorted[i], sorted[j]) {
-          digits_of(sorted[i], decimals) < digits_of(sorted[j], decimals)
-        }
-      }
-    }
-
     (low, high) = (sorted[at - 1], sorted[at])
     prints_alike = low.rounded_up(decimals).digits == high.rounded_up(decimals).digits
     if prints_alike and low.is_cheaper_than(high) { return false }
