@@ -25,7 +25,8 @@ SPEC.md is a short brief. Each question has the answer that the program uses for
 
 ## Rules that must always hold
 1. I save at least what the label says, on the rounded total that I pay.
-2. The "before" total is never more than I'd have paid on any day just before the offer.
+2. The "before" total is never more than the shelf price would have cost me on any day just before
+   the offer.
 3. If one product really costs less per unit than a similar one, its printed unit price is lower.
    If they cost the same, they print the same.
 4. A printed unit price is never less than what I really pay per unit for the packs beside it.

@@ -56,8 +56,8 @@ These are about the figures, given each product's price, offer and pack size.
 
 - Every deal on a label is delivered by the rounded total of every qualifying basket, and a group's
   headline and corrected claims are delivered for every product in it.
-- A claim is called false only if it is. A true one is kept, and a false one becomes the strongest
-  true claim of its kind for the same number of packs, if there is one.
+- A claim is called false only if it is. A true one is kept, and a false one is weakened no more
+  than it has to be, keeping its kind and its number of packs. If that can't be done, it's withdrawn.
 - Within a category, printed unit prices compare just as the true ones do, ties included. Each is
   its basket's true unit price rounded up, and fewer decimals (down to two) wouldn't keep the order.
 - A bigger pack's printed claim holds however many of either pack are bought, offers included.

@@ -14,6 +14,7 @@ pub data Banner {
 
 pub fn banner_for(group: Group) -> Banner {
   claim result.headline == strongest(group.products)
+  claim result.verdicts == group.claims.map(deal => judge(deal, group.products))
 
   // Whichever product a customer picks, all that the banner may say is true of it.
   claim every product in group.products {

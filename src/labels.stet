@@ -28,7 +28,7 @@ pub data Shelf { name: Text, measure: Measure, decimals: Decimals, labels: List<
 
 // A label prices one pack, and also one set if its offer needs more than that.
 fn rates_shown(pack: Pack) -> List<Rate> {
-  claim every rate in result { rate == pack.rate(rate.packs) }
+  claim result.has(pack.rate(1)) and every rate in result { rate == pack.rate(rate.packs) }
 
   set_packs: Packs = pack.pricing.offer?.packs() else 1
   if set_packs == 1 { [pack.rate(1)] } else { [pack.rate(1), pack.rate(set_packs)] }
@@ -74,8 +74,21 @@ spec fn is_honest(label: Label) -> Bool {
   has_true_prices and has_true_savings and has_true_comparisons
 }
 
+// An empty label would be honest too, so this says what it has to show.
+spec fn is_complete(label: Label) -> Bool {
+  product = label.product
+  shows_what_survived = every verdict in label.verdicts {
+    if verdict.printed is some(deal) { label.claims.has(deal) }
+  }
+
+  shows_what_survived
+    and label.lines.map(line => line.rate) == rates_shown(product.pack)
+    and label.verdicts == product.claims.map(deal => judge(deal, [product.pack.pricing]))
+    and label.pack_verdicts == product.pack_claims.map(other => judge_pack(product.pack, other))
+}
+
 fn label_for(product: Product, decimals: Decimals) -> Label {
-  claim result.product == product and is_honest(result)
+  claim result.product == product and is_honest(result) and is_complete(result)
   claim every line in result.lines {
     rates_shown(product.pack).has(line.rate) and line.unit_price == line.rate.rounded_up(decimals)
   }
@@ -103,15 +116,24 @@ spec fn compare_truly(a: Label, b: Label) -> Bool {
   }
 }
 
+fn all_rates(category: Category) -> List<Rate> {
+  category.products.flat_map(product => rates_shown(product.pack))
+}
+
 pub fn shelf_for(category: Category) -> Shelf {
   claim result.labels.size == category.products.size
   claim every at, label in result.labels { label.product == category.products[at] }
-  claim every label in result.labels { is_honest(label) }
+  claim every label in result.labels { is_honest(label) and is_complete(label) }
+  claim result.decimals == fewest_decimals(all_rates(category))
+  claim every label in result.labels {
+    every line in label.lines { line.unit_price.decimals == result.decimals }
+  }
+
   claim every a in result.labels {
     every b in result.labels { compare_truly(a, b) }
   }
 
-  decimals = fewest_decimals(category.products.flat_map(product => rates_shown(product.pack)))
+  decimals = fewest_decimals(all_rates(category))
   labels = category.products.map(product => label_for(product, decimals))
   Shelf { name: category.name, measure: category.measure, decimals, labels }
 }
