@@ -34,29 +34,61 @@ def random_deal(rng, most_packs):
     ])
 
 
+def random_product(rng, sku, category, units):
+    usual = rng.choice([50, 1003, 8999, rng.randint(20, 30000)])
+    starts = rng.sample(range(-5, 60), rng.randint(0, 3)) + [rng.choice([60, 400])]
+    if rng.random() < 0.1:  # A new product, whose history may start inside the window.
+        starts = [rng.randint(0, 40)]
+    rng.shuffle(starts)
+    return {
+        "sku": sku, "name": f"Producto {sku}", "category": rng.choice([category, category.upper(), f" {category} "]),
+        "contents": {"count": rng.randint(1, 3), "amount": rng.choice([0.125, 1, 7, 10, 399]), "unit": rng.choice(units)},
+        "prices": [{"from": days_ago(n), "price": (usual + rng.choice([0, 0, 1, usual // 9])) / 100} for n in starts],
+    }
+
+
+def random_offers(rng, skus, max_packs):
+    """Most products get one running offer, which they may share, among others that aren't running."""
+    def offer(skus, began, ends):
+        return {"skus": skus, "from": days_ago(began), "until": ends if ends is None else days_ago(ends),
+                "terms": random_deal(rng, min(3, max_packs))}
+
+    offers, left = [], rng.sample(skus, len(skus))
+    while left:
+        size = rng.choice([1, 1, 2, 3])
+        sharing, left = left[:size], left[size:]
+        if rng.random() < 0.9:
+            offers.append(offer(sharing, rng.choice([0, rng.randint(1, 20)]), rng.choice([None, 0, -3])))
+    offers.append(offer(rng.sample(skus, 3) + ["DISCONTINUED"], 25, rng.choice([1, 10])))
+    offers.append(offer(rng.sample(skus, 3), -1, rng.choice([None, -3])))
+    rng.shuffle(offers)
+    return offers
+
+
 def random_catalog(rng):
     max_packs = rng.choice([2, 5, 10])
-    units = rng.choice([["g", "kg"], ["ml", "l"], ["piece"], ["dose"], ["m"]])
-    skus, products, offers = list("ABCDEF"), [], []
-    for sku in skus:
-        usual, terms = rng.choice([50, 1003, 8999, rng.randint(20, 30000)]), random_deal(rng, 2 + (max_packs > 2))
-        starts = rng.sample(range(-5, 60), rng.randint(0, 2)) + [rng.choice([60, 400])]
-        products.append({
-            "sku": sku, "name": sku, "category": "All",
-            "contents": {"count": rng.randint(1, 3), "amount": rng.choice([1, 7, 10, 399]), "unit": rng.choice(units)},
-            "prices": [{"from": days_ago(n), "price": (usual + rng.choice([0, 0, 1, usual // 9])) / 100} for n in starts],
-            "claims": [terms, random_deal(rng, 3)],
-            "better_value_than": [{"sku": rng.choice(skus), "percent": rng.choice([None, 10, 90])}],
-        })
-        if rng.random() < 0.9:
-            offers.append({"skus": [sku], "from": days_ago(rng.randint(-1, 20)), "terms": terms,
-                           "until": rng.choice([None, days_ago(-3)])})
+    units = {name: rng.choice([["g", "kg"], ["ml", "l"], ["piece"], ["dose"], ["m"]])
+             for name in ["Jabón", "Jabon", "Gasas"][:rng.randint(1, 3)]}
+    categories = {sku: rng.choice(list(units)) for sku in "ABCDEFGH"}
+    skus = list(categories)
+    products = [random_product(rng, sku, name, units[name]) for sku, name in categories.items()]
+    offers = random_offers(rng, skus, max_packs)
+    for product in products:
+        sku = product["sku"]
+        product["claims"] = [(running_offer(offers, sku) or offers[0])["terms"], random_deal(rng, 3)]
+        similar = [other for other in skus if categories[other] == categories[sku]]
+        product["better_value_than"] = [{"sku": rng.choice(similar), "percent": rng.choice([None, 10, 90])}]
     return {
         "date": str(TODAY), "lookback_days": rng.choice([7, 30]), "products": products, "offers": offers,
         "checkout": {"round_to": rng.choice([0.01, 0.01, 0.1, 0.5, 1]), "max_packs": max_packs,
                      "rounding": rng.choice(["nearest", "up", "down"])},
-        "groups": [{"name": "G", "skus": rng.sample(skus, size), "claims": [random_deal(rng, 3)]} for size in (1, 2, 3)],
+        "groups": [{"name": f"G{at}", "skus": members, "claims": [random_deal(rng, 3)]}
+                   for at, members in enumerate([rng.sample(skus, size) for size in (1, 2, 3)])],
     }
+
+
+def running_offer(offers, sku):
+    return next((o for o in offers if sku in o["skus"] and o["from"] <= str(TODAY) <= (o["until"] or "9999")), None)
 
 
 def set_size(deal):
@@ -79,7 +111,8 @@ def cost_under(deal, packs, price):
 class Product:
     def __init__(self, entry, catalog):
         def price_on(day):
-            return pesos(max((p["from"], p["price"]) for p in entry["prices"] if p["from"] <= days_ago(day))[1])
+            earlier = [(p["from"], p["price"]) for p in entry["prices"] if p["from"] <= days_ago(day)]
+            return pesos(max(earlier)[1]) if earlier else None
 
         def rounded(amount):
             step = pesos(checkout["round_to"])
@@ -87,11 +120,12 @@ class Product:
             return rule[checkout["rounding"]](amount / step) * step
 
         checkout, contents = catalog["checkout"], entry["contents"]
-        offer = next((o for o in catalog["offers"] if entry["sku"] in o["skus"] and o["from"] <= str(TODAY)), None)
+        offer = running_offer(catalog["offers"], entry["sku"])
         window = (TODAY - date.fromisoformat(offer["from"])).days + catalog["lookback_days"] if offer else 0
-        lowest = min(price_on(day) for day in range(window + 1))
+        lowest = min(filter(None, map(price_on, range(window + 1))))
+        self.has_short_history = price_on(window) is None
         self.entry, self.set_size = entry, set_size(offer["terms"]) if offer else 1
-        self.size = contents["count"] * contents["amount"] * F(BASES[contents["unit"]])
+        self.size = contents["count"] * F(str(contents["amount"])) * F(BASES[contents["unit"]])
         self.baskets = range(1, checkout["max_packs"] + 1)
         self.before = {n: rounded(n * lowest) for n in self.baskets}
         self.paid = {n: rounded(cost_under(offer["terms"], n, price_on(0)) if offer else n * price_on(0)) for n in self.baskets}
@@ -128,6 +162,7 @@ def read_deal(text):
 
 def check_label(report, product, products, decimals):
     """Returns the true and the printed unit price of each of the label's baskets."""
+    assert (report["name"], report["short_history"]) == (product.entry["name"], product.has_short_history)
     unit_prices = []
     for line in report["label"]:
         if m := re.fullmatch(r"(?:(\d+) por )?\$(\S+)(?: \(antes \$(\S+)\))? · \$(\S+) por .+", line):
@@ -137,7 +172,7 @@ def check_label(report, product, products, decimals):
             assert len(m[4].split(".")[1]) == decimals, line
             assert 0 <= pesos(m[4]) - product.unit_price[n] < F(1, 10**decimals), line
             unit_prices.append((product.unit_price[n], pesos(m[4])))
-        elif m := re.fullmatch(r"Cuesta (?:(\d+)% )?menos por .+ que (.+)", line):
+        elif m := re.fullmatch(r"Cuesta (?:(\d+)% )?menos por .+ que Producto (.+)", line):
             assert product.undercuts(products[m[2]], int(m[1] or 0)), line
         else:
             assert product.keeps(read_deal(line)), line
@@ -150,6 +185,16 @@ def check_label(report, product, products, decimals):
     return unit_prices
 
 
+def check_category(report, members, products):
+    decimals, labels = report["decimals"], report["products"]
+    assert report["name"] == members[0].entry["category"]
+    assert [label["sku"] for label in labels] == [member.entry["sku"] for member in members]
+    pairs = [pair for label, member in zip(labels, members) for pair in check_label(label, member, products, decimals)]
+    assert all((a < b) == (printed_a < printed_b) for a, printed_a in pairs for b, printed_b in pairs)
+    true_prices = {price for price, _ in pairs}
+    assert decimals == 2 or len({math.ceil(price * 10 ** (decimals - 1)) for price in true_prices}) < len(true_prices)
+
+
 def check_group(report, group, members):
     def holds(deal):
         return all(member.keeps(deal) for member in members)
@@ -159,7 +204,7 @@ def check_group(report, group, members):
 
     percent = 0
     if "headline" in report:
-        deal = read_deal(re.fullmatch(r"G: (.+?)( en cada producto|, en piezas del mismo producto)", report["headline"])[1])
+        deal = read_deal(re.fullmatch(rf"{group['name']}: (.+?)( en cada producto|, en piezas del mismo producto)", report["headline"])[1])
         assert holds(deal), deal
         if deal["type"] != "amount_off":
             percent = math.floor(100 - cost_under(deal, set_size(deal), F(100)) / set_size(deal))
@@ -174,18 +219,18 @@ def check(catalog):
     report = json.loads(run.stdout)
     products = {entry["sku"]: Product(entry, catalog) for entry in catalog["products"]}
 
-    [category] = report["categories"]
-    decimals, labels = category["decimals"], category["products"]
-    assert [label["sku"] for label in labels] == list(products)
-    pairs = [pair for label in labels for pair in check_label(label, products[label["sku"]], products, decimals)]
-    assert all((a < b) == (printed_a < printed_b) for a, printed_a in pairs for b, printed_b in pairs)
-    true_prices = {price for price, _ in pairs}
-    assert decimals == 2 or len({math.ceil(price * 10 ** (decimals - 1)) for price in true_prices}) < len(true_prices)
+    categories = {}
+    for product in products.values():
+        categories.setdefault(product.entry["category"].strip().lower(), []).append(product)
+    for category_report, members in zip(report["categories"], categories.values(), strict=True):
+        check_category(category_report, members, products)
 
     for group_report, group in zip(report["groups"], catalog["groups"], strict=True):
         check_group(group_report, group, [products[sku] for sku in group["skus"]])
 
+    labels = [label for category in report["categories"] for label in category["products"]]
     outcomes = [finding["outcome"] for part in labels + report["groups"] for finding in part["findings"]]
+    assert (report["date"], report["advertised_claims"]) == (catalog["date"], len(outcomes))
     assert report["false_claims"] == len(outcomes) - outcomes.count("holds")
     assert run.returncode == (report["false_claims"] > 0)
     return outcomes
