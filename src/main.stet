@@ -18,6 +18,15 @@ data Options {
 Options is cli.Cli { catalog as "CATALOG", as_json as "--json" }
 
 fn run(options: Options) -> u8 {
+  // It prints the whole report on the catalog that it read, and its code says if a claim is false.
+  claim if succeeds {
+    any catalog.read(_) returned listed {
+      whole = audit_of(listed)
+      report = if options.as_json { json_report(whole) } else { text_report(whole) }
+      io.printed() == report.bytes and result == if whole.tally().untrue == 0 { 0 } else { 1 }
+    }
+  }
+
   audit = audit_of(catalog.read(io.reader_or_stdin(options.catalog.path()).read_all()))
   io.write_stdout(if options.as_json { json_report(audit) } else { text_report(audit) })
   if audit.tally().untrue == 0 { 0 } else { 1 }

@@ -109,6 +109,51 @@ test "it exits with 0 if no claim is false" with scenarios {
   })
 }
 
+test "every category is reported, and a false claim in the last one counts" with scenarios {
+  input = `
+    {
+      "date": "2027-01-07",
+      "products": [
+        {"sku": "J1", "name": "Barra", "category": "Jabón", "contents": {"amount": 90, "unit": "g"},
+         "prices": [{"from": "2026-06-01", "price": 18}]},
+        {"sku": "G", "name": "Gasa", "category": "Gasas", "contents": {"amount": 5, "unit": "m"},
+         "prices": [{"from": "2026-06-01", "price": 30}],
+         "claims": [{"type": "percent_off", "percent": 10}]},
+        {"sku": "J2", "name": "Caja", "category": "jabón", "contents": {"amount": 1, "unit": "kg"},
+         "prices": [{"from": "2026-06-01", "price": 150}]}
+      ],
+      "offers": [{"skus": ["G"], "from": "2027-01-01", "until": "2027-01-06",
+                  "terms": {"type": "percent_off", "percent": 10}}]
+    }
+    `
+
+  stdout = `
+    Labels for 2027-01-07
+
+    == Jabón ==
+
+    J1  Barra
+      | $18.00 · $20.00 por 100 g
+
+    J2  Caja
+      | $150.00 · $15.00 por 100 g
+
+    == Gasas ==
+
+    G  Gasa
+      | $30.00 · $6.00 por metro
+      withdrawn: "10% de descuento"
+        1 × G costs $30.00 against $30.00 before, which saves nothing
+
+    False claims: 1 of 1
+
+    `
+
+  with_tool(() => {
+    expect run_command("-", input: input) == CommandResult { exit_code: 1, stdout }
+  })
+}
+
 fn refusal(message: Str) -> CommandResult {
   CommandResult { exit_code: 2, stderr: "honest-labels: {message}\n" }
 }
