@@ -17,6 +17,32 @@ pub Checkout is Json
 // An amount before rounding, in hundredths of a centavo, which a whole percentage never splits.
 type Exact = Int where 0 <= it <= 10_000_000_000_000
 
+// What a basket costs before rounding, in hundredths of a centavo: the shelf price of every pack,
+// less what the offer takes off each complete set. The code adds up the sets instead, and shares
+// no helper with this, so that a slip in either one shows.
+pub spec fn exact_total(price: Price, offer: Deal?, packs: Int) -> Int {
+  one = price.units * 100
+  terms = offer else return packs * one
+  packs * one - match terms {
+    :percent_off(off) => packs / off.packs * (off.packs * price.units * off.percent)
+    :amount_off(off) => packs / off.packs * min(off.amount.units * 100, off.packs * one)
+    :second_item(off) => packs / 2 * (price.units * off.percent)
+    :buy_pay(multi) => packs / multi.buy * ((multi.buy - multi.pay) * one)
+    :price(fixed) => packs / fixed.packs * (fixed.packs * one - fixed.price.units * 100)
+  }
+}
+
+// Whether the total is that exact amount, rounded to the checkout's step and in its direction.
+pub spec fn is_rounding_of(total: Total, amount: Int, checkout: Checkout) -> Bool {
+  step = checkout.round_to.units * 100
+  added = total.units * 100 - amount
+  total.units % checkout.round_to.units == 0 and match checkout.rounding {
+    :nearest => -step < 2 * added <= step
+    :up => 0 <= added < step
+    :down => -step < added <= 0
+  }
+}
+
 fn exact(amount: Price) -> Int { amount.units * 100 }
 
 fn cost_of_set(price: Price, terms: Deal) -> Int {
@@ -34,18 +60,14 @@ fn cost_of_set(price: Price, terms: Deal) -> Int {
 
 // Packs that don't complete a set cost the shelf price.
 fn unrounded_total(price: Price, offer: Deal?, packs: Packs) -> Exact {
+  claim result == exact_total(price, offer, packs)
+
   terms = offer else return exact(price) * packs
   packs / terms.packs() * cost_of_set(price, terms) + packs % terms.packs() * exact(price)
 }
 
 fn Checkout.round(self, amount: Exact) -> Total {
-  spec unit = @round_to.units * 100
-  claim result.units % @round_to.units == 0
-  claim match @rounding {
-    :nearest => -unit < 2 * (result.units * 100 - amount) <= unit
-    :up => 0 <= result.units * 100 - amount < unit
-    :down => 0 <= amount - result.units * 100 < unit
-  }
+  claim is_rounding_of(result, amount, self)
 
   step = @round_to.units * 100
   steps = match @rounding {
@@ -58,5 +80,20 @@ fn Checkout.round(self, amount: Exact) -> Total {
 }
 
 pub fn Checkout.total(self, price: Price, offer: Deal?, packs: Packs) -> Total {
+  claim is_rounding_of(result, exact_total(price, offer, packs), self)
+
   @round(unrounded_total(price, offer, packs))
+}
+
+// However the checkout rounds, a lower shelf price never makes a basket dearer.
+pub proof fn lower_price_costs_no_more(checkout: Checkout, low: Price, high: Price, packs: Packs) {
+  claim if low <= high {
+    checkout.total(low, none, packs) <= checkout.total(high, none, packs)
+  }
+}
+
+// Only a fixed price, which may be above the shelf price, can leave a customer worse off.
+pub proof fn a_discount_costs_no_more(checkout: Checkout, price: Price, terms: Deal, packs: Packs) {
+  claim terms is :price(_)
+    or checkout.total(price, terms, packs) <= checkout.total(price, none, packs)
 }

@@ -1,5 +1,5 @@
 // Tests a claimed saving against the checkout's rounded totals.
-import ./checkout { Checkout }
+import ./checkout { Checkout, exact_total, is_rounding_of }
 import ./deals { Deal }
 import ./money { Packs, Pesos, Price, Total }
 
@@ -16,6 +16,10 @@ pub data Pricing {
 pub data Basket { packs: Packs, before: Total, paid: Total }
 
 pub fn Pricing.basket(self, packs: Packs) -> Basket {
+  claim result.packs == packs
+  claim is_rounding_of(result.before, exact_total(@reference_price, none, packs), @checkout)
+  claim is_rounding_of(result.paid, exact_total(@shelf_price, @offer, packs), @checkout)
+
   Basket {
     packs,
     before: @checkout.total(@reference_price, none, packs),
