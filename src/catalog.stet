@@ -3,10 +3,11 @@
 import json { Json }
 import time { Date }
 import unicode
-import ./checkout { Checkout }
+import ./checkout { Checkout, lower_price_costs_no_more }
 import ./contents { Contents, Measure }
 import ./deals { Deal, Percent }
-import ./history { PriceChange, price_on, reference_price }
+import ./history { PriceChange, is_lowest_price, price_on, reference_price, was_price_on }
+import ./money { Packs, Price }
 import ./packs { Pack, PackClaim }
 import ./savings { Pricing }
 
@@ -82,7 +83,28 @@ pub data Invalid { sku: Text, problem: Problem }
 // An offer without its list of SKUs, which may be long.
 data RunningOffer { from: Date, terms: Deal }
 
+spec fn applies_to(offer: Offer, sku: Name, date: Date) -> Bool {
+  offer.skus.has(sku)
+    and offer.from.day_number() <= date.day_number()
+    and if offer.until is some(last) { date.day_number() <= last.day_number() }
+}
+
+// Whether this is the one offer that's running on a product, or none if there isn't one.
+spec fn is_offer_on(running: RunningOffer?, sku: Name, offers: [Offer], date: Date) -> Bool {
+  (running is not none) == offers.any(offer => applies_to(offer, sku, date))
+    and every offer in offers {
+      if applies_to(offer, sku, date) {
+        running is some(found) and found.from == offer.from and found.terms == offer.terms
+      }
+    }
+}
+
 fn running_offers(file: CatalogFile) -> Map<Text, RunningOffer> {
+  claim if succeeds { file.products.all_distinct(entry => entry.sku) }
+  claim if succeeds {
+    every sku: Name { is_offer_on(result.get(sku), sku, file.offers, file.date) }
+  }
+
   var skus = Set<Text>()
   for entry in file.products {
     if skus.has(entry.sku) { fail Invalid { sku: entry.sku, problem: :repeated_sku } }
@@ -90,9 +112,24 @@ fn running_offers(file: CatalogFile) -> Map<Text, RunningOffer> {
   }
 
   var running = Map<Text, RunningOffer>()
-  for offer in file.offers {
+  for at, offer in file.offers {
+    invariant every sku: Name {
+      is_offer_on(running.get(sku), sku, file.offers[..at], file.date)
+    }
+
     if not offer.is_running(file.date) { continue }
-    for sku in Set.of(offer.skus) {
+    spec earlier = running
+    offered = Set.of(offer.skus)
+    for sku in offered {
+      invariant every other: Name {
+        if offer.skus.has(other) and not _rest.has(other) {
+          not earlier.has(other)
+            and running.get(other) == RunningOffer { from: offer.from, terms: offer.terms }
+        } else {
+          running.get(other) == earlier.get(other)
+        }
+      }
+
       if not skus.has(sku) { fail Invalid { sku, problem: :unknown_sku } }
       if running.has(sku) { fail Invalid { sku, problem: :two_offers } }
       running[sku] = RunningOffer { from: offer.from, terms: offer.terms }
@@ -105,7 +142,51 @@ fn running_offers(file: CatalogFile) -> Map<Text, RunningOffer> {
 // A product as it's sold today, before any claims about it.
 data Listing { pack: Pack, category_key: Text, has_short_history: Bool }
 
+// Whether the product is priced as the file says, on the file's date. A saving is measured against
+// the lowest shelf price from `lookback_days` before its offer began.
+spec fn is_pricing_of(pricing: Pricing, entry: ProductEntry, file: CatalogFile) -> Bool {
+  today = file.date.day_number()
+  has_its_offer = every offer in file.offers {
+    if applies_to(offer, entry.sku, file.date) {
+      opens = offer.from.day_number() - file.lookback_days
+      pricing.offer == offer.terms
+        and is_lowest_price(entry.prices, pricing.reference_price, opens, today)
+    }
+  }
+
+  has_no_other_offer = file.offers.any(offer => applies_to(offer, entry.sku, file.date))
+    or (pricing.offer is none and pricing.reference_price == pricing.shelf_price)
+
+  pricing.sku == entry.sku
+    and pricing.checkout == file.checkout
+    and was_price_on(entry.prices, pricing.shelf_price, today)
+    and has_its_offer
+    and has_no_other_offer
+}
+
+// The "before" total is never more than the same packs would have cost on a day in the window.
+pub proof fn before_is_never_inflated(
+  pricing: Pricing,
+  entry: ProductEntry,
+  file: CatalogFile,
+  offer: Offer,
+  day: Int,
+  price: Price,
+  packs: Packs,
+) {
+  require is_pricing_of(pricing, entry, file)
+  require file.offers.has(offer), applies_to(offer, entry.sku, file.date)
+  require offer.from.day_number() - file.lookback_days <= day <= file.date.day_number()
+  require was_price_on(entry.prices, price, day)
+  claim pricing.basket(packs).before <= file.checkout.total(price, none, packs)
+
+  lower_price_costs_no_more(file.checkout, pricing.reference_price, price, packs)
+}
+
 fn listing_of(entry: ProductEntry, offer: RunningOffer?, file: CatalogFile) -> Listing {
+  proved require is_offer_on(offer, entry.sku, file.offers, file.date)
+  claim if succeeds { is_pricing_of(result.pack.pricing, entry, file) }
+
   sku = entry.sku
   if Set.of(entry.prices.map(change => change.from)).size < entry.prices.size {
     fail Invalid { sku, problem: :repeated_date }

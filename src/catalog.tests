@@ -46,6 +46,12 @@ test "a running offer is measured against the lowest recent price" {
   expect products(shorter)[0].pack.pricing.reference_price == 25
 }
 
+test "the window opens before the offer's first day, and not before the labels' date" {
+  // The offer began on 1 January, so 2 December is the first day that counts.
+  (rise, reference) = each(("2026-12-02", Price(25)), ("2026-12-03", Price(20)))
+  expect products(read_with("2026-12-28", rise))[0].pack.pricing.reference_price == reference
+}
+
 test "an offer runs from its first day to its last" {
   expect products(read(sample)).map(product => product.pack.pricing.offer is not none)
     == [true, false]

@@ -12,6 +12,27 @@ spec fn is_in_force(history: [PriceChange], change: PriceChange, day: Int) -> Bo
   }
 }
 
+// Whether this was the shelf price on that day.
+pub spec fn was_price_on(history: [PriceChange], price: Price, day: Int) -> Bool {
+  any change in history { change.price == price and is_in_force(history, change, day) }
+}
+
+// Whether the price is the lowest that the shelf had from `first_day` to `last_day`: it was the
+// price on one of those days, and none of them had a lower one.
+pub spec fn is_lowest_price(
+  history: [PriceChange],
+  price: Price,
+  first_day: Int,
+  last_day: Int,
+) -> Bool {
+  was_charged = any day in first_day..=last_day { was_price_on(history, price, day) }
+  was_charged and every change in history {
+    every day in first_day..=last_day {
+      if is_in_force(history, change, day) { price <= change.price }
+    }
+  }
+}
+
 // Returns the change that set the price on that day, or none if the history starts later.
 fn change_on(history: [PriceChange], day: Int) -> PriceChange? {
   claim match result {
@@ -25,6 +46,11 @@ fn change_on(history: [PriceChange], day: Int) -> PriceChange? {
 }
 
 pub fn price_on(history: [PriceChange], date: Date) -> Price? {
+  claim match result {
+    some(price) => was_price_on(history, price, date.day_number())
+    none => every change in history { change.from.day_number() > date.day_number() }
+  }
+
   change_on(history, date.day_number())?.price
 }
 
@@ -36,25 +62,22 @@ pub fn reference_price(
   lookback_days: Size,
   today: Date,
 ) -> Price? {
+  proved require offer_began.day_number() <= today.day_number()
   spec opens = offer_began.day_number() - lookback_days
 
-  // No day in the window had a lower price, and it's a price that the product really had.
   claim if result is some(reference) {
-    every change in history {
-      every day in opens..=today.day_number() {
-        if is_in_force(history, change, day) { reference <= change.price }
-      }
-    }
+    is_lowest_price(history, reference, opens, today.day_number())
   }
 
-  claim if result is some(reference) { history.any(change => change.price == reference) }
-  claim if offer_began.day_number() <= today.day_number() {
-    (result is none) == history.all(change => change.from.day_number() > today.day_number())
-  }
+  claim (result is none) == history.all(change => change.from.day_number() > today.day_number())
 
   first_day = offer_began.day_number() - lookback_days
   since = change_on(history, first_day)?.from.day_number() else first_day
-  history
+  lowest = try history
     .filter(change => since <= change.from.day_number() <= today.day_number())
-    .min_by(change => change.price)?.price
+    .min_by(change => change.price)
+
+  // It was the price on the day that it began, or else on the window's first day.
+  prove was_price_on(history, lowest.price, max(lowest.from.day_number(), first_day))
+  lowest.price
 }
