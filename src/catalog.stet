@@ -183,9 +183,19 @@ pub proof fn before_is_never_inflated(
   lower_price_costs_no_more(file.checkout, pricing.reference_price, price, packs)
 }
 
+spec fn is_pack_of(pack: Pack, entry: ProductEntry, file: CatalogFile) -> Bool {
+  pack.name == entry.name
+    and pack.parts == entry.contents.parts()
+    and is_pricing_of(pack.pricing, entry, file)
+}
+
+spec fn is_listing_of(listing: Listing, entry: ProductEntry, file: CatalogFile) -> Bool {
+  is_pack_of(listing.pack, entry, file) and listing.category_key == unicode.name_key(entry.category)
+}
+
 fn listing_of(entry: ProductEntry, offer: RunningOffer?, file: CatalogFile) -> Listing {
   proved require is_offer_on(offer, entry.sku, file.offers, file.date)
-  claim if succeeds { is_pricing_of(result.pack.pricing, entry, file) }
+  claim if succeeds { is_listing_of(result, entry, file) }
 
   sku = entry.sku
   if Set.of(entry.prices.map(change => change.from)).size < entry.prices.size {
@@ -223,6 +233,44 @@ fn listing_of(entry: ProductEntry, offer: RunningOffer?, file: CatalogFile) -> L
   }
 }
 
+// Whether these are the file's products by SKU, and no others.
+spec fn are_listings_of(listings: Map<Text, Listing>, file: CatalogFile) -> Bool {
+  has_every_entry = every entry in file.products {
+    listings.get(entry.sku) is some(listing) and is_listing_of(listing, entry, file)
+  }
+
+  has_every_entry and every sku, listing in listings {
+    any entry in file.products { entry.sku == sku and is_listing_of(listing, entry, file) }
+  }
+}
+
+fn listings_of(file: CatalogFile) -> Map<Text, Listing> {
+  claim if succeeds { file.products.all_distinct(entry => entry.sku) }
+  claim if succeeds { are_listings_of(result, file) }
+
+  offers = running_offers(file)
+  var listings = Map<Text, Listing>()
+  for entry in file.products {
+    listings[entry.sku] = listing_of(entry, offers.get(entry.sku), file)
+  }
+
+  listings
+}
+
+// Whether the product has the entry's pack and all of its claims, each against the pack it names.
+spec fn is_product_of(product: Product, entry: ProductEntry, file: CatalogFile) -> Bool {
+  is_pack_of(product.pack, entry, file)
+    and product.claims == entry.claims
+    and product.pack_claims.size == entry.better_value_than.size
+    and every at, comparison in entry.better_value_than {
+      product.pack_claims[at].percent == comparison.percent and any other in file.products {
+        other.sku == comparison.sku
+          and unicode.name_key(other.category) == unicode.name_key(entry.category)
+          and is_pack_of(product.pack_claims[at].smaller, other, file)
+      }
+    }
+}
+
 fn product_of(entry: ProductEntry, listing: Listing, listings: Map<Text, Listing>) -> Product {
   pack_claims = entry.better_value_than.map(comparison => {
     other = listings.get(comparison.sku)
@@ -242,9 +290,34 @@ fn product_of(entry: ProductEntry, listing: Listing, listings: Map<Text, Listing
   }
 }
 
-fn categories_of(entries: [ProductEntry], listings: Map<Text, Listing>) -> List<Category> {
+spec fn is_filed_in(category: Category, entry: ProductEntry, file: CatalogFile) -> Bool {
+  unicode.name_key(category.name) == unicode.name_key(entry.category)
+    and category.measure == entry.contents.unit.measure
+    and any product in category.products { is_product_of(product, entry, file) }
+}
+
+// Whether each product is in the one category with its name, and nothing else is in any.
+spec fn are_categories_of(categories: [Category], file: CatalogFile) -> Bool {
+  categories.sum(category => category.products.size) == file.products.size
+    and categories.all_distinct(category => unicode.name_key(category.name))
+    and every entry in file.products {
+      any category in categories { is_filed_in(category, entry, file) }
+    }
+}
+
+fn categories_of(file: CatalogFile, listings: Map<Text, Listing>) -> List<Category> {
+  proved require are_listings_of(listings, file)
+  claim if succeeds { are_categories_of(result, file) }
+
   var categories = Map<Text, Category>()
-  for entry in entries {
+  for at, entry in file.products {
+    invariant categories.values().sum(category => category.products.size) == at
+    invariant every key, category in categories { key == unicode.name_key(category.name) }
+    invariant every done in file.products[..at] {
+      categories.get(unicode.name_key(done.category)) is some(category)
+        and is_filed_in(category, done, file)
+    }
+
     listing = listings.get(entry.sku) else panic("every entry is listed")
     measure = entry.contents.unit.measure
     edit category = categories.get_or_insert(listing.category_key, Category {
@@ -254,32 +327,67 @@ fn categories_of(entries: [ProductEntry], listings: Map<Text, Listing>) -> List<
     })
 
     if category.measure != measure { fail Invalid { sku: entry.sku, problem: :other_measure } }
-    category.products.push(product_of(entry, listing, listings))
+    product = product_of(entry, listing, listings)
+    prove is_product_of(product, entry, file)
+    category.products.push(product)
   }
 
   categories.values()
 }
 
-fn group_of(entry: GroupEntry, listings: Map<Text, Listing>) -> Group {
-  products = Set.of(entry.skus).map(sku => {
-    listing = listings.get(sku) else fail Invalid { sku, problem: :unknown_sku }
-    listing.pack.pricing
-  })
+// Whether the group has all of the entry's claims, and just the products that it names.
+spec fn is_group_of(group: Group, entry: GroupEntry, file: CatalogFile) -> Bool {
+  has_every_sku = every sku in entry.skus { group.products.any(product => product.sku == sku) }
+  has_no_others = every product in group.products {
+    any listed in file.products {
+      entry.skus.has(listed.sku) and is_pricing_of(product, listed, file)
+    }
+  }
 
-  Group { name: entry.name, products, claims: entry.claims }
+  group.name == entry.name and group.claims == entry.claims and has_every_sku and has_no_others
+}
+
+spec fn are_groups_of(groups: [Group], file: CatalogFile) -> Bool {
+  groups.size == file.groups.size
+    and every at, group in groups { is_group_of(group, file.groups[at], file) }
+}
+
+fn groups_of(file: CatalogFile, listings: Map<Text, Listing>) -> List<Group> {
+  proved require are_listings_of(listings, file)
+  claim if succeeds { are_groups_of(result, file) }
+
+  var groups = List<Group>()
+  for done, entry in file.groups {
+    invariant groups.size == done
+    invariant every at, group in groups { is_group_of(group, file.groups[at], file) }
+
+    products = Set.of(entry.skus).map(sku => {
+      listing = listings.get(sku) else fail Invalid { sku, problem: :unknown_sku }
+      listing.pack.pricing
+    })
+
+    group = Group { name: entry.name, products, claims: entry.claims }
+    prove is_group_of(group, entry, file)
+    groups.push(group)
+  }
+
+  groups
 }
 
 pub fn read(source: [u8]) -> Catalog {
-  file = json.decode_strict<CatalogFile>(source)
-  offers = running_offers(file)
-  var listings = Map<Text, Listing>()
-  for entry in file.products {
-    listings[entry.sku] = listing_of(entry, offers.get(entry.sku), file)
+  claim if succeeds {
+    given = json.decode_strict<CatalogFile>(source)
+    given.products.all_distinct(entry => entry.sku)
+      and result.date == given.date
+      and are_categories_of(result.categories, given)
+      and are_groups_of(result.groups, given)
   }
 
+  file = json.decode_strict<CatalogFile>(source)
+  listings = listings_of(file)
   Catalog {
     date: file.date,
-    categories: categories_of(file.products, listings),
-    groups: file.groups.map(entry => group_of(entry, listings)),
+    categories: categories_of(file, listings),
+    groups: groups_of(file, listings),
   }
 }
