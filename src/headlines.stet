@@ -1,13 +1,38 @@
 // Chooses the strongest claim that's true of every one of some products.
-import ./corrections { are_alike, corrected }
+import ./corrections { are_alike, corrected, figure }
 import ./deals { AmountOff, BuyPay, Deal, Percent, PercentOff, SecondItem }
 import ./money { Packs, max_price }
 import ./savings { Pricing, is_true_of_all }
+
+spec fn completes_every_set(packs: Int, products: [Pricing]) -> Bool {
+  every product in products {
+    if product.offer is some(terms) { packs % terms.packs() == 0 }
+  }
+}
+
+// Whether a headline may ask for this many packs: the checkout sells that many, and no fewer would
+// complete a set of every offer.
+pub spec fn may_ask_for(packs: Int, products: [Pricing]) -> Bool {
+  products.all(product => packs <= product.checkout.max_packs)
+    and every fewer in 1..packs { not completes_every_set(fewer, products) }
+}
+
+// The share of the total that a deal promises, in whole percent. An amount of pesos promises none.
+spec fn percent_promised(deal: Deal) -> Int {
+  match deal {
+    :percent_off(off) => off.percent
+    :second_item(off) => off.percent / 2
+    :buy_pay(multi) => 100 - (100 * multi.pay).ceil_div(multi.buy)
+    :amount_off(_) | :price(_) => 0
+  }
+}
 
 // The most packs that a headline may ask for: the fewest that complete a set of every offer, or
 // else as many as the checkout sells. Without this limit, "15% off when you buy 10" would often
 // beat "14% off", only because ten packs need no rounding.
 fn most_packs(products: [Pricing]) -> Packs {
+  claim every packs: Packs { may_ask_for(packs, products) == (packs <= result) }
+
   limit = products.map(product => product.checkout.max_packs).min() else return 1
   for packs in 1..limit {
     if products.all(product => packs % (product.offer?.packs() else 1) == 0) { return packs }
@@ -18,6 +43,8 @@ fn most_packs(products: [Pricing]) -> Packs {
 
 // Whether the deal promises at least this percentage of the total.
 fn promises_percent(deal: Deal, percent: Percent) -> Bool {
+  claim result == (percent_promised(deal) >= percent)
+
   match deal {
     :percent_off(off) => off.percent >= percent
     :second_item(off) => off.percent >= 2 * percent
@@ -26,12 +53,17 @@ fn promises_percent(deal: Deal, percent: Percent) -> Bool {
   }
 }
 
-// A tie goes to the fewest packs.
 fn highest_percentage(products: [Pricing], most: Packs) -> PercentOff? {
-  claim if result is some(best) { is_true_of_all(:percent_off(best), products) }
+  claim if result is some(best) {
+    best.packs <= most and is_true_of_all(:percent_off(best), products)
+  }
+
+  // A tie goes to the fewest packs.
   claim every other: PercentOff {
     if other.packs <= most and is_true_of_all(:percent_off(other), products) {
-      result is some(best) and best.percent >= other.percent
+      result is some(best)
+        and (best.percent > other.percent
+          or (best.percent == other.percent and best.packs <= other.packs))
     }
   }
 
@@ -45,10 +77,19 @@ fn highest_percentage(products: [Pricing], most: Packs) -> PercentOff? {
   best
 }
 
+spec fn is_shared_by(deal: Deal, products: [Pricing]) -> Bool {
+  every product in products { product.offer is some(terms) and are_alike(terms, deal) }
+}
+
 // If every product has a second-item offer, or the same N of an "N for M", returns the strongest
 // true claim in those words.
 fn in_shared_words(products: [Pricing]) -> Deal? {
   claim if result is some(deal) { is_true_of_all(deal, products) }
+  claim if result is some(deal) {
+    deal is :second_item(_) | :buy_pay(_) and is_shared_by(deal, products)
+  }
+
+  claim if result is some(deal) { may_ask_for(deal.packs(), products) }
 
   boldest: Deal = match try products.first()?.offer {
     :second_item(_) => :second_item(SecondItem { percent: 100 })
@@ -62,7 +103,17 @@ fn in_shared_words(products: [Pricing]) -> Deal? {
 
 // For a saving of under 1%, which can still be given in pesos.
 fn amount_saved(products: [Pricing], most: Packs) -> Deal? {
-  claim if result is some(deal) { is_true_of_all(deal, products) }
+  claim if result is some(deal) {
+    deal is :amount_off(_) and deal.packs() <= most and is_true_of_all(deal, products)
+  }
+
+  claim every other: AmountOff {
+    if other.packs <= most and is_true_of_all(:amount_off(other), products) {
+      result is some(:amount_off(best))
+        and (best.packs < other.packs
+          or (best.packs == other.packs and best.amount >= other.amount))
+    }
+  }
 
   for packs in 1..=most {
     boldest = Deal.amount_off(AmountOff { amount: max_price, packs })
@@ -75,11 +126,42 @@ fn amount_saved(products: [Pricing], most: Packs) -> Deal? {
 // Returns none if the products have no saving in common.
 pub fn strongest(products: [Pricing]) -> Deal? {
   claim if result is some(headline) { is_true_of_all(headline, products) }
+  claim if result is some(headline) { may_ask_for(headline.packs(), products) }
 
-  // No true percentage is higher.
+  // It only says "3x2" or "2.ª pieza" if every offer does, and it never just names a price.
+  claim if result is some(headline) {
+    match headline {
+      :second_item(_) | :buy_pay(_) => is_shared_by(headline, products)
+      :percent_off(_) | :amount_off(_) => true
+      :price(_) => false
+    }
+  }
+
+  // No true percentage is higher, and a tie between percentages goes to the fewest packs.
   claim every other: PercentOff {
-    if other.packs <= most_packs(products) and is_true_of_all(:percent_off(other), products) {
-      result is some(headline) and promises_percent(headline, other.percent)
+    if may_ask_for(other.packs, products) and is_true_of_all(:percent_off(other), products) {
+      result is some(headline)
+        and percent_promised(headline) >= other.percent
+        and if headline is :percent_off(best) and best.percent == other.percent {
+          best.packs <= other.packs
+        }
+    }
+  }
+
+  // Nothing true in the same words promises more.
+  claim every other: Deal {
+    if result is some(headline) and are_alike(other, headline) and is_true_of_all(other, products) {
+      figure(other) <= figure(headline)
+    }
+  }
+
+  // Even a centavo a set gets a headline. In pesos, it's the most that the fewest packs save.
+  claim every other: AmountOff {
+    if may_ask_for(other.packs, products) and is_true_of_all(:amount_off(other), products) {
+      result is some(headline)
+        and if headline is :amount_off(best) {
+          best.packs < other.packs or (best.packs == other.packs and best.amount >= other.amount)
+        }
     }
   }
 

@@ -42,3 +42,12 @@ test "a percentage replaces those words if it says more" {
 test "a saving of under 1% is given in pesos" {
   expect headline([amount_off(0.50), percent_off(10)]) == amount_off(0.50)
 }
+
+test "a saving of under 1% asks for the fewest packs that get it" {
+  expect headline([amount_off(0.50), amount_off(0.70, packs: 3)]) == amount_off(0.70, packs: 3)
+  expect headline([amount_off(0.01)]) == amount_off(0.01)
+}
+
+test "a second item keeps its words even if it saves under 1% of the pair" {
+  expect headline([second_item(1)]) == second_item(1)
+}

@@ -24,7 +24,7 @@ def pesos(value):
 
 def random_deal(rng, most_packs):
     packs, buy = min(rng.choice([1, 1, 2, 3]), most_packs), rng.randint(2, most_packs)
-    amount = rng.randint(1, 9000) / 100
+    amount = rng.randint(1, rng.choice([60, 9000, 9000])) / 100
     return rng.choice([
         {"type": "percent_off", "percent": rng.choice([1, 15, 25, 33, 50, 100]), "packs": packs},
         {"type": "amount_off", "amount": amount, "packs": packs},
@@ -125,6 +125,7 @@ class Product:
         lowest = min(filter(None, map(price_on, range(window + 1))))
         self.has_short_history = price_on(window) is None
         self.entry, self.set_size = entry, set_size(offer["terms"]) if offer else 1
+        self.offer = offer and offer["terms"]
         self.size = contents["count"] * F(str(contents["amount"])) * F(BASES[contents["unit"]])
         self.baskets = range(1, checkout["max_packs"] + 1)
         self.before = {n: rounded(n * lowest) for n in self.baskets}
@@ -141,6 +142,9 @@ class Product:
         qualifying = [n for n in self.baskets if n % set_size(deal) == 0]
         return bool(qualifying) and all(map(is_delivered, qualifying))
 
+    def centavos_a_set(self, packs):
+        return min(100 * (self.before[n] - self.paid[n]) // (n // packs) for n in self.baskets if n % packs == 0)
+
     def undercuts(self, other, percent):
         return self.size > other.size and all(
             mine < theirs and mine <= theirs * (100 - percent) / 100
@@ -151,13 +155,13 @@ def read_deal(text):
     if m := re.fullmatch(r"(\d+)% de descuento(?: llevando de (\d+) en \2)?", text):
         return {"type": "percent_off", "percent": int(m[1]), "packs": int(m[2] or 1)}
     if m := re.fullmatch(r"Ahorra \$(\S+)(?: por cada (\d+))?", text):
-        return {"type": "amount_off", "amount": m[1], "packs": int(m[2] or 1)}
+        return {"type": "amount_off", "amount": pesos(m[1]), "packs": int(m[2] or 1)}
     if m := re.fullmatch(r"2\.ª pieza (?:(gratis)|a mitad de precio|con (\d+)% de descuento)", text):
         return {"type": "second_item", "percent": 100 if m[1] else int(m[2] or 50)}
     if m := re.fullmatch(r"(\d+)x(\d+)", text):
         return {"type": "buy_pay", "buy": int(m[1]), "pay": int(m[2])}
     m = re.fullmatch(r"(?:A solo|(\d+) por) \$(\S+)", text)
-    return {"type": "price", "price": m[2], "packs": int(m[1] or 1)}
+    return {"type": "price", "price": pesos(m[2]), "packs": int(m[1] or 1)}
 
 
 def check_label(report, product, products, decimals):
@@ -195,6 +199,28 @@ def check_category(report, members, products):
     assert decimals == 2 or len({math.ceil(price * 10 ** (decimals - 1)) for price in true_prices}) < len(true_prices)
 
 
+def share_promised(deal):
+    return 100 - cost_under(deal, set_size(deal), F(100)) / set_size(deal)
+
+
+def strongest(members):
+    """Tries the headlines that NOTES.md allows, from the strongest down."""
+    def first_true(deals):
+        return next((deal for deal in deals if all(member.keeps(deal) for member in members)), None)
+
+    allowed = [n for n in members[0].baskets if n <= math.lcm(*(member.set_size for member in members))]
+    deals = []
+    kinds = {member.offer and (member.offer["type"], member.set_size) for member in members}
+    if kinds == {("second_item", 2)}:
+        deals += [{"type": "second_item", "percent": percent} for percent in range(1, 101)]
+    if kinds == {("buy_pay", buy := members[0].set_size)}:
+        deals += [{"type": "buy_pay", "buy": buy, "pay": pay} for pay in range(1, buy)]
+    deals += [{"type": "percent_off", "percent": percent, "packs": n} for n in allowed for percent in range(1, 101)]
+    in_pesos = [{"type": "amount_off", "amount": centavos / F(100), "packs": n} for n in allowed
+                if (centavos := min(member.centavos_a_set(n) for member in members)) > 0]
+    return first_true(sorted(deals, key=share_promised, reverse=True) + in_pesos)
+
+
 def check_group(report, group, members):
     def holds(deal):
         return all(member.keeps(deal) for member in members)
@@ -202,15 +228,13 @@ def check_group(report, group, members):
     assert [finding["outcome"] == "holds" for finding in report["findings"]] == list(map(holds, group["claims"]))
     assert all(holds(read_deal(finding["printed"])) for finding in report["findings"] if "printed" in finding)
 
-    percent = 0
+    deal = None
     if "headline" in report:
         deal = read_deal(re.fullmatch(rf"{group['name']}: (.+?)( en cada producto|, en piezas del mismo producto)", report["headline"])[1])
         assert holds(deal), deal
-        if deal["type"] != "amount_off":
-            percent = math.floor(100 - cost_under(deal, set_size(deal), F(100)) / set_size(deal))
-    for packs in range(1, math.lcm(*(member.set_size for member in members)) + 1):
-        assert percent == 100 or not holds({"type": "percent_off", "percent": percent + 1, "packs": packs})
-        assert "headline" in report or not holds({"type": "amount_off", "amount": 0.01, "packs": packs})
+    assert deal == strongest(members), deal
+    assert report["without_saving"] == [member.entry["sku"] for member in members if not deal and not strongest([member])]
+    return deal["type"] if deal else "no headline"
 
 
 def check(catalog):
@@ -225,15 +249,15 @@ def check(catalog):
     for category_report, members in zip(report["categories"], categories.values(), strict=True):
         check_category(category_report, members, products)
 
-    for group_report, group in zip(report["groups"], catalog["groups"], strict=True):
-        check_group(group_report, group, [products[sku] for sku in group["skus"]])
+    headlines = [check_group(group_report, group, [products[sku] for sku in group["skus"]])
+                 for group_report, group in zip(report["groups"], catalog["groups"], strict=True)]
 
     labels = [label for category in report["categories"] for label in category["products"]]
     outcomes = [finding["outcome"] for part in labels + report["groups"] for finding in part["findings"]]
     assert (report["date"], report["advertised_claims"]) == (catalog["date"], len(outcomes))
     assert report["false_claims"] == len(outcomes) - outcomes.count("holds")
     assert run.returncode == (report["false_claims"] > 0)
-    return outcomes
+    return outcomes + headlines
 
 
 seen = []
@@ -245,4 +269,6 @@ for seed in range(500):
         raise
 counts = {outcome: seen.count(outcome) for outcome in ("holds", "corrected", "withdrawn")}
 assert min(counts.values()) > 1000, counts
-print(counts)
+headlines = {kind: seen.count(kind) for kind in ("percent_off", "amount_off", "second_item", "buy_pay", "no headline")}
+assert min(headlines.values()) > 20, headlines
+print(counts, headlines)
