@@ -32,8 +32,29 @@ pub type Count = Int where 1 <= it <= 1_000_000
 pub data Contents { count: Count = 1, amount: Amount, unit: Unit }
 pub Contents is Json
 
+// The words that a label has after "por", and how many thousandths of the unit they mean.
+spec fn printed_basis(unit: Unit) -> (Str, Int) {
+  match unit {
+    :g => ("100 g", 100_000)
+    :kg => ("100 g", 100)
+    :ml => ("100 ml", 100_000)
+    :l => ("100 ml", 100)
+    :m => ("metro", 1000)
+    :piece => ("pieza", 1000)
+    :dose => ("dosis", 1000)
+  }
+}
+
+claim every unit: Unit { unit.measure.basis == printed_basis(unit).0 }
+
 // Returns none if the pack holds more than 100,000 times the basis.
 pub fn Contents.parts(self) -> Parts? {
+  spec per_basis = printed_basis(@unit).1
+  claim match result {
+    some(parts) => parts * per_basis == @count * @amount.units * parts_per_basis
+    none => @count * @amount.units > 100_000 * per_basis
+  }
+
   Parts.of(@count * @amount.units * @unit.parts_per_thousandth)
 }
 

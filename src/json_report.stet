@@ -43,6 +43,45 @@ data GroupReport {
   findings: List<Finding>,
 }
 
+// Whether the figures are those of the line's basket. A "before" is given only if it's higher.
+spec fn has_figures_of(report: PriceReport, line: PriceLine) -> Bool {
+  basket = line.basket
+  report.packs == basket.packs
+    and report.total == basket.paid
+    and report.unit_price == line.unit_price.number()
+    and match report.before {
+      some(before) => before == basket.before and before > basket.paid
+      none => basket.before <= basket.paid
+    }
+}
+
+spec fn reports_label(report: ProductReport, label: Label) -> Bool {
+  report.sku == label.product.pack.pricing.sku
+    and report.name == label.product.pack.name
+    and report.claims == label.claims
+    and report.prices.size == label.lines.size
+    and every at, line in label.lines { has_figures_of(report.prices[at], line) }
+}
+
+spec fn reports_shelf(report: CategoryReport, shelf: Shelf) -> Bool {
+  report.name == shelf.name
+    and report.basis == shelf.measure.basis
+    and report.decimals == shelf.decimals
+    and report.products.size == shelf.labels.size
+    and every at, label in shelf.labels { reports_label(report.products[at], label) }
+}
+
+// Whether it has every product and group, with the very figures that were tested.
+spec fn reports_audit(report: Report, audit: Audit) -> Bool {
+  has_shelves = report.categories.size == audit.shelves.size
+    and every at, shelf in audit.shelves { reports_shelf(report.categories[at], shelf) }
+  has_banners = report.groups.size == audit.banners.size and every at, banner in audit.banners {
+    report.groups[at].name == banner.name and report.groups[at].deal == banner.headline
+  }
+
+  report.date == audit.date and has_shelves and has_banners
+}
+
 fn price_report(line: PriceLine) -> PriceReport {
   PriceReport {
     packs: line.basket.packs,
@@ -83,15 +122,19 @@ fn group_report(banner: Banner) -> GroupReport {
   }
 }
 
-pub fn json_report(audit: Audit) -> Text {
+fn report_of(audit: Audit) -> Report {
+  claim reports_audit(result, audit)
+  claim result.advertised_claims == audit.tally().advertised
+  claim result.false_claims == audit.tally().untrue
+
   tally = audit.tally()
-  report = Report {
+  Report {
     date: audit.date,
     categories: audit.shelves.map(shelf => category_report(shelf)),
     groups: audit.banners.map(banner => group_report(banner)),
     advertised_claims: tally.advertised,
     false_claims: tally.untrue,
   }
-
-  json.pretty(json.encode(report)) + "\n"
 }
+
+pub fn json_report(audit: Audit) -> Text { json.pretty(json.encode(report_of(audit))) + "\n" }

@@ -121,6 +121,7 @@ fn all_rates(category: Category) -> List<Rate> {
 }
 
 pub fn shelf_for(category: Category) -> Shelf {
+  claim result.name == category.name and result.measure == category.measure
   claim result.labels.size == category.products.size
   claim every at, label in result.labels { label.product == category.products[at] }
   claim every label in result.labels { is_honest(label) and is_complete(label) }

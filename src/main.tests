@@ -1,5 +1,6 @@
 // These tests run the real main on a simulated machine.
 import server/scenarios { CommandResult, run_command }
+import ./money { Pesos }
 
 const shampoo = `
   {
@@ -78,6 +79,35 @@ test "a bigger pack's label gives the saving that it really has" with scenarios 
   })
 }
 
+test "a unit price and a comparison name the basis that they were worked out for" with scenarios {
+  (unit, unit_price, basis) = each(
+    ("g", "20.00", "100 g"),
+    ("kg", "0.02", "100 g"),
+    ("ml", "20.00", "100 ml"),
+    ("l", "0.02", "100 ml"),
+    ("m", "0.20", "metro"),
+    ("piece", "0.20", "pieza"),
+    ("dose", "0.20", "dosis"),
+  )
+
+  input = `
+    {
+      "date": "2027-01-07",
+      "products": [
+        {"sku": "S", "name": "Chico", "category": "C", "contents": {"amount": 100, "unit": "UNIT"},
+         "prices": [{"from": "2026-06-01", "price": 50}]},
+        {"sku": "L", "name": "Grande", "category": "C", "contents": {"amount": 500, "unit": "UNIT"},
+         "prices": [{"from": "2026-06-01", "price": 100}], "better_value_than": [{"sku": "S"}]}
+      ]
+    }
+    `
+
+  label = "  | $100.00 · ${unit_price} por {basis}\n  | Cuesta menos por {basis} que Chico\n"
+  with_tool(() => {
+    expect run_command("-", input: input.replace("UNIT", unit)).stdout.contains(label)
+  })
+}
+
 test "a group with no headline names the products that prevent one" with scenarios {
   input = shampoo.replace(`"price": 180`, `"price": 200`)
   with_tool(() => {
@@ -97,6 +127,10 @@ test "--json gives the same labels, with their figures" with scenarios {
     small = report.at("categories").item(0).at("products").item(0)
     expect small.at("label").item(0).text() == "$89.99 · $22.50 por 100 ml"
     expect small.at("prices").item(1).at("unit_price").text() == "16.88"
+    expect small.at("prices").item(0).at("before").opt_float() is none
+    expect small.at("prices").item(1).at("packs").int() == 2
+    expect small.at("prices").item(1).at("total").decode<Pesos>() == 134.99
+    expect small.at("prices").item(1).at("before").decode<Pesos>() == 179.98
     expect small.at("claims").item(0).at("percent").int() == 49
     expect small.at("findings").item(1).at("outcome").text() == "withdrawn"
   })

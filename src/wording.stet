@@ -26,6 +26,8 @@ pub fn deal_text(deal: Deal) -> Text {
 
 // Baskets that mix a group's products aren't tested, so a headline doesn't offer them.
 pub fn headline_text(group_name: Str, deal: Deal) -> Text {
+  claim if deal.packs() > 1 { result.ends_with(", en piezas del mismo producto") }
+
   scope = if deal.packs() == 1 { " en cada producto" } else { ", en piezas del mismo producto" }
   "{group_name}: {deal_text(deal)}{scope}"
 }

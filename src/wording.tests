@@ -2,6 +2,17 @@ import ./examples { amount_off, buy_pay, fixed_price, percent_off, second_item }
 
 expect headline_text("Solares", percent_off(15)) == "Solares: 15% de descuento en cada producto"
 
+test "a headline that needs several packs never offers a mixed basket" {
+  (deal, words) = each(
+    (second_item(50), "2.ª pieza a mitad de precio"),
+    (buy_pay(3, 2), "3x2"),
+    (percent_off(33, packs: 3), "33% de descuento llevando de 3 en 3"),
+    (amount_off(0.50, packs: 100), "Ahorra $0.50 por cada 100"),
+  )
+
+  expect headline_text("Solares", deal) == "Solares: {words}, en piezas del mismo producto"
+}
+
 test "each deal names its figure, and its packs if it needs several" {
   expect deal_text(percent_off(20)) == "20% de descuento"
   expect deal_text(percent_off(25, packs: 2)) == "25% de descuento llevando de 2 en 2"

@@ -11,7 +11,10 @@ from datetime import date, timedelta
 from fractions import Fraction as F
 
 TODAY = date(2027, 1, 7)
-BASES = {"g": F(1, 100), "kg": 10, "ml": F(1, 100), "l": 10, "m": 1, "piece": 1, "dose": 1}
+# What each unit of the catalog, and each basis that a label may print, comes to in a common unit.
+UNITS = {"g": (1, "g"), "kg": (1000, "g"), "ml": (1, "ml"), "l": (1000, "ml"),
+         "m": (1, "m"), "piece": (1, "piece"), "dose": (1, "dose")}
+BASES = {"100 g": (100, "g"), "100 ml": (100, "ml"), "metro": (1, "m"), "pieza": (1, "piece"), "dosis": (1, "dose")}
 
 
 def days_ago(days):
@@ -126,7 +129,8 @@ class Product:
         self.has_short_history = price_on(window) is None
         self.entry, self.set_size = entry, set_size(offer["terms"]) if offer else 1
         self.offer = offer and offer["terms"]
-        self.size = contents["count"] * F(str(contents["amount"])) * F(BASES[contents["unit"]])
+        scale, self.unit = UNITS[contents["unit"]]
+        self.size = contents["count"] * F(str(contents["amount"])) * scale
         self.baskets = range(1, checkout["max_packs"] + 1)
         self.before = {n: rounded(n * lowest) for n in self.baskets}
         self.paid = {n: rounded(cost_under(offer["terms"], n, price_on(0)) if offer else n * price_on(0)) for n in self.baskets}
@@ -164,23 +168,30 @@ def read_deal(text):
     return {"type": "price", "price": pesos(m[2]), "packs": int(m[1] or 1)}
 
 
-def check_label(report, product, products, decimals):
+def check_label(report, product, products, decimals, basis):
     """Returns the true and the printed unit price of each of the label's baskets."""
     assert (report["name"], report["short_history"]) == (product.entry["name"], product.has_short_history)
-    unit_prices = []
+    size_of_basis, unit = BASES[basis]
+    assert unit == product.unit
+    unit_prices, prices, deals = [], [], []
     for line in report["label"]:
-        if m := re.fullmatch(r"(?:(\d+) por )?\$(\S+)(?: \(antes \$(\S+)\))? · \$(\S+) por .+", line):
+        if m := re.fullmatch(rf"(?:(\d+) por )?\$(\S+)(?: \(antes \$(\S+)\))? · \$(\S+) por {basis}", line):
             n = int(m[1] or 1)
             assert pesos(m[2]) == product.paid[n], line
             assert (m[3] and pesos(m[3])) == (product.before[n] if product.before[n] > product.paid[n] else None), line
             assert len(m[4].split(".")[1]) == decimals, line
-            assert 0 <= pesos(m[4]) - product.unit_price[n] < F(1, 10**decimals), line
-            unit_prices.append((product.unit_price[n], pesos(m[4])))
-        elif m := re.fullmatch(r"Cuesta (?:(\d+)% )?menos por .+ que Producto (.+)", line):
+            true_price = product.unit_price[n] * size_of_basis
+            assert 0 <= pesos(m[4]) - true_price < F(1, 10**decimals), line
+            unit_prices.append((true_price, pesos(m[4])))
+            prices.append({"packs": n, "total": pesos(m[2]), "unit_price": m[4].replace(",", "")}
+                          | ({"before": pesos(m[3])} if m[3] else {}))
+        elif m := re.fullmatch(rf"Cuesta (?:(\d+)% )?menos por {basis} que Producto (.+)", line):
             assert product.undercuts(products[m[2]], int(m[1] or 0)), line
         else:
-            assert product.keeps(read_deal(line)), line
-    assert len(unit_prices) == len({1, product.set_size})
+            deals.append(read_deal(line))
+            assert product.keeps(deals[-1]), line
+    assert [price["packs"] for price in prices] == sorted({1, product.set_size})
+    assert (report["prices"], report["claims"]) == (prices, deals), "the figures differ from the text"
 
     truths = [product.keeps(deal) for deal in product.entry["claims"]]
     truths += [product.undercuts(products[c["sku"]], c["percent"] or 0) for c in product.entry["better_value_than"]]
@@ -193,7 +204,7 @@ def check_category(report, members, products):
     decimals, labels = report["decimals"], report["products"]
     assert report["name"] == members[0].entry["category"]
     assert [label["sku"] for label in labels] == [member.entry["sku"] for member in members]
-    pairs = [pair for label, member in zip(labels, members) for pair in check_label(label, member, products, decimals)]
+    pairs = [pair for label, member in zip(labels, members) for pair in check_label(label, member, products, decimals, report["basis"])]
     assert all((a < b) == (printed_a < printed_b) for a, printed_a in pairs for b, printed_b in pairs)
     true_prices = {price for price, _ in pairs}
     assert decimals == 2 or len({math.ceil(price * 10 ** (decimals - 1)) for price in true_prices}) < len(true_prices)
@@ -230,9 +241,12 @@ def check_group(report, group, members):
 
     deal = None
     if "headline" in report:
-        deal = read_deal(re.fullmatch(rf"{group['name']}: (.+?)( en cada producto|, en piezas del mismo producto)", report["headline"])[1])
+        m = re.fullmatch(rf"{group['name']}: (.+?)( en cada producto|, en piezas del mismo producto)", report["headline"])
+        deal = read_deal(m[1])
         assert holds(deal), deal
-    assert deal == strongest(members), deal
+        # "En cada producto" would let a customer make up a set from different products.
+        assert (m[2] == " en cada producto") == (set_size(deal) == 1), report["headline"]
+    assert report.get("deal") == deal == strongest(members), deal
     assert report["without_saving"] == [member.entry["sku"] for member in members if not deal and not strongest([member])]
     return deal["type"] if deal else "no headline"
 
@@ -240,7 +254,7 @@ def check_group(report, group, members):
 def check(catalog):
     run = subprocess.run([os.environ["PROGRAM"], "--json", "-"], input=json.dumps(catalog).encode(), capture_output=True)
     assert not run.stderr, run.stderr
-    report = json.loads(run.stdout)
+    report = json.loads(run.stdout, parse_float=F)
     products = {entry["sku"]: Product(entry, catalog) for entry in catalog["products"]}
 
     categories = {}
