@@ -13,6 +13,7 @@ pub data Banner {
 }
 
 pub fn banner_for(group: Group) -> Banner {
+  claim result.name == group.name
   claim result.headline == strongest(group.products)
   claim result.verdicts == group.claims.map(deal => judge(deal, group.products))
 

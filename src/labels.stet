@@ -29,9 +29,22 @@ pub data Shelf { name: Text, measure: Measure, decimals: Decimals, labels: List<
 // A label prices one pack, and also one set if its offer needs more than that.
 fn rates_shown(pack: Pack) -> List<Rate> {
   claim result.has(pack.rate(1)) and every rate in result { rate == pack.rate(rate.packs) }
+  claim result.map(rate => rate.packs) == match pack.pricing.offer {
+    some(terms) if terms.packs() > 1 => [1, terms.packs()]
+    else => [1]
+  }
 
   set_packs: Packs = pack.pricing.offer?.packs() else 1
   if set_packs == 1 { [pack.rate(1)] } else { [pack.rate(1), pack.rate(set_packs)] }
+}
+
+// Whether a label has just the claims that survived, or if none did, the strongest true one.
+spec fn are_claims_for(claims: [Deal], verdicts: [Verdict], pricing: Pricing) -> Bool {
+  if verdicts.any(verdict => verdict.printed is not none) {
+    every deal in claims { verdicts.any(verdict => verdict.printed == deal) }
+  } else {
+    claims.size <= 1 and claims.first() == strongest([pricing])
+  }
 }
 
 // The advertised claims as corrected. If none is left, the strongest true one takes their place.
@@ -41,6 +54,7 @@ fn claims_shown(verdicts: [Verdict], pricing: Pricing) -> List<Deal> {
   }
 
   claim every deal in result { is_true_of_all(deal, [pricing]) }
+  claim are_claims_for(result, verdicts, pricing)
   claim every verdict in verdicts {
     if verdict.printed is some(deal) { result.has(deal) }
   }
@@ -82,6 +96,7 @@ spec fn is_complete(label: Label) -> Bool {
   }
 
   shows_what_survived
+    and are_claims_for(label.claims, label.verdicts, product.pack.pricing)
     and label.lines.map(line => line.rate) == rates_shown(product.pack)
     and label.verdicts == product.claims.map(deal => judge(deal, [product.pack.pricing]))
     and label.pack_verdicts == product.pack_claims.map(other => judge_pack(product.pack, other))

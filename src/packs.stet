@@ -8,6 +8,10 @@ import ./unit_prices { Rate, cheapest, dearest, is_cheaper }
 pub data Pack { name: Text, parts: Parts, pricing: Pricing }
 
 pub fn Pack.rate(self, packs: Packs) -> Rate {
+  // Every claim about a unit price relies on this being the rounded total, offer included.
+  claim result.packs == packs and result.pack_parts == @parts
+  claim result.paid == @pricing.checkout.total(@pricing.shelf_price, @pricing.offer, packs)
+
   Rate { paid: @pricing.basket(packs).paid, packs, pack_parts: @parts }
 }
 
