@@ -115,6 +115,30 @@ test "a group with no headline names the products that prevent one" with scenari
   })
 }
 
+test "a bigger pack that saves under 1% loses its figure" with scenarios {
+  input = shampoo.replace(`"price": 180`, `"price": 168`).replace(`"S"}`, `"S", "percent": 33}`)
+  with_tool(() => {
+    stdout = run_command("-", input: input).stdout
+    expect stdout.contains("  | Cuesta menos por 100 ml que Chico\n")
+    expect stdout.contains(
+      "1 × L for $168.00 is under 1% cheaper per unit than 4 × S for $269.97\n"
+    )
+  })
+}
+
+test "products that each save something may have no saving in common" with scenarios {
+  // L only saves in threes. A pair of S saves a peso, but three round to $269 either way.
+  input = shampoo
+    .replace(`"products"`, `"checkout": {"max_packs": 3, "round_to": 1}, "products"`)
+    .replace("89.99", "89.75")
+    .replace(`"second_item", "percent": 50`, `"amount_off", "amount": 0.10, "packs": 2`)
+    .replace(`"price": 180`, `"price": 500, "packs": 3`)
+  with_tool(() => {
+    stdout = run_command("-", input: input).stdout
+    expect stdout.contains("  no headline: no saving holds for every product\n")
+  })
+}
+
 test "--json gives the same labels, with their figures" with scenarios {
   with_tool(() => {
     run = run_command("--json shampoo.json")

@@ -25,6 +25,11 @@ def pesos(value):
     return F(str(value).replace(",", ""))
 
 
+def two_places(amount):
+    whole, hundredths = divmod(math.floor(amount * 100), 100)
+    return f"{whole:,}.{hundredths:02}"
+
+
 def random_deal(rng, most_packs):
     packs, buy = min(rng.choice([1, 1, 2, 3]), most_packs), rng.randint(2, most_packs)
     amount = rng.randint(1, rng.choice([60, 9000, 9000])) / 100
@@ -136,15 +141,18 @@ class Product:
         self.paid = {n: rounded(cost_under(offer["terms"], n, price_on(0)) if offer else n * price_on(0)) for n in self.baskets}
         self.unit_price = {n: self.paid[n] / n / self.size for n in self.baskets}
 
-    def keeps(self, deal):
-        def is_delivered(n):
-            saving = self.before[n] - self.paid[n]
-            if deal["type"] == "amount_off":
-                return saving >= pesos(deal["amount"]) * n / deal["packs"]
-            return saving > 0 and self.paid[n] <= cost_under(deal, n, self.before[n] / n)
+    def delivers(self, deal, n):
+        saving = self.before[n] - self.paid[n]
+        if deal["type"] == "amount_off":
+            return saving >= pesos(deal["amount"]) * n / deal["packs"]
+        return saving > 0 and self.paid[n] <= cost_under(deal, n, self.before[n] / n)
 
-        qualifying = [n for n in self.baskets if n % set_size(deal) == 0]
-        return bool(qualifying) and all(map(is_delivered, qualifying))
+    def qualifying(self, deal):
+        return [n for n in self.baskets if n % set_size(deal) == 0]
+
+    def keeps(self, deal):
+        baskets = self.qualifying(deal)
+        return bool(baskets) and all(self.delivers(deal, n) for n in baskets)
 
     def centavos_a_set(self, packs):
         return min(100 * (self.before[n] - self.paid[n]) // (n // packs) for n in self.baskets if n % packs == 0)
@@ -166,6 +174,38 @@ def read_deal(text):
         return {"type": "buy_pay", "buy": int(m[1]), "pay": int(m[2])}
     m = re.fullmatch(r"(?:A solo|(\d+) por) \$(\S+)", text)
     return {"type": "price", "price": pesos(m[2]), "packs": int(m[1] or 1)}
+
+
+def check_finding(finding, deal, members):
+    """Checks what the digital team is told about an advertised deal."""
+    assert read_deal(finding["advertised"]) == {key: value if key == "type" else pesos(value) for key, value in deal.items()}
+    if all(member.keeps(deal) for member in members):
+        assert finding == {"advertised": finding["advertised"], "outcome": "holds", "printed": finding["advertised"]}
+        return
+
+    assert finding["outcome"] == ("corrected" if "printed" in finding else "withdrawn")
+    assert "printed" not in finding or all(member.keeps(read_deal(finding["printed"])) for member in members)
+    if set_size(deal) not in members[0].baskets:
+        assert finding["reason"] == "the checkout doesn't sell that many packs at once"
+        return
+
+    member, n = next((member, n) for member in members for n in member.qualifying(deal) if not member.delivers(deal, n))
+    paid, before = member.paid[n], member.before[n]
+    saves = f"${two_places(before - paid)} ({two_places(100 - 100 * paid / before)}%)" if paid < before else "nothing"
+    assert finding["reason"] == (f"{n} × {member.entry['sku']} costs ${two_places(paid)} "
+                                 f"against ${two_places(before)} before, which saves {saves}")
+
+
+def check_pack_finding(finding, percent, bigger, smaller, basis):
+    def words(percent):
+        return f"Cuesta {f'{percent}% ' if percent else ''}menos por {basis} que {smaller.entry['name']}"
+
+    most = next((figure for figure in range(percent, -1, -1) if bigger.undercuts(smaller, figure)), None)
+    assert finding["advertised"] == words(percent)
+    assert finding["outcome"] == {percent: "holds", None: "withdrawn"}.get(most, "corrected")
+    assert finding.get("printed") == (None if most is None else words(most))
+    if bigger.size <= smaller.size:
+        assert finding["reason"] == f"{bigger.entry['sku']} holds no more than {smaller.entry['sku']}"
 
 
 def check_label(report, product, products, decimals, basis):
@@ -193,9 +233,11 @@ def check_label(report, product, products, decimals, basis):
     assert [price["packs"] for price in prices] == sorted({1, product.set_size})
     assert (report["prices"], report["claims"]) == (prices, deals), "the figures differ from the text"
 
-    truths = [product.keeps(deal) for deal in product.entry["claims"]]
-    truths += [product.undercuts(products[c["sku"]], c["percent"] or 0) for c in product.entry["better_value_than"]]
-    assert [finding["outcome"] == "holds" for finding in report["findings"]] == truths
+    claims = product.entry["claims"]
+    for finding, deal in zip(report["findings"][:len(claims)], claims, strict=True):
+        check_finding(finding, deal, [product])
+    for finding, other in zip(report["findings"][len(claims):], product.entry["better_value_than"], strict=True):
+        check_pack_finding(finding, other["percent"] or 0, product, products[other["sku"]], basis)
     assert all(finding["printed"] in report["label"] for finding in report["findings"] if "printed" in finding)
     return unit_prices
 
@@ -233,17 +275,14 @@ def strongest(members):
 
 
 def check_group(report, group, members):
-    def holds(deal):
-        return all(member.keeps(deal) for member in members)
-
-    assert [finding["outcome"] == "holds" for finding in report["findings"]] == list(map(holds, group["claims"]))
-    assert all(holds(read_deal(finding["printed"])) for finding in report["findings"] if "printed" in finding)
+    for finding, deal in zip(report["findings"], group["claims"], strict=True):
+        check_finding(finding, deal, members)
 
     deal = None
     if "headline" in report:
         m = re.fullmatch(rf"{group['name']}: (.+?)( en cada producto|, en piezas del mismo producto)", report["headline"])
         deal = read_deal(m[1])
-        assert holds(deal), deal
+        assert all(member.keeps(deal) for member in members), deal
         # "En cada producto" would let a customer make up a set from different products.
         assert (m[2] == " en cada producto") == (set_size(deal) == 1), report["headline"]
     assert report.get("deal") == deal == strongest(members), deal
@@ -251,10 +290,42 @@ def check_group(report, group, members):
     return deal["type"] if deal else "no headline"
 
 
-def check(catalog):
-    run = subprocess.run([os.environ["PROGRAM"], "--json", "-"], input=json.dumps(catalog).encode(), capture_output=True)
+def text_of(report):
+    """The report for people, made from the one for the website, since both have to say the same."""
+    def finding_lines(findings):
+        for finding in findings:
+            becomes = f' becomes "{finding["printed"]}"' if finding["outcome"] == "corrected" else ""
+            yield f'  {finding["outcome"]}: "{finding["advertised"]}"{becomes}'
+            if "reason" in finding:
+                yield f"    {finding['reason']}"
+
+    lines = [f"Labels for {report['date']}"]
+    for category in report["categories"]:
+        lines += ["", f"== {category['name']} =="]
+        for product in category["products"]:
+            lines += ["", f"{product['sku']}  {product['name']}", *(f"  | {line}" for line in product["label"])]
+            lines += finding_lines(product["findings"])
+            if product["short_history"]:
+                lines.append("  warning: its price history doesn't cover all the days before the offer")
+    lines += ["", "== Headlines =="]
+    for group in report["groups"]:
+        without = ", ".join(group["without_saving"])
+        why_not = f"nothing is saved on {without}" if without else "no saving holds for every product"
+        lines += ["", group["name"], f"  | {group['headline']}" if "headline" in group else f"  no headline: {why_not}"]
+        lines += finding_lines(group["findings"])
+    return "\n".join(lines + ["", f"False claims: {report['false_claims']} of {report['advertised_claims']}", ""])
+
+
+def run_program(catalog, *options):
+    run = subprocess.run([os.environ["PROGRAM"], *options, "-"], input=json.dumps(catalog).encode(), capture_output=True)
     assert not run.stderr, run.stderr
-    report = json.loads(run.stdout, parse_float=F)
+    return run.returncode, run.stdout.decode()
+
+
+def check(catalog):
+    exit_code, output = run_program(catalog, "--json")
+    report = json.loads(output, parse_float=F)
+    assert run_program(catalog) == (exit_code, text_of(report))
     products = {entry["sku"]: Product(entry, catalog) for entry in catalog["products"]}
 
     categories = {}
@@ -270,7 +341,7 @@ def check(catalog):
     outcomes = [finding["outcome"] for part in labels + report["groups"] for finding in part["findings"]]
     assert (report["date"], report["advertised_claims"]) == (catalog["date"], len(outcomes))
     assert report["false_claims"] == len(outcomes) - outcomes.count("holds")
-    assert run.returncode == (report["false_claims"] > 0)
+    assert exit_code == (report["false_claims"] > 0)
     return outcomes + headlines
 
 
