@@ -33,6 +33,11 @@ test "a category's name is matched whatever its case and spaces" {
   expect categories[0].products.map(product => product.pack.parts) == [90_000, 1_000_000]
 }
 
+test "a catalog that doesn't describe its checkout gets the one in README.md" {
+  expect products(read(sample))[0].pack.pricing.checkout
+    == Checkout { round_to: 0.01, rounding: :nearest, max_packs: 10 }
+}
+
 test "a running offer is measured against the lowest recent price" {
   expect products(read(sample))[0].pack.pricing == Pricing {
     sku: "A",

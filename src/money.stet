@@ -15,3 +15,4 @@ pub fn show(amount: Pesos) -> Text { "${amount.text().with_commas()}" }
 
 expect show(1234.5) == "$1,234.50"
 expect show(0.05) == "$0.05"
+expect show(1_000_000_001) == "$1,000,000,001.00"

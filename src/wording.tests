@@ -1,4 +1,5 @@
 import ./examples { amount_off, buy_pay, fixed_price, percent_off, second_item }
+import ./money { Pesos }
 
 expect headline_text("Solares", percent_off(15)) == "Solares: 15% de descuento en cada producto"
 
@@ -24,4 +25,24 @@ test "each deal names its figure, and its packs if it needs several" {
   expect deal_text(buy_pay(3, 2)) == "3x2"
   expect deal_text(fixed_price(79.90)) == "A solo $79.90"
   expect deal_text(fixed_price(100, packs: 3)) == "3 por $100.00"
+}
+
+// The numbers in a text as a customer reads them, without the ordinal in "2.ª".
+fn numbers_in(text: Str) -> List<Pesos> {
+  text.replace("x", " ")
+    .words()
+    .filter_map(word => Pesos.read(word.trim_chars(ascii_set("$%")).replace(",", "")))
+}
+
+test "any deal's words have its figure and its packs, and no other number" (deal: Deal) {
+  packs: List<Pesos> = if deal.packs() == 1 { [] } else { [Pesos(deal.packs())] }
+  expected: List<Pesos> = match deal {
+    :percent_off(off) => [Pesos(off.percent)] + packs + packs
+    :amount_off(off) => [off.amount] + packs
+    :second_item(off) => if off.percent is 50 | 100 { [] } else { [Pesos(off.percent)] }
+    :buy_pay(multi) => packs + [Pesos(multi.pay)]
+    :price(fixed) => packs + [fixed.price]
+  }
+
+  expect numbers_in(deal_text(deal)) == expected
 }

@@ -43,7 +43,7 @@ def random_deal(rng, most_packs):
 
 
 def random_product(rng, sku, category, units):
-    usual = rng.choice([50, 1003, 8999, rng.randint(20, 30000)])
+    usual = rng.choice([50, 1003, 8999, rng.randint(20, 30000), rng.randint(1, 900_000_000)])
     starts = rng.sample(range(-5, 60), rng.randint(0, 3)) + [rng.choice([60, 400])]
     if rng.random() < 0.1:  # A new product, whose history may start inside the window.
         starts = [rng.randint(0, 40)]
@@ -206,6 +206,12 @@ def check_pack_finding(finding, percent, bigger, smaller, basis):
     assert finding.get("printed") == (None if most is None else words(most))
     if bigger.size <= smaller.size:
         assert finding["reason"] == f"{bigger.entry['sku']} holds no more than {smaller.entry['sku']}"
+    elif most != percent:
+        big, small = max(bigger.baskets, key=bigger.unit_price.get), min(smaller.baskets, key=smaller.unit_price.get)
+        difference = {None: "no", 0: "under 1%"}.get(most, f"{most}%")
+        assert finding["reason"] == (
+            f"{big} × {bigger.entry['sku']} for ${two_places(bigger.paid[big])} is {difference} cheaper per unit "
+            f"than {small} × {smaller.entry['sku']} for ${two_places(smaller.paid[small])}")
 
 
 def check_label(report, product, products, decimals, basis):
