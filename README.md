@@ -52,26 +52,62 @@ A deal is one of these. `packs` is how many make a set, and is 1 if it's left ou
 
 ## What's proved
 
-These are about the figures, given each product's price, offer and pack size.
+The proofs run from the decoded catalog, if it's accepted, to the figures in the report. They stop
+where a figure is turned into text.
 
+**Nothing is left out**
+- Every product gets a label, in the one category with its name, and every group has just the
+  products that it names. Each advertised claim is judged. The exit code is 0 only if all are true.
+- A label prices one pack, and one set if its offer needs several. It has just the deals that
+  survived, or else the strongest true one.
+
+**Totals**
+- A product has the shelf price, and the offer if any, that are in force on the catalog's date.
+- A basket costs the shelf price of its packs, less what its kind of offer takes off each complete
+  set. That's rounded once, to the checkout's step and in its direction. No offer but a fixed price
+  can make a basket dearer.
+- The "before" price is the lowest shelf price from `lookback_days` before the offer began up to the
+  catalog's date, and was the price on one of those days. So a "before" total is never more than
+  the same packs would have cost on any of them.
+
+**Claims**
 - Every deal on a label is delivered by the rounded total of every qualifying basket, and a group's
   headline and corrected claims are delivered for every product in it.
 - A claim is called false only if it is. A true one is kept, and a false one is weakened no more
   than it has to be, keeping its kind and its number of packs. If that can't be done, it's withdrawn.
+- A bigger pack's printed claim holds however many of either pack are bought at once, offers
+  included.
+
+**Unit prices**
+- A pack's contents are converted exactly to the basis of its category.
 - Within a category, printed unit prices compare just as the true ones do, ties included. Each is
   its basket's true unit price rounded up, and fewer decimals (down to two) wouldn't keep the order.
-- A bigger pack's printed claim holds however many of either pack are bought, offers included.
-- No true percentage beats the headline, among those that ask for no more packs than a headline
-  may. Working out that number of packs is only tested.
-- A total is rounded to the checkout's step, in the checkout's direction.
-- The price that a saving is measured against is one from the history, and no day in the window had
-  a lower one. That the catalog's dates reach this rule correctly is only tested.
-- The program's own arithmetic and indexes can't fail. Four lookups that can't miss are checked at
-  run time.
+
+**Headlines**
+- A headline asks for no more packs than the checkout sells, or than it takes to complete a set of
+  every offer. Within that limit no true percentage beats it, and a tie between percentages goes to
+  the fewest packs. Nothing true in the same words promises more.
+- If every product saves at least a centavo a set, within that limit, there's a headline. One in
+  pesos asks for the fewest packs that it can.
+- It says "3x2" or "2.ª pieza" only if every offer is of that kind. If it needs several packs, it
+  ends with ", en piezas del mismo producto".
+
+**The website's figures**
+- What `--json` encodes has every product and group. Its totals, "before" totals, label deals and
+  headline deals are the ones above.
+
+The program's own arithmetic and indexes can't fail. Four lookups that can't miss are checked at run
+time.
 
 ## What's only tested
 
-Applying an offer's terms before rounding, reading the catalog, converting units, choosing a
-headline's wording, and turning the figures into text and JSON. test/model.py reads the printed
-Spanish for 500 random catalogs, and checks it against a separate model in exact fractions.
-test/size.sh runs 50,000 products, which takes about a second.
+- Decoding the catalog and its defaults, and which catalogs are accepted or refused.
+- Writing figures as Spanish, as the text report and as JSON. That includes a unit price's digits
+  and the basis that's printed beside it.
+- That a headline keeps "3x2" or "2.ª pieza" when no percentage says more.
+- The reason in each finding, the products that are named when there's no headline, the warning
+  about a short history, and exit code 2.
+
+test/model.py reads both reports for 500 random catalogs, and checks them against a separate model
+in exact fractions. The catalogs have up to three categories, offers that are shared, over or yet to
+begin, and baskets of up to 10 packs. test/size.sh runs 50,000 products, which takes about a second.
