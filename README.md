@@ -52,8 +52,8 @@ A deal is one of these. `packs` is how many make a set, and is 1 if it's left ou
 
 ## What's proved
 
-The proofs run from the decoded catalog, if it's accepted, to the figures in the report. They stop
-where a figure is turned into text.
+The proofs run from the decoded catalog, if it's accepted, to the figures in the report and the exit
+code. Apart from a headline's ending, they stop where a figure is turned into text.
 
 **Nothing is left out**
 - Every product gets a label, in the one category with its name, and every group has just the
@@ -86,7 +86,7 @@ where a figure is turned into text.
 **Headlines**
 - A headline asks for no more packs than the checkout sells, or than it takes to complete a set of
   every offer. Within that limit no true percentage beats it, and a tie between percentages goes to
-  the fewest packs. Nothing true in the same words promises more.
+  the fewest packs. No true deal of its kind and number of packs promises more.
 - If every product saves at least a centavo a set, within that limit, there's a headline. One in
   pesos asks for the fewest packs that it can.
 - It says "3x2" or "2.ª pieza" only if every offer is of that kind. If it needs several packs, it

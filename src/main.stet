@@ -33,6 +33,8 @@ fn run(options: Options) -> u8 {
 }
 
 fn main() -> u8 {
+  claim every run(_) returned code { result == code }
+
   options = cli.read<Options>("honest-labels") catch e { return cli.report(e) }
   run(options) catch e {
     message: LogLine = match e {
