@@ -115,6 +115,18 @@ test "a group with no headline names the products that prevent one" with scenari
   })
 }
 
+test "a group's claims, true or corrected, don't offer a mixed basket" with scenarios {
+  percent = each(10, 20)
+  input = shampoo.replace(`"percent": 20`, "\"percent\": {percent}")
+  ending = `10% de descuento llevando de 2 en 2, en piezas del mismo producto"`
+  with_tool(() => {
+    expect run_command("-", input: input).stdout.contains(ending)
+
+    stdout = run_command("--json -", input: input).stdout
+    expect stdout.lines().any(line => line.contains(`"printed"`) and line.contains(ending))
+  })
+}
+
 test "a bigger pack that saves under 1% loses its figure" with scenarios {
   input = shampoo.replace(`"price": 180`, `"price": 168`).replace(`"S"}`, `"S", "percent": 33}`)
   with_tool(() => {
