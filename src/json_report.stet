@@ -71,13 +71,24 @@ spec fn reports_shelf(report: CategoryReport, shelf: Shelf) -> Bool {
     and every at, label in shelf.labels { reports_label(report.products[at], label) }
 }
 
+// Whether all that the website may print for a group is a deal that was tested, in a headline's
+// words, which say what baskets it was tested on.
+spec fn reports_banner(report: GroupReport, banner: Banner) -> Bool {
+  report.name == banner.name
+    and report.deal == banner.headline
+    and report.headline == banner.headline.map(deal => headline_text(banner.name, deal))
+    and report.findings.size == banner.verdicts.size
+    and every at, verdict in banner.verdicts {
+      report.findings[at].printed == verdict.printed.map(deal => headline_text(banner.name, deal))
+    }
+}
+
 // Whether it has every product and group, with the very figures that were tested.
 spec fn reports_audit(report: Report, audit: Audit) -> Bool {
   has_shelves = report.categories.size == audit.shelves.size
     and every at, shelf in audit.shelves { reports_shelf(report.categories[at], shelf) }
-  has_banners = report.groups.size == audit.banners.size and every at, banner in audit.banners {
-    report.groups[at].name == banner.name and report.groups[at].deal == banner.headline
-  }
+  has_banners = report.groups.size == audit.banners.size
+    and every at, banner in audit.banners { reports_banner(report.groups[at], banner) }
 
   report.date == audit.date and has_shelves and has_banners
 }

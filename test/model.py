@@ -176,15 +176,24 @@ def read_deal(text):
     return {"type": "price", "price": pesos(m[2]), "packs": int(m[1] or 1)}
 
 
-def check_finding(finding, deal, members):
+def read_headline(text, group_name):
+    m = re.fullmatch(rf"{group_name}: (.+?)( en cada producto|, en piezas del mismo producto)", text)
+    assert m, f"{text!r} doesn't say which baskets it's for"
+    deal = read_deal(m[1])
+    # "En cada producto" would let a customer make up a set from different products.
+    assert (m[2] == " en cada producto") == (set_size(deal) == 1), text
+    return deal
+
+
+def check_finding(finding, deal, members, read):
     """Checks what the digital team is told about an advertised deal."""
-    assert read_deal(finding["advertised"]) == {key: value if key == "type" else pesos(value) for key, value in deal.items()}
+    assert read(finding["advertised"]) == {key: value if key == "type" else pesos(value) for key, value in deal.items()}
     if all(member.keeps(deal) for member in members):
         assert finding == {"advertised": finding["advertised"], "outcome": "holds", "printed": finding["advertised"]}
         return
 
     assert finding["outcome"] == ("corrected" if "printed" in finding else "withdrawn")
-    assert "printed" not in finding or all(member.keeps(read_deal(finding["printed"])) for member in members)
+    assert "printed" not in finding or all(member.keeps(read(finding["printed"])) for member in members)
     if set_size(deal) not in members[0].baskets:
         assert finding["reason"] == "the checkout doesn't sell that many packs at once"
         return
@@ -241,7 +250,7 @@ def check_label(report, product, products, decimals, basis):
 
     claims = product.entry["claims"]
     for finding, deal in zip(report["findings"][:len(claims)], claims, strict=True):
-        check_finding(finding, deal, [product])
+        check_finding(finding, deal, [product], read_deal)
     for finding, other in zip(report["findings"][len(claims):], product.entry["better_value_than"], strict=True):
         check_pack_finding(finding, other["percent"] or 0, product, products[other["sku"]], basis)
     assert all(finding["printed"] in report["label"] for finding in report["findings"] if "printed" in finding)
@@ -282,15 +291,12 @@ def strongest(members):
 
 def check_group(report, group, members):
     for finding, deal in zip(report["findings"], group["claims"], strict=True):
-        check_finding(finding, deal, members)
+        check_finding(finding, deal, members, lambda text: read_headline(text, group["name"]))
 
     deal = None
     if "headline" in report:
-        m = re.fullmatch(rf"{group['name']}: (.+?)( en cada producto|, en piezas del mismo producto)", report["headline"])
-        deal = read_deal(m[1])
+        deal = read_headline(report["headline"], group["name"])
         assert all(member.keeps(deal) for member in members), deal
-        # "En cada producto" would let a customer make up a set from different products.
-        assert (m[2] == " en cada producto") == (set_size(deal) == 1), report["headline"]
     assert report.get("deal") == deal == strongest(members), deal
     assert report["without_saving"] == [member.entry["sku"] for member in members if not deal and not strongest([member])]
     return deal["type"] if deal else "no headline"
