@@ -1,11 +1,13 @@
 // Tells the digital team, in English, what became of each claim that it advertised.
+import ./banners { Banner }
 import ./contents { Measure }
+import ./deals { Deal }
 import ./labels { Label }
 import ./money { show }
 import ./packs { PackShortfall, PackVerdict, percent_cheaper }
 import ./savings { Shortfall }
 import ./verdicts { Verdict }
-import ./wording { comparison_text, deal_text }
+import ./wording { comparison_text, deal_text, headline_text }
 
 pub type Outcome = holds | corrected | withdrawn
 
@@ -34,10 +36,10 @@ fn shortfall_text(shortfall: Shortfall) -> Text {
   "{totals}, which saves {show(saving)} ({percentage}%)"
 }
 
-pub fn deal_finding(verdict: Verdict) -> Finding {
+fn deal_finding(verdict: Verdict, words: fn(Deal) -> Text) -> Finding {
   finding(
-    deal_text(verdict.advertised),
-    verdict.printed.map(deal => deal_text(deal)),
+    words(verdict.advertised),
+    verdict.printed.map(deal => words(deal)),
     verdict.shortfall.map(shortfall => shortfall_text(shortfall)),
   )
 }
@@ -65,6 +67,10 @@ fn pack_finding(verdict: PackVerdict, sku: Str, measure: Measure) -> Finding {
 
 pub fn label_findings(label: Label, measure: Measure) -> List<Finding> {
   sku = label.product.pack.pricing.sku
-  label.verdicts.map(verdict => deal_finding(verdict))
+  label.verdicts.map(verdict => deal_finding(verdict, deal_text))
     + label.pack_verdicts.map(verdict => pack_finding(verdict, sku, measure))
+}
+
+pub fn banner_findings(banner: Banner) -> List<Finding> {
+  banner.verdicts.map(verdict => deal_finding(verdict, deal => headline_text(banner.name, deal)))
 }

@@ -5,7 +5,7 @@ import ./audit { Audit }
 import ./banners { Banner }
 import ./contents { Measure }
 import ./deals { Deal }
-import ./findings { Finding, deal_finding, label_findings }
+import ./findings { Finding, banner_findings, label_findings }
 import ./labels { Label, PriceLine, Shelf }
 import ./money { Pesos }
 import ./wording { headline_text, label_text }
@@ -129,7 +129,7 @@ fn group_report(banner: Banner) -> GroupReport {
     headline: banner.headline.map(deal => headline_text(banner.name, deal)),
     deal: banner.headline,
     without_saving: banner.without_saving,
-    findings: banner.verdicts.map(verdict => deal_finding(verdict)),
+    findings: banner_findings(banner),
   }
 }
 

@@ -57,7 +57,7 @@ test "it prints the labels and what became of each claim" with scenarios {
 
     Cabello
       | Cabello: 10% de descuento llevando de 2 en 2, en piezas del mismo producto
-      corrected: "20% de descuento llevando de 2 en 2" becomes "10% de descuento llevando de 2 en 2"
+      corrected: "Cabello: 20% de descuento llevando de 2 en 2, en piezas del mismo producto" becomes "Cabello: 10% de descuento llevando de 2 en 2, en piezas del mismo producto"
         2 × L costs $360.00 against $400.00 before, which saves $40.00 (10.00%)
 
     False claims: 4 of 5

@@ -2,7 +2,7 @@
 import ./audit { Audit }
 import ./banners { Banner }
 import ./contents { Measure }
-import ./findings { Finding, deal_finding, label_findings }
+import ./findings { Finding, banner_findings, label_findings }
 import ./labels { Label }
 import ./wording { headline_text, label_text }
 
@@ -34,7 +34,7 @@ fn add_banner(edit report: Text, banner: Banner) {
     none => "  no headline: nothing is saved on {banner.without_saving.join(", ")}\n"
   })
 
-  for verdict in banner.verdicts { add_finding(edit report, deal_finding(verdict)) }
+  for finding in banner_findings(banner) { add_finding(edit report, finding) }
 }
 
 pub fn text_report(audit: Audit) -> Text {
