@@ -115,6 +115,28 @@ test "a group with no headline names the products that prevent one" with scenari
   })
 }
 
+test "a product whose label shows a saving isn't said to save nothing" with scenarios {
+  // One pack rounds to a peso less, but two round to $179 either way.
+  input = `
+    {
+      "date": "2027-01-07", "checkout": {"max_packs": 2, "round_to": 1},
+      "products": [
+        {"sku": "G", "name": "Gasa", "category": "Gasas", "contents": {"amount": 5, "unit": "m"},
+         "prices": [{"from": "2026-06-01", "price": 89.50}]}
+      ],
+      "offers": [{"skus": ["G"], "from": "2027-01-01",
+                  "terms": {"type": "amount_off", "amount": 0.10}}],
+      "groups": [{"name": "Curación", "skus": ["G"]}]
+    }
+    `
+
+  with_tool(() => {
+    stdout = run_command("-", input: input).stdout
+    expect stdout.contains("  | $89.00 (antes $90.00)")
+    expect stdout.contains("  no headline: no saving holds for every product\n")
+  })
+}
+
 test "a group's claims, true or corrected, don't offer a mixed basket" with scenarios {
   percent = each(10, 20)
   input = shampoo.replace(`"percent": 20`, "\"percent\": {percent}")
