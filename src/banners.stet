@@ -28,6 +28,16 @@ pub fn banner_for(group: Group) -> Banner {
     }
   }
 
+  // If there's no headline, it names just the products on which no basket saves anything.
+  claim every sku: Text {
+    result.without_saving.has(sku)
+      == (result.headline is none and any product in group.products {
+        product.sku == sku and every packs in 1..=product.checkout.max_packs {
+          product.basket(packs).paid >= product.basket(packs).before
+        }
+      })
+  }
+
   headline = strongest(group.products)
   without_saving = group.products
     .filter(product => headline is none and strongest([product]) is none)

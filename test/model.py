@@ -298,7 +298,8 @@ def check_group(report, group, members):
         deal = read_headline(report["headline"], group["name"])
         assert all(member.keeps(deal) for member in members), deal
     assert report.get("deal") == deal == strongest(members), deal
-    assert report["without_saving"] == [member.entry["sku"] for member in members if not deal and not strongest([member])]
+    assert report["without_saving"] == [member.entry["sku"] for member in members
+                                        if not deal and all(member.paid[n] >= member.before[n] for n in member.baskets)]
     return deal["type"] if deal else "no headline"
 
 
