@@ -9,7 +9,7 @@ pub data Banner {
   name: Text,
   headline: Deal?,
   verdicts: List<Verdict>,
-  without_saving: List<Text>,  // if there's no headline, the SKUs that have no saving of their own
+  without_saving: List<Text>,  // if there's no headline, the SKUs that save nothing on any basket
 }
 
 pub fn banner_for(group: Group) -> Banner {
@@ -40,7 +40,7 @@ pub fn banner_for(group: Group) -> Banner {
 
   headline = strongest(group.products)
   without_saving = group.products
-    .filter(product => headline is none and strongest([product]) is none)
+    .filter(product => headline is none and product.saves_nothing())
     .map(product => product.sku)
   verdicts = group.claims.map(deal => judge(deal, group.products))
   Banner { name: group.name, headline, verdicts, without_saving }

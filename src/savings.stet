@@ -30,6 +30,17 @@ pub fn Pricing.basket(self, packs: Packs) -> Basket {
 // This is negative if the basket costs more than it did before.
 pub fn Basket.saving(self) -> Pesos { @before - @paid }
 
+pub fn Pricing.saves_nothing(self) -> Bool {
+  claim result
+    == every packs in 1..=@checkout.max_packs { @basket(packs).paid >= @basket(packs).before }
+
+  for packs in 1..=@checkout.max_packs {
+    if @basket(packs).saving() > 0 { return false }
+  }
+
+  true
+}
+
 // Whether a customer who buys this basket gets all that the deal promises. Every deal promises to
 // save something, even one that only names a price.
 pub spec fn is_delivered(deal: Deal, basket: Basket) -> Bool {
