@@ -51,3 +51,14 @@ test "a saving of under 1% asks for the fewest packs that get it" {
 test "a second item keeps its words even if it saves under 1% of the pair" {
   expect headline([second_item(1)]) == second_item(1)
 }
+
+test "it asks for more packs if rounding wipes out the saving on one set" {
+  // One of the cheaper product rounds from $1.80 back up to $2.00, but two cost $3.50.
+  checkout = Checkout { round_to: 0.50 }
+  products = [product(100, percent_off(10), checkout), product(2, percent_off(10), checkout)]
+  expect strongest(products) == percent_off(8, packs: 2)
+}
+
+test "a saving of under a centavo a pack is given for several packs" {
+  expect strongest([product(0.60, percent_off(1))]) == amount_off(0.01, packs: 2)
+}
