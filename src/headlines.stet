@@ -128,6 +128,14 @@ pub fn strongest(products: [Pricing]) -> Deal? {
   claim if result is some(headline) { is_true_of_all(headline, products) }
   claim if result is some(headline) { may_ask_for(headline.packs(), products) }
 
+  // At one checkout, there's a headline if any deal at all is true, however many packs it needs.
+  claim every other: Deal {
+    if products.all(product => product.checkout == products[0].checkout)
+        and is_true_of_all(other, products) {
+      result is not none
+    }
+  }
+
   // It only says "3x2" or "2.ª pieza" if every offer does, and it never just names a price.
   claim if result is some(headline) {
     match headline {

@@ -297,6 +297,7 @@ def check_group(report, group, members):
     if "headline" in report:
         deal = read_headline(report["headline"], group["name"])
         assert all(member.keeps(deal) for member in members), deal
+    assert deal or not any("printed" in finding for finding in report["findings"]), "a true claim, but no headline"
     assert report.get("deal") == deal == strongest(members), deal
     assert report["without_saving"] == [member.entry["sku"] for member in members
                                         if not deal and all(member.paid[n] >= member.before[n] for n in member.baskets)]
