@@ -44,10 +44,10 @@ SPEC.md is a short brief. Each question has the answer that the program uses for
   and a fixed price is charged even if it's above the shelf price.
 - A label with no advertised deal left gets the strongest true one. A bigger-pack claim is only
   printed if it was advertised.
-- A headline asks for no more packs than it takes to complete a set of every offer in the group, and
-  a tie goes to the fewest. It says "3x2" or "2.ª pieza" only if every offer is of that kind and no
-  percentage says more. A saving of under 1% is given in pesos, if it comes to a centavo a set,
-  except that "2.ª pieza con 1% de descuento" keeps its words.
+- A headline asks for no more packs than it takes to complete a set of every offer in the group and
+  still save something after rounding, and a tie goes to the fewest. It says "3x2" or "2.ª pieza"
+  only if every offer is of that kind and no percentage says more. A saving of under 1% is given in
+  pesos, except that "2.ª pieza con 1% de descuento" keeps its words.
 - A history that starts inside the lookback window is used as far as it goes, with a warning. The
   warning doesn't change the exit code.
 - Categories are matched whatever their case and outer spaces. SKUs are matched exactly.

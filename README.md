@@ -84,11 +84,11 @@ code. Apart from a headline's ending, they stop where a figure is turned into te
   its basket's true unit price rounded up, and fewer decimals (down to two) wouldn't keep the order.
 
 **Headlines**
-- A headline asks for no more packs than the checkout sells, or than it takes to complete a set of
-  every offer. Within that limit no true percentage beats it, and a tie between percentages goes to
-  the fewest packs. No true deal of its kind and number of packs promises more.
-- If every product saves at least a centavo a set, within that limit, there's a headline. One in
-  pesos asks for the fewest packs that it can.
+- If any deal is true of every product, there's a headline.
+- It asks for no more packs than the checkout sells, or than it takes to complete a set of every
+  offer and save a centavo a set. Within that limit no true percentage beats it, and a tie between
+  percentages goes to the fewest packs. No true deal of its kind and number of packs promises more,
+  though one of another kind may. One in pesos asks for the fewest packs that it can.
 - It says "3x2" or "2.ª pieza" only if every offer is of that kind. If it needs several packs, it
   ends with ", en piezas del mismo producto".
 

@@ -2,19 +2,22 @@
 import ./corrections { are_alike, corrected, figure }
 import ./deals { AmountOff, BuyPay, Deal, Percent, PercentOff, SecondItem }
 import ./money { Packs, max_price }
-import ./savings { Pricing, is_true_of_all }
+import ./savings { Pricing, holds, is_true_of_all }
 
-spec fn completes_every_set(packs: Int, products: [Pricing]) -> Bool {
-  every product in products {
+fn centavo_off(packs: Packs) -> Deal { :amount_off(AmountOff { amount: 0.01, packs }) }
+
+// Whether this many packs complete a set of every offer, and still save something after rounding.
+spec fn are_enough(packs: Packs, products: [Pricing]) -> Bool {
+  is_true_of_all(centavo_off(packs), products) and every product in products {
     if product.offer is some(terms) { packs % terms.packs() == 0 }
   }
 }
 
 // Whether a headline may ask for this many packs: the checkout sells that many, and no fewer would
-// complete a set of every offer.
-pub spec fn may_ask_for(packs: Int, products: [Pricing]) -> Bool {
+// be enough.
+pub spec fn may_ask_for(packs: Packs, products: [Pricing]) -> Bool {
   products.all(product => packs <= product.checkout.max_packs)
-    and every fewer in 1..packs { not completes_every_set(fewer, products) }
+    and every fewer in 1..packs { not are_enough(fewer, products) }
 }
 
 // The share of the total that a deal promises, in whole percent. An amount of pesos promises none.
@@ -27,15 +30,16 @@ spec fn percent_promised(deal: Deal) -> Int {
   }
 }
 
-// The most packs that a headline may ask for: the fewest that complete a set of every offer, or
-// else as many as the checkout sells. Without this limit, "15% off when you buy 10" would often
-// beat "14% off", only because ten packs need no rounding.
+// The most packs that a headline may ask for: the fewest that are enough, or else as many as the
+// checkout sells. Without this limit, "15% off when you buy 10" would often beat "14% off", only
+// because ten packs need no rounding.
 fn most_packs(products: [Pricing]) -> Packs {
   claim every packs: Packs { may_ask_for(packs, products) == (packs <= result) }
 
   limit = products.map(product => product.checkout.max_packs).min() else return 1
   for packs in 1..limit {
-    if products.all(product => packs % (product.offer?.packs() else 1) == 0) { return packs }
+    completes_sets = products.all(product => packs % (product.offer?.packs() else 1) == 0)
+    if completes_sets and holds(centavo_off(packs), products) { return packs }
   }
 
   limit
@@ -123,6 +127,15 @@ fn amount_saved(products: [Pricing], most: Packs) -> Deal? {
   none
 }
 
+// A deal's largest basket saves at least a centavo, and the checkout sells no multiple of it.
+proof fn a_true_deal_saves_a_centavo(deal: Deal, products: [Pricing], limit: Packs) {
+  claim if deal.packs() <= limit
+      and products.all(product => product.checkout.max_packs == limit)
+      and is_true_of_all(deal, products) {
+    is_true_of_all(centavo_off(limit - limit % deal.packs()), products)
+  }
+}
+
 // Returns none if the products have no saving in common.
 pub fn strongest(products: [Pricing]) -> Deal? {
   claim if result is some(headline) { is_true_of_all(headline, products) }
@@ -134,6 +147,8 @@ pub fn strongest(products: [Pricing]) -> Deal? {
         and is_true_of_all(other, products) {
       result is not none
     }
+  } by {
+    a_true_deal_saves_a_centavo(other, products, products.first()?.checkout.max_packs else 100)
   }
 
   // It only says "3x2" or "2.ª pieza" if every offer does, and it never just names a price.
@@ -172,6 +187,9 @@ pub fn strongest(products: [Pricing]) -> Deal? {
         }
     }
   }
+
+  // Most products have no offer, and this saves trying every deal on them.
+  if products.any(product => product.saves_nothing()) { return none }
 
   most = most_packs(products)
   named = in_shared_words(products)

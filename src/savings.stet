@@ -33,6 +33,14 @@ pub fn Basket.saving(self) -> Pesos { @before - @paid }
 pub fn Pricing.saves_nothing(self) -> Bool {
   claim result
     == every packs in 1..=@checkout.max_packs { @basket(packs).paid >= @basket(packs).before }
+  claim every deal: Deal {
+    if result { not is_true_of(deal, self) }
+  } by {
+    prove deal.packs() % deal.packs() == 0
+    prove if result and deal.packs() <= @checkout.max_packs {
+      not is_delivered(deal, @basket(deal.packs()))
+    }
+  }
 
   for packs in 1..=@checkout.max_packs {
     if @basket(packs).saving() > 0 { return false }

@@ -276,7 +276,9 @@ def strongest(members):
     def first_true(deals):
         return next((deal for deal in deals if all(member.keeps(deal) for member in members)), None)
 
-    allowed = [n for n in members[0].baskets if n <= math.lcm(*(member.set_size for member in members))]
+    baskets = members[0].baskets
+    enough = (n for n in baskets if all(n % member.set_size == 0 and member.centavos_a_set(n) > 0 for member in members))
+    allowed = range(1, next(enough, baskets[-1]) + 1)
     deals = []
     kinds = {member.offer and (member.offer["type"], member.set_size) for member in members}
     if kinds == {("second_item", 2)}:
