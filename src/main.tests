@@ -246,6 +246,31 @@ test "every category is reported, and a false claim in the last one counts" with
   })
 }
 
+test "a no-break space in a category's name doesn't reverse its unit prices" with scenarios {
+  input = `
+    {
+      "date": "2027-01-07",
+      "products": [
+        {"sku": "S", "name": "Chico", "category": "Paracetamol 500\u00a0mg",
+         "contents": {"amount": 100, "unit": "piece"},
+         "prices": [{"from": "2026-06-01", "price": 249.10}]},
+        {"sku": "M", "name": "Mediano", "category": "Paracetamol 500 mg",
+         "contents": {"amount": 200, "unit": "piece"},
+         "prices": [{"from": "2026-06-01", "price": 499}]},
+        {"sku": "L", "name": "Grande", "category": "Paracetamol 500 mg",
+         "contents": {"amount": 300, "unit": "piece"},
+         "prices": [{"from": "2026-06-01", "price": 750}]}
+      ]
+    }
+    `
+
+  with_tool(() => {
+    stdout = run_command("-", input: input).stdout
+    expect stdout.contains("$249.10 · $2.491 por pieza")
+    expect stdout.contains("$499.00 · $2.495 por pieza")
+  })
+}
+
 fn refusal(message: Str) -> CommandResult {
   CommandResult { exit_code: 2, stderr: "honest-labels: {message}\n" }
 }
