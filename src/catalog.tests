@@ -33,6 +33,26 @@ test "a category's name is matched whatever its case and spaces" {
   expect categories[0].products.map(product => product.pack.parts) == [90_000, 1_000_000]
 }
 
+table Gap    | text: Str {
+  space      | " "
+  no_break   | "\u{a0}"
+  narrow     | "\u{202f}"
+  zero_width | "\u{200b}"
+  soft_break | "\u{ad}"
+  order_mark | "\u{feff}"
+}
+
+test "a category is known by the words that a reader sees" (before: List<Gap>, inside: List<Gap>) {
+  (start, gap) = (before.map(each => each.text).join(""), inside.map(each => each.text).join(""))
+  source = sample
+    .replace(`"category": "Jabón"`, `"category": "Jabón neutro"`)
+    .replace(" JABÓN", "{start}JABO\u{301}N{gap} {gap}neutro{start}")
+  expect read(source).categories.map(category => category.name) == ["Jabón neutro"]
+
+  other = each("Jabónneutro", "Jabon neutro", "Jabón")
+  expect read(source.replace("Jabón neutro", other)) fails Invalid { problem: :other_category, .. }
+}
+
 test "a catalog that doesn't describe its checkout gets the one in README.md" {
   expect products(read(sample))[0].pack.pricing.checkout
     == Checkout { round_to: 0.01, rounding: :nearest, max_packs: 10 }
