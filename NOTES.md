@@ -50,7 +50,8 @@ SPEC.md is a short brief. Each question has the answer that the program uses for
   pesos, except that "2.ª pieza con 1% de descuento" keeps its words.
 - A history that starts inside the lookback window is used as far as it goes, with a warning. The
   warning doesn't change the exit code.
-- Categories are matched whatever their case and outer spaces. SKUs are matched exactly.
+- Categories are matched by their words, whatever their case, spacing and invisible marks. Accents
+  count. SKUs are matched exactly.
 - A catalog is refused whole, at its first mistake: a repeated SKU or price date, an unknown SKU in
   a running offer, a group or a comparison, a product with no price yet, a category that mixes
   measures, a comparison across categories, or a running offer that needs more than `max_packs`.

@@ -2,20 +2,14 @@
 // its date.
 import json { Json }
 import time { Date }
-import unicode
 import ./checkout { Checkout, lower_price_costs_no_more }
 import ./contents { Contents, Measure }
 import ./deals { Deal, Percent }
 import ./history { PriceChange, is_lowest_price, price_on, reference_price, was_price_on }
 import ./money { Packs, Price }
+import ./names { Name, name_key }
 import ./packs { Pack, PackClaim }
 import ./savings { Pricing }
-
-pub type Name = Text where is_printable(it), "can't be blank or have control characters"
-
-fn is_printable(text: Str) -> Bool {
-  not unicode.trim(text).is_empty() and not text.chars.any(char => char.is_unsafe_to_print())
-}
 
 data CatalogFile {
   date: Date,
@@ -190,7 +184,7 @@ spec fn is_pack_of(pack: Pack, entry: ProductEntry, file: CatalogFile) -> Bool {
 }
 
 spec fn is_listing_of(listing: Listing, entry: ProductEntry, file: CatalogFile) -> Bool {
-  is_pack_of(listing.pack, entry, file) and listing.category_key == unicode.name_key(entry.category)
+  is_pack_of(listing.pack, entry, file) and listing.category_key == name_key(entry.category)
 }
 
 fn listing_of(entry: ProductEntry, offer: RunningOffer?, file: CatalogFile) -> Listing {
@@ -228,7 +222,7 @@ fn listing_of(entry: ProductEntry, offer: RunningOffer?, file: CatalogFile) -> L
 
   Listing {
     pack: Pack { name: entry.name, parts, pricing },
-    category_key: unicode.name_key(entry.category),
+    category_key: name_key(entry.category),
     has_short_history,
   }
 }
@@ -265,7 +259,7 @@ spec fn is_product_of(product: Product, entry: ProductEntry, file: CatalogFile) 
     and every at, comparison in entry.better_value_than {
       product.pack_claims[at].percent == comparison.percent and any other in file.products {
         other.sku == comparison.sku
-          and unicode.name_key(other.category) == unicode.name_key(entry.category)
+          and name_key(other.category) == name_key(entry.category)
           and is_pack_of(product.pack_claims[at].smaller, other, file)
       }
     }
@@ -291,7 +285,7 @@ fn product_of(entry: ProductEntry, listing: Listing, listings: Map<Text, Listing
 }
 
 spec fn is_filed_in(category: Category, entry: ProductEntry, file: CatalogFile) -> Bool {
-  unicode.name_key(category.name) == unicode.name_key(entry.category)
+  name_key(category.name) == name_key(entry.category)
     and category.measure == entry.contents.unit.measure
     and any product in category.products { is_product_of(product, entry, file) }
 }
@@ -299,7 +293,7 @@ spec fn is_filed_in(category: Category, entry: ProductEntry, file: CatalogFile) 
 // Whether each product is in the one category with its name, and nothing else is in any.
 spec fn are_categories_of(categories: [Category], file: CatalogFile) -> Bool {
   categories.sum(category => category.products.size) == file.products.size
-    and categories.all_distinct(category => unicode.name_key(category.name))
+    and categories.all_distinct(category => name_key(category.name))
     and every entry in file.products {
       any category in categories { is_filed_in(category, entry, file) }
     }
@@ -312,9 +306,9 @@ fn categories_of(file: CatalogFile, listings: Map<Text, Listing>) -> List<Catego
   var categories = Map<Text, Category>()
   for at, entry in file.products {
     invariant categories.values().sum(category => category.products.size) == at
-    invariant every key, category in categories { key == unicode.name_key(category.name) }
+    invariant every key, category in categories { key == name_key(category.name) }
     invariant every done in file.products[..at] {
-      categories.get(unicode.name_key(done.category)) is some(category)
+      categories.get(name_key(done.category)) is some(category)
         and is_filed_in(category, done, file)
     }
 

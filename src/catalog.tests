@@ -130,6 +130,7 @@ test "a value that's misspelled or out of range is refused" {
     (`"amount": 90`, `"amount": 0`),
     (`["B", "A", "B"]`, "[]"),
     (`"Caja"`, `" "`),
+    (`"Caja"`, `"\u00a0\u200b"`),
     (`"Caja"`, `"Ca\u001bja"`),
   )
 

@@ -1,0 +1,20 @@
+// Names as a reader sees them. Text that's pasted from a web page or a spreadsheet often has
+// no-break spaces and invisible marks in it.
+import unicode
+
+pub type Name = Text where is_printable(it), "can't be blank or have control characters"
+
+fn is_printable(text: Str) -> Bool {
+  text.chars.any(char => not char.is_space() and not unicode.is_default_ignorable(char))
+    and not text.chars.any(char => char.is_unsafe_to_print())
+}
+
+// Names have the same key if they have the same words, whatever their case. Accents count.
+pub fn name_key(name: Str) -> Text {
+  var visible = ""
+  for char in name.chars {
+    if not unicode.is_default_ignorable(char) { visible.push_char(char) }
+  }
+
+  unicode.name_key(unicode.words(visible).join(" "))
+}
