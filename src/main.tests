@@ -108,6 +108,28 @@ test "a unit price and a comparison name the basis that they were worked out for
   })
 }
 
+test "a comparison says which pack it means if two have the same name" with scenarios {
+  // L beats S, but M is cheaper than both.
+  input = `
+    {
+      "date": "2027-01-07",
+      "products": [
+        {"sku": "S", "name": "Gasa", "category": "C", "contents": {"amount": 1, "unit": "m"},
+         "prices": [{"from": "2026-06-01", "price": 10}]},
+        {"sku": "M", "name": "GASA", "category": "C", "contents": {"amount": 2, "unit": "m"},
+         "prices": [{"from": "2026-06-01", "price": 12}]},
+        {"sku": "L", "name": "Rollo", "category": "C", "contents": {"amount": 4, "unit": "m"},
+         "prices": [{"from": "2026-06-01", "price": 32}], "better_value_than": [{"sku": "S"}]}
+      ]
+    }
+    `
+
+  with_tool(() => {
+    stdout = run_command("-", input: input).stdout
+    expect stdout.contains("  | Cuesta menos por metro que Gasa (SKU S)\n")
+  })
+}
+
 test "a group with no headline names the products that prevent one" with scenarios {
   input = shampoo.replace(`"price": 180`, `"price": 200`)
   with_tool(() => {
