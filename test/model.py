@@ -86,13 +86,15 @@ def random_catalog(rng):
         product["claims"] = [(running_offer(offers, sku) or offers[0])["terms"], random_deal(rng, 3)]
         similar = [other for other in skus if categories[other] == categories[sku]]
         product["better_value_than"] = [{"sku": rng.choice(similar), "percent": rng.choice([None, 10, 90])}]
-    return {
+    catalog = {
         "date": str(TODAY), "lookback_days": rng.choice([7, 30]), "products": products, "offers": offers,
         "checkout": {"round_to": rng.choice([0.01, 0.01, 0.1, 0.5, 1]), "max_packs": max_packs,
                      "rounding": rng.choice(["nearest", "up", "down"])},
         "groups": [{"name": f"G{at}", "skus": members, "claims": [random_deal(rng, 3)]}
                    for at, members in enumerate([rng.sample(skus, size) for size in (1, 2, 3)])],
     }
+    rng.choice(products)["name"] = rng.choice([str, str.upper])(rng.choice(products)["name"])
+    return catalog
 
 
 def running_offer(offers, sku):
@@ -205,9 +207,17 @@ def check_finding(finding, deal, members, read):
                                  f"against ${two_places(before)} before, which saves {saves}")
 
 
-def check_pack_finding(finding, percent, bigger, smaller, basis):
+def products_called(words, products):
+    """Every product that a customer could take these words to mean."""
+    return [product for sku, product in products.items()
+            if words.lower() == product.entry["name"].lower() or words == f"{product.entry['name']} (SKU {sku})"]
+
+
+def check_pack_finding(finding, percent, bigger, smaller, products, basis):
     def words(percent):
-        return f"Cuesta {f'{percent}% ' if percent else ''}menos por {basis} que {smaller.entry['name']}"
+        name = smaller.entry["name"]
+        sku = f" (SKU {smaller.entry['sku']})" if len(products_called(name, products)) > 1 else ""
+        return f"Cuesta {f'{percent}% ' if percent else ''}menos por {basis} que {name}{sku}"
 
     most = next((figure for figure in range(percent, -1, -1) if bigger.undercuts(smaller, figure)), None)
     assert finding["advertised"] == words(percent)
@@ -240,8 +250,9 @@ def check_label(report, product, products, decimals, basis):
             unit_prices.append((true_price, pesos(m[4])))
             prices.append({"packs": n, "total": pesos(m[2]), "unit_price": m[4].replace(",", "")}
                           | ({"before": pesos(m[3])} if m[3] else {}))
-        elif m := re.fullmatch(rf"Cuesta (?:(\d+)% )?menos por {basis} que Producto (.+)", line):
-            assert product.undercuts(products[m[2]], int(m[1] or 0)), line
+        elif m := re.fullmatch(rf"Cuesta (?:(\d+)% )?menos por {basis} que (.+)", line):
+            meant = products_called(m[2], products)
+            assert meant and all(product.undercuts(other, int(m[1] or 0)) for other in meant), line
         else:
             deals.append(read_deal(line))
             assert product.keeps(deals[-1]), line
@@ -252,7 +263,7 @@ def check_label(report, product, products, decimals, basis):
     for finding, deal in zip(report["findings"][:len(claims)], claims, strict=True):
         check_finding(finding, deal, [product], read_deal)
     for finding, other in zip(report["findings"][len(claims):], product.entry["better_value_than"], strict=True):
-        check_pack_finding(finding, other["percent"] or 0, product, products[other["sku"]], basis)
+        check_pack_finding(finding, other["percent"] or 0, product, products[other["sku"]], products, basis)
     assert all(finding["printed"] in report["label"] for finding in report["findings"] if "printed" in finding)
     return unit_prices
 
