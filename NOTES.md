@@ -43,7 +43,7 @@ SPEC.md is a short brief. Each question has the answer that the program uses for
 - Packs that don't complete a set cost the shelf price. An amount off never takes a set below zero,
   and a fixed price is charged even if it's above the shelf price.
 - A label with no advertised deal left gets the strongest true one. A bigger-pack claim is only
-  printed if it was advertised.
+  printed if it was advertised. It gives the smaller pack's SKU if another product has its name.
 - A headline asks for no more packs than it takes to complete a set of every offer in the group and
   still save something after rounding, and a tie goes to the fewest. It says "3x2" or "2.ª pieza"
   only if every offer is of that kind and no percentage says more. A saving of under 1% is given in

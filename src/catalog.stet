@@ -7,7 +7,7 @@ import ./contents { Contents, Measure }
 import ./deals { Deal, Percent }
 import ./history { PriceChange, is_lowest_price, price_on, reference_price, was_price_on }
 import ./money { Packs, Price }
-import ./names { Name, name_key }
+import ./names { Name, name_key, repeated_keys }
 import ./packs { Pack, PackClaim }
 import ./savings { Pricing }
 
@@ -265,7 +265,12 @@ spec fn is_product_of(product: Product, entry: ProductEntry, file: CatalogFile) 
     }
 }
 
-fn product_of(entry: ProductEntry, listing: Listing, listings: Map<Text, Listing>) -> Product {
+fn product_of(
+  entry: ProductEntry,
+  listing: Listing,
+  listings: Map<Text, Listing>,
+  shared_names: Set<Text>,
+) -> Product {
   pack_claims = entry.better_value_than.map(comparison => {
     other = listings.get(comparison.sku)
       else fail Invalid { sku: comparison.sku, problem: :unknown_sku }
@@ -273,7 +278,8 @@ fn product_of(entry: ProductEntry, listing: Listing, listings: Map<Text, Listing
       fail Invalid { sku: entry.sku, problem: :other_category }
     }
 
-    PackClaim { smaller: other.pack, percent: comparison.percent }
+    is_name_shared = shared_names.has(name_key(other.pack.name))
+    PackClaim { smaller: other.pack, is_name_shared, percent: comparison.percent }
   })
 
   Product {
@@ -303,6 +309,7 @@ fn categories_of(file: CatalogFile, listings: Map<Text, Listing>) -> List<Catego
   proved require are_listings_of(listings, file)
   claim if succeeds { are_categories_of(result, file) }
 
+  shared_names = repeated_keys(file.products.map(entry => entry.name))
   var categories = Map<Text, Category>()
   for at, entry in file.products {
     invariant categories.values().sum(category => category.products.size) == at
@@ -321,7 +328,7 @@ fn categories_of(file: CatalogFile, listings: Map<Text, Listing>) -> List<Catego
     })
 
     if category.measure != measure { fail Invalid { sku: entry.sku, problem: :other_measure } }
-    product = product_of(entry, listing, listings)
+    product = product_of(entry, listing, listings, shared_names)
     prove is_product_of(product, entry, file)
     category.products.push(product)
   }

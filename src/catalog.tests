@@ -87,7 +87,8 @@ test "an offer runs from its first day to its last" {
 
 test "a bigger pack is compared with the smaller one as it's sold today" {
   listed = products(read(sample))
-  expect listed[1].pack_claims == [PackClaim { smaller: listed[0].pack, percent: 5 }]
+  expect listed[1].pack_claims
+    == [PackClaim { smaller: listed[0].pack, is_name_shared: false, percent: 5 }]
 }
 
 test "a group has each of its products once" {

@@ -18,3 +18,13 @@ pub fn name_key(name: Str) -> Text {
 
   unicode.name_key(unicode.words(visible).join(" "))
 }
+
+pub fn repeated_keys(names: [Name]) -> Set<Text> {
+  var seen = Set<Text>(), repeated = Set<Text>()
+  for name in names {
+    key = name_key(name)
+    if not seen.add(key) { repeated.add(key) }
+  }
+
+  repeated
+}

@@ -15,8 +15,11 @@ pub fn Pack.rate(self, packs: Packs) -> Rate {
   Rate { paid: @pricing.basket(packs).paid, packs, pack_parts: @parts }
 }
 
-// With no percentage, the claim is just that the bigger pack is cheaper.
-pub data PackClaim { smaller: Pack, percent: Percent? }
+pub data PackClaim {
+  smaller: Pack,
+  is_name_shared: Bool,  // Another product has the smaller pack's name.
+  percent: Percent?,     // With none, the claim is just that the bigger pack is cheaper.
+}
 
 // Whether a is cheaper than b, by at least this percentage of b.
 spec fn undercuts(a: Rate, b: Rate, percent: Int) -> Bool {

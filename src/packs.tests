@@ -7,7 +7,7 @@ fn box(pieces: Int, pricing: Pricing) -> Pack {
 
 // Returns whether the claim holds, and the percentage that's printed, which is 0 if it has none.
 fn judged(bigger: Pack, smaller: Pack, percent: Percent?) -> (Bool, Int?) {
-  verdict = judge_pack(bigger, PackClaim { smaller, percent })
+  verdict = judge_pack(bigger, PackClaim { smaller, is_name_shared: false, percent })
   (verdict.shortfall is none, verdict.printed.map(printed => printed.percent else 0))
 }
 

@@ -34,7 +34,8 @@ pub fn headline_text(group_name: Str, deal: Deal) -> Text {
 
 pub fn comparison_text(comparison: PackClaim, measure: Measure) -> Text {
   figure = if comparison.percent is some(percent) { "{percent}% " } else { "" }
-  "Cuesta {figure}menos por {measure.basis} que {comparison.smaller.name}"
+  sku = if comparison.is_name_shared { " (SKU {comparison.smaller.pricing.sku})" } else { "" }
+  "Cuesta {figure}menos por {measure.basis} que {comparison.smaller.name}{sku}"
 }
 
 fn price_text(line: PriceLine, measure: Measure) -> Text {
