@@ -77,6 +77,7 @@ spec fn reports_banner(report: GroupReport, banner: Banner) -> Bool {
   report.name == banner.name
     and report.deal == banner.headline
     and report.headline == banner.headline.map(deal => headline_text(banner.name, deal))
+    and report.without_saving == banner.without_saving
     and report.findings.size == banner.verdicts.size
     and every at, verdict in banner.verdicts {
       report.findings[at].printed == verdict.printed.map(deal => headline_text(banner.name, deal))

@@ -132,6 +132,15 @@ spec fn compare_truly(a: Label, b: Label) -> Bool {
 }
 
 fn all_rates(category: Category) -> List<Rate> {
+  claim every product in category.products {
+    every rate in rates_shown(product.pack) { result.has(rate) }
+  }
+
+  // A rate that isn't printed mustn't add decimals to those that are.
+  claim every rate in result {
+    any product in category.products { rates_shown(product.pack).has(rate) }
+  }
+
   category.products.flat_map(product => rates_shown(product.pack))
 }
 
@@ -151,5 +160,9 @@ pub fn shelf_for(category: Category) -> Shelf {
 
   decimals = fewest_decimals(all_rates(category))
   labels = category.products.map(product => label_for(product, decimals))
+  prove every label in labels {
+    every line in label.lines { all_rates(category).has(line.rate) }
+  }
+
   Shelf { name: category.name, measure: category.measure, decimals, labels }
 }
