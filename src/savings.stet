@@ -36,7 +36,6 @@ pub fn Pricing.saves_nothing(self) -> Bool {
   claim every deal: Deal {
     if result { not is_true_of(deal, self) }
   } by {
-    prove deal.packs() % deal.packs() == 0
     prove if result and deal.packs() <= @checkout.max_packs {
       not is_delivered(deal, @basket(deal.packs()))
     }
