@@ -35,7 +35,7 @@ fn run(options: Options) -> u8 {
 fn main() -> u8 {
   claim every run(_) returned code { result == code }
   claim if run failed _ { result == 2 }
-  claim not cli.read returned _ or run called
+  claim cli.read failed _ or run called
 
   options = cli.read<Options>("honest-labels") catch e { return cli.report(e) }
   run(options) catch e {
