@@ -10,18 +10,28 @@ SPEC.md is a short brief. Each question has the answer that the program uses for
   price from 30 days before the offer began up to the labels' date. So raising a price just before
   an offer gains nothing. The catalog can set another number of days.
 - **Is a lower shelf price an offer?** No. To advertise a markdown, keep the usual price in the
-  history and add an offer with `price` terms. Offers that have ended are ignored, so an earlier
-  sale lowers the "before" price only if it's in the history.
+  history and add an offer with `price` terms.
+- **Must customers really have paid the "before" price?** No, it only has to be a shelf price. So
+  "$90.00 (antes $100.00)" is printed the day after three months at 30% off. A product that's been
+  on offer for years, or since its launch, gets an "antes" too. Counting earlier offers would
+  withdraw such claims, and also those of any offer that's renewed.
 - **Which baskets qualify?** Every whole multiple of the packs that a claim names, up to the most
   that the checkout sells at once. A claim has to hold for all of them, since each rounds
-  differently.
+  differently. Unless the catalog says, that's 10, and a larger basket may fall short by a rounding.
 - **Can a basket mix products, or offers?** No. A second item is a second pack of the same product,
-  and a catalog that has two offers running on one product is refused.
-- **Which headline is strongest?** The one that promises the largest share of the total. "Up to 50%"
-  is never offered, since that figure doesn't hold for every product.
+  and a catalog that has two offers running on one product is refused. "10% de descuento en cada
+  producto" is true of each product bought alone, and a mixed basket may fall short by a rounding.
+- **Which headline is strongest?** The one that names the largest share of the total. "Up to 50%"
+  is never offered, since that figure doesn't hold for every product. Pesos rank below any
+  percentage, so $50 off products at $100 and $4,000 is "1% de descuento", though "Ahorra $50.00"
+  is true and promises more on both.
+- **Is an advertised price false if the checkout charges less?** No, it's kept like any modest
+  claim. So a stale "A solo $150.00" is printed under "$80.00 (antes $100.00)". It could be
+  corrected to the real price instead.
 - **Is half a centavo enough to make a claim false?** Yes, since the spec says "never". So 15% off
   $89.90, which the checkout rounds up to $76.42, is printed as 14%. A checkout that rounds down
-  avoids most such corrections.
+  avoids most such corrections. If totals round to 50 centavos, a real 2x1 at $49.75 is withdrawn,
+  since $50.00 is more than half of $99.50, though two cost just what one does.
 
 ## Rules that must always hold
 1. I save at least what the label says, on the rounded total that I pay.
@@ -32,7 +42,8 @@ SPEC.md is a short brief. Each question has the answer that the program uses for
 4. A printed unit price is never less than what I really pay per unit for the packs beside it.
 5. A bigger pack that says it saves money costs less per unit than the smaller one, even when the
    smaller one is on offer.
-6. A group's headline is true of whichever product I pick from the group.
+6. A group's headline is true of whichever product I pick from the group. If any deal is true of them
+   all, there's a headline.
 7. A true claim is left as it is, and a false one is weakened no more than it has to be.
 
 ## Other rules

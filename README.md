@@ -57,7 +57,8 @@ code. Apart from a headline's ending, they stop where a figure is turned into te
 
 **Nothing is left out**
 - Every product gets a label, in the one category with its name, and every group has just the
-  products that it names. Each advertised claim is judged. The exit code is 0 only if all are true.
+  products that it names. Each advertised claim is judged. The exit code is 0 only if all are true,
+  and is 2 if the catalog is refused or the report can't be written.
 - A label prices one pack, and one set if its offer needs several. It has just the deals that
   survived, or else the strongest true one.
 
@@ -68,11 +69,12 @@ code. Apart from a headline's ending, they stop where a figure is turned into te
   can make a basket dearer.
 - The "before" price is the lowest shelf price from `lookback_days` before the offer began up to the
   catalog's date, and was the price on one of those days. So a "before" total is never more than
-  the same packs would have cost on any of them.
+  the same packs would have cost at the shelf price on any of them. Earlier offers don't count.
 
 **Claims**
 - Every deal on a label is delivered by the rounded total of every qualifying basket, and a group's
-  headline and corrected claims are delivered for every product in it.
+  headline and corrected claims are delivered for every product in it. A basket holds one product,
+  and at most `max_packs` of it.
 - A claim is called false only if it is. A true one is kept, and a false one is weakened no more
   than it has to be, keeping its kind and its number of packs. If that can't be done, it's withdrawn.
 - A bigger pack's printed claim holds however many of either pack are bought at once, offers
@@ -84,29 +86,30 @@ code. Apart from a headline's ending, they stop where a figure is turned into te
   its basket's true unit price rounded up, and fewer decimals (down to two) wouldn't keep the order.
 
 **Headlines**
-- If any deal is true of every product, there's a headline.
-- It asks for no more packs than the checkout sells, or than it takes to complete a set of every
-  offer and save a centavo a set. Within that limit no true percentage beats it, and a tie between
-  percentages goes to the fewest packs. No true deal of its kind and number of packs promises more,
-  though one of another kind may. One in pesos asks for the fewest packs that it can.
+- If any deal is true of every product, there's a headline. If there's none, the products that are
+  named are just those that save nothing on any basket.
+- A headline asks for no more packs than the checkout sells, or than it takes to complete a set of
+  every offer and save a centavo a set. Within that limit no true percentage beats it, and a tie
+  between percentages goes to the fewest packs. No true deal of its kind and number of packs
+  promises more, though one of another kind may. One in pesos asks for the fewest packs that it can.
 - It says "3x2" or "2.ª pieza" only if every offer is of that kind. If it needs several packs, it
   ends with ", en piezas del mismo producto".
 
 **The website's figures**
 - What `--json` encodes has every product and group. Its totals, "before" totals, label deals and
-  headline deals are the ones above.
+  headline deals are the ones above. A group's true or corrected claim is worded as a headline is.
 
-The program's own arithmetic and indexes can't fail. Four lookups that can't miss are checked at run
-time.
+The program's own arithmetic and indexes can't fail, apart from its two counts of claims. Those, and
+two lookups that can't miss, are checked at run time.
 
 ## What's only tested
 
 - Decoding the catalog and its defaults, and which catalogs are accepted or refused.
+- Which names count as the same, for a category and for the pack that a comparison names.
 - Writing figures as Spanish, as the text report and as JSON. That includes a unit price's digits
   and the basis that's printed beside it.
 - That a headline keeps "3x2" or "2.ª pieza" when no percentage says more.
-- The reason in each finding, the products that are named when there's no headline, the warning
-  about a short history, and exit code 2.
+- The outcome and the reason in each finding, and the warning about a short history.
 
 test/model.py reads both reports for 500 random catalogs, and checks them against a separate model
 in exact fractions. The catalogs have up to three categories, offers that are shared, over or yet to
