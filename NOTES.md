@@ -3,24 +3,13 @@
 ## Open questions about the spec
 SPEC.md is a short brief. Each question has the answer that the program uses for now.
 
-- **How does the real checkout round?** It's taken to work out a basket exactly, with IVA already in
-  the prices, and to round the total once. The catalog gives the step and the direction. A checkout
-  that rounds each line or each discount would need a change to the program.
 - **What is a saving measured against?** The same basket, rounded the same way, at the lowest shelf
   price from 30 days before the offer began up to the labels' date. So raising a price just before
   an offer gains nothing. The catalog can set another number of days.
-- **Is a lower shelf price an offer?** No. To advertise a markdown, keep the usual price in the
-  history and add an offer with `price` terms.
 - **Must customers really have paid the "before" price?** No, it only has to be a shelf price. So
   "$90.00 (antes $100.00)" is printed the day after three months at 30% off. A product that's been
   on offer for years, or since its launch, gets an "antes" too. Counting earlier offers would
   withdraw such claims, and also those of any offer that's renewed.
-- **Which baskets qualify?** Every whole multiple of the packs that a claim names, up to the most
-  that the checkout sells at once. A claim has to hold for all of them, since each rounds
-  differently. Unless the catalog says, that's 10, and a larger basket may fall short by a rounding.
-- **Can a basket mix products, or offers?** No. A second item is a second pack of the same product,
-  and a catalog that has two offers running on one product is refused. "10% de descuento en cada
-  producto" is true of each product bought alone, and a mixed basket may fall short by a rounding.
 - **Which headline is strongest?** The one that names the largest share of the total. "Up to 50%"
   is never offered, since that figure doesn't hold for every product. Pesos rank below any
   percentage, so $50 off products at $100 and $4,000 is "1% de descuento", though "Ahorra $50.00"
@@ -28,10 +17,6 @@ SPEC.md is a short brief. Each question has the answer that the program uses for
 - **Is an advertised price false if the checkout charges less?** No, it's kept like any modest
   claim. So a stale "A solo $150.00" is printed under "$80.00 (antes $100.00)". It could be
   corrected to the real price instead.
-- **Is half a centavo enough to make a claim false?** Yes, since the spec says "never". So 15% off
-  $89.90, which the checkout rounds up to $76.42, is printed as 14%. A checkout that rounds down
-  avoids most such corrections. If totals round to 50 centavos, a real 2x1 at $49.75 is withdrawn,
-  since $50.00 is more than half of $99.50, though two cost just what one does.
 
 ## Rules that must always hold
 1. I save at least what the label says, on the rounded total that I pay.
@@ -47,6 +32,17 @@ SPEC.md is a short brief. Each question has the answer that the program uses for
 7. A true claim is left as it is, and a false one is weakened no more than it has to be.
 
 ## Other rules
+- The checkout works out a basket exactly, with IVA already in the prices, and rounds the total once.
+- A lower shelf price isn't an offer. To advertise a markdown, keep the usual price in the history
+  and add an offer with `price` terms.
+- A claim has to hold for every whole multiple of the packs that it names, up to `max_packs`, since
+  each rounds differently. A larger basket may fall short.
+- A basket holds one product, and a second item is a second pack of it. "10% de descuento en cada
+  producto" is true of each product bought alone, and a mixed basket may fall short by a rounding.
+- Half a centavo makes a claim false, so 15% off $89.90, which rounds up to $76.42, is printed as
+  14%. If totals round to 50 centavos, a real 2x1 at $49.75 is withdrawn, since $50.00 is more than
+  half of $99.50.
+- An offer keeps its "antes" however long it has run.
 - Every deal has to save something, even one that only names a price.
 - A label prices one pack, and one set if the offer needs several. Those totals, their "before"
   totals and their unit prices are for just those baskets, as the checkout rounds them.
@@ -57,12 +53,14 @@ SPEC.md is a short brief. Each question has the answer that the program uses for
   printed if it was advertised. It gives the smaller pack's SKU if another product has its name.
 - A headline asks for no more packs than it takes to complete a set of every offer in the group and
   still save something after rounding, and a tie goes to the fewest. It says "3x2" or "2.ª pieza"
-  only if every offer is of that kind and no percentage says more. A saving of under 1% is given in
-  pesos, except that "2.ª pieza con 1% de descuento" keeps its words.
+  only if every offer is of that kind and no percentage says more.
+- When the program chooses the deal, a saving of under 1% is given in pesos. A corrected claim keeps
+  its kind, so it may still say "2.ª pieza con 1% de descuento".
 - A history that starts inside the lookback window is used as far as it goes, with a warning. The
   warning doesn't change the exit code.
 - Categories are matched by their words, whatever their case, spacing and invisible marks. Accents
   count. SKUs are matched exactly.
 - A catalog is refused whole, at its first mistake: a repeated SKU or price date, an unknown SKU in
   a running offer, a group or a comparison, a product with no price yet, a category that mixes
-  measures, a comparison across categories, or a running offer that needs more than `max_packs`.
+  measures, a comparison across categories, two offers running on one product, or a running offer
+  that needs more than `max_packs`.
