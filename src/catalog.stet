@@ -2,10 +2,11 @@
 // its date.
 import json { Json }
 import time { Date }
-import ./checkout { Checkout, lower_price_costs_no_more }
+import ./checkout { Checkout }
 import ./contents { Contents, Measure }
 import ./deals { Deal, Percent }
-import ./history { PriceChange, is_lowest_price, price_on, reference_price, was_price_on }
+import ./history { PriceChange, price_on, reference_price, was_price_on }
+import ./lookback { Lookback, Run, before_is_lowest }
 import ./money { Packs, Price }
 import ./names { Name, name_key, repeated_keys }
 import ./packs { Pack, PackClaim }
@@ -133,18 +134,35 @@ fn running_offers(file: CatalogFile) -> Map<Text, RunningOffer> {
   running
 }
 
+// An offer with no end has run up to the catalog's date.
+fn Offer.run(self, date: Date) -> Run {
+  Run { first_day: @from.day_number(), last_day: (@until else date).day_number(), terms: @terms }
+}
+
+spec fn runs_on(sku: Name, offers: [Offer], date: Date) -> [Run] {
+  offers.filter(offer => offer.skus.has(sku)).map(offer => offer.run(date))
+}
+
 // A product as it's sold today, before any claims about it.
 data Listing { pack: Pack, category_key: Text, has_short_history: Bool }
 
+spec fn lookback_of(entry: ProductEntry, terms: Deal, file: CatalogFile) -> Lookback {
+  Lookback {
+    prices: entry.prices,
+    runs: runs_on(entry.sku, file.offers, file.date),
+    terms,
+    days: file.lookback_days,
+    today: file.date.day_number(),
+  }
+}
+
 // Whether the product is priced as the file says, on the file's date. A saving is measured against
-// the lowest shelf price from `lookback_days` before its offer began.
+// the lowest total from `lookback_days` before its offer began.
 spec fn is_pricing_of(pricing: Pricing, entry: ProductEntry, file: CatalogFile) -> Bool {
   today = file.date.day_number()
   has_its_offer = every offer in file.offers {
     if applies_to(offer, entry.sku, file.date) {
-      opens = offer.from.day_number() - file.lookback_days
-      pricing.offer == offer.terms
-        and is_lowest_price(entry.prices, pricing.reference_price, opens, today)
+      pricing.offer == offer.terms and lookback_of(entry, offer.terms, file).measures(pricing)
     }
   }
 
@@ -158,23 +176,41 @@ spec fn is_pricing_of(pricing: Pricing, entry: ProductEntry, file: CatalogFile) 
     and has_no_other_offer
 }
 
-// The "before" total is never more than the same packs would have cost on a day in the window.
+// The "before" total is never more than the same packs would have cost at the shelf price on a day
+// in the window, or under any offer on one of those days before this offer began.
 pub proof fn before_is_never_inflated(
   pricing: Pricing,
   entry: ProductEntry,
   file: CatalogFile,
   offer: Offer,
-  day: Int,
+  began: Int,
+  date: Date,
   price: Price,
   packs: Packs,
 ) {
-  require is_pricing_of(pricing, entry, file)
-  require file.offers.has(offer), applies_to(offer, entry.sku, file.date)
-  require offer.from.day_number() - file.lookback_days <= day <= file.date.day_number()
-  require was_price_on(entry.prices, price, day)
-  claim pricing.basket(packs).before <= file.checkout.total(price, none, packs)
+  spec lookback = lookback_of(entry, offer.terms, file)
+  spec day = date.day_number()
 
-  lower_price_costs_no_more(file.checkout, pricing.reference_price, price, packs)
+  require is_pricing_of(pricing, entry, file)
+  require file.offers.has(offer), applies_to(offer, entry.sku, file.date), lookback.began_on(began)
+  require began - file.lookback_days <= day <= file.date.day_number()
+  require was_price_on(entry.prices, price, day)
+
+  // A renewal never shortens the window.
+  claim began <= offer.from.day_number() by { prove lookback.runs.has(offer.run(file.date)) }
+  claim pricing.basket(packs).before <= file.checkout.total(price, none, packs) by {
+    before_is_lowest(lookback, pricing, began, day, price, none, packs)
+  }
+
+  claim every earlier in file.offers {
+    if day < began and applies_to(earlier, entry.sku, date) {
+      pricing.basket(packs).before <= file.checkout.total(price, earlier.terms, packs)
+    }
+  } by {
+    prove lookback.runs.has(earlier.run(file.date))
+    prove lookback.had_offer(earlier.terms, day)
+    before_is_lowest(lookback, pricing, began, day, price, earlier.terms, packs)
+  }
 }
 
 spec fn is_pack_of(pack: Pack, entry: ProductEntry, file: CatalogFile) -> Bool {

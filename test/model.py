@@ -57,16 +57,23 @@ def random_product(rng, sku, category, units):
 
 def random_offers(rng, skus, max_packs):
     """Most products get one running offer, which they may share, among others that aren't running."""
-    def offer(skus, began, ends):
+    def offer(skus, began, ends, terms=None):
         return {"skus": skus, "from": days_ago(began), "until": ends if ends is None else days_ago(ends),
-                "terms": random_deal(rng, min(3, max_packs))}
+                "terms": terms or random_deal(rng, min(3, max_packs))}
 
     offers, left = [], rng.sample(skus, len(skus))
     while left:
         size = rng.choice([1, 1, 2, 3])
         sharing, left = left[:size], left[size:]
         if rng.random() < 0.9:
-            offers.append(offer(sharing, rng.choice([0, rng.randint(1, 20)]), rng.choice([None, 0, -3])))
+            began = rng.choice([0, rng.randint(1, 20)])
+            offers.append(running := offer(sharing, began, rng.choice([None, 0, -3])))
+            # Each earlier offer overlaps the next, leads straight into it, or leaves a day's gap.
+            for _ in range(rng.choice([0, 0, 1, 3])):
+                ends = max(began + rng.choice([-4, 1, 1, 1, 2]), 1)
+                began = ends + rng.choice([0, 2, 15])
+                terms = running["terms"] if rng.random() < 0.8 else None
+                offers.append(offer(rng.choices(sharing, k=2), began, ends, terms))
     offers.append(offer(rng.sample(skus, 3) + ["DISCONTINUED"], 25, rng.choice([1, 10])))
     offers.append(offer(rng.sample(skus, 3), -1, rng.choice([None, -3])))
     rng.shuffle(offers)
@@ -97,8 +104,12 @@ def random_catalog(rng):
     return catalog
 
 
+def offers_on(offers, sku, day):
+    return [o for o in offers if sku in o["skus"] and o["from"] <= days_ago(day) <= (o["until"] or "9999")]
+
+
 def running_offer(offers, sku):
-    return next((o for o in offers if sku in o["skus"] and o["from"] <= str(TODAY) <= (o["until"] or "9999")), None)
+    return next(iter(offers_on(offers, sku, 0)), None)
 
 
 def set_size(deal):
@@ -129,18 +140,32 @@ class Product:
             rule = {"up": math.ceil, "down": math.floor, "nearest": lambda x: math.floor(x + F(1, 2))}
             return rule[checkout["rounding"]](amount / step) * step
 
+        def terms_on(day):
+            return [o["terms"] for o in offers_on(catalog["offers"], entry["sku"], day)]
+
+        def total(n, price, terms):
+            return rounded(cost_under(terms, n, price) if terms else n * price)
+
         checkout, contents = catalog["checkout"], entry["contents"]
         offer = running_offer(catalog["offers"], entry["sku"])
-        window = (TODAY - date.fromisoformat(offer["from"])).days + catalog["lookback_days"] if offer else 0
-        lowest = min(filter(None, map(price_on, range(window + 1))))
+        began = 0  # Days are counted back from today.
+        while offer and offer["terms"] in terms_on(began + 1):
+            began += 1
+        window = began + catalog["lookback_days"] if offer else 0
+        sales = []
+        for day in filter(price_on, range(window + 1)):
+            for terms in [None] + terms_on(day):
+                is_let_off = offer and terms == offer["terms"] and day <= began and price_on(began + 1)
+                if not is_let_off and (price_on(day), terms) not in sales:
+                    sales.append((price_on(day), terms))
         self.has_short_history = price_on(window) is None
         self.entry, self.set_size = entry, set_size(offer["terms"]) if offer else 1
         self.offer = offer and offer["terms"]
         scale, self.unit = UNITS[contents["unit"]]
         self.size = contents["count"] * F(str(contents["amount"])) * scale
         self.baskets = range(1, checkout["max_packs"] + 1)
-        self.before = {n: rounded(n * lowest) for n in self.baskets}
-        self.paid = {n: rounded(cost_under(offer["terms"], n, price_on(0)) if offer else n * price_on(0)) for n in self.baskets}
+        self.before = {n: min(total(n, *sale) for sale in sales) for n in self.baskets}
+        self.paid = {n: total(n, price_on(0), self.offer) for n in self.baskets}
         self.unit_price = {n: self.paid[n] / n / self.size for n in self.baskets}
 
     def delivers(self, deal, n):
