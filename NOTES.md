@@ -3,13 +3,6 @@
 ## Open questions about the spec
 SPEC.md is a short brief. Each question has the answer that the program uses for now.
 
-- **What is a saving measured against?** The same basket, rounded the same way, at the lowest shelf
-  price from 30 days before the offer began up to the labels' date. So raising a price just before
-  an offer gains nothing. The catalog can set another number of days.
-- **Must customers really have paid the "before" price?** No, it only has to be a shelf price. So
-  "$90.00 (antes $100.00)" is printed the day after three months at 30% off. A product that's been
-  on offer for years, or since its launch, gets an "antes" too. Counting earlier offers would
-  withdraw such claims, and also those of any offer that's renewed.
 - **Which headline is strongest?** The one that names the largest share of the total. "Up to 50%"
   is never offered, since that figure doesn't hold for every product. Pesos rank below any
   percentage, so $50 off products at $100 and $4,000 is "1% de descuento", though "Ahorra $50.00"
@@ -20,8 +13,8 @@ SPEC.md is a short brief. Each question has the answer that the program uses for
 
 ## Rules that must always hold
 1. I save at least what the label says, on the rounded total that I pay.
-2. The "before" total is never more than the shelf price would have cost me on any day just before
-   the offer.
+2. The "before" total is never more than I'd have paid for the same packs on any day of the lookback
+   before the offer began, offers included.
 3. If one product really costs less per unit than a similar one, its printed unit price is lower.
    If they cost the same, they print the same.
 4. A printed unit price is never less than what I really pay per unit for the packs beside it.
@@ -42,7 +35,14 @@ SPEC.md is a short brief. Each question has the answer that the program uses for
 - Half a centavo makes a claim false, so 15% off $89.90, which rounds up to $76.42, is printed as
   14%. If totals round to 50 centavos, a real 2x1 at $49.75 is withdrawn, since $50.00 is more than
   half of $99.50.
-- An offer keeps its "antes" however long it has run.
+- A basket's "before" total is the lowest rounded total of those same packs on any day from
+  `lookback_days` before its offer began up to the labels' date: at that day's shelf price, or with
+  another offer that ran that day. Each offer is tried alone, on that day's shelf price, and a day
+  with no shelf price doesn't count. A product with no offer running is measured against today.
+- Offers on a product with the same type and figures, and no day's gap between them, are one offer
+  renewed. It began on the earliest one's first day, and keeps its "antes" however long it has run.
+  It only counts against itself if the product had no price before it began, so nothing is saved.
+- Ended offers may overlap, and name unknown SKUs.
 - Every deal has to save something, even one that only names a price.
 - A label prices one pack, and one set if the offer needs several. Those totals, their "before"
   totals and their unit prices are for just those baskets, as the checkout rounds them.

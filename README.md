@@ -67,9 +67,10 @@ code. Apart from a headline's ending, they stop where a figure is turned into te
 - A basket costs the shelf price of its packs, less what its kind of offer takes off each complete
   set. That's rounded once, to the checkout's step and in its direction. No offer but a fixed price
   can make a basket dearer.
-- The "before" price is the lowest shelf price from `lookback_days` before the offer began up to the
-  catalog's date, and was the price on one of those days. So a "before" total is never more than
-  the same packs would have cost at the shelf price on any of them. Earlier offers don't count.
+- With an offer running, a "before" total is the lowest that the same packs cost on any day from
+  `lookback_days` before it began up to the catalog's date, at that day's shelf price or under
+  another offer, and they did cost that on one of those days. A renewed offer began on its first
+  day, and an offer only counts against itself if the product had no price before it.
 
 **Claims**
 - Every deal on a label is delivered by the rounded total of every qualifying basket, and a group's
@@ -112,5 +113,6 @@ two lookups that can't miss, are checked at run time.
 - The outcome and the reason in each finding, and the warning about a short history.
 
 test/model.py reads both reports for 500 random catalogs, and checks them against a separate model
-in exact fractions. The catalogs have up to three categories, offers that are shared, over or yet to
-begin, and baskets of up to 10 packs. test/size.sh runs 50,000 products, which takes about a second.
+in exact fractions. The catalogs have up to three categories, offers that are shared, renewed, over or
+yet to begin, and baskets of up to 10 packs. test/size.sh runs 50,000 products, which takes about a
+second, or a few with a year of monthly offers on each.

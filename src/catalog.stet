@@ -5,7 +5,7 @@ import time { Date }
 import ./checkout { Checkout }
 import ./contents { Contents, Measure }
 import ./deals { Deal, Percent }
-import ./history { PriceChange, price_on, reference_price, was_price_on }
+import ./history { PriceChange, price_on, was_price_on }
 import ./lookback { Lookback, Run, before_is_lowest }
 import ./money { Packs, Price }
 import ./names { Name, name_key, repeated_keys }
@@ -75,8 +75,10 @@ pub table Problem | message: LogLine {
 
 pub data Invalid { sku: Text, problem: Problem }
 
-// An offer without its list of SKUs, which may be long.
-data RunningOffer { from: Date, terms: Deal }
+// An offer with no end has run up to the catalog's date.
+fn Offer.run(self, date: Date) -> Run {
+  Run { first_day: @from.day_number(), last_day: (@until else date).day_number(), terms: @terms }
+}
 
 spec fn applies_to(offer: Offer, sku: Name, date: Date) -> Bool {
   offer.skus.has(sku)
@@ -85,16 +87,14 @@ spec fn applies_to(offer: Offer, sku: Name, date: Date) -> Bool {
 }
 
 // Whether this is the one offer that's running on a product, or none if there isn't one.
-spec fn is_offer_on(running: RunningOffer?, sku: Name, offers: [Offer], date: Date) -> Bool {
+spec fn is_offer_on(running: Run?, sku: Name, offers: [Offer], date: Date) -> Bool {
   (running is not none) == offers.any(offer => applies_to(offer, sku, date))
     and every offer in offers {
-      if applies_to(offer, sku, date) {
-        running is some(found) and found.from == offer.from and found.terms == offer.terms
-      }
+      if applies_to(offer, sku, date) { running == offer.run(date) }
     }
 }
 
-fn running_offers(file: CatalogFile) -> Map<Text, RunningOffer> {
+fn running_offers(file: CatalogFile) -> Map<Text, Run> {
   claim if succeeds { file.products.all_distinct(entry => entry.sku) }
   claim if succeeds {
     every sku: Name { is_offer_on(result.get(sku), sku, file.offers, file.date) }
@@ -106,7 +106,7 @@ fn running_offers(file: CatalogFile) -> Map<Text, RunningOffer> {
     skus.add(entry.sku)
   }
 
-  var running = Map<Text, RunningOffer>()
+  var running = Map<Text, Run>()
   for at, offer in file.offers {
     invariant every sku: Name {
       is_offer_on(running.get(sku), sku, file.offers[..at], file.date)
@@ -118,8 +118,7 @@ fn running_offers(file: CatalogFile) -> Map<Text, RunningOffer> {
     for sku in offered {
       invariant every other: Name {
         if offer.skus.has(other) and not _rest.has(other) {
-          not earlier.has(other)
-            and running.get(other) == RunningOffer { from: offer.from, terms: offer.terms }
+          not earlier.has(other) and running.get(other) == offer.run(file.date)
         } else {
           running.get(other) == earlier.get(other)
         }
@@ -127,20 +126,45 @@ fn running_offers(file: CatalogFile) -> Map<Text, RunningOffer> {
 
       if not skus.has(sku) { fail Invalid { sku, problem: :unknown_sku } }
       if running.has(sku) { fail Invalid { sku, problem: :two_offers } }
-      running[sku] = RunningOffer { from: offer.from, terms: offer.terms }
+      running[sku] = offer.run(file.date)
     }
   }
 
   running
 }
 
-// An offer with no end has run up to the catalog's date.
-fn Offer.run(self, date: Date) -> Run {
-  Run { first_day: @from.day_number(), last_day: (@until else date).day_number(), terms: @terms }
-}
-
 spec fn runs_on(sku: Name, offers: [Offer], date: Date) -> [Run] {
   offers.filter(offer => offer.skus.has(sku)).map(offer => offer.run(date))
+}
+
+fn runs_by_sku(file: CatalogFile) -> Map<Text, List<Run>> {
+  claim every sku: Name {
+    (result.get(sku) else []) == runs_on(sku, file.offers, file.date)
+  }
+
+  var runs = Map<Text, List<Run>>()
+  for at, offer in file.offers {
+    invariant every sku: Name {
+      (runs.get(sku) else []) == runs_on(sku, file.offers[..at], file.date)
+    }
+
+    spec earlier = runs
+    run = offer.run(file.date)
+    offered = Set.of(offer.skus)
+    for sku in offered {
+      invariant every other: Name {
+        if offer.skus.has(other) and not _rest.has(other) {
+          (runs.get(other) else []) == (earlier.get(other) else []) + [run]
+        } else {
+          runs.get(other) == earlier.get(other)
+        }
+      }
+
+      runs.get_or_insert(sku, []).push(run)
+    }
+  }
+
+  runs
 }
 
 // A product as it's sold today, before any claims about it.
@@ -167,7 +191,9 @@ spec fn is_pricing_of(pricing: Pricing, entry: ProductEntry, file: CatalogFile) 
   }
 
   has_no_other_offer = file.offers.any(offer => applies_to(offer, entry.sku, file.date))
-    or (pricing.offer is none and pricing.reference_price == pricing.shelf_price)
+    or (pricing.offer is none
+      and pricing.reference_price == pricing.shelf_price
+      and pricing.past_offers.is_empty())
 
   pricing.sku == entry.sku
     and pricing.checkout == file.checkout
@@ -223,8 +249,9 @@ spec fn is_listing_of(listing: Listing, entry: ProductEntry, file: CatalogFile) 
   is_pack_of(listing.pack, entry, file) and listing.category_key == name_key(entry.category)
 }
 
-fn listing_of(entry: ProductEntry, offer: RunningOffer?, file: CatalogFile) -> Listing {
+fn listing_of(entry: ProductEntry, offer: Run?, runs: [Run], file: CatalogFile) -> Listing {
   proved require is_offer_on(offer, entry.sku, file.offers, file.date)
+  proved require runs == runs_on(entry.sku, file.offers, file.date)
   claim if succeeds { is_listing_of(result, entry, file) }
 
   sku = entry.sku
@@ -248,12 +275,16 @@ fn listing_of(entry: ProductEntry, offer: RunningOffer?, file: CatalogFile) -> L
       fail Invalid { sku, problem: :offer_too_big }
     }
 
-    pricing.offer = running.terms
-    pricing.reference_price = reference_price(
-      entry.prices, running.from, file.lookback_days, file.date,
-    ) else panic("a product that has a price has a reference price")
-    has_short_history =
-      entry.prices.all(change => time.days_between(change.from, running.from) < file.lookback_days)
+    lookback = Lookback {
+      prices: entry.prices,
+      runs,
+      terms: running.terms,
+      days: file.lookback_days,
+      today: file.date.day_number(),
+    }
+
+    pricing = lookback.put_on_offer(pricing)
+    has_short_history = lookback.has_short_history()
   }
 
   Listing {
@@ -279,9 +310,11 @@ fn listings_of(file: CatalogFile) -> Map<Text, Listing> {
   claim if succeeds { are_listings_of(result, file) }
 
   offers = running_offers(file)
+  runs = runs_by_sku(file)
   var listings = Map<Text, Listing>()
   for entry in file.products {
-    listings[entry.sku] = listing_of(entry, offers.get(entry.sku), file)
+    listings[entry.sku] =
+      listing_of(entry, offers.get(entry.sku), runs.get(entry.sku) else [], file)
   }
 
   listings

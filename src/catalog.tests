@@ -100,6 +100,17 @@ test "a history that starts inside the window is flagged" {
   expect products(read_with("2026-06-01", "2026-12-03"))[0].has_short_history
 }
 
+test "a renewed offer needs a history from before its first day" {
+  (until, is_short) = each(("2026-12-30", false), ("2026-12-31", true), ("2027-01-03", true))
+  earlier = `
+    "offers": [{"skus": ["A"], "from": "2026-06-15", "until": "UNTIL",
+                "terms": {"type": "percent_off", "percent": 30, "packs": 1}},
+    `
+
+  renewed = read_with(`"offers": [`, earlier.replace("UNTIL", until))
+  expect products(renewed)[0].has_short_history == is_short
+}
+
 test "a catalog that makes no sense is refused" {
   (old_text, new_text, sku, problem) = each(
     (`"sku": "A", "percent"`, `"sku": "C", "percent"`, "C", Problem.unknown_sku),

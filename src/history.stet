@@ -54,27 +54,17 @@ pub fn price_on(history: [PriceChange], date: Date) -> Price? {
   change_on(history, date.day_number())?.price
 }
 
-// Returns the lowest shelf price from `lookback_days` before an offer began up to `today`, or none
-// if the product has no price yet.
-pub fn reference_price(
-  history: [PriceChange],
-  offer_began: Date,
-  lookback_days: Size,
-  today: Date,
-) -> Price? {
-  proved require offer_began.day_number() <= today.day_number()
-  spec opens = offer_began.day_number() - lookback_days
+// Returns the lowest shelf price from `first_day` to `last_day`, or none if it had none on any day.
+pub fn lowest_price(history: [PriceChange], first_day: Int, last_day: Int) -> Price? {
+  claim if result is some(price) { is_lowest_price(history, price, first_day, last_day) }
+  claim (result is none)
+    == (first_day > last_day or history.all(change => change.from.day_number() > last_day))
 
-  claim if result is some(reference) {
-    is_lowest_price(history, reference, opens, today.day_number())
-  }
+  if first_day > last_day { return none }
 
-  claim (result is none) == history.all(change => change.from.day_number() > today.day_number())
-
-  first_day = offer_began.day_number() - lookback_days
   since = change_on(history, first_day)?.from.day_number() else first_day
   lowest = try history
-    .filter(change => since <= change.from.day_number() <= today.day_number())
+    .filter(change => since <= change.from.day_number() <= last_day)
     .min_by(change => change.price)
 
   // It was the price on the day that it began, or else on the window's first day.

@@ -3,7 +3,7 @@ fn change(from: Str, price: Price) -> PriceChange { PriceChange { from: date(fro
 
 // For an offer that began on 1 January, seen on the 7th. Its window opens on 2 December.
 fn reference(history: [PriceChange]) -> Price? {
-  reference_price(history, date("2027-01-01"), 30, date("2027-01-07"))
+  lowest_price(history, date("2026-12-02").day_number(), date("2027-01-07").day_number())
 }
 
 test "a price holds from its date until the next change, in a history of any order" {

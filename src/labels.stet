@@ -117,7 +117,8 @@ fn label_for(product: Product, decimals: Decimals) -> Label {
     }
   })
 
-  verdicts = product.claims.map(deal => judge(deal, [pack.pricing]))
+  alone = [pack.pricing]
+  verdicts = product.claims.map(deal => judge(deal, alone))
   pack_verdicts = product.pack_claims.map(advertised => judge_pack(pack, advertised))
   Label { product, lines, verdicts, claims: claims_shown(verdicts, pack.pricing), pack_verdicts }
 }

@@ -1,9 +1,10 @@
 // What a product has cost, offers included, on the days that its running offer is measured against.
 import time { DayNumber }
+import ./checkout { lower_price_costs_no_more }
 import ./deals { Deal }
-import ./history { PriceChange, was_price_on }
+import ./history { PriceChange, lowest_price, was_price_on }
 import ./money { Packs, Price }
-import ./savings { Pricing }
+import ./savings { PastOffer, Pricing }
 
 // An offer on one product. It runs on both of these days.
 pub data Run { first_day: DayNumber, last_day: DayNumber, terms: Deal }
@@ -82,4 +83,100 @@ pub proof fn before_is_lowest(
     prove lookback.sets_totals_of(pricing, began) by { unfold lookback.measures(pricing) }
     unfold lookback.sets_totals_of(pricing, began)
   }
+}
+
+// Returns the day that the running offer began, before any renewals.
+fn Lookback.began(self) -> DayNumber {
+  claim @began_on(result)
+
+  latest_first = @runs.sorted_by(run => -run.first_day)
+  var began = @today
+  for at, run in latest_first {
+    invariant began <= @today and every day in began..@today { @had_offer(@terms, day) }
+    invariant every done in latest_first[..at] {
+      not (done.terms == @terms and done.first_day < began <= done.last_day + 1)
+    }
+
+    if run.terms == @terms and run.first_day < began <= run.last_day + 1 { began = run.first_day }
+  }
+
+  began
+}
+
+// Returns each offer that counts, with the lowest shelf price that it was applied to.
+fn Lookback.past_offers(self, began: DayNumber) -> List<PastOffer> {
+  proved require began <= @today
+  claim every past in result {
+    any day: Int { @counts(began, day, past.shelf_price, past.terms) }
+  }
+
+  claim every day: Int, price: Price, terms: Deal {
+    if @counts(began, day, price, terms) {
+      any past in result { past.terms == terms and past.shelf_price <= price }
+    }
+  }
+
+  had_price = @prices.any(change => change.from.day_number() < began)
+  var offers = List<PastOffer>()
+  for at, run in @runs {
+    invariant every past in offers {
+      any day: Int { @counts(began, day, past.shelf_price, past.terms) }
+    }
+
+    invariant every done in @runs[..at] {
+      every day: Int, price: Price {
+        if done.first_day <= day <= done.last_day and @counts(began, day, price, done.terms) {
+          any past in offers { past.terms == done.terms and past.shelf_price <= price }
+        }
+      }
+    }
+
+    first_day = max(run.first_day, began - @days)
+    last_day = min(run.last_day, if run.terms == @terms and had_price { began - 1 } else { @today })
+    shelf_price = lowest_price(@prices, first_day, last_day) else continue
+    prove every day in first_day..=last_day {
+      if was_price_on(@prices, shelf_price, day) { @counts(began, day, shelf_price, run.terms) }
+    }
+
+    offers.push(PastOffer { shelf_price, terms: run.terms })
+  }
+
+  offers
+}
+
+// Returns the product with its running offer, and with all that its saving is measured against.
+pub fn Lookback.put_on_offer(self, take product: Pricing) -> Pricing {
+  proved require was_price_on(@prices, product.shelf_price, @today)
+  claim result.sku == product.sku and result.checkout == product.checkout
+  claim result.shelf_price == product.shelf_price and result.offer == @terms
+  claim @measures(result)
+
+  began = @began()
+  reference_price = lowest_price(@prices, began - @days, @today)
+    else panic("a product that has a price has a reference price")
+  pricing = Pricing { ..product, reference_price, offer: @terms, past_offers: @past_offers(began) }
+  prove every packs: Packs, day: Int, price: Price, offer: Deal? {
+    if @counts(began, day, price, offer) {
+      pricing.basket(packs).before <= pricing.checkout.total(price, offer, packs)
+    }
+  } by {
+    lower_price_costs_no_more(pricing.checkout, reference_price, price, none, packs)
+    prove every past in pricing.past_offers {
+      if past.shelf_price <= price {
+        pricing.checkout.total(past.shelf_price, offer, packs)
+          <= pricing.checkout.total(price, offer, packs)
+      }
+    } by {
+      lower_price_costs_no_more(pricing.checkout, past.shelf_price, price, offer, packs)
+    }
+  }
+
+  prove @sets_totals_of(pricing, began)
+  pricing
+}
+
+// Whether the product's prices don't go back as far as the lookback does.
+pub fn Lookback.has_short_history(self) -> Bool {
+  opens = @began() - @days
+  @prices.all(change => change.from.day_number() > opens)
 }

@@ -3,6 +3,9 @@ import ./checkout { Checkout, exact_total, is_rounding_of }
 import ./deals { Deal }
 import ./money { Packs, Pesos, Price, Total }
 
+// An offer that a saving is measured against, and the lowest shelf price that it was applied to.
+pub data PastOffer { shelf_price: Price, terms: Deal }
+
 // All that decides what one product costs today.
 pub data Pricing {
   sku: Text,
@@ -10,21 +13,33 @@ pub data Pricing {
   shelf_price: Price,
   reference_price: Price,
   offer: Deal?,
+  past_offers: List<PastOffer> = [],
 }
 
-// Some packs of one product. `before` is their total at the reference price, with no offer.
+// Some packs of one product. `before` is the least that they cost at the reference price, or under
+// any past offer.
 pub data Basket { packs: Packs, before: Total, paid: Total }
 
 pub fn Pricing.basket(self, packs: Packs) -> Basket {
   claim result.packs == packs
-  claim is_rounding_of(result.before, exact_total(@reference_price, none, packs), @checkout)
+  claim result.before <= @checkout.total(@reference_price, none, packs)
+  claim every past in @past_offers {
+    result.before <= @checkout.total(past.shelf_price, past.terms, packs)
+  }
+
+  claim result.before == @checkout.total(@reference_price, none, packs)
+    or any past in @past_offers {
+      result.before == @checkout.total(past.shelf_price, past.terms, packs)
+    }
+
   claim is_rounding_of(result.paid, exact_total(@shelf_price, @offer, packs), @checkout)
 
-  Basket {
-    packs,
-    before: @checkout.total(@reference_price, none, packs),
-    paid: @checkout.total(@shelf_price, @offer, packs),
+  var before = @checkout.total(@reference_price, none, packs)
+  for past in @past_offers {
+    before = min(before, @checkout.total(past.shelf_price, past.terms, packs))
   }
+
+  Basket { packs, before, paid: @checkout.total(@shelf_price, @offer, packs) }
 }
 
 // This is negative if the basket costs more than it did before.

@@ -2,30 +2,51 @@
 # Runs a catalog of 50,000 products, all in one category and one group, with the largest baskets.
 set -eu
 
-awk -v n=50000 'BEGIN {
-  printf "{\"date\": \"2027-01-07\", \"checkout\": {\"max_packs\": 100}, \"products\": ["
-  for (i = 0; i < n; i++) {
-    printf "%s{\"sku\": \"P%d\", \"name\": \"Producto %d\", \"category\": \"Todo\",", i ? "," : "", i, i
-    printf "\"contents\": {\"amount\": %d, \"unit\": \"ml\"},", 100 + i
-    printf "\"prices\": [{\"from\": \"2026-01-01\", \"price\": %d.99}],", 50 + i % 900
-    printf "\"claims\": [{\"type\": \"percent_off\", \"percent\": 15}],"
-    printf "\"better_value_than\": [{\"sku\": \"P0\"}]}\n"
-  }
-  for (part = 0; part < 2; part++) {
-    if (part) printf "], \"groups\": [{\"name\": \"Todo\","
-    else printf "], \"offers\": [{\"from\": \"2027-01-01\", \"terms\": {\"type\": \"percent_off\", \"percent\": 15},"
-    printf "\"skus\": ["
-    for (i = 0; i < n; i++) printf "%s\"P%d\"", i ? "," : "", i
-    printf "]}"
-  }
-  print "]}"
-}' > catalog.json
+# Each product is 15% off now, and was m% off in month m, for the first $1 months of last year.
+catalog() {
+  awk -v n=50000 -v months="$1" '
+    function skus() {
+      printf "\"skus\": ["
+      for (i = 0; i < n; i++) printf "%s\"P%d\"", i ? "," : "", i
+      printf "]}"
+    }
+    function offer(dates, percent) {
+      printf "{%s, \"terms\": {\"type\": \"percent_off\", \"percent\": %d},", dates, percent
+      skus()
+    }
+    BEGIN {
+      printf "{\"date\": \"2027-01-07\", \"lookback_days\": 365,"
+      printf "\"checkout\": {\"max_packs\": 100}, \"products\": ["
+      for (i = 0; i < n; i++) {
+        printf "%s{\"sku\": \"P%d\", \"name\": \"Producto %d\", \"category\": \"Todo\",", i ? "," : "", i, i
+        printf "\"contents\": {\"amount\": %d, \"unit\": \"ml\"},", 100 + i
+        printf "\"prices\": [{\"from\": \"2026-01-01\", \"price\": %d.99}],", 50 + i % 900
+        printf "\"claims\": [{\"type\": \"percent_off\", \"percent\": 15}],"
+        printf "\"better_value_than\": [{\"sku\": \"P0\"}]}\n"
+      }
+      printf "], \"offers\": ["
+      offer("\"from\": \"2027-01-01\"", 15)
+      for (m = 1; m <= months; m++) {
+        printf ","
+        offer(sprintf("\"from\": \"2026-%02d-01\", \"until\": \"2026-%02d-28\"", m, m), m)
+      }
+      printf "], \"groups\": [{\"name\": \"Todo\","
+      skus()
+      print "]}"
+    }'
+}
 
-start=$(date +%s)
-code=0
-"$PROGRAM" catalog.json > out || code=$?
-echo "50,000 products took $(( $(date +%s) - start )) s"
+check() {
+  catalog "$1" > catalog.json
+  start=$(date +%s)
+  code=0
+  "$PROGRAM" catalog.json > out || code=$?
+  echo "50,000 products with $1 earlier offers each took $(( $(date +%s) - start )) s"
 
-[ "$code" = 1 ]
-[ "$(grep -c '^P[0-9]' out)" = 50000 ]
-grep -qF '| Todo: 14% de descuento en cada producto' out
+  [ "$code" = 1 ]
+  [ "$(grep -c '^P[0-9]' out)" = 50000 ]
+  grep -qF "| Todo: $2 de descuento en cada producto" out
+}
+
+check 0 14%
+check 12 3%
