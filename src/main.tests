@@ -1,7 +1,7 @@
 // These tests run the real main on a simulated machine.
 import server/scenarios { CommandResult, run_command }
 import ./deals { Deal }
-import ./examples { amount_off, percent_off, second_item }
+import ./examples { amount_off, fixed_price, percent_off, second_item }
 import ./money { Pesos, Price }
 
 const shampoo = `
@@ -312,9 +312,11 @@ fn offer(skus: List<Text>, terms: Deal, from: Str = "2027-01-02", until: Text? =
     """
 }
 
-fn catalog_of(products: [Text], offers: [Text]) -> Text {
+// `more` has any other fields of the catalog, each followed by a comma.
+fn catalog_of(products: [Text], offers: [Text], more: Str = "") -> Text {
   """
-    \{"date": "2027-01-07", "products": [{products.join(", ")}], "offers": [{offers.join(", ")}]}
+    \{"date": "2027-01-07", {more}
+      "products": [{products.join(", ")}], "offers": [{offers.join(", ")}]}
     """
 }
 
@@ -466,6 +468,82 @@ test "each offer is tried alone, on the same packs and on that day's price" with
     `
 
   input = catalog_of(products, offers)
+  with_tool(() => {
+    expect run_command("-", input: input) == CommandResult { exit_code: 1, stdout }
+  })
+}
+
+test "a stale price is corrected, for a product or a group" with scenarios {
+  products = [
+    cream("A", [fixed_price(150)]),
+    cream("B", [fixed_price(40), percent_off(10)], [("2026-01-01", 50)]),
+  ]
+
+  groups = `
+    "groups": [{"name": "Piel", "skus": ["A", "B"],
+                "claims": [{"type": "price", "price": 80}, {"type": "price", "price": 80.01}]}],
+    `
+
+  input = catalog_of(products, [offer(["A", "B"], percent_off(20))], groups)
+  stdout = `
+    Labels for 2027-01-07
+
+    == Cremas ==
+
+    A  Crema A
+      | $80.00 (antes $100.00) · $80.00 por 100 ml
+      | A solo $80.00
+      corrected: "A solo $150.00" becomes "A solo $80.00"
+        the checkout charges less than that
+
+    B  Crema B
+      | $40.00 (antes $50.00) · $40.00 por 100 ml
+      | A solo $40.00
+      | 10% de descuento
+      holds: "A solo $40.00"
+      holds: "10% de descuento"
+
+    == Headlines ==
+
+    Piel
+      | Piel: 20% de descuento en cada producto
+      holds: "Piel: A solo $80.00 en cada producto"
+      corrected: "Piel: A solo $80.01 en cada producto" becomes "Piel: A solo $80.00 en cada producto"
+        the checkout charges less than that
+
+    False claims: 2 of 5
+
+    `
+
+  with_tool(() => {
+    expect run_command("-", input: input) == CommandResult { exit_code: 1, stdout }
+  })
+}
+
+test "a price is only stale if it's a whole step too high" with scenarios {
+  products = [cream("A", [fixed_price(79.20)]), cream("B", [fixed_price(79.50)])]
+  checkout = `"checkout": {"round_to": 0.5, "rounding": "down", "max_packs": 2},`
+  input = catalog_of(products, [offer(["A", "B"], fixed_price(79.20))], checkout)
+  stdout = `
+    Labels for 2027-01-07
+
+    == Cremas ==
+
+    A  Crema A
+      | $79.00 (antes $100.00) · $79.00 por 100 ml
+      | A solo $79.20
+      holds: "A solo $79.20"
+
+    B  Crema B
+      | $79.00 (antes $100.00) · $79.00 por 100 ml
+      | A solo $79.00
+      corrected: "A solo $79.50" becomes "A solo $79.00"
+        the checkout charges less than that
+
+    False claims: 1 of 2
+
+    `
+
   with_tool(() => {
     expect run_command("-", input: input) == CommandResult { exit_code: 1, stdout }
   })
