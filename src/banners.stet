@@ -3,7 +3,7 @@ import ./catalog { Group }
 import ./deals { Deal }
 import ./headlines { strongest }
 import ./savings { is_true_of }
-import ./verdicts { Verdict, judge }
+import ./verdicts { Verdict, is_stale, judge }
 
 pub data Banner {
   name: Text,
@@ -26,6 +26,12 @@ pub fn banner_for(group: Group) -> Banner {
     every verdict in result.verdicts {
       if verdict.printed is some(deal) { is_true_of(deal, product) }
     }
+  }
+
+  // It never prints a stale price.
+  claim if result.headline is some(deal) { not is_stale(deal, group.products) }
+  claim every verdict in result.verdicts {
+    if verdict.printed is some(deal) { not is_stale(deal, group.products) }
   }
 
   // If there's no headline, it names just the products on which no basket saves anything.

@@ -7,7 +7,7 @@ import ./money { Packs, Pesos }
 import ./packs { Pack, PackVerdict, is_better_value, judge_pack }
 import ./savings { Basket, Pricing, is_true_of_all }
 import ./unit_prices { Decimals, Rate, UnitPrice, fewest_decimals, is_cheaper, is_rounded_up }
-import ./verdicts { Verdict, judge }
+import ./verdicts { Verdict, is_stale, judge }
 
 pub data PriceLine { basket: Basket, rate: Rate, unit_price: UnitPrice }
 
@@ -78,7 +78,10 @@ spec fn is_honest(label: Label) -> Bool {
       and is_rounded_up(line.unit_price, line.rate)
   }
 
-  has_true_savings = every deal in label.claims { is_true_of_all(deal, [pack.pricing]) }
+  has_true_savings = every deal in label.claims {
+    is_true_of_all(deal, [pack.pricing]) and not is_stale(deal, [pack.pricing])
+  }
+
   has_true_comparisons = every verdict in label.pack_verdicts {
     if verdict.printed is some(printed) {
       is_better_value(pack, printed.smaller, printed.percent else 0)

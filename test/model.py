@@ -11,6 +11,7 @@ from datetime import date, timedelta
 from fractions import Fraction as F
 
 TODAY = date(2027, 1, 7)
+STALE = "the checkout charges less than that"
 # What each unit of the catalog, and each basis that a label may print, comes to in a common unit.
 UNITS = {"g": (1, "g"), "kg": (1000, "g"), "ml": (1, "ml"), "l": (1000, "ml"),
          "m": (1, "m"), "piece": (1, "piece"), "dose": (1, "dose")}
@@ -101,6 +102,13 @@ def random_catalog(rng):
                    for at, members in enumerate([rng.sample(skus, size) for size in (1, 2, 3)])],
     }
     rng.choice(products)["name"] = rng.choice([str, str.upper])(rng.choice(products)["name"])
+    # Some advertised prices are within a step or so of what the checkout charges.
+    for part in rng.sample(products + catalog["groups"], 3):
+        members = [Product(entry, catalog) for entry in products if entry["sku"] in part.get("skus", [part.get("sku")])]
+        packs = rng.choice(members).set_size
+        price = max(member.paid[packs] for member in members) + members[0].step + F(rng.randint(-1, 1), 100)
+        if 0 < price <= 10_000_000:
+            part["claims"].append({"type": "price", "price": float(price), "packs": packs})
     return catalog
 
 
@@ -163,6 +171,7 @@ class Product:
         self.offer = offer and offer["terms"]
         scale, self.unit = UNITS[contents["unit"]]
         self.size = contents["count"] * F(str(contents["amount"])) * scale
+        self.step = pesos(checkout["round_to"])
         self.baskets = range(1, checkout["max_packs"] + 1)
         self.before = {n: min(total(n, *sale) for sale in sales) for n in self.baskets}
         self.paid = {n: total(n, price_on(0), self.offer) for n in self.baskets}
@@ -212,9 +221,22 @@ def read_headline(text, group_name):
     return deal
 
 
+def fresh_price(deal, members):
+    """The lowest price that holds for the deal's packs, if the deal names one that's stale."""
+    if deal["type"] != "price" or not all(member.keeps(deal) for member in members):
+        return None
+    dearest = max(member.paid[n] / n * deal["packs"] for member in members for n in member.qualifying(deal))
+    lowest = F(max(math.ceil(100 * dearest), 1), 100)
+    return deal | {"price": lowest} if pesos(deal["price"]) - lowest >= members[0].step else None
+
+
 def check_finding(finding, deal, members, read):
     """Checks what the digital team is told about an advertised deal."""
     assert read(finding["advertised"]) == {key: value if key == "type" else pesos(value) for key, value in deal.items()}
+    if fresh := fresh_price(deal, members):
+        assert (finding["outcome"], finding.get("reason")) == ("corrected", STALE), finding
+        assert read(finding["printed"]) == fresh and all(member.keeps(fresh) for member in members)
+        return
     if all(member.keeps(deal) for member in members):
         assert finding == {"advertised": finding["advertised"], "outcome": "holds", "printed": finding["advertised"]}
         return
@@ -280,7 +302,7 @@ def check_label(report, product, products, decimals, basis):
             assert meant and all(product.undercuts(other, int(m[1] or 0)) for other in meant), line
         else:
             deals.append(read_deal(line))
-            assert product.keeps(deals[-1]), line
+            assert product.keeps(deals[-1]) and not fresh_price(deals[-1], [product]), line
     assert [price["packs"] for price in prices] == sorted({1, product.set_size})
     assert (report["prices"], report["claims"]) == (prices, deals), "the figures differ from the text"
 
@@ -390,11 +412,12 @@ def check(catalog):
                  for group_report, group in zip(report["groups"], catalog["groups"], strict=True)]
 
     labels = [label for category in report["categories"] for label in category["products"]]
-    outcomes = [finding["outcome"] for part in labels + report["groups"] for finding in part["findings"]]
+    findings = [finding for part in labels + report["groups"] for finding in part["findings"]]
+    outcomes = [finding["outcome"] for finding in findings]
     assert (report["date"], report["advertised_claims"]) == (catalog["date"], len(outcomes))
     assert report["false_claims"] == len(outcomes) - outcomes.count("holds")
     assert exit_code == (report["false_claims"] > 0)
-    return outcomes + headlines
+    return outcomes + headlines + [finding.get("reason") for finding in findings]
 
 
 seen = []
@@ -406,6 +429,7 @@ for seed in range(500):
         raise
 counts = {outcome: seen.count(outcome) for outcome in ("holds", "corrected", "withdrawn")}
 assert min(counts.values()) > 1000, counts
+assert seen.count(STALE) > 200, seen.count(STALE)
 headlines = {kind: seen.count(kind) for kind in ("percent_off", "amount_off", "second_item", "buy_pay", "no headline")}
 assert min(headlines.values()) > 20, headlines
 print(counts, headlines)
