@@ -7,9 +7,8 @@ SPEC.md is a short brief. Each question has the answer that the program uses for
   is never offered, since that figure doesn't hold for every product. Pesos rank below any
   percentage, so $50 off products at $100 and $4,000 is "1% de descuento", though "Ahorra $50.00"
   is true and promises more on both.
-- **Is an advertised price false if the checkout charges less?** No, it's kept like any modest
-  claim. So a stale "A solo $150.00" is printed under "$80.00 (antes $100.00)". It could be
-  corrected to the real price instead.
+- **What does a stale price become if the product is free?** "A solo $0.01", the lowest price that a
+  deal can name, though the label's total is $0.00. It could be withdrawn instead.
 
 ## Rules that must always hold
 1. I save at least what the label says, on the rounded total that I pay.
@@ -22,7 +21,8 @@ SPEC.md is a short brief. Each question has the answer that the program uses for
    smaller one is on offer.
 6. A group's headline is true of whichever product I pick from the group. If any deal is true of them
    all, there's a headline.
-7. A true claim is left as it is, and a false one is weakened no more than it has to be.
+7. A stale price is never printed, and the checkout never charges me more than the corrected one.
+8. Any other true claim is left as it is, and a false one is weakened no more than it has to be.
 
 ## Other rules
 - The checkout works out a basket exactly, with IVA already in the prices, and rounds the total once.
@@ -44,6 +44,8 @@ SPEC.md is a short brief. Each question has the answer that the program uses for
   It only counts against itself if the product had no price before it began, so nothing is saved.
 - Ended offers may overlap, and name unknown SKUs.
 - Every deal has to save something, even one that only names a price.
+- An advertised price, for a product or a group, is stale if it's a whole `round_to` step or more
+  above the lowest price that holds for the same packs. It's corrected to that, and counts as false.
 - A label prices one pack, and one set if the offer needs several. Those totals, their "before"
   totals and their unit prices are for just those baskets, as the checkout rounds them.
 - Unit prices are per 100 g, 100 ml, metre, piece or dose. A category shares one number of decimals.

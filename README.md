@@ -76,8 +76,10 @@ code. Apart from a headline's ending, they stop where a figure is turned into te
 - Every deal on a label is delivered by the rounded total of every qualifying basket, and a group's
   headline and corrected claims are delivered for every product in it. A basket holds one product,
   and at most `max_packs` of it.
-- A claim is called false only if it is. A true one is kept, and a false one is weakened no more
-  than it has to be, keeping its kind and its number of packs. If that can't be done, it's withdrawn.
+- No label or group prints a stale price, which is a whole `round_to` step or more above the lowest
+  that holds for its packs. It counts as false, and is corrected to that price, at least $0.01.
+- Any other claim is called false only if it is. A true one is kept, and a false one is weakened no
+  more than it has to be, keeping its kind and its number of packs. Failing that, it's withdrawn.
 - A bigger pack's printed claim holds however many of either pack are bought at once, offers
   included.
 

@@ -5,7 +5,7 @@ import ./deals { Deal }
 import ./labels { Label }
 import ./money { show }
 import ./packs { PackShortfall, PackVerdict, percent_cheaper }
-import ./savings { Shortfall }
+import ./savings { Basket, Shortfall }
 import ./verdicts { Verdict }
 import ./wording { comparison_text, deal_text, headline_text }
 
@@ -26,14 +26,21 @@ fn finding(advertised: Str, printed: Text?, reason: Text?) -> Finding {
 
 type Percentage = Decimal(2)
 
-fn shortfall_text(shortfall: Shortfall) -> Text {
-  :basket(sku, basket) = shortfall else return "the checkout doesn't sell that many packs at once"
+fn basket_text(sku: Str, basket: Basket) -> Text {
   totals = "{basket.packs} × {sku} costs {show(basket.paid)} against {show(basket.before)} before"
   saving = basket.saving()
   if saving <= 0 { return "{totals}, which saves nothing" }
 
   percentage = Percentage.units(10_000 * saving.units / basket.before.units)
   "{totals}, which saves {show(saving)} ({percentage}%)"
+}
+
+fn shortfall_text(shortfall: Shortfall) -> Text {
+  match shortfall {
+    :too_many_packs => "the checkout doesn't sell that many packs at once"
+    :stale_price => "the checkout charges less than that"
+    :basket(sku, basket) => basket_text(sku, basket)
+  }
 }
 
 fn deal_finding(verdict: Verdict, words: fn(Deal) -> Text) -> Finding {

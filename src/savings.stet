@@ -103,7 +103,7 @@ fn Basket.delivers(self, deal: Deal) -> Bool {
 }
 
 // Why a claim is false.
-pub type Shortfall = too_many_packs | basket(sku: Text, basket: Basket)
+pub type Shortfall = too_many_packs | stale_price | basket(sku: Text, basket: Basket)
 
 fn Pricing.shortfall(self, deal: Deal) -> Shortfall? {
   claim (result is none) == is_true_of(deal, self)

@@ -3,7 +3,7 @@ import ./corrections { are_alike, corrected, figure }
 import ./deals { Deal, FixedPrice }
 import ./savings { Pricing, Shortfall, find_shortfall, is_true_of_all }
 
-// A true claim has no shortfall. A false one is printed in a weaker form, or not at all.
+// A true claim has no shortfall. A false one is corrected, or isn't printed at all.
 pub data Verdict { advertised: Deal, shortfall: Shortfall?, printed: Deal? }
 
 // Whether the deal names a price that's a whole step or more above one that holds for its packs.
@@ -26,6 +26,18 @@ spec fn is_boldest_like(printed: Deal, deal: Deal, products: [Pricing]) -> Bool 
   }
 }
 
+// Returns the lowest price that holds for the deal's packs, if the deal names one that's stale.
+fn fresh_price(deal: Deal, products: [Pricing]) -> Deal? {
+  claim (result is not none) == is_stale(deal, products)
+  claim if result is some(fresh) { is_boldest_like(fresh, deal, products) }
+
+  :price(named) = deal else return none
+  boldest = Deal.price(FixedPrice { ..named, price: 0.01 })
+  some(:price(lowest)) = corrected(boldest, products) else return none
+  excess = named.price - lowest.price
+  if products.any(product => excess >= product.checkout.round_to) { :price(lowest) } else { none }
+}
+
 pub fn judge(advertised: Deal, products: [Pricing]) -> Verdict {
   claim result.advertised == advertised
   claim (result.shortfall is none)
@@ -38,6 +50,10 @@ pub fn judge(advertised: Deal, products: [Pricing]) -> Verdict {
 
   claim if result.printed is some(deal) { is_true_of_all(deal, products) }
   claim if result.printed is some(deal) { not is_stale(deal, products) }
+
+  if fresh_price(advertised, products) is some(fresh) {
+    return Verdict { advertised, shortfall: :stale_price, printed: fresh }
+  }
 
   Verdict {
     advertised,
