@@ -295,6 +295,56 @@ test "a no-break space in a category's name doesn't reverse its unit prices" wit
   })
 }
 
+test "an accent in a category's name doesn't reverse its unit prices" with scenarios {
+  input = `
+    {
+      "date": "2027-01-07",
+      "products": [
+        {"sku": "A", "name": "Jabón Azul", "category": "Jabón",
+         "contents": {"amount": 10, "unit": "piece"},
+         "prices": [{"from": "2026-01-01", "price": 24.91}]},
+        {"sku": "B", "name": "Jabón Verde", "category": "JABON",
+         "contents": {"amount": 20, "unit": "piece"},
+         "prices": [{"from": "2026-01-01", "price": 49.90}]},
+        {"sku": "C", "name": "Lima", "category": "Uñas", "contents": {"amount": 1, "unit": "piece"},
+         "prices": [{"from": "2026-01-01", "price": 20}]},
+        {"sku": "D", "name": "Crema D", "category": "Unas",
+         "contents": {"amount": 100, "unit": "ml"},
+         "prices": [{"from": "2026-01-01", "price": 30}]}
+      ]
+    }
+    `
+
+  stdout = `
+    Labels for 2027-01-07
+
+    == Jabón ==
+
+    A  Jabón Azul
+      | $24.91 · $2.491 por pieza
+
+    B  Jabón Verde
+      | $49.90 · $2.495 por pieza
+
+    == Uñas ==
+
+    C  Lima
+      | $20.00 · $20.00 por pieza
+
+    == Unas ==
+
+    D  Crema D
+      | $30.00 · $30.00 por 100 ml
+
+    False claims: 0 of 0
+
+    `
+
+  with_tool(() => {
+    expect run_command("-", input: input) == CommandResult { stdout }
+  })
+}
+
 // A product of 100 ml. Each of its prices comes after the date that it began.
 fn cream(sku: Str, claims: [Deal] = [], prices: [(Str, Price)] = [("2026-01-01", 100)]) -> Text {
   history = prices.map(((from, price)) => "\{\"from\": \"{from}\", \"price\": {price}}")
