@@ -49,7 +49,7 @@ test "a category is known by the words that a reader sees" (before: List<Gap>, i
     .replace(" JABÓN", "{start}JABO\u{301}N{gap} {gap}neutro{start}")
   expect read(source).categories.map(category => category.name) == ["Jabón neutro"]
 
-  other = each("Jabónneutro", "Jabon neutro", "Jabón")
+  other = each("Jabónneutro", "Jabóñ neutro", "Jabón")
   expect read(source.replace("Jabón neutro", other)) fails Invalid { problem: :other_category, .. }
 }
 

@@ -7,6 +7,7 @@ import os
 import random
 import re
 import subprocess
+import unicodedata
 from datetime import date, timedelta
 from fractions import Fraction as F
 
@@ -31,6 +32,19 @@ def two_places(amount):
     return f"{whole:,}.{hundredths:02}"
 
 
+def without_accents(name):
+    return unicodedata.normalize("NFC", name).translate(str.maketrans("áéíóúüÁÉÍÓÚÜ", "aeiouuAEIOUU"))
+
+
+def name_key(name):
+    return without_accents(name).strip().lower()
+
+
+def respelled(rng, name):
+    name = rng.choice([name, without_accents(name), unicodedata.normalize("NFD", name)])
+    return rng.choice([name, name.upper()])
+
+
 def random_deal(rng, most_packs):
     packs, buy = min(rng.choice([1, 1, 2, 3]), most_packs), rng.randint(2, most_packs)
     amount = rng.randint(1, rng.choice([60, 9000, 9000])) / 100
@@ -50,7 +64,7 @@ def random_product(rng, sku, category, units):
         starts = [rng.randint(0, 40)]
     rng.shuffle(starts)
     return {
-        "sku": sku, "name": f"Producto {sku}", "category": rng.choice([category, category.upper(), f" {category} "]),
+        "sku": sku, "name": f"Loción {sku}", "category": respelled(rng, rng.choice([category, f" {category} "])),
         "contents": {"count": rng.randint(1, 3), "amount": rng.choice([0.125, 1, 7, 10, 399]), "unit": rng.choice(units)},
         "prices": [{"from": days_ago(n), "price": (usual + rng.choice([0, 0, 1, usual // 9])) / 100} for n in starts],
     }
@@ -84,7 +98,7 @@ def random_offers(rng, skus, max_packs):
 def random_catalog(rng):
     max_packs = rng.choice([2, 5, 10])
     units = {name: rng.choice([["g", "kg"], ["ml", "l"], ["piece"], ["dose"], ["m"]])
-             for name in ["Jabón", "Jabon", "Gasas"][:rng.randint(1, 3)]}
+             for name in ["Jabón de uñas", "Jabón de unas", "Ungüento"][:rng.randint(1, 3)]}
     categories = {sku: rng.choice(list(units)) for sku in "ABCDEFGH"}
     skus = list(categories)
     products = [random_product(rng, sku, name, units[name]) for sku, name in categories.items()]
@@ -101,7 +115,7 @@ def random_catalog(rng):
         "groups": [{"name": f"G{at}", "skus": members, "claims": [random_deal(rng, 3)]}
                    for at, members in enumerate([rng.sample(skus, size) for size in (1, 2, 3)])],
     }
-    rng.choice(products)["name"] = rng.choice([str, str.upper])(rng.choice(products)["name"])
+    rng.choice(products)["name"] = respelled(rng, rng.choice(products)["name"])
     # Some advertised prices are within a step or so of what the checkout charges.
     for part in rng.sample(products + catalog["groups"], 3):
         members = [Product(entry, catalog) for entry in products if entry["sku"] in part.get("skus", [part.get("sku")])]
@@ -257,7 +271,7 @@ def check_finding(finding, deal, members, read):
 def products_called(words, products):
     """Every product that a customer could take these words to mean."""
     return [product for sku, product in products.items()
-            if words.lower() == product.entry["name"].lower() or words == f"{product.entry['name']} (SKU {sku})"]
+            if name_key(words) == name_key(product.entry["name"]) or words == f"{product.entry['name']} (SKU {sku})"]
 
 
 def check_pack_finding(finding, percent, bigger, smaller, products, basis):
@@ -404,7 +418,7 @@ def check(catalog):
 
     categories = {}
     for product in products.values():
-        categories.setdefault(product.entry["category"].strip().lower(), []).append(product)
+        categories.setdefault(name_key(product.entry["category"]), []).append(product)
     for category_report, members in zip(report["categories"], categories.values(), strict=True):
         check_category(category_report, members, products)
 
