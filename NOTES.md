@@ -60,8 +60,9 @@ SPEC.md is a short brief. Each question has the answer that the program uses for
   its kind, so it may still say "2.ª pieza con 1% de descuento".
 - A history that starts inside the lookback window is used as far as it goes, with a warning. The
   warning doesn't change the exit code.
-- Categories are matched by their words, whatever their case, spacing and invisible marks. Accents
-  count. SKUs are matched exactly.
+- Names are matched by their words, whatever their case, spacing and invisible marks. The letters
+  á, é, í, ó, ú and ü match the plain vowel, whether typed as one character or two, but ñ isn't n.
+  A category prints as its first product spells it. SKUs are matched exactly.
 - A catalog is refused whole, at its first mistake: a repeated SKU or price date, an unknown SKU in
   a running offer, a group or a comparison, a product with no price yet, a category that mixes
   measures, a comparison across categories, two offers running on one product, or a running offer

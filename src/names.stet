@@ -9,14 +9,28 @@ fn is_printable(text: Str) -> Bool {
     and not text.chars.any(char => char.is_unsafe_to_print())
 }
 
-// Names have the same key if they have the same words, whatever their case. Accents count.
+// People often leave these accents out. Any other mark makes another letter, as in ñ.
+table without_accent(letter: Char) -> Char {
+  'á'        => 'a'
+  'é'        => 'e'
+  'í'        => 'i'
+  'ó'        => 'o'
+  'ú' or 'ü' => 'u'
+  else       => letter
+}
+
+// Names have the same key if they have the same words, whatever their case and Spanish accents.
 pub fn name_key(name: Str) -> Text {
   var visible = ""
   for char in name.chars {
     if not unicode.is_default_ignorable(char) { visible.push_char(char) }
   }
 
-  unicode.name_key(unicode.words(visible).join(" "))
+  // This is in lower case, with each accented letter as one character.
+  folded = unicode.name_key(unicode.words(visible).join(" "))
+  var key = ""
+  for letter in folded.chars { key.push_char(without_accent(letter)) }
+  key
 }
 
 pub fn repeated_keys(names: [Name]) -> Set<Text> {
