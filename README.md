@@ -95,6 +95,7 @@ code. Apart from a headline's ending, they stop where a figure is turned into te
   every offer and save a centavo a set. Within that limit no true percentage beats it, and a tie
   between percentages goes to the fewest packs. No true deal of its kind and number of packs
   promises more, though one of another kind may. One in pesos asks for the fewest packs that it can.
+- A saving of under 1% is given in pesos.
 - It says "3x2" or "2.ª pieza" only if every offer is of that kind. If it needs several packs, it
   ends with ", en piezas del mismo producto".
 

@@ -160,6 +160,11 @@ pub fn strongest(products: [Pricing]) -> Deal? {
     }
   }
 
+  // A saving of under 1% is given in pesos.
+  claim if result is some(headline) {
+    percent_promised(headline) >= 1 or headline is :amount_off(_)
+  }
+
   // No true percentage is higher, and a tie between percentages goes to the fewest packs.
   claim every other: PercentOff {
     if may_ask_for(other.packs, products) and is_true_of_all(:percent_off(other), products) {
@@ -192,9 +197,8 @@ pub fn strongest(products: [Pricing]) -> Deal? {
   if products.any(product => product.saves_nothing()) { return none }
 
   most = most_packs(products)
-  named = in_shared_words(products)
-  best = highest_percentage(products, most) else return named else amount_saved(products, most)
-  if named is some(deal) and promises_percent(deal, best.percent) {
+  best = highest_percentage(products, most) else return amount_saved(products, most)
+  if in_shared_words(products) is some(deal) and promises_percent(deal, best.percent) {
     deal
   } else {
     :percent_off(best)

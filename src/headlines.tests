@@ -48,8 +48,9 @@ test "a saving of under 1% asks for the fewest packs that get it" {
   expect headline([amount_off(0.01)]) == amount_off(0.01)
 }
 
-test "a second item keeps its words even if it saves under 1% of the pair" {
-  expect headline([second_item(1)]) == second_item(1)
+test "a second item that saves under 1% of the pair is given in pesos too" {
+  expect headline([second_item(1)]) == amount_off(1, packs: 2)
+  expect headline([second_item(2)]) == second_item(2)
 }
 
 test "it asks for more packs if rounding wipes out the saving on one set" {

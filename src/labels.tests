@@ -30,3 +30,8 @@ test "a label with no claim left gets the strongest true one" {
   expect claims(product(100, second_item(50)), [percent_off(50)]) == [second_item(50)]
   expect claims(product(100), [percent_off(50)]) == []
 }
+
+test "a corrected claim keeps its kind even if it saves under 1%" {
+  expect claims(product(100, second_item(1)), [second_item(50)]) == [second_item(1)]
+  expect claims(product(100, second_item(1)), []) == [amount_off(1, packs: 2)]
+}

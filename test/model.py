@@ -51,7 +51,7 @@ def random_deal(rng, most_packs):
     return rng.choice([
         {"type": "percent_off", "percent": rng.choice([1, 15, 25, 33, 50, 100]), "packs": packs},
         {"type": "amount_off", "amount": amount, "packs": packs},
-        {"type": "second_item", "percent": rng.choice([30, 50, 100])},
+        {"type": "second_item", "percent": rng.choice([1, 2, 30, 50, 100])},
         {"type": "buy_pay", "buy": buy, "pay": rng.randint(1, buy - 1)},
         {"type": "price", "price": amount, "packs": packs},
     ])
@@ -323,6 +323,8 @@ def check_label(report, product, products, decimals, basis):
     claims = product.entry["claims"]
     for finding, deal in zip(report["findings"][:len(claims)], claims, strict=True):
         check_finding(finding, deal, [product], read_deal)
+    if not any("printed" in finding for finding in report["findings"][:len(claims)]):
+        assert (deals or [None]) == [strongest([product])], deals
     for finding, other in zip(report["findings"][len(claims):], product.entry["better_value_than"], strict=True):
         check_pack_finding(finding, other["percent"] or 0, product, products[other["sku"]], products, basis)
     assert all(finding["printed"] in report["label"] for finding in report["findings"] if "printed" in finding)
@@ -350,11 +352,11 @@ def strongest(members):
 
     baskets = members[0].baskets
     enough = (n for n in baskets if all(n % member.set_size == 0 and member.centavos_a_set(n) > 0 for member in members))
-    allowed = range(1, next(enough, baskets[-1]) + 1)
+    allowed = [n for n in range(1, next(enough, baskets[-1]) + 1) if all(member.paid[n] < member.before[n] for member in members)]
     deals = []
     kinds = {member.offer and (member.offer["type"], member.set_size) for member in members}
     if kinds == {("second_item", 2)}:
-        deals += [{"type": "second_item", "percent": percent} for percent in range(1, 101)]
+        deals += [{"type": "second_item", "percent": percent} for percent in range(2, 101)]
     if kinds == {("buy_pay", buy := members[0].set_size)}:
         deals += [{"type": "buy_pay", "buy": buy, "pay": pay} for pay in range(1, buy)]
     deals += [{"type": "percent_off", "percent": percent, "packs": n} for n in allowed for percent in range(1, 101)]
