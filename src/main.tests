@@ -599,6 +599,62 @@ test "a price is only stale if it's a whole step too high" with scenarios {
   })
 }
 
+test "an amount off is given in pesos, unless a percentage comes to more" with scenarios {
+  products = [
+    cream("A"),
+    cream("B", prices: [("2026-01-01", 4000)]),
+    cream("C", prices: [("2026-01-01", 400)]),
+    cream("D"),
+  ]
+
+  offers = [
+    offer(["A", "B"], amount_off(50)),
+    offer(["C"], amount_off(100)),
+    offer(["D"], second_item(1)),
+  ]
+
+  groups =
+    `"groups": [{"name": "Piel", "skus": ["A", "B"]}, {"name": "Manos", "skus": ["A", "C"]}],`
+  input = catalog_of(products, offers, groups)
+  stdout = `
+    Labels for 2027-01-07
+
+    == Cremas ==
+
+    A  Crema A
+      | $50.00 (antes $100.00) · $50.00 por 100 ml
+      | Ahorra $50.00
+
+    B  Crema B
+      | $3,950.00 (antes $4,000.00) · $3,950.00 por 100 ml
+      | Ahorra $50.00
+
+    C  Crema C
+      | $300.00 (antes $400.00) · $300.00 por 100 ml
+      | Ahorra $100.00
+
+    D  Crema D
+      | $100.00 · $100.00 por 100 ml
+      | 2 por $199.00 (antes $200.00) · $99.50 por 100 ml
+      | Ahorra $1.00 por cada 2
+
+    == Headlines ==
+
+    Piel
+      | Piel: Ahorra $50.00 en cada producto
+
+    Manos
+      | Manos: 25% de descuento en cada producto
+
+    False claims: 0 of 0
+
+    `
+
+  with_tool(() => {
+    expect run_command("-", input: input) == CommandResult { stdout }
+  })
+}
+
 fn refusal(message: Str) -> CommandResult {
   CommandResult { exit_code: 2, stderr: "honest-labels: {message}\n" }
 }
