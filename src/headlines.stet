@@ -105,6 +105,13 @@ fn in_shared_words(products: [Pricing]) -> Deal? {
   if is_shared { corrected(boldest, products) } else { none }
 }
 
+// Whether the percentage of those packs' "before" total is more than the amount, on any product.
+spec fn is_worth_more(percent: Percent, pesos: AmountOff, products: [Pricing]) -> Bool {
+  any product in products {
+    percent * product.basket(pesos.packs).before.units > 100 * pesos.amount.units
+  }
+}
+
 // For a saving of under 1%, which can still be given in pesos.
 fn amount_saved(products: [Pricing], most: Packs) -> Deal? {
   claim if result is some(deal) {
@@ -165,14 +172,32 @@ pub fn strongest(products: [Pricing]) -> Deal? {
     percent_promised(headline) >= 1 or headline is :amount_off(_)
   }
 
-  // No true percentage is higher, and a tie between percentages goes to the fewest packs.
+  // No true percentage is higher, and a tie between percentages goes to the fewest packs. Pesos
+  // only take a percentage's place if every offer is like them, and it doesn't come to more.
   claim every other: PercentOff {
     if may_ask_for(other.packs, products) and is_true_of_all(:percent_off(other), products) {
       result is some(headline)
-        and percent_promised(headline) >= other.percent
-        and if headline is :percent_off(best) and best.percent == other.percent {
-          best.packs <= other.packs
+        and if headline is :amount_off(pesos) {
+          is_shared_by(headline, products) and not is_worth_more(other.percent, pesos, products)
+        } else {
+          percent_promised(headline) >= other.percent
+            and if headline is :percent_off(best) and best.percent == other.percent {
+              best.packs <= other.packs
+            }
         }
+    }
+  }
+
+  // If every offer is an amount off the same packs, no headline hides pesos that hold for those.
+  claim every other: AmountOff {
+    if not products.is_empty()
+        and is_shared_by(:amount_off(other), products)
+        and is_true_of_all(:amount_off(other), products) {
+      match result {
+        some(:amount_off(best)) => best.packs == other.packs and best.amount >= other.amount
+        some(:percent_off(best)) => is_worth_more(best.percent, other, products)
+        else => false
+      }
     }
   }
 

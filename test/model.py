@@ -108,12 +108,14 @@ def random_catalog(rng):
         product["claims"] = [(running_offer(offers, sku) or offers[0])["terms"], random_deal(rng, 3)]
         similar = [other for other in skus if categories[other] == categories[sku]]
         product["better_value_than"] = [{"sku": rng.choice(similar), "percent": rng.choice([None, 10, 90])}]
+    kinds = {product["sku"]: product["claims"][0]["type"] for product in products}
+    alike = [sku for sku in skus if kinds[sku] == kinds["A"]]
     catalog = {
         "date": str(TODAY), "lookback_days": rng.choice([7, 30]), "products": products, "offers": offers,
         "checkout": {"round_to": rng.choice([0.01, 0.01, 0.1, 0.5, 1]), "max_packs": max_packs,
                      "rounding": rng.choice(["nearest", "up", "down"])},
         "groups": [{"name": f"G{at}", "skus": members, "claims": [random_deal(rng, 3)]}
-                   for at, members in enumerate([rng.sample(skus, size) for size in (1, 2, 3)])],
+                   for at, members in enumerate([rng.sample(skus, size) for size in (1, 2, 3)] + [alike])],
     }
     rng.choice(products)["name"] = respelled(rng, rng.choice(products)["name"])
     # Some advertised prices are within a step or so of what the checkout charges.
@@ -362,7 +364,12 @@ def strongest(members):
     deals += [{"type": "percent_off", "percent": percent, "packs": n} for n in allowed for percent in range(1, 101)]
     in_pesos = [{"type": "amount_off", "amount": centavos / F(100), "packs": n} for n in allowed
                 if (centavos := min(member.centavos_a_set(n) for member in members)) > 0]
-    return first_true(sorted(deals, key=share_promised, reverse=True) + in_pesos)
+    share = first_true(sorted(deals, key=share_promised, reverse=True))
+    if kinds == {("amount_off", n := members[0].set_size)}:
+        amount = first_true(deal for deal in in_pesos if deal["packs"] == n)
+        if amount and not (share and any(member.before[n] * share["percent"] / 100 > amount["amount"] for member in members)):
+            return amount
+    return share or first_true(in_pesos)
 
 
 def check_group(report, group, members):
