@@ -3,10 +3,6 @@
 ## Open questions about the spec
 SPEC.md is a short brief. Each question has the answer that the program uses for now.
 
-- **Which headline is strongest?** The one that names the largest share of the total. "Up to 50%"
-  is never offered, since that figure doesn't hold for every product. Pesos rank below any
-  percentage, so $50 off products at $100 and $4,000 is "1% de descuento", though "Ahorra $50.00"
-  is true and promises more on both.
 - **What does a stale price become if the product is free?** "A solo $0.01", the lowest price that a
   deal can name, though the label's total is $0.00. It could be withdrawn instead.
 
@@ -53,6 +49,9 @@ SPEC.md is a short brief. Each question has the answer that the program uses for
   and a fixed price is charged even if it's above the shelf price.
 - A label with no advertised deal left gets the strongest true one. A bigger-pack claim is only
   printed if it was advertised. It gives the smaller pack's SKU if another product has its name.
+- The strongest headline names the largest share of the total, and never says "up to". But when
+  every offer is an amount off the same number of packs, it's the most pesos that hold for those
+  packs, unless that share of their "before" total comes to more on any product, by any fraction.
 - A headline asks for no more packs than it takes to complete a set of every offer in the group and
   still save something after rounding, and a tie goes to the fewest. It says "3x2" or "2.ª pieza"
   only if every offer is of that kind and no percentage says more.

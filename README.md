@@ -92,9 +92,12 @@ code. Apart from a headline's ending, they stop where a figure is turned into te
 - If any deal is true of every product, there's a headline. If there's none, the products that are
   named are just those that save nothing on any basket.
 - A headline asks for no more packs than the checkout sells, or than it takes to complete a set of
-  every offer and save a centavo a set. Within that limit no true percentage beats it, and a tie
-  between percentages goes to the fewest packs. No true deal of its kind and number of packs
-  promises more, though one of another kind may. One in pesos asks for the fewest packs that it can.
+  every offer and save a centavo a set. No true deal of its kind and number of packs promises more,
+  though one of another kind may. One in pesos asks for the fewest packs that it can.
+- If every offer is an amount off the same packs, and some pesos hold for those, the headline is the
+  most that do, unless a true percentage within that limit comes to more on some product.
+- Otherwise no true percentage within that limit beats the headline, and a tie between percentages
+  goes to the fewest packs.
 - A saving of under 1% is given in pesos.
 - It says "3x2" or "2.ª pieza" only if every offer is of that kind. If it needs several packs, it
   ends with ", en piezas del mismo producto".

@@ -1,8 +1,9 @@
 // Chooses the strongest claim that's true of every one of some products.
+import ./checkout { lower_price_costs_no_more }
 import ./corrections { are_alike, corrected, figure }
 import ./deals { AmountOff, BuyPay, Deal, Percent, PercentOff, SecondItem }
 import ./money { Packs, max_price }
-import ./savings { Pricing, holds, is_true_of_all }
+import ./savings { Pricing, holds, is_delivered, is_true_of_all }
 
 fn centavo_off(packs: Packs) -> Deal { :amount_off(AmountOff { amount: 0.01, packs }) }
 
@@ -45,15 +46,29 @@ fn most_packs(products: [Pricing]) -> Packs {
   limit
 }
 
-// Whether the deal promises at least this percentage of the total.
-fn promises_percent(deal: Deal, percent: Percent) -> Bool {
-  claim result == (percent_promised(deal) >= percent)
+// Whether the percentage of those packs' "before" total is more than the amount, on any product.
+spec fn is_worth_more(percent: Percent, pesos: AmountOff, products: [Pricing]) -> Bool {
+  any product in products {
+    percent * product.basket(pesos.packs).before.units > 100 * pesos.amount.units
+  }
+}
+
+// Whether the deal promises at least this percentage of the total, on every product.
+fn promises_percent(deal: Deal, percent: Percent, products: [Pricing]) -> Bool {
+  claim result
+    == if deal is :amount_off(pesos) {
+      not is_worth_more(percent, pesos, products)
+    } else {
+      percent_promised(deal) >= percent
+    }
 
   match deal {
     :percent_off(off) => off.percent >= percent
     :second_item(off) => off.percent >= 2 * percent
     :buy_pay(multi) => 100 * (multi.buy - multi.pay) >= multi.buy * percent
-    :amount_off(_) | :price(_) => false
+    :amount_off(off) =>
+      products.all(product => off.amount * 100 >= product.basket(off.packs).before * percent)
+    :price(_) => false
   }
 }
 
@@ -85,31 +100,41 @@ spec fn is_shared_by(deal: Deal, products: [Pricing]) -> Bool {
   every product in products { product.offer is some(terms) and are_alike(terms, deal) }
 }
 
-// If every product has a second-item offer, or the same N of an "N for M", returns the strongest
-// true claim in those words.
+// If every product has a second-item offer, the same N of an "N for M", or an amount off the same
+// number of packs, returns the strongest true claim in those words.
 fn in_shared_words(products: [Pricing]) -> Deal? {
   claim if result is some(deal) { is_true_of_all(deal, products) }
   claim if result is some(deal) {
-    deal is :second_item(_) | :buy_pay(_) and is_shared_by(deal, products)
+    deal is :second_item(_) | :buy_pay(_) | :amount_off(_) and is_shared_by(deal, products)
   }
 
   claim if result is some(deal) { may_ask_for(deal.packs(), products) }
 
+  claim every other: Deal {
+    if result is some(deal) and are_alike(other, deal) and is_true_of_all(other, products) {
+      figure(other) <= figure(deal)
+    }
+  }
+
+  claim every other: AmountOff {
+    if not products.is_empty()
+        and is_shared_by(:amount_off(other), products)
+        and is_true_of_all(:amount_off(other), products) {
+      result is some(:amount_off(best))
+        and best.packs == other.packs
+        and best.amount >= other.amount
+    }
+  }
+
   boldest: Deal = match try products.first()?.offer {
     :second_item(_) => :second_item(SecondItem { percent: 100 })
     :buy_pay(multi) => :buy_pay(BuyPay { ..multi, pay: 1 })
-    :percent_off(_) | :amount_off(_) | :price(_) => return none
+    :amount_off(off) => :amount_off(AmountOff { ..off, amount: max_price })
+    :percent_off(_) | :price(_) => return none
   }
 
   is_shared = products.all(product => product.offer is some(terms) and are_alike(terms, boldest))
   if is_shared { corrected(boldest, products) } else { none }
-}
-
-// Whether the percentage of those packs' "before" total is more than the amount, on any product.
-spec fn is_worth_more(percent: Percent, pesos: AmountOff, products: [Pricing]) -> Bool {
-  any product in products {
-    percent * product.basket(pesos.packs).before.units > 100 * pesos.amount.units
-  }
 }
 
 // For a saving of under 1%, which can still be given in pesos.
@@ -140,6 +165,27 @@ proof fn a_true_deal_saves_a_centavo(deal: Deal, products: [Pricing], limit: Pac
       and products.all(product => product.checkout.max_packs == limit)
       and is_true_of_all(deal, products) {
     is_true_of_all(centavo_off(limit - limit % deal.packs()), products)
+  }
+}
+
+// Packs that don't complete a set cost the shelf price, so they save nothing.
+proof fn a_true_deal_needs_a_set(products: [Pricing]) {
+  claim every terms: Deal, deal: Deal {
+    if not products.is_empty()
+        and is_shared_by(terms, products)
+        and is_true_of_all(deal, products) {
+      terms.packs() <= deal.packs()
+    }
+  } by {
+    product = products[0]
+    packs = deal.packs()
+    prove is_delivered(deal, product.basket(packs))
+    lower_price_costs_no_more(
+      product.checkout, product.reference_price, product.shelf_price, none, packs,
+    )
+    prove if packs < terms.packs() {
+      product.basket(packs).paid == product.checkout.total(product.shelf_price, none, packs)
+    }
   }
 }
 
@@ -221,9 +267,10 @@ pub fn strongest(products: [Pricing]) -> Deal? {
   // Most products have no offer, and this saves trying every deal on them.
   if products.any(product => product.saves_nothing()) { return none }
 
+  proof a_true_deal_needs_a_set(products)
   most = most_packs(products)
   best = highest_percentage(products, most) else return amount_saved(products, most)
-  if in_shared_words(products) is some(deal) and promises_percent(deal, best.percent) {
+  if in_shared_words(products) is some(deal) and promises_percent(deal, best.percent, products) {
     deal
   } else {
     :percent_off(best)

@@ -1,5 +1,6 @@
 import ./checkout { Checkout }
 import ./examples { amount_off, buy_pay, fixed_price, percent_off, product, second_item }
+import ./money { Price }
 
 fn headline(offers: [Deal?]) -> Deal? { strongest(offers.map(offer => product(100, offer))) }
 
@@ -62,4 +63,19 @@ test "it asks for more packs if rounding wipes out the saving on one set" {
 
 test "a saving of under a centavo a pack is given for several packs" {
   expect strongest([product(0.60, percent_off(1))]) == amount_off(0.01, packs: 2)
+}
+
+test "an amount off several packs is given in pesos too, if it's off the same number" {
+  expect headline([amount_off(31, packs: 2), amount_off(45, packs: 2)]) == amount_off(31, packs: 2)
+  expect headline([amount_off(31, packs: 2), amount_off(45)]) == percent_off(15, packs: 2)
+}
+
+test "a percentage wins if it comes to even a fraction of a centavo more" {
+  (price, expected) = each((Price(100), amount_off(10)), (Price(100.01), percent_off(10)))
+  expect strongest([product(100, amount_off(10)), product(price, amount_off(20))]) == expected
+}
+
+test "an amount off that saves nothing on its own packs can still get a headline" {
+  checkout = Checkout { round_to: 0.50 }
+  expect strongest([product(2, amount_off(0.20), checkout)]) == percent_off(8, packs: 2)
 }

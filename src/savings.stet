@@ -14,7 +14,7 @@ pub data Pricing {
   reference_price: Price,
   offer: Deal?,
   past_offers: List<PastOffer> = [],
-}
+} where reference_price <= shelf_price
 
 // Some packs of one product. `before` is the least that they cost at the reference price, or under
 // any past offer.
