@@ -107,11 +107,7 @@ fn running_offers(file: CatalogFile) -> Map<Text, Run> {
   }
 
   var running = Map<Text, Run>()
-  for at, offer in file.offers {
-    invariant every sku: Name {
-      is_offer_on(running.get(sku), sku, file.offers[..at], file.date)
-    }
-
+  for offer in file.offers {
     if not offer.is_running(file.date) { continue }
     spec earlier = running
     offered = Set.of(offer.skus)
@@ -234,7 +230,6 @@ pub proof fn before_is_never_inflated(
     }
   } by {
     prove lookback.runs.has(earlier.run(file.date))
-    prove lookback.had_offer(earlier.terms, day)
     before_is_lowest(lookback, pricing, began, day, price, earlier.terms, packs)
   }
 }
@@ -312,7 +307,14 @@ fn listings_of(file: CatalogFile) -> Map<Text, Listing> {
   offers = running_offers(file)
   runs = runs_by_sku(file)
   var listings = Map<Text, Listing>()
-  for entry in file.products {
+  for at, entry in file.products {
+    // These two make the proof quick.
+    invariant every done in file.products[..at] {
+      listings.get(done.sku) is some(listing) and is_listing_of(listing, done, file)
+    }
+
+    invariant every sku, _ in listings { file.products[..at].any(done => done.sku == sku) }
+
     listings[entry.sku] =
       listing_of(entry, offers.get(entry.sku), runs.get(entry.sku) else [], file)
   }

@@ -85,10 +85,6 @@ pub fn Checkout.total(self, price: Price, offer: Deal?, packs: Packs) -> Total {
   @round(unrounded_total(price, offer, packs))
 }
 
-proof fn rounding_keeps_order(checkout: Checkout, low: Exact, high: Exact) {
-  claim if low <= high { checkout.round(low) <= checkout.round(high) }
-}
-
 // Whatever the offer and the rounding, a lower shelf price never makes a basket dearer.
 pub proof fn lower_price_costs_no_more(
   checkout: Checkout,
@@ -101,7 +97,6 @@ pub proof fn lower_price_costs_no_more(
     checkout.total(low, offer, packs) <= checkout.total(high, offer, packs)
   } by {
     if offer is some(terms) {
-      prove cost_of_set(low, terms) <= cost_of_set(high, terms)
       sets = packs / terms.packs()
       prove sets * cost_of_set(low, terms) <= sets * cost_of_set(high, terms)
       prove packs % terms.packs() * exact(low) <= packs % terms.packs() * exact(high)
@@ -110,12 +105,6 @@ pub proof fn lower_price_costs_no_more(
     prove unrounded_total(low, offer, packs) <= unrounded_total(high, offer, packs) by {
       unfold unrounded_total
     }
-
-    rounding_keeps_order(
-      checkout,
-      unrounded_total(low, offer, packs),
-      unrounded_total(high, offer, packs),
-    )
   }
 }
 

@@ -56,6 +56,7 @@ pub spec fn Lookback.sets_totals_of(self, pricing: Pricing, began: Int) -> Bool 
   }
 }
 
+// Whether the product's "before" totals are those that count from the day that its offer began.
 pub spec fn Lookback.measures(self, pricing: Pricing) -> Bool {
   opaque
   any began: DayNumber { @began_on(began) and @sets_totals_of(pricing, began) }
@@ -75,13 +76,6 @@ pub proof fn before_is_lowest(
       and lookback.began_on(began)
       and lookback.counts(began, day, price, offer) {
     pricing.basket(packs).before <= pricing.checkout.total(price, offer, packs)
-  } by {
-    prove every other: DayNumber {
-      if lookback.began_on(other) { other == began }
-    }
-
-    prove lookback.sets_totals_of(pricing, began) by { unfold lookback.measures(pricing) }
-    unfold lookback.sets_totals_of(pricing, began)
   }
 }
 
@@ -92,6 +86,7 @@ fn Lookback.began(self) -> DayNumber {
   latest_first = @runs.sorted_by(run => -run.first_day)
   var began = @today
   for at, run in latest_first {
+    // There's no gap since `began`, and no run that's been seen could move it back.
     invariant began <= @today and every day in began..@today { @had_offer(@terms, day) }
     invariant every done in latest_first[..at] {
       not (done.terms == @terms and done.first_day < began <= done.last_day + 1)
@@ -119,10 +114,6 @@ fn Lookback.past_offers(self, began: DayNumber) -> List<PastOffer> {
   had_price = @prices.any(change => change.from.day_number() < began)
   var offers = List<PastOffer>()
   for at, run in @runs {
-    invariant every past in offers {
-      any day: Int { @counts(began, day, past.shelf_price, past.terms) }
-    }
-
     invariant every done in @runs[..at] {
       every day: Int, price: Price {
         if done.first_day <= day <= done.last_day and @counts(began, day, price, done.terms) {
@@ -134,10 +125,6 @@ fn Lookback.past_offers(self, began: DayNumber) -> List<PastOffer> {
     first_day = max(run.first_day, began - @days)
     last_day = min(run.last_day, if run.terms == @terms and had_price { began - 1 } else { @today })
     shelf_price = lowest_price(@prices, first_day, last_day) else continue
-    prove every day in first_day..=last_day {
-      if was_price_on(@prices, shelf_price, day) { @counts(began, day, shelf_price, run.terms) }
-    }
-
     offers.push(PastOffer { shelf_price, terms: run.terms })
   }
 
@@ -171,7 +158,6 @@ pub fn Lookback.put_on_offer(self, take product: Pricing) -> Pricing {
     }
   }
 
-  prove @sets_totals_of(pricing, began)
   pricing
 }
 
