@@ -77,6 +77,14 @@ pub data Invalid { sku: Text, problem: Problem }
 
 // An offer with no end has run up to the catalog's date.
 fn Offer.run(self, date: Date) -> Run {
+  claim result.terms == @terms
+  claim every day: Int {
+    if day <= date.day_number() {
+      (result.first_day <= day <= result.last_day)
+        == (@from.day_number() <= day and if @until is some(last) { day <= last.day_number() })
+    }
+  }
+
   Run { first_day: @from.day_number(), last_day: (@until else date).day_number(), terms: @terms }
 }
 
