@@ -1,10 +1,7 @@
 # Notes
 
 ## Open questions about the spec
-SPEC.md is a short brief. Each question has the answer that the program uses for now.
-
-- **What does a stale price become if the product is free?** "A solo $0.01", the lowest price that a
-  deal can name, though the label's total is $0.00. It could be withdrawn instead.
+None.
 
 ## Rules that must always hold
 1. I save at least what the label says, on the rounded total that I pay.
@@ -19,6 +16,11 @@ SPEC.md is a short brief. Each question has the answer that the program uses for
    all, there's a headline.
 7. A stale price is never printed, and the checkout never charges me more than the corrected one.
 8. Any other true claim is left as it is, and a false one is weakened no more than it has to be.
+9. Whichever set I put together from a group, I save at least what its mixed headline or printed
+   mixed claim says, on the rounded total.
+10. No mixed saving is measured against more than I'd have paid for those packs during the lookback,
+    offers included.
+11. A catalog without mixing has nothing about mixes in its reports.
 
 ## Other rules
 - The checkout works out a basket exactly, with IVA already in the prices, and rounds the total once.
@@ -26,8 +28,9 @@ SPEC.md is a short brief. Each question has the answer that the program uses for
   and add an offer with `price` terms.
 - A claim has to hold for every whole multiple of the packs that it names, up to `max_packs`, since
   each rounds differently. A larger basket may fall short.
-- A basket holds one product, and a second item is a second pack of it. "10% de descuento en cada
-  producto" is true of each product bought alone, and a mixed basket may fall short by a rounding.
+- Except in a mixed deal, a basket holds one product, and a second item is a second pack of it. "10%
+  de descuento en cada producto" is true of each product bought alone, and a mixed basket may fall
+  short by a rounding.
 - Half a centavo makes a claim false, so 15% off $89.90, which rounds up to $76.42, is printed as
   14%. If totals round to 50 centavos, a real 2x1 at $49.75 is withdrawn, since $50.00 is more than
   half of $99.50.
@@ -36,12 +39,14 @@ SPEC.md is a short brief. Each question has the answer that the program uses for
   another offer that ran that day. Each offer is tried alone, on that day's shelf price, and a day
   with no shelf price doesn't count. A product with no offer running is measured against today.
 - Offers on a product with the same type and figures, and no day's gap between them, are one offer
-  renewed. It began on the earliest one's first day, and keeps its "antes" however long it has run.
-  It only counts against itself if the product had no price before it began, so nothing is saved.
+  renewed, whether or not they mix. It began on the earliest one's first day, and keeps its "antes"
+  however long it has run. It only counts against itself if the product had no price before it
+  began, so nothing is saved.
 - Ended offers may overlap, and name unknown SKUs.
 - Every deal has to save something, even one that only names a price.
 - An advertised price, for a product or a group, is stale if it's a whole `round_to` step or more
   above the lowest price that holds for the same packs. It's corrected to that, and counts as false.
+  A free product's becomes "A solo $0.01", the lowest price that a deal can name.
 - A label prices one pack, and one set if the offer needs several. Those totals, their "before"
   totals and their unit prices are for just those baskets, as the checkout rounds them.
 - Unit prices are per 100 g, 100 ml, metre, piece or dose. A category shares one number of decimals.
@@ -64,5 +69,30 @@ SPEC.md is a short brief. Each question has the answer that the program uses for
   A category prints as its first product spells it. SKUs are matched exactly.
 - A catalog is refused whole, at its first mistake: a repeated SKU or price date, an unknown SKU in
   a running offer, a group or a comparison, a product with no price yet, a category that mixes
-  measures, a comparison across categories, two offers running on one product, or a running offer
-  that needs more than `max_packs`.
+  measures, a comparison across categories, two offers running on one product, a running offer that
+  needs more than `max_packs`, or a mixed claim or mixing offer of one pack, running or not.
+
+### Mixing
+- A mix is one set of a mixing offer, with at least two different products. The checkout takes a
+  second item's discount, or the free packs, from the lowest shelf prices. Other terms apply to the
+  set's sum, never going below zero. It rounds once.
+- A mix's "before" total takes, for each product, the lowest that its packs cost in that product's
+  own lookback, before rounding. Their sum is rounded once.
+- A group can mix if it has two or more different products, all in one running mixing offer. Two
+  offers with the same terms don't mix with each other.
+- A mixed deal is true if it's true of each product alone, and every mix delivers it. On a mix, "2.ª
+  pieza" promises its percentage of the lowest one-pack "before" total, as rounded, and "NxM" the
+  N−M lowest. Other deals promise what they do on one product, and all have to save something.
+- A mixed deal reads "GROUP: DEAL al combinar N piezas", without "llevando de N en N" or "por cada
+  N". "2.ª pieza" and "NxM" add "; se descuenta lo de menor precio".
+- A group that can mix gets a mixed headline: the strongest true mixed deal of the offer's kind and
+  packs, but never "2.ª pieza con 1%". Failing that, it's the highest percentage for those packs,
+  and then the most pesos.
+- A group gets no mixed headline, and its mixed claims are withdrawn, if another mixing offer counts
+  toward any of its products' "antes", even without lowering it, or else if it has over 50,000,000
+  mixes. The running offer and its renewals are never "another", even for a new product.
+- A mixed claim is withdrawn if the group can't mix, or its packs aren't the offer's, and that reason
+  comes first. Otherwise it's judged as other claims are, but as a mixed deal. So if some mix saves
+  nothing, a price that's too high is withdrawn, and isn't called stale.
+- A false mixed claim's reason is a basket of one product if any falls short, and otherwise the first
+  such mix, in dictionary order of the group's SKUs as listed: AAB, AAC, ABB, ABC.
