@@ -15,7 +15,7 @@ pub data Checkout {
 pub Checkout is Json
 
 // An amount before rounding, in hundredths of a centavo, which a whole percentage never splits.
-type Exact = Int where 0 <= it <= 10_000_000_000_000
+pub type Exact = Int where 0 <= it <= 10_000_000_000_000
 
 // What a basket costs before rounding, in hundredths of a centavo: the shelf price of every pack,
 // less what the offer takes off each complete set. The code adds up the sets instead, and shares
@@ -59,14 +59,14 @@ fn cost_of_set(price: Price, terms: Deal) -> Int {
 }
 
 // Packs that don't complete a set cost the shelf price.
-fn unrounded_total(price: Price, offer: Deal?, packs: Packs) -> Exact {
+pub fn unrounded_total(price: Price, offer: Deal?, packs: Packs) -> Exact {
   claim result == exact_total(price, offer, packs)
 
   terms = offer else return exact(price) * packs
   packs / terms.packs() * cost_of_set(price, terms) + packs % terms.packs() * exact(price)
 }
 
-fn Checkout.round(self, amount: Exact) -> Total {
+pub fn Checkout.round(self, amount: Exact) -> Total {
   claim is_rounding_of(result, amount, self)
 
   step = @round_to.units * 100

@@ -1,5 +1,5 @@
 // Tests a claimed saving against the checkout's rounded totals.
-import ./checkout { Checkout, exact_total, is_rounding_of }
+import ./checkout { Checkout, Exact, exact_total, is_rounding_of, unrounded_total }
 import ./deals { Deal }
 import ./money { Packs, Pesos, Price, Total }
 
@@ -16,9 +16,24 @@ pub data Pricing {
   past_offers: List<PastOffer> = [],
 } where reference_price <= shelf_price
 
-// Some packs of one product. `before` is the least that they cost at the reference price, or under
-// any past offer.
+// Some packs of one product, or a mix. `before` is the least that they cost at the reference price,
+// or under any past offer.
 pub data Basket { packs: Packs, before: Total, paid: Total }
+
+// What a basket's "before" total comes to before rounding.
+pub fn Pricing.exact_before(self, packs: Packs) -> Exact {
+  claim result <= exact_total(@reference_price, none, packs)
+  claim every past in @past_offers { result <= exact_total(past.shelf_price, past.terms, packs) }
+  claim result == exact_total(@reference_price, none, packs)
+    or any past in @past_offers { result == exact_total(past.shelf_price, past.terms, packs) }
+
+  var before = unrounded_total(@reference_price, none, packs)
+  for past in @past_offers {
+    before = min(before, unrounded_total(past.shelf_price, past.terms, packs))
+  }
+
+  before
+}
 
 pub fn Pricing.basket(self, packs: Packs) -> Basket {
   claim result.packs == packs
@@ -34,11 +49,7 @@ pub fn Pricing.basket(self, packs: Packs) -> Basket {
 
   claim is_rounding_of(result.paid, exact_total(@shelf_price, @offer, packs), @checkout)
 
-  var before = @checkout.total(@reference_price, none, packs)
-  for past in @past_offers {
-    before = min(before, @checkout.total(past.shelf_price, past.terms, packs))
-  }
-
+  before = @checkout.round(@exact_before(packs))
   Basket { packs, before, paid: @checkout.total(@shelf_price, @offer, packs) }
 }
 

@@ -1,0 +1,103 @@
+// Prices a mix, which is one set of an offer with different products in it.
+import ./checkout { Checkout, Exact, is_rounding_of }
+import ./deals { Deal }
+import ./money { Packs, Price, Total }
+import ./savings { Basket, Pricing }
+
+// The packs of one product in a mix.
+pub data Part {
+  at: Size,  // the product's position in its group
+  packs: Packs,
+  shelf_price: Price,
+  one_before: Total,  // the "before" total of one pack
+  before: Exact,      // that of all of them, before rounding
+} where before <= packs * 100_000_000_000
+
+pub fn part_of(product: Pricing, at: Size, packs: Packs) -> Part {
+  Part {
+    at,
+    packs,
+    shelf_price: product.shelf_price,
+    one_before: product.basket(1).before,
+    before: product.exact_before(packs),
+  }
+}
+
+pub spec fn packs_in(mix: [Part]) -> Int { mix.sum(part => part.packs) }
+
+// The checkout ranks a mix's packs by their shelf prices, and a promise by what they cost before.
+pub type Ranking = shelf_price | one_before
+
+fn Part.centavos(self, ranking: Ranking) -> Int {
+  match ranking {
+    :shelf_price => @shelf_price.units
+    :one_before => @one_before.units
+  }
+}
+
+// The price of each pack, in centavos.
+spec fn prices_in(mix: [Part], ranking: Ranking) -> [Int] {
+  mix.flat_map(part => range_list(0, part.packs).map(_ => part.centavos(ranking)))
+}
+
+// What this many of the cheapest packs come to, in centavos.
+pub spec fn lowest_sum(mix: [Part], ranking: Ranking, count: Int) -> Int {
+  prices_in(mix, ranking).sorted().first_items(count).sum()
+}
+
+// This runs for every mix, so it doesn't sort. It finds the price of the dearest pack that counts,
+// and takes off what the others are cheaper by.
+pub fn cheapest(mix: [Part], ranking: Ranking, count: Packs) -> Int {
+  proved require count <= packs_in(mix) <= 100
+  claim result == lowest_sum(mix, ranking, count)
+
+  for part in mix {
+    limit = part.centavos(ranking)
+    below = mix.sum(other => if other.centavos(ranking) < limit { other.packs } else { 0 })
+    up_to = mix.sum(other => if other.centavos(ranking) <= limit { other.packs } else { 0 })
+    if below <= count <= up_to {
+      return count * limit - mix.sum(other => other.packs * max(limit - other.centavos(ranking), 0))
+    }
+  }
+
+  panic("one of the packs is the last that counts")
+}
+
+// What a mix costs before rounding, in hundredths of a centavo.
+spec fn exact_mix_total(mix: [Part], terms: Deal) -> Int {
+  full = 100 * prices_in(mix, :shelf_price).sum()
+  full - match terms {
+    :percent_off(off) => full / 100 * off.percent
+    :amount_off(off) => min(100 * off.amount.units, full)
+    :second_item(off) => lowest_sum(mix, :shelf_price, 1) * off.percent
+    :buy_pay(multi) => 100 * lowest_sum(mix, :shelf_price, multi.buy - multi.pay)
+    :price(fixed) => full - 100 * fixed.price.units
+  }
+}
+
+fn cost_of_mix(mix: [Part], terms: Deal) -> Exact {
+  proved require packs_in(mix) == terms.packs()
+  claim result == exact_mix_total(mix, terms)
+
+  shelf = mix.sum(part => part.packs * part.centavos(:shelf_price))
+  match terms {
+    :percent_off(off) => shelf * (100 - off.percent)
+    :amount_off(off) => 100 * max(shelf - off.amount.units, 0)
+    :second_item(off) => 100 * shelf - cheapest(mix, :shelf_price, 1) * off.percent
+    :buy_pay(multi) => 100 * (shelf - cheapest(mix, :shelf_price, multi.buy - multi.pay))
+    :price(fixed) => 100 * fixed.price.units
+  }
+}
+
+pub fn mixed_basket(mix: [Part], terms: Deal, checkout: Checkout) -> Basket {
+  proved require packs_in(mix) == terms.packs()
+  claim result.packs == terms.packs()
+  claim is_rounding_of(result.paid, exact_mix_total(mix, terms), checkout)
+  claim is_rounding_of(result.before, mix.sum(part => part.before), checkout)
+
+  Basket {
+    packs: terms.packs(),
+    before: checkout.round(mix.sum(part => part.before)),
+    paid: checkout.round(cost_of_mix(mix, terms)),
+  }
+}
