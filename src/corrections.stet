@@ -26,10 +26,10 @@ pub fn are_alike(a: Deal, b: Deal) -> Bool {
   }
 }
 
-type Figure = Int where -1_000_000_000_000_000 <= it <= 1_000_000_000_000_000
+pub type Figure = Int where -1_000_000_000_000_000 <= it <= 1_000_000_000_000_000
 
 // Returns none if no deal has that figure, such as 0% off.
-fn with_figure(deal: Deal, wanted: Figure) -> Deal? {
+pub fn with_figure(deal: Deal, wanted: Figure) -> Deal? {
   claim if result is some(changed) { are_alike(changed, deal) and figure(changed) == wanted }
   claim every other: Deal {
     if are_alike(other, deal) and figure(other) <= wanted <= figure(deal) { result is not none }
@@ -49,7 +49,7 @@ fn with_figure(deal: Deal, wanted: Figure) -> Deal? {
 
 // Returns the highest figure that this basket delivers, or none if it saves nothing. Each division
 // rounds toward the smaller promise.
-fn basket_figure(deal: Deal, basket: Basket) -> Figure? {
+pub fn basket_figure(deal: Deal, basket: Basket) -> Figure? {
   require basket.packs >= deal.packs()
   claim every other: Deal {
     if are_alike(other, deal) {

@@ -2,6 +2,7 @@
 import ./checkout { Checkout }
 import ./deals { AmountOff, BuyPay, Deal, FixedPrice, Percent, PercentOff, SecondItem }
 import ./money { Packs, Price }
+import ./ranges { Range }
 import ./savings { Pricing }
 
 pub fn percent_off(percent: Percent, packs: Packs = 1) -> Deal {
@@ -19,4 +20,10 @@ pub fn fixed_price(price: Price, packs: Packs = 1) -> Deal { :price(FixedPrice {
 // A product whose price hasn't changed.
 pub fn product(price: Price, offer: Deal? = none, checkout: Checkout = Checkout {}) -> Pricing {
   Pricing { sku: "A", checkout, shelf_price: price, reference_price: price, offer }
+}
+
+// Products with these prices, all in one mixing offer.
+pub fn range_of(terms: Deal, prices: [Price], checkout: Checkout = Checkout {}) -> Range {
+  products = prices.map(price => product(price, terms, checkout))
+  Range { checkout, terms, products, had_other_offer: false }
 }

@@ -1,0 +1,140 @@
+// Tests a deal on every mix of a range, which is a group that can mix.
+import ./checkout { Checkout }
+import ./corrections { Figure, are_alike, basket_figure, corrected, figure, with_figure }
+import ./deals { Deal }
+import ./mixes { Part, cheapest, lowest_sum, mixed_basket, packs_in, part_of }
+import ./money { Packs }
+import ./savings { Basket, Pricing, is_delivered, is_true_of_all }
+
+pub data Range {
+  checkout: Checkout,
+  terms: Deal,
+  products: List<Pricing>,
+  had_other_offer: Bool,  // Another mixing offer counts toward some product's "before" totals.
+}
+
+// Whether these parts are of the range's products, each at most once and in the group's order.
+spec fn Range.has_parts(self, parts: [Part]) -> Bool {
+  are_priced = every part in parts {
+    part.at < @products.size and part == part_of(@products[part.at], part.at, part.packs)
+  }
+
+  are_priced and every at in 1..parts.size { parts[at - 1].at < parts[at].at }
+}
+
+pub spec fn Range.has_mix(self, mix: [Part]) -> Bool {
+  @has_parts(mix) and mix.size >= 2 and packs_in(mix) == @terms.packs()
+}
+
+// Whether a customer who buys this mix, with these totals, gets all that the deal promises.
+pub spec fn is_delivered_on(deal: Deal, mix: [Part], basket: Basket) -> Bool {
+  saving = basket.before.units - basket.paid.units
+  saving > 0 and match deal {
+    :second_item(off) => 100 * saving >= off.percent * lowest_sum(mix, :one_before, 1)
+    :buy_pay(multi) => saving >= lowest_sum(mix, :one_before, multi.buy - multi.pay)
+    :percent_off(_) | :amount_off(_) | :price(_) => is_delivered(deal, basket)
+  }
+}
+
+pub spec fn Range.delivers(self, deal: Deal, mix: [Part]) -> Bool {
+  is_delivered_on(deal, mix, mixed_basket(mix, @terms, @checkout))
+}
+
+// Whether the deal is true as a mixed deal: of each product alone, and of every mix.
+pub spec fn Range.makes_true(self, deal: Deal) -> Bool {
+  deal.packs() == @terms.packs() and is_true_of_all(deal, @products) and every mix: List<Part> {
+    if @has_mix(mix) { @delivers(deal, mix) }
+  }
+}
+
+// Returns the highest figure, up to `most`, that the mix delivers, or none if it saves nothing.
+fn Range.mix_figure(self, deal: Deal, most: Figure, mix: [Part]) -> Figure? {
+  proved require packs_in(mix) == @terms.packs() == deal.packs() and most <= figure(deal)
+  claim if result is some(highest) { highest <= most }
+  claim every other: Deal {
+    if are_alike(other, deal) and figure(other) <= most {
+      @delivers(other, mix) == (result is some(highest) and figure(other) <= highest)
+    }
+  }
+
+  basket = mixed_basket(mix, @terms, @checkout)
+  saving = basket.saving().units
+  if saving <= 0 { return none }
+
+  match deal {
+    :second_item(_) => {
+      lowest = cheapest(mix, :one_before, 1)
+      if lowest == 0 { most } else { min(most, 100 * saving / lowest) }
+    }
+    :buy_pay(_) => {
+      var free = most
+      while free > 0 and cheapest(mix, :one_before, free) > saving { free -= 1 }
+      free
+    }
+    :percent_off(_) | :amount_off(_) | :price(_) => min(most, try basket_figure(deal, basket))
+  }
+}
+
+// Returns the highest figure, up to `most`, that's delivered by every mix that begins with `chosen`
+// and has `left` more packs. It goes in dictionary order, and notes the first mix that falls short.
+fn Range.lowest_figure(
+  self,
+  deal: Deal,
+  most: Figure,
+  parts: [List<Part>],
+  edit chosen: List<Part>,
+  left: Int,
+  edit first_short: List<Part>?,
+) -> Figure? {
+  if left == 0 {
+    if chosen.size < 2 { return most }
+    highest = @mix_figure(deal, most, chosen)
+    if highest != most and first_short is none { first_short = copy chosen }
+    return highest
+  }
+
+  var lowest = most
+  next = if chosen.last() is some(last) { last.at + 1 } else { 0 }
+  for at in next..parts.size {
+    // The last product has to complete the set.
+    fewest = if at == parts.size - 1 { left } else { 1 }
+    for packs in reverse fewest..left + 1 {
+      chosen.push(parts[at][packs - 1])
+      lowest = try @lowest_figure(deal, lowest, parts, edit chosen, left - packs, edit first_short)
+      _ = chosen.pop()
+    }
+  }
+
+  lowest
+}
+
+// What may be printed in place of a mixed deal, and the first mix that made it weaker.
+pub data Trial { printed: Deal?, first_short: List<Part>? }
+
+// Weakens a deal just enough to make it true as a mixed deal.
+pub fn Range.trial(self, deal: Deal) -> Trial {
+  proved require deal.packs() == @terms.packs()
+  claim if result.printed is some(printed) {
+    @makes_true(printed) and are_alike(printed, deal) and figure(printed) <= figure(deal)
+  }
+
+  claim if @makes_true(deal) { result.printed == deal }
+
+  // It's weakened no more than it has to be.
+  claim every other: Deal {
+    if are_alike(other, deal) and figure(other) <= figure(deal) and @makes_true(other) {
+      result.printed is some(printed) and figure(other) <= figure(printed)
+    }
+  }
+
+  alone = corrected(deal, @products) else return Trial { printed: none, first_short: none }
+  packs = @terms.packs()
+  parts = List.filled_by(@products.size, at => {
+    List.filled_by(packs, fewer => part_of(@products[at], at, fewer + 1))
+  })
+
+  var chosen = List<Part>()
+  var first_short: List<Part>? = none
+  lowest = @lowest_figure(alone, figure(alone), parts, edit chosen, packs, edit first_short)
+  Trial { printed: if lowest is some(held) { with_figure(alone, held) } else { none }, first_short }
+}
