@@ -10,6 +10,7 @@ import ./lookback { Lookback, Run, before_is_lowest }
 import ./money { Packs, Price }
 import ./names { Name, name_key, repeated_keys }
 import ./packs { Pack, PackClaim }
+import ./ranges { Range }
 import ./savings { Pricing }
 
 data CatalogFile {
@@ -41,8 +42,9 @@ data GroupEntry { name: Name, skus: List<Name>, claims: List<Deal> = [] }
   where not skus.is_empty(), "a group needs at least one SKU"
 
 // An offer runs on both of its dates.
-data Offer { skus: List<Name>, from: Date, until: Date? = none, terms: Deal }
-  where from <= (until else from), "until is before from"
+data Offer { skus: List<Name>, from: Date, until: Date? = none, terms: Deal, mix: Bool = false }
+  where from <= (until else from), "until is before from",
+    not mix or terms.packs() > 1, "an offer of one pack can't mix"
 
 fn Offer.is_running(self, date: Date) -> Bool { @from <= date <= (@until else date) }
 
@@ -57,7 +59,12 @@ pub data Product {
 pub data Category { name: Text, measure: Measure, products: List<Product> }
 
 // Products that share a headline. They may be from any categories.
-pub data Group { name: Text, products: List<Pricing>, claims: List<Deal> }
+pub data Group {
+  name: Text,
+  products: List<Pricing>,
+  claims: List<Deal>,
+  range: Range?,  // none if it can't mix
+}
 
 pub data Catalog { date: Date, categories: List<Category>, groups: List<Group> }
 
@@ -77,7 +84,7 @@ pub data Invalid { sku: Text, problem: Problem }
 
 // An offer with no end has run up to the catalog's date.
 fn Offer.run(self, date: Date) -> Run {
-  claim result.terms == @terms
+  claim result.terms == @terms and result.mix == @mix
   claim every day: Int {
     if day <= date.day_number() {
       (result.first_day <= day <= result.last_day)
@@ -85,7 +92,8 @@ fn Offer.run(self, date: Date) -> Run {
     }
   }
 
-  Run { first_day: @from.day_number(), last_day: (@until else date).day_number(), terms: @terms }
+  last_day = (@until else date).day_number()
+  Run { first_day: @from.day_number(), last_day, terms: @terms, mix: @mix }
 }
 
 spec fn applies_to(offer: Offer, sku: Name, date: Date) -> Bool {
@@ -94,15 +102,13 @@ spec fn applies_to(offer: Offer, sku: Name, date: Date) -> Bool {
     and if offer.until is some(last) { date.day_number() <= last.day_number() }
 }
 
-// Whether this is the one offer that's running on a product, or none if there isn't one.
-spec fn is_offer_on(running: Run?, sku: Name, offers: [Offer], date: Date) -> Bool {
-  (running is not none) == offers.any(offer => applies_to(offer, sku, date))
-    and every offer in offers {
-      if applies_to(offer, sku, date) { running == offer.run(date) }
-    }
+// Whether this is the position of the one offer that's running on a product, or none if none is.
+spec fn is_offer_on(running: Size?, sku: Name, offers: [Offer], date: Date) -> Bool {
+  (if running is some(at) { at < offers.size })
+    and every at, offer in offers { applies_to(offer, sku, date) == (running == at) }
 }
 
-fn running_offers(file: CatalogFile) -> Map<Text, Run> {
+fn running_offers(file: CatalogFile) -> Map<Text, Size> {
   claim if succeeds { file.products.all_distinct(entry => entry.sku) }
   claim if succeeds {
     every sku: Name { is_offer_on(result.get(sku), sku, file.offers, file.date) }
@@ -114,15 +120,19 @@ fn running_offers(file: CatalogFile) -> Map<Text, Run> {
     skus.add(entry.sku)
   }
 
-  var running = Map<Text, Run>()
-  for offer in file.offers {
+  var running = Map<Text, Size>()
+  for at, offer in file.offers {
+    invariant every sku: Name {
+      is_offer_on(running.get(sku), sku, file.offers[..at], file.date)
+    }
+
     if not offer.is_running(file.date) { continue }
     spec earlier = running
     offered = Set.of(offer.skus)
     for sku in offered {
       invariant every other: Name {
         if offer.skus.has(other) and not _rest.has(other) {
-          not earlier.has(other) and running.get(other) == offer.run(file.date)
+          not earlier.has(other) and running.get(other) == at
         } else {
           running.get(other) == earlier.get(other)
         }
@@ -130,7 +140,7 @@ fn running_offers(file: CatalogFile) -> Map<Text, Run> {
 
       if not skus.has(sku) { fail Invalid { sku, problem: :unknown_sku } }
       if running.has(sku) { fail Invalid { sku, problem: :two_offers } }
-      running[sku] = offer.run(file.date)
+      running[sku] = at
     }
   }
 
@@ -172,7 +182,10 @@ fn runs_by_sku(file: CatalogFile) -> Map<Text, List<Run>> {
 }
 
 // A product as it's sold today, before any claims about it.
-data Listing { pack: Pack, category_key: Text, has_short_history: Bool }
+data Listing { pack: Pack, category_key: Text, has_short_history: Bool, mixing: Mixing? }
+
+// A product's running offer, if it mixes. Offers with the same terms differ in their positions.
+data Mixing { offer_at: Size, had_other_offer: Bool }
 
 spec fn lookback_of(entry: ProductEntry, terms: Deal, file: CatalogFile) -> Lookback {
   Lookback {
@@ -248,12 +261,28 @@ spec fn is_pack_of(pack: Pack, entry: ProductEntry, file: CatalogFile) -> Bool {
     and is_pricing_of(pack.pricing, entry, file)
 }
 
-spec fn is_listing_of(listing: Listing, entry: ProductEntry, file: CatalogFile) -> Bool {
-  is_pack_of(listing.pack, entry, file) and listing.category_key == name_key(entry.category)
+spec fn is_mixing_of(mixing: Mixing?, entry: ProductEntry, file: CatalogFile) -> Bool {
+  opaque
+  is_found = every at, offer in file.offers {
+    (offer.mix and applies_to(offer, entry.sku, file.date)) == (mixing?.offer_at == at)
+  }
+
+  is_found
+    and if mixing is some(found) {
+      found.offer_at < file.offers.size
+        and found.had_other_offer
+          == lookback_of(entry, file.offers[found.offer_at].terms, file).counts_other_mixing()
+    }
 }
 
-fn listing_of(entry: ProductEntry, offer: Run?, runs: [Run], file: CatalogFile) -> Listing {
-  proved require is_offer_on(offer, entry.sku, file.offers, file.date)
+spec fn is_listing_of(listing: Listing, entry: ProductEntry, file: CatalogFile) -> Bool {
+  is_pack_of(listing.pack, entry, file)
+    and listing.category_key == name_key(entry.category)
+    and is_mixing_of(listing.mixing, entry, file)
+}
+
+fn listing_of(entry: ProductEntry, offer_at: Size?, runs: [Run], file: CatalogFile) -> Listing {
+  proved require is_offer_on(offer_at, entry.sku, file.offers, file.date)
   proved require runs == runs_on(entry.sku, file.offers, file.date)
   claim if succeeds { is_listing_of(result, entry, file) }
 
@@ -273,7 +302,9 @@ fn listing_of(entry: ProductEntry, offer: Run?, runs: [Run], file: CatalogFile) 
   }
 
   var has_short_history = false
-  if offer is some(running) {
+  var mixing: Mixing? = none
+  if offer_at is some(at) {
+    running = file.offers[at]
     if running.terms.packs() > file.checkout.max_packs {
       fail Invalid { sku, problem: :offer_too_big }
     }
@@ -288,12 +319,16 @@ fn listing_of(entry: ProductEntry, offer: Run?, runs: [Run], file: CatalogFile) 
 
     pricing = lookback.put_on_offer(pricing)
     has_short_history = lookback.has_short_history()
+    if running.mix {
+      mixing = Mixing { offer_at: at, had_other_offer: lookback.had_other_mixing_offer() }
+    }
   }
 
   Listing {
     pack: Pack { name: entry.name, parts, pricing },
     category_key: name_key(entry.category),
     has_short_history,
+    mixing,
   }
 }
 
@@ -415,6 +450,47 @@ fn categories_of(file: CatalogFile, listings: Map<Text, Listing>) -> List<Catego
   categories.values()
 }
 
+// Whether the group has two or more products, and this is a mixing offer that runs on them all.
+spec fn mixes_group(offer: Offer, entry: GroupEntry, date: Date) -> Bool {
+  offer.mix
+    and entry.skus.any(sku => sku != entry.skus[0])
+    and entry.skus.all(sku => applies_to(offer, sku, date))
+}
+
+spec fn is_range_of(range: Range?, entry: GroupEntry, file: CatalogFile) -> Bool {
+  opaque
+  found = range else return not file.offers.any(offer => mixes_group(offer, entry, file.date))
+  had_other_offer = any listed in file.products {
+    entry.skus.has(listed.sku) and lookback_of(listed, found.terms, file).counts_other_mixing()
+  }
+
+  found.checkout == file.checkout
+    and found.had_other_offer == had_other_offer
+    and any offer in file.offers {
+      mixes_group(offer, entry, file.date) and offer.terms == found.terms
+    }
+}
+
+// Returns none if the group can't mix.
+fn range_of(
+  entry: GroupEntry,
+  products: [Pricing],
+  file: CatalogFile,
+  listings: Map<Text, Listing>,
+) -> Range? {
+  proved require are_listings_of(listings, file) and entry.skus.all(sku => listings.has(sku))
+  claim is_range_of(result, entry, file)
+  claim if result is some(range) { range.products == products }
+
+  first = entry.skus[0]
+  at = try listings.get(first)?.mixing?.offer_at
+  is_shared = entry.skus.all(sku => listings.get(sku)?.mixing?.offer_at == at)
+  if not is_shared or entry.skus.all(sku => sku == first) { return none }
+
+  had_other_offer = entry.skus.any(sku => listings.get(sku)?.mixing?.had_other_offer == true)
+  Range { checkout: file.checkout, terms: file.offers[at].terms, products, had_other_offer }
+}
+
 // Whether the group has all of the entry's claims, and just the products that it names.
 spec fn is_group_of(group: Group, entry: GroupEntry, file: CatalogFile) -> Bool {
   has_every_sku = every sku in entry.skus { group.products.any(product => product.sku == sku) }
@@ -424,7 +500,14 @@ spec fn is_group_of(group: Group, entry: GroupEntry, file: CatalogFile) -> Bool 
     }
   }
 
-  group.name == entry.name and group.claims == entry.claims and has_every_sku and has_no_others
+  has_its_range = is_range_of(group.range, entry, file)
+    and if group.range is some(range) { range.products == group.products }
+
+  group.name == entry.name
+    and group.claims == entry.claims
+    and has_every_sku
+    and has_no_others
+    and has_its_range
 }
 
 spec fn are_groups_of(groups: [Group], file: CatalogFile) -> Bool {
@@ -446,7 +529,8 @@ fn groups_of(file: CatalogFile, listings: Map<Text, Listing>) -> List<Group> {
       listing.pack.pricing
     })
 
-    group = Group { name: entry.name, products, claims: entry.claims }
+    range = range_of(entry, products, file, listings)
+    group = Group { name: entry.name, products, claims: entry.claims, range }
     prove is_group_of(group, entry, file)
     groups.push(group)
   }

@@ -1,4 +1,4 @@
-import ./examples { percent_off }
+import ./examples { percent_off, second_item }
 
 const sample = `
   {
@@ -147,4 +147,63 @@ test "a value that's misspelled or out of range is refused" {
   )
 
   expect read_with(old_text, new_text) fails json.Error { .. }
+}
+
+const mixing = `
+  {
+    "date": "2027-01-07",
+    "products": [
+      {"sku": "A", "name": "A", "category": "C", "contents": {"amount": 1, "unit": "g"},
+       "prices": [{"from": "2026-06-01", "price": 20}]},
+      {"sku": "B", "name": "B", "category": "C", "contents": {"amount": 1, "unit": "g"},
+       "prices": [{"from": "2026-12-10", "price": 30}]},
+      {"sku": "C", "name": "C", "category": "C", "contents": {"amount": 1, "unit": "g"},
+       "prices": [{"from": "2026-06-01", "price": 40}]}
+    ],
+    "offers": [
+      {"skus": ["A", "B"], "from": "2027-01-02", "mix": true,
+       "terms": {"type": "second_item", "percent": 50}},
+      {"skus": ["C"], "from": "2027-01-02", "mix": true,
+       "terms": {"type": "second_item", "percent": 50}}
+    ],
+    "groups": [{"name": "G", "skus": ["B", "A"]}]
+  }
+  `
+
+test "a group can mix if it has two different products, and one offer mixes them all" {
+  expect read(mixing).groups[0].range?.terms == second_item(50)
+
+  (old_text, new_text) = each(
+    (`["B", "A"]`, `["B", "B"]`),
+    (`["B", "A"]`, `["B", "A", "C"]`),
+    (`["A", "B"]`, `["B"]`),
+    ("true", "false"),
+    ("2027-01-02", "2027-01-08"),
+  )
+
+  expect read(mixing.replace(old_text, new_text)).groups[0].range is none
+}
+
+test "a range knows if another mixing offer counts toward any product's before totals" {
+  // The window opens on 3 December, and B has had a price since the 10th.
+  (sku, from, until, percent, mix, counts) = each(
+    ("A", "2026-11-01", "2026-12-03", 5, true, true),
+    ("A", "2026-11-01", "2026-12-03", 5, false, false),
+    ("A", "2026-11-01", "2026-12-02", 5, true, false),
+    ("A", "2027-01-03", "2027-01-06", 5, true, true),
+    ("A", "2027-01-08", "2027-01-09", 5, true, false),
+    ("A", "2026-12-20", "2026-12-31", 50, true, true),
+    ("A", "2026-12-20", "2027-01-01", 50, true, false),  // a renewal
+    ("B", "2026-12-10", "2027-01-01", 50, true, false),  // a launch, which counts against itself
+    ("B", "2026-12-01", "2026-12-09", 5, true, false),
+    ("B", "2026-12-01", "2026-12-10", 5, true, true),
+    ("C", "2026-12-20", "2026-12-21", 5, true, false),
+  )
+
+  other = """
+    "offers": [\{"skus": ["{sku}"], "from": "{from}", "until": "{until}", "mix": {mix},
+                "terms": \{"type": "second_item", "percent": {percent}}},
+    """
+
+  expect read(mixing.replace(`"offers": [`, other)).groups[0].range?.had_other_offer == counts
 }

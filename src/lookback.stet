@@ -7,7 +7,7 @@ import ./money { Packs, Price }
 import ./savings { PastOffer, Pricing }
 
 // An offer on one product. It runs on both of these days.
-pub data Run { first_day: DayNumber, last_day: DayNumber, terms: Deal }
+pub data Run { first_day: DayNumber, last_day: DayNumber, terms: Deal, mix: Bool }
 
 pub data Lookback {
   prices: List<PriceChange>,
@@ -96,6 +96,34 @@ fn Lookback.began(self) -> DayNumber {
   }
 
   began
+}
+
+// Whether the run counts toward the "before" totals, and is neither today's offer nor a renewal.
+spec fn Lookback.counts_other(self, run: Run, began: Int) -> Bool {
+  any day in run.first_day..=run.last_day {
+    began - @days <= day <= @today
+      and not (run.terms == @terms and day >= began)
+      and any change in @prices { change.from.day_number() <= day }
+  }
+}
+
+pub spec fn Lookback.counts_other_mixing(self) -> Bool {
+  opaque
+  any began: DayNumber {
+    @began_on(began) and any run in @runs { run.mix and @counts_other(run, began) }
+  }
+}
+
+// A "before" total only prices one product, so it would miss what such an offer took off a mix.
+pub fn Lookback.had_other_mixing_offer(self) -> Bool {
+  claim result == @counts_other_mixing()
+
+  began = @began()
+  @runs.any(run => {
+    first_day = max(run.first_day, began - @days)
+    last_day = min(run.last_day, if run.terms == @terms { began - 1 } else { @today })
+    run.mix and lowest_price(@prices, first_day, last_day) is not none
+  })
 }
 
 // Returns each offer that counts, with the lowest shelf price that it was applied to.

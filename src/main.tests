@@ -362,6 +362,8 @@ fn offer(skus: List<Text>, terms: Deal, from: Str = "2027-01-02", until: Text? =
     """
 }
 
+fn mixing(plain_offer: Str) -> Text { plain_offer.replace(`"terms"`, `"mix": true, "terms"`) }
+
 // `more` has any other fields of the catalog, each followed by a comma.
 fn catalog_of(products: [Text], offers: [Text], more: Str = "") -> Text {
   """
@@ -667,5 +669,13 @@ test "bad input prints no labels, and says where the mistake is" with scenarios 
     expect run_command("-", input: shampoo.replace("89.99", "-1"))
       == refusal(`"products[0].prices[0].price": must be 0.01 to 10000000`)
     expect run_command("").exit_code == 2
+  })
+}
+
+test "a mixing offer of one pack is refused, even if it isn't running" with scenarios {
+  from = each("2027-01-02", "2027-02-01")
+  input = catalog_of([cream("A"), cream("B")], [mixing(offer(["A", "B"], percent_off(10), from))])
+  with_tool(() => {
+    expect run_command("-", input: input) == refusal(`"offers[0]": an offer of one pack can't mix`)
   })
 }
