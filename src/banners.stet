@@ -2,12 +2,14 @@
 import ./catalog { Group }
 import ./deals { Deal }
 import ./headlines { strongest }
+import ./mixed_deals { MixedHeadline, mixed_headline }
 import ./savings { is_true_of }
 import ./verdicts { Verdict, is_stale, judge }
 
 pub data Banner {
   name: Text,
   headline: Deal?,
+  mixed_headline: MixedHeadline?,  // none if the group can't mix
   verdicts: List<Verdict>,
   without_saving: List<Text>,  // if there's no headline, the SKUs that save nothing on any basket
 }
@@ -15,6 +17,7 @@ pub data Banner {
 pub fn banner_for(group: Group) -> Banner {
   claim result.name == group.name
   claim result.headline == strongest(group.products)
+  claim result.mixed_headline == group.range.map(range => mixed_headline(range))
   claim result.verdicts == group.claims.map(deal => judge(deal, group.products))
 
   // Whichever product a customer picks, all that the banner may say is true of it.
@@ -49,5 +52,11 @@ pub fn banner_for(group: Group) -> Banner {
     .filter(product => headline is none and product.saves_nothing())
     .map(product => product.sku)
   verdicts = group.claims.map(deal => judge(deal, group.products))
-  Banner { name: group.name, headline, verdicts, without_saving }
+  Banner {
+    name: group.name,
+    headline,
+    mixed_headline: group.range.map(range => mixed_headline(range)),
+    verdicts,
+    without_saving,
+  }
 }

@@ -8,7 +8,7 @@ import ./deals { Deal }
 import ./findings { Finding, banner_findings, label_findings }
 import ./labels { Label, PriceLine, Shelf }
 import ./money { Pesos }
-import ./wording { headline_text, label_text }
+import ./wording { headline_text, label_text, mixed_text }
 
 data Report {
   date: Date,
@@ -39,6 +39,9 @@ data GroupReport {
   name: Text,
   headline: Text?,
   deal: Deal?,
+  mixed_headline: Text?,
+  mixed_deal: Deal?,
+  no_mixed_headline: Text?,
   without_saving: List<Text>,
   findings: List<Finding>,
 }
@@ -71,12 +74,23 @@ spec fn reports_shelf(report: CategoryReport, shelf: Shelf) -> Bool {
     and every at, label in shelf.labels { reports_label(report.products[at], label) }
 }
 
+spec fn reports_mixed_headline(report: GroupReport, banner: Banner) -> Bool {
+  report.mixed_headline == report.mixed_deal.map(deal => mixed_text(banner.name, deal))
+    and match banner.mixed_headline {
+      some(:deal(deal)) => report.mixed_deal == deal and report.no_mixed_headline is none
+      some(:ruled_out(obstacle)) =>
+        report.mixed_deal is none and report.no_mixed_headline == obstacle.reason
+      none => report.mixed_deal is none and report.no_mixed_headline is none
+    }
+}
+
 // Whether all that the website may print for a group is a deal that was tested, in a headline's
 // words, which say what baskets it was tested on.
 spec fn reports_banner(report: GroupReport, banner: Banner) -> Bool {
   report.name == banner.name
     and report.deal == banner.headline
     and report.headline == banner.headline.map(deal => headline_text(banner.name, deal))
+    and reports_mixed_headline(report, banner)
     and report.without_saving == banner.without_saving
     and report.findings.size == banner.verdicts.size
     and every at, verdict in banner.verdicts {
@@ -125,10 +139,20 @@ fn category_report(shelf: Shelf) -> CategoryReport {
 }
 
 fn group_report(banner: Banner) -> GroupReport {
+  mixed_deal: Deal? = if banner.mixed_headline is some(:deal(deal)) { deal } else { none }
+  no_mixed_headline: Text? = if banner.mixed_headline is some(:ruled_out(obstacle)) {
+    obstacle.reason
+  } else {
+    none
+  }
+
   GroupReport {
     name: banner.name,
     headline: banner.headline.map(deal => headline_text(banner.name, deal)),
     deal: banner.headline,
+    mixed_headline: mixed_deal.map(deal => mixed_text(banner.name, deal)),
+    mixed_deal,
+    no_mixed_headline,
     without_saving: banner.without_saving,
     findings: banner_findings(banner),
   }

@@ -679,3 +679,31 @@ test "a mixing offer of one pack is refused, even if it isn't running" with scen
     expect run_command("-", input: input) == refusal(`"offers[0]": an offer of one pack can't mix`)
   })
 }
+
+test "a group that can mix gets a mixed headline, or the reason why not" with scenarios {
+  offers = [
+    mixing(offer(["A", "B", "C"], second_item(50))),
+    mixing(offer(["C"], second_item(10), "2026-12-10", "2026-12-11")),
+  ]
+
+  groups = `"groups": [{"name": "AB", "skus": ["A", "B"]}, {"name": "AC", "skus": ["A", "C"]}],`
+  input = catalog_of([cream("A"), cream("B"), cream("C")], offers, groups)
+  headlines = `
+    AB
+      | AB: 2.ª pieza a mitad de precio, en piezas del mismo producto
+      | AB: 2.ª pieza a mitad de precio al combinar 2 piezas; se descuenta lo de menor precio
+
+    AC
+      | AC: 2.ª pieza con 42% de descuento, en piezas del mismo producto
+      no mixed headline: another mixing offer ran in the lookback
+
+    `
+
+  with_tool(() => {
+    expect run_command("-", input: input).stdout.contains(headlines)
+
+    report = run_command("--json -", input: input).stdout
+    expect report.count(`"mixed_deal"`) == 1 and report.count(`"no_mixed_headline"`) == 1
+    expect report.contains(`"no_mixed_headline": "another mixing offer ran in the lookback"`)
+  })
+}

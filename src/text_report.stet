@@ -4,7 +4,7 @@ import ./banners { Banner }
 import ./contents { Measure }
 import ./findings { Finding, banner_findings, label_findings }
 import ./labels { Label }
-import ./wording { headline_text, label_text }
+import ./wording { headline_text, label_text, mixed_text }
 
 fn add_finding(edit report: Text, finding: Finding) {
   report.add("  {finding.outcome.name}: \"{finding.advertised}\"")
@@ -32,6 +32,12 @@ fn add_banner(edit report: Text, banner: Banner) {
     some(deal) => "  | {headline_text(banner.name, deal)}\n"
     none if banner.without_saving.is_empty() => "  no headline: no saving holds for every product\n"
     none => "  no headline: nothing is saved on {banner.without_saving.join(", ")}\n"
+  })
+
+  report.add(match banner.mixed_headline {
+    some(:deal(deal)) => "  | {mixed_text(banner.name, deal)}\n"
+    some(:ruled_out(obstacle)) => "  no mixed headline: {obstacle.reason}\n"
+    none => ""
   })
 
   for finding in banner_findings(banner) { add_finding(edit report, finding) }

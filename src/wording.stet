@@ -1,6 +1,6 @@
 // The Spanish that customers read. Each figure is printed just as it was tested.
 import ./contents { Measure }
-import ./deals { Deal }
+import ./deals { AmountOff, Deal, PercentOff }
 import ./labels { Label, PriceLine }
 import ./money { show }
 import ./packs { PackClaim }
@@ -24,12 +24,24 @@ pub fn deal_text(deal: Deal) -> Text {
   }
 }
 
-// Baskets that mix a group's products aren't tested, so a headline doesn't offer them.
+// These deals aren't tested on baskets that mix a group's products, so they don't offer them.
 pub fn headline_text(group_name: Str, deal: Deal) -> Text {
   claim if deal.packs() > 1 { result.ends_with(", en piezas del mismo producto") }
 
   scope = if deal.packs() == 1 { " en cada producto" } else { ", en piezas del mismo producto" }
   "{group_name}: {deal_text(deal)}{scope}"
+}
+
+// Only one set is tested, so this mustn't read as "every 2".
+pub fn mixed_text(group_name: Str, deal: Deal) -> Text {
+  (words, condition) = match deal {
+    :percent_off(off) => (deal_text(:percent_off(PercentOff { ..off, packs: 1 })), "")
+    :amount_off(off) => (deal_text(:amount_off(AmountOff { ..off, packs: 1 })), "")
+    :second_item(_) | :buy_pay(_) => (deal_text(deal), "; se descuenta lo de menor precio")
+    :price(_) => (deal_text(deal), "")
+  }
+
+  "{group_name}: {words} al combinar {deal.packs()} piezas{condition}"
 }
 
 pub fn comparison_text(comparison: PackClaim, measure: Measure) -> Text {

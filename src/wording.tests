@@ -14,6 +14,18 @@ test "a headline that needs several packs never offers a mixed basket" {
   expect headline_text("Solares", deal) == "Solares: {words}, en piezas del mismo producto"
 }
 
+test "a mixed deal names its packs once, and says which of them is discounted" {
+  (deal, words) = each(
+    (percent_off(12, packs: 2), "12% de descuento al combinar 2 piezas"),
+    (amount_off(20, packs: 3), "Ahorra $20.00 al combinar 3 piezas"),
+    (fixed_price(99, packs: 2), "2 por $99.00 al combinar 2 piezas"),
+    (second_item(100), "2.ª pieza gratis al combinar 2 piezas; se descuenta lo de menor precio"),
+    (buy_pay(3, 2), "3x2 al combinar 3 piezas; se descuenta lo de menor precio"),
+  )
+
+  expect mixed_text("Cabello", deal) == "Cabello: {words}"
+}
+
 test "each deal names its figure, and its packs if it needs several" {
   expect deal_text(percent_off(20)) == "20% de descuento"
   expect deal_text(percent_off(25, packs: 2)) == "25% de descuento llevando de 2 en 2"

@@ -1,0 +1,100 @@
+// Chooses what a group may say about mixing its products.
+import ./corrections { are_alike, figure }
+import ./deals { AmountOff, BuyPay, Deal, FixedPrice, PercentOff, SecondItem }
+import ./money { Packs, max_price }
+import ./ranges { Range }
+
+const max_mixes = 50_000_000
+
+// Why a group that can mix has no mixed deal.
+pub table Obstacle | reason: Str {
+  other_offer      | "another mixing offer ran in the lookback"
+  too_many_mixes   | "there are too many mixes to test"
+  no_saving        | "no saving holds for every mix"
+}
+
+fn has_too_many_mixes(products: Size, packs: Packs) -> Bool {
+  // This counts the sets of each size in turn. One set for each product isn't a mix.
+  var sets: i128 = 1
+  for size in 1..=packs {
+    sets = sets * (products + size - 1) / size
+    if sets - products > max_mixes { return true }
+  }
+
+  false
+}
+
+// Returns what rules out any mixed deal, before one is tested.
+fn obstacle_to(range: Range) -> Obstacle? {
+  if range.had_other_offer { return :other_offer }
+  if has_too_many_mixes(range.products.size, range.terms.packs()) { :too_many_mixes } else { none }
+}
+
+// Returns the true mixed deal that promises the most of all that are like this one.
+fn strongest_like(deal: Deal, range: Range) -> Deal? {
+  proved require deal.packs() == range.terms.packs()
+  claim if result is some(best) { are_alike(best, deal) and range.makes_true(best) }
+  claim every other: Deal {
+    if are_alike(other, deal) and range.makes_true(other) {
+      result is some(best) and figure(other) <= figure(best)
+    }
+  }
+
+  boldest: Deal = match deal {
+    :percent_off(off) => :percent_off(PercentOff { ..off, percent: 100 })
+    :amount_off(off) => :amount_off(AmountOff { ..off, amount: max_price })
+    :second_item(_) => :second_item(SecondItem { percent: 100 })
+    :buy_pay(multi) => :buy_pay(BuyPay { ..multi, pay: 1 })
+    :price(fixed) => :price(FixedPrice { ..fixed, price: 0.01 })
+  }
+
+  range.trial(boldest).printed
+}
+
+pub type MixedHeadline = deal(Deal) | ruled_out(Obstacle)
+
+// A headline takes the offer's kind if it can, then a percentage, and then pesos. The lowest of
+// these numbers wins, and a deal with none is never a headline.
+spec fn preference(deal: Deal, terms: Deal) -> Int? {
+  match deal {
+    :second_item(off) if off.percent == 1 => none
+    _ if are_alike(deal, terms) => 0
+    :percent_off(_) => 1
+    :amount_off(_) => 2
+    :second_item(_) | :buy_pay(_) | :price(_) => none
+  }
+}
+
+pub fn mixed_headline(range: Range) -> MixedHeadline {
+  claim if result is :deal(headline) { range.makes_true(headline) and not range.had_other_offer }
+  claim match obstacle_to(range) {
+    some(obstacle) => result == :ruled_out(obstacle)
+    none => result is :deal(_) | :ruled_out(:no_saving)
+  }
+
+  claim if result is :deal(headline) { preference(headline, range.terms) is not none }
+
+  // No true deal is of a better kind, or promises more in the same words.
+  claim every other: Deal {
+    if obstacle_to(range) is none
+        and range.makes_true(other)
+        and preference(other, range.terms) is some(its) {
+      result is :deal(headline)
+        and preference(headline, range.terms) is some(chosen)
+        and (chosen < its or (chosen == its and figure(other) <= figure(headline)))
+    }
+  }
+
+  if obstacle_to(range) is some(obstacle) { return :ruled_out(obstacle) }
+
+  packs = range.terms.packs()
+  if strongest_like(range.terms, range) is some(deal)
+      and deal != :second_item(SecondItem { percent: 1 }) {
+    return :deal(deal)
+  }
+
+  deal = strongest_like(:percent_off(PercentOff { percent: 1, packs }), range)
+    else strongest_like(:amount_off(AmountOff { amount: 0.01, packs }), range)
+    else return :ruled_out(:no_saving)
+  :deal(deal)
+}

@@ -1,0 +1,49 @@
+import ./checkout { Checkout }
+import ./examples { amount_off, buy_pay, fixed_price, percent_off, range_of, second_item }
+
+test "an offer that needs no rounding is its own mixed headline" {
+  terms = each(
+    percent_off(20, packs: 3),
+    amount_off(30, packs: 2),
+    second_item(2),
+    buy_pay(4, 2),
+    fixed_price(70, packs: 2),
+  )
+
+  expect mixed_headline(range_of(terms, [120, 40, 75])) == :deal(terms)
+}
+
+test "a percentage takes the place of free packs that aren't delivered" {
+  var range = range_of(buy_pay(3, 2), [90, 60, 30])
+  range.products[1].reference_price = 58
+  expect mixed_headline(range) == :deal(percent_off(14, packs: 3))
+}
+
+test "a saving of under 1% is given in pesos" {
+  expect mixed_headline(range_of(second_item(1), [120, 40])) == :deal(amount_off(0.40, packs: 2))
+}
+
+test "there's no mixed headline if rounding wipes out the saving on one mix" {
+  // Two of either save $1, but one of each costs $21 both before and after.
+  checkout = Checkout { round_to: 1, max_packs: 2 }
+  range = range_of(amount_off(0.20, packs: 2), [10.30, 10.80], checkout)
+  expect mixed_headline(range) == :ruled_out(:no_saving)
+}
+
+test "another mixing offer is the first reason, and too many mixes the second" {
+  range = range_of(fixed_price(500, packs: 40), [10; 8], Checkout { max_packs: 40 })
+  expect mixed_headline(range) == :ruled_out(:too_many_mixes)
+  expect mixed_headline(Range { ..range, had_other_offer: true }) == :ruled_out(:other_offer)
+}
+
+test has_too_many_mixes {
+  10_000, 2          => false  // 49,995,000 mixes, of 50,005,000 sets
+  10_001, 2          => true
+  668, 3             => false
+  669, 3             => true
+  8, 38              => false
+  8, 39              => true
+  5, 100             => false
+  6, 100             => true
+  1_000_000_000, 100 => true
+}
