@@ -41,13 +41,18 @@ spec fn untrue_on(label: Label) -> Int {
     + label.pack_verdicts.count(verdict => verdict.shortfall is not none)
 }
 
+spec fn untrue_in(banner: Banner) -> Int {
+  banner.verdicts.count(verdict => verdict.shortfall is not none)
+    + banner.mixed_verdicts.count(verdict => verdict.shortfall is not none)
+}
+
 pub fn Audit.tally(self) -> Tally {
   claim result.advertised
     == @shelves.sum(shelf => shelf.labels.sum(label => advertised_on(label)))
-      + @banners.sum(banner => banner.verdicts.size)
+      + @banners.sum(banner => banner.verdicts.size + banner.mixed_verdicts.size)
   claim result.untrue
     == @shelves.sum(shelf => shelf.labels.sum(label => untrue_on(label)))
-      + @banners.sum(banner => banner.verdicts.count(verdict => verdict.shortfall is not none))
+      + @banners.sum(banner => untrue_in(banner))
 
   // One false claim is enough to show, wherever it is.
   claim if result.untrue == 0 {
@@ -58,8 +63,10 @@ pub fn Audit.tally(self) -> Tally {
       }
     }
 
-    labels_are_true
-      and every banner in @banners { banner.verdicts.all(verdict => verdict.shortfall is none) }
+    labels_are_true and every banner in @banners {
+      banner.verdicts.all(verdict => verdict.shortfall is none)
+        and banner.mixed_verdicts.all(verdict => verdict.shortfall is none)
+    }
   }
 
   var tally = Tally {}
@@ -72,6 +79,7 @@ pub fn Audit.tally(self) -> Tally {
 
   for banner in @banners {
     for verdict in banner.verdicts { tally.count(verdict.shortfall is none) }
+    for verdict in banner.mixed_verdicts { tally.count(verdict.shortfall is none) }
   }
 
   tally

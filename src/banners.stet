@@ -2,7 +2,7 @@
 import ./catalog { Group }
 import ./deals { Deal }
 import ./headlines { strongest }
-import ./mixed_deals { MixedHeadline, mixed_headline }
+import ./mixed_deals { MixedHeadline, is_stale_mixed, judge_mixed, mixed_headline }
 import ./savings { is_true_of }
 import ./verdicts { Verdict, is_stale, judge }
 
@@ -11,7 +11,15 @@ pub data Banner {
   headline: Deal?,
   mixed_headline: MixedHeadline?,  // none if the group can't mix
   verdicts: List<Verdict>,
+  mixed_verdicts: List<Verdict>,
   without_saving: List<Text>,  // if there's no headline, the SKUs that save nothing on any basket
+}
+
+spec fn may_offer_mixed(group: Group, deal: Deal) -> Bool {
+  group.range is some(range)
+    and not range.had_other_offer
+    and range.makes_true(deal)
+    and not is_stale_mixed(deal, range)
 }
 
 pub fn banner_for(group: Group) -> Banner {
@@ -19,6 +27,7 @@ pub fn banner_for(group: Group) -> Banner {
   claim result.headline == strongest(group.products)
   claim result.mixed_headline == group.range.map(range => mixed_headline(range))
   claim result.verdicts == group.claims.map(deal => judge(deal, group.products))
+  claim result.mixed_verdicts == group.mixed_claims.map(deal => judge_mixed(deal, group.range))
 
   // Whichever product a customer picks, all that the banner may say is true of it.
   claim every product in group.products {
@@ -35,6 +44,12 @@ pub fn banner_for(group: Group) -> Banner {
   claim if result.headline is some(deal) { not is_stale(deal, group.products) }
   claim every verdict in result.verdicts {
     if verdict.printed is some(deal) { not is_stale(deal, group.products) }
+  }
+
+  // Whichever set a customer puts together, all that it says about mixing is true, and isn't stale.
+  claim if result.mixed_headline is some(:deal(deal)) { may_offer_mixed(group, deal) }
+  claim every verdict in result.mixed_verdicts {
+    if verdict.printed is some(deal) { may_offer_mixed(group, deal) }
   }
 
   // If there's no headline, it names just the products on which no basket saves anything.
@@ -57,6 +72,7 @@ pub fn banner_for(group: Group) -> Banner {
     headline,
     mixed_headline: group.range.map(range => mixed_headline(range)),
     verdicts,
+    mixed_verdicts: group.mixed_claims.map(deal => judge_mixed(deal, group.range)),
     without_saving,
   }
 }

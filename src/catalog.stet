@@ -38,8 +38,14 @@ data ProductEntry {
 
 data Comparison { sku: Name, percent: Percent? = none }
 
-data GroupEntry { name: Name, skus: List<Name>, claims: List<Deal> = [] }
-  where not skus.is_empty(), "a group needs at least one SKU"
+data GroupEntry {
+  name: Name,
+  skus: List<Name>,
+  claims: List<Deal> = [],
+  mixed_claims: List<Deal> = [],
+}
+  where not skus.is_empty(), "a group needs at least one SKU",
+    mixed_claims.all(deal => deal.packs() > 1), "a mixed claim needs more than one pack"
 
 // An offer runs on both of its dates.
 data Offer { skus: List<Name>, from: Date, until: Date? = none, terms: Deal, mix: Bool = false }
@@ -63,6 +69,7 @@ pub data Group {
   name: Text,
   products: List<Pricing>,
   claims: List<Deal>,
+  mixed_claims: List<Deal>,
   range: Range?,  // none if it can't mix
 }
 
@@ -505,6 +512,7 @@ spec fn is_group_of(group: Group, entry: GroupEntry, file: CatalogFile) -> Bool 
 
   group.name == entry.name
     and group.claims == entry.claims
+    and group.mixed_claims == entry.mixed_claims
     and has_every_sku
     and has_no_others
     and has_its_range
@@ -530,7 +538,14 @@ fn groups_of(file: CatalogFile, listings: Map<Text, Listing>) -> List<Group> {
     })
 
     range = range_of(entry, products, file, listings)
-    group = Group { name: entry.name, products, claims: entry.claims, range }
+    group = Group {
+      name: entry.name,
+      products,
+      claims: entry.claims,
+      mixed_claims: entry.mixed_claims,
+      range,
+    }
+
     prove is_group_of(group, entry, file)
     groups.push(group)
   }

@@ -7,7 +7,7 @@ import ./money { show }
 import ./packs { PackShortfall, PackVerdict, percent_cheaper }
 import ./savings { Basket, Shortfall }
 import ./verdicts { Verdict }
-import ./wording { comparison_text, deal_text, headline_text }
+import ./wording { comparison_text, deal_text, headline_text, mixed_text }
 
 pub type Outcome = holds | corrected | withdrawn
 
@@ -26,8 +26,8 @@ fn finding(advertised: Str, printed: Text?, reason: Text?) -> Finding {
 
 type Percentage = Decimal(2)
 
-fn basket_text(sku: Str, basket: Basket) -> Text {
-  totals = "{basket.packs} × {sku} costs {show(basket.paid)} against {show(basket.before)} before"
+fn basket_text(contents: Str, basket: Basket) -> Text {
+  totals = "{contents} costs {show(basket.paid)} against {show(basket.before)} before"
   saving = basket.saving()
   if saving <= 0 { return "{totals}, which saves nothing" }
 
@@ -39,7 +39,11 @@ fn shortfall_text(shortfall: Shortfall) -> Text {
   match shortfall {
     :too_many_packs => "the checkout doesn't sell that many packs at once"
     :stale_price => "the checkout charges less than that"
-    :basket(sku, basket) => basket_text(sku, basket)
+    :basket(sku, basket) => basket_text("{basket.packs} × {sku}", basket)
+    :not_mixed(packs) => "no offer mixes these products in sets of {packs}"
+    :ruled_out(obstacle) => obstacle.reason
+    :mix(contents, basket) =>
+      basket_text(contents.map(((packs, sku)) => "{packs} × {sku}").join(" + "), basket)
   }
 }
 
@@ -80,4 +84,7 @@ pub fn label_findings(label: Label, measure: Measure) -> List<Finding> {
 
 pub fn banner_findings(banner: Banner) -> List<Finding> {
   banner.verdicts.map(verdict => deal_finding(verdict, deal => headline_text(banner.name, deal)))
+    + banner.mixed_verdicts.map(verdict => {
+      deal_finding(verdict, deal => mixed_text(banner.name, deal))
+    })
 }

@@ -92,9 +92,13 @@ spec fn reports_banner(report: GroupReport, banner: Banner) -> Bool {
     and report.headline == banner.headline.map(deal => headline_text(banner.name, deal))
     and reports_mixed_headline(report, banner)
     and report.without_saving == banner.without_saving
-    and report.findings.size == banner.verdicts.size
+    and report.findings.size == banner.verdicts.size + banner.mixed_verdicts.size
     and every at, verdict in banner.verdicts {
       report.findings[at].printed == verdict.printed.map(deal => headline_text(banner.name, deal))
+    }
+    and every at, verdict in banner.mixed_verdicts {
+      report.findings[banner.verdicts.size + at].printed
+        == verdict.printed.map(deal => mixed_text(banner.name, deal))
     }
 }
 

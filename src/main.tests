@@ -1,7 +1,7 @@
 // These tests run the real main on a simulated machine.
 import server/scenarios { CommandResult, run_command }
 import ./deals { Deal }
-import ./examples { amount_off, fixed_price, percent_off, second_item }
+import ./examples { amount_off, buy_pay, fixed_price, percent_off, second_item }
 import ./money { Pesos, Price }
 
 const shampoo = `
@@ -705,5 +705,30 @@ test "a group that can mix gets a mixed headline, or the reason why not" with sc
     report = run_command("--json -", input: input).stdout
     expect report.count(`"mixed_deal"`) == 1 and report.count(`"no_mixed_headline"`) == 1
     expect report.contains(`"no_mixed_headline": "another mixing offer ran in the lookback"`)
+  })
+}
+
+fn group(name: Str, skus: List<Text>, mixed_claims: List<Deal>, claims: List<Deal> = []) -> Text {
+  """
+    \{"name": "{name}", "skus": {json.encode(skus)},
+      "claims": {json.encode(claims)}, "mixed_claims": {json.encode(mixed_claims)}}
+    """
+}
+
+test "a mixed claim counts in the tally and the exit code" with scenarios {
+  (deal, exit_code) = each((buy_pay(3, 2), u8(0)), (buy_pay(3, 1), u8(1)))
+  groups = "\"groups\": [{group("AB", ["A", "B"], [deal])}],"
+  input = catalog_of([cream("A"), cream("B")], [mixing(offer(["A", "B"], buy_pay(3, 2)))], groups)
+  with_tool(() => {
+    run = run_command("-", input: input)
+    expect run.exit_code == exit_code and run.stdout.ends_with("False claims: {exit_code} of 1\n")
+  })
+}
+
+test "a mixed claim of one pack is refused" with scenarios {
+  groups = "\"groups\": [{group("AB", ["A", "B"], [percent_off(10)])}],"
+  with_tool(() => {
+    expect run_command("-", input: catalog_of([cream("A"), cream("B")], [], groups))
+      == refusal(`"groups[0]": a mixed claim needs more than one pack`)
   })
 }

@@ -1,17 +1,13 @@
-// Chooses what a group may say about mixing its products.
+// What a group may say about mixing its products: its mixed headline, and its mixed claims.
 import ./corrections { are_alike, figure }
 import ./deals { AmountOff, BuyPay, Deal, FixedPrice, PercentOff, SecondItem }
+import ./mixes { Part, mixed_basket }
 import ./money { Packs, max_price }
 import ./ranges { Range }
+import ./savings { Obstacle, Shortfall, find_shortfall }
+import ./verdicts { Verdict }
 
 const max_mixes = 50_000_000
-
-// Why a group that can mix has no mixed deal.
-pub table Obstacle | reason: Str {
-  other_offer      | "another mixing offer ran in the lookback"
-  too_many_mixes   | "there are too many mixes to test"
-  no_saving        | "no saving holds for every mix"
-}
 
 fn has_too_many_mixes(products: Size, packs: Packs) -> Bool {
   // This counts the sets of each size in turn. One set for each product isn't a mix.
@@ -97,4 +93,72 @@ pub fn mixed_headline(range: Range) -> MixedHeadline {
     else strongest_like(:amount_off(AmountOff { amount: 0.01, packs }), range)
     else return :ruled_out(:no_saving)
   :deal(deal)
+}
+
+// Whether the deal names a price that's a whole step or more above one that holds as a mixed deal.
+pub spec fn is_stale_mixed(deal: Deal, range: Range) -> Bool {
+  deal is :price(named) and any lower: FixedPrice {
+    lower.packs == named.packs
+      and range.makes_true(:price(lower))
+      and named.price.units >= lower.price.units + range.checkout.round_to.units
+  }
+}
+
+// Returns the lowest price that holds as a mixed deal, if the deal names one that's stale.
+fn fresh_price(deal: Deal, range: Range) -> Deal? {
+  proved require deal.packs() == range.terms.packs()
+  claim (result is not none) == is_stale_mixed(deal, range)
+  claim if result is not none { result == strongest_like(deal, range) }
+
+  :price(named) = deal else return none
+  some(:price(lowest)) = strongest_like(deal, range) else return none
+  if named.price - lowest.price >= range.checkout.round_to { :price(lowest) } else { none }
+}
+
+fn mix_shortfall(mix: [Part], range: Range) -> Shortfall {
+  proved require range.has_mix(mix)
+
+  contents = mix.map(part => (part.packs, copy range.products[part.at].sku))
+  :mix(contents, mixed_basket(mix, range.terms, range.checkout))
+}
+
+fn withdrawn(advertised: Deal, shortfall: Shortfall) -> Verdict {
+  Verdict { advertised, shortfall, printed: none }
+}
+
+// `mixable` is none if the group can't mix.
+pub fn judge_mixed(advertised: Deal, mixable: Range?) -> Verdict {
+  claim result.advertised == advertised
+  claim if result.printed is some(deal) {
+    mixable is some(range)
+      and not range.had_other_offer
+      and range.makes_true(deal)
+      and not is_stale_mixed(deal, range)
+  }
+
+  claim if mixable is some(range)
+      and advertised.packs() == range.terms.packs()
+      and obstacle_to(range) is none {
+    if is_stale_mixed(advertised, range) {
+      result.shortfall == :stale_price and result.printed == strongest_like(advertised, range)
+    } else {
+      (result.shortfall is none) == range.makes_true(advertised)
+        and result.printed == range.trial(advertised).printed
+    }
+  } else {
+    result.shortfall is not none and result.printed is none
+  }
+
+  packs = advertised.packs()
+  range = mixable else return withdrawn(advertised, :not_mixed(packs))
+  if packs != range.terms.packs() { return withdrawn(advertised, :not_mixed(packs)) }
+  if obstacle_to(range) is some(obstacle) { return withdrawn(advertised, :ruled_out(obstacle)) }
+  if fresh_price(advertised, range) is some(fresh) {
+    return Verdict { advertised, shortfall: :stale_price, printed: fresh }
+  }
+
+  trial = range.trial(advertised)
+  shortfall = find_shortfall(advertised, range.products)
+    else trial.first_short.map(mix => mix_shortfall(mix, range))
+  Verdict { advertised, shortfall, printed: trial.printed }
 }

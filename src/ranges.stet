@@ -119,6 +119,8 @@ pub fn Range.trial(self, deal: Deal) -> Trial {
   }
 
   claim if @makes_true(deal) { result.printed == deal }
+  claim if result.first_short is some(mix) { @has_mix(mix) }
+  claim if is_true_of_all(deal, @products) { (result.first_short is none) == @makes_true(deal) }
 
   // It's weakened no more than it has to be.
   claim every other: Deal {

@@ -113,8 +113,21 @@ fn Basket.delivers(self, deal: Deal) -> Bool {
   }
 }
 
-// Why a claim is false.
-pub type Shortfall = too_many_packs | stale_price | basket(sku: Text, basket: Basket)
+// Why a group that can mix has no mixed deal.
+pub table Obstacle | reason: Str {
+  other_offer      | "another mixing offer ran in the lookback"
+  too_many_mixes   | "there are too many mixes to test"
+  no_saving        | "no saving holds for every mix"
+}
+
+// Why a claim is false, or can't be shown to be true.
+pub type Shortfall =
+  | too_many_packs
+  | stale_price
+  | basket(sku: Text, basket: Basket)
+  | not_mixed(packs: Packs)
+  | ruled_out(Obstacle)
+  | mix(contents: List<(Packs, Text)>, basket: Basket)
 
 fn Pricing.shortfall(self, deal: Deal) -> Shortfall? {
   claim (result is none) == is_true_of(deal, self)
