@@ -715,9 +715,11 @@ fn group(name: Str, skus: List<Text>, mixed_claims: List<Deal>, claims: List<Dea
     """
 }
 
+fn groups_field(groups: [Text]) -> Text { "\"groups\": [{groups.join(", ")}]," }
+
 test "a mixed claim counts in the tally and the exit code" with scenarios {
   (deal, exit_code) = each((buy_pay(3, 2), u8(0)), (buy_pay(3, 1), u8(1)))
-  groups = "\"groups\": [{group("AB", ["A", "B"], [deal])}],"
+  groups = groups_field([group("AB", ["A", "B"], [deal])])
   input = catalog_of([cream("A"), cream("B")], [mixing(offer(["A", "B"], buy_pay(3, 2)))], groups)
   with_tool(() => {
     run = run_command("-", input: input)
@@ -726,9 +728,356 @@ test "a mixed claim counts in the tally and the exit code" with scenarios {
 }
 
 test "a mixed claim of one pack is refused" with scenarios {
-  groups = "\"groups\": [{group("AB", ["A", "B"], [percent_off(10)])}],"
+  groups = groups_field([group("AB", ["A", "B"], [percent_off(10)])])
   with_tool(() => {
     expect run_command("-", input: catalog_of([cream("A"), cream("B")], [], groups))
       == refusal(`"groups[0]": a mixed claim needs more than one pack`)
+  })
+}
+
+fn cream_at(sku: Str, price: Price) -> Text { cream(sku, [], [("2026-01-01", price)]) }
+
+test "a second item at half price isn't 25% off a mix" with scenarios {
+  products = [
+    cream_at("SH", 120).replace("Crema SH", "Shampoo"),
+    cream_at("EN", 40).replace("Crema EN", "Enjuague"),
+  ]
+
+  mixed = [second_item(50), percent_off(25, packs: 2), amount_off(40, packs: 2), buy_pay(3, 2)]
+  groups = groups_field([group("Cabello", ["SH", "EN"], mixed, [second_item(50)])])
+  input = catalog_of(products, [mixing(offer(["SH", "EN"], second_item(50)))], groups)
+    .replace("Cremas", "Cabello")
+    .replace(`"amount": 100`, `"amount": 400`)
+  stdout = `
+    Labels for 2027-01-07
+
+    == Cabello ==
+
+    SH  Shampoo
+      | $120.00 · $30.00 por 100 ml
+      | 2 por $180.00 (antes $240.00) · $22.50 por 100 ml
+      | 2.ª pieza a mitad de precio
+
+    EN  Enjuague
+      | $40.00 · $10.00 por 100 ml
+      | 2 por $60.00 (antes $80.00) · $7.50 por 100 ml
+      | 2.ª pieza a mitad de precio
+
+    == Headlines ==
+
+    Cabello
+      | Cabello: 2.ª pieza a mitad de precio, en piezas del mismo producto
+      | Cabello: 2.ª pieza a mitad de precio al combinar 2 piezas; se descuenta lo de menor precio
+      holds: "Cabello: 2.ª pieza a mitad de precio, en piezas del mismo producto"
+      holds: "Cabello: 2.ª pieza a mitad de precio al combinar 2 piezas; se descuenta lo de menor precio"
+      corrected: "Cabello: 25% de descuento al combinar 2 piezas" becomes "Cabello: 12% de descuento al combinar 2 piezas"
+        1 × SH + 1 × EN costs $140.00 against $160.00 before, which saves $20.00 (12.50%)
+      corrected: "Cabello: Ahorra $40.00 al combinar 2 piezas" becomes "Cabello: Ahorra $20.00 al combinar 2 piezas"
+        2 × EN costs $60.00 against $80.00 before, which saves $20.00 (25.00%)
+      withdrawn: "Cabello: 3x2 al combinar 3 piezas; se descuenta lo de menor precio"
+        no offer mixes these products in sets of 3
+
+    False claims: 3 of 5
+
+    `
+
+  with_tool(() => {
+    expect run_command("-", input: input) == CommandResult { exit_code: 1, stdout }
+  })
+}
+
+test "rounding can make a mix fall short where each product alone doesn't" with scenarios {
+  terms = percent_off(10, packs: 2)
+  more = `"checkout": {"round_to": 0.5, "max_packs": 4},`
+    + groups_field([group("Cremas", ["A", "B"], [terms], [terms])])
+  products = [cream_at("A", 50), cream_at("B", 60.90)]
+  input = catalog_of(products, [mixing(offer(["A", "B"], terms))], more)
+  stdout = `
+    Labels for 2027-01-07
+
+    == Cremas ==
+
+    A  Crema A
+      | $50.00 · $50.00 por 100 ml
+      | 2 por $90.00 (antes $100.00) · $45.00 por 100 ml
+      | 10% de descuento llevando de 2 en 2
+
+    B  Crema B
+      | $61.00 · $61.00 por 100 ml
+      | 2 por $109.50 (antes $122.00) · $54.75 por 100 ml
+      | 10% de descuento llevando de 2 en 2
+
+    == Headlines ==
+
+    Cremas
+      | Cremas: 10% de descuento llevando de 2 en 2, en piezas del mismo producto
+      | Cremas: 9% de descuento al combinar 2 piezas
+      holds: "Cremas: 10% de descuento llevando de 2 en 2, en piezas del mismo producto"
+      corrected: "Cremas: 10% de descuento al combinar 2 piezas" becomes "Cremas: 9% de descuento al combinar 2 piezas"
+        1 × A + 1 × B costs $100.00 against $111.00 before, which saves $11.00 (9.90%)
+
+    False claims: 1 of 2
+
+    `
+
+  with_tool(() => {
+    expect run_command("-", input: input) == CommandResult { exit_code: 1, stdout }
+  })
+}
+
+test "a reason names one product before any mix, and mixes go in the group's order" with scenarios {
+  products = [
+    cream_at("A", 90),
+    cream("B", [], [("2026-01-01", 58), ("2026-12-26", 60)]),
+    cream_at("C", 30),
+  ]
+
+  mixed = [buy_pay(3, 2), percent_off(25, packs: 3)]
+  groups = groups_field([group("Todas", ["A", "B", "C"], mixed), group("Dos", ["C", "A"], mixed)])
+  input = catalog_of(products, [mixing(offer(["A", "B", "C"], buy_pay(3, 2)))], groups)
+  stdout = `
+    Labels for 2027-01-07
+
+    == Cremas ==
+
+    A  Crema A
+      | $90.00 · $90.00 por 100 ml
+      | 3 por $180.00 (antes $270.00) · $60.00 por 100 ml
+      | 3x2
+
+    B  Crema B
+      | $60.00 · $60.00 por 100 ml
+      | 3 por $120.00 (antes $174.00) · $40.00 por 100 ml
+      | 31% de descuento llevando de 3 en 3
+
+    C  Crema C
+      | $30.00 · $30.00 por 100 ml
+      | 3 por $60.00 (antes $90.00) · $20.00 por 100 ml
+      | 3x2
+
+    == Headlines ==
+
+    Todas
+      | Todas: 31% de descuento llevando de 3 en 3, en piezas del mismo producto
+      | Todas: 14% de descuento al combinar 3 piezas
+      withdrawn: "Todas: 3x2 al combinar 3 piezas; se descuenta lo de menor precio"
+        3 × B costs $120.00 against $174.00 before, which saves $54.00 (31.03%)
+      corrected: "Todas: 25% de descuento al combinar 3 piezas" becomes "Todas: 14% de descuento al combinar 3 piezas"
+        2 × A + 1 × B costs $180.00 against $238.00 before, which saves $58.00 (24.36%)
+
+    Dos
+      | Dos: 3x2, en piezas del mismo producto
+      | Dos: 3x2 al combinar 3 piezas; se descuenta lo de menor precio
+      holds: "Dos: 3x2 al combinar 3 piezas; se descuenta lo de menor precio"
+      corrected: "Dos: 25% de descuento al combinar 3 piezas" becomes "Dos: 14% de descuento al combinar 3 piezas"
+        2 × C + 1 × A costs $120.00 against $150.00 before, which saves $30.00 (20.00%)
+
+    False claims: 3 of 4
+
+    `
+
+  with_tool(() => {
+    expect run_command("-", input: input) == CommandResult { exit_code: 1, stdout }
+  })
+}
+
+test "a mixed price may be stale or too low, and two offers don't mix" with scenarios {
+  terms = fixed_price(99, packs: 2)
+  products = [cream_at("A", 80), cream_at("B", 60), cream_at("C", 45), cream_at("D", 70)]
+  offers = [mixing(offer(["A", "B", "C"], terms)), mixing(offer(["D"], terms))]
+  groups = groups_field([
+    group("AB", ["A", "B"], [fixed_price(110, packs: 2), fixed_price(90, packs: 2)]),
+    group("ABC", ["A", "B", "C"], [terms]),
+    group("AD", ["A", "D"], [terms]),
+  ])
+
+  input = catalog_of(products, offers, groups)
+  stdout = `
+    Labels for 2027-01-07
+
+    == Cremas ==
+
+    A  Crema A
+      | $80.00 · $80.00 por 100 ml
+      | 2 por $99.00 (antes $160.00) · $49.50 por 100 ml
+      | 38% de descuento llevando de 2 en 2
+
+    B  Crema B
+      | $60.00 · $60.00 por 100 ml
+      | 2 por $99.00 (antes $120.00) · $49.50 por 100 ml
+      | 17% de descuento llevando de 2 en 2
+
+    C  Crema C
+      | $45.00 · $45.00 por 100 ml
+      | 2 por $99.00 · $49.50 por 100 ml
+
+    D  Crema D
+      | $70.00 · $70.00 por 100 ml
+      | 2 por $99.00 (antes $140.00) · $49.50 por 100 ml
+      | 29% de descuento llevando de 2 en 2
+
+    == Headlines ==
+
+    AB
+      | AB: 17% de descuento llevando de 2 en 2, en piezas del mismo producto
+      | AB: 2 por $99.00 al combinar 2 piezas
+      corrected: "AB: 2 por $110.00 al combinar 2 piezas" becomes "AB: 2 por $99.00 al combinar 2 piezas"
+        the checkout charges less than that
+      corrected: "AB: 2 por $90.00 al combinar 2 piezas" becomes "AB: 2 por $99.00 al combinar 2 piezas"
+        2 × A costs $99.00 against $160.00 before, which saves $61.00 (38.12%)
+
+    ABC
+      no headline: nothing is saved on C
+      no mixed headline: no saving holds for every mix
+      withdrawn: "ABC: 2 por $99.00 al combinar 2 piezas"
+        2 × C costs $99.00 against $90.00 before, which saves nothing
+
+    AD
+      | AD: 29% de descuento llevando de 2 en 2, en piezas del mismo producto
+      withdrawn: "AD: 2 por $99.00 al combinar 2 piezas"
+        no offer mixes these products in sets of 2
+
+    False claims: 4 of 4
+
+    `
+
+  with_tool(() => {
+    expect run_command("-", input: input) == CommandResult { exit_code: 1, stdout }
+  })
+}
+
+test "an earlier mixing offer rules out mixed deals, unless it was renewed" with scenarios {
+  offers = [
+    mixing(offer(["A", "B", "C"], second_item(50))),
+    mixing(offer(["A"], second_item(50), "2026-12-01", "2027-01-01")),
+    offer(["B"], percent_off(10), "2026-12-10", "2026-12-15"),
+    mixing(offer(["C"], amount_off(5, packs: 2), "2026-12-01", "2026-12-03")),
+  ]
+
+  groups = groups_field([
+    group("AB", ["A", "B"], [second_item(50), percent_off(15, packs: 2)]),
+    group("AC", ["A", "C"], [second_item(40)]),
+  ])
+
+  input = catalog_of([cream_at("A", 100), cream_at("B", 80), cream_at("C", 60)], offers, groups)
+  stdout = `
+    Labels for 2027-01-07
+
+    == Cremas ==
+
+    A  Crema A
+      | $100.00 · $100.00 por 100 ml
+      | 2 por $150.00 (antes $200.00) · $75.00 por 100 ml
+      | 2.ª pieza a mitad de precio
+
+    B  Crema B
+      | $80.00 · $80.00 por 100 ml
+      | 2 por $120.00 (antes $144.00) · $60.00 por 100 ml
+      | 2.ª pieza con 33% de descuento
+
+    C  Crema C
+      | $60.00 · $60.00 por 100 ml
+      | 2 por $90.00 (antes $115.00) · $45.00 por 100 ml
+      | 2.ª pieza con 43% de descuento
+
+    == Headlines ==
+
+    AB
+      | AB: 2.ª pieza con 33% de descuento, en piezas del mismo producto
+      | AB: 2.ª pieza con 33% de descuento al combinar 2 piezas; se descuenta lo de menor precio
+      corrected: "AB: 2.ª pieza a mitad de precio al combinar 2 piezas; se descuenta lo de menor precio" becomes "AB: 2.ª pieza con 33% de descuento al combinar 2 piezas; se descuenta lo de menor precio"
+        2 × B costs $120.00 against $144.00 before, which saves $24.00 (16.66%)
+      holds: "AB: 15% de descuento al combinar 2 piezas"
+
+    AC
+      | AC: 2.ª pieza con 43% de descuento, en piezas del mismo producto
+      no mixed headline: another mixing offer ran in the lookback
+      withdrawn: "AC: 2.ª pieza con 40% de descuento al combinar 2 piezas; se descuenta lo de menor precio"
+        another mixing offer ran in the lookback
+
+    False claims: 2 of 3
+
+    `
+
+  with_tool(() => {
+    expect run_command("-", input: input) == CommandResult { exit_code: 1, stdout }
+  })
+}
+
+test "a group with too many mixes gets no mixed deal, though part of it may" with scenarios {
+  skus: List<Text> = ["A", "B", "C", "D", "E", "F", "G", "H"]
+  terms = fixed_price(300, packs: 40)
+  more = `"checkout": {"max_packs": 40},`
+    + groups_field([group("Todos", skus, [terms]), group("Dos", ["A", "B"], [terms])])
+  input = catalog_of(skus.map(sku => cream_at(sku, 10)), [mixing(offer(skus, terms))], more)
+    .replace("Crema", "Sobre")
+    .replace(`100, "unit": "ml"`, `1, "unit": "piece"`)
+  label = `
+    SKU  Sobre SKU
+      | $10.00 · $10.00 por pieza
+      | 40 por $300.00 (antes $400.00) · $7.50 por pieza
+      | 25% de descuento llevando de 40 en 40
+
+    `
+
+  headlines = `
+    == Headlines ==
+
+    Todos
+      | Todos: 25% de descuento llevando de 40 en 40, en piezas del mismo producto
+      no mixed headline: there are too many mixes to test
+      withdrawn: "Todos: 40 por $300.00 al combinar 40 piezas"
+        there are too many mixes to test
+
+    Dos
+      | Dos: 25% de descuento llevando de 40 en 40, en piezas del mismo producto
+      | Dos: 40 por $300.00 al combinar 40 piezas
+      holds: "Dos: 40 por $300.00 al combinar 40 piezas"
+
+    False claims: 1 of 2
+
+    `
+
+  labels = skus.map(sku => label.replace("SKU", sku)).join("\n")
+  stdout = "Labels for 2027-01-07\n\n== Sobres ==\n\n{labels}\n{headlines}"
+
+  with_tool(() => {
+    expect run_command("-", input: input) == CommandResult { exit_code: 1, stdout }
+  })
+}
+
+test "--json gives the mixed headline and its deal after the plain ones" with scenarios {
+  groups = groups_field([group("Cremas", ["A", "B"], [buy_pay(2, 1)])])
+  products = [cream_at("A", 100), cream_at("B", 20)]
+  input = catalog_of(products, [mixing(offer(["A", "B"], buy_pay(2, 1)))], groups)
+  report = `
+    {"date":"2027-01-07","categories":[{"name":"Cremas","basis":"100 ml","decimals":2,"products":[
+    {"sku":"A","name":"Crema A",
+    "label":["$100.00 · $100.00 por 100 ml",
+    "2 por $100.00 (antes $200.00) · $50.00 por 100 ml","2x1"],
+    "prices":[{"packs":1,"total":100.00,"unit_price":"100.00"},
+    {"packs":2,"total":100.00,"before":200.00,"unit_price":"50.00"}],
+    "claims":[{"type":"buy_pay","buy":2,"pay":1}],"findings":[],"short_history":false},
+    {"sku":"B","name":"Crema B",
+    "label":["$20.00 · $20.00 por 100 ml",
+    "2 por $20.00 (antes $40.00) · $10.00 por 100 ml","2x1"],
+    "prices":[{"packs":1,"total":20.00,"unit_price":"20.00"},
+    {"packs":2,"total":20.00,"before":40.00,"unit_price":"10.00"}],
+    "claims":[{"type":"buy_pay","buy":2,"pay":1}],"findings":[],"short_history":false}]}],
+    "groups":[{"name":"Cremas",
+    "headline":"Cremas: 2x1, en piezas del mismo producto",
+    "deal":{"type":"buy_pay","buy":2,"pay":1},
+    "mixed_headline":"Cremas: 2x1 al combinar 2 piezas; se descuenta lo de menor precio",
+    "mixed_deal":{"type":"buy_pay","buy":2,"pay":1},
+    "without_saving":[],
+    "findings":[{"advertised":"Cremas: 2x1 al combinar 2 piezas; se descuenta lo de menor precio",
+    "outcome":"holds",
+    "printed":"Cremas: 2x1 al combinar 2 piezas; se descuenta lo de menor precio"}]}],
+    "advertised_claims":1,"false_claims":0}
+    `
+
+  stdout = json.pretty(report.replace("\n", "")) + "\n"
+  with_tool(() => {
+    expect run_command("--json -", input: input) == CommandResult { stdout }
   })
 }
