@@ -1,6 +1,8 @@
 #!/usr/bin/env python3
 """Reads the built program's Spanish as a customer would, and checks it against a slow model of the
 checkout in exact fractions. The catalogs are random, from fixed seeds."""
+import bisect
+import itertools
 import json
 import math
 import os
@@ -8,11 +10,14 @@ import random
 import re
 import subprocess
 import unicodedata
+from collections import Counter
 from datetime import date, timedelta
 from fractions import Fraction as F
 
 TODAY = date(2027, 1, 7)
 STALE = "the checkout charges less than that"
+OTHER_OFFER = "another mixing offer ran in the lookback"
+NO_MIXED_SAVING = "no saving holds for every mix"
 # What each unit of the catalog, and each basis that a label may print, comes to in a common unit.
 UNITS = {"g": (1, "g"), "kg": (1000, "g"), "ml": (1, "ml"), "l": (1000, "ml"),
          "m": (1, "m"), "piece": (1, "piece"), "dose": (1, "dose")}
@@ -128,6 +133,51 @@ def random_catalog(rng):
     return catalog
 
 
+def deal_of_packs(rng, packs):
+    deals = (random_deal(rng, 5) for _ in itertools.count())
+    deal = next(deal for deal in deals if "packs" in deal or set_size(deal) == packs)
+    return deal | {"packs": packs} if "packs" in deal else deal
+
+
+def mixing_catalog(rng):
+    """A random catalog in which a range of products shares one running offer, which usually mixes."""
+    catalog = random_catalog(rng)
+    skus, offers = rng.sample("ABCDEFGH", rng.randint(2, 5)), catalog["offers"]
+    terms = deal_of_packs(rng, min(rng.choice([2, 2, 3, 4, 5]), catalog["checkout"]["max_packs"]))
+    for offer in offers:
+        if offer in offers_on(offers, offer["skus"][0], 0) or rng.random() < 0.85:
+            offer["skus"] = [sku for sku in offer["skus"] if sku not in skus]
+        if set_size(offer["terms"]) > 1:
+            offer["mix"] = rng.random() < 0.3
+    offers.append({"skus": skus, "from": days_ago(5), "until": None, "terms": terms, "mix": rng.random() < 0.95})
+    if rng.random() < 0.3:  # It's renewed for some of them, or ran until a day before.
+        offers.append({"skus": rng.sample(skus, 2), "from": days_ago(12), "until": days_ago(rng.choice([6, 6, 7])),
+                       "terms": terms, "mix": rng.random() < 0.7})
+    if rng.random() < 0.7:  # Close prices tie, and may rank differently now and before.
+        usual = rng.choice([150, 6000])
+        for entry in catalog["products"]:
+            for change in entry["prices"] if entry["sku"] in skus else []:
+                change["price"] = (usual + rng.choice([0, 0, 1, 30, 55, usual // 9])) / 100
+    catalog["groups"][1:] = [{"name": "Toda", "skus": skus, "claims": [terms]},
+                             {"name": "Parte", "skus": rng.sample(skus, 2), "claims": []}]
+    catalog["groups"][0]["skus"] = rng.sample("ABCDEFGH", rng.randint(1, 2))
+    for group in catalog["groups"]:
+        packs = set_size(terms)
+        group["mixed_claims"] = [terms, deal_of_packs(rng, packs), deal_of_packs(rng, rng.randint(2, 3))]
+        entries = [entry for entry in catalog["products"] if entry["sku"] in group["skus"]]
+        members = [Product(entry, catalog) for entry in entries]
+        # The most that's true of each product alone is the likeliest to fall short on a mix.
+        if (alone := strongest(members)) and set_size(alone) > 1:
+            group["mixed_claims"].append(json.loads(json.dumps(alone, default=float)))
+        percent = min(100 - math.ceil(100 * member.paid[packs] / (member.before[packs] or 1)) for member in members)
+        if percent > 0:
+            group["mixed_claims"].append({"type": "percent_off", "percent": percent, "packs": packs})
+        price = max(member.paid[packs] for member in members) + members[0].step + F(rng.randint(-1, 1), 100)
+        if 0 < price <= 10_000_000:
+            group["mixed_claims"].append({"type": "price", "price": float(price), "packs": packs})
+    return catalog
+
+
 def offers_on(offers, sku, day):
     return [o for o in offers if sku in o["skus"] and o["from"] <= days_ago(day) <= (o["until"] or "9999")]
 
@@ -167,8 +217,11 @@ class Product:
         def terms_on(day):
             return [o["terms"] for o in offers_on(catalog["offers"], entry["sku"], day)]
 
+        def exact(n, price, terms):
+            return cost_under(terms, n, price) if terms else n * price
+
         def total(n, price, terms):
-            return rounded(cost_under(terms, n, price) if terms else n * price)
+            return rounded(exact(n, price, terms))
 
         checkout, contents = catalog["checkout"], entry["contents"]
         offer = running_offer(catalog["offers"], entry["sku"])
@@ -182,6 +235,10 @@ class Product:
                 is_let_off = offer and terms == offer["terms"] and day <= began and price_on(began + 1)
                 if not is_let_off and (price_on(day), terms) not in sales:
                     sales.append((price_on(day), terms))
+        self.had_other_mixing_offer = any(
+            other.get("mix") and not (offer and other["terms"] == offer["terms"] and day <= began)
+            for day in filter(price_on, range(window + 1)) for other in offers_on(catalog["offers"], entry["sku"], day))
+        self.running, self.shelf_price, self.rounded = offer, price_on(0), rounded
         self.has_short_history = price_on(window) is None
         self.entry, self.set_size = entry, set_size(offer["terms"]) if offer else 1
         self.offer = offer and offer["terms"]
@@ -190,6 +247,7 @@ class Product:
         self.step = pesos(checkout["round_to"])
         self.baskets = range(1, checkout["max_packs"] + 1)
         self.before = {n: min(total(n, *sale) for sale in sales) for n in self.baskets}
+        self.exact_before = {n: min(exact(n, *sale) for sale in sales) for n in self.baskets}
         self.paid = {n: total(n, price_on(0), self.offer) for n in self.baskets}
         self.unit_price = {n: self.paid[n] / n / self.size for n in self.baskets}
 
@@ -215,6 +273,59 @@ class Product:
             for mine in self.unit_price.values() for theirs in other.unit_price.values())
 
 
+class Mix:
+    def __init__(self, packs):
+        terms, shelf = packs[0].offer, sorted(pack.shelf_price for pack in packs)
+        if terms["type"] == "second_item":
+            cost = sum(shelf) - shelf[0] * terms["percent"] / 100
+        elif terms["type"] == "buy_pay":
+            cost = sum(shelf[-terms["pay"]:])
+        else:
+            cost = cost_under(terms, len(packs), sum(shelf) / len(packs))
+        self.packs, self.paid = packs, packs[0].rounded(cost)
+        self.before = packs[0].rounded(sum(product.exact_before[n] for product, n in Counter(packs).items()))
+        self.contents = " + ".join(f"{n} × {product.entry['sku']}" for product, n in Counter(packs).items())
+
+    def delivers(self, deal):
+        saving, each = self.before - self.paid, sorted(pack.before[1] for pack in self.packs)
+        return saving > 0 and saving >= {
+            "percent_off": lambda: self.before * deal["percent"] / 100,
+            "amount_off": lambda: pesos(deal["amount"]),
+            "second_item": lambda: each[0] * deal["percent"] / 100,
+            "buy_pay": lambda: sum(each[:deal["buy"] - deal["pay"]]),
+            "price": lambda: self.before - pesos(deal["price"]),
+        }[deal["type"]]()
+
+
+class Range:
+    """The products of a group that can mix. None here is large enough to have too many mixes."""
+
+    def __init__(self, members):
+        self.members, self.terms, self.packs = members, members[0].offer, members[0].set_size
+        self.had_other_offer = any(member.had_other_mixing_offer for member in members)
+        sets = itertools.combinations_with_replacement(members, self.packs)
+        self.mixes = [Mix(packs) for packs in sets if len(set(packs)) > 1]
+
+    def keeps(self, deal):
+        return all(member.keeps(deal) for member in self.members) and all(mix.delivers(deal) for mix in self.mixes)
+
+    def strongest(self, kind):
+        """The true deal of this kind that promises the most, found by bisecting them from the weakest up."""
+        count, nth = {
+            "percent_off": (100, lambda n: {"percent": n, "packs": self.packs}),
+            "amount_off": (10**9, lambda n: {"amount": F(n, 100), "packs": self.packs}),
+            "second_item": (100, lambda n: {"percent": n}),
+            "buy_pay": (self.packs - 1, lambda n: {"buy": self.packs, "pay": self.packs - n}),
+            "price": (10**9, lambda n: {"price": F(10**9 + 1 - n, 100), "packs": self.packs}),
+        }[kind]
+        n = bisect.bisect(range(1, count + 1), False, key=lambda n: not self.keeps({"type": kind} | nth(n)))
+        return {"type": kind} | nth(n) if n else None
+
+    def headline(self):
+        deals = map(self.strongest, [self.terms["type"], "percent_off", "amount_off"])
+        return next((deal for deal in deals if deal and deal != {"type": "second_item", "percent": 1}), None)
+
+
 def read_deal(text):
     if m := re.fullmatch(r"(\d+)% de descuento(?: llevando de (\d+) en \2)?", text):
         return {"type": "percent_off", "percent": int(m[1]), "packs": int(m[2] or 1)}
@@ -234,6 +345,16 @@ def read_headline(text, group_name):
     deal = read_deal(m[1])
     # "En cada producto" would let a customer make up a set from different products.
     assert (m[2] == " en cada producto") == (set_size(deal) == 1), text
+    return deal
+
+
+def read_mixed(text, group_name):
+    m = re.fullmatch(rf"{group_name}: (.+) al combinar (\d+) piezas(; se descuenta lo de menor precio)?", text)
+    deal = read_deal(m[1])
+    if deal["type"] in ("percent_off", "amount_off"):
+        assert deal["packs"] == 1, text
+        deal["packs"] = int(m[2])
+    assert set_size(deal) == int(m[2]) and bool(m[3]) == (deal["type"] in ("second_item", "buy_pay")), text
     return deal
 
 
@@ -263,11 +384,56 @@ def check_finding(finding, deal, members, read):
         assert finding["reason"] == "the checkout doesn't sell that many packs at once"
         return
 
-    member, n = next((member, n) for member in members for n in member.qualifying(deal) if not member.delivers(deal, n))
-    paid, before = member.paid[n], member.before[n]
+    assert finding["reason"] == short_baskets(deal, members)[0]
+
+
+def basket_text(contents, paid, before):
     saves = f"${two_places(before - paid)} ({two_places(100 - 100 * paid / before)}%)" if paid < before else "nothing"
-    assert finding["reason"] == (f"{n} × {member.entry['sku']} costs ${two_places(paid)} "
-                                 f"against ${two_places(before)} before, which saves {saves}")
+    return f"{contents} costs ${two_places(paid)} against ${two_places(before)} before, which saves {saves}"
+
+
+def short_baskets(deal, members):
+    return [basket_text(f"{n} × {member.entry['sku']}", member.paid[n], member.before[n])
+            for member in members for n in member.qualifying(deal) if not member.delivers(deal, n)]
+
+
+def mixed_verdict(deal, mixable):
+    """What's printed for a mixed claim, and the reason if it isn't kept."""
+    if not mixable or set_size(deal) != mixable.packs:
+        return None, f"no offer mixes these products in sets of {set_size(deal)}"
+    if mixable.had_other_offer:
+        return None, OTHER_OFFER
+    best = mixable.strongest(deal["type"])
+    if mixable.keeps(deal):
+        is_stale = deal["type"] == "price" and deal["price"] - best["price"] >= mixable.members[0].step
+        return (best, STALE) if is_stale else (deal, None)
+    short_mixes = [basket_text(mix.contents, mix.paid, mix.before) for mix in mixable.mixes if not mix.delivers(deal)]
+    return best, (short_baskets(deal, mixable.members) + short_mixes)[0]
+
+
+def check_mixing(report, group, members):
+    """Returns the kind of the group's mixed headline, or why it has none."""
+    offer = members[0].running
+    can_mix = len(members) > 1 and offer and offer.get("mix") and all(member.running is offer for member in members)
+    mixable = Range(members) if can_mix else None
+    for finding, deal in zip(report["findings"][len(group["claims"]):], group.get("mixed_claims", []), strict=True):
+        deal = {key: pesos(value) if key in ("amount", "price") else value for key, value in deal.items()}
+        printed, reason = mixed_verdict(deal, mixable)
+        assert read_mixed(finding["advertised"], group["name"]) == deal, finding
+        assert (read_mixed(finding["printed"], group["name"]) if "printed" in finding else None) == printed, finding
+        assert finding.get("reason") == reason, (finding, reason)
+        assert finding["outcome"] == ("holds" if not reason else "corrected" if printed else "withdrawn"), finding
+
+    said = {key: value for key, value in report.items() if "mixed" in key}
+    if not mixable:
+        assert not said, said
+        return None
+    if deal := not mixable.had_other_offer and mixable.headline():
+        assert said == {"mixed_headline": said["mixed_headline"], "mixed_deal": deal}, (said, deal)
+        assert read_mixed(said["mixed_headline"], group["name"]) == deal, said
+        return f"mixed {deal['type']}" if deal["type"] == mixable.terms["type"] else f"{deal['type']} instead"
+    assert said == {"no_mixed_headline": OTHER_OFFER if mixable.had_other_offer else NO_MIXED_SAVING}, said
+    return said["no_mixed_headline"]
 
 
 def products_called(words, products):
@@ -373,14 +539,15 @@ def strongest(members):
 
 
 def check_group(report, group, members):
-    for finding, deal in zip(report["findings"], group["claims"], strict=True):
+    findings = report["findings"][:len(group["claims"])]
+    for finding, deal in zip(findings, group["claims"], strict=True):
         check_finding(finding, deal, members, lambda text: read_headline(text, group["name"]))
 
     deal = None
     if "headline" in report:
         deal = read_headline(report["headline"], group["name"])
         assert all(member.keeps(deal) for member in members), deal
-    assert deal or not any("printed" in finding for finding in report["findings"]), "a true claim, but no headline"
+    assert deal or not any("printed" in finding for finding in findings), "a true claim, but no headline"
     assert report.get("deal") == deal == strongest(members), deal
     assert report["without_saving"] == [member.entry["sku"] for member in members
                                         if not deal and all(member.paid[n] >= member.before[n] for n in member.baskets)]
@@ -409,6 +576,10 @@ def text_of(report):
         without = ", ".join(group["without_saving"])
         why_not = f"nothing is saved on {without}" if without else "no saving holds for every product"
         lines += ["", group["name"], f"  | {group['headline']}" if "headline" in group else f"  no headline: {why_not}"]
+        if "mixed_headline" in group:
+            lines.append(f"  | {group['mixed_headline']}")
+        if "no_mixed_headline" in group:
+            lines.append(f"  no mixed headline: {group['no_mixed_headline']}")
         lines += finding_lines(group["findings"])
     return "\n".join(lines + ["", f"False claims: {report['false_claims']} of {report['advertised_claims']}", ""])
 
@@ -431,8 +602,9 @@ def check(catalog):
     for category_report, members in zip(report["categories"], categories.values(), strict=True):
         check_category(category_report, members, products)
 
-    headlines = [check_group(group_report, group, [products[sku] for sku in group["skus"]])
-                 for group_report, group in zip(report["groups"], catalog["groups"], strict=True)]
+    headlines = [check_part(group_report, group, [products[sku] for sku in group["skus"]])
+                 for group_report, group in zip(report["groups"], catalog["groups"], strict=True)
+                 for check_part in (check_group, check_mixing)]
 
     labels = [label for category in report["categories"] for label in category["products"]]
     findings = [finding for part in labels + report["groups"] for finding in part["findings"]]
@@ -443,16 +615,28 @@ def check(catalog):
     return outcomes + headlines + [finding.get("reason") for finding in findings]
 
 
-seen = []
-for seed in range(500):
-    try:
-        seen += check(random_catalog(random.Random(seed)))
-    except Exception:
-        print(f"seed {seed} failed")
-        raise
+def check_seeds(make_catalog, count):
+    seen = []
+    for seed in range(count):
+        try:
+            seen += check(make_catalog(random.Random(seed)))
+        except Exception:
+            print(f"seed {seed} of {make_catalog.__name__} failed")
+            raise
+    return seen
+
+
+seen = check_seeds(random_catalog, 500)
 counts = {outcome: seen.count(outcome) for outcome in ("holds", "corrected", "withdrawn")}
 assert min(counts.values()) > 1000, counts
 assert seen.count(STALE) > 200, seen.count(STALE)
 headlines = {kind: seen.count(kind) for kind in ("percent_off", "amount_off", "second_item", "buy_pay", "no headline")}
 assert min(headlines.values()) > 20, headlines
 print(counts, headlines)
+
+seen = check_seeds(mixing_catalog, 300)
+kinds = [f"mixed {kind}" for kind in ("percent_off", "amount_off", "second_item", "buy_pay", "price")]
+mixed = {kind: seen.count(kind) for kind in kinds + ["percent_off instead", "amount_off instead", OTHER_OFFER, NO_MIXED_SAVING]}
+mixed["short mixes"] = sum(" + " in reason for reason in seen if reason)
+assert min(mixed.values()) > 5, mixed
+print(mixed)
