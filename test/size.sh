@@ -50,3 +50,35 @@ check() {
 
 check 0 14%
 check 12 3%
+
+# One group of $1 differently priced products, with $2 for the price of $3, which they may mix.
+mixing_catalog() {
+  awk -v n="$1" -v buy="$2" -v pay="$3" 'BEGIN {
+    for (i = 0; i < n; i++) skus = skus sprintf("%s\"P%d\"", i ? "," : "", i)
+    terms = sprintf("{\"type\": \"buy_pay\", \"buy\": %d, \"pay\": %d}", buy, pay)
+    printf "{\"date\": \"2027-01-07\", \"checkout\": {\"max_packs\": 100}, \"products\": ["
+    for (i = 0; i < n; i++) {
+      printf "%s{\"sku\": \"P%d\", \"name\": \"Producto %d\", \"category\": \"Todo\",", i ? "," : "", i, i
+      printf "\"contents\": {\"amount\": 100, \"unit\": \"ml\"},"
+      printf "\"prices\": [{\"from\": \"2026-01-01\", \"price\": %.2f}]}\n", 50 + i * 7919 % n / 4
+    }
+    printf "], \"offers\": [{\"skus\": [%s], \"from\": \"2027-01-01\", \"mix\": true, \"terms\": %s}],", skus, terms
+    printf "\"groups\": [{\"name\": \"Todo\", \"skus\": [%s], \"mixed_claims\": [%s]}]}\n", skus, terms
+  }'
+}
+
+check_mixing() {
+  mixing_catalog "$1" "$2" "$3" > catalog.json
+  start=$(date +%s)
+  "$PROGRAM" catalog.json > out
+  echo "A $2x$3 across $1 products took $(( $(date +%s) - start )) s"
+
+  grep -qF "| Todo: $2x$3 al combinar $2 piezas; se descuenta lo de menor precio" out
+  grep -qF "False claims: 0 of 1" out
+}
+
+check_mixing 500 3 2
+
+# These have nearly 50,000,000 mixes, which is the most that are tested.
+check_mixing 10000 2 1
+check_mixing 8 38 19
