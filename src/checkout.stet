@@ -43,6 +43,16 @@ pub spec fn is_rounding_of(total: Total, amount: Int, checkout: Checkout) -> Boo
   }
 }
 
+// That total, in centavos.
+pub spec fn rounded(amount: Int, checkout: Checkout) -> Int {
+  step = checkout.round_to.units * 100
+  checkout.round_to.units * match checkout.rounding {
+    :nearest => (amount + step / 2) / step
+    :up => amount.ceil_div(step)
+    :down => amount / step
+  }
+}
+
 fn exact(amount: Price) -> Int { amount.units * 100 }
 
 fn cost_of_set(price: Price, terms: Deal) -> Int {

@@ -1,5 +1,7 @@
 // Prices a mix, which is one set of an offer with different products in it.
-import ./checkout { Checkout, Exact, is_rounding_of }
+part proofs/mixes
+
+import ./checkout { Checkout, Exact, is_rounding_of, rounded }
 import ./deals { Deal }
 import ./money { Packs, Price, Total }
 import ./savings { Basket, Pricing }
@@ -37,11 +39,22 @@ fn Part.centavos(self, ranking: Ranking) -> Int {
 
 // The price of each pack, in centavos.
 spec fn prices_in(mix: [Part], ranking: Ranking) -> [Int] {
-  mix.flat_map(part => range_list(0, part.packs).map(_ => part.centavos(ranking)))
+  claim result.size == packs_in(mix)
+  claim every price in result { price >= 0 }
+
+  last = mix.last() else return []
+  prices_in(mix[..mix.size - 1], ranking)
+    + range_list(0, last.packs).map(_ => last.centavos(ranking))
 }
 
 // What this many of the cheapest packs come to, in centavos.
-pub spec fn lowest_sum(mix: [Part], ranking: Ranking, count: Int) -> Int {
+pub spec fn lowest_sum(mix: [Part], ranking: Ranking, count: Packs) -> Int {
+  opaque
+
+  require packs_in(mix) <= 100
+
+  claim 0 <= result <= prices_in(mix, ranking).sum() by { first_prices_fit(mix, ranking, count) }
+
   prices_in(mix, ranking).sorted().first_items(count).sum()
 }
 
@@ -51,11 +64,19 @@ pub fn cheapest(mix: [Part], ranking: Ranking, count: Packs) -> Int {
   proved require count <= packs_in(mix) <= 100
   claim result == lowest_sum(mix, ranking, count)
 
+  prove mix.size <= packs_in(mix)
   for part in mix {
     limit = part.centavos(ranking)
     below = mix.sum(other => if other.centavos(ranking) < limit { other.packs } else { 0 })
     up_to = mix.sum(other => if other.centavos(ranking) <= limit { other.packs } else { 0 })
     if below <= count <= up_to {
+      proof sum_bounds(
+        mix,
+        other => other.packs * max(limit - other.centavos(ranking), 0),
+        0,
+        10_000_000_010_000,
+      )
+      proof lowest_sum_at(mix, ranking, count, limit)
       return count * limit - mix.sum(other => other.packs * max(limit - other.centavos(ranking), 0))
     }
   }
@@ -65,6 +86,8 @@ pub fn cheapest(mix: [Part], ranking: Ranking, count: Packs) -> Int {
 
 // What a mix costs before rounding, in hundredths of a centavo.
 spec fn exact_mix_total(mix: [Part], terms: Deal) -> Int {
+  require packs_in(mix) == terms.packs()
+
   full = 100 * prices_in(mix, :shelf_price).sum()
   full - match terms {
     :percent_off(off) => full / 100 * off.percent
@@ -79,7 +102,12 @@ fn cost_of_mix(mix: [Part], terms: Deal) -> Exact {
   proved require packs_in(mix) == terms.packs()
   claim result == exact_mix_total(mix, terms)
 
+  prove mix.size <= packs_in(mix)
+  proof totals_fit(mix)
   shelf = mix.sum(part => part.packs * part.centavos(:shelf_price))
+  proof sum_over_packs(mix, :shelf_price, price => price)
+  prove shelf == prices_in(mix, :shelf_price).sum()
+  prove 0 <= shelf <= 100_000_000_000
   match terms {
     :percent_off(off) => shelf * (100 - off.percent)
     :amount_off(off) => 100 * max(shelf - off.amount.units, 0)
@@ -89,12 +117,31 @@ fn cost_of_mix(mix: [Part], terms: Deal) -> Exact {
   }
 }
 
+// What the checkout charges for a mix, in centavos.
+pub spec fn mix_paid(mix: [Part], terms: Deal, checkout: Checkout) -> Int {
+  opaque
+
+  require packs_in(mix) == terms.packs()
+
+  rounded(exact_mix_total(mix, terms), checkout)
+}
+
+// A mix's "before" total, in centavos.
+pub spec fn mix_before(mix: [Part], checkout: Checkout) -> Int {
+  opaque
+  rounded(mix.sum(part => part.before), checkout)
+}
+
 pub fn mixed_basket(mix: [Part], terms: Deal, checkout: Checkout) -> Basket {
   proved require packs_in(mix) == terms.packs()
   claim result.packs == terms.packs()
+  claim result.paid.units == mix_paid(mix, terms, checkout)
+  claim result.before.units == mix_before(mix, checkout)
   claim is_rounding_of(result.paid, exact_mix_total(mix, terms), checkout)
   claim is_rounding_of(result.before, mix.sum(part => part.before), checkout)
 
+  prove mix.size <= packs_in(mix)
+  proof totals_fit(mix)
   Basket {
     packs: terms.packs(),
     before: checkout.round(mix.sum(part => part.before)),

@@ -1,10 +1,15 @@
 // Tests a deal on every mix of a range, which is a group that can mix.
+part proofs/ranges
+
 import ./checkout { Checkout }
 import ./corrections { Figure, are_alike, basket_figure, corrected, figure, with_figure }
 import ./deals { Deal }
-import ./mixes { Part, cheapest, lowest_sum, mixed_basket, packs_in, part_of }
+import ./mixes {
+  Part, cheapest, lowest_sum, mix_before, mix_paid, mixed_basket, more_packs_come_to_more, packs_in,
+  part_of,
+}
 import ./money { Packs }
-import ./savings { Basket, Pricing, is_delivered, is_true_of_all }
+import ./savings { Pricing, is_true_of_all }
 
 pub data Range {
   checkout: Checkout,
@@ -15,6 +20,7 @@ pub data Range {
 
 // Whether these parts are of the range's products, each at most once and in the group's order.
 spec fn Range.has_parts(self, parts: [Part]) -> Bool {
+  opaque
   are_priced = every part in parts {
     part.at < @products.size and part == part_of(@products[part.at], part.at, part.packs)
   }
@@ -26,25 +32,33 @@ pub spec fn Range.has_mix(self, mix: [Part]) -> Bool {
   @has_parts(mix) and mix.size >= 2 and packs_in(mix) == @terms.packs()
 }
 
-// Whether a customer who buys this mix, with these totals, gets all that the deal promises.
-pub spec fn is_delivered_on(deal: Deal, mix: [Part], basket: Basket) -> Bool {
-  saving = basket.before.units - basket.paid.units
+// Whether a customer who buys this mix gets all that the deal promises.
+pub spec fn Range.delivers(self, deal: Deal, mix: [Part]) -> Bool {
+  opaque
+  if packs_in(mix) != @terms.packs() { return false }
+
+  before = mix_before(mix, @checkout)
+  paid = mix_paid(mix, @terms, @checkout)
+  saving = before - paid
   saving > 0 and match deal {
+    :percent_off(off) => 100 * saving >= off.percent * before
+    :amount_off(off) => saving >= off.amount.units
     :second_item(off) => 100 * saving >= off.percent * lowest_sum(mix, :one_before, 1)
     :buy_pay(multi) => saving >= lowest_sum(mix, :one_before, multi.buy - multi.pay)
-    :percent_off(_) | :amount_off(_) | :price(_) => is_delivered(deal, basket)
+    :price(fixed) => paid <= fixed.price.units
   }
 }
 
-pub spec fn Range.delivers(self, deal: Deal, mix: [Part]) -> Bool {
-  is_delivered_on(deal, mix, mixed_basket(mix, @terms, @checkout))
+spec fn Range.always_delivers(self, deal: Deal) -> Bool {
+  opaque
+  every mix: List<Part> {
+    if @has_mix(mix) { @delivers(deal, mix) }
+  }
 }
 
 // Whether the deal is true as a mixed deal: of each product alone, and of every mix.
 pub spec fn Range.makes_true(self, deal: Deal) -> Bool {
-  deal.packs() == @terms.packs() and is_true_of_all(deal, @products) and every mix: List<Part> {
-    if @has_mix(mix) { @delivers(deal, mix) }
-  }
+  deal.packs() == @terms.packs() and is_true_of_all(deal, @products) and @always_delivers(deal)
 }
 
 // Returns the highest figure, up to `most`, that the mix delivers, or none if it saves nothing.
@@ -68,7 +82,15 @@ fn Range.mix_figure(self, deal: Deal, most: Figure, mix: [Part]) -> Figure? {
     }
     :buy_pay(_) => {
       var free = most
-      while free > 0 and cheapest(mix, :one_before, free) > saving { free -= 1 }
+      while free > 0 and cheapest(mix, :one_before, free) > saving {
+        invariant free <= most and every more: Packs {
+          if free < more <= most { lowest_sum(mix, :one_before, more) > saving }
+        }
+
+        free -= 1
+      }
+
+      proof more_packs_come_to_more(mix, :one_before)
       free
     }
     :percent_off(_) | :amount_off(_) | :price(_) => min(most, try basket_figure(deal, basket))
@@ -86,7 +108,19 @@ fn Range.lowest_figure(
   left: Int,
   edit first_short: List<Part>?,
 ) -> Figure? {
+  proved require deal.packs() == @terms.packs() and most <= figure(deal) and @is_table(parts)
+  proved require @has_parts(chosen) and left == deal.packs() - packs_in(chosen) >= 0
+  proved require if first_short is some(mix) { @has_mix(mix) }
+  decreases left
+  claim if result is some(highest) { highest <= most and chosen == old chosen }
+  claim if result is some(highest) { @allows_all_after(deal, highest, old chosen) }
+  claim if result is some(highest) { @is_needed(deal, most, highest) }
+  claim if result is none { @is_needed(deal, most, none) }
+  claim if first_short is some(mix) { @has_mix(mix) }
+  claim (first_short is none) == (old first_short is none and result == most)
+
   if left == 0 {
+    proof only_itself_follows(self, chosen)
     if chosen.size < 2 { return most }
     highest = @mix_figure(deal, most, chosen)
     if highest != most and first_short is none { first_short = copy chosen }
@@ -95,16 +129,34 @@ fn Range.lowest_figure(
 
   var lowest = most
   next = if chosen.last() is some(last) { last.at + 1 } else { 0 }
+  spec start = chosen
+  proof nothing_comes_first(self, deal, most, start)
   for at in next..parts.size {
+    invariant chosen == start and lowest <= most and @is_needed(deal, most, lowest)
+    invariant if first_short is some(mix) { @has_mix(mix) }
+    invariant (first_short is none) == (old first_short is none and lowest == most)
+    invariant @allows_up_to(deal, lowest, start, at, left + 1)
+
     // The last product has to complete the set.
     fewest = if at == parts.size - 1 { left } else { 1 }
     for packs in reverse fewest..left + 1 {
+      invariant chosen == start and lowest <= most and @is_needed(deal, most, lowest)
+      invariant if first_short is some(mix) { @has_mix(mix) }
+      invariant (first_short is none) == (old first_short is none and lowest == most)
+      invariant @allows_up_to(deal, lowest, start, at, packs)
+
+      spec earlier = lowest
+      proof one_more_part(self, start, parts[at][packs - 1])
       chosen.push(parts[at][packs - 1])
       lowest = try @lowest_figure(deal, lowest, parts, edit chosen, left - packs, edit first_short)
       _ = chosen.pop()
+      proof part_is_done(self, deal, earlier, lowest, start, parts[at][packs - 1])
     }
+
+    proof product_is_done(self, deal, lowest, start, at, fewest)
   }
 
+  proof all_are_done(self, deal, lowest, start)
   lowest
 }
 
@@ -135,8 +187,15 @@ pub fn Range.trial(self, deal: Deal) -> Trial {
     List.filled_by(packs, fewer => part_of(@products[at], at, fewer + 1))
   })
 
+  prove @is_table(parts)
   var chosen = List<Part>()
   var first_short: List<Part>? = none
   lowest = @lowest_figure(alone, figure(alone), parts, edit chosen, packs, edit first_short)
+  prove if lowest is some(held) {
+    every other: Deal {
+      if are_alike(other, alone) and figure(other) <= held { @always_delivers(other) }
+    }
+  }
+
   Trial { printed: if lowest is some(held) { with_figure(alone, held) } else { none }, first_short }
 }
