@@ -106,6 +106,15 @@ pub proof fn lower_price_costs_no_more(
   claim if low <= high {
     checkout.total(low, offer, packs) <= checkout.total(high, offer, packs)
   } by {
+    lower_price_is_exactly_no_more(low, high, offer, packs)
+  }
+}
+
+// The same goes for its total before rounding.
+pub proof fn lower_price_is_exactly_no_more(low: Price, high: Price, offer: Deal?, packs: Packs) {
+  claim if low <= high {
+    exact_total(low, offer, packs) <= exact_total(high, offer, packs)
+  } by {
     if offer is some(terms) {
       sets = packs / terms.packs()
       prove sets * cost_of_set(low, terms) <= sets * cost_of_set(high, terms)

@@ -1,6 +1,6 @@
 // What a product has cost, offers included, on the days that its running offer is measured against.
 import time { DayNumber }
-import ./checkout { lower_price_costs_no_more }
+import ./checkout { exact_total, lower_price_costs_no_more, lower_price_is_exactly_no_more }
 import ./deals { Deal }
 import ./history { PriceChange, lowest_price, was_price_on }
 import ./money { Packs, Price }
@@ -56,10 +56,27 @@ pub spec fn Lookback.sets_totals_of(self, pricing: Pricing, began: Int) -> Bool 
   }
 }
 
+// The same, before rounding, which is how a mix adds them up.
+pub spec fn Lookback.sets_exact_totals_of(self, pricing: Pricing, began: Int) -> Bool {
+  opaque
+  every packs: Packs {
+    before = pricing.exact_before(packs)
+    was_charged = any day: Int, price: Price, offer: Deal? {
+      @counts(began, day, price, offer) and before == exact_total(price, offer, packs)
+    }
+
+    was_charged and every day: Int, price: Price, offer: Deal? {
+      if @counts(began, day, price, offer) { before <= exact_total(price, offer, packs) }
+    }
+  }
+}
+
 // Whether the product's "before" totals are those that count from the day that its offer began.
 pub spec fn Lookback.measures(self, pricing: Pricing) -> Bool {
   opaque
-  any began: DayNumber { @began_on(began) and @sets_totals_of(pricing, began) }
+  any began: DayNumber {
+    @began_on(began) and @sets_totals_of(pricing, began) and @sets_exact_totals_of(pricing, began)
+  }
 }
 
 // An offer began on just one day, so all that counts from that day limits its "before" totals.
@@ -76,6 +93,7 @@ pub proof fn before_is_lowest(
       and lookback.began_on(began)
       and lookback.counts(began, day, price, offer) {
     pricing.basket(packs).before <= pricing.checkout.total(price, offer, packs)
+      and pricing.exact_before(packs) <= exact_total(price, offer, packs)
   }
 }
 
@@ -183,6 +201,21 @@ pub fn Lookback.put_on_offer(self, take product: Pricing) -> Pricing {
       }
     } by {
       lower_price_costs_no_more(pricing.checkout, past.shelf_price, price, offer, packs)
+    }
+  }
+
+  prove every packs: Packs, day: Int, price: Price, offer: Deal? {
+    if @counts(began, day, price, offer) {
+      pricing.exact_before(packs) <= exact_total(price, offer, packs)
+    }
+  } by {
+    lower_price_is_exactly_no_more(reference_price, price, none, packs)
+    prove every past in pricing.past_offers {
+      if past.shelf_price <= price {
+        exact_total(past.shelf_price, offer, packs) <= exact_total(price, offer, packs)
+      }
+    } by {
+      lower_price_is_exactly_no_more(past.shelf_price, price, offer, packs)
     }
   }
 

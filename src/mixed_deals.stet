@@ -22,6 +22,8 @@ fn has_too_many_mixes(products: Size, packs: Packs) -> Bool {
 
 // Returns what rules out any mixed deal, before one is tested.
 fn obstacle_to(range: Range) -> Obstacle? {
+  claim (result == :other_offer) == range.had_other_offer
+
   if range.had_other_offer { return :other_offer }
   if has_too_many_mixes(range.products.size, range.terms.packs()) { :too_many_mixes } else { none }
 }

@@ -16,6 +16,10 @@ pub data Part {
 } where before <= packs * 100_000_000_000
 
 pub fn part_of(product: Pricing, at: Size, packs: Packs) -> Part {
+  claim result.at == at and result.packs == packs and result.shelf_price == product.shelf_price
+  claim result.one_before == product.basket(1).before
+  claim result.before == product.exact_before(packs)
+
   Part {
     at,
     packs,

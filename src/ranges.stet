@@ -1,14 +1,15 @@
 // Tests a deal on every mix of a range, which is a group that can mix.
 part proofs/ranges
 
-import ./checkout { Checkout }
+import ./checkout { Checkout, exact_total, rounded }
 import ./corrections { Figure, are_alike, basket_figure, corrected, figure, with_figure }
 import ./deals { Deal }
+import ./lookback { Lookback, before_is_lowest }
 import ./mixes {
   Part, cheapest, lowest_sum, mix_before, mix_paid, mixed_basket, more_packs_come_to_more, packs_in,
   part_of,
 }
-import ./money { Packs }
+import ./money { Packs, Price }
 import ./savings { Pricing, is_true_of_all }
 
 pub data Range {
@@ -59,6 +60,44 @@ spec fn Range.always_delivers(self, deal: Deal) -> Bool {
 // Whether the deal is true as a mixed deal: of each product alone, and of every mix.
 pub spec fn Range.makes_true(self, deal: Deal) -> Bool {
   deal.packs() == @terms.packs() and is_true_of_all(deal, @products) and @always_delivers(deal)
+}
+
+// A way that one product was sold: on a day of its lookback, at a shelf price, with an offer or
+// none.
+pub spec data Sale { lookback: Lookback, began: Int, day: Int, price: Price, offer: Deal? }
+
+// A mix's "before" total is never more than its packs would have cost together, even if each
+// product had been bought on its best day.
+pub proof fn mixed_before_is_never_inflated(range: Range, mix: [Part], sales: [Sale]) {
+  spec would_pay = range_list(0, mix.size)
+    .sum(at => { exact_total(sales[at].price, sales[at].offer, mix[at].packs) })
+
+  require range.has_mix(mix), sales.size == mix.size
+  require every at, sale in sales {
+    mix[at].at < range.products.size
+      and sale.lookback.measures(range.products[mix[at].at])
+      and sale.lookback.began_on(sale.began)
+      and sale.lookback.counts(sale.began, sale.day, sale.price, sale.offer)
+  }
+
+  claim mix_before(mix, range.checkout) <= rounded(would_pay, range.checkout)
+
+  prove every at, sale in sales {
+    mix[at].before <= exact_total(sale.price, sale.offer, mix[at].packs)
+  } by {
+    product = range.products[mix[at].at]
+    before_is_lowest(
+      sale.lookback,
+      product,
+      sale.began,
+      sale.day,
+      sale.price,
+      sale.offer,
+      mix[at].packs,
+    )
+  }
+
+  prove 0 <= mix.sum(part => part.before) <= would_pay
 }
 
 // Returns the highest figure, up to `most`, that the mix delivers, or none if it saves nothing.
