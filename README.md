@@ -20,6 +20,15 @@ the input is wrong or the output can't be written. In the report, customers see 
       withdrawn: "Cuesta menos por 100 ml que Shampoo Herbal 400 ml"
         1 × SH-1000 for $171.75 is no cheaper per unit than 4 × SH-400 for $269.97
 
+If one offer lets customers mix a group's products, the group also gets a mixed headline:
+
+    Cabello
+      | Cabello: 3x2, en piezas del mismo producto
+      | Cabello: 3x2 al combinar 3 piezas; se descuenta lo de menor precio
+
+A mixed deal is for one set. **Mixed baskets of several sets aren't offered or tested.** In JSON,
+such a group has `mixed_headline` and `mixed_deal`, or else `no_mixed_headline` with the reason.
+
 NOTES.md says what it assumes about the checkout, and what a saving is measured against.
 
 ## The catalog
@@ -39,10 +48,11 @@ whole numbers.
 | … `prices` | Its shelf prices, each with `from` and `price`, in any order |
 | … `claims` | The deals that are advertised for it |
 | … `better_value_than` | The smaller packs that it's said to beat, each with `sku` and `percent?` |
-| `offers?` | What the checkout applies. Each has `skus`, `from`, `until?` (its last day) and a deal as its `terms` |
-| `groups?` | Each has `name`, `skus` and `claims?`, the deals that are advertised for all of them |
+| `offers?` | What the checkout applies. Each has `skus`, `from`, `until?` (its last day), a deal as its `terms`, and `mix?`, which is `true` if a set may hold different products |
+| `groups?` | Each has `name`, `skus`, `claims?`, the deals that are advertised for all of them, and `mixed_claims?`, those advertised for mixing them |
 
-A deal is one of these. `packs` is how many make a set, and is 1 if it's left out.
+A deal is one of these. `packs` is how many make a set, and is 1 if it's left out. A mixing offer
+or a mixed claim needs at least 2.
 
     {"type": "percent_off", "percent": 20, "packs": 1}
     {"type": "amount_off", "amount": 30.00, "packs": 2}
@@ -102,12 +112,28 @@ code. Apart from a headline's ending, they stop where a figure is turned into te
 - It says "3x2" or "2.ª pieza" only if every offer is of that kind. If it needs several packs, it
   ends with ", en piezas del mismo producto".
 
+**Mixing**
+- A group can mix just if it has two or more products and one running mixing offer has them all.
+- A mix costs its shelf prices, less what the offer takes off their sum or off the cheapest packs,
+  rounded once. Its "before" total is the sum of the lowest that each product's packs cost in that
+  product's lookback, rounded once. That's never more than they'd have cost together on any of those
+  days, with offers on single products included.
+- If another mixing offer counts toward any product's "before" totals, no mixed deal is printed.
+- A mixed headline or printed mixed claim is true of each product alone, is delivered by the rounded
+  total of every mix of one set, and is never a stale price.
+- Unless another mixing offer or the number of mixes rules it out, the mixed headline is the
+  strongest true deal of the offer's kind, other than "2.ª pieza con 1%", or else the highest
+  percentage, or else the most pesos. There's none only if none of those is true.
+- With the same exceptions, a mixed claim for the offer's packs is kept if it's true and isn't stale.
+  Otherwise it's corrected or withdrawn as other claims are. Any other mixed claim is withdrawn.
+
 **The website's figures**
 - What `--json` encodes has every product and group. Its totals, "before" totals, label deals and
-  headline deals are the ones above. A group's true or corrected claim is worded as a headline is.
+  headline deals are the ones above. A group's true or corrected claim is worded as a headline is,
+  and a mixed one as a mixed headline is.
 
 The program's own arithmetic and indexes can't fail, apart from its two counts of claims. Those, and
-two lookups that can't miss, are checked at run time.
+three lookups that can't miss, are checked at run time.
 
 ## What's only tested
 
@@ -116,9 +142,16 @@ two lookups that can't miss, are checked at run time.
 - Writing figures as Spanish, as the text report and as JSON. That includes a unit price's digits
   and the basis that's printed beside it.
 - That a headline keeps "3x2" or "2.ª pieza" when no percentage says more.
-- The outcome and the reason in each finding, and the warning about a short history.
+- The outcome and the reason in each finding, including which mix is the first to fall short, and
+  the warning about a short history.
+- Whether a group has over 50,000,000 mixes.
+- That a catalog without mixing has nothing about mixes in its text report.
 
-test/model.py reads both reports for 500 random catalogs, and checks them against a separate model
+test/model.py reads both reports for 800 random catalogs, and checks them against a separate model
 in exact fractions. The catalogs have up to three categories, offers that are shared, renewed, over or
-yet to begin, and baskets of up to 10 packs. test/size.sh runs 50,000 products, which takes about a
-second, or a few with a year of monthly offers on each.
+yet to begin, and baskets of up to 10 packs. In 300 of them, up to five products share an offer that
+usually mixes.
+
+test/size.sh runs 50,000 products, which takes about a second, or a few with a year of monthly offers
+on each. It also runs the largest groups that can mix. Each mixed deal is tried on every mix, which
+takes under a second for a 3x2 across 500 products, and about 6 s for 45,000,000 mixes of 38 packs.
