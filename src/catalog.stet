@@ -530,6 +530,8 @@ fn groups_of(file: CatalogFile, listings: Map<Text, Listing>) -> List<Group> {
   var groups = List<Group>()
   for done, entry in file.groups {
     invariant groups.size == done
+
+    // This keeps the proof quick.
     invariant every at, group in groups { is_group_of(group, file.groups[at], file) }
 
     products = Set.of(entry.skus).map(sku => {

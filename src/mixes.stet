@@ -68,18 +68,11 @@ pub fn cheapest(mix: [Part], ranking: Ranking, count: Packs) -> Int {
   proved require count <= packs_in(mix) <= 100
   claim result == lowest_sum(mix, ranking, count)
 
-  prove mix.size <= packs_in(mix)
   for part in mix {
     limit = part.centavos(ranking)
     below = mix.sum(other => if other.centavos(ranking) < limit { other.packs } else { 0 })
     up_to = mix.sum(other => if other.centavos(ranking) <= limit { other.packs } else { 0 })
     if below <= count <= up_to {
-      proof sum_bounds(
-        mix,
-        other => other.packs * max(limit - other.centavos(ranking), 0),
-        0,
-        10_000_000_010_000,
-      )
       proof lowest_sum_at(mix, ranking, count, limit)
       return count * limit - mix.sum(other => other.packs * max(limit - other.centavos(ranking), 0))
     }

@@ -84,17 +84,6 @@ pub proof fn mixed_before_is_never_inflated(range: Range, mix: [Part], sales: [S
 
   prove every at, sale in sales {
     mix[at].before <= exact_total(sale.price, sale.offer, mix[at].packs)
-  } by {
-    product = range.products[mix[at].at]
-    before_is_lowest(
-      sale.lookback,
-      product,
-      sale.began,
-      sale.day,
-      sale.price,
-      sale.offer,
-      mix[at].packs,
-    )
   }
 
   prove 0 <= mix.sum(part => part.before) <= would_pay
@@ -121,13 +110,7 @@ fn Range.mix_figure(self, deal: Deal, most: Figure, mix: [Part]) -> Figure? {
     }
     :buy_pay(_) => {
       var free = most
-      while free > 0 and cheapest(mix, :one_before, free) > saving {
-        invariant free <= most and every more: Packs {
-          if free < more <= most { lowest_sum(mix, :one_before, more) > saving }
-        }
-
-        free -= 1
-      }
+      while free > 0 and cheapest(mix, :one_before, free) > saving { free -= 1 }
 
       proof more_packs_come_to_more(mix, :one_before)
       free
@@ -173,15 +156,14 @@ fn Range.lowest_figure(
   for at in next..parts.size {
     invariant chosen == start and lowest <= most and @is_needed(deal, most, lowest)
     invariant if first_short is some(mix) { @has_mix(mix) }
-    invariant (first_short is none) == (old first_short is none and lowest == most)
+
+    // Every mix that goes on with an earlier product has been tested.
     invariant @allows_up_to(deal, lowest, start, at, left + 1)
 
     // The last product has to complete the set.
     fewest = if at == parts.size - 1 { left } else { 1 }
     for packs in reverse fewest..left + 1 {
       invariant chosen == start and lowest <= most and @is_needed(deal, most, lowest)
-      invariant if first_short is some(mix) { @has_mix(mix) }
-      invariant (first_short is none) == (old first_short is none and lowest == most)
       invariant @allows_up_to(deal, lowest, start, at, packs)
 
       spec earlier = lowest
@@ -226,7 +208,6 @@ pub fn Range.trial(self, deal: Deal) -> Trial {
     List.filled_by(packs, fewer => part_of(@products[at], at, fewer + 1))
   })
 
-  prove @is_table(parts)
   var chosen = List<Part>()
   var first_short: List<Part>? = none
   lowest = @lowest_figure(alone, figure(alone), parts, edit chosen, packs, edit first_short)

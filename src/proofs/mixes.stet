@@ -10,8 +10,6 @@ proof fn sum_over_packs(mix: [Part], ranking: Ranking, f: fn(Int) -> Int) {
     price = last.centavos(ranking)
     prices = range_list(0, last.packs).map(_ => price)
     prove prices_in(mix, ranking) == prices_in(rest, ranking) + prices
-    sum_bounds(prices, f, f(price), f(price))
-    sum_join(prices_in(rest, ranking), prices, f)
   }
 }
 
@@ -47,18 +45,15 @@ proof fn sorted_sum_at(prices: [Int], count: Int, limit: Int) {
   prove prices[count - 1] <= limit by {
     if prices[count - 1] > limit {
       sum_bounds(prices[count - 1..], price => if price <= limit { 1 } else { 0 }, 0, 0)
-      sum_bounds(prices[..count - 1], price => if price <= limit { 1 } else { 0 }, 0, 1)
     }
   }
 
   prove if count < prices.size { prices[count] >= limit } by {
     if prices[count] < limit {
       sum_bounds(prices[..count + 1], price => if price < limit { 1 } else { 0 }, 1, 1)
-      sum_bounds(prices[count + 1..], price => if price < limit { 1 } else { 0 }, 0, 1)
     }
   }
 
-  sum_bounds(prices[count..], price => max(limit - price, 0), 0, 0)
   sum_below(prices[..count], limit)
 }
 
@@ -101,6 +96,5 @@ pub proof fn more_packs_come_to_more(mix: [Part], ranking: Ranking) {
     }
   }
 
-  prove every price in prices_in(mix, ranking) { price >= 0 }
   prove every price in prices_in(mix, ranking).sorted() { price >= 0 }
 }

@@ -57,37 +57,10 @@ spec fn position_after(chosen: [Part]) -> Int {
   if chosen.last() is some(last) { last.at + 1 } else { 0 }
 }
 
-// What can come after `chosen` in a mix that begins with it.
-proof fn next_part(range: Range, chosen: [Part], mix: [Part]) {
-  spec left = range.terms.packs() - packs_in(chosen)
-
-  require range.has_mix(mix), chosen.is_prefix_of(mix)
-
-  claim (chosen.size < mix.size) == (left != 0)
-  claim if chosen.size < mix.size {
-    next = mix[chosen.size]
-    position_after(chosen) <= next.at < range.products.size
-      and next == part_of(range.products[next.at], next.at, next.packs)
-      and next.packs <= left
-      and (next.at + 1 < range.products.size or next.packs == left)
-  }
-
-  prove packs_in(mix) == packs_in(chosen) + packs_in(mix[chosen.size..])
-  if chosen.size < mix.size {
-    prove packs_in(mix[chosen.size..]) == mix[chosen.size].packs + packs_in(mix[chosen.size + 1..])
-    prove packs_in(mix[chosen.size + 1..]) >= 0
-    prove if chosen.size + 1 < mix.size {
-      mix[chosen.size].at < mix[chosen.size + 1].at < range.products.size
-    }
-  }
-}
-
 proof fn only_itself_follows(range: Range, chosen: [Part]) {
   require packs_in(chosen) == range.terms.packs()
   claim every mix: List<Part> {
     if range.has_mix(mix) and chosen.is_prefix_of(mix) { mix == chosen }
-  } by {
-    next_part(range, chosen, mix)
   }
 }
 
@@ -101,14 +74,6 @@ proof fn one_more_part(range: Range, chosen: [Part], part: Part) {
 proof fn nothing_comes_first(range: Range, deal: Deal, most: Figure, chosen: [Part]) {
   spec left = range.terms.packs() - packs_in(chosen)
   claim range.allows_up_to(deal, most, chosen, position_after(chosen), left + 1)
-
-  prove every mix: List<Part> {
-    if range.has_mix(mix) and chosen.is_prefix_of(mix) and chosen.size < mix.size {
-      mix[chosen.size].at >= position_after(chosen) and mix[chosen.size].packs <= left
-    }
-  } by {
-    next_part(range, chosen, mix)
-  }
 }
 
 proof fn part_is_done(
@@ -124,22 +89,6 @@ proof fn part_is_done(
   require lowest <= earlier, range.allows_up_to(deal, earlier, chosen, part.at, part.packs + 1)
   require range.allows_all_after(deal, lowest, chosen + [part])
   claim range.allows_up_to(deal, lowest, chosen, part.at, part.packs)
-
-  prove every mix: List<Part> {
-    if range.allows(deal, earlier, mix) { range.allows(deal, lowest, mix) }
-  }
-
-  prove every mix: List<Part> {
-    if range.has_mix(mix)
-        and chosen.is_prefix_of(mix)
-        and chosen.size < mix.size
-        and mix[chosen.size].at == part.at
-        and mix[chosen.size].packs == part.packs {
-      (chosen + [part]).is_prefix_of(mix)
-    }
-  } by {
-    next_part(range, chosen, mix)
-  }
 }
 
 proof fn product_is_done(
@@ -156,15 +105,6 @@ proof fn product_is_done(
   require range.allows_up_to(deal, lowest, chosen, at, fewest)
 
   claim range.allows_up_to(deal, lowest, chosen, at + 1, left + 1)
-
-  prove every mix: List<Part> {
-    if range.has_mix(mix) and chosen.is_prefix_of(mix) and chosen.size < mix.size {
-      mix[chosen.size].packs <= left
-        and (mix[chosen.size].at != at or mix[chosen.size].packs >= fewest)
-    }
-  } by {
-    next_part(range, chosen, mix)
-  }
 }
 
 proof fn all_are_done(range: Range, deal: Deal, lowest: Figure, chosen: [Part]) {
@@ -174,12 +114,4 @@ proof fn all_are_done(range: Range, deal: Deal, lowest: Figure, chosen: [Part]) 
   require left > 0, range.allows_up_to(deal, lowest, chosen, end, left + 1)
 
   claim range.allows_all_after(deal, lowest, chosen)
-
-  prove every mix: List<Part> {
-    if range.has_mix(mix) and chosen.is_prefix_of(mix) {
-      chosen.size < mix.size and mix[chosen.size].at < end
-    }
-  } by {
-    next_part(range, chosen, mix)
-  }
 }
