@@ -1,7 +1,10 @@
 # Notes
 
 ## Open questions about the spec
-None.
+- Should a group's "Vigencia" stop when its mixing does? A renewal counts whether or not it mixes, so
+  the day under a mixed headline can be later than the last day that customers can mix.
+- Should "Vigencia" stop before a shelf price change that's already entered? It gives the offer's
+  last day, but prices and deals are only tested for the labels' date, and may change sooner.
 
 ## Rules that must always hold
 1. I save at least what the label says, on the rounded total that I pay.
@@ -21,6 +24,10 @@ None.
 10. No mixed saving is measured against more than I'd have paid for those packs during the lookback,
     offers included.
 11. A catalog without mixing has nothing about mixes in its reports.
+12. A printed last day is never before the labels' date, and never after the offer, with its
+    renewals, has ended.
+13. The text report and the JSON give the same last day.
+14. A last day changes no price, deal, headline or finding, nor the tally or the exit code.
 
 ## Other rules
 - The checkout works out a basket exactly, with IVA already in the prices, and rounds the total once.
@@ -71,6 +78,16 @@ None.
   a running offer, a group or a comparison, a product with no price yet, a category that mixes
   measures, a comparison across categories, two offers running on one product, a running offer that
   needs more than `max_packs`, or a mixed claim or mixing offer of one pack, running or not.
+
+### When an offer ends
+- A product's last day is the latest `until` of its running offer and that offer's renewals, even
+  those yet to begin. It has none if any of them has no `until`. A later offer with other terms
+  neither extends it nor cuts it short.
+- A label that prints a deal ends with "Vigencia hasta el 31/01/2027" if its product has a last day.
+  An "antes" or a comparison isn't a deal.
+- A group with a headline gets that line once, after its headlines and before its findings, with the
+  earliest last day of those of its products that have one.
+- In JSON, just the products and groups that print the line have `valid_until`, as their last field.
 
 ### Mixing
 - A mix is one set of a mixing offer, with at least two different products. The checkout takes a
