@@ -89,18 +89,14 @@ pub table Problem | message: LogLine {
 
 pub data Invalid { sku: Text, problem: Problem }
 
-// An offer with no end has run up to the catalog's date.
-fn Offer.run(self, date: Date) -> Run {
+fn Offer.run(self) -> Run {
   claim result.terms == @terms and result.mix == @mix
   claim every day: Int {
-    if day <= date.day_number() {
-      (result.first_day <= day <= result.last_day)
-        == (@from.day_number() <= day and if @until is some(last) { day <= last.day_number() })
-    }
+    result.covers(day)
+      == (@from.day_number() <= day and if @until is some(last) { day <= last.day_number() })
   }
 
-  last_day = (@until else date).day_number()
-  Run { first_day: @from.day_number(), last_day, terms: @terms, mix: @mix }
+  Run { first_day: @from.day_number(), last_day: @until?.day_number(), terms: @terms, mix: @mix }
 }
 
 spec fn applies_to(offer: Offer, sku: Name, date: Date) -> Bool {
@@ -154,23 +150,19 @@ fn running_offers(file: CatalogFile) -> Map<Text, Size> {
   running
 }
 
-spec fn runs_on(sku: Name, offers: [Offer], date: Date) -> [Run] {
-  offers.filter(offer => offer.skus.has(sku)).map(offer => offer.run(date))
+spec fn runs_on(sku: Name, offers: [Offer]) -> [Run] {
+  offers.filter(offer => offer.skus.has(sku)).map(offer => offer.run())
 }
 
 fn runs_by_sku(file: CatalogFile) -> Map<Text, List<Run>> {
-  claim every sku: Name {
-    (result.get(sku) else []) == runs_on(sku, file.offers, file.date)
-  }
+  claim every sku: Name { (result.get(sku) else []) == runs_on(sku, file.offers) }
 
   var runs = Map<Text, List<Run>>()
   for at, offer in file.offers {
-    invariant every sku: Name {
-      (runs.get(sku) else []) == runs_on(sku, file.offers[..at], file.date)
-    }
+    invariant every sku: Name { (runs.get(sku) else []) == runs_on(sku, file.offers[..at]) }
 
     spec earlier = runs
-    run = offer.run(file.date)
+    run = offer.run()
     offered = Set.of(offer.skus)
     for sku in offered {
       invariant every other: Name {
@@ -197,7 +189,7 @@ data Mixing { offer_at: Size, had_other_offer: Bool }
 spec fn lookback_of(entry: ProductEntry, terms: Deal, file: CatalogFile) -> Lookback {
   Lookback {
     prices: entry.prices,
-    runs: runs_on(entry.sku, file.offers, file.date),
+    runs: runs_on(entry.sku, file.offers),
     terms,
     days: file.lookback_days,
     today: file.date.day_number(),
@@ -210,12 +202,16 @@ spec fn is_pricing_of(pricing: Pricing, entry: ProductEntry, file: CatalogFile) 
   today = file.date.day_number()
   has_its_offer = every offer in file.offers {
     if applies_to(offer, entry.sku, file.date) {
-      pricing.offer == offer.terms and lookback_of(entry, offer.terms, file).measures(pricing)
+      lookback = lookback_of(entry, offer.terms, file)
+      pricing.offer == offer.terms
+        and lookback.measures(pricing)
+        and lookback.ends_on(pricing.last_day)
     }
   }
 
   has_no_other_offer = file.offers.any(offer => applies_to(offer, entry.sku, file.date))
     or (pricing.offer is none
+      and pricing.last_day is none
       and pricing.reference_price == pricing.shelf_price
       and pricing.past_offers.is_empty())
 
@@ -247,7 +243,7 @@ pub proof fn before_is_never_inflated(
   require was_price_on(entry.prices, price, day)
 
   // A renewal never shortens the window.
-  claim began <= offer.from.day_number() by { prove lookback.runs.has(offer.run(file.date)) }
+  claim began <= offer.from.day_number() by { prove lookback.runs.has(offer.run()) }
   claim pricing.basket(packs).before <= file.checkout.total(price, none, packs) by {
     before_is_lowest(lookback, pricing, began, day, price, none, packs)
   }
@@ -257,7 +253,7 @@ pub proof fn before_is_never_inflated(
       pricing.basket(packs).before <= file.checkout.total(price, earlier.terms, packs)
     }
   } by {
-    prove lookback.runs.has(earlier.run(file.date))
+    prove lookback.runs.has(earlier.run())
     before_is_lowest(lookback, pricing, began, day, price, earlier.terms, packs)
   }
 }
@@ -290,7 +286,7 @@ spec fn is_listing_of(listing: Listing, entry: ProductEntry, file: CatalogFile) 
 
 fn listing_of(entry: ProductEntry, offer_at: Size?, runs: [Run], file: CatalogFile) -> Listing {
   proved require is_offer_on(offer_at, entry.sku, file.offers, file.date)
-  proved require runs == runs_on(entry.sku, file.offers, file.date)
+  proved require runs == runs_on(entry.sku, file.offers)
   claim if succeeds { is_listing_of(result, entry, file) }
 
   sku = entry.sku

@@ -65,6 +65,7 @@ test "a running offer is measured against the lowest recent price" {
     shelf_price: 25,
     reference_price: 20,
     offer: percent_off(30),
+    last_day: Date.of(2027, 1, 7),
   }
 
   shorter = read_with(`"products"`, `"lookback_days": 4, "products"`)
@@ -109,6 +110,40 @@ test "a renewed offer needs a history from before its first day" {
 
   renewed = read_with(`"offers": [`, earlier.replace("UNTIL", until))
   expect products(renewed)[0].has_short_history == is_short
+}
+
+// A's last day, if it has this offer as well as its 30% off, which now runs until 15 January.
+fn last_day_with(from: Str, until: Text?, percent: Percent = 30) -> Text? {
+  other = """
+    "offers": [\{"skus": ["A"], "from": "{from}", "until": {json.encode(until)},
+                "terms": {json.encode(percent_off(percent))}},
+    """
+
+  source = sample.replace(`"until": "2027-01-07"`, `"until": "2027-01-15"`)
+  products(read(source.replace(`"offers": [`, other)))[0].pack.pricing.last_day?.text()
+}
+
+test "a renewal moves the last day on, but never back" {
+  expect last_day_with("2027-01-16", "2027-01-16") == "2027-01-16"
+  expect last_day_with("2027-01-10", "2027-01-31") == "2027-01-31"
+  expect last_day_with("2027-01-16", "9999-12-31") == "9999-12-31"
+  expect last_day_with("2027-01-10", "2027-01-12") == "2027-01-15"
+  expect last_day_with("2026-12-01", "2026-12-31") == "2027-01-15"
+}
+
+test "a renewal with no end leaves no last day" {
+  expect last_day_with(each("2027-01-08", "2027-01-16"), none) is none
+}
+
+test "an offer after a gap, or with other terms, doesn't change the last day" {
+  (from, percent) = each(("2027-01-17", 30), ("2027-01-16", 31), ("2027-01-10", 31))
+  expect last_day_with(from, "2027-01-31", percent) == "2027-01-15"
+  expect last_day_with(from, none, percent) == "2027-01-15"
+}
+
+test "a product has no last day if its offer has no end, or is over" {
+  next_day = products(read_with(`"date": "2027-01-07"`, `"date": "2027-01-08"`))
+  expect next_day.all(product => product.pack.pricing.last_day is none)
 }
 
 test "a catalog that makes no sense is refused" {

@@ -1,13 +1,19 @@
-// What a product has cost, offers included, on the days that its running offer is measured against.
-import time { DayNumber }
+// When a product's running offer began and ends, and what the product has cost, offers included, on
+// the days that the offer is measured against.
+import time { Date, DayNumber }
 import ./checkout { exact_total, lower_price_costs_no_more, lower_price_is_exactly_no_more }
 import ./deals { Deal }
 import ./history { PriceChange, lowest_price, was_price_on }
 import ./money { Packs, Price }
 import ./savings { PastOffer, Pricing }
 
-// An offer on one product. It runs on both of these days.
-pub data Run { first_day: DayNumber, last_day: DayNumber, terms: Deal, mix: Bool }
+// An offer on one product. It runs on both of these days, and never ends if it has no last day.
+pub data Run { first_day: DayNumber, last_day: DayNumber?, terms: Deal, mix: Bool }
+
+pub spec fn Run.covers(self, day: Int) -> Bool { @first_day <= day <= (@last_day else day) }
+
+// Returns its last day, or the limit if that comes first.
+fn Run.last_day_up_to(self, limit: Int) -> Int { min(@last_day else limit, limit) }
 
 pub data Lookback {
   prices: List<PriceChange>,
@@ -18,7 +24,7 @@ pub data Lookback {
 }
 
 pub spec fn Lookback.had_offer(self, terms: Deal, day: Int) -> Bool {
-  any run in @runs { run.terms == terms and run.first_day <= day <= run.last_day }
+  any run in @runs { run.terms == terms and run.covers(day) }
 }
 
 // Whether today's terms have run on every day since this one, and didn't on the day before it.
@@ -26,6 +32,20 @@ pub spec fn Lookback.began_on(self, began: Int) -> Bool {
   began <= @today
     and not @had_offer(@terms, began - 1)
     and every day in began..@today { @had_offer(@terms, day) }
+}
+
+// Whether today's terms run on every day up to this one, and don't on the day after it. With no
+// last day, they never stop.
+pub spec fn Lookback.ends_on(self, last_day: Date?) -> Bool {
+  opaque
+  match last_day?.day_number() {
+    some(last) => last >= @today
+      and not @had_offer(@terms, last + 1)
+      and every day in @today + 1..=last { @had_offer(@terms, day) }
+    none => every day: Int {
+      if day > @today { @had_offer(@terms, day) }
+    }
+  }
 }
 
 // Whether a saving is measured against this shelf price, under this offer or none, on that day. The
@@ -107,19 +127,38 @@ fn Lookback.began(self) -> DayNumber {
     // There's no gap since `began`, and no run that's been seen could move it back.
     invariant began <= @today and every day in began..@today { @had_offer(@terms, day) }
     invariant every done in latest_first[..at] {
-      not (done.terms == @terms and done.first_day < began <= done.last_day + 1)
+      not (done.terms == @terms and done.covers(began - 1))
     }
 
-    if run.terms == @terms and run.first_day < began <= run.last_day + 1 { began = run.first_day }
+    if run.terms == @terms and run.first_day < began <= run.last_day_up_to(@today) + 1 {
+      began = run.first_day
+    }
   }
 
   began
 }
 
+// Returns the last day of the running offer, after any renewals, or none if it has no end.
+fn Lookback.last_day(self) -> Date? {
+  claim @ends_on(result)
+
+  earliest_first = @runs.filter(run => run.terms == @terms).sorted_by(run => run.first_day)
+  var last = @today
+  for at, run in earliest_first {
+    // There's no gap up to `last`, and no run that's been seen could move it on.
+    invariant last >= @today and every day in @today + 1..=last { @had_offer(@terms, day) }
+    invariant every done in earliest_first[..at] { not done.covers(last + 1) }
+
+    if run.first_day <= last + 1 { last = max(last, try run.last_day) }
+  }
+
+  Date.from_day_number(last)
+}
+
 // Whether the run counts toward the "before" totals, and is neither today's offer nor a renewal.
 spec fn Lookback.counts_other(self, run: Run, began: Int) -> Bool {
-  any day in run.first_day..=run.last_day {
-    began - @days <= day <= @today
+  any day in began - @days..=@today {
+    run.covers(day)
       and not (run.terms == @terms and day >= began)
       and any change in @prices { change.from.day_number() <= day }
   }
@@ -139,7 +178,7 @@ pub fn Lookback.had_other_mixing_offer(self) -> Bool {
   began = @began()
   @runs.any(run => {
     first_day = max(run.first_day, began - @days)
-    last_day = min(run.last_day, if run.terms == @terms { began - 1 } else { @today })
+    last_day = run.last_day_up_to(if run.terms == @terms { began - 1 } else { @today })
     run.mix and lowest_price(@prices, first_day, last_day) is not none
   })
 }
@@ -162,14 +201,15 @@ fn Lookback.past_offers(self, began: DayNumber) -> List<PastOffer> {
   for at, run in @runs {
     invariant every done in @runs[..at] {
       every day: Int, price: Price {
-        if done.first_day <= day <= done.last_day and @counts(began, day, price, done.terms) {
+        if done.covers(day) and @counts(began, day, price, done.terms) {
           any past in offers { past.terms == done.terms and past.shelf_price <= price }
         }
       }
     }
 
     first_day = max(run.first_day, began - @days)
-    last_day = min(run.last_day, if run.terms == @terms and had_price { began - 1 } else { @today })
+    last_day =
+      run.last_day_up_to(if run.terms == @terms and had_price { began - 1 } else { @today })
     shelf_price = lowest_price(@prices, first_day, last_day) else continue
     offers.push(PastOffer { shelf_price, terms: run.terms })
   }
@@ -183,11 +223,19 @@ pub fn Lookback.put_on_offer(self, take product: Pricing) -> Pricing {
   claim result.sku == product.sku and result.checkout == product.checkout
   claim result.shelf_price == product.shelf_price and result.offer == @terms
   claim @measures(result)
+  claim @ends_on(result.last_day)
 
   began = @began()
   reference_price = lowest_price(@prices, began - @days, @today)
     else panic("a product that has a price has a reference price")
-  pricing = Pricing { ..product, reference_price, offer: @terms, past_offers: @past_offers(began) }
+  pricing = Pricing {
+    ..product,
+    reference_price,
+    offer: @terms,
+    last_day: @last_day(),
+    past_offers: @past_offers(began),
+  }
+
   prove every packs: Packs, day: Int, price: Price, offer: Deal? {
     if @counts(began, day, price, offer) {
       pricing.basket(packs).before <= pricing.checkout.total(price, offer, packs)

@@ -1,4 +1,5 @@
 // Tests a claimed saving against the checkout's rounded totals.
+import time { Date }
 import ./checkout { Checkout, Exact, exact_total, is_rounding_of, unrounded_total }
 import ./deals { Deal }
 import ./money { Packs, Pesos, Price, Total }
@@ -6,13 +7,14 @@ import ./money { Packs, Pesos, Price, Total }
 // An offer that a saving is measured against, and the lowest shelf price that it was applied to.
 pub data PastOffer { shelf_price: Price, terms: Deal }
 
-// All that decides what one product costs today.
+// All that decides what one product costs today, and how long its offer lasts.
 pub data Pricing {
   sku: Text,
   checkout: Checkout,
   shelf_price: Price,
   reference_price: Price,
   offer: Deal?,
+  last_day: Date? = none,  // that of the offer, with its renewals
   past_offers: List<PastOffer> = [],
 } where reference_price <= shelf_price
 
