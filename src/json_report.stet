@@ -30,6 +30,7 @@ data ProductReport {
   claims: List<Deal>,
   findings: List<Finding>,
   short_history: Bool,
+  valid_until: Date?,
 }
 
 // The unit price is text, since a reader of JSON may round a long number or drop its zeros.
@@ -62,6 +63,7 @@ spec fn reports_label(report: ProductReport, label: Label) -> Bool {
   report.sku == label.product.pack.pricing.sku
     and report.name == label.product.pack.name
     and report.claims == label.claims
+    and report.valid_until == label.valid_until()
     and report.prices.size == label.lines.size
     and every at, line in label.lines { has_figures_of(report.prices[at], line) }
 }
@@ -130,6 +132,7 @@ fn product_report(label: Label, measure: Measure) -> ProductReport {
     claims: label.claims,
     findings: label_findings(label, measure),
     short_history: label.product.has_short_history,
+    valid_until: label.valid_until(),
   }
 }
 

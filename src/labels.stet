@@ -1,4 +1,5 @@
 // Makes the labels for a category of comparable products.
+import time { Date }
 import ./catalog { Category, Product }
 import ./contents { Measure }
 import ./deals { Deal }
@@ -22,6 +23,14 @@ pub data Label {
   verdicts: List<Verdict>,
   claims: List<Deal>,  // the savings that it prints
   pack_verdicts: List<PackVerdict>,
+}
+
+// The last day that it prints. A label with no deal has none, even if an offer is running.
+pub fn Label.valid_until(self) -> Date? {
+  claim result is none or result == @product.pack.pricing.last_day
+  claim (result is none) == (@claims.is_empty() or @product.pack.pricing.last_day is none)
+
+  if @claims.is_empty() { none } else { @product.pack.pricing.last_day }
 }
 
 pub data Shelf { name: Text, measure: Measure, decimals: Decimals, labels: List<Label> }

@@ -1081,3 +1081,111 @@ test "--json gives the mixed headline and its deal after the plain ones" with sc
     expect run_command("--json -", input: input) == CommandResult { stdout }
   })
 }
+
+test "a label with a deal says when its offer ends, even if that's today" with scenarios {
+  products = [
+    cream("A", [percent_off(20)]),
+    cream_at("B", 50),
+    cream("C", [amount_off(10)], [("2026-01-01", 80)]),
+    cream_at("D", 60),
+  ]
+
+  offers = [
+    offer(["A"], percent_off(20), until: "2027-01-31"),
+    offer(["B"], buy_pay(3, 2), until: "2027-01-07"),
+    offer(["C"], amount_off(10)),
+  ]
+
+  input = catalog_of(products, offers)
+  stdout = `
+    Labels for 2027-01-07
+
+    == Cremas ==
+
+    A  Crema A
+      | $80.00 (antes $100.00) · $80.00 por 100 ml
+      | 20% de descuento
+      | Vigencia hasta el 31/01/2027
+      holds: "20% de descuento"
+
+    B  Crema B
+      | $50.00 · $50.00 por 100 ml
+      | 3 por $100.00 (antes $150.00) · $33.34 por 100 ml
+      | 3x2
+      | Vigencia hasta el 07/01/2027
+
+    C  Crema C
+      | $70.00 (antes $80.00) · $70.00 por 100 ml
+      | Ahorra $10.00
+      holds: "Ahorra $10.00"
+
+    D  Crema D
+      | $60.00 · $60.00 por 100 ml
+
+    False claims: 0 of 2
+
+    `
+
+  with_tool(() => {
+    expect run_command("-", input: input) == CommandResult { stdout }
+  })
+}
+
+test "a label's last day is that of its offer's last renewal" with scenarios {
+  products = [cream_at("A", 100), cream_at("B", 110), cream_at("C", 120), cream_at("D", 130)]
+  offers = [
+    offer(["A"], percent_off(20), "2027-02-01", "2027-02-05"),
+    offer(["A", "B", "C", "D"], percent_off(20), until: "2027-01-15"),
+    offer(["A"], percent_off(20), "2027-01-16", "2027-01-31"),
+    offer(["B"], percent_off(20), "2027-01-17", "2027-01-31"),
+    offer(["C"], percent_off(10), "2027-01-16", "2027-01-31"),
+    offer(["D"], percent_off(20), "2027-01-16"),
+  ]
+
+  input = catalog_of(products, offers)
+  stdout = `
+    Labels for 2027-01-07
+
+    == Cremas ==
+
+    A  Crema A
+      | $80.00 (antes $100.00) · $80.00 por 100 ml
+      | 20% de descuento
+      | Vigencia hasta el 05/02/2027
+
+    B  Crema B
+      | $88.00 (antes $110.00) · $88.00 por 100 ml
+      | 20% de descuento
+      | Vigencia hasta el 15/01/2027
+
+    C  Crema C
+      | $96.00 (antes $120.00) · $96.00 por 100 ml
+      | 20% de descuento
+      | Vigencia hasta el 15/01/2027
+
+    D  Crema D
+      | $104.00 (antes $130.00) · $104.00 por 100 ml
+      | 20% de descuento
+
+    False claims: 0 of 0
+
+    `
+
+  with_tool(() => {
+    expect run_command("-", input: input) == CommandResult { stdout }
+  })
+}
+
+test "an antes or a comparison isn't a deal, so it gets no last day" with scenarios {
+  // One pack of L rounds to a peso less, but two round to $179 either way.
+  bigger = cream_at("L", 89.50)
+    .replace(`"amount": 100`, `"amount": 200`)
+    .replace(`"claims"`, `"better_value_than": [{"sku": "S"}], "claims"`)
+  offers = [offer(["L"], amount_off(0.10), until: "2027-01-31")]
+  input = catalog_of([cream("S"), bigger], offers, `"checkout": {"max_packs": 2, "round_to": 1},`)
+  with_tool(() => {
+    stdout = run_command(each("-", "--json -"), input: input).stdout
+    expect stdout.contains("(antes $90.00)") and stdout.contains("holds")
+    expect not stdout.contains("Vigencia") and not stdout.contains("valid_until")
+  })
+}

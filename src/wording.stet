@@ -1,4 +1,5 @@
 // The Spanish that customers read. Each figure is printed just as it was tested.
+import time { Date }
 import ./contents { Measure }
 import ./deals { AmountOff, Deal, PercentOff }
 import ./labels { Label, PriceLine }
@@ -50,6 +51,10 @@ pub fn comparison_text(comparison: PackClaim, measure: Measure) -> Text {
   "Cuesta {figure}menos por {measure.basis} que {comparison.smaller.name}{sku}"
 }
 
+pub fn valid_until_text(date: Date) -> Text {
+  "Vigencia hasta el {date.day.zero_pad(2)}/{date.month.zero_pad(2)}/{date.year.zero_pad(4)}"
+}
+
 fn price_text(line: PriceLine, measure: Measure) -> Text {
   basket = line.basket
   quantity = if basket.packs == 1 { "" } else { "{basket.packs} por " }
@@ -60,7 +65,10 @@ fn price_text(line: PriceLine, measure: Measure) -> Text {
 // Every line that's printed on the label, below the product's name.
 pub fn label_text(label: Label, measure: Measure) -> List<Text> {
   comparisons = label.pack_verdicts.filter_map(verdict => verdict.printed)
-  label.lines.map(line => price_text(line, measure))
+  var lines = label.lines.map(line => price_text(line, measure))
     + label.claims.map(deal => deal_text(deal))
     + comparisons.map(comparison => comparison_text(comparison, measure))
+  if label.valid_until() is some(date) { lines.push(valid_until_text(date)) }
+
+  lines
 }

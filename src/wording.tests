@@ -58,3 +58,10 @@ test "any deal's words have its figure and its packs, and no other number" (deal
 
   expect numbers_in(deal_text(deal)) == expected
 }
+
+test "a last day is its day, month and year, with the digits that the JSON gives" (date: Date) {
+  expect valid_until_text(date)
+    == "Vigencia hasta el " + date.text().split('-').list().reversed().join("/")
+}
+
+expect valid_until_text(Date { year: 987, month: 2, day: 3 }) == "Vigencia hasta el 03/02/0987"
