@@ -1,4 +1,5 @@
 // Makes the banner for a group of products that are advertised together.
+import time { Date }
 import ./catalog { Group }
 import ./deals { Deal }
 import ./headlines { strongest }
@@ -13,6 +14,7 @@ pub data Banner {
   verdicts: List<Verdict>,
   mixed_verdicts: List<Verdict>,
   without_saving: List<Text>,  // if there's no headline, the SKUs that save nothing on any basket
+  valid_until: Date?,
 }
 
 spec fn may_offer_mixed(group: Group, deal: Deal) -> Bool {
@@ -62,11 +64,21 @@ pub fn banner_for(group: Group) -> Banner {
       })
   }
 
+  // A headline comes with the earliest of the products' last days, if any has one.
+  claim (result.valid_until is none)
+    == (result.headline is none or group.products.all(product => product.last_day is none))
+  claim if result.valid_until is some(date) {
+    group.products.any(product => product.last_day == date) and every product in group.products {
+      if product.last_day is some(last) { date.day_number() <= last.day_number() }
+    }
+  }
+
   headline = strongest(group.products)
   without_saving = group.products
     .filter(product => headline is none and product.saves_nothing())
     .map(product => product.sku)
   verdicts = group.claims.map(deal => judge(deal, group.products))
+  last_days = group.products.filter_map(product => product.last_day)
   Banner {
     name: group.name,
     headline,
@@ -74,5 +86,6 @@ pub fn banner_for(group: Group) -> Banner {
     verdicts,
     mixed_verdicts: group.mixed_claims.map(deal => judge_mixed(deal, group.range)),
     without_saving,
+    valid_until: if headline is none { none } else { last_days.min() },
   }
 }

@@ -45,6 +45,7 @@ data GroupReport {
   no_mixed_headline: Text?,
   without_saving: List<Text>,
   findings: List<Finding>,
+  valid_until: Date?,
 }
 
 // Whether the figures are those of the line's basket. A "before" is given only if it's higher.
@@ -94,6 +95,7 @@ spec fn reports_banner(report: GroupReport, banner: Banner) -> Bool {
     and report.headline == banner.headline.map(deal => headline_text(banner.name, deal))
     and reports_mixed_headline(report, banner)
     and report.without_saving == banner.without_saving
+    and report.valid_until == banner.valid_until
     and report.findings.size == banner.verdicts.size + banner.mixed_verdicts.size
     and every at, verdict in banner.verdicts {
       report.findings[at].printed == verdict.printed.map(deal => headline_text(banner.name, deal))
@@ -162,6 +164,7 @@ fn group_report(banner: Banner) -> GroupReport {
     no_mixed_headline,
     without_saving: banner.without_saving,
     findings: banner_findings(banner),
+    valid_until: banner.valid_until,
   }
 }
 

@@ -1189,3 +1189,220 @@ test "an antes or a comparison isn't a deal, so it gets no last day" with scenar
     expect not stdout.contains("Vigencia") and not stdout.contains("valid_until")
   })
 }
+
+test "the last day follows comparisons, and needs a deal or a headline" with scenarios {
+  bigger = cream("B", [percent_off(25)])
+    .replace(`"amount": 100`, `"amount": 200`)
+    .replace(`"claims"`, `"better_value_than": [{"sku": "A"}], "claims"`)
+  raised = cream("C", [percent_off(20)], [("2026-01-01", 80), ("2026-12-28", 100)])
+  offers = [offer(["B", "C"], percent_off(20), until: "2027-03-01")]
+  groups = groups_field([group("Cremas", ["B", "C"], [])])
+  input = catalog_of([cream_at("A", 60), bigger, raised], offers, groups)
+  stdout = `
+    Labels for 2027-01-07
+
+    == Cremas ==
+
+    A  Crema A
+      | $60.00 · $60.00 por 100 ml
+
+    B  Crema B
+      | $80.00 (antes $100.00) · $40.00 por 100 ml
+      | 20% de descuento
+      | Cuesta menos por 100 ml que Crema A
+      | Vigencia hasta el 01/03/2027
+      corrected: "25% de descuento" becomes "20% de descuento"
+        1 × B costs $80.00 against $100.00 before, which saves $20.00 (20.00%)
+      holds: "Cuesta menos por 100 ml que Crema A"
+
+    C  Crema C
+      | $80.00 · $80.00 por 100 ml
+      withdrawn: "20% de descuento"
+        1 × C costs $80.00 against $80.00 before, which saves nothing
+
+    == Headlines ==
+
+    Cremas
+      no headline: nothing is saved on C
+
+    False claims: 2 of 3
+
+    `
+
+  with_tool(() => {
+    expect run_command("-", input: input) == CommandResult { exit_code: 1, stdout }
+  })
+}
+
+test "a group gets the earliest last day of those products that have one" with scenarios {
+  products = [cream_at("A", 100), cream_at("B", 200), cream_at("C", 50), cream_at("D", 70)]
+  offers = [
+    offer(["A"], percent_off(20), until: "2027-02-03"),
+    offer(["B"], percent_off(30), until: "2027-01-20"),
+    offer(["C", "D"], percent_off(10)),
+  ]
+
+  groups = groups_field([
+    group("Todo", ["A", "B", "C"], [], claims: [percent_off(20)]),
+    group("Manos", ["C", "A"], []),
+    group("Pies", ["C", "D"], []),
+  ])
+
+  input = catalog_of(products, offers, groups)
+  stdout = `
+    Labels for 2027-01-07
+
+    == Cremas ==
+
+    A  Crema A
+      | $80.00 (antes $100.00) · $80.00 por 100 ml
+      | 20% de descuento
+      | Vigencia hasta el 03/02/2027
+
+    B  Crema B
+      | $140.00 (antes $200.00) · $140.00 por 100 ml
+      | 30% de descuento
+      | Vigencia hasta el 20/01/2027
+
+    C  Crema C
+      | $45.00 (antes $50.00) · $45.00 por 100 ml
+      | 10% de descuento
+
+    D  Crema D
+      | $63.00 (antes $70.00) · $63.00 por 100 ml
+      | 10% de descuento
+
+    == Headlines ==
+
+    Todo
+      | Todo: 10% de descuento en cada producto
+      | Vigencia hasta el 20/01/2027
+      corrected: "Todo: 20% de descuento en cada producto" becomes "Todo: 10% de descuento en cada producto"
+        1 × C costs $45.00 against $50.00 before, which saves $5.00 (10.00%)
+
+    Manos
+      | Manos: 10% de descuento en cada producto
+      | Vigencia hasta el 03/02/2027
+
+    Pies
+      | Pies: 10% de descuento en cada producto
+
+    False claims: 1 of 1
+
+    `
+
+  with_tool(() => {
+    expect run_command("-", input: input) == CommandResult { exit_code: 1, stdout }
+  })
+}
+
+test "a group's last day comes once, between its mixed headline and its findings" with scenarios {
+  offers = [mixing(offer(["A", "B"], second_item(50), until: "2027-01-31"))]
+  groups = groups_field([group("Cremas", ["A", "B"], [second_item(50)])])
+  input = catalog_of([cream_at("A", 120), cream_at("B", 40)], offers, groups)
+  stdout = `
+    Labels for 2027-01-07
+
+    == Cremas ==
+
+    A  Crema A
+      | $120.00 · $120.00 por 100 ml
+      | 2 por $180.00 (antes $240.00) · $90.00 por 100 ml
+      | 2.ª pieza a mitad de precio
+      | Vigencia hasta el 31/01/2027
+
+    B  Crema B
+      | $40.00 · $40.00 por 100 ml
+      | 2 por $60.00 (antes $80.00) · $30.00 por 100 ml
+      | 2.ª pieza a mitad de precio
+      | Vigencia hasta el 31/01/2027
+
+    == Headlines ==
+
+    Cremas
+      | Cremas: 2.ª pieza a mitad de precio, en piezas del mismo producto
+      | Cremas: 2.ª pieza a mitad de precio al combinar 2 piezas; se descuenta lo de menor precio
+      | Vigencia hasta el 31/01/2027
+      holds: "Cremas: 2.ª pieza a mitad de precio al combinar 2 piezas; se descuenta lo de menor precio"
+
+    False claims: 0 of 1
+
+    `
+
+  with_tool(() => {
+    expect run_command("-", input: input) == CommandResult { stdout }
+  })
+}
+
+test "a group's last day follows the reason that it has no mixed headline" with scenarios {
+  offers = [
+    mixing(offer(["A", "B"], buy_pay(3, 2), until: "2028-02-29")),
+    mixing(offer(["A", "B"], percent_off(5, packs: 4), "2026-12-10", "2026-12-20")),
+  ]
+
+  more = `"checkout": {"max_packs": 3},` + groups_field([group("Cremas", ["A", "B"], [])])
+  input = catalog_of([cream_at("A", 120), cream_at("B", 40)], offers, more)
+  stdout = `
+    Labels for 2027-01-07
+
+    == Cremas ==
+
+    A  Crema A
+      | $120.00 · $120.00 por 100 ml
+      | 3 por $240.00 (antes $360.00) · $80.00 por 100 ml
+      | 3x2
+      | Vigencia hasta el 29/02/2028
+
+    B  Crema B
+      | $40.00 · $40.00 por 100 ml
+      | 3 por $80.00 (antes $120.00) · $26.67 por 100 ml
+      | 3x2
+      | Vigencia hasta el 29/02/2028
+
+    == Headlines ==
+
+    Cremas
+      | Cremas: 3x2, en piezas del mismo producto
+      no mixed headline: another mixing offer ran in the lookback
+      | Vigencia hasta el 29/02/2028
+
+    False claims: 0 of 0
+
+    `
+
+  with_tool(() => {
+    expect run_command("-", input: input) == CommandResult { stdout }
+  })
+}
+
+test "--json ends a product or a group with valid_until, if it prints a day" with scenarios {
+  offers = [offer(["A"], percent_off(20), until: "2027-01-31"), offer(["B"], percent_off(10))]
+  groups = groups_field([group("Todo", ["A", "B"], []), group("Pies", ["B"], [])])
+  input = catalog_of([cream_at("A", 100), cream_at("B", 50)], offers, groups)
+  report = `
+    {"date":"2027-01-07","categories":[{"name":"Cremas","basis":"100 ml","decimals":2,"products":[
+    {"sku":"A","name":"Crema A",
+    "label":["$80.00 (antes $100.00) · $80.00 por 100 ml","20% de descuento",
+    "Vigencia hasta el 31/01/2027"],
+    "prices":[{"packs":1,"total":80.00,"before":100.00,"unit_price":"80.00"}],
+    "claims":[{"type":"percent_off","percent":20,"packs":1}],
+    "findings":[],"short_history":false,"valid_until":"2027-01-31"},
+    {"sku":"B","name":"Crema B",
+    "label":["$45.00 (antes $50.00) · $45.00 por 100 ml","10% de descuento"],
+    "prices":[{"packs":1,"total":45.00,"before":50.00,"unit_price":"45.00"}],
+    "claims":[{"type":"percent_off","percent":10,"packs":1}],
+    "findings":[],"short_history":false}]}],
+    "groups":[{"name":"Todo","headline":"Todo: 10% de descuento en cada producto",
+    "deal":{"type":"percent_off","percent":10,"packs":1},
+    "without_saving":[],"findings":[],"valid_until":"2027-01-31"},
+    {"name":"Pies","headline":"Pies: 10% de descuento en cada producto",
+    "deal":{"type":"percent_off","percent":10,"packs":1},
+    "without_saving":[],"findings":[]}],
+    "advertised_claims":0,"false_claims":0}
+    `
+
+  stdout = json.pretty(report.replace("\n", "")) + "\n"
+  with_tool(() => {
+    expect run_command("--json -", input: input) == CommandResult { stdout }
+  })
+}

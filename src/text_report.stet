@@ -4,7 +4,7 @@ import ./banners { Banner }
 import ./contents { Measure }
 import ./findings { Finding, banner_findings, label_findings }
 import ./labels { Label }
-import ./wording { headline_text, label_text, mixed_text }
+import ./wording { headline_text, label_text, mixed_text, valid_until_text }
 
 fn add_finding(edit report: Text, finding: Finding) {
   report.add("  {finding.outcome.name}: \"{finding.advertised}\"")
@@ -40,6 +40,7 @@ fn add_banner(edit report: Text, banner: Banner) {
     none => ""
   })
 
+  if banner.valid_until is some(date) { report.add("  | {valid_until_text(date)}\n") }
   for finding in banner_findings(banner) { add_finding(edit report, finding) }
 }
 
