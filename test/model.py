@@ -94,6 +94,13 @@ def random_offers(rng, skus, max_packs):
                 began = ends + rng.choice([0, 2, 15])
                 terms = running["terms"] if rng.random() < 0.8 else None
                 offers.append(offer(rng.choices(sharing, k=2), began, ends, terms))
+            # So does each later one, which may have no end.
+            ends = (TODAY - date.fromisoformat(running["until"] or str(TODAY))).days
+            for _ in range(rng.choice([0, 0, 1, 3])):
+                began = min(ends - rng.choice([-4, 1, 1, 1, 2]), -1)
+                ends = began - rng.choice([0, 2, 15])
+                terms = running["terms"] if rng.random() < 0.8 else None
+                offers.append(offer(rng.choices(sharing, k=2), began, ends if rng.random() < 0.85 else None, terms))
     offers.append(offer(rng.sample(skus, 3) + ["DISCONTINUED"], 25, rng.choice([1, 10])))
     offers.append(offer(rng.sample(skus, 3), -1, rng.choice([None, -3])))
     rng.shuffle(offers)
@@ -149,7 +156,8 @@ def mixing_catalog(rng):
             offer["skus"] = [sku for sku in offer["skus"] if sku not in skus]
         if set_size(offer["terms"]) > 1:
             offer["mix"] = rng.random() < 0.3
-    offers.append({"skus": skus, "from": days_ago(5), "until": None, "terms": terms, "mix": rng.random() < 0.95})
+    offers.append({"skus": skus, "from": days_ago(5), "until": rng.choice([None, days_ago(-3)]),
+                   "terms": terms, "mix": rng.random() < 0.95})
     if rng.random() < 0.3:  # It's renewed for some of them, or ran until a day before.
         offers.append({"skus": rng.sample(skus, 2), "from": days_ago(12), "until": days_ago(rng.choice([6, 6, 7])),
                        "terms": terms, "mix": rng.random() < 0.7})
@@ -184,6 +192,16 @@ def offers_on(offers, sku, day):
 
 def running_offer(offers, sku):
     return next(iter(offers_on(offers, sku, 0)), None)
+
+
+def last_day(offers, sku):
+    """Walks on from today while the running offer's terms last. Once past every date, they never end."""
+    if running := running_offer(offers, sku):
+        latest = date.fromisoformat(max(o["until"] or o["from"] for o in offers))
+        for ahead in range((latest - TODAY).days + 1):
+            if all(o["terms"] != running["terms"] for o in offers_on(offers, sku, -ahead - 1)):
+                return days_ago(-ahead)
+    return None
 
 
 def set_size(deal):
@@ -239,6 +257,7 @@ class Product:
             other.get("mix") and not (offer and other["terms"] == offer["terms"] and day <= began)
             for day in filter(price_on, range(window + 1)) for other in offers_on(catalog["offers"], entry["sku"], day))
         self.running, self.shelf_price, self.rounded = offer, price_on(0), rounded
+        self.last_day = last_day(catalog["offers"], entry["sku"])
         self.has_short_history = price_on(window) is None
         self.entry, self.set_size = entry, set_size(offer["terms"]) if offer else 1
         self.offer = offer and offer["terms"]
@@ -462,13 +481,22 @@ def check_pack_finding(finding, percent, bigger, smaller, products, basis):
             f"than {small} × {smaller.entry['sku']} for ${two_places(smaller.paid[small])}")
 
 
+def valid_until_line(report):
+    assert list(report)[-1] == "valid_until" and report["valid_until"] >= str(TODAY), report
+    return f"Vigencia hasta el {date.fromisoformat(report['valid_until']):%d/%m/%Y}"
+
+
 def check_label(report, product, products, decimals, basis):
     """Returns the true and the printed unit price of each of the label's baskets."""
     assert (report["name"], report["short_history"]) == (product.entry["name"], product.has_short_history)
     size_of_basis, unit = BASES[basis]
     assert unit == product.unit
     unit_prices, prices, deals = [], [], []
-    for line in report["label"]:
+    lines = list(report["label"])
+    if "valid_until" in report:
+        last_line = lines.pop()
+        assert last_line == valid_until_line(report), last_line
+    for line in lines:
         if m := re.fullmatch(rf"(?:(\d+) por )?\$(\S+)(?: \(antes \$(\S+)\))? · \$(\S+) por {basis}", line):
             n = int(m[1] or 1)
             assert pesos(m[2]) == product.paid[n], line
@@ -487,6 +515,7 @@ def check_label(report, product, products, decimals, basis):
             assert product.keeps(deals[-1]) and not fresh_price(deals[-1], [product]), line
     assert [price["packs"] for price in prices] == sorted({1, product.set_size})
     assert (report["prices"], report["claims"]) == (prices, deals), "the figures differ from the text"
+    assert report.get("valid_until") == (product.last_day if deals else None), report
 
     claims = product.entry["claims"]
     for finding, deal in zip(report["findings"][:len(claims)], claims, strict=True):
@@ -551,6 +580,8 @@ def check_group(report, group, members):
     assert report.get("deal") == deal == strongest(members), deal
     assert report["without_saving"] == [member.entry["sku"] for member in members
                                         if not deal and all(member.paid[n] >= member.before[n] for n in member.baskets)]
+    last_days = [member.last_day for member in members if member.last_day]
+    assert report.get("valid_until") == (min(last_days) if deal and last_days else None), report
     return deal["type"] if deal else "no headline"
 
 
@@ -580,6 +611,8 @@ def text_of(report):
             lines.append(f"  | {group['mixed_headline']}")
         if "no_mixed_headline" in group:
             lines.append(f"  no mixed headline: {group['no_mixed_headline']}")
+        if "valid_until" in group:
+            lines.append(f"  | {valid_until_line(group)}")
         lines += finding_lines(group["findings"])
     return "\n".join(lines + ["", f"False claims: {report['false_claims']} of {report['advertised_claims']}", ""])
 
@@ -612,7 +645,10 @@ def check(catalog):
     assert (report["date"], report["advertised_claims"]) == (catalog["date"], len(outcomes))
     assert report["false_claims"] == len(outcomes) - outcomes.count("holds")
     assert exit_code == (report["false_claims"] > 0)
-    return outcomes + headlines + [finding.get("reason") for finding in findings]
+    renewals = ["extended" if product.last_day else "made endless" for product in products.values()
+                if product.running and product.last_day != product.running["until"]]
+    dated = ["dated group" for group in report["groups"] if "valid_until" in group]
+    return outcomes + headlines + renewals + dated + [finding.get("reason") for finding in findings]
 
 
 def check_seeds(make_catalog, count):
@@ -632,7 +668,9 @@ assert min(counts.values()) > 1000, counts
 assert seen.count(STALE) > 200, seen.count(STALE)
 headlines = {kind: seen.count(kind) for kind in ("percent_off", "amount_off", "second_item", "buy_pay", "no headline")}
 assert min(headlines.values()) > 20, headlines
-print(counts, headlines)
+last_days = {kind: seen.count(kind) for kind in ("extended", "made endless", "dated group")}
+assert min(last_days.values()) > 50, last_days
+print(counts, headlines, last_days)
 
 seen = check_seeds(mixing_catalog, 300)
 kinds = [f"mixed {kind}" for kind in ("percent_off", "amount_off", "second_item", "buy_pay", "price")]
