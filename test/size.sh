@@ -3,8 +3,9 @@
 set -eu
 
 # Each product is 15% off now, and was m% off in month m, for the first $1 months of last year.
+# If there's a $2, the 15% is entered a day at a time, from 7 January until that day.
 catalog() {
-  awk -v n=50000 -v months="$1" '
+  awk -v n=50000 -v months="$1" -v last="${2:-0}" '
     function skus() {
       printf "\"skus\": ["
       for (i = 0; i < n; i++) printf "%s\"P%d\"", i ? "," : "", i
@@ -25,7 +26,11 @@ catalog() {
         printf "\"better_value_than\": [{\"sku\": \"P0\"}]}\n"
       }
       printf "], \"offers\": ["
-      offer("\"from\": \"2027-01-01\"", 15)
+      offer("\"from\": \"2027-01-01\"" (last ? ", \"until\": \"2027-01-07\"" : ""), 15)
+      for (d = last; d > 7; d--) {
+        printf ","
+        offer(sprintf("\"from\": \"2027-01-%02d\", \"until\": \"2027-01-%02d\"", d, d), 15)
+      }
       for (m = 1; m <= months; m++) {
         printf ","
         offer(sprintf("\"from\": \"2026-%02d-01\", \"until\": \"2026-%02d-28\"", m, m), m)
@@ -50,6 +55,10 @@ check() {
 
 check 0 14%
 check 12 3%
+
+# Every label, and the group, gives the day of the last of 24 renewals.
+catalog 0 31 > catalog.json
+[ "$("$PROGRAM" catalog.json | grep -cxF '  | Vigencia hasta el 31/01/2027')" = 50001 ]
 
 # One group of $1 differently priced products, with $2 for the price of $3, which they may mix.
 mixing_catalog() {
