@@ -258,6 +258,40 @@ pub proof fn before_is_never_inflated(
   }
 }
 
+// A last day hasn't passed, and a customer who comes on any day up to it finds today's terms.
+pub proof fn offer_lasts_until_last_day(
+  pricing: Pricing,
+  entry: ProductEntry,
+  file: CatalogFile,
+  last_day: Date,
+  visit: Date,
+) {
+  require is_pricing_of(pricing, entry, file), pricing.last_day == last_day
+
+  claim file.date.day_number() <= last_day.day_number()
+  claim if file.date.day_number() <= visit.day_number() <= last_day.day_number() {
+    any offer in file.offers {
+      applies_to(offer, entry.sku, visit) and pricing.offer == offer.terms
+    }
+  } by {
+    prove any run in runs_on(entry.sku, file.offers) {
+      pricing.offer == run.terms and run.covers(visit.day_number())
+    } by {
+      prove every offer in file.offers {
+        if applies_to(offer, entry.sku, file.date) {
+          lookback_of(entry, offer.terms, file).had_offer(offer.terms, visit.day_number())
+        }
+      } by {
+        prove runs_on(entry.sku, file.offers).has(offer.run())
+      }
+    }
+
+    prove every run in runs_on(entry.sku, file.offers) {
+      any offer in file.offers { offer.skus.has(entry.sku) and offer.run() == run }
+    }
+  }
+}
+
 spec fn is_pack_of(pack: Pack, entry: ProductEntry, file: CatalogFile) -> Bool {
   pack.name == entry.name
     and pack.parts == entry.contents.parts()
