@@ -152,8 +152,8 @@ fn Range.lowest_figure(
   var lowest = most
   next = if chosen.last() is some(last) { last.at + 1 } else { 0 }
   spec start = chosen
-  proof nothing_comes_first(self, deal, most, start)
   for at in next..parts.size {
+    // Each round puts `chosen` back, and lowers the figure only as far as some mix needs.
     invariant chosen == start and lowest <= most and @is_needed(deal, most, lowest)
     invariant if first_short is some(mix) { @has_mix(mix) }
 

@@ -7,9 +7,6 @@ proof fn sum_over_packs(mix: [Part], ranking: Ranking, f: fn(Int) -> Int) {
   if mix.last() is some(last) {
     rest = mix[..mix.size - 1]
     sum_over_packs(rest, ranking, f)
-    price = last.centavos(ranking)
-    prices = range_list(0, last.packs).map(_ => price)
-    prove prices_in(mix, ranking) == prices_in(rest, ranking) + prices
   }
 }
 

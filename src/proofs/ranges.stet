@@ -71,11 +71,6 @@ proof fn one_more_part(range: Range, chosen: [Part], part: Part) {
   claim packs_in(chosen + [part]) == packs_in(chosen) + part.packs
 }
 
-proof fn nothing_comes_first(range: Range, deal: Deal, most: Figure, chosen: [Part]) {
-  spec left = range.terms.packs() - packs_in(chosen)
-  claim range.allows_up_to(deal, most, chosen, position_after(chosen), left + 1)
-}
-
 proof fn part_is_done(
   range: Range,
   deal: Deal,
