@@ -15,10 +15,15 @@ the input is wrong or the output can't be written. In the report, customers see 
     SH-1000  Shampoo Herbal 1 l
       | $171.75 (antes $199.00) · $17.18 por 100 ml
       | 13% de descuento
+      | Vigencia hasta el 31/01/2027
       corrected: "25% de descuento" becomes "13% de descuento"
         1 × SH-1000 costs $171.75 against $199.00 before, which saves $27.25 (13.69%)
       withdrawn: "Cuesta menos por 100 ml que Shampoo Herbal 400 ml"
         1 × SH-1000 for $171.75 is no cheaper per unit than 4 × SH-400 for $269.97
+
+A label with a deal gives its offer's last day, if it has one, counting the renewals that are already
+entered. A group with a headline gives the earliest among its products. In JSON, that day is also
+`valid_until`. It only says when the offer ends: prices and deals are tested for the catalog's date.
 
 If one offer lets customers mix a group's products, the group also gets a mixed headline:
 
@@ -127,10 +132,17 @@ code. Apart from a headline's ending, they stop where a figure is turned into te
 - With the same exceptions, a mixed claim for the offer's packs is kept if it's true and isn't stale.
   Otherwise it's corrected or withdrawn as other claims are. Any other mixed claim is withdrawn.
 
+**Last days**
+- A product's last day is never before the catalog's date. Its running offer's terms apply to it on
+  every day up to then, and not on the day after. It has none only if no offer is running, or those
+  terms never stop.
+- A label has that day just if it has a deal. A group has a day just if it has a headline and some
+  product with a last day, and it's the earliest of those.
+
 **The website's figures**
-- What `--json` encodes has every product and group. Its totals, "before" totals, label deals and
-  headline deals are the ones above. A group's true or corrected claim is worded as a headline is,
-  and a mixed one as a mixed headline is.
+- What `--json` encodes has every product and group. Its totals, "before" totals, label deals,
+  headline deals and `valid_until` days are the ones above. A group's true or corrected claim is
+  worded as a headline is, and a mixed one as a mixed headline is.
 
 The program's own arithmetic and indexes can't fail, apart from its two counts of claims. Those, and
 three lookups that can't miss, are checked at run time.
@@ -140,7 +152,8 @@ three lookups that can't miss, are checked at run time.
 - Decoding the catalog and its defaults, and which catalogs are accepted or refused.
 - Which names count as the same, for a category and for the pack that a comparison names.
 - Writing figures as Spanish, as the text report and as JSON. That includes a unit price's digits
-  and the basis that's printed beside it.
+  and the basis that's printed beside it, and that the "Vigencia" line is in its place and gives the
+  same day as `valid_until`.
 - That a headline keeps "3x2" or "2.ª pieza" when no percentage says more.
 - The outcome and the reason in each finding, including which mix is the first to fall short, and
   the warning about a short history.
