@@ -10,7 +10,8 @@ for the digital team are in English.
     tmp/main - < examples/enero.json
 
 It exits with 0 if every advertised claim is true, 1 if any is false (as in this example), and 2 if
-the input is wrong or the output can't be written. In the report, customers see the lines after `|`:
+the input is wrong or the output can't be written. A mixed claim that can't be tested counts as
+false. In the report, customers see the lines after `|`:
 
     SH-1000  Shampoo Herbal 1 l
       | $171.75 (antes $199.00) · $17.18 por 100 ml
@@ -67,8 +68,13 @@ or a mixed claim needs at least 2.
 
 ## What's proved
 
-The proofs run from the decoded catalog, if it's accepted, to the figures in the report and the exit
-code. Apart from a headline's ending, they stop where a figure is turned into text.
+The proofs start from a catalog that's been decoded and accepted. They cover the figures that are
+worked out from it, and the exit code. Turning those figures into printed lines is only tested, apart
+from the wording under "The website's figures".
+
+Prices, deals and comparisons are proved for the catalog's date only, even if a later "Vigencia" day
+is printed under them. Except under "Mixing", a basket holds one product, and at most `max_packs` of
+it.
 
 **Nothing is left out**
 - Every product gets a label, in the one category with its name, and every group has just the
@@ -82,67 +88,73 @@ code. Apart from a headline's ending, they stop where a figure is turned into te
 - A basket costs the shelf price of its packs, less what its kind of offer takes off each complete
   set. That's rounded once, to the checkout's step and in its direction. No offer but a fixed price
   can make a basket dearer.
-- With an offer running, a "before" total is the lowest that the same packs cost on any day from
-  `lookback_days` before it began up to the catalog's date, at that day's shelf price or under
-  another offer, and they did cost that on one of those days. A renewed offer began on its first
-  day, and an offer only counts against itself if the product had no price before it.
+- With an offer running, a "before" total is the lowest that the same packs cost on any day of the
+  lookback, at that day's shelf price or under another offer. The lookback runs from `lookback_days`
+  before the offer began up to the catalog's date. Renewing an offer doesn't change when it began.
+- If a product had no price before its offer began, its total with that offer counts as a "before"
+  total too, so nothing is saved.
 
-**Claims**
-- Every deal on a label is delivered by the rounded total of every qualifying basket, and a group's
-  headline and corrected claims are delivered for every product in it. A basket holds one product,
-  and at most `max_packs` of it.
+**Claims, other than mixed ones**
+- Every deal on a label is delivered by the rounded total of any whole number of its sets, such as 3,
+  6 or 9 packs for a 3x2. So are a group's headline and printed claims, for every product in it.
 - No label or group prints a stale price, which is a whole `round_to` step or more above the lowest
   that holds for its packs. It counts as false, and is corrected to that price, at least $0.01.
 - Any other claim is called false only if it is. A true one is kept, and a false one is weakened no
   more than it has to be, keeping its kind and its number of packs. Failing that, it's withdrawn.
-- A bigger pack's printed claim holds however many of either pack are bought at once, offers
-  included.
+- A bigger pack's printed claim holds for any basket of it against any basket of the smaller pack,
+  offers included. What either pack would cost in a mix isn't compared.
 
 **Unit prices**
 - A pack's contents are converted exactly to the basis of its category.
 - Within a category, printed unit prices compare just as the true ones do, ties included. Each is
   its basket's true unit price rounded up, and fewer decimals (down to two) wouldn't keep the order.
 
-**Headlines**
+**Headlines, other than mixed ones**
 - If any deal is true of every product, there's a headline. If there's none, the products that are
   named are just those that save nothing on any basket.
-- A headline asks for no more packs than the checkout sells, or than it takes to complete a set of
-  every offer and save a centavo a set. No true deal of its kind and number of packs promises more,
-  though one of another kind may. One in pesos asks for the fewest packs that it can.
-- If every offer is an amount off the same packs, and some pesos hold for those, the headline is the
-  most that do, unless a true percentage within that limit comes to more on some product.
-- Otherwise no true percentage within that limit beats the headline, and a tie between percentages
+- A headline has a limit on packs. It asks for no more than the checkout sells, or than it takes to
+  complete a set of every offer and save a centavo a set.
+- No true deal of its kind and number of packs promises more, though one of another kind may.
+- If every offer is an amount off the same number of packs, the headline is the most pesos that hold
+  for those packs, if any do. A true percentage within the limit wins only if it comes to more on
+  some product.
+- Otherwise no true percentage within the limit beats the headline, and a tie between percentages
   goes to the fewest packs.
-- A saving of under 1% is given in pesos.
-- It says "3x2" or "2.ª pieza" only if every offer is of that kind. If it needs several packs, it
-  ends with ", en piezas del mismo producto".
+- A saving of under 1% is given in pesos. A headline in pesos asks for the fewest packs that it can.
+- It says "3x2" or "2.ª pieza" only if every offer is of that kind.
 
 **Mixing**
 - A group can mix just if it has two or more products and one running mixing offer has them all.
 - A mix costs its shelf prices, less what the offer takes off their sum or off the cheapest packs,
-  rounded once. Its "before" total is the sum of the lowest that each product's packs cost in that
-  product's lookback, rounded once. That's never more than they'd have cost together on any of those
-  days, with offers on single products included.
+  rounded once.
+- A mix's "before" total adds up the lowest that each product's packs cost in that product's own
+  lookback, earlier offers included, and is rounded once.
 - If another mixing offer counts toward any product's "before" totals, no mixed deal is printed.
 - A mixed headline or printed mixed claim is true of each product alone, is delivered by the rounded
-  total of every mix of one set, and is never a stale price.
-- Unless another mixing offer or the number of mixes rules it out, the mixed headline is the
-  strongest true deal of the offer's kind, other than "2.ª pieza con 1%", or else the highest
-  percentage, or else the most pesos. There's none only if none of those is true.
-- With the same exceptions, a mixed claim for the offer's packs is kept if it's true and isn't stale.
-  Otherwise it's corrected or withdrawn as other claims are. Any other mixed claim is withdrawn.
+  total of every mix of one set, and is never a stale price. On a mix, "2.ª pieza" and "3x2" promise
+  their discount on the packs with the lowest "before" prices.
+- Unless another mixing offer or the number of mixes rules it out, a group that can mix has its
+  mixes tested. Its mixed headline is then the strongest true deal of the offer's kind, other than
+  "2.ª pieza con 1%", or else the highest percentage, or else the most pesos. There's none only if
+  none of those is true.
+- In such a group, a mixed claim for the offer's packs is kept if it's true and isn't stale, and is
+  otherwise corrected or withdrawn as other claims are. Any other mixed claim is withdrawn and counts
+  as false, even if the checkout would deliver it.
 
 **Last days**
-- A product's last day is never before the catalog's date. Its running offer's terms apply to it on
-  every day up to then, and not on the day after. It has none only if no offer is running, or those
-  terms never stop.
-- A label has that day just if it has a deal. A group has a day just if it has a headline and some
-  product with a last day, and it's the earliest of those.
+- A product's last day is never before the catalog's date. The catalog has an offer on it with
+  today's terms for every day up to then, and none for the day after. That offer may stop mixing
+  sooner, or clash with another one.
+- A product has no last day only if no offer is running, or those terms never stop.
+- A label with a deal has its product's last day, and a group with a headline has the earliest of its
+  products' last days. No other label or group has one.
 
 **The website's figures**
 - What `--json` encodes has every product and group. Its totals, "before" totals, label deals,
-  headline deals and `valid_until` days are the ones above. A group's true or corrected claim is
-  worded as a headline is, and a mixed one as a mixed headline is.
+  headline deals and `valid_until` days are the ones above.
+- There, a group's true or corrected claim is worded as a headline is, and a mixed one as a mixed
+  headline is. If a headline needs several packs and isn't mixed, it ends with ", en piezas del mismo
+  producto".
 
 The program's own arithmetic and indexes can't fail, apart from its two counts of claims. Those, and
 three lookups that can't miss, are checked at run time.
@@ -167,4 +179,4 @@ usually mixes.
 
 test/size.sh runs 50,000 products, which takes about a second, or a few with a year of monthly offers
 on each. It also runs the largest groups that can mix. Each mixed deal is tried on every mix, which
-takes under a second for a 3x2 across 500 products, and about 6 s for 45,000,000 mixes of 38 packs.
+takes about a second for a 3x2 across 500 products, and about 6 s for 45,000,000 mixes of 38 packs.
