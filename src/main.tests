@@ -1406,3 +1406,207 @@ test "--json ends a product or a group with valid_until, if it prints a day" wit
     expect run_command("--json -", input: input) == CommandResult { stdout }
   })
 }
+
+// A product whose shelf price goes from $100 to this on that day.
+fn repriced(sku: Str, from: Str, price: Price) -> Text {
+  cream(sku, [], [("2026-01-01", 100), (from, price)])
+}
+
+test "a last day comes before the shelf price rises or falls" with scenarios {
+  products = [
+    repriced("A", "2027-01-15", 130),
+    repriced("B", "2027-01-20", 90),
+    cream("C", [], [("2026-01-01", 100), ("2027-01-10", 100), ("2027-02-10", 120)]),
+    repriced("D", "2027-01-08", 70),
+    cream("E"),
+  ]
+
+  offers = [
+    offer(["A", "C"], percent_off(20), until: "2027-01-31"),
+    offer(["B", "E"], percent_off(20)),
+    offer(["D"], fixed_price(80), until: "2027-01-31"),
+  ]
+
+  groups = groups_field([group("Manos", ["C", "B"], []), group("Pies", ["E", "C"], [])])
+  input = catalog_of(products, offers, groups)
+  stdout = `
+    Labels for 2027-01-07
+
+    == Cremas ==
+
+    A  Crema A
+      | $80.00 (antes $100.00) · $80.00 por 100 ml
+      | 20% de descuento
+      | Vigencia hasta el 14/01/2027
+
+    B  Crema B
+      | $80.00 (antes $100.00) · $80.00 por 100 ml
+      | 20% de descuento
+      | Vigencia hasta el 19/01/2027
+
+    C  Crema C
+      | $80.00 (antes $100.00) · $80.00 por 100 ml
+      | 20% de descuento
+      | Vigencia hasta el 31/01/2027
+
+    D  Crema D
+      | $80.00 (antes $100.00) · $80.00 por 100 ml
+      | 20% de descuento
+      | Vigencia hasta el 07/01/2027
+
+    E  Crema E
+      | $80.00 (antes $100.00) · $80.00 por 100 ml
+      | 20% de descuento
+
+    == Headlines ==
+
+    Manos
+      | Manos: 20% de descuento en cada producto
+      | Vigencia hasta el 19/01/2027
+
+    Pies
+      | Pies: 20% de descuento en cada producto
+      | Vigencia hasta el 31/01/2027
+
+    False claims: 0 of 0
+
+    `
+
+  with_tool(() => {
+    expect run_command("-", input: input) == CommandResult { stdout }
+  })
+}
+
+// Makes a cream 200 ml, and advertises this comparison for it.
+fn doubled(product: Str, comparison: Str) -> Text {
+  product
+    .replace(`"amount": 100`, `"amount": 200`)
+    .replace(`"claims"`, "\"better_value_than\": [{comparison}], \"claims\"")
+}
+
+test "a label's last day comes before a printed comparison's pack changes" with scenarios {
+  products = [
+    doubled(cream("A"), `{"sku": "S", "percent": 30}`),
+    doubled(cream_at("B", 200), `{"sku": "S"}`),
+    doubled(cream("C"), `{"sku": "S"}`),
+    cream_at("S", 60),
+  ]
+
+  offers = [
+    offer(["A", "B"], percent_off(20), until: "2027-01-31"),
+    offer(["S"], percent_off(50), "2027-01-15", "2027-01-31"),
+  ]
+
+  input = catalog_of(products, offers, groups_field([group("Grandes", ["A", "B"], [])]))
+  stdout = `
+    Labels for 2027-01-07
+
+    == Cremas ==
+
+    A  Crema A
+      | $80.00 (antes $100.00) · $40.00 por 100 ml
+      | 20% de descuento
+      | Cuesta 30% menos por 100 ml que Crema S
+      | Vigencia hasta el 14/01/2027
+      holds: "Cuesta 30% menos por 100 ml que Crema S"
+
+    B  Crema B
+      | $160.00 (antes $200.00) · $80.00 por 100 ml
+      | 20% de descuento
+      | Vigencia hasta el 31/01/2027
+      withdrawn: "Cuesta menos por 100 ml que Crema S"
+        1 × B for $160.00 is no cheaper per unit than 1 × S for $60.00
+
+    C  Crema C
+      | $100.00 · $50.00 por 100 ml
+      | Cuesta menos por 100 ml que Crema S
+      holds: "Cuesta menos por 100 ml que Crema S"
+
+    S  Crema S
+      | $60.00 · $60.00 por 100 ml
+
+    == Headlines ==
+
+    Grandes
+      | Grandes: 20% de descuento en cada producto
+      | Vigencia hasta el 31/01/2027
+
+    False claims: 1 of 3
+
+    `
+
+  with_tool(() => {
+    expect run_command("-", input: input) == CommandResult { exit_code: 1, stdout }
+  })
+}
+
+test "a group's last day comes before it stops mixing" with scenarios {
+  products = [cream_at("A", 100), cream_at("B", 60), cream_at("C", 40), cream_at("D", 20)]
+  offers = [
+    mixing(offer(["A", "B", "C", "D"], buy_pay(2, 1), until: "2027-01-14")),
+    mixing(offer(["A", "B"], buy_pay(2, 1), "2027-01-15", "2027-01-24")),
+    mixing(offer(["C", "D"], buy_pay(2, 1), "2027-01-15", "2027-01-31")),
+    offer(["A", "B"], buy_pay(2, 1), "2027-01-25", "2027-01-31"),
+  ]
+
+  groups = groups_field([
+    group("Manos", ["A", "B"], []),
+    group("Pies", ["C", "D"], []),
+    group("Piel", ["B", "C"], []),
+  ])
+
+  input = catalog_of(products, offers, groups)
+  stdout = `
+    Labels for 2027-01-07
+
+    == Cremas ==
+
+    A  Crema A
+      | $100.00 · $100.00 por 100 ml
+      | 2 por $100.00 (antes $200.00) · $50.00 por 100 ml
+      | 2x1
+      | Vigencia hasta el 31/01/2027
+
+    B  Crema B
+      | $60.00 · $60.00 por 100 ml
+      | 2 por $60.00 (antes $120.00) · $30.00 por 100 ml
+      | 2x1
+      | Vigencia hasta el 31/01/2027
+
+    C  Crema C
+      | $40.00 · $40.00 por 100 ml
+      | 2 por $40.00 (antes $80.00) · $20.00 por 100 ml
+      | 2x1
+      | Vigencia hasta el 31/01/2027
+
+    D  Crema D
+      | $20.00 · $20.00 por 100 ml
+      | 2 por $20.00 (antes $40.00) · $10.00 por 100 ml
+      | 2x1
+      | Vigencia hasta el 31/01/2027
+
+    == Headlines ==
+
+    Manos
+      | Manos: 2x1, en piezas del mismo producto
+      | Manos: 2x1 al combinar 2 piezas; se descuenta lo de menor precio
+      | Vigencia hasta el 24/01/2027
+
+    Pies
+      | Pies: 2x1, en piezas del mismo producto
+      | Pies: 2x1 al combinar 2 piezas; se descuenta lo de menor precio
+      | Vigencia hasta el 31/01/2027
+
+    Piel
+      | Piel: 2x1, en piezas del mismo producto
+      | Piel: 2x1 al combinar 2 piezas; se descuenta lo de menor precio
+      | Vigencia hasta el 14/01/2027
+
+    False claims: 0 of 0
+
+    `
+
+  with_tool(() => {
+    expect run_command("-", input: input) == CommandResult { stdout }
+  })
+}
