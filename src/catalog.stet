@@ -292,6 +292,24 @@ pub proof fn offer_lasts_until_last_day(
   }
 }
 
+// Nor does that customer find another shelf price, or a second offer.
+pub proof fn price_lasts_until_last_day(
+  pricing: Pricing,
+  entry: ProductEntry,
+  file: CatalogFile,
+  visit: Date,
+) {
+  spec day = visit.day_number()
+
+  require is_pricing_of(pricing, entry, file)
+  require file.date.day_number() < day <= (pricing.last_day?.day_number() else day)
+
+  claim was_price_on(entry.prices, pricing.shelf_price, day)
+  claim every offer in file.offers {
+    if applies_to(offer, entry.sku, visit) { pricing.offer == offer.terms }
+  }
+}
+
 spec fn is_pack_of(pack: Pack, entry: ProductEntry, file: CatalogFile) -> Bool {
   pack.name == entry.name
     and pack.parts == entry.contents.parts()

@@ -30,6 +30,13 @@ pub fn Label.valid_until(self) -> Date? {
   claim result is none or result == @product.pack.pricing.last_day
   claim (result is none) == (@claims.is_empty() or @product.pack.pricing.last_day is none)
 
+  // No comparison outlasts the pack that it names.
+  claim every verdict in @pack_verdicts {
+    if not @claims.is_empty() and verdict.printed?.smaller.pricing.last_day is some(last) {
+      result is some(date) and date.day_number() <= last.day_number()
+    }
+  }
+
   if @claims.is_empty() { none } else { @product.pack.pricing.last_day }
 }
 

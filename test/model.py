@@ -2,6 +2,7 @@
 """Reads the built program's Spanish as a customer would, and checks it against a slow model of the
 checkout in exact fractions. The catalogs are random, from fixed seeds."""
 import bisect
+import functools
 import itertools
 import json
 import math
@@ -24,6 +25,7 @@ UNITS = {"g": (1, "g"), "kg": (1000, "g"), "ml": (1, "ml"), "l": (1000, "ml"),
 BASES = {"100 g": (100, "g"), "100 ml": (100, "ml"), "metro": (1, "m"), "pieza": (1, "piece"), "dosis": (1, "dose")}
 
 
+@functools.cache
 def days_ago(days):
     return str(TODAY - timedelta(days))
 
@@ -183,6 +185,11 @@ def mixing_catalog(rng):
         price = max(member.paid[packs] for member in members) + members[0].step + F(rng.randint(-1, 1), 100)
         if 0 < price <= 10_000_000:
             group["mixed_claims"].append({"type": "price", "price": float(price), "packs": packs})
+    if running_offer(offers, skus[0])["until"]:  # Its renewals may split the range, or stop mixing.
+        for began, ends in [(-4, -5), (-6, rng.choice([None, -9]))][:rng.randint(0, 2)]:
+            cut = rng.choice([0, 0, 1, 2])
+            offers += [{"skus": part, "from": days_ago(began), "until": ends and days_ago(ends),
+                        "terms": terms, "mix": rng.random() < 0.7} for part in (skus[:cut], skus[cut:])]
     return catalog
 
 
@@ -204,6 +211,10 @@ def last_day(offers, sku):
     return None
 
 
+def can_mix(offers, skus, day):
+    return len(skus) > 1 and any(o.get("mix") and set(skus) <= set(o["skus"]) for o in offers_on(offers, skus[0], day))
+
+
 def set_size(deal):
     return 2 if deal["type"] == "second_item" else deal.get("buy") or deal["packs"]
 
@@ -222,9 +233,11 @@ def cost_under(deal, packs, price):
 
 
 class Product:
-    def __init__(self, entry, catalog):
+    """A product as it's sold today, or that many days ahead."""
+
+    def __init__(self, entry, catalog, ahead=0):
         def price_on(day):
-            earlier = [(p["from"], p["price"]) for p in entry["prices"] if p["from"] <= days_ago(day)]
+            earlier = [(p["from"], p["price"]) for p in entry["prices"] if p["from"] <= days_ago(day - ahead)]
             return pesos(max(earlier)[1]) if earlier else None
 
         def rounded(amount):
@@ -232,8 +245,11 @@ class Product:
             rule = {"up": math.ceil, "down": math.floor, "nearest": lambda x: math.floor(x + F(1, 2))}
             return rule[checkout["rounding"]](amount / step) * step
 
+        def running_on(day):
+            return offers_on(catalog["offers"], entry["sku"], day - ahead)
+
         def terms_on(day):
-            return [o["terms"] for o in offers_on(catalog["offers"], entry["sku"], day)]
+            return [o["terms"] for o in running_on(day)]
 
         def exact(n, price, terms):
             return cost_under(terms, n, price) if terms else n * price
@@ -242,7 +258,8 @@ class Product:
             return rounded(exact(n, price, terms))
 
         checkout, contents = catalog["checkout"], entry["contents"]
-        offer = running_offer(catalog["offers"], entry["sku"])
+        assert len(running_on(0)) <= 1, f"{entry['sku']} has no one price on {days_ago(-ahead)}"
+        offer = next(iter(running_on(0)), None)
         began = 0  # Days are counted back from today.
         while offer and offer["terms"] in terms_on(began + 1):
             began += 1
@@ -255,11 +272,11 @@ class Product:
                     sales.append((price_on(day), terms))
         self.had_other_mixing_offer = any(
             other.get("mix") and not (offer and other["terms"] == offer["terms"] and day <= began)
-            for day in filter(price_on, range(window + 1)) for other in offers_on(catalog["offers"], entry["sku"], day))
+            for day in filter(price_on, range(window + 1)) for other in running_on(day))
         self.running, self.shelf_price, self.rounded = offer, price_on(0), rounded
         self.last_day = last_day(catalog["offers"], entry["sku"])
         self.has_short_history = price_on(window) is None
-        self.entry, self.set_size = entry, set_size(offer["terms"]) if offer else 1
+        self.entry, self.catalog, self.set_size = entry, catalog, set_size(offer["terms"]) if offer else 1
         self.offer = offer and offer["terms"]
         scale, self.unit = UNITS[contents["unit"]]
         self.size = contents["count"] * F(str(contents["amount"])) * scale
@@ -269,6 +286,10 @@ class Product:
         self.exact_before = {n: min(exact(n, *sale) for sale in sales) for n in self.baskets}
         self.paid = {n: total(n, price_on(0), self.offer) for n in self.baskets}
         self.unit_price = {n: self.paid[n] / n / self.size for n in self.baskets}
+
+    @functools.cache
+    def later(self, ahead):
+        return Product(self.entry, self.catalog, ahead)
 
     def delivers(self, deal, n):
         saving = self.before[n] - self.paid[n]
@@ -432,9 +453,7 @@ def mixed_verdict(deal, mixable):
 
 def check_mixing(report, group, members):
     """Returns the kind of the group's mixed headline, or why it has none."""
-    offer = members[0].running
-    can_mix = len(members) > 1 and offer and offer.get("mix") and all(member.running is offer for member in members)
-    mixable = Range(members) if can_mix else None
+    mixable = Range(members) if can_mix(members[0].catalog["offers"], group["skus"], 0) else None
     for finding, deal in zip(report["findings"][len(group["claims"]):], group.get("mixed_claims", []), strict=True):
         deal = {key: pesos(value) if key in ("amount", "price") else value for key, value in deal.items()}
         printed, reason = mixed_verdict(deal, mixable)
@@ -486,12 +505,47 @@ def valid_until_line(report):
     return f"Vigencia hasta el {date.fromisoformat(report['valid_until']):%d/%m/%Y}"
 
 
+def days_promised(report, members):
+    """The last day that a label or a banner promises, and each earlier one on which the catalog has news of
+    these products, in days ahead. With no "Vigencia", it promises them all."""
+    def ahead(text):
+        return (date.fromisoformat(text) - TODAY).days
+
+    offers = [o for member in members for o in member.catalog["offers"] if member.entry["sku"] in o["skus"]]
+    days = {ahead(part["from"]) for part in offers + [p for member in members for p in member.entry["prices"]]}
+    days |= {ahead(o["until"]) + 1 for o in offers if o["until"]}
+    last = ahead(report["valid_until"]) if "valid_until" in report else max(days)
+    return sorted(day for day in days | {last} if 0 < day <= last)
+
+
+def check_label_lasts(report, product, deals, comparisons):
+    """A customer who comes later finds every total, deal and comparison true."""
+    for ahead in days_promised(report, [product] + [other for other, _ in comparisons]):
+        later = product.later(ahead)
+        assert (later.paid, later.before) == (product.paid, product.before), (ahead, report)
+        assert all(later.keeps(deal) for deal in deals), (ahead, report)
+        assert all(later.undercuts(other.later(ahead), percent) for other, percent in comparisons), (ahead, report)
+
+
+def check_banner_lasts(report, group, members):
+    """The same goes for a group's headlines and printed claims, mixed or not."""
+    printed = [report["headline"], report.get("mixed_headline")] + [finding.get("printed") for finding in report["findings"]]
+    for ahead in days_promised(report, members):
+        later = [member.later(ahead) for member in members]
+        for text in filter(None, printed):
+            if "al combinar" in text:
+                assert can_mix(members[0].catalog["offers"], group["skus"], -ahead), (ahead, report)
+                assert Range(later).keeps(read_mixed(text, group["name"])), (ahead, report)
+            else:
+                assert all(member.keeps(read_headline(text, group["name"])) for member in later), (ahead, report)
+
+
 def check_label(report, product, products, decimals, basis):
     """Returns the true and the printed unit price of each of the label's baskets."""
     assert (report["name"], report["short_history"]) == (product.entry["name"], product.has_short_history)
     size_of_basis, unit = BASES[basis]
     assert unit == product.unit
-    unit_prices, prices, deals = [], [], []
+    unit_prices, prices, deals, comparisons = [], [], [], []
     lines = list(report["label"])
     if "valid_until" in report:
         last_line = lines.pop()
@@ -510,11 +564,14 @@ def check_label(report, product, products, decimals, basis):
         elif m := re.fullmatch(rf"Cuesta (?:(\d+)% )?menos por {basis} que (.+)", line):
             meant = products_called(m[2], products)
             assert meant and all(product.undercuts(other, int(m[1] or 0)) for other in meant), line
+            comparisons += [(other, int(m[1] or 0)) for other in meant]
         else:
             deals.append(read_deal(line))
             assert product.keeps(deals[-1]) and not fresh_price(deals[-1], [product]), line
     assert [price["packs"] for price in prices] == sorted({1, product.set_size})
     assert (report["prices"], report["claims"]) == (prices, deals), "the figures differ from the text"
+    if deals:
+        check_label_lasts(report, product, deals, comparisons)
     assert report.get("valid_until") == (product.last_day if deals else None), report
 
     claims = product.entry["claims"]
@@ -576,6 +633,7 @@ def check_group(report, group, members):
     if "headline" in report:
         deal = read_headline(report["headline"], group["name"])
         assert all(member.keeps(deal) for member in members), deal
+        check_banner_lasts(report, group, members)
     assert deal or not any("printed" in finding for finding in findings), "a true claim, but no headline"
     assert report.get("deal") == deal == strongest(members), deal
     assert report["without_saving"] == [member.entry["sku"] for member in members
