@@ -1,11 +1,5 @@
 # Notes
 
-## Open questions about the spec
-- Should a group's "Vigencia" stop when its mixing does? A renewal counts whether or not it mixes, so
-  the day under a mixed headline can be later than the last day that customers can mix.
-- Should "Vigencia" stop before a shelf price change that's already entered? It gives the offer's
-  last day, but prices and deals are only tested for the labels' date, and may change sooner.
-
 ## Rules that must always hold
 1. I save at least what the label says, on the rounded total that I pay.
 2. The "before" total is never more than I'd have paid for the same packs on any day of the lookback
@@ -24,8 +18,8 @@
 10. No mixed saving is measured against more than I'd have paid for those packs during the lookback,
     offers included.
 11. A catalog without mixing has nothing about mixes in its reports.
-12. A printed last day is never before the labels' date, and never after the offer, with its
-    renewals, has ended.
+12. A printed last day is never before the labels' date. Every total, deal and comparison above it
+    stays true through that day, as far as the catalog knows.
 13. The text report and the JSON give the same last day.
 14. A last day changes no price, deal, headline or finding, nor the tally or the exit code.
 
@@ -79,14 +73,16 @@
   measures, a comparison across categories, two offers running on one product, a running offer that
   needs more than `max_packs`, or a mixed claim or mixing offer of one pack, running or not.
 
-### When an offer ends
-- A product's last day is the latest `until` of its running offer and that offer's renewals, even
-  those yet to begin. It has none if any of them has no `until`. A later offer with other terms
-  neither extends it nor cuts it short.
-- A label that prints a deal ends with "Vigencia hasta el 31/01/2027" if its product has a last day.
-  An "antes" or a comparison isn't a deal.
+### Last days
+- A product changes on the first later day when its shelf price is higher or lower than today's, its
+  offer's terms differ from today's (an offer beginning or ending counts), or two offers run on it,
+  even with the same terms. A renewal that starts the day after the offer ends isn't a change.
+- A label that prints a deal ends with "Vigencia hasta el 31/01/2027", the day before its product
+  changes, or the smaller pack in a printed comparison does. An "antes" or a comparison isn't a deal.
 - A group with a headline gets that line once, after its headlines and before its findings, with the
-  earliest last day of those of its products that have one.
+  day before any of its products changes, or it can mix today and no longer can. That holds even if
+  it has no mixed headline.
+- An offer with no `until` can get the line too. If nothing changes, there's none.
 - In JSON, just the products and groups that print the line have `valid_until`, as their last field.
 
 ### Mixing

@@ -22,9 +22,10 @@ false. In the report, customers see the lines after `|`:
       withdrawn: "Cuesta menos por 100 ml que Shampoo Herbal 400 ml"
         1 × SH-1000 for $171.75 is no cheaper per unit than 4 × SH-400 for $269.97
 
-A label with a deal gives its offer's last day, if it has one, counting the renewals that are already
-entered. A group with a headline gives the earliest among its products. In JSON, that day is also
-`valid_until`. It only says when the offer ends: prices and deals are tested for the catalog's date.
+A label with a deal gives the last day before its product changes, by a new shelf price or by an
+offer that ends, begins or overlaps another. It stops sooner if a pack that it's compared with
+changes. A group with a headline gives the last day before any of its products changes, or it stops
+mixing. If the catalog has no such change, there's no line. In JSON, that day is also `valid_until`.
 
 If one offer lets customers mix a group's products, the group also gets a mixed headline:
 
@@ -72,9 +73,8 @@ The proofs start from a catalog that's been decoded and accepted. They cover the
 worked out from it, and the exit code. Turning those figures into printed lines is only tested, apart
 from the wording under "The website's figures".
 
-Prices, deals and comparisons are proved for the catalog's date only, even if a later "Vigencia" day
-is printed under them. Except under "Mixing", a basket holds one product, and at most `max_packs` of
-it.
+Except under "Last days", figures are proved for the catalog's date. Except under "Mixing", a basket
+holds one product, and at most `max_packs` of it.
 
 **Nothing is left out**
 - Every product gets a label, in the one category with its name, and every group has just the
@@ -142,12 +142,17 @@ it.
   as false, even if the checkout would deliver it.
 
 **Last days**
-- A product's last day is never before the catalog's date. The catalog has an offer on it with
-  today's terms for every day up to then, and none for the day after. That offer may stop mixing
-  sooner, or clash with another one.
-- A product has no last day only if no offer is running, or those terms never stop.
-- A label with a deal has its product's last day, and a group with a headline has the earliest of its
-  products' last days. No other label or group has one.
+- A product's last day is never before the catalog's date. On every day up to it, the catalog gives
+  the product today's shelf price, and just one offer with today's terms, or none if it has none
+  today. On the day after, it doesn't. A product has no last day only if that day never comes.
+- If the catalog is read again on any of those days, each basket of that product has the same total
+  and the same "before" total. Its deals and comparisons are tested on just those figures.
+- A label with a deal has the earliest last day of its product and the smaller packs in its printed
+  comparisons.
+- A group with a headline has the earliest of its products' last days and, if it can mix, the last
+  day on which one mixing offer still has them all. That its mixed deals stay true until then is
+  only tested.
+- No other label or group has one.
 
 **The website's figures**
 - What `--json` encodes has every product and group. Its totals, "before" totals, label deals,
@@ -175,7 +180,8 @@ three lookups that can't miss, are checked at run time.
 test/model.py reads both reports for 800 random catalogs, and checks them against a separate model
 in exact fractions. The catalogs have up to three categories, offers that are shared, renewed, over or
 yet to begin, and baskets of up to 10 packs. In 300 of them, up to five products share an offer that
-usually mixes.
+usually mixes. Each label and banner is also priced and tested again on the later days that it
+promises.
 
 test/size.sh runs 50,000 products, which takes about a second, or a few with a year of monthly offers
 on each. It also runs the largest groups that can mix. Each mixed deal is tried on every mix, which

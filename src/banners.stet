@@ -3,6 +3,7 @@ import time { Date }
 import ./catalog { Group }
 import ./deals { Deal }
 import ./headlines { strongest }
+import ./last_days { earlier, is_within }
 import ./mixed_deals { MixedHeadline, is_stale_mixed, judge_mixed, mixed_headline }
 import ./savings { is_true_of }
 import ./verdicts { Verdict, is_stale, judge }
@@ -64,13 +65,11 @@ pub fn banner_for(group: Group) -> Banner {
       })
   }
 
-  // A headline comes with the earliest of the products' last days, if any has one.
-  claim (result.valid_until is none)
-    == (result.headline is none or group.products.all(product => product.last_day is none))
-  claim if result.valid_until is some(date) {
-    group.products.any(product => product.last_day == date) and every product in group.products {
-      if product.last_day is some(last) { date.day_number() <= last.day_number() }
-    }
+  // A headline lasts until any of the products changes, or the group can no longer mix.
+  claim every day: Int {
+    is_unchanged = is_within(day, group.range?.last_day)
+      and every product in group.products { is_within(day, product.last_day) }
+    is_within(day, result.valid_until) == (result.headline is none or is_unchanged)
   }
 
   headline = strongest(group.products)
@@ -86,6 +85,10 @@ pub fn banner_for(group: Group) -> Banner {
     verdicts,
     mixed_verdicts: group.mixed_claims.map(deal => judge_mixed(deal, group.range)),
     without_saving,
-    valid_until: if headline is none { none } else { last_days.min() },
+    valid_until: if headline is none {
+      none
+    } else {
+      earlier(last_days.min(), group.range?.last_day)
+    },
   }
 }

@@ -6,9 +6,11 @@ import ./checkout { Checkout }
 import ./contents { Contents, Measure }
 import ./deals { Deal, Percent }
 import ./history { PriceChange, price_on, was_price_on }
+import ./last_days { is_last_day, is_within }
 import ./lookback { Lookback, Run, before_is_lowest }
 import ./money { Packs, Price }
 import ./names { Name, name_key, repeated_keys }
+import ./outlook { is_covered, is_sold_on, last_day_of, last_unchanged_day, before_lasts }
 import ./packs { Pack, PackClaim }
 import ./ranges { Range }
 import ./savings { Pricing }
@@ -196,22 +198,28 @@ spec fn lookback_of(entry: ProductEntry, terms: Deal, file: CatalogFile) -> Look
   }
 }
 
+// Whether it has one price a day, and its last day is the one before it changes.
+spec fn has_its_last_day(pricing: Pricing, entry: ProductEntry, file: CatalogFile) -> Bool {
+  opaque
+  runs = runs_on(entry.sku, file.offers)
+  entry.prices.all_distinct(change => change.from)
+    and is_last_day(pricing.last_day, file.date.day_number(), day => {
+      is_sold_on(day, entry.prices, runs, pricing.shelf_price, pricing.offer)
+    })
+}
+
 // Whether the product is priced as the file says, on the file's date. A saving is measured against
 // the lowest total from `lookback_days` before its offer began.
 spec fn is_pricing_of(pricing: Pricing, entry: ProductEntry, file: CatalogFile) -> Bool {
   today = file.date.day_number()
   has_its_offer = every offer in file.offers {
     if applies_to(offer, entry.sku, file.date) {
-      lookback = lookback_of(entry, offer.terms, file)
-      pricing.offer == offer.terms
-        and lookback.measures(pricing)
-        and lookback.ends_on(pricing.last_day)
+      pricing.offer == offer.terms and lookback_of(entry, offer.terms, file).measures(pricing)
     }
   }
 
   has_no_other_offer = file.offers.any(offer => applies_to(offer, entry.sku, file.date))
     or (pricing.offer is none
-      and pricing.last_day is none
       and pricing.reference_price == pricing.shelf_price
       and pricing.past_offers.is_empty())
 
@@ -220,6 +228,7 @@ spec fn is_pricing_of(pricing: Pricing, entry: ProductEntry, file: CatalogFile) 
     and was_price_on(entry.prices, pricing.shelf_price, today)
     and has_its_offer
     and has_no_other_offer
+    and has_its_last_day(pricing, entry, file)
 }
 
 // The "before" total is never more than the same packs would have cost at the shelf price on a day
@@ -258,55 +267,59 @@ pub proof fn before_is_never_inflated(
   }
 }
 
-// A last day hasn't passed, and a customer who comes on any day up to it finds today's terms.
-pub proof fn offer_lasts_until_last_day(
-  pricing: Pricing,
-  entry: ProductEntry,
-  file: CatalogFile,
-  last_day: Date,
-  visit: Date,
-) {
-  require is_pricing_of(pricing, entry, file), pricing.last_day == last_day
-
-  claim file.date.day_number() <= last_day.day_number()
-  claim if file.date.day_number() <= visit.day_number() <= last_day.day_number() {
-    any offer in file.offers {
-      applies_to(offer, entry.sku, visit) and pricing.offer == offer.terms
-    }
-  } by {
-    prove any run in runs_on(entry.sku, file.offers) {
-      pricing.offer == run.terms and run.covers(visit.day_number())
-    } by {
-      prove every offer in file.offers {
-        if applies_to(offer, entry.sku, file.date) {
-          lookback_of(entry, offer.terms, file).had_offer(offer.terms, visit.day_number())
-        }
-      } by {
-        prove runs_on(entry.sku, file.offers).has(offer.run())
-      }
-    }
-
-    prove every run in runs_on(entry.sku, file.offers) {
-      any offer in file.offers { offer.skus.has(entry.sku) and offer.run() == run }
-    }
-  }
-}
-
-// Nor does that customer find another shelf price, or a second offer.
-pub proof fn price_lasts_until_last_day(
+// A last day hasn't passed, and a customer who comes on any day up to it finds today's shelf price,
+// and today's terms or none.
+pub proof fn nothing_changes_until_last_day(
   pricing: Pricing,
   entry: ProductEntry,
   file: CatalogFile,
   visit: Date,
 ) {
+  spec today = file.date.day_number()
   spec day = visit.day_number()
 
   require is_pricing_of(pricing, entry, file)
-  require file.date.day_number() < day <= (pricing.last_day?.day_number() else day)
 
-  claim was_price_on(entry.prices, pricing.shelf_price, day)
-  claim every offer in file.offers {
-    if applies_to(offer, entry.sku, visit) { pricing.offer == offer.terms }
+  claim is_within(today, pricing.last_day)
+  claim if today <= day and is_within(day, pricing.last_day) {
+    was_price_on(entry.prices, pricing.shelf_price, day)
+      and (pricing.offer is none
+        or any offer in file.offers { applies_to(offer, entry.sku, visit) })
+      and every offer in file.offers {
+        if applies_to(offer, entry.sku, visit) { pricing.offer == offer.terms }
+      }
+  }
+
+  prove every run in runs_on(entry.sku, file.offers) {
+    any offer in file.offers { offer.skus.has(entry.sku) and offer.run() == run }
+  }
+
+  prove every offer in file.offers {
+    if offer.skus.has(entry.sku) { runs_on(entry.sku, file.offers).has(offer.run()) }
+  }
+}
+
+// So if the catalog is read again on that day, every basket has the same total and "before" total.
+pub proof fn totals_last_until_last_day(
+  pricing: Pricing,
+  later: Pricing,
+  entry: ProductEntry,
+  file: CatalogFile,
+  visit: Date,
+  packs: Packs,
+) {
+  spec today = file.date.day_number()
+  spec day = visit.day_number()
+
+  require is_pricing_of(pricing, entry, file), today <= day, is_within(day, pricing.last_day)
+  require is_pricing_of(later, entry, CatalogFile { ..file, date: visit })
+
+  claim later.basket(packs) == pricing.basket(packs)
+
+  nothing_changes_until_last_day(pricing, entry, file, visit)
+  prove later.shelf_price == pricing.shelf_price and later.offer == pricing.offer
+  if pricing.offer is some(terms) {
+    before_lasts(lookback_of(entry, terms, file), pricing, later, visit.day_number(), packs)
   }
 }
 
@@ -348,12 +361,15 @@ fn listing_of(entry: ProductEntry, offer_at: Size?, runs: [Run], file: CatalogFi
 
   parts = entry.contents.parts() else fail Invalid { sku, problem: :pack_too_large }
   shelf_price = price_on(entry.prices, file.date) else fail Invalid { sku, problem: :no_price }
+  today = file.date.day_number()
+  terms = offer_at.map(at => file.offers[at].terms)
   var pricing = Pricing {
     sku,
     checkout: file.checkout,
     shelf_price,
     reference_price: shelf_price,
     offer: none,
+    last_day: last_unchanged_day(today, entry.prices, runs, shelf_price, terms),
   }
 
   var has_short_history = false
@@ -369,7 +385,7 @@ fn listing_of(entry: ProductEntry, offer_at: Size?, runs: [Run], file: CatalogFi
       runs,
       terms: running.terms,
       days: file.lookback_days,
-      today: file.date.day_number(),
+      today,
     }
 
     pricing = lookback.put_on_offer(pricing)
@@ -512,6 +528,82 @@ spec fn mixes_group(offer: Offer, entry: GroupEntry, date: Date) -> Bool {
     and entry.skus.all(sku => applies_to(offer, sku, date))
 }
 
+// Whether one mixing offer has all of the group's products on the day with this number.
+spec fn mixes_on(day: Int, entry: GroupEntry, offers: [Offer]) -> Bool {
+  any offer in offers {
+    offer.mix and offer.run().covers(day) and entry.skus.all(sku => offer.skus.has(sku))
+  }
+}
+
+spec fn is_last_mixing_day(last_day: Date?, entry: GroupEntry, file: CatalogFile) -> Bool {
+  opaque
+  is_last_day(last_day, file.date.day_number(), day => mixes_on(day, entry, file.offers))
+}
+
+fn has_position(positions: Map<Text, Set<Size>>, sku: Name, at: Size) -> Bool {
+  positions.get(sku) is some(found) and found.has(at)
+}
+
+// Whether it mixes, and hasn't ended.
+fn Offer.will_mix(self, date: Date) -> Bool { @mix and date <= (@until else date) }
+
+// Whether these are the positions of the offers that will mix, for each SKU.
+spec fn are_mixing_offers(positions: Map<Text, Set<Size>>, offers: [Offer], date: Date) -> Bool {
+  every sku: Name, at: Size {
+    has_position(positions, sku, at)
+      == (at < offers.size and offers[at].will_mix(date) and offers[at].skus.has(sku))
+  }
+}
+
+fn mixing_offers_by_sku(offers: [Offer], date: Date) -> Map<Text, Set<Size>> {
+  claim are_mixing_offers(result, offers, date)
+
+  var positions = Map<Text, Set<Size>>()
+  for at, offer in offers {
+    invariant are_mixing_offers(positions, offers[..at], date)
+
+    if not offer.will_mix(date) { continue }
+    spec earlier = positions
+    for done, sku in offer.skus {
+      invariant every other: Name, position: Size {
+        has_position(positions, other, position)
+          == (has_position(earlier, other, position)
+            or (position == at and offer.skus[..done].has(other)))
+      }
+
+      positions.get_or_insert(sku, Set()).add(at)
+    }
+  }
+
+  positions
+}
+
+// Returns the day before the group can no longer mix, or none if it always can.
+fn last_mixing_day(
+  entry: GroupEntry,
+  file: CatalogFile,
+  mixing_offers: Map<Text, Set<Size>>,
+) -> Date? {
+  proved require are_mixing_offers(mixing_offers, file.offers, file.date)
+  claim is_last_mixing_day(result, entry, file)
+
+  shared = (mixing_offers.get(entry.skus[0]) else Set()).keys()
+    .filter(at => entry.skus.all(sku => has_position(mixing_offers, sku, at)))
+  prove every at: Size {
+    shared.has(at)
+      == (at < file.offers.size
+        and file.offers[at].will_mix(file.date)
+        and entry.skus.all(sku => file.offers[at].skus.has(sku)))
+  }
+
+  runs = shared.map(at => file.offers[at].run())
+  prove every day: Int {
+    if day > file.date.day_number() { is_covered(runs, day) == mixes_on(day, entry, file.offers) }
+  }
+
+  last_day_of(runs, file.date.day_number())
+}
+
 spec fn is_range_of(range: Range?, entry: GroupEntry, file: CatalogFile) -> Bool {
   opaque
   found = range else return not file.offers.any(offer => mixes_group(offer, entry, file.date))
@@ -521,6 +613,7 @@ spec fn is_range_of(range: Range?, entry: GroupEntry, file: CatalogFile) -> Bool
 
   found.checkout == file.checkout
     and found.had_other_offer == had_other_offer
+    and is_last_mixing_day(found.last_day, entry, file)
     and any offer in file.offers {
       mixes_group(offer, entry, file.date) and offer.terms == found.terms
     }
@@ -532,7 +625,9 @@ fn range_of(
   products: [Pricing],
   file: CatalogFile,
   listings: Map<Text, Listing>,
+  mixing_offers: Map<Text, Set<Size>>,
 ) -> Range? {
+  proved require are_mixing_offers(mixing_offers, file.offers, file.date)
   proved require are_listings_of(listings, file) and entry.skus.all(sku => listings.has(sku))
   claim is_range_of(result, entry, file)
   claim if result is some(range) { range.products == products }
@@ -543,7 +638,18 @@ fn range_of(
   if not is_shared or entry.skus.all(sku => sku == first) { return none }
 
   had_other_offer = entry.skus.any(sku => listings.get(sku)?.mixing?.had_other_offer == true)
-  Range { checkout: file.checkout, terms: file.offers[at].terms, products, had_other_offer }
+  prove had_other_offer == any listed in file.products {
+    entry.skus.has(listed.sku)
+      and lookback_of(listed, file.offers[at].terms, file).counts_other_mixing()
+  }
+
+  Range {
+    checkout: file.checkout,
+    terms: file.offers[at].terms,
+    products,
+    had_other_offer,
+    last_day: last_mixing_day(entry, file, mixing_offers),
+  }
 }
 
 // Whether the group has all of the entry's claims, and just the products that it names.
@@ -575,6 +681,7 @@ fn groups_of(file: CatalogFile, listings: Map<Text, Listing>) -> List<Group> {
   proved require are_listings_of(listings, file)
   claim if succeeds { are_groups_of(result, file) }
 
+  mixing_offers = mixing_offers_by_sku(file.offers, file.date)
   var groups = List<Group>()
   for done, entry in file.groups {
     invariant groups.size == done
@@ -587,7 +694,7 @@ fn groups_of(file: CatalogFile, listings: Map<Text, Listing>) -> List<Group> {
       listing.pack.pricing
     })
 
-    range = range_of(entry, products, file, listings)
+    range = range_of(entry, products, file, listings, mixing_offers)
     group = Group {
       name: entry.name,
       products,

@@ -123,27 +123,36 @@ fn last_day_with(from: Str, until: Text?, percent: Percent = 30) -> Text? {
   products(read(source.replace(`"offers": [`, other)))[0].pack.pricing.last_day?.text()
 }
 
-test "a renewal moves the last day on, but never back" {
+test "a renewal moves the last day on, and an earlier one doesn't move it back" {
   expect last_day_with("2027-01-16", "2027-01-16") == "2027-01-16"
-  expect last_day_with("2027-01-10", "2027-01-31") == "2027-01-31"
   expect last_day_with("2027-01-16", "9999-12-31") == "9999-12-31"
-  expect last_day_with("2027-01-10", "2027-01-12") == "2027-01-15"
   expect last_day_with("2026-12-01", "2026-12-31") == "2027-01-15"
 }
 
-test "a renewal with no end leaves no last day" {
-  expect last_day_with(each("2027-01-08", "2027-01-16"), none) is none
-}
+test "a renewal with no end leaves no last day" { expect last_day_with("2027-01-16", none) is none }
 
 test "an offer after a gap, or with other terms, doesn't change the last day" {
-  (from, percent) = each(("2027-01-17", 30), ("2027-01-16", 31), ("2027-01-10", 31))
+  (from, percent) = each(("2027-01-17", 30), ("2027-01-16", 31))
   expect last_day_with(from, "2027-01-31", percent) == "2027-01-15"
   expect last_day_with(from, none, percent) == "2027-01-15"
+}
+
+test "the last day comes before two offers run at once, even with the same terms" {
+  (from, last_day) = each(("2027-01-08", "2027-01-07"), ("2027-01-10", "2027-01-09"))
+
+  percent = each(30, 31)
+  expect last_day_with(from, each("2027-01-12", "2027-01-31"), percent) == last_day
+  expect last_day_with(from, none, percent) == last_day
+  expect last_day_with("2027-01-15", "2027-01-31", percent) == "2027-01-14"
 }
 
 test "a product has no last day if its offer has no end, or is over" {
   next_day = products(read_with(`"date": "2027-01-07"`, `"date": "2027-01-08"`))
   expect next_day.all(product => product.pack.pricing.last_day is none)
+}
+
+test "a product with no offer changes when one begins" {
+  expect products(read(sample))[1].pack.pricing.last_day == Date.of(2027, 1, 7)
 }
 
 test "a catalog that makes no sense is refused" {

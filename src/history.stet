@@ -1,5 +1,6 @@
 // A product's shelf prices over time, and the price that a saving is measured against.
-import time { Date }
+import time { Date, DayNumber }
+import ./last_days { is_last_day }
 import ./money { Price }
 
 // A price holds from its date until the next change. A history may be in any order.
@@ -70,4 +71,24 @@ pub fn lowest_price(history: [PriceChange], first_day: Int, last_day: Int) -> Pr
   // It was the price on the day that it began, or else on the window's first day.
   prove was_price_on(history, lowest.price, max(lowest.from.day_number(), first_day))
   lowest.price
+}
+
+// Returns the day before today's shelf price rises or falls, or none if it never does.
+pub fn last_day_at(history: [PriceChange], price: Price, today: DayNumber) -> Date? {
+  proved require was_price_on(history, price, today)
+  proved require history.all_distinct(change => change.from)
+  claim is_last_day(result, today, day => was_price_on(history, price, day))
+
+  next = history
+    .filter(change => change.from.day_number() > today and change.price != price)
+    .min_by(change => change.from.day_number())
+  prove every day: Int {
+    if today < day < (next?.from.day_number() else day + 1) { was_price_on(history, price, day) }
+  } by {
+    prove if today < day < (next?.from.day_number() else day + 1) {
+      change_on(history, day) is some(change) and change.price == price
+    }
+  }
+
+  next.map(change => Date.from_day_number(change.from.day_number() - 1))
 }

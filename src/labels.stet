@@ -4,6 +4,7 @@ import ./catalog { Category, Product }
 import ./contents { Measure }
 import ./deals { Deal }
 import ./headlines { strongest }
+import ./last_days { earlier, is_within }
 import ./money { Packs, Pesos }
 import ./packs { Pack, PackVerdict, is_better_value, judge_pack }
 import ./savings { Basket, Pricing, is_true_of_all }
@@ -25,19 +26,23 @@ pub data Label {
   pack_verdicts: List<PackVerdict>,
 }
 
+// Whether neither its product nor the smaller pack in a printed comparison changes by that day.
+spec fn Label.is_unchanged_on(self, day: Int) -> Bool {
+  is_within(day, @product.pack.pricing.last_day) and every verdict in @pack_verdicts {
+    if verdict.printed is some(printed) { is_within(day, printed.smaller.pricing.last_day) }
+  }
+}
+
 // The last day that it prints. A label with no deal has none, even if an offer is running.
 pub fn Label.valid_until(self) -> Date? {
-  claim result is none or result == @product.pack.pricing.last_day
-  claim (result is none) == (@claims.is_empty() or @product.pack.pricing.last_day is none)
-
-  // No comparison outlasts the pack that it names.
-  claim every verdict in @pack_verdicts {
-    if not @claims.is_empty() and verdict.printed?.smaller.pricing.last_day is some(last) {
-      result is some(date) and date.day_number() <= last.day_number()
-    }
+  claim every day: Int {
+    is_within(day, result) == (@claims.is_empty() or @is_unchanged_on(day))
   }
 
-  if @claims.is_empty() { none } else { @product.pack.pricing.last_day }
+  if @claims.is_empty() { return none }
+
+  compared = @pack_verdicts.filter_map(verdict => verdict.printed?.smaller.pricing.last_day)
+  earlier(@product.pack.pricing.last_day, compared.min())
 }
 
 pub data Shelf { name: Text, measure: Measure, decimals: Decimals, labels: List<Label> }

@@ -1,6 +1,6 @@
-// When a product's running offer began and ends, and what the product has cost, offers included, on
-// the days that the offer is measured against.
-import time { Date, DayNumber }
+// When a product's running offer began, and what the product has cost, offers included, on the days
+// that the offer is measured against.
+import time { DayNumber }
 import ./checkout { exact_total, lower_price_costs_no_more, lower_price_is_exactly_no_more }
 import ./deals { Deal }
 import ./history { PriceChange, lowest_price, was_price_on }
@@ -9,6 +9,7 @@ import ./savings { PastOffer, Pricing }
 
 // An offer on one product. It runs on both of these days, and never ends if it has no last day.
 pub data Run { first_day: DayNumber, last_day: DayNumber?, terms: Deal, mix: Bool }
+  where first_day <= (last_day else first_day)
 
 pub spec fn Run.covers(self, day: Int) -> Bool { @first_day <= day <= (@last_day else day) }
 
@@ -32,20 +33,6 @@ pub spec fn Lookback.began_on(self, began: Int) -> Bool {
   began <= @today
     and not @had_offer(@terms, began - 1)
     and every day in began..@today { @had_offer(@terms, day) }
-}
-
-// Whether today's terms run on every day up to this one, and don't on the day after it. With no
-// last day, they never stop.
-pub spec fn Lookback.ends_on(self, last_day: Date?) -> Bool {
-  opaque
-  match last_day?.day_number() {
-    some(last) => last >= @today
-      and not @had_offer(@terms, last + 1)
-      and every day in @today + 1..=last { @had_offer(@terms, day) }
-    none => every day: Int {
-      if day > @today { @had_offer(@terms, day) }
-    }
-  }
 }
 
 // Whether a saving is measured against this shelf price, under this offer or none, on that day. The
@@ -138,23 +125,6 @@ fn Lookback.began(self) -> DayNumber {
   began
 }
 
-// Returns the last day of the running offer, after any renewals, or none if it has no end.
-fn Lookback.last_day(self) -> Date? {
-  claim @ends_on(result)
-
-  earliest_first = @runs.filter(run => run.terms == @terms).sorted_by(run => run.first_day)
-  var last = @today
-  for at, run in earliest_first {
-    // There's no gap up to `last`, and no run that's been seen could move it on.
-    invariant last >= @today and every day in @today + 1..=last { @had_offer(@terms, day) }
-    invariant every done in earliest_first[..at] { not done.covers(last + 1) }
-
-    if run.first_day <= last + 1 { last = max(last, try run.last_day) }
-  }
-
-  Date.from_day_number(last)
-}
-
 // Whether the run counts toward the "before" totals, and is neither today's offer nor a renewal.
 spec fn Lookback.counts_other(self, run: Run, began: Int) -> Bool {
   any day in began - @days..=@today {
@@ -222,19 +192,13 @@ pub fn Lookback.put_on_offer(self, take product: Pricing) -> Pricing {
   proved require was_price_on(@prices, product.shelf_price, @today)
   claim result.sku == product.sku and result.checkout == product.checkout
   claim result.shelf_price == product.shelf_price and result.offer == @terms
+  claim result.last_day == product.last_day
   claim @measures(result)
-  claim @ends_on(result.last_day)
 
   began = @began()
   reference_price = lowest_price(@prices, began - @days, @today)
     else panic("a product that has a price has a reference price")
-  pricing = Pricing {
-    ..product,
-    reference_price,
-    offer: @terms,
-    last_day: @last_day(),
-    past_offers: @past_offers(began),
-  }
+  pricing = Pricing { ..product, reference_price, offer: @terms, past_offers: @past_offers(began) }
 
   prove every packs: Packs, day: Int, price: Price, offer: Deal? {
     if @counts(began, day, price, offer) {

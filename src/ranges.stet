@@ -1,6 +1,7 @@
 // Tests a deal on every mix of a range, which is a group that can mix.
 part proofs/ranges
 
+import time { Date }
 import ./checkout { Checkout, exact_total, rounded }
 import ./corrections { Figure, are_alike, basket_figure, corrected, figure, with_figure }
 import ./deals { Deal }
@@ -16,7 +17,8 @@ pub data Range {
   checkout: Checkout,
   terms: Deal,
   products: List<Pricing>,
-  had_other_offer: Bool,  // Another mixing offer counts toward some product's "before" totals.
+  had_other_offer: Bool,   // Another mixing offer counts toward some product's "before" totals.
+  last_day: Date? = none,  // the day before the group can no longer mix
 }
 
 // Whether these parts are of the range's products, each at most once and in the group's order.

@@ -7,14 +7,14 @@ import ./money { Packs, Pesos, Price, Total }
 // An offer that a saving is measured against, and the lowest shelf price that it was applied to.
 pub data PastOffer { shelf_price: Price, terms: Deal }
 
-// All that decides what one product costs today, and how long its offer lasts.
+// All that decides what one product costs today, and how long that lasts.
 pub data Pricing {
   sku: Text,
   checkout: Checkout,
   shelf_price: Price,
   reference_price: Price,
   offer: Deal?,
-  last_day: Date? = none,  // that of the offer, with its renewals
+  last_day: Date? = none,  // the day before its shelf price or its offer changes
   past_offers: List<PastOffer> = [],
 } where reference_price <= shelf_price
 

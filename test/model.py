@@ -16,6 +16,7 @@ from datetime import date, timedelta
 from fractions import Fraction as F
 
 TODAY = date(2027, 1, 7)
+HORIZON = 75  # Every date in these catalogs is fewer days ahead than this.
 STALE = "the checkout charges less than that"
 OTHER_OFFER = "another mixing offer ran in the lookback"
 NO_MIXED_SAVING = "no saving holds for every mix"
@@ -102,7 +103,7 @@ def random_offers(rng, skus, max_packs):
                 began = min(ends - rng.choice([-4, 1, 1, 1, 2]), -1)
                 ends = began - rng.choice([0, 2, 15])
                 terms = running["terms"] if rng.random() < 0.8 else None
-                offers.append(offer(rng.choices(sharing, k=2), began, ends if rng.random() < 0.85 else None, terms))
+                offers.append(offer(rng.choices(sharing, k=2), began, ends if rng.random() < 0.7 else None, terms))
     offers.append(offer(rng.sample(skus, 3) + ["DISCONTINUED"], 25, rng.choice([1, 10])))
     offers.append(offer(rng.sample(skus, 3), -1, rng.choice([None, -3])))
     rng.shuffle(offers)
@@ -201,14 +202,13 @@ def running_offer(offers, sku):
     return next(iter(offers_on(offers, sku, 0)), None)
 
 
-def last_day(offers, sku):
-    """Walks on from today while the running offer's terms last. Once past every date, they never end."""
-    if running := running_offer(offers, sku):
-        latest = date.fromisoformat(max(o["until"] or o["from"] for o in offers))
-        for ahead in range((latest - TODAY).days + 1):
-            if all(o["terms"] != running["terms"] for o in offers_on(offers, sku, -ahead - 1)):
-                return days_ago(-ahead)
-    return None
+def day_before(has_changed):
+    """Walks on from today until something changes."""
+    return next((days_ago(1 - ahead) for ahead in range(1, HORIZON) if has_changed(-ahead)), None)
+
+
+def earliest(days):
+    return min(filter(None, days), default=None)
 
 
 def can_mix(offers, skus, day):
@@ -274,7 +274,7 @@ class Product:
             other.get("mix") and not (offer and other["terms"] == offer["terms"] and day <= began)
             for day in filter(price_on, range(window + 1)) for other in running_on(day))
         self.running, self.shelf_price, self.rounded = offer, price_on(0), rounded
-        self.last_day = last_day(catalog["offers"], entry["sku"])
+        self.changes = lambda day: price_on(day) != price_on(0) or terms_on(day) != terms_on(0)
         self.has_short_history = price_on(window) is None
         self.entry, self.catalog, self.set_size = entry, catalog, set_size(offer["terms"]) if offer else 1
         self.offer = offer and offer["terms"]
@@ -286,6 +286,10 @@ class Product:
         self.exact_before = {n: min(exact(n, *sale) for sale in sales) for n in self.baskets}
         self.paid = {n: total(n, price_on(0), self.offer) for n in self.baskets}
         self.unit_price = {n: self.paid[n] / n / self.size for n in self.baskets}
+
+    @functools.cached_property
+    def last_day(self):
+        return day_before(self.changes)
 
     @functools.cache
     def later(self, ahead):
@@ -572,7 +576,6 @@ def check_label(report, product, products, decimals, basis):
     assert (report["prices"], report["claims"]) == (prices, deals), "the figures differ from the text"
     if deals:
         check_label_lasts(report, product, deals, comparisons)
-    assert report.get("valid_until") == (product.last_day if deals else None), report
 
     claims = product.entry["claims"]
     for finding, deal in zip(report["findings"][:len(claims)], claims, strict=True):
@@ -581,6 +584,9 @@ def check_label(report, product, products, decimals, basis):
         assert (deals or [None]) == [strongest([product])], deals
     for finding, other in zip(report["findings"][len(claims):], product.entry["better_value_than"], strict=True):
         check_pack_finding(finding, other["percent"] or 0, product, products[other["sku"]], products, basis)
+    compared = [products[other["sku"]] for finding, other in zip(report["findings"][len(claims):], product.entry["better_value_than"])
+                if "printed" in finding]
+    assert report.get("valid_until") == (earliest(each.last_day for each in [product] + compared) if deals else None), report
     assert all(finding["printed"] in report["label"] for finding in report["findings"] if "printed" in finding)
     return unit_prices
 
@@ -638,8 +644,9 @@ def check_group(report, group, members):
     assert report.get("deal") == deal == strongest(members), deal
     assert report["without_saving"] == [member.entry["sku"] for member in members
                                         if not deal and all(member.paid[n] >= member.before[n] for n in member.baskets)]
-    last_days = [member.last_day for member in members if member.last_day]
-    assert report.get("valid_until") == (min(last_days) if deal and last_days else None), report
+    mixes_on = functools.partial(can_mix, members[0].catalog["offers"], group["skus"])
+    last_days = [member.last_day for member in members] + [day_before(lambda day: mixes_on(0) and not mixes_on(day))]
+    assert report.get("valid_until") == (earliest(last_days) if deal else None), report
     return deal["type"] if deal else "no headline"
 
 
@@ -703,9 +710,13 @@ def check(catalog):
     assert (report["date"], report["advertised_claims"]) == (catalog["date"], len(outcomes))
     assert report["false_claims"] == len(outcomes) - outcomes.count("holds")
     assert exit_code == (report["false_claims"] > 0)
-    renewals = ["extended" if product.last_day else "made endless" for product in products.values()
-                if product.running and product.last_day != product.running["until"]]
+    renewals = ["made endless" if not product.last_day
+                else "extended" if product.last_day > (product.running["until"] or "9999") else "cut short"
+                for product in products.values() if product.running and product.last_day != product.running["until"]]
     dated = ["dated group" for group in report["groups"] if "valid_until" in group]
+    dated += ["stops mixing" for part, group in zip(report["groups"], catalog["groups"])
+              if part.get("valid_until") not in (None, earliest(products[sku].last_day for sku in group["skus"]))]
+    dated += ["smaller pack changes" for label in labels if label.get("valid_until") not in (None, products[label["sku"]].last_day)]
     return outcomes + headlines + renewals + dated + [finding.get("reason") for finding in findings]
 
 
@@ -726,13 +737,13 @@ assert min(counts.values()) > 1000, counts
 assert seen.count(STALE) > 200, seen.count(STALE)
 headlines = {kind: seen.count(kind) for kind in ("percent_off", "amount_off", "second_item", "buy_pay", "no headline")}
 assert min(headlines.values()) > 20, headlines
-last_days = {kind: seen.count(kind) for kind in ("extended", "made endless", "dated group")}
+last_days = {kind: seen.count(kind) for kind in ("extended", "made endless", "cut short", "dated group", "smaller pack changes")}
 assert min(last_days.values()) > 50, last_days
 print(counts, headlines, last_days)
 
 seen = check_seeds(mixing_catalog, 300)
 kinds = [f"mixed {kind}" for kind in ("percent_off", "amount_off", "second_item", "buy_pay", "price")]
-mixed = {kind: seen.count(kind) for kind in kinds + ["percent_off instead", "amount_off instead", OTHER_OFFER, NO_MIXED_SAVING]}
+mixed = {kind: seen.count(kind) for kind in kinds + ["percent_off instead", "amount_off instead", OTHER_OFFER, NO_MIXED_SAVING, "stops mixing"]}
 mixed["short mixes"] = sum(" + " in reason for reason in seen if reason)
 assert min(mixed.values()) > 5, mixed
 print(mixed)
