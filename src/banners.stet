@@ -5,7 +5,7 @@ import ./deals { Deal }
 import ./headlines { strongest }
 import ./last_days { earlier, is_within }
 import ./mixed_deals { MixedHeadline, is_stale_mixed, judge_mixed, mixed_headline }
-import ./savings { is_true_of }
+import ./savings { counts_twice, is_true_of }
 import ./verdicts { Verdict, is_stale, judge }
 
 pub data Banner {
@@ -40,6 +40,17 @@ pub fn banner_for(group: Group) -> Banner {
   claim every product in group.products {
     every verdict in result.verdicts {
       if verdict.printed is some(deal) { is_true_of(deal, product) }
+    }
+  }
+
+  // It never counts a discount that one pack already gets.
+  claim every product in group.products {
+    if result.headline is some(deal) { not counts_twice(deal, product) }
+  }
+
+  claim every product in group.products {
+    every verdict in result.verdicts {
+      if verdict.printed is some(deal) { not counts_twice(deal, product) }
     }
   }
 

@@ -7,7 +7,7 @@ import ./headlines { strongest }
 import ./last_days { earlier, is_within }
 import ./money { Packs, Pesos }
 import ./packs { Pack, PackVerdict, is_better_value, judge_pack }
-import ./savings { Basket, Pricing, is_true_of_all }
+import ./savings { Basket, Pricing, counts_twice, is_true_of_all }
 import ./unit_prices { Decimals, Rate, UnitPrice, fewest_decimals, is_cheaper, is_rounded_up }
 import ./verdicts { Verdict, is_stale, judge }
 
@@ -100,7 +100,9 @@ spec fn is_honest(label: Label) -> Bool {
   }
 
   has_true_savings = every deal in label.claims {
-    is_true_of_all(deal, [pack.pricing]) and not is_stale(deal, [pack.pricing])
+    is_true_of_all(deal, [pack.pricing])
+      and not is_stale(deal, [pack.pricing])
+      and not counts_twice(deal, pack.pricing)
   }
 
   has_true_comparisons = every verdict in label.pack_verdicts {

@@ -101,6 +101,13 @@ pub spec fn is_true_of_all(deal: Deal, products: [Pricing]) -> Bool {
   every product in products { is_true_of(deal, product) }
 }
 
+// Whether the deal offers a cheaper or free pack, though the first is already off its shelf price.
+// A customer would take both discounts, and the checkout gives just one.
+pub spec fn counts_twice(deal: Deal, product: Pricing) -> Bool {
+  deal is :second_item(_) | :buy_pay(_)
+    and product.basket(1).paid < product.checkout.total(product.shelf_price, none, 1)
+}
+
 fn Basket.delivers(self, deal: Deal) -> Bool {
   claim result == is_delivered(deal, self)
 

@@ -308,6 +308,10 @@ class Product:
         baskets = self.qualifying(deal)
         return bool(baskets) and all(self.delivers(deal, n) for n in baskets)
 
+    def counts_twice(self, deal):
+        """Whether the deal offers a cheaper or free pack, on top of a discount that one pack gets."""
+        return deal["type"] in ("second_item", "buy_pay") and self.paid[1] < self.rounded(self.shelf_price)
+
     def centavos_a_set(self, packs):
         return min(100 * (self.before[n] - self.paid[n]) // (n // packs) for n in self.baskets if n % packs == 0)
 
@@ -531,17 +535,23 @@ def check_label_lasts(report, product, deals, comparisons):
         assert all(later.undercuts(other.later(ahead), percent) for other, percent in comparisons), (ahead, report)
 
 
+def printed_deals(report):
+    """Each deal that a group's banner may print, and whether it's mixed."""
+    texts = [report.get("headline"), report.get("mixed_headline")] + [finding.get("printed") for finding in report["findings"]]
+    return [(read_mixed(text, report["name"]), True) if "al combinar" in text else (read_headline(text, report["name"]), False)
+            for text in texts if text]
+
+
 def check_banner_lasts(report, group, members):
     """The same goes for a group's headlines and printed claims, mixed or not."""
-    printed = [report["headline"], report.get("mixed_headline")] + [finding.get("printed") for finding in report["findings"]]
     for ahead in days_promised(report, members):
         later = [member.later(ahead) for member in members]
-        for text in filter(None, printed):
-            if "al combinar" in text:
+        for deal, is_mixed in printed_deals(report):
+            if is_mixed:
                 assert can_mix(members[0].catalog["offers"], group["skus"], -ahead), (ahead, report)
-                assert Range(later).keeps(read_mixed(text, group["name"])), (ahead, report)
+                assert Range(later).keeps(deal), (ahead, report)
             else:
-                assert all(member.keeps(read_headline(text, group["name"])) for member in later), (ahead, report)
+                assert all(member.keeps(deal) for member in later), (ahead, report)
 
 
 def check_label(report, product, products, decimals, basis):
@@ -572,6 +582,7 @@ def check_label(report, product, products, decimals, basis):
         else:
             deals.append(read_deal(line))
             assert product.keeps(deals[-1]) and not fresh_price(deals[-1], [product]), line
+            assert not product.counts_twice(deals[-1]), report["label"]
     assert [price["packs"] for price in prices] == sorted({1, product.set_size})
     assert (report["prices"], report["claims"]) == (prices, deals), "the figures differ from the text"
     if deals:
@@ -631,6 +642,7 @@ def strongest(members):
 
 
 def check_group(report, group, members):
+    assert not any(member.counts_twice(deal) for deal, _ in printed_deals(report) for member in members), report
     findings = report["findings"][:len(group["claims"])]
     for finding, deal in zip(findings, group["claims"], strict=True):
         check_finding(finding, deal, members, lambda text: read_headline(text, group["name"]))
