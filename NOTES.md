@@ -12,7 +12,8 @@
 6. A group's headline is true of whichever product I pick from the group. If any deal is true of them
    all, there's a headline.
 7. A stale price is never printed, and the checkout never charges me more than the corrected one.
-8. Any other true claim is left as it is, and a false one is weakened no more than it has to be.
+8. Any other true claim is left as it is, and a false one is weakened no more than it has to be,
+   unless it's withdrawn under "Offers for one pack".
 9. Whichever set I put together from a group, I save at least what its mixed headline or printed
    mixed claim says, on the rounded total.
 10. No mixed saving is measured against more than I'd have paid for those packs during the lookback,
@@ -22,6 +23,7 @@
     stays true through that day, as far as the catalog knows.
 13. The text report and the JSON give the same last day.
 14. A last day changes no price, deal, headline or finding, nor the tally or the exit code.
+15. A printed "2.ª pieza" or "NxM" never counts a discount that one pack already gets.
 
 ## Other rules
 - The checkout works out a basket exactly, with IVA already in the prices, and rounds the total once.
@@ -72,6 +74,15 @@
   a running offer, a group or a comparison, a product with no price yet, a category that mixes
   measures, a comparison across categories, two offers running on one product, a running offer that
   needs more than `max_packs`, or a mixed claim or mixing offer of one pack, running or not.
+
+### Offers for one pack
+- If a product's running offer is for one pack, its label has no deal for several, other than a
+  price. An advertised one is withdrawn. With no advertised deal left, it gets the strongest true
+  percentage or amount off one pack, or none. The program never chooses a deal that's just a price.
+- A group with such a product has any "2.ª pieza" or "NxM" claim withdrawn. Its headline, its other
+  claims and its mixed claims may still be for several packs.
+- These count as false, even if the offer saves nothing. The reason is "the offer on A is for one
+  pack", with the first such SKU in the group's order, and it comes before any other.
 
 ### Last days
 - A product changes on the first later day when its shelf price is higher or lower than today's, its

@@ -27,6 +27,10 @@ offer that ends, begins or overlaps another. It stops sooner if a pack that it's
 changes. A group with a headline gives the last day before any of its products changes, or it stops
 mixing. If the catalog has no such change, there's no line. In JSON, that day is also `valid_until`.
 
+A product whose offer is for one pack already shows that discount in its price. So its label has no
+deal for several packs, other than a price, and its groups have no "2.ª pieza" or "3x2". Such claims
+are withdrawn, and count as false.
+
 If one offer lets customers mix a group's products, the group also gets a mixed headline:
 
     Cabello
@@ -99,6 +103,12 @@ holds one product, and at most `max_packs` of it.
   6 or 9 packs for a 3x2. So are a group's headline and printed claims, for every product in it.
 - No label or group prints a stale price, which is a whole `round_to` step or more above the lowest
   that holds for its packs. It counts as false, and is corrected to that price, at least $0.01.
+- Those never say "2.ª pieza" or "3x2" of a product if one pack of it costs less than its shelf price.
+- If a product's offer is for one pack, its label's claims for several packs, other than prices, are
+  withdrawn and count as false. So are its groups' "2.ª pieza" and "3x2" claims. A deal that the
+  program chooses for that label is for one pack, and no true one of its kind, nor any true
+  percentage off one pack, promises more. There's none only if no percentage or amount off one pack
+  is true.
 - Any other claim is called false only if it is. A true one is kept, and a false one is weakened no
   more than it has to be, keeping its kind and its number of packs. Failing that, it's withdrawn.
 - A bigger pack's printed claim holds for any basket of it against any basket of the smaller pack,
@@ -174,6 +184,7 @@ three lookups that can't miss, are checked at run time.
 - That a headline keeps "3x2" or "2.ª pieza" when no percentage says more.
 - The outcome and the reason in each finding, including which mix is the first to fall short, and
   the warning about a short history.
+- That a mixed "2.ª pieza" or "3x2" never counts a discount that one pack already gets.
 - Whether a group has over 50,000,000 mixes.
 - That a catalog without mixing has nothing about mixes in its text report.
 

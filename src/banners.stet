@@ -6,7 +6,7 @@ import ./headlines { strongest }
 import ./last_days { earlier, is_within }
 import ./mixed_deals { MixedHeadline, is_stale_mixed, judge_mixed, mixed_headline }
 import ./savings { counts_twice, is_true_of }
-import ./verdicts { Verdict, is_stale, judge }
+import ./verdicts { Verdict, is_stale, judge_for_group }
 
 pub data Banner {
   name: Text,
@@ -29,7 +29,7 @@ pub fn banner_for(group: Group) -> Banner {
   claim result.name == group.name
   claim result.headline == strongest(group.products)
   claim result.mixed_headline == group.range.map(range => mixed_headline(range))
-  claim result.verdicts == group.claims.map(deal => judge(deal, group.products))
+  claim result.verdicts == group.claims.map(deal => judge_for_group(deal, group.products))
   claim result.mixed_verdicts == group.mixed_claims.map(deal => judge_mixed(deal, group.range))
 
   // Whichever product a customer picks, all that the banner may say is true of it.
@@ -87,7 +87,7 @@ pub fn banner_for(group: Group) -> Banner {
   without_saving = group.products
     .filter(product => headline is none and product.saves_nothing())
     .map(product => product.sku)
-  verdicts = group.claims.map(deal => judge(deal, group.products))
+  verdicts = group.claims.map(deal => judge_for_group(deal, group.products))
   last_days = group.products.filter_map(product => product.last_day)
   Banner {
     name: group.name,

@@ -39,6 +39,7 @@ fn shortfall_text(shortfall: Shortfall) -> Text {
   match shortfall {
     :too_many_packs => "the checkout doesn't sell that many packs at once"
     :stale_price => "the checkout charges less than that"
+    :one_pack_offer(sku) => "the offer on {sku} is for one pack"
     :basket(sku, basket) => basket_text("{basket.packs} × {sku}", basket)
     :not_mixed(packs) => "no offer mixes these products in sets of {packs}"
     :ruled_out(obstacle) => obstacle.reason

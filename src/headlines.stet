@@ -159,6 +159,16 @@ fn amount_saved(products: [Pricing], most: Packs) -> Deal? {
   none
 }
 
+// The offers' shared words, if they have any, have to ask for no more than `most` packs.
+fn strongest_up_to(products: [Pricing], most: Packs) -> Deal? {
+  best = highest_percentage(products, most) else return amount_saved(products, most)
+  if in_shared_words(products) is some(deal) and promises_percent(deal, best.percent, products) {
+    deal
+  } else {
+    :percent_off(best)
+  }
+}
+
 // A deal's largest basket saves at least a centavo, and the checkout sells no multiple of it.
 proof fn a_true_deal_saves_a_centavo(deal: Deal, products: [Pricing], limit: Packs) {
   claim if deal.packs() <= limit
@@ -268,11 +278,31 @@ pub fn strongest(products: [Pricing]) -> Deal? {
   if products.any(product => product.saves_nothing()) { return none }
 
   proof a_true_deal_needs_a_set(products)
-  most = most_packs(products)
-  best = highest_percentage(products, most) else return amount_saved(products, most)
-  if in_shared_words(products) is some(deal) and promises_percent(deal, best.percent, products) {
-    deal
-  } else {
-    :percent_off(best)
+  strongest_up_to(products, most_packs(products))
+}
+
+// Returns the deal for a label that has no advertised one left.
+pub fn strongest_for_label(product: Pricing) -> Deal? {
+  spec is_for_one = product.offer is some(terms) and terms.packs() == 1
+
+  claim if result is some(deal) { is_true_of_all(deal, [product]) }
+  claim if not is_for_one { result == strongest([product]) }
+  claim if is_for_one and result is some(deal) {
+    deal.packs() == 1 and deal is :percent_off(_) | :amount_off(_)
   }
+
+  // No true deal for one pack promises more in the same words, and no true percentage comes to
+  // more.
+  claim every other: Deal {
+    if is_for_one
+        and other.packs() == 1
+        and other is not :price(_)
+        and is_true_of_all(other, [product]) {
+      result is some(deal)
+        and (if are_alike(other, deal) { figure(other) <= figure(deal) })
+        and if other is :percent_off(off) { promises_percent(deal, off.percent, [product]) }
+    }
+  }
+
+  if product.has_one_pack_offer() { strongest_up_to([product], 1) } else { strongest([product]) }
 }

@@ -3,13 +3,13 @@ import time { Date }
 import ./catalog { Category, Product }
 import ./contents { Measure }
 import ./deals { Deal }
-import ./headlines { strongest }
+import ./headlines { strongest_for_label }
 import ./last_days { earlier, is_within }
 import ./money { Packs, Pesos }
 import ./packs { Pack, PackVerdict, is_better_value, judge_pack }
 import ./savings { Basket, Pricing, counts_twice, is_true_of_all }
 import ./unit_prices { Decimals, Rate, UnitPrice, fewest_decimals, is_cheaper, is_rounded_up }
-import ./verdicts { Verdict, is_stale, judge }
+import ./verdicts { Verdict, is_stale, judge_for_label, suits_label }
 
 pub data PriceLine { basket: Basket, rate: Rate, unit_price: UnitPrice }
 
@@ -64,7 +64,7 @@ spec fn are_claims_for(claims: [Deal], verdicts: [Verdict], pricing: Pricing) ->
   if verdicts.any(verdict => verdict.printed is not none) {
     every deal in claims { verdicts.any(verdict => verdict.printed == deal) }
   } else {
-    claims.size <= 1 and claims.first() == strongest([pricing])
+    claims.size <= 1 and claims.first() == strongest_for_label(pricing)
   }
 }
 
@@ -85,7 +85,7 @@ fn claims_shown(verdicts: [Verdict], pricing: Pricing) -> List<Deal> {
     if verdict.printed is some(deal) { claims.push_unique(deal) }
   }
 
-  if claims.is_empty() and strongest([pricing]) is some(deal) { claims.push(deal) }
+  if claims.is_empty() and strongest_for_label(pricing) is some(deal) { claims.push(deal) }
 
   claims
 }
@@ -103,6 +103,7 @@ spec fn is_honest(label: Label) -> Bool {
     is_true_of_all(deal, [pack.pricing])
       and not is_stale(deal, [pack.pricing])
       and not counts_twice(deal, pack.pricing)
+      and suits_label(deal, pack.pricing)
   }
 
   has_true_comparisons = every verdict in label.pack_verdicts {
@@ -124,7 +125,7 @@ spec fn is_complete(label: Label) -> Bool {
   shows_what_survived
     and are_claims_for(label.claims, label.verdicts, product.pack.pricing)
     and label.lines.map(line => line.rate) == rates_shown(product.pack)
-    and label.verdicts == product.claims.map(deal => judge(deal, [product.pack.pricing]))
+    and label.verdicts == product.claims.map(deal => judge_for_label(deal, product.pack.pricing))
     and label.pack_verdicts == product.pack_claims.map(other => judge_pack(product.pack, other))
 }
 
@@ -143,8 +144,7 @@ fn label_for(product: Product, decimals: Decimals) -> Label {
     }
   })
 
-  alone = [pack.pricing]
-  verdicts = product.claims.map(deal => judge(deal, alone))
+  verdicts = product.claims.map(deal => judge_for_label(deal, pack.pricing))
   pack_verdicts = product.pack_claims.map(advertised => judge_pack(pack, advertised))
   Label { product, lines, verdicts, claims: claims_shown(verdicts, pack.pricing), pack_verdicts }
 }

@@ -1,5 +1,6 @@
+import ./checkout { Checkout }
 import ./contents { parts_per_basis }
-import ./examples { amount_off, buy_pay, percent_off, product, second_item }
+import ./examples { amount_off, buy_pay, fixed_price, percent_off, product, second_item }
 
 fn box(pieces: Int, pricing: Pricing, claims: List<Deal> = []) -> Product {
   pack = Pack { name: "Caja", parts: pieces * parts_per_basis, pricing }
@@ -34,4 +35,17 @@ test "a label with no claim left gets the strongest true one" {
 test "a corrected claim keeps its kind even if it saves under 1%" {
   expect claims(product(100, second_item(1)), [second_item(50)]) == [second_item(1)]
   expect claims(product(100, second_item(1)), []) == [amount_off(1, packs: 2)]
+}
+
+test "an offer for one pack keeps a price for several, corrected if need be" {
+  advertised = [fixed_price(each(150, 160, 170), packs: 2), second_item(40)]
+  expect claims(product(100, percent_off(20)), advertised) == [fixed_price(160, packs: 2)]
+}
+
+test "an offer for one pack gets a deal for one, or none, though several would save more" {
+  // One pack rounds from $1.80 back up to $2.00, but two cost $3.50.
+  expect claims(product(2, percent_off(10), Checkout { round_to: 0.50 }), []) == []
+
+  // Three packs save only two centavos, but that's still 1%.
+  expect claims(product(0.60, percent_off(1), Checkout { rounding: :down }), []) == [percent_off(1)]
 }

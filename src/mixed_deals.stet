@@ -5,7 +5,7 @@ import ./mixes { Part, mixed_basket }
 import ./money { Packs, max_price }
 import ./ranges { Range }
 import ./savings { Obstacle, Shortfall, find_shortfall }
-import ./verdicts { Verdict }
+import ./verdicts { Verdict, withdrawn }
 
 const max_mixes = 50_000_000
 
@@ -122,10 +122,6 @@ fn mix_shortfall(mix: [Part], range: Range) -> Shortfall {
 
   contents = mix.map(part => (part.packs, copy range.products[part.at].sku))
   :mix(contents, mixed_basket(mix, range.terms, range.checkout))
-}
-
-fn withdrawn(advertised: Deal, shortfall: Shortfall) -> Verdict {
-  Verdict { advertised, shortfall, printed: none }
 }
 
 // `mixable` is none if the group can't mix.

@@ -18,6 +18,8 @@ pub data Pricing {
   past_offers: List<PastOffer> = [],
 } where reference_price <= shelf_price
 
+pub fn Pricing.has_one_pack_offer(self) -> Bool { @offer?.packs() == 1 }
+
 // Some packs of one product, or a mix. `before` is the least that they cost at the reference price,
 // or under any past offer.
 pub data Basket { packs: Packs, before: Total, paid: Total }
@@ -133,6 +135,7 @@ pub table Obstacle | reason: Str {
 pub type Shortfall =
   | too_many_packs
   | stale_price
+  | one_pack_offer(sku: Text)
   | basket(sku: Text, basket: Basket)
   | not_mixed(packs: Packs)
   | ruled_out(Obstacle)

@@ -18,6 +18,7 @@ from fractions import Fraction as F
 TODAY = date(2027, 1, 7)
 HORIZON = 75  # Every date in these catalogs is fewer days ahead than this.
 STALE = "the checkout charges less than that"
+ONE_PACK = "is for one pack"
 OTHER_OFFER = "another mixing offer ran in the lookback"
 NO_MIXED_SAVING = "no saving holds for every mix"
 # What each unit of the catalog, and each basis that a label may print, comes to in a common unit.
@@ -278,6 +279,7 @@ class Product:
         self.has_short_history = price_on(window) is None
         self.entry, self.catalog, self.set_size = entry, catalog, set_size(offer["terms"]) if offer else 1
         self.offer = offer and offer["terms"]
+        self.has_one_pack_offer = bool(offer) and self.set_size == 1
         scale, self.unit = UNITS[contents["unit"]]
         self.size = contents["count"] * F(str(contents["amount"])) * scale
         self.step = pesos(checkout["round_to"])
@@ -415,9 +417,12 @@ def fresh_price(deal, members):
     return deal | {"price": lowest} if pesos(deal["price"]) - lowest >= members[0].step else None
 
 
-def check_finding(finding, deal, members, read):
+def check_finding(finding, deal, members, read, needs_full_price):
     """Checks what the digital team is told about an advertised deal."""
     assert read(finding["advertised"]) == {key: value if key == "type" else pesos(value) for key, value in deal.items()}
+    if needs_full_price and (skus := [member.entry["sku"] for member in members if member.has_one_pack_offer]):
+        assert finding == {"advertised": finding["advertised"], "outcome": "withdrawn", "reason": f"the offer on {skus[0]} {ONE_PACK}"}
+        return
     if fresh := fresh_price(deal, members):
         assert (finding["outcome"], finding.get("reason")) == ("corrected", STALE), finding
         assert read(finding["printed"]) == fresh and all(member.keeps(fresh) for member in members)
@@ -590,9 +595,9 @@ def check_label(report, product, products, decimals, basis):
 
     claims = product.entry["claims"]
     for finding, deal in zip(report["findings"][:len(claims)], claims, strict=True):
-        check_finding(finding, deal, [product], read_deal)
+        check_finding(finding, deal, [product], read_deal, set_size(deal) > 1 and deal["type"] != "price")
     if not any("printed" in finding for finding in report["findings"][:len(claims)]):
-        assert (deals or [None]) == [strongest([product])], deals
+        assert (deals or [None]) == [strongest([product], 1 if product.has_one_pack_offer else None)], deals
     for finding, other in zip(report["findings"][len(claims):], product.entry["better_value_than"], strict=True):
         check_pack_finding(finding, other["percent"] or 0, product, products[other["sku"]], products, basis)
     compared = [products[other["sku"]] for finding, other in zip(report["findings"][len(claims):], product.entry["better_value_than"])
@@ -616,14 +621,14 @@ def share_promised(deal):
     return 100 - cost_under(deal, set_size(deal), F(100)) / set_size(deal)
 
 
-def strongest(members):
+def strongest(members, most_packs=None):
     """Tries the headlines that NOTES.md allows, from the strongest down."""
     def first_true(deals):
         return next((deal for deal in deals if all(member.keeps(deal) for member in members)), None)
 
     baskets = members[0].baskets
     enough = (n for n in baskets if all(n % member.set_size == 0 and member.centavos_a_set(n) > 0 for member in members))
-    allowed = [n for n in range(1, next(enough, baskets[-1]) + 1) if all(member.paid[n] < member.before[n] for member in members)]
+    allowed = [n for n in range(1, (most_packs or next(enough, baskets[-1])) + 1) if all(member.paid[n] < member.before[n] for member in members)]
     deals = []
     kinds = {member.offer and (member.offer["type"], member.set_size) for member in members}
     if kinds == {("second_item", 2)}:
@@ -645,7 +650,8 @@ def check_group(report, group, members):
     assert not any(member.counts_twice(deal) for deal, _ in printed_deals(report) for member in members), report
     findings = report["findings"][:len(group["claims"])]
     for finding, deal in zip(findings, group["claims"], strict=True):
-        check_finding(finding, deal, members, lambda text: read_headline(text, group["name"]))
+        check_finding(finding, deal, members, lambda text: read_headline(text, group["name"]),
+                      deal["type"] in ("second_item", "buy_pay"))
 
     deal = None
     if "headline" in report:
@@ -747,6 +753,7 @@ seen = check_seeds(random_catalog, 500)
 counts = {outcome: seen.count(outcome) for outcome in ("holds", "corrected", "withdrawn")}
 assert min(counts.values()) > 1000, counts
 assert seen.count(STALE) > 200, seen.count(STALE)
+assert sum(reason.endswith(ONE_PACK) for reason in seen if reason) > 200
 headlines = {kind: seen.count(kind) for kind in ("percent_off", "amount_off", "second_item", "buy_pay", "no headline")}
 assert min(headlines.values()) > 20, headlines
 last_days = {kind: seen.count(kind) for kind in ("extended", "made endless", "cut short", "dated group", "smaller pack changes")}
