@@ -1734,3 +1734,15 @@ test "a group has no 2x1 or second item if an offer in it is for one pack" with 
     expect run_command("-", input: input) == CommandResult { exit_code: 1, stdout }
   })
 }
+
+test "a mistyped SKU in an ended offer is refused, so it can't inflate antes" with scenarios {
+  offers = [
+    offer(["sh-400"], percent_off(30), "2026-12-10", "2026-12-20"),
+    offer(["SH-400"], percent_off(20)),
+  ]
+
+  with_tool(() => {
+    expect run_command("-", input: catalog_of([cream("SH-400")], offers))
+      == refusal(`"sh-400": no product has this SKU, but one has "SH-400"`)
+  })
+}
