@@ -710,7 +710,20 @@ fn groups_of(file: CatalogFile, listings: Map<Text, Listing>) -> List<Group> {
   groups
 }
 
+// Whether no offer is lost to a product by the way that it spells the SKU.
+spec fn spells_skus_exactly(offer: Offer, products: [ProductEntry]) -> Bool {
+  every sku in offer.skus {
+    products.any(entry => entry.sku == sku)
+      or products.all(entry => name_key(entry.sku) != name_key(sku))
+  }
+}
+
 pub fn read(source: [u8]) -> Catalog {
+  claim if succeeds {
+    given = json.decode_strict<CatalogFile>(source)
+    every offer in given.offers { spells_skus_exactly(offer, given.products) }
+  }
+
   claim if succeeds {
     given = json.decode_strict<CatalogFile>(source)
     given.products.all_distinct(entry => entry.sku)

@@ -251,3 +251,30 @@ test "a range knows if another mixing offer counts toward any product's before t
 
   expect read(mixing.replace(`"offers": [`, other)).groups[0].range?.had_other_offer == counts
 }
+
+// Reads a catalog of two soaps, with an offer on this SKU that's over, running or yet to begin.
+fn read_with_offer_on(sku: Str) -> Catalog {
+  (from, until) = each(
+    ("2020-01-01", "2020-01-31"),
+    ("2026-12-10", "2026-12-20"),
+    ("2027-01-07", "2027-01-07"),
+    ("2027-02-01", "2027-02-10"),
+  )
+
+  other = """
+    "offers": [\{"skus": ["{sku}"], "from": "{from}", "until": "{until}",
+                "terms": {json.encode(percent_off(5))}},
+    """
+
+  read(sample.replace(`"B"`, `"JABÓN 1"`).replace(`"offers": [`, other))
+}
+
+test "an offer's SKU that only reads like a product's is refused" (gaps: List<Gap>) {
+  gap = gaps.map(each => each.text).join("")
+  sku = "{gap}{each("JABÓN", "jabón", "JABON", "JABO\u{301}N")} {gap}1{gap}"
+  if sku == "JABÓN 1" {
+    _ = read_with_offer_on(sku)
+  } else {
+    expect read_with_offer_on(sku) fails _
+  }
+}
