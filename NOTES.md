@@ -45,7 +45,9 @@
   renewed, whether or not they mix. It began on the earliest one's first day, and keeps its "antes"
   however long it has run. It only counts against itself if the product had no price before it
   began, so nothing is saved.
-- Ended offers may overlap, and name unknown SKUs.
+- Ended offers may overlap. An offer that isn't running may name unknown SKUs. But if any offer's
+  unknown SKU matches a product's as names do, the catalog is refused before any other check of its
+  SKUs, and the error names it and the first such product's.
 - Every deal has to save something, even one that only names a price.
 - An advertised price, for a product or a group, is stale if it's a whole `round_to` step or more
   above the lowest price that holds for the same packs. It's corrected to that, and counts as false.

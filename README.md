@@ -62,6 +62,12 @@ whole numbers.
 | `offers?` | What the checkout applies. Each has `skus`, `from`, `until?` (its last day), a deal as its `terms`, and `mix?`, which is `true` if a set may hold different products |
 | `groups?` | Each has `name`, `skus`, `claims?`, the deals that are advertised for all of them, and `mixed_claims?`, those advertised for mixing them |
 
+SKUs are matched exactly. The catalog is refused if any offer, past or future, has an unknown SKU that
+differs from a product's only in case, accents, spacing or invisible marks, as `sh-400` does from
+`SH-400`. An offer that isn't running may have other unknown SKUs, such as those of products that are
+gone. **So other slips there, like `SH400` or `SH-040`, aren't caught,** and can make an "antes" too
+high or a "Vigencia" wrong.
+
 A deal is one of these. `packs` is how many make a set, and is 1 if it's left out. A mixing offer
 or a mixed claim needs at least 2.
 
@@ -86,6 +92,7 @@ holds one product, and at most `max_packs` of it.
   and is 2 if the catalog is refused or the report can't be written.
 - A label prices one pack, and one set if its offer needs several. It has just the deals that
   survived, or else the strongest true one.
+- No offer in an accepted catalog has an unknown SKU that matches a product's as names do.
 
 **Totals**
 - A product has the shelf price, and the offer if any, that are in force on the catalog's date.
@@ -177,7 +184,8 @@ three lookups that can't miss, are checked at run time.
 ## What's only tested
 
 - Decoding the catalog and its defaults, and which catalogs are accepted or refused.
-- Which names count as the same, for a category and for the pack that a comparison names.
+- Which names count as the same: for a category, for the pack that a comparison names, and for a
+  mistyped SKU.
 - Writing figures as Spanish, as the text report and as JSON. That includes a unit price's digits
   and the basis that's printed beside it, and that the "Vigencia" line is in its place and gives the
   same day as `valid_until`.

@@ -91,6 +91,9 @@ pub table Problem | message: LogLine {
 
 pub data Invalid { sku: Text, problem: Problem }
 
+// An offer's SKU that no product has, though it reads like the one that was probably meant.
+pub data Mistyped { sku: Text, meant: Text }
+
 fn Offer.run(self) -> Run {
   claim result.terms == @terms and result.mix == @mix
   claim every day: Int {
@@ -718,6 +721,38 @@ spec fn spells_skus_exactly(offer: Offer, products: [ProductEntry]) -> Bool {
   }
 }
 
+// An offer that isn't running may name a product that's gone, but a slip there could inflate
+// "antes".
+fn refuse_mistyped_skus(file: CatalogFile) {
+  claim succeeds == every offer in file.offers { spells_skus_exactly(offer, file.products) }
+
+  skus = Set.of(file.products.map(entry => entry.sku))
+  unknown = Set.of(file.offers.flat_map(offer => offer.skus.filter(sku => not skus.has(sku))))
+  prove every sku: Name {
+    unknown.has(sku) == (not skus.has(sku) and file.offers.any(offer => offer.skus.has(sku)))
+  }
+
+  if unknown.is_empty() { return }
+
+  var skus_by_key = Map<Text, Text>()
+  for at, entry in file.products {
+    invariant every key: Text {
+      skus_by_key.has(key) == file.products[..at].any(done => name_key(done.sku) == key)
+    }
+
+    _ = skus_by_key.get_or_insert(name_key(entry.sku), entry.sku)
+  }
+
+  for sku in unknown {
+    invariant every done in unknown { _rest.has(done) or not skus_by_key.has(name_key(done)) }
+
+    if skus_by_key.get(name_key(sku)) is some(meant) { fail Mistyped { sku, meant } }
+  }
+
+  prove every sku in unknown { not skus_by_key.has(name_key(sku)) }
+  prove every entry in file.products { skus_by_key.has(name_key(entry.sku)) }
+}
+
 pub fn read(source: [u8]) -> Catalog {
   claim if succeeds {
     given = json.decode_strict<CatalogFile>(source)
@@ -733,6 +768,7 @@ pub fn read(source: [u8]) -> Catalog {
   }
 
   file = json.decode_strict<CatalogFile>(source)
+  refuse_mistyped_skus(file)
   listings = listings_of(file)
   Catalog {
     date: file.date,

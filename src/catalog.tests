@@ -275,6 +275,17 @@ test "an offer's SKU that only reads like a product's is refused" (gaps: List<Ga
   if sku == "JABÓN 1" {
     _ = read_with_offer_on(sku)
   } else {
-    expect read_with_offer_on(sku) fails _
+    expect read_with_offer_on(sku) fails Mistyped { sku, meant: "JABÓN 1" }
   }
+}
+
+test "an offer that isn't running may name any other SKU" {
+  sku = each("JABÓN1", "JABÓÑ 1", "JABÓN 2")
+  source = sample.replace(`["B"]`, "[\"{sku}\"]").replace(`"B"`, `"JABÓN 1"`)
+  expect products(read(source))[1].pack.pricing.last_day is none
+}
+
+test "two products may have SKUs that read alike, and each has its own offers" {
+  expect products(read_with(`"B"`, `"a"`)).map(product => product.pack.pricing.offer is not none)
+    == [true, false]
 }

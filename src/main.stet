@@ -43,6 +43,7 @@ fn main() -> u8 {
       io.Error(cause) => "{cause}"
       json.Error(cause) => "{cause}"
       catalog.Invalid(invalid) => "{invalid.sku}: {invalid.problem.message}"
+      catalog.Mistyped(slip) => "{slip.sku}: no product has this SKU, but one has {slip.meant}"
     }
 
     io.report(2, "honest-labels: {message}")

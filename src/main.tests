@@ -1743,6 +1743,6 @@ test "a mistyped SKU in an ended offer is refused, so it can't inflate antes" wi
 
   with_tool(() => {
     expect run_command("-", input: catalog_of([cream("SH-400")], offers))
-      == refusal(`"sh-400": no product has this SKU, but one has "SH-400"`)
+      == refusal(`"sh-400": no product has this SKU, but one has SH-400`)
   })
 }
