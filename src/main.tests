@@ -1746,3 +1746,84 @@ test "a mistyped SKU in an ended offer is refused, so it can't inflate antes" wi
       == refusal(`"sh-400": no product has this SKU, but one has SH-400`)
   })
 }
+
+test "a product that will have two offers running ends with a warning" with scenarios {
+  products = [cream("A"), cream("B"), cream("C"), cream("D", [], [("2026-12-20", 100)]), cream("E")]
+  offers = [
+    offer(["A", "D"], percent_off(20), until: "2027-01-31"),
+    offer(["A"], percent_off(5), "2027-01-11", "2027-01-12"),
+    offer(["A"], percent_off(5), "2027-01-20", "2027-01-21"),
+    offer(["B"], percent_off(20), until: "2027-01-15"),
+    offer(["B"], percent_off(20), "2027-01-15", "2027-01-31"),
+    offer(["C", "D"], percent_off(10), "2027-02-01", "2027-02-10"),
+    offer(["C", "D"], buy_pay(3, 2), "2027-02-05"),
+    offer(["E", "E", "NEW"], percent_off(10), "2027-02-01"),
+    offer(["GONE"], percent_off(10), "2026-12-01", "2026-12-20"),
+  ]
+
+  input = catalog_of(products, offers)
+  stdout = `
+    Labels for 2027-01-07
+
+    == Cremas ==
+
+    A  Crema A
+      | $80.00 (antes $100.00) · $80.00 por 100 ml
+      | 20% de descuento
+      | Vigencia hasta el 10/01/2027
+      warning: two offers will be running on it on 2027-01-11
+
+    B  Crema B
+      | $80.00 (antes $100.00) · $80.00 por 100 ml
+      | 20% de descuento
+      | Vigencia hasta el 14/01/2027
+      warning: two offers will be running on it on 2027-01-15
+
+    C  Crema C
+      | $100.00 · $100.00 por 100 ml
+      warning: two offers will be running on it on 2027-02-05
+
+    D  Crema D
+      | $80.00 (antes $100.00) · $80.00 por 100 ml
+      | 20% de descuento
+      | Vigencia hasta el 31/01/2027
+      warning: its price history doesn't cover all the days before the offer
+      warning: two offers will be running on it on 2027-02-05
+
+    E  Crema E
+      | $100.00 · $100.00 por 100 ml
+
+    False claims: 0 of 0
+
+    `
+
+  with_tool(() => {
+    expect run_command("-", input: input) == CommandResult { stdout }
+  })
+}
+
+test "--json gives clash_on between short_history and valid_until" with scenarios {
+  offers = [
+    offer(["A"], percent_off(50), until: "2027-01-31"),
+    offer(["A"], percent_off(5), "2027-01-11"),
+  ]
+
+  input = catalog_of([cream("A", [buy_pay(2, 1)])], offers)
+  report = `
+    {"date":"2027-01-07","categories":[{"name":"Cremas","basis":"100 ml","decimals":2,"products":[
+    {"sku":"A","name":"Crema A",
+    "label":["$50.00 (antes $100.00) · $50.00 por 100 ml","50% de descuento",
+    "Vigencia hasta el 10/01/2027"],
+    "prices":[{"packs":1,"total":50.00,"before":100.00,"unit_price":"50.00"}],
+    "claims":[{"type":"percent_off","percent":50,"packs":1}],
+    "findings":[{"advertised":"2x1","outcome":"withdrawn",
+    "reason":"the offer on A is for one pack"}],
+    "short_history":false,"clash_on":"2027-01-11","valid_until":"2027-01-10"}]}],
+    "groups":[],"advertised_claims":1,"false_claims":1}
+    `
+
+  stdout = json.pretty(report.replace("\n", "")) + "\n"
+  with_tool(() => {
+    expect run_command("--json -", input: input) == CommandResult { exit_code: 1, stdout }
+  })
+}
