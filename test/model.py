@@ -562,6 +562,10 @@ def check_banner_lasts(report, group, members):
 def check_label(report, product, products, decimals, basis):
     """Returns the true and the printed unit price of each of the label's baskets."""
     assert (report["name"], report["short_history"]) == (product.entry["name"], product.has_short_history)
+    clash_on = next((days_ago(-ahead) for ahead in range(1, HORIZON)
+                     if len(offers_on(product.catalog["offers"], report["sku"], -ahead)) > 1), None)
+    assert report.get("clash_on") == clash_on, f"no warning of {clash_on} on {report['sku']}"
+    assert not clash_on or list(report).index("clash_on") == list(report).index("short_history") + 1
     size_of_basis, unit = BASES[basis]
     assert unit == product.unit
     unit_prices, prices, deals, comparisons = [], [], [], []
@@ -685,6 +689,8 @@ def text_of(report):
             lines += finding_lines(product["findings"])
             if product["short_history"]:
                 lines.append("  warning: its price history doesn't cover all the days before the offer")
+            if "clash_on" in product:
+                lines.append(f"  warning: two offers will be running on it on {product['clash_on']}")
     lines += ["", "== Headlines =="]
     for group in report["groups"]:
         without = ", ".join(group["without_saving"])
@@ -706,6 +712,19 @@ def run_program(catalog, *options):
     return run.returncode, run.stdout.decode()
 
 
+def check_notice(catalog, labels):
+    """Runs the catalog again as the days go by. It's accepted up to the first warning's day, and refused then."""
+    def refusal_on(day):
+        later = json.dumps(catalog | {"date": str(day)}).encode()
+        return subprocess.run([os.environ["PROGRAM"], "-"], input=later, capture_output=True).stderr.decode()
+
+    first = earliest(label.get("clash_on") for label in labels)
+    if first:
+        assert "two offers are running" in refusal_on(first), first
+    for day in {offer["from"] for offer in catalog["offers"]}:
+        assert not str(TODAY) < day < (first or "9999") or not refusal_on(day), f"it's refused on {day} without notice"
+
+
 def check(catalog):
     exit_code, output = run_program(catalog, "--json")
     report = json.loads(output, parse_float=F)
@@ -723,6 +742,7 @@ def check(catalog):
                  for check_part in (check_group, check_mixing)]
 
     labels = [label for category in report["categories"] for label in category["products"]]
+    check_notice(catalog, labels)
     findings = [finding for part in labels + report["groups"] for finding in part["findings"]]
     outcomes = [finding["outcome"] for finding in findings]
     assert (report["date"], report["advertised_claims"]) == (catalog["date"], len(outcomes))
@@ -735,6 +755,7 @@ def check(catalog):
     dated += ["stops mixing" for part, group in zip(report["groups"], catalog["groups"])
               if part.get("valid_until") not in (None, earliest(products[sku].last_day for sku in group["skus"]))]
     dated += ["smaller pack changes" for label in labels if label.get("valid_until") not in (None, products[label["sku"]].last_day)]
+    dated += ["clash" for label in labels if "clash_on" in label]
     return outcomes + headlines + renewals + dated + [finding.get("reason") for finding in findings]
 
 
@@ -756,7 +777,7 @@ assert seen.count(STALE) > 200, seen.count(STALE)
 assert sum(reason.endswith(ONE_PACK) for reason in seen if reason) > 200
 headlines = {kind: seen.count(kind) for kind in ("percent_off", "amount_off", "second_item", "buy_pay", "no headline")}
 assert min(headlines.values()) > 20, headlines
-last_days = {kind: seen.count(kind) for kind in ("extended", "made endless", "cut short", "dated group", "smaller pack changes")}
+last_days = {kind: seen.count(kind) for kind in ("extended", "made endless", "cut short", "dated group", "smaller pack changes", "clash")}
 assert min(last_days.values()) > 50, last_days
 print(counts, headlines, last_days)
 
