@@ -1,5 +1,10 @@
 # Notes
 
+## Open questions about the spec
+- Should the report also warn of the other things that will get the catalog refused on a later day?
+  An offer yet to begin may have an unknown SKU, or need more than `max_packs`. Today neither gets a
+  warning, and every label goes down on that offer's first day.
+
 ## Rules that must always hold
 1. I save at least what the label says, on the rounded total that I pay.
 2. The "before" total is never more than I'd have paid for the same packs on any day of the lookback
@@ -69,6 +74,9 @@
   its kind, so it may still say "2.ª pieza con 1% de descuento".
 - A history that starts inside the lookback window is used as far as it goes, with a warning. The
   warning doesn't change the exit code.
+- A product that will have two offers running on a later day, even with the same terms, and whether
+  or not it's on offer today, ends with a warning that gives the first such day. In JSON it has
+  `clash_on`, directly after `short_history`. That changes neither the tally nor the exit code.
 - Names are matched by their words, whatever their case, spacing and invisible marks. The letters
   á, é, í, ó, ú and ü match the plain vowel, whether typed as one character or two, but ñ isn't n.
   A category prints as its first product spells it. SKUs are matched exactly.

@@ -27,6 +27,11 @@ offer that ends, begins or overlaps another. It stops sooner if a pack that it's
 changes. A group with a headline gives the last day before any of its products changes, or it stops
 mixing. If the catalog has no such change, there's no line. In JSON, that day is also `valid_until`.
 
+On a day when two offers run on one product, the whole catalog is refused. Until then, that product
+ends with a warning of the first such day, which is `clash_on` in JSON:
+
+    warning: two offers will be running on it on 2027-01-11
+
 A product whose offer is for one pack already shows that discount in its price. So its label has no
 deal for several packs, other than a price, and its groups have no "2.ª pieza" or "3x2". Such claims
 are withdrawn, and count as false.
@@ -171,9 +176,13 @@ holds one product, and at most `max_packs` of it.
   only tested.
 - No other label or group has one.
 
+**Clashes**
+- A product's `clash_on` is the first later day on which two offers run on it. It has none only if
+  there's no such day.
+
 **The website's figures**
 - What `--json` encodes has every product and group. Its totals, "before" totals, label deals,
-  headline deals and `valid_until` days are the ones above.
+  headline deals, and `valid_until` and `clash_on` days are the ones above.
 - There, a group's true or corrected claim is worded as a headline is, and a mixed one as a mixed
   headline is. If a headline needs several packs and isn't mixed, it ends with ", en piezas del mismo
   producto".
@@ -192,6 +201,7 @@ three lookups that can't miss, are checked at run time.
 - That a headline keeps "3x2" or "2.ª pieza" when no percentage says more.
 - The outcome and the reason in each finding, including which mix is the first to fall short, and
   the warning about a short history.
+- That the text report warns of a clash, with the same day as `clash_on`.
 - That a mixed "2.ª pieza" or "3x2" never counts a discount that one pack already gets.
 - Whether a group has over 50,000,000 mixes.
 - That a catalog without mixing has nothing about mixes in its text report.

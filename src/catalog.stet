@@ -10,7 +10,10 @@ import ./last_days { is_last_day, is_within }
 import ./lookback { Lookback, Run, before_is_lowest }
 import ./money { Packs, Price }
 import ./names { Name, name_key, repeated_keys }
-import ./outlook { is_covered, is_sold_on, last_day_of, last_unchanged_day, before_lasts }
+import ./outlook {
+  before_lasts, first_clash, is_covered, is_first_clash, is_sold_on, last_day_of,
+  last_unchanged_day,
+}
 import ./packs { Pack, PackClaim }
 import ./ranges { Range }
 import ./savings { Pricing }
@@ -59,6 +62,7 @@ fn Offer.is_running(self, date: Date) -> Bool { @from <= date <= (@until else da
 pub data Product {
   pack: Pack,
   has_short_history: Bool,  // Its prices don't go back as far as its offer's window.
+  clash_on: Date? = none,   // the first later day with two offers running on it
   claims: List<Deal>,
   pack_claims: List<PackClaim>,
 }
@@ -186,7 +190,13 @@ fn runs_by_sku(file: CatalogFile) -> Map<Text, List<Run>> {
 }
 
 // A product as it's sold today, before any claims about it.
-data Listing { pack: Pack, category_key: Text, has_short_history: Bool, mixing: Mixing? }
+data Listing {
+  pack: Pack,
+  category_key: Text,
+  has_short_history: Bool,
+  clash_on: Date?,
+  mixing: Mixing?,
+}
 
 // A product's running offer, if it mixes. Offers with the same terms differ in their positions.
 data Mixing { offer_at: Size, had_other_offer: Bool }
@@ -349,6 +359,7 @@ spec fn is_mixing_of(mixing: Mixing?, entry: ProductEntry, file: CatalogFile) ->
 spec fn is_listing_of(listing: Listing, entry: ProductEntry, file: CatalogFile) -> Bool {
   is_pack_of(listing.pack, entry, file)
     and listing.category_key == name_key(entry.category)
+    and is_first_clash(listing.clash_on, runs_on(entry.sku, file.offers), file.date.day_number())
     and is_mixing_of(listing.mixing, entry, file)
 }
 
@@ -402,6 +413,7 @@ fn listing_of(entry: ProductEntry, offer_at: Size?, runs: [Run], file: CatalogFi
     pack: Pack { name: entry.name, parts, pricing },
     category_key: name_key(entry.category),
     has_short_history,
+    clash_on: first_clash(runs, today),
     mixing,
   }
 }
@@ -442,6 +454,7 @@ fn listings_of(file: CatalogFile) -> Map<Text, Listing> {
 // Whether the product has the entry's pack and all of its claims, each against the pack it names.
 spec fn is_product_of(product: Product, entry: ProductEntry, file: CatalogFile) -> Bool {
   is_pack_of(product.pack, entry, file)
+    and is_first_clash(product.clash_on, runs_on(entry.sku, file.offers), file.date.day_number())
     and product.claims == entry.claims
     and product.pack_claims.size == entry.better_value_than.size
     and every at, comparison in entry.better_value_than {
@@ -473,6 +486,7 @@ fn product_of(
   Product {
     pack: listing.pack,
     has_short_history: listing.has_short_history,
+    clash_on: listing.clash_on,
     claims: entry.claims,
     pack_claims,
   }
@@ -635,11 +649,19 @@ fn range_of(
   claim is_range_of(result, entry, file)
   claim if result is some(range) { range.products == products }
 
+  // This keeps the proof quick.
+  prove every sku in entry.skus {
+    listings.get(sku) is some(listing) and every at, offer in file.offers {
+      (offer.mix and applies_to(offer, sku, file.date)) == (listing.mixing?.offer_at == at)
+    }
+  }
+
   first = entry.skus[0]
   at = try listings.get(first)?.mixing?.offer_at
   is_shared = entry.skus.all(sku => listings.get(sku)?.mixing?.offer_at == at)
   if not is_shared or entry.skus.all(sku => sku == first) { return none }
 
+  prove at < file.offers.size and mixes_group(file.offers[at], entry, file.date)
   had_other_offer = entry.skus.any(sku => listings.get(sku)?.mixing?.had_other_offer == true)
   prove had_other_offer == any listed in file.products {
     entry.skus.has(listed.sku)

@@ -289,3 +289,12 @@ test "two products may have SKUs that read alike, and each has its own offers" {
   expect products(read_with(`"B"`, `"a"`)).map(product => product.pack.pricing.offer is not none)
     == [true, false]
 }
+
+test "a clash is found up to the calendar's last day" {
+  twice = `
+    "offers": [{"skus": ["B"], "from": "9999-12-31", "terms": {"type": "price", "price": 1}},
+    `
+
+  expect products(read_with(`"offers": [`, twice)).map(product => product.clash_on)
+    == [none, Date.of(9999, 12, 31)]
+}

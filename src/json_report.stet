@@ -30,6 +30,7 @@ data ProductReport {
   claims: List<Deal>,
   findings: List<Finding>,
   short_history: Bool,
+  clash_on: Date?,
   valid_until: Date?,
 }
 
@@ -64,6 +65,7 @@ spec fn reports_label(report: ProductReport, label: Label) -> Bool {
   report.sku == label.product.pack.pricing.sku
     and report.name == label.product.pack.name
     and report.claims == label.claims
+    and report.clash_on == label.product.clash_on
     and report.valid_until == label.valid_until()
     and report.prices.size == label.lines.size
     and every at, line in label.lines { has_figures_of(report.prices[at], line) }
@@ -134,6 +136,7 @@ fn product_report(label: Label, measure: Measure) -> ProductReport {
     claims: label.claims,
     findings: label_findings(label, measure),
     short_history: label.product.has_short_history,
+    clash_on: label.product.clash_on,
     valid_until: label.valid_until(),
   }
 }

@@ -71,6 +71,25 @@ fn last_day_before_clash(runs: [Run], today: DayNumber) -> Date? {
   none
 }
 
+// Whether this is the first day after today with two of the offers running, or none if none is.
+pub spec fn is_first_clash(clash: Date?, runs: [Run], today: Int) -> Bool {
+  opaque
+  is_real = if clash is some(date) {
+    date.day_number() > today and clash_on(runs, date.day_number())
+  }
+
+  is_real and every day: DayNumber {
+    if day > today and clash_on(runs, day) { clash is some(date) and date.day_number() <= day }
+  }
+}
+
+pub fn first_clash(runs: [Run], today: DayNumber) -> Date? {
+  claim is_first_clash(result, runs, today)
+
+  eve = try last_day_before_clash(runs, today)
+  eve.plus_days(1)
+}
+
 // Whether a product has this shelf price on that day, and one offer with these terms, or no offer.
 pub spec fn is_sold_on(
   day: Int,

@@ -24,6 +24,10 @@ fn add_label(edit report: Text, label: Label, measure: Measure) {
   if label.product.has_short_history {
     report.add("  warning: its price history doesn't cover all the days before the offer\n")
   }
+
+  if label.product.clash_on is some(date) {
+    report.add("  warning: two offers will be running on it on {date}\n")
+  }
 }
 
 fn add_banner(edit report: Text, banner: Banner) {

@@ -60,6 +60,13 @@ check 12 3%
 catalog 0 31 > catalog.json
 [ "$("$PROGRAM" catalog.json | grep -cxF '  | Vigencia hasta el 31/01/2027')" = 50001 ]
 
+# If the last two overlap, every product warns of it, and each "Vigencia" stops short of it.
+sed 's/"from": "2027-01-30", "until": "2027-01-30"/"from": "2027-01-30", "until": "2027-01-31"/' \
+  catalog.json > clash.json
+"$PROGRAM" clash.json > out || [ $? = 1 ]
+[ "$(grep -cxF '  | Vigencia hasta el 30/01/2027' out)" = 50001 ]
+[ "$(grep -cxF '  warning: two offers will be running on it on 2027-01-31' out)" = 50000 ]
+
 # One group of $1 differently priced products, with $2 for the price of $3, which they may mix.
 mixing_catalog() {
   awk -v n="$1" -v buy="$2" -v pay="$3" 'BEGIN {
