@@ -661,7 +661,6 @@ fn range_of(
   is_shared = entry.skus.all(sku => listings.get(sku)?.mixing?.offer_at == at)
   if not is_shared or entry.skus.all(sku => sku == first) { return none }
 
-  prove at < file.offers.size and mixes_group(file.offers[at], entry, file.date)
   had_other_offer = entry.skus.any(sku => listings.get(sku)?.mixing?.had_other_offer == true)
   prove had_other_offer == any listed in file.products {
     entry.skus.has(listed.sku)
@@ -708,9 +707,7 @@ fn groups_of(file: CatalogFile, listings: Map<Text, Listing>) -> List<Group> {
 
   mixing_offers = mixing_offers_by_sku(file.offers, file.date)
   var groups = List<Group>()
-  for done, entry in file.groups {
-    invariant groups.size == done
-
+  for entry in file.groups {
     // This keeps the proof quick.
     invariant every at, group in groups { is_group_of(group, file.groups[at], file) }
 

@@ -3,7 +3,7 @@ import time { Date, DayNumber }
 import ./deals { Deal }
 import ./history { PriceChange, last_day_at, was_price_on }
 import ./last_days { earlier, is_last_day }
-import ./lookback { Lookback, Run, before_is_lowest }
+import ./lookback { Lookback, Run }
 import ./money { Packs, Price }
 import ./savings { Pricing }
 
@@ -147,6 +147,7 @@ pub proof fn before_lasts(
 
   claim later.basket(packs).before == pricing.basket(packs).before
 
+  // The offer began on the same day, and what counts on a later day already counts today.
   prove every began: Int {
     lookback.began_on(began) == (then.began_on(began) and began <= lookback.today)
   }
@@ -172,7 +173,5 @@ pub proof fn before_lasts(
     if lookback.began_on(began) and then.counts(began, day, price, offer) {
       pricing.basket(packs).before <= pricing.checkout.total(price, offer, packs)
     }
-  } by {
-    before_is_lowest(lookback, pricing, began, min(day, lookback.today), price, offer, packs)
   }
 }
