@@ -96,7 +96,7 @@ holds one product, and at most `max_packs` of it.
   products that it names. Each advertised claim is judged. The exit code is 0 only if all are true,
   and is 2 if the catalog is refused or the report can't be written.
 - A label prices one pack, and one set if its offer needs several. It has just the deals that
-  survived, or else the strongest true one.
+  survived, or else the strongest true one, which is for one pack if its offer is.
 - No offer in an accepted catalog has an unknown SKU that matches a product's as names do.
 
 **Totals**
@@ -115,7 +115,8 @@ holds one product, and at most `max_packs` of it.
   6 or 9 packs for a 3x2. So are a group's headline and printed claims, for every product in it.
 - No label or group prints a stale price, which is a whole `round_to` step or more above the lowest
   that holds for its packs. It counts as false, and is corrected to that price, at least $0.01.
-- Those never say "2.ª pieza" or "3x2" of a product if one pack of it costs less than its shelf price.
+- No label or group says "2.ª pieza" or "3x2" of a product if one pack of it costs less than its
+  rounded shelf price.
 - If a product's offer is for one pack, its label's claims for several packs, other than prices, are
   withdrawn and count as false. So are its groups' "2.ª pieza" and "3x2" claims. A deal that the
   program chooses for that label is for one pack, and no true one of its kind, nor any true
