@@ -1,34 +1,22 @@
 # Notes
 
-## Open questions about the spec
-- Should the report also warn of the other things that will get the catalog refused on a later day?
-  An offer yet to begin may have an unknown SKU, or need more than `max_packs`. Today neither gets a
-  warning, and every label goes down on that offer's first day.
-
 ## Rules that must always hold
-1. I save at least what the label says, on the rounded total that I pay.
-2. The "before" total is never more than I'd have paid for the same packs on any day of the lookback
-   before the offer began, offers included.
+1. I save at least what a label or a group says, on the rounded total that I pay. That goes for
+   whichever product I pick from the group, and under a mixed deal, whichever set I put together.
+2. No saving, on one product or on a mix, is measured against more than I'd have paid for the same
+   packs on any day of the lookback before the offer began, offers included.
 3. If one product really costs less per unit than a similar one, its printed unit price is lower.
    If they cost the same, they print the same.
 4. A printed unit price is never less than what I really pay per unit for the packs beside it.
 5. A bigger pack that says it saves money costs less per unit than the smaller one, even when the
    smaller one is on offer.
-6. A group's headline is true of whichever product I pick from the group. If any deal is true of them
-   all, there's a headline.
+6. If any deal is true of all of a group's products, the group has a headline.
 7. A stale price is never printed, and the checkout never charges me more than the corrected one.
 8. Any other true claim is left as it is, and a false one is weakened no more than it has to be,
-   unless it's withdrawn under "Offers for one pack".
-9. Whichever set I put together from a group, I save at least what its mixed headline or printed
-   mixed claim says, on the rounded total.
-10. No mixed saving is measured against more than I'd have paid for those packs during the lookback,
-    offers included.
-11. A catalog without mixing has nothing about mixes in its reports.
-12. A printed last day is never before the labels' date. Every total, deal and comparison above it
-    stays true through that day, as far as the catalog knows.
-13. The text report and the JSON give the same last day.
-14. A last day changes no price, deal, headline or finding, nor the tally or the exit code.
-15. A printed "2.ª pieza" or "NxM" never counts a discount that one pack already gets.
+   unless it's withdrawn because an offer is for one pack.
+9. A printed "2.ª pieza" or "NxM" never counts a discount that one pack already gets.
+10. A printed last day is the same in both reports, and is never before the labels' date. Every
+    total, deal and comparison above it stays true through that day, as far as the catalog knows.
 
 ## Other rules
 - The checkout works out a basket exactly, with IVA already in the prices, and rounds the total once.
@@ -50,9 +38,7 @@
   renewed, whether or not they mix. It began on the earliest one's first day, and keeps its "antes"
   however long it has run. It only counts against itself if the product had no price before it
   began, so nothing is saved.
-- Ended offers may overlap. An offer that isn't running may name unknown SKUs. But if any offer's
-  unknown SKU matches a product's as names do, the catalog is refused before any other check of its
-  SKUs, and the error names it and the first such product's.
+- Ended offers may overlap.
 - Every deal has to save something, even one that only names a price.
 - An advertised price, for a product or a group, is stale if it's a whole `round_to` step or more
   above the lowest price that holds for the same packs. It's corrected to that, and counts as false.
@@ -72,39 +58,35 @@
   only if every offer is of that kind and no percentage says more.
 - When the program chooses the deal, a saving of under 1% is given in pesos. A corrected claim keeps
   its kind, so it may still say "2.ª pieza con 1% de descuento".
-- A history that starts inside the lookback window is used as far as it goes, with a warning. The
-  warning doesn't change the exit code.
-- A product that will have two offers running on a later day, even with the same terms, and whether
-  or not it's on offer today, ends with a warning that gives the first such day. In JSON it has
-  `clash_on`, directly after `short_history`. That changes neither the tally nor the exit code.
+- A history that starts inside the lookback is used as far as it goes.
+- Two offers on one product clash even if they have the same terms. A product is warned of a coming
+  clash whether or not it's on offer today.
+- No warning changes the count of false claims or the exit code.
+- An "antes" or a comparison isn't a deal, so a label with only those has no "Vigencia".
+- A group's "Vigencia" comes once, after its headlines and before its findings. The end of its mixing
+  counts even if it has no mixed headline.
+- In JSON, `clash_on` comes directly after `short_history`, and `valid_until` is the last field.
 - Names are matched by their words, whatever their case, spacing and invisible marks. The letters
   á, é, í, ó, ú and ü match the plain vowel, whether typed as one character or two, but ñ isn't n.
   A category prints as its first product spells it. SKUs are matched exactly.
-- A catalog is refused whole, at its first mistake: a repeated SKU or price date, an unknown SKU in
-  a running offer, a group or a comparison, a product with no price yet, a category that mixes
-  measures, a comparison across categories, two offers running on one product, a running offer that
-  needs more than `max_packs`, or a mixed claim or mixing offer of one pack, running or not.
+- A catalog is refused whole, at its first mistake. Mistakes are looked for in this order:
+  1. a field that can't be read, or a mixed claim or mixing offer of one pack, running or not;
+  2. an offer's SKU that only reads like a product's, where the error also names the first such
+     product's;
+  3. a repeated SKU;
+  4. an unknown SKU in a running offer, or two offers running on one product;
+  5. a product with a repeated price date, a pack that's too large, no price yet, or a running offer
+     that needs more than `max_packs`;
+  6. a category that mixes measures, or a comparison with an unknown SKU or across categories;
+  7. an unknown SKU in a group.
 
 ### Offers for one pack
-- If a product's running offer is for one pack, its label has no deal for several, other than a
-  price. An advertised one is withdrawn. With no advertised deal left, it gets the strongest true
-  percentage or amount off one pack, or none. The program never chooses a deal that's just a price.
-- A group with such a product has any "2.ª pieza" or "NxM" claim withdrawn. Its headline, its other
-  claims and its mixed claims may still be for several packs.
-- These count as false, even if the offer saves nothing. The reason is "the offer on A is for one
-  pack", with the first such SKU in the group's order, and it comes before any other.
-
-### Last days
-- A product changes on the first later day when its shelf price is higher or lower than today's, its
-  offer's terms differ from today's (an offer beginning or ending counts), or two offers run on it,
-  even with the same terms. A renewal that starts the day after the offer ends isn't a change.
-- A label that prints a deal ends with "Vigencia hasta el 31/01/2027", the day before its product
-  changes, or the smaller pack in a printed comparison does. An "antes" or a comparison isn't a deal.
-- A group with a headline gets that line once, after its headlines and before its findings, with the
-  day before any of its products changes, or it can mix today and no longer can. That holds even if
-  it has no mixed headline.
-- An offer with no `until` can get the line too. If nothing changes, there's none.
-- In JSON, just the products and groups that print the line have `valid_until`, as their last field.
+- With no advertised deal left, such a product's label gets the strongest true percentage or amount
+  off one pack, or none. The program never chooses a deal that's just a price for a label.
+- Its groups' headlines, mixed claims, and claims other than "2.ª pieza" and "NxM" may still be for
+  several packs.
+- A claim is withdrawn for this even if the offer saves nothing. The reason is "the offer on A is for
+  one pack", with the first such SKU in the group's order, and it comes before any other.
 
 ### Mixing
 - A mix is one set of a mixing offer, with at least two different products. The checkout takes a

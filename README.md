@@ -82,6 +82,17 @@ or a mixed claim needs at least 2.
     {"type": "buy_pay", "buy": 3, "pay": 2}
     {"type": "price", "price": 100.00, "packs": 3}
 
+## Limits
+
+- "500 mg" and "500mg" make different categories, so their unit prices aren't compared.
+- A group's name is printed untested, even if it reads like a deal.
+- Claims are tested only up to `max_packs`, and comparisons between packs ignore mixes.
+- An offer keeps its "antes" through a price rise. A short price history gets a warning only on the
+  product, and not on its groups.
+- An offer that makes a basket dearer, or free, gets no warning.
+- An offer yet to begin that has an unknown SKU, or needs more than `max_packs`, gets no warning, and
+  the catalog is refused on its first day. Running with that `date` shows it ahead.
+
 ## What's proved
 
 The proofs start from a catalog that's been decoded and accepted. They cover the figures that are
