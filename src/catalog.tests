@@ -1,4 +1,4 @@
-import ./examples { percent_off, second_item }
+import ./shorthand { percent_off, second_item }
 
 const sample = `
   {

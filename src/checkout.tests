@@ -1,4 +1,4 @@
-import ./examples { amount_off, buy_pay, fixed_price, percent_off, second_item }
+import ./shorthand { amount_off, buy_pay, fixed_price, percent_off, second_item }
 
 const standard = Checkout {}
 

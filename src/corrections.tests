@@ -1,5 +1,5 @@
 import ./checkout { Checkout }
-import ./examples { amount_off, buy_pay, fixed_price, percent_off, product, second_item }
+import ./shorthand { amount_off, buy_pay, fixed_price, percent_off, product, second_item }
 
 test "a true claim is kept, even if it's modest" {
   expect corrected(percent_off(10), [product(100, percent_off(20))]) == percent_off(10)

@@ -1,6 +1,6 @@
 import ./checkout { Checkout }
-import ./examples { amount_off, buy_pay, fixed_price, percent_off, product, second_item }
 import ./money { Price }
+import ./shorthand { amount_off, buy_pay, fixed_price, percent_off, product, second_item }
 
 fn headline(offers: [Deal?]) -> Deal? { strongest(offers.map(offer => product(100, offer))) }
 

@@ -1,6 +1,6 @@
 import ./checkout { Checkout }
 import ./contents { parts_per_basis }
-import ./examples { amount_off, buy_pay, fixed_price, percent_off, product, second_item }
+import ./shorthand { amount_off, buy_pay, fixed_price, percent_off, product, second_item }
 
 fn box(pieces: Int, pricing: Pricing, claims: List<Deal> = []) -> Product {
   pack = Pack { name: "Caja", parts: pieces * parts_per_basis, pricing }

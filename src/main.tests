@@ -1,8 +1,8 @@
 // These tests run the real main on a simulated machine.
 import server/scenarios { CommandResult, run_command }
 import ./deals { Deal }
-import ./examples { amount_off, buy_pay, fixed_price, percent_off, second_item }
 import ./money { Pesos, Price }
+import ./shorthand { amount_off, buy_pay, fixed_price, percent_off, second_item }
 
 const shampoo = `
   {

@@ -1,6 +1,6 @@
 import ./checkout { Checkout }
-import ./examples { amount_off, buy_pay, fixed_price, percent_off, range_of, second_item }
 import ./savings { Basket }
+import ./shorthand { amount_off, buy_pay, fixed_price, percent_off, range_of, second_item }
 
 test "an offer that needs no rounding is its own mixed headline" {
   terms = each(

@@ -1,5 +1,5 @@
-import ./examples { amount_off, buy_pay, fixed_price, percent_off, product, second_item }
 import ./savings { PastOffer }
+import ./shorthand { amount_off, buy_pay, fixed_price, percent_off, product, second_item }
 
 fn mix_of(picks: [(Pricing, Packs)]) -> List<Part> {
   List.filled_by(picks.size, at => part_of(picks[at].0, at, picks[at].1))

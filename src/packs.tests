@@ -1,5 +1,5 @@
 import ./contents { parts_per_basis }
-import ./examples { buy_pay, percent_off, product }
+import ./shorthand { buy_pay, percent_off, product }
 
 fn box(pieces: Int, pricing: Pricing) -> Pack {
   Pack { name: "Caja", parts: pieces * parts_per_basis, pricing }

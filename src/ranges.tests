@@ -1,7 +1,7 @@
 import ./deals { Percent }
-import ./examples { amount_off, buy_pay, fixed_price, percent_off, product, range_of, second_item }
 import ./money { Price }
 import ./savings { PastOffer }
+import ./shorthand { amount_off, buy_pay, fixed_price, percent_off, product, range_of, second_item }
 
 test "a second item at half price is only 12% off a $120 shampoo with a $40 rinse" {
   range = range_of(second_item(50), [120, 40])

@@ -1,4 +1,4 @@
-import ./examples { amount_off, buy_pay, fixed_price, percent_off, product, second_item }
+import ./shorthand { amount_off, buy_pay, fixed_price, percent_off, product, second_item }
 
 test "an offer that needs no rounding delivers its own terms, and no more" {
   (terms, more) = each(

@@ -1,4 +1,4 @@
-import ./examples { fixed_price, percent_off, product, second_item }
+import ./shorthand { fixed_price, percent_off, product, second_item }
 
 test "a stale price is corrected to one that every basket delivers" {
   // One costs $7.52, but two cost $15.05.

@@ -1,5 +1,5 @@
-import ./examples { amount_off, buy_pay, fixed_price, percent_off, second_item }
 import ./money { Pesos }
+import ./shorthand { amount_off, buy_pay, fixed_price, percent_off, second_item }
 
 expect headline_text("Solares", percent_off(15)) == "Solares: 15% de descuento en cada producto"
 
