@@ -1,6 +1,6 @@
 // These tests run the real main on a simulated machine.
 import server/scenarios { CommandResult, run_command }
-import ./deals { Deal }
+import ./drafts { CatalogDraft, CheckoutDraft, cream, group, offer }
 import ./money { Pesos, Price }
 import ./shorthand { amount_off, buy_pay, fixed_price, percent_off, second_item }
 
@@ -345,39 +345,12 @@ test "an accent in a category's name doesn't reverse its unit prices" with scena
   })
 }
 
-// A product of 100 ml. Each of its prices comes after the date that it began.
-fn cream(sku: Str, claims: [Deal] = [], prices: [(Str, Price)] = [("2026-01-01", 100)]) -> Text {
-  history = prices.map(((from, price)) => "\{\"from\": \"{from}\", \"price\": {price}}")
-  """
-    \{"sku": "{sku}", "name": "Crema {sku}", "category": "Cremas",
-      "contents": \{"amount": 100, "unit": "ml"},
-      "prices": [{history.join(", ")}], "claims": {json.encode(copy claims)}}
-    """
-}
-
-fn offer(skus: List<Text>, terms: Deal, from: Str = "2027-01-02", until: Text? = none) -> Text {
-  """
-    \{"skus": {json.encode(skus)}, "terms": {json.encode(terms)},
-      "from": "{from}", "until": {json.encode(until)}}
-    """
-}
-
-fn mixing(plain_offer: Str) -> Text { plain_offer.replace(`"terms"`, `"mix": true, "terms"`) }
-
-// `more` has any other fields of the catalog, each followed by a comma.
-fn catalog_of(products: [Text], offers: [Text], more: Str = "") -> Text {
-  """
-    \{"date": "2027-01-07", {more}
-      "products": [{products.join(", ")}], "offers": [{offers.join(", ")}]}
-    """
-}
-
 test "an earlier offer in the window lowers the before total" with scenarios {
   products = [
-    cream("A", [percent_off(10)]),
-    cream("B", [percent_off(20)]),
-    cream("C", [percent_off(10)]),
-    cream("D", [percent_off(10)]),
+    cream("A", claims: [percent_off(10)]),
+    cream("B", claims: [percent_off(20)]),
+    cream("C", claims: [percent_off(10)]),
+    cream("D", claims: [percent_off(10)]),
     cream("E"),
   ]
 
@@ -424,7 +397,7 @@ test "an earlier offer in the window lowers the before total" with scenarios {
 
     `
 
-  input = catalog_of(products, offers)
+  input = CatalogDraft { products, offers }.json()
   with_tool(() => {
     expect run_command("-", input: input) == CommandResult { exit_code: 1, stdout }
   })
@@ -432,9 +405,9 @@ test "an earlier offer in the window lowers the before total" with scenarios {
 
 test "a renewed offer began on its first day, and doesn't count against itself" with scenarios {
   products = [
-    cream("A", [percent_off(20)]),
-    cream("B", [percent_off(20)]),
-    cream("C", [percent_off(20)], [("2026-01-01", 90), ("2026-10-15", 100)]),
+    cream("A", claims: [percent_off(20)]),
+    cream("B", claims: [percent_off(20)]),
+    cream("C", 90, claims: [percent_off(20)], changes: [("2026-10-15", 100)]),
   ]
 
   offers = [
@@ -469,18 +442,18 @@ test "a renewed offer began on its first day, and doesn't count against itself" 
 
     `
 
-  input = catalog_of(products, offers)
+  input = CatalogDraft { products, offers }.json()
   with_tool(() => {
     expect run_command("-", input: input) == CommandResult { exit_code: 1, stdout }
   })
 }
 
 test "each offer is tried alone, on the same packs and on that day's price" with scenarios {
-  raised: [(Str, Price)] = [("2026-01-01", 100), ("2026-12-10", 120), ("2026-12-21", 100)]
+  raised: [(Str, Price)] = [("2026-12-10", 120), ("2026-12-21", 100)]
   products = [
-    cream("A", [percent_off(40)]),
-    cream("B", [percent_off(20)], raised),
-    cream("C", [percent_off(10)], [("2027-01-02", 100)]),  // It was launched on offer.
+    cream("A", claims: [percent_off(40)]),
+    cream("B", claims: [percent_off(20)], changes: raised),
+    cream("C", claims: [percent_off(10)], since: "2027-01-02"),  // It was launched on offer.
   ]
 
   offers = [
@@ -519,7 +492,7 @@ test "each offer is tried alone, on the same packs and on that day's price" with
 
     `
 
-  input = catalog_of(products, offers)
+  input = CatalogDraft { products, offers }.json()
   with_tool(() => {
     expect run_command("-", input: input) == CommandResult { exit_code: 1, stdout }
   })
@@ -527,16 +500,13 @@ test "each offer is tried alone, on the same packs and on that day's price" with
 
 test "a stale price is corrected, for a product or a group" with scenarios {
   products = [
-    cream("A", [fixed_price(150)]),
-    cream("B", [fixed_price(40), percent_off(10)], [("2026-01-01", 50)]),
+    cream("A", claims: [fixed_price(150)]),
+    cream("B", 50, claims: [fixed_price(40), percent_off(10)]),
   ]
 
-  groups = `
-    "groups": [{"name": "Piel", "skus": ["A", "B"],
-                "claims": [{"type": "price", "price": 80}, {"type": "price", "price": 80.01}]}],
-    `
-
-  input = catalog_of(products, [offer(["A", "B"], percent_off(20))], groups)
+  groups = [group("Piel", ["A", "B"], claims: [fixed_price(80), fixed_price(80.01)])]
+  offers = [offer(["A", "B"], percent_off(20))]
+  input = CatalogDraft { products, offers, groups }.json()
   stdout = `
     Labels for 2027-01-07
 
@@ -573,9 +543,10 @@ test "a stale price is corrected, for a product or a group" with scenarios {
 }
 
 test "a price is only stale if it's a whole step too high" with scenarios {
-  products = [cream("A", [fixed_price(79.20)]), cream("B", [fixed_price(79.50)])]
-  checkout = `"checkout": {"round_to": 0.5, "rounding": "down", "max_packs": 2},`
-  input = catalog_of(products, [offer(["A", "B"], fixed_price(79.20))], checkout)
+  products = [cream("A", claims: [fixed_price(79.20)]), cream("B", claims: [fixed_price(79.50)])]
+  checkout = CheckoutDraft { round_to: 0.5, rounding: "down", max_packs: 2 }
+  offers = [offer(["A", "B"], fixed_price(79.20))]
+  input = CatalogDraft { checkout, products, offers }.json()
   stdout = `
     Labels for 2027-01-07
 
@@ -602,12 +573,7 @@ test "a price is only stale if it's a whole step too high" with scenarios {
 }
 
 test "an amount off is given in pesos, unless a percentage comes to more" with scenarios {
-  products = [
-    cream("A"),
-    cream("B", prices: [("2026-01-01", 4000)]),
-    cream("C", prices: [("2026-01-01", 400)]),
-    cream("D"),
-  ]
+  products = [cream("A"), cream("B", 4000), cream("C", 400), cream("D")]
 
   offers = [
     offer(["A", "B"], amount_off(50)),
@@ -615,9 +581,8 @@ test "an amount off is given in pesos, unless a percentage comes to more" with s
     offer(["D"], second_item(1)),
   ]
 
-  groups =
-    `"groups": [{"name": "Piel", "skus": ["A", "B"]}, {"name": "Manos", "skus": ["A", "C"]}],`
-  input = catalog_of(products, offers, groups)
+  groups = [group("Piel", ["A", "B"]), group("Manos", ["A", "C"])]
+  input = CatalogDraft { products, offers, groups }.json()
   stdout = `
     Labels for 2027-01-07
 
@@ -674,7 +639,9 @@ test "bad input prints no labels, and says where the mistake is" with scenarios 
 
 test "a mixing offer of one pack is refused, even if it isn't running" with scenarios {
   from = each("2027-01-02", "2027-02-01")
-  input = catalog_of([cream("A"), cream("B")], [mixing(offer(["A", "B"], percent_off(10), from))])
+  products = [cream("A"), cream("B")]
+  offers = [offer(["A", "B"], percent_off(10), from, mix: true)]
+  input = CatalogDraft { products, offers }.json()
   with_tool(() => {
     expect run_command("-", input: input) == refusal(`"offers[0]": an offer of one pack can't mix`)
   })
@@ -682,12 +649,13 @@ test "a mixing offer of one pack is refused, even if it isn't running" with scen
 
 test "a group that can mix gets a mixed headline, or the reason why not" with scenarios {
   offers = [
-    mixing(offer(["A", "B", "C"], second_item(50))),
-    mixing(offer(["C"], second_item(10), "2026-12-10", "2026-12-11")),
+    offer(["A", "B", "C"], second_item(50), mix: true),
+    offer(["C"], second_item(10), "2026-12-10", "2026-12-11", mix: true),
   ]
 
-  groups = `"groups": [{"name": "AB", "skus": ["A", "B"]}, {"name": "AC", "skus": ["A", "C"]}],`
-  input = catalog_of([cream("A"), cream("B"), cream("C")], offers, groups)
+  groups = [group("AB", ["A", "B"]), group("AC", ["A", "C"])]
+  products = [cream("A"), cream("B"), cream("C")]
+  input = CatalogDraft { products, offers, groups }.json()
   headlines = `
     AB
       | AB: 2.ª pieza a mitad de precio, en piezas del mismo producto
@@ -708,19 +676,12 @@ test "a group that can mix gets a mixed headline, or the reason why not" with sc
   })
 }
 
-fn group(name: Str, skus: List<Text>, mixed_claims: List<Deal>, claims: List<Deal> = []) -> Text {
-  """
-    \{"name": "{name}", "skus": {json.encode(skus)},
-      "claims": {json.encode(claims)}, "mixed_claims": {json.encode(mixed_claims)}}
-    """
-}
-
-fn groups_field(groups: [Text]) -> Text { "\"groups\": [{groups.join(", ")}]," }
-
 test "a mixed claim counts in the tally and the exit code" with scenarios {
   (deal, exit_code) = each((buy_pay(3, 2), u8(0)), (buy_pay(3, 1), u8(1)))
-  groups = groups_field([group("AB", ["A", "B"], [deal])])
-  input = catalog_of([cream("A"), cream("B")], [mixing(offer(["A", "B"], buy_pay(3, 2)))], groups)
+  groups = [group("AB", ["A", "B"], mixed_claims: [deal])]
+  products = [cream("A"), cream("B")]
+  offers = [offer(["A", "B"], buy_pay(3, 2), mix: true)]
+  input = CatalogDraft { products, offers, groups }.json()
   with_tool(() => {
     run = run_command("-", input: input)
     expect run.exit_code == exit_code and run.stdout.ends_with("False claims: {exit_code} of 1\n")
@@ -728,26 +689,25 @@ test "a mixed claim counts in the tally and the exit code" with scenarios {
 }
 
 test "a mixed claim of one pack is refused" with scenarios {
-  groups = groups_field([group("AB", ["A", "B"], [percent_off(10)])])
+  groups = [group("AB", ["A", "B"], mixed_claims: [percent_off(10)])]
+  products = [cream("A"), cream("B")]
+  input = CatalogDraft { products, groups }.json()
   with_tool(() => {
-    expect run_command("-", input: catalog_of([cream("A"), cream("B")], [], groups))
+    expect run_command("-", input: input)
       == refusal(`"groups[0]": a mixed claim needs more than one pack`)
   })
 }
 
-fn cream_at(sku: Str, price: Price) -> Text { cream(sku, [], [("2026-01-01", price)]) }
-
 test "a second item at half price isn't 25% off a mix" with scenarios {
   products = [
-    cream_at("SH", 120).replace("Crema SH", "Shampoo"),
-    cream_at("EN", 40).replace("Crema EN", "Enjuague"),
+    cream("SH", 120).named("Shampoo", "Cabello").holding(400, "ml"),
+    cream("EN", 40).named("Enjuague", "Cabello").holding(400, "ml"),
   ]
 
   mixed = [second_item(50), percent_off(25, packs: 2), amount_off(40, packs: 2), buy_pay(3, 2)]
-  groups = groups_field([group("Cabello", ["SH", "EN"], mixed, [second_item(50)])])
-  input = catalog_of(products, [mixing(offer(["SH", "EN"], second_item(50)))], groups)
-    .replace("Cremas", "Cabello")
-    .replace(`"amount": 100`, `"amount": 400`)
+  groups = [group("Cabello", ["SH", "EN"], claims: [second_item(50)], mixed_claims: mixed)]
+  offers = [offer(["SH", "EN"], second_item(50), mix: true)]
+  input = CatalogDraft { products, offers, groups }.json()
   stdout = `
     Labels for 2027-01-07
 
@@ -788,10 +748,11 @@ test "a second item at half price isn't 25% off a mix" with scenarios {
 
 test "rounding can make a mix fall short where each product alone doesn't" with scenarios {
   terms = percent_off(10, packs: 2)
-  more = `"checkout": {"round_to": 0.5, "max_packs": 4},`
-    + groups_field([group("Cremas", ["A", "B"], [terms], [terms])])
-  products = [cream_at("A", 50), cream_at("B", 60.90)]
-  input = catalog_of(products, [mixing(offer(["A", "B"], terms))], more)
+  checkout = CheckoutDraft { round_to: 0.5, max_packs: 4 }
+  groups = [group("Cremas", ["A", "B"], claims: [terms], mixed_claims: [terms])]
+  products = [cream("A", 50), cream("B", 60.90)]
+  offers = [offer(["A", "B"], terms, mix: true)]
+  input = CatalogDraft { checkout, products, offers, groups }.json()
   stdout = `
     Labels for 2027-01-07
 
@@ -826,15 +787,15 @@ test "rounding can make a mix fall short where each product alone doesn't" with 
 }
 
 test "a reason names one product before any mix, and mixes go in the group's order" with scenarios {
-  products = [
-    cream_at("A", 90),
-    cream("B", [], [("2026-01-01", 58), ("2026-12-26", 60)]),
-    cream_at("C", 30),
-  ]
+  products = [cream("A", 90), cream("B", 58, changes: [("2026-12-26", 60)]), cream("C", 30)]
 
   mixed = [buy_pay(3, 2), percent_off(25, packs: 3)]
-  groups = groups_field([group("Todas", ["A", "B", "C"], mixed), group("Dos", ["C", "A"], mixed)])
-  input = catalog_of(products, [mixing(offer(["A", "B", "C"], buy_pay(3, 2)))], groups)
+  groups = [
+    group("Todas", ["A", "B", "C"], mixed_claims: mixed),
+    group("Dos", ["C", "A"], mixed_claims: mixed),
+  ]
+  offers = [offer(["A", "B", "C"], buy_pay(3, 2), mix: true)]
+  input = CatalogDraft { products, offers, groups }.json()
   stdout = `
     Labels for 2027-01-07
 
@@ -883,15 +844,15 @@ test "a reason names one product before any mix, and mixes go in the group's ord
 
 test "a mixed price may be stale or too low, and two offers don't mix" with scenarios {
   terms = fixed_price(99, packs: 2)
-  products = [cream_at("A", 80), cream_at("B", 60), cream_at("C", 45), cream_at("D", 70)]
-  offers = [mixing(offer(["A", "B", "C"], terms)), mixing(offer(["D"], terms))]
-  groups = groups_field([
-    group("AB", ["A", "B"], [fixed_price(110, packs: 2), fixed_price(90, packs: 2)]),
-    group("ABC", ["A", "B", "C"], [terms]),
-    group("AD", ["A", "D"], [terms]),
-  ])
+  products = [cream("A", 80), cream("B", 60), cream("C", 45), cream("D", 70)]
+  offers = [offer(["A", "B", "C"], terms, mix: true), offer(["D"], terms, mix: true)]
+  groups = [
+    group("AB", ["A", "B"], mixed_claims: [fixed_price(110, packs: 2), fixed_price(90, packs: 2)]),
+    group("ABC", ["A", "B", "C"], mixed_claims: [terms]),
+    group("AD", ["A", "D"], mixed_claims: [terms]),
+  ]
 
-  input = catalog_of(products, offers, groups)
+  input = CatalogDraft { products, offers, groups }.json()
   stdout = `
     Labels for 2027-01-07
 
@@ -948,18 +909,19 @@ test "a mixed price may be stale or too low, and two offers don't mix" with scen
 
 test "an earlier mixing offer rules out mixed deals, unless it was renewed" with scenarios {
   offers = [
-    mixing(offer(["A", "B", "C"], second_item(50))),
-    mixing(offer(["A"], second_item(50), "2026-12-01", "2027-01-01")),
+    offer(["A", "B", "C"], second_item(50), mix: true),
+    offer(["A"], second_item(50), "2026-12-01", "2027-01-01", mix: true),
     offer(["B"], percent_off(10), "2026-12-10", "2026-12-15"),
-    mixing(offer(["C"], amount_off(5, packs: 2), "2026-12-01", "2026-12-03")),
+    offer(["C"], amount_off(5, packs: 2), "2026-12-01", "2026-12-03", mix: true),
   ]
 
-  groups = groups_field([
-    group("AB", ["A", "B"], [second_item(50), percent_off(15, packs: 2)]),
-    group("AC", ["A", "C"], [second_item(40)]),
-  ])
+  groups = [
+    group("AB", ["A", "B"], mixed_claims: [second_item(50), percent_off(15, packs: 2)]),
+    group("AC", ["A", "C"], mixed_claims: [second_item(40)]),
+  ]
 
-  input = catalog_of([cream_at("A", 100), cream_at("B", 80), cream_at("C", 60)], offers, groups)
+  products = [cream("A", 100), cream("B", 80), cream("C", 60)]
+  input = CatalogDraft { products, offers, groups }.json()
   stdout = `
     Labels for 2027-01-07
 
@@ -1007,11 +969,14 @@ test "an earlier mixing offer rules out mixed deals, unless it was renewed" with
 test "a group with too many mixes gets no mixed deal, though part of it may" with scenarios {
   skus: List<Text> = ["A", "B", "C", "D", "E", "F", "G", "H"]
   terms = fixed_price(300, packs: 40)
-  more = `"checkout": {"max_packs": 40},`
-    + groups_field([group("Todos", skus, [terms]), group("Dos", ["A", "B"], [terms])])
-  input = catalog_of(skus.map(sku => cream_at(sku, 10)), [mixing(offer(skus, terms))], more)
-    .replace("Crema", "Sobre")
-    .replace(`100, "unit": "ml"`, `1, "unit": "piece"`)
+  checkout = CheckoutDraft { max_packs: 40 }
+  groups = [
+    group("Todos", skus, mixed_claims: [terms]),
+    group("Dos", ["A", "B"], mixed_claims: [terms]),
+  ]
+  products = skus.map(sku => cream(sku, 10).named("Sobre {sku}", "Sobres").holding(1, "piece"))
+  offers = [offer(skus, terms, mix: true)]
+  input = CatalogDraft { checkout, products, offers, groups }.json()
   label = `
     SKU  Sobre SKU
       | $10.00 · $10.00 por pieza
@@ -1047,9 +1012,10 @@ test "a group with too many mixes gets no mixed deal, though part of it may" wit
 }
 
 test "--json gives the mixed headline and its deal after the plain ones" with scenarios {
-  groups = groups_field([group("Cremas", ["A", "B"], [buy_pay(2, 1)])])
-  products = [cream_at("A", 100), cream_at("B", 20)]
-  input = catalog_of(products, [mixing(offer(["A", "B"], buy_pay(2, 1)))], groups)
+  groups = [group("Cremas", ["A", "B"], mixed_claims: [buy_pay(2, 1)])]
+  products = [cream("A", 100), cream("B", 20)]
+  offers = [offer(["A", "B"], buy_pay(2, 1), mix: true)]
+  input = CatalogDraft { products, offers, groups }.json()
   report = `
     {"date":"2027-01-07","categories":[{"name":"Cremas","basis":"100 ml","decimals":2,"products":[
     {"sku":"A","name":"Crema A",
@@ -1084,10 +1050,10 @@ test "--json gives the mixed headline and its deal after the plain ones" with sc
 
 test "a label with a deal says when its offer ends, even if that's today" with scenarios {
   products = [
-    cream("A", [percent_off(20)]),
-    cream_at("B", 50),
-    cream("C", [amount_off(10)], [("2026-01-01", 80)]),
-    cream_at("D", 60),
+    cream("A", claims: [percent_off(20)]),
+    cream("B", 50),
+    cream("C", 80, claims: [amount_off(10)]),
+    cream("D", 60),
   ]
 
   offers = [
@@ -1096,7 +1062,7 @@ test "a label with a deal says when its offer ends, even if that's today" with s
     offer(["C"], amount_off(10)),
   ]
 
-  input = catalog_of(products, offers)
+  input = CatalogDraft { products, offers }.json()
   stdout = `
     Labels for 2027-01-07
 
@@ -1132,7 +1098,7 @@ test "a label with a deal says when its offer ends, even if that's today" with s
 }
 
 test "a label's last day is that of its offer's last renewal" with scenarios {
-  products = [cream_at("A", 100), cream_at("B", 110), cream_at("C", 120), cream_at("D", 130)]
+  products = [cream("A", 100), cream("B", 110), cream("C", 120), cream("D", 130)]
   offers = [
     offer(["A"], percent_off(20), "2027-02-01", "2027-02-05"),
     offer(["A", "B", "C", "D"], percent_off(20), until: "2027-01-15"),
@@ -1142,7 +1108,7 @@ test "a label's last day is that of its offer's last renewal" with scenarios {
     offer(["D"], percent_off(20), "2027-01-16"),
   ]
 
-  input = catalog_of(products, offers)
+  input = CatalogDraft { products, offers }.json()
   stdout = `
     Labels for 2027-01-07
 
@@ -1178,11 +1144,11 @@ test "a label's last day is that of its offer's last renewal" with scenarios {
 
 test "an antes or a comparison isn't a deal, so it gets no last day" with scenarios {
   // One pack of L rounds to a peso less, but two round to $179 either way.
-  bigger = cream_at("L", 89.50)
-    .replace(`"amount": 100`, `"amount": 200`)
-    .replace(`"claims"`, `"better_value_than": [{"sku": "S"}], "claims"`)
+  bigger = cream("L", 89.50).holding(200, "ml").beating("S")
   offers = [offer(["L"], amount_off(0.10), until: "2027-01-31")]
-  input = catalog_of([cream("S"), bigger], offers, `"checkout": {"max_packs": 2, "round_to": 1},`)
+  products = [cream("S"), bigger]
+  checkout = CheckoutDraft { max_packs: 2, round_to: 1 }
+  input = CatalogDraft { checkout, products, offers }.json()
   with_tool(() => {
     stdout = run_command(each("-", "--json -"), input: input).stdout
     expect stdout.contains("(antes $90.00)") and stdout.contains("holds")
@@ -1191,13 +1157,12 @@ test "an antes or a comparison isn't a deal, so it gets no last day" with scenar
 }
 
 test "the last day follows comparisons, and needs a deal or a headline" with scenarios {
-  bigger = cream("B", [percent_off(25)])
-    .replace(`"amount": 100`, `"amount": 200`)
-    .replace(`"claims"`, `"better_value_than": [{"sku": "A"}], "claims"`)
-  raised = cream("C", [percent_off(20)], [("2026-01-01", 80), ("2026-12-28", 100)])
+  bigger = cream("B", claims: [percent_off(25)]).holding(200, "ml").beating("A")
+  raised = cream("C", 80, claims: [percent_off(20)], changes: [("2026-12-28", 100)])
   offers = [offer(["B", "C"], percent_off(20), until: "2027-03-01")]
-  groups = groups_field([group("Cremas", ["B", "C"], [])])
-  input = catalog_of([cream_at("A", 60), bigger, raised], offers, groups)
+  groups = [group("Cremas", ["B", "C"])]
+  products = [cream("A", 60), bigger, raised]
+  input = CatalogDraft { products, offers, groups }.json()
   stdout = `
     Labels for 2027-01-07
 
@@ -1235,20 +1200,20 @@ test "the last day follows comparisons, and needs a deal or a headline" with sce
 }
 
 test "a group gets the earliest last day of those products that have one" with scenarios {
-  products = [cream_at("A", 100), cream_at("B", 200), cream_at("C", 50), cream_at("D", 70)]
+  products = [cream("A", 100), cream("B", 200), cream("C", 50), cream("D", 70)]
   offers = [
     offer(["A"], percent_off(20), until: "2027-02-03"),
     offer(["B"], percent_off(30), until: "2027-01-20"),
     offer(["C", "D"], percent_off(10)),
   ]
 
-  groups = groups_field([
-    group("Todo", ["A", "B", "C"], [], claims: [percent_off(20)]),
-    group("Manos", ["C", "A"], []),
-    group("Pies", ["C", "D"], []),
-  ])
+  groups = [
+    group("Todo", ["A", "B", "C"], claims: [percent_off(20)]),
+    group("Manos", ["C", "A"]),
+    group("Pies", ["C", "D"]),
+  ]
 
-  input = catalog_of(products, offers, groups)
+  input = CatalogDraft { products, offers, groups }.json()
   stdout = `
     Labels for 2027-01-07
 
@@ -1297,9 +1262,10 @@ test "a group gets the earliest last day of those products that have one" with s
 }
 
 test "a group's last day comes once, between its mixed headline and its findings" with scenarios {
-  offers = [mixing(offer(["A", "B"], second_item(50), until: "2027-01-31"))]
-  groups = groups_field([group("Cremas", ["A", "B"], [second_item(50)])])
-  input = catalog_of([cream_at("A", 120), cream_at("B", 40)], offers, groups)
+  offers = [offer(["A", "B"], second_item(50), until: "2027-01-31", mix: true)]
+  groups = [group("Cremas", ["A", "B"], mixed_claims: [second_item(50)])]
+  products = [cream("A", 120), cream("B", 40)]
+  input = CatalogDraft { products, offers, groups }.json()
   stdout = `
     Labels for 2027-01-07
 
@@ -1336,12 +1302,14 @@ test "a group's last day comes once, between its mixed headline and its findings
 
 test "a group's last day follows the reason that it has no mixed headline" with scenarios {
   offers = [
-    mixing(offer(["A", "B"], buy_pay(3, 2), until: "2028-02-29")),
-    mixing(offer(["A", "B"], percent_off(5, packs: 4), "2026-12-10", "2026-12-20")),
+    offer(["A", "B"], buy_pay(3, 2), until: "2028-02-29", mix: true),
+    offer(["A", "B"], percent_off(5, packs: 4), "2026-12-10", "2026-12-20", mix: true),
   ]
 
-  more = `"checkout": {"max_packs": 3},` + groups_field([group("Cremas", ["A", "B"], [])])
-  input = catalog_of([cream_at("A", 120), cream_at("B", 40)], offers, more)
+  checkout = CheckoutDraft { max_packs: 3 }
+  groups = [group("Cremas", ["A", "B"])]
+  products = [cream("A", 120), cream("B", 40)]
+  input = CatalogDraft { checkout, products, offers, groups }.json()
   stdout = `
     Labels for 2027-01-07
 
@@ -1377,8 +1345,9 @@ test "a group's last day follows the reason that it has no mixed headline" with 
 
 test "--json ends a product or a group with valid_until, if it prints a day" with scenarios {
   offers = [offer(["A"], percent_off(20), until: "2027-01-31"), offer(["B"], percent_off(10))]
-  groups = groups_field([group("Todo", ["A", "B"], []), group("Pies", ["B"], [])])
-  input = catalog_of([cream_at("A", 100), cream_at("B", 50)], offers, groups)
+  groups = [group("Todo", ["A", "B"]), group("Pies", ["B"])]
+  products = [cream("A", 100), cream("B", 50)]
+  input = CatalogDraft { products, offers, groups }.json()
   report = `
     {"date":"2027-01-07","categories":[{"name":"Cremas","basis":"100 ml","decimals":2,"products":[
     {"sku":"A","name":"Crema A",
@@ -1407,17 +1376,12 @@ test "--json ends a product or a group with valid_until, if it prints a day" wit
   })
 }
 
-// A product whose shelf price goes from $100 to this on that day.
-fn repriced(sku: Str, from: Str, price: Price) -> Text {
-  cream(sku, [], [("2026-01-01", 100), (from, price)])
-}
-
 test "a last day comes before the shelf price rises or falls" with scenarios {
   products = [
-    repriced("A", "2027-01-15", 130),
-    repriced("B", "2027-01-20", 90),
-    cream("C", [], [("2026-01-01", 100), ("2027-01-10", 100), ("2027-02-10", 120)]),
-    repriced("D", "2027-01-08", 70),
+    cream("A", 100, changes: [("2027-01-15", 130)]),
+    cream("B", 100, changes: [("2027-01-20", 90)]),
+    cream("C", 100, changes: [("2027-01-10", 100), ("2027-02-10", 120)]),
+    cream("D", 100, changes: [("2027-01-08", 70)]),
     cream("E"),
   ]
 
@@ -1427,8 +1391,8 @@ test "a last day comes before the shelf price rises or falls" with scenarios {
     offer(["D"], fixed_price(80), until: "2027-01-31"),
   ]
 
-  groups = groups_field([group("Manos", ["C", "B"], []), group("Pies", ["E", "C"], [])])
-  input = catalog_of(products, offers, groups)
+  groups = [group("Manos", ["C", "B"]), group("Pies", ["E", "C"])]
+  input = CatalogDraft { products, offers, groups }.json()
   stdout = `
     Labels for 2027-01-07
 
@@ -1477,19 +1441,12 @@ test "a last day comes before the shelf price rises or falls" with scenarios {
   })
 }
 
-// Makes a cream 200 ml, and advertises this comparison for it.
-fn doubled(product: Str, comparison: Str) -> Text {
-  product
-    .replace(`"amount": 100`, `"amount": 200`)
-    .replace(`"claims"`, "\"better_value_than\": [{comparison}], \"claims\"")
-}
-
 test "a label's last day comes before a printed comparison's pack changes" with scenarios {
   products = [
-    doubled(cream("A"), `{"sku": "S", "percent": 30}`),
-    doubled(cream_at("B", 200), `{"sku": "S"}`),
-    doubled(cream("C"), `{"sku": "S"}`),
-    cream_at("S", 60),
+    cream("A").holding(200, "ml").beating("S", percent: 30),
+    cream("B", 200).holding(200, "ml").beating("S"),
+    cream("C").holding(200, "ml").beating("S"),
+    cream("S", 60),
   ]
 
   offers = [
@@ -1497,7 +1454,8 @@ test "a label's last day comes before a printed comparison's pack changes" with 
     offer(["S"], percent_off(50), "2027-01-15", "2027-01-31"),
   ]
 
-  input = catalog_of(products, offers, groups_field([group("Grandes", ["A", "B"], [])]))
+  groups = [group("Grandes", ["A", "B"])]
+  input = CatalogDraft { products, offers, groups }.json()
   stdout = `
     Labels for 2027-01-07
 
@@ -1541,21 +1499,17 @@ test "a label's last day comes before a printed comparison's pack changes" with 
 }
 
 test "a group's last day comes before it stops mixing" with scenarios {
-  products = [cream_at("A", 100), cream_at("B", 60), cream_at("C", 40), cream_at("D", 20)]
+  products = [cream("A", 100), cream("B", 60), cream("C", 40), cream("D", 20)]
   offers = [
-    mixing(offer(["A", "B", "C", "D"], buy_pay(2, 1), until: "2027-01-14")),
-    mixing(offer(["A", "B"], buy_pay(2, 1), "2027-01-15", "2027-01-24")),
-    mixing(offer(["C", "D"], buy_pay(2, 1), "2027-01-15", "2027-01-31")),
+    offer(["A", "B", "C", "D"], buy_pay(2, 1), until: "2027-01-14", mix: true),
+    offer(["A", "B"], buy_pay(2, 1), "2027-01-15", "2027-01-24", mix: true),
+    offer(["C", "D"], buy_pay(2, 1), "2027-01-15", "2027-01-31", mix: true),
     offer(["A", "B"], buy_pay(2, 1), "2027-01-25", "2027-01-31"),
   ]
 
-  groups = groups_field([
-    group("Manos", ["A", "B"], []),
-    group("Pies", ["C", "D"], []),
-    group("Piel", ["B", "C"], []),
-  ])
+  groups = [group("Manos", ["A", "B"]), group("Pies", ["C", "D"]), group("Piel", ["B", "C"])]
 
-  input = catalog_of(products, offers, groups)
+  input = CatalogDraft { products, offers, groups }.json()
   stdout = `
     Labels for 2027-01-07
 
@@ -1613,11 +1567,11 @@ test "a group's last day comes before it stops mixing" with scenarios {
 
 test "a label whose offer is for one pack has no deal for several, but a price" with scenarios {
   products = [
-    cream("A", [buy_pay(2, 1)]),
-    cream("B", [second_item(50), percent_off(20, packs: 2), amount_off(40, packs: 2)]),
-    cream("C", [fixed_price(160, packs: 2), buy_pay(12, 11)]),
+    cream("A", claims: [buy_pay(2, 1)]),
+    cream("B", claims: [second_item(50), percent_off(20, packs: 2), amount_off(40, packs: 2)]),
+    cream("C", claims: [fixed_price(160, packs: 2), buy_pay(12, 11)]),
     cream("D"),
-    cream("E", [buy_pay(2, 1), percent_off(50, packs: 4)]),
+    cream("E", claims: [buy_pay(2, 1), percent_off(50, packs: 4)]),
   ]
 
   offers = [
@@ -1628,7 +1582,7 @@ test "a label whose offer is for one pack has no deal for several, but a price" 
     offer(["E"], percent_off(50, packs: 2)),
   ]
 
-  input = catalog_of(products, offers)
+  input = CatalogDraft { products, offers }.json()
   stdout = `
     Labels for 2027-01-07
 
@@ -1678,7 +1632,7 @@ test "a label whose offer is for one pack has no deal for several, but a price" 
 }
 
 test "a group has no 2x1 or second item if an offer in it is for one pack" with scenarios {
-  products = [cream_at("A", 100), cream_at("B", 80), cream_at("C", 60)]
+  products = [cream("A", 100), cream("B", 80), cream("C", 60)]
   offers = [
     offer(["A"], buy_pay(2, 1)),
     offer(["B"], percent_off(50)),
@@ -1686,12 +1640,12 @@ test "a group has no 2x1 or second item if an offer in it is for one pack" with 
   ]
 
   claims = [buy_pay(2, 1), second_item(50), percent_off(50, packs: 2)]
-  groups = groups_field([
-    group("Piel", ["A", "C", "B"], [buy_pay(2, 1)], claims),
-    group("Manos", ["A"], [], claims: [buy_pay(2, 1)]),
-  ])
+  groups = [
+    group("Piel", ["A", "C", "B"], claims: claims, mixed_claims: [buy_pay(2, 1)]),
+    group("Manos", ["A"], claims: [buy_pay(2, 1)]),
+  ]
 
-  input = catalog_of(products, offers, groups)
+  input = CatalogDraft { products, offers, groups }.json()
   stdout = `
     Labels for 2027-01-07
 
@@ -1741,14 +1695,16 @@ test "a mistyped SKU in an ended offer is refused, so it can't inflate antes" wi
     offer(["SH-400"], percent_off(20)),
   ]
 
+  products = [cream("SH-400")]
+  input = CatalogDraft { products, offers }.json()
   with_tool(() => {
-    expect run_command("-", input: catalog_of([cream("SH-400")], offers))
+    expect run_command("-", input: input)
       == refusal(`"sh-400": no product has this SKU, but one has SH-400`)
   })
 }
 
 test "a product that will have two offers running ends with a warning" with scenarios {
-  products = [cream("A"), cream("B"), cream("C"), cream("D", [], [("2026-12-20", 100)]), cream("E")]
+  products = [cream("A"), cream("B"), cream("C"), cream("D", since: "2026-12-20"), cream("E")]
   offers = [
     offer(["A", "D"], percent_off(20), until: "2027-01-31"),
     offer(["A"], percent_off(5), "2027-01-11", "2027-01-12"),
@@ -1761,7 +1717,7 @@ test "a product that will have two offers running ends with a warning" with scen
     offer(["GONE"], percent_off(10), "2026-12-01", "2026-12-20"),
   ]
 
-  input = catalog_of(products, offers)
+  input = CatalogDraft { products, offers }.json()
   stdout = `
     Labels for 2027-01-07
 
@@ -1808,7 +1764,8 @@ test "--json gives clash_on between short_history and valid_until" with scenario
     offer(["A"], percent_off(5), "2027-01-11"),
   ]
 
-  input = catalog_of([cream("A", [buy_pay(2, 1)])], offers)
+  products = [cream("A", claims: [buy_pay(2, 1)])]
+  input = CatalogDraft { products, offers }.json()
   report = `
     {"date":"2027-01-07","categories":[{"name":"Cremas","basis":"100 ml","decimals":2,"products":[
     {"sku":"A","name":"Crema A",
