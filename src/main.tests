@@ -1,8 +1,9 @@
-// These tests run the real main on a simulated machine.
 import server/scenarios { CommandResult, run_command }
 import ./drafts { CatalogDraft, CheckoutDraft, cream, group, offer }
 import ./money { Pesos, Price }
 import ./shorthand { amount_off, buy_pay, fixed_price, percent_off, second_item }
+
+with scenarios
 
 const shampoo = `
   {
@@ -26,12 +27,15 @@ const shampoo = `
   }
   `
 
-fn with_tool(scene: fn()) {
+// Runs the real main on a simulated machine, which has the file shampoo.json.
+pub fn run_tool(arguments: Str, input: Str = "") -> CommandResult {
   files: [(Str, [u8])] = [("shampoo.json", shampoo)]
-  scenarios.run(main, autostart: false, files: files, scene)
+  var result: CommandResult? = none
+  scenarios.run(main, autostart: false, files: files, () => result = run_command(arguments, input))
+  result else panic("the scene has run")
 }
 
-test "it prints the labels and what became of each claim" with scenarios {
+test "it prints the labels and what became of each claim" {
   stdout = `
     Labels for 2027-01-07
 
@@ -66,22 +70,18 @@ test "it prints the labels and what became of each claim" with scenarios {
 
     `
 
-  with_tool(() => {
-    expect run_command("shampoo.json") == CommandResult { exit_code: 1, stdout }
-    expect run_command("-", input: shampoo) == CommandResult { exit_code: 1, stdout }
-  })
+  expect run_tool("shampoo.json") == CommandResult { exit_code: 1, stdout }
+  expect run_tool("-", shampoo) == CommandResult { exit_code: 1, stdout }
 }
 
-test "a bigger pack's label gives the saving that it really has" with scenarios {
+test "a bigger pack's label gives the saving that it really has" {
   input = shampoo.replace(`"price": 180`, `"price": 150`).replace(`"S"}`, `"S", "percent": 33}`)
-  with_tool(() => {
-    stdout = run_command("-", input: input).stdout
-    expect stdout.contains("  | Cuesta 11% menos por 100 ml que Chico\n")
-    expect stdout.contains("1 × L for $150.00 is 11% cheaper per unit than 4 × S for $269.97\n")
-  })
+  stdout = run_tool("-", input).stdout
+  expect stdout.contains("  | Cuesta 11% menos por 100 ml que Chico\n")
+  expect stdout.contains("1 × L for $150.00 is 11% cheaper per unit than 4 × S for $269.97\n")
 }
 
-test "a unit price and a comparison name the basis that they were worked out for" with scenarios {
+test "a unit price and a comparison name the basis that they were worked out for" {
   (unit, unit_price, basis) = each(
     ("g", "20.00", "100 g"),
     ("kg", "0.02", "100 g"),
@@ -105,12 +105,10 @@ test "a unit price and a comparison name the basis that they were worked out for
     `
 
   label = "  | $100.00 · ${unit_price} por {basis}\n  | Cuesta menos por {basis} que Chico\n"
-  with_tool(() => {
-    expect run_command("-", input: input.replace("UNIT", unit)).stdout.contains(label)
-  })
+  expect run_tool("-", input.replace("UNIT", unit)).stdout.contains(label)
 }
 
-test "a comparison says which pack it means if two have the same name" with scenarios {
+test "a comparison says which pack it means if two have the same name" {
   // L beats S, but M is cheaper than both.
   input = `
     {
@@ -126,20 +124,16 @@ test "a comparison says which pack it means if two have the same name" with scen
     }
     `
 
-  with_tool(() => {
-    stdout = run_command("-", input: input).stdout
-    expect stdout.contains("  | Cuesta menos por metro que Gasa (SKU S)\n")
-  })
+  stdout = run_tool("-", input).stdout
+  expect stdout.contains("  | Cuesta menos por metro que Gasa (SKU S)\n")
 }
 
-test "a group with no headline names the products that prevent one" with scenarios {
+test "a group with no headline names the products that prevent one" {
   input = shampoo.replace(`"price": 180`, `"price": 200`)
-  with_tool(() => {
-    expect run_command("-", input: input).stdout.contains("  no headline: nothing is saved on L\n")
-  })
+  expect run_tool("-", input).stdout.contains("  no headline: nothing is saved on L\n")
 }
 
-test "a product whose label shows a saving isn't said to save nothing" with scenarios {
+test "a product whose label shows a saving isn't said to save nothing" {
   // One pack rounds to a peso less, but two round to $179 either way.
   input = `
     {
@@ -154,78 +148,64 @@ test "a product whose label shows a saving isn't said to save nothing" with scen
     }
     `
 
-  with_tool(() => {
-    stdout = run_command("-", input: input).stdout
-    expect stdout.contains("  | $89.00 (antes $90.00)")
-    expect stdout.contains("  no headline: no saving holds for every product\n")
-  })
+  stdout = run_tool("-", input).stdout
+  expect stdout.contains("  | $89.00 (antes $90.00)")
+  expect stdout.contains("  no headline: no saving holds for every product\n")
 }
 
-test "a group's claims, true or corrected, don't offer a mixed basket" with scenarios {
+test "a group's claims, true or corrected, don't offer a mixed basket" {
   percent = each(10, 20)
   input = shampoo.replace(`"percent": 20`, "\"percent\": {percent}")
   ending = `10% de descuento llevando de 2 en 2, en piezas del mismo producto"`
-  with_tool(() => {
-    expect run_command("-", input: input).stdout.contains(ending)
+  expect run_tool("-", input).stdout.contains(ending)
 
-    stdout = run_command("--json -", input: input).stdout
-    expect stdout.lines().any(line => line.contains(`"printed"`) and line.contains(ending))
-  })
+  stdout = run_tool("--json -", input).stdout
+  expect stdout.lines().any(line => line.contains(`"printed"`) and line.contains(ending))
 }
 
-test "a bigger pack that saves under 1% loses its figure" with scenarios {
+test "a bigger pack that saves under 1% loses its figure" {
   input = shampoo.replace(`"price": 180`, `"price": 168`).replace(`"S"}`, `"S", "percent": 33}`)
-  with_tool(() => {
-    stdout = run_command("-", input: input).stdout
-    expect stdout.contains("  | Cuesta menos por 100 ml que Chico\n")
-    expect stdout.contains(
-      "1 × L for $168.00 is under 1% cheaper per unit than 4 × S for $269.97\n"
-    )
-  })
+  stdout = run_tool("-", input).stdout
+  expect stdout.contains("  | Cuesta menos por 100 ml que Chico\n")
+  expect stdout.contains("1 × L for $168.00 is under 1% cheaper per unit than 4 × S for $269.97\n")
 }
 
-test "products that each save something may have no saving in common" with scenarios {
+test "products that each save something may have no saving in common" {
   // L only saves in threes. A pair of S saves a peso, but three round to $269 either way.
   input = shampoo
     .replace(`"products"`, `"checkout": {"max_packs": 3, "round_to": 1}, "products"`)
     .replace("89.99", "89.75")
     .replace(`"second_item", "percent": 50`, `"amount_off", "amount": 0.10, "packs": 2`)
     .replace(`"price": 180`, `"price": 500, "packs": 3`)
-  with_tool(() => {
-    stdout = run_command("-", input: input).stdout
-    expect stdout.contains("  no headline: no saving holds for every product\n")
-  })
+  stdout = run_tool("-", input).stdout
+  expect stdout.contains("  no headline: no saving holds for every product\n")
 }
 
-test "--json gives the same labels, with their figures" with scenarios {
-  with_tool(() => {
-    run = run_command("--json shampoo.json")
-    expect run.exit_code == 1
+test "--json gives the same labels, with their figures" {
+  run = run_tool("--json shampoo.json")
+  expect run.exit_code == 1
 
-    report = json.parse(run.stdout)
-    expect report.at("false_claims").int() == 4
-    expect report.at("groups").item(0).at("deal").at("percent").int() == 10
+  report = json.parse(run.stdout)
+  expect report.at("false_claims").int() == 4
+  expect report.at("groups").item(0).at("deal").at("percent").int() == 10
 
-    small = report.at("categories").item(0).at("products").item(0)
-    expect small.at("label").item(0).text() == "$89.99 · $22.50 por 100 ml"
-    expect small.at("prices").item(1).at("unit_price").text() == "16.88"
-    expect small.at("prices").item(0).at("before").opt_float() is none
-    expect small.at("prices").item(1).at("packs").int() == 2
-    expect small.at("prices").item(1).at("total").decode<Pesos>() == 134.99
-    expect small.at("prices").item(1).at("before").decode<Pesos>() == 179.98
-    expect small.at("claims").item(0).at("percent").int() == 49
-    expect small.at("findings").item(1).at("outcome").text() == "withdrawn"
-  })
+  small = report.at("categories").item(0).at("products").item(0)
+  expect small.at("label").item(0).text() == "$89.99 · $22.50 por 100 ml"
+  expect small.at("prices").item(1).at("unit_price").text() == "16.88"
+  expect small.at("prices").item(0).at("before").opt_float() is none
+  expect small.at("prices").item(1).at("packs").int() == 2
+  expect small.at("prices").item(1).at("total").decode<Pesos>() == 134.99
+  expect small.at("prices").item(1).at("before").decode<Pesos>() == 179.98
+  expect small.at("claims").item(0).at("percent").int() == 49
+  expect small.at("findings").item(1).at("outcome").text() == "withdrawn"
 }
 
-test "it exits with 0 if no claim is false" with scenarios {
-  with_tool(() => {
-    expect run_command("-", input: `{"date": "2027-01-07", "products": []}`)
-      == CommandResult { stdout: "Labels for 2027-01-07\n\nFalse claims: 0 of 0\n" }
-  })
+test "it exits with 0 if no claim is false" {
+  expect run_tool("-", `{"date": "2027-01-07", "products": []}`)
+    == CommandResult { stdout: "Labels for 2027-01-07\n\nFalse claims: 0 of 0\n" }
 }
 
-test "every category is reported, and a false claim in the last one counts" with scenarios {
+test "every category is reported, and a false claim in the last one counts" {
   input = `
     {
       "date": "2027-01-07",
@@ -265,12 +245,10 @@ test "every category is reported, and a false claim in the last one counts" with
 
     `
 
-  with_tool(() => {
-    expect run_command("-", input: input) == CommandResult { exit_code: 1, stdout }
-  })
+  expect run_tool("-", input) == CommandResult { exit_code: 1, stdout }
 }
 
-test "a no-break space in a category's name doesn't reverse its unit prices" with scenarios {
+test "a no-break space in a category's name doesn't reverse its unit prices" {
   input = `
     {
       "date": "2027-01-07",
@@ -288,14 +266,12 @@ test "a no-break space in a category's name doesn't reverse its unit prices" wit
     }
     `
 
-  with_tool(() => {
-    stdout = run_command("-", input: input).stdout
-    expect stdout.contains("$249.10 · $2.491 por pieza")
-    expect stdout.contains("$499.00 · $2.495 por pieza")
-  })
+  stdout = run_tool("-", input).stdout
+  expect stdout.contains("$249.10 · $2.491 por pieza")
+  expect stdout.contains("$499.00 · $2.495 por pieza")
 }
 
-test "an accent in a category's name doesn't reverse its unit prices" with scenarios {
+test "an accent in a category's name doesn't reverse its unit prices" {
   input = `
     {
       "date": "2027-01-07",
@@ -340,12 +316,10 @@ test "an accent in a category's name doesn't reverse its unit prices" with scena
 
     `
 
-  with_tool(() => {
-    expect run_command("-", input: input) == CommandResult { stdout }
-  })
+  expect run_tool("-", input) == CommandResult { stdout }
 }
 
-test "an earlier offer in the window lowers the before total" with scenarios {
+test "an earlier offer in the window lowers the before total" {
   products = [
     cream("A", claims: [percent_off(10)]),
     cream("B", claims: [percent_off(20)]),
@@ -398,12 +372,10 @@ test "an earlier offer in the window lowers the before total" with scenarios {
     `
 
   input = CatalogDraft { products, offers }.json()
-  with_tool(() => {
-    expect run_command("-", input: input) == CommandResult { exit_code: 1, stdout }
-  })
+  expect run_tool("-", input) == CommandResult { exit_code: 1, stdout }
 }
 
-test "a renewed offer began on its first day, and doesn't count against itself" with scenarios {
+test "a renewed offer began on its first day, and doesn't count against itself" {
   products = [
     cream("A", claims: [percent_off(20)]),
     cream("B", claims: [percent_off(20)]),
@@ -443,12 +415,10 @@ test "a renewed offer began on its first day, and doesn't count against itself" 
     `
 
   input = CatalogDraft { products, offers }.json()
-  with_tool(() => {
-    expect run_command("-", input: input) == CommandResult { exit_code: 1, stdout }
-  })
+  expect run_tool("-", input) == CommandResult { exit_code: 1, stdout }
 }
 
-test "each offer is tried alone, on the same packs and on that day's price" with scenarios {
+test "each offer is tried alone, on the same packs and on that day's price" {
   raised: [(Str, Price)] = [("2026-12-10", 120), ("2026-12-21", 100)]
   products = [
     cream("A", claims: [percent_off(40)]),
@@ -493,12 +463,10 @@ test "each offer is tried alone, on the same packs and on that day's price" with
     `
 
   input = CatalogDraft { products, offers }.json()
-  with_tool(() => {
-    expect run_command("-", input: input) == CommandResult { exit_code: 1, stdout }
-  })
+  expect run_tool("-", input) == CommandResult { exit_code: 1, stdout }
 }
 
-test "a stale price is corrected, for a product or a group" with scenarios {
+test "a stale price is corrected, for a product or a group" {
   products = [
     cream("A", claims: [fixed_price(150)]),
     cream("B", 50, claims: [fixed_price(40), percent_off(10)]),
@@ -537,12 +505,10 @@ test "a stale price is corrected, for a product or a group" with scenarios {
 
     `
 
-  with_tool(() => {
-    expect run_command("-", input: input) == CommandResult { exit_code: 1, stdout }
-  })
+  expect run_tool("-", input) == CommandResult { exit_code: 1, stdout }
 }
 
-test "a price is only stale if it's a whole step too high" with scenarios {
+test "a price is only stale if it's a whole step too high" {
   products = [cream("A", claims: [fixed_price(79.20)]), cream("B", claims: [fixed_price(79.50)])]
   checkout = CheckoutDraft { round_to: 0.5, rounding: "down", max_packs: 2 }
   offers = [offer(["A", "B"], fixed_price(79.20))]
@@ -567,12 +533,10 @@ test "a price is only stale if it's a whole step too high" with scenarios {
 
     `
 
-  with_tool(() => {
-    expect run_command("-", input: input) == CommandResult { exit_code: 1, stdout }
-  })
+  expect run_tool("-", input) == CommandResult { exit_code: 1, stdout }
 }
 
-test "an amount off is given in pesos, unless a percentage comes to more" with scenarios {
+test "an amount off is given in pesos, unless a percentage comes to more" {
   products = [cream("A"), cream("B", 4000), cream("C", 400), cream("D")]
 
   offers = [
@@ -617,37 +581,30 @@ test "an amount off is given in pesos, unless a percentage comes to more" with s
 
     `
 
-  with_tool(() => {
-    expect run_command("-", input: input) == CommandResult { stdout }
-  })
+  expect run_tool("-", input) == CommandResult { stdout }
 }
 
 fn refusal(message: Str) -> CommandResult {
   CommandResult { exit_code: 2, stderr: "honest-labels: {message}\n" }
 }
 
-test "bad input prints no labels, and says where the mistake is" with scenarios {
-  with_tool(() => {
-    expect run_command("none") == refusal(`"none": no such file or folder`)
-    expect run_command("-", input: shampoo.replace(`["L"]`, `["X"]`))
-      == refusal(`"X": no product has this SKU`)
-    expect run_command("-", input: shampoo.replace("89.99", "-1"))
-      == refusal(`"products[0].prices[0].price": must be 0.01 to 10000000`)
-    expect run_command("").exit_code == 2
-  })
+test "bad input prints no labels, and says where the mistake is" {
+  expect run_tool("none") == refusal(`"none": no such file or folder`)
+  expect run_tool("-", shampoo.replace(`["L"]`, `["X"]`)) == refusal(`"X": no product has this SKU`)
+  expect run_tool("-", shampoo.replace("89.99", "-1"))
+    == refusal(`"products[0].prices[0].price": must be 0.01 to 10000000`)
+  expect run_tool("").exit_code == 2
 }
 
-test "a mixing offer of one pack is refused, even if it isn't running" with scenarios {
+test "a mixing offer of one pack is refused, even if it isn't running" {
   from = each("2027-01-02", "2027-02-01")
   products = [cream("A"), cream("B")]
   offers = [offer(["A", "B"], percent_off(10), from, mix: true)]
   input = CatalogDraft { products, offers }.json()
-  with_tool(() => {
-    expect run_command("-", input: input) == refusal(`"offers[0]": an offer of one pack can't mix`)
-  })
+  expect run_tool("-", input) == refusal(`"offers[0]": an offer of one pack can't mix`)
 }
 
-test "a group that can mix gets a mixed headline, or the reason why not" with scenarios {
+test "a group that can mix gets a mixed headline, or the reason why not" {
   offers = [
     offer(["A", "B", "C"], second_item(50), mix: true),
     offer(["C"], second_item(10), "2026-12-10", "2026-12-11", mix: true),
@@ -667,38 +624,31 @@ test "a group that can mix gets a mixed headline, or the reason why not" with sc
 
     `
 
-  with_tool(() => {
-    expect run_command("-", input: input).stdout.contains(headlines)
+  expect run_tool("-", input).stdout.contains(headlines)
 
-    report = run_command("--json -", input: input).stdout
-    expect report.count(`"mixed_deal"`) == 1 and report.count(`"no_mixed_headline"`) == 1
-    expect report.contains(`"no_mixed_headline": "another mixing offer ran in the lookback"`)
-  })
+  report = run_tool("--json -", input).stdout
+  expect report.count(`"mixed_deal"`) == 1 and report.count(`"no_mixed_headline"`) == 1
+  expect report.contains(`"no_mixed_headline": "another mixing offer ran in the lookback"`)
 }
 
-test "a mixed claim counts in the tally and the exit code" with scenarios {
+test "a mixed claim counts in the tally and the exit code" {
   (deal, exit_code) = each((buy_pay(3, 2), u8(0)), (buy_pay(3, 1), u8(1)))
   groups = [group("AB", ["A", "B"], mixed_claims: [deal])]
   products = [cream("A"), cream("B")]
   offers = [offer(["A", "B"], buy_pay(3, 2), mix: true)]
   input = CatalogDraft { products, offers, groups }.json()
-  with_tool(() => {
-    run = run_command("-", input: input)
-    expect run.exit_code == exit_code and run.stdout.ends_with("False claims: {exit_code} of 1\n")
-  })
+  run = run_tool("-", input)
+  expect run.exit_code == exit_code and run.stdout.ends_with("False claims: {exit_code} of 1\n")
 }
 
-test "a mixed claim of one pack is refused" with scenarios {
+test "a mixed claim of one pack is refused" {
   groups = [group("AB", ["A", "B"], mixed_claims: [percent_off(10)])]
   products = [cream("A"), cream("B")]
   input = CatalogDraft { products, groups }.json()
-  with_tool(() => {
-    expect run_command("-", input: input)
-      == refusal(`"groups[0]": a mixed claim needs more than one pack`)
-  })
+  expect run_tool("-", input) == refusal(`"groups[0]": a mixed claim needs more than one pack`)
 }
 
-test "a second item at half price isn't 25% off a mix" with scenarios {
+test "a second item at half price isn't 25% off a mix" {
   products = [
     cream("SH", 120).named("Shampoo", "Cabello").holding(400, "ml"),
     cream("EN", 40).named("Enjuague", "Cabello").holding(400, "ml"),
@@ -741,12 +691,10 @@ test "a second item at half price isn't 25% off a mix" with scenarios {
 
     `
 
-  with_tool(() => {
-    expect run_command("-", input: input) == CommandResult { exit_code: 1, stdout }
-  })
+  expect run_tool("-", input) == CommandResult { exit_code: 1, stdout }
 }
 
-test "rounding can make a mix fall short where each product alone doesn't" with scenarios {
+test "rounding can make a mix fall short where each product alone doesn't" {
   terms = percent_off(10, packs: 2)
   checkout = CheckoutDraft { round_to: 0.5, max_packs: 4 }
   groups = [group("Cremas", ["A", "B"], claims: [terms], mixed_claims: [terms])]
@@ -781,12 +729,10 @@ test "rounding can make a mix fall short where each product alone doesn't" with 
 
     `
 
-  with_tool(() => {
-    expect run_command("-", input: input) == CommandResult { exit_code: 1, stdout }
-  })
+  expect run_tool("-", input) == CommandResult { exit_code: 1, stdout }
 }
 
-test "a reason names one product before any mix, and mixes go in the group's order" with scenarios {
+test "a reason names one product before any mix, and mixes go in the group's order" {
   products = [cream("A", 90), cream("B", 58, changes: [("2026-12-26", 60)]), cream("C", 30)]
 
   mixed = [buy_pay(3, 2), percent_off(25, packs: 3)]
@@ -837,12 +783,10 @@ test "a reason names one product before any mix, and mixes go in the group's ord
 
     `
 
-  with_tool(() => {
-    expect run_command("-", input: input) == CommandResult { exit_code: 1, stdout }
-  })
+  expect run_tool("-", input) == CommandResult { exit_code: 1, stdout }
 }
 
-test "a mixed price may be stale or too low, and two offers don't mix" with scenarios {
+test "a mixed price may be stale or too low, and two offers don't mix" {
   terms = fixed_price(99, packs: 2)
   products = [cream("A", 80), cream("B", 60), cream("C", 45), cream("D", 70)]
   offers = [offer(["A", "B", "C"], terms, mix: true), offer(["D"], terms, mix: true)]
@@ -902,12 +846,10 @@ test "a mixed price may be stale or too low, and two offers don't mix" with scen
 
     `
 
-  with_tool(() => {
-    expect run_command("-", input: input) == CommandResult { exit_code: 1, stdout }
-  })
+  expect run_tool("-", input) == CommandResult { exit_code: 1, stdout }
 }
 
-test "an earlier mixing offer rules out mixed deals, unless it was renewed" with scenarios {
+test "an earlier mixing offer rules out mixed deals, unless it was renewed" {
   offers = [
     offer(["A", "B", "C"], second_item(50), mix: true),
     offer(["A"], second_item(50), "2026-12-01", "2027-01-01", mix: true),
@@ -961,12 +903,10 @@ test "an earlier mixing offer rules out mixed deals, unless it was renewed" with
 
     `
 
-  with_tool(() => {
-    expect run_command("-", input: input) == CommandResult { exit_code: 1, stdout }
-  })
+  expect run_tool("-", input) == CommandResult { exit_code: 1, stdout }
 }
 
-test "a group with too many mixes gets no mixed deal, though part of it may" with scenarios {
+test "a group with too many mixes gets no mixed deal, though part of it may" {
   skus: List<Text> = ["A", "B", "C", "D", "E", "F", "G", "H"]
   terms = fixed_price(300, packs: 40)
   checkout = CheckoutDraft { max_packs: 40 }
@@ -1006,12 +946,10 @@ test "a group with too many mixes gets no mixed deal, though part of it may" wit
   labels = skus.map(sku => label.replace("SKU", sku)).join("\n")
   stdout = "Labels for 2027-01-07\n\n== Sobres ==\n\n{labels}\n{headlines}"
 
-  with_tool(() => {
-    expect run_command("-", input: input) == CommandResult { exit_code: 1, stdout }
-  })
+  expect run_tool("-", input) == CommandResult { exit_code: 1, stdout }
 }
 
-test "--json gives the mixed headline and its deal after the plain ones" with scenarios {
+test "--json gives the mixed headline and its deal after the plain ones" {
   groups = [group("Cremas", ["A", "B"], mixed_claims: [buy_pay(2, 1)])]
   products = [cream("A", 100), cream("B", 20)]
   offers = [offer(["A", "B"], buy_pay(2, 1), mix: true)]
@@ -1043,12 +981,10 @@ test "--json gives the mixed headline and its deal after the plain ones" with sc
     `
 
   stdout = json.pretty(report.replace("\n", "")) + "\n"
-  with_tool(() => {
-    expect run_command("--json -", input: input) == CommandResult { stdout }
-  })
+  expect run_tool("--json -", input) == CommandResult { stdout }
 }
 
-test "a label with a deal says when its offer ends, even if that's today" with scenarios {
+test "a label with a deal says when its offer ends, even if that's today" {
   products = [
     cream("A", claims: [percent_off(20)]),
     cream("B", 50),
@@ -1092,12 +1028,10 @@ test "a label with a deal says when its offer ends, even if that's today" with s
 
     `
 
-  with_tool(() => {
-    expect run_command("-", input: input) == CommandResult { stdout }
-  })
+  expect run_tool("-", input) == CommandResult { stdout }
 }
 
-test "a label's last day is that of its offer's last renewal" with scenarios {
+test "a label's last day is that of its offer's last renewal" {
   products = [cream("A", 100), cream("B", 110), cream("C", 120), cream("D", 130)]
   offers = [
     offer(["A"], percent_off(20), "2027-02-01", "2027-02-05"),
@@ -1137,26 +1071,22 @@ test "a label's last day is that of its offer's last renewal" with scenarios {
 
     `
 
-  with_tool(() => {
-    expect run_command("-", input: input) == CommandResult { stdout }
-  })
+  expect run_tool("-", input) == CommandResult { stdout }
 }
 
-test "an antes or a comparison isn't a deal, so it gets no last day" with scenarios {
+test "an antes or a comparison isn't a deal, so it gets no last day" {
   // One pack of L rounds to a peso less, but two round to $179 either way.
   bigger = cream("L", 89.50).holding(200, "ml").beating("S")
   offers = [offer(["L"], amount_off(0.10), until: "2027-01-31")]
   products = [cream("S"), bigger]
   checkout = CheckoutDraft { max_packs: 2, round_to: 1 }
   input = CatalogDraft { checkout, products, offers }.json()
-  with_tool(() => {
-    stdout = run_command(each("-", "--json -"), input: input).stdout
-    expect stdout.contains("(antes $90.00)") and stdout.contains("holds")
-    expect not stdout.contains("Vigencia") and not stdout.contains("valid_until")
-  })
+  stdout = run_tool(each("-", "--json -"), input).stdout
+  expect stdout.contains("(antes $90.00)") and stdout.contains("holds")
+  expect not stdout.contains("Vigencia") and not stdout.contains("valid_until")
 }
 
-test "the last day follows comparisons, and needs a deal or a headline" with scenarios {
+test "the last day follows comparisons, and needs a deal or a headline" {
   bigger = cream("B", claims: [percent_off(25)]).holding(200, "ml").beating("A")
   raised = cream("C", 80, claims: [percent_off(20)], changes: [("2026-12-28", 100)])
   offers = [offer(["B", "C"], percent_off(20), until: "2027-03-01")]
@@ -1194,12 +1124,10 @@ test "the last day follows comparisons, and needs a deal or a headline" with sce
 
     `
 
-  with_tool(() => {
-    expect run_command("-", input: input) == CommandResult { exit_code: 1, stdout }
-  })
+  expect run_tool("-", input) == CommandResult { exit_code: 1, stdout }
 }
 
-test "a group gets the earliest last day of those products that have one" with scenarios {
+test "a group gets the earliest last day of those products that have one" {
   products = [cream("A", 100), cream("B", 200), cream("C", 50), cream("D", 70)]
   offers = [
     offer(["A"], percent_off(20), until: "2027-02-03"),
@@ -1256,12 +1184,10 @@ test "a group gets the earliest last day of those products that have one" with s
 
     `
 
-  with_tool(() => {
-    expect run_command("-", input: input) == CommandResult { exit_code: 1, stdout }
-  })
+  expect run_tool("-", input) == CommandResult { exit_code: 1, stdout }
 }
 
-test "a group's last day comes once, between its mixed headline and its findings" with scenarios {
+test "a group's last day comes once, between its mixed headline and its findings" {
   offers = [offer(["A", "B"], second_item(50), until: "2027-01-31", mix: true)]
   groups = [group("Cremas", ["A", "B"], mixed_claims: [second_item(50)])]
   products = [cream("A", 120), cream("B", 40)]
@@ -1295,12 +1221,10 @@ test "a group's last day comes once, between its mixed headline and its findings
 
     `
 
-  with_tool(() => {
-    expect run_command("-", input: input) == CommandResult { stdout }
-  })
+  expect run_tool("-", input) == CommandResult { stdout }
 }
 
-test "a group's last day follows the reason that it has no mixed headline" with scenarios {
+test "a group's last day follows the reason that it has no mixed headline" {
   offers = [
     offer(["A", "B"], buy_pay(3, 2), until: "2028-02-29", mix: true),
     offer(["A", "B"], percent_off(5, packs: 4), "2026-12-10", "2026-12-20", mix: true),
@@ -1338,12 +1262,10 @@ test "a group's last day follows the reason that it has no mixed headline" with 
 
     `
 
-  with_tool(() => {
-    expect run_command("-", input: input) == CommandResult { stdout }
-  })
+  expect run_tool("-", input) == CommandResult { stdout }
 }
 
-test "--json ends a product or a group with valid_until, if it prints a day" with scenarios {
+test "--json ends a product or a group with valid_until, if it prints a day" {
   offers = [offer(["A"], percent_off(20), until: "2027-01-31"), offer(["B"], percent_off(10))]
   groups = [group("Todo", ["A", "B"]), group("Pies", ["B"])]
   products = [cream("A", 100), cream("B", 50)]
@@ -1371,12 +1293,10 @@ test "--json ends a product or a group with valid_until, if it prints a day" wit
     `
 
   stdout = json.pretty(report.replace("\n", "")) + "\n"
-  with_tool(() => {
-    expect run_command("--json -", input: input) == CommandResult { stdout }
-  })
+  expect run_tool("--json -", input) == CommandResult { stdout }
 }
 
-test "a last day comes before the shelf price rises or falls" with scenarios {
+test "a last day comes before the shelf price rises or falls" {
   products = [
     cream("A", 100, changes: [("2027-01-15", 130)]),
     cream("B", 100, changes: [("2027-01-20", 90)]),
@@ -1436,12 +1356,10 @@ test "a last day comes before the shelf price rises or falls" with scenarios {
 
     `
 
-  with_tool(() => {
-    expect run_command("-", input: input) == CommandResult { stdout }
-  })
+  expect run_tool("-", input) == CommandResult { stdout }
 }
 
-test "a label's last day comes before a printed comparison's pack changes" with scenarios {
+test "a label's last day comes before a printed comparison's pack changes" {
   products = [
     cream("A").holding(200, "ml").beating("S", percent: 30),
     cream("B", 200).holding(200, "ml").beating("S"),
@@ -1493,12 +1411,10 @@ test "a label's last day comes before a printed comparison's pack changes" with 
 
     `
 
-  with_tool(() => {
-    expect run_command("-", input: input) == CommandResult { exit_code: 1, stdout }
-  })
+  expect run_tool("-", input) == CommandResult { exit_code: 1, stdout }
 }
 
-test "a group's last day comes before it stops mixing" with scenarios {
+test "a group's last day comes before it stops mixing" {
   products = [cream("A", 100), cream("B", 60), cream("C", 40), cream("D", 20)]
   offers = [
     offer(["A", "B", "C", "D"], buy_pay(2, 1), until: "2027-01-14", mix: true),
@@ -1560,12 +1476,10 @@ test "a group's last day comes before it stops mixing" with scenarios {
 
     `
 
-  with_tool(() => {
-    expect run_command("-", input: input) == CommandResult { stdout }
-  })
+  expect run_tool("-", input) == CommandResult { stdout }
 }
 
-test "a label whose offer is for one pack has no deal for several, but a price" with scenarios {
+test "a label whose offer is for one pack has no deal for several, but a price" {
   products = [
     cream("A", claims: [buy_pay(2, 1)]),
     cream("B", claims: [second_item(50), percent_off(20, packs: 2), amount_off(40, packs: 2)]),
@@ -1626,12 +1540,10 @@ test "a label whose offer is for one pack has no deal for several, but a price" 
 
     `
 
-  with_tool(() => {
-    expect run_command("-", input: input) == CommandResult { exit_code: 1, stdout }
-  })
+  expect run_tool("-", input) == CommandResult { exit_code: 1, stdout }
 }
 
-test "a group has no 2x1 or second item if an offer in it is for one pack" with scenarios {
+test "a group has no 2x1 or second item if an offer in it is for one pack" {
   products = [cream("A", 100), cream("B", 80), cream("C", 60)]
   offers = [
     offer(["A"], buy_pay(2, 1)),
@@ -1684,12 +1596,10 @@ test "a group has no 2x1 or second item if an offer in it is for one pack" with 
 
     `
 
-  with_tool(() => {
-    expect run_command("-", input: input) == CommandResult { exit_code: 1, stdout }
-  })
+  expect run_tool("-", input) == CommandResult { exit_code: 1, stdout }
 }
 
-test "a mistyped SKU in an ended offer is refused, so it can't inflate antes" with scenarios {
+test "a mistyped SKU in an ended offer is refused, so it can't inflate antes" {
   offers = [
     offer(["sh-400"], percent_off(30), "2026-12-10", "2026-12-20"),
     offer(["SH-400"], percent_off(20)),
@@ -1697,13 +1607,10 @@ test "a mistyped SKU in an ended offer is refused, so it can't inflate antes" wi
 
   products = [cream("SH-400")]
   input = CatalogDraft { products, offers }.json()
-  with_tool(() => {
-    expect run_command("-", input: input)
-      == refusal(`"sh-400": no product has this SKU, but one has SH-400`)
-  })
+  expect run_tool("-", input) == refusal(`"sh-400": no product has this SKU, but one has SH-400`)
 }
 
-test "a product that will have two offers running ends with a warning" with scenarios {
+test "a product that will have two offers running ends with a warning" {
   products = [cream("A"), cream("B"), cream("C"), cream("D", since: "2026-12-20"), cream("E")]
   offers = [
     offer(["A", "D"], percent_off(20), until: "2027-01-31"),
@@ -1753,12 +1660,10 @@ test "a product that will have two offers running ends with a warning" with scen
 
     `
 
-  with_tool(() => {
-    expect run_command("-", input: input) == CommandResult { stdout }
-  })
+  expect run_tool("-", input) == CommandResult { stdout }
 }
 
-test "--json gives clash_on between short_history and valid_until" with scenarios {
+test "--json gives clash_on between short_history and valid_until" {
   offers = [
     offer(["A"], percent_off(50), until: "2027-01-31"),
     offer(["A"], percent_off(5), "2027-01-11"),
@@ -1780,7 +1685,5 @@ test "--json gives clash_on between short_history and valid_until" with scenario
     `
 
   stdout = json.pretty(report.replace("\n", "")) + "\n"
-  with_tool(() => {
-    expect run_command("--json -", input: input) == CommandResult { exit_code: 1, stdout }
-  })
+  expect run_tool("--json -", input) == CommandResult { exit_code: 1, stdout }
 }
