@@ -1,11 +1,11 @@
 import server/scenarios { CommandResult, run_command }
 import ./drafts { CatalogDraft, CheckoutDraft, cream, group, offer }
-import ./money { Pesos, Price }
+import ./money { Price }
 import ./shorthand { amount_off, buy_pay, fixed_price, percent_off, second_item }
 
 with scenarios
 
-const shampoo = `
+pub const shampoo = `
   {
     "date": "2027-01-07",
     "products": [
@@ -74,60 +74,6 @@ test "it prints the labels and what became of each claim" {
   expect run_tool("-", shampoo) == CommandResult { exit_code: 1, stdout }
 }
 
-test "a bigger pack's label gives the saving that it really has" {
-  input = shampoo.replace(`"price": 180`, `"price": 150`).replace(`"S"}`, `"S", "percent": 33}`)
-  stdout = run_tool("-", input).stdout
-  expect stdout.contains("  | Cuesta 11% menos por 100 ml que Chico\n")
-  expect stdout.contains("1 × L for $150.00 is 11% cheaper per unit than 4 × S for $269.97\n")
-}
-
-test "a unit price and a comparison name the basis that they were worked out for" {
-  (unit, unit_price, basis) = each(
-    ("g", "20.00", "100 g"),
-    ("kg", "0.02", "100 g"),
-    ("ml", "20.00", "100 ml"),
-    ("l", "0.02", "100 ml"),
-    ("m", "0.20", "metro"),
-    ("piece", "0.20", "pieza"),
-    ("dose", "0.20", "dosis"),
-  )
-
-  input = `
-    {
-      "date": "2027-01-07",
-      "products": [
-        {"sku": "S", "name": "Chico", "category": "C", "contents": {"amount": 100, "unit": "UNIT"},
-         "prices": [{"from": "2026-06-01", "price": 50}]},
-        {"sku": "L", "name": "Grande", "category": "C", "contents": {"amount": 500, "unit": "UNIT"},
-         "prices": [{"from": "2026-06-01", "price": 100}], "better_value_than": [{"sku": "S"}]}
-      ]
-    }
-    `
-
-  label = "  | $100.00 · ${unit_price} por {basis}\n  | Cuesta menos por {basis} que Chico\n"
-  expect run_tool("-", input.replace("UNIT", unit)).stdout.contains(label)
-}
-
-test "a comparison says which pack it means if two have the same name" {
-  // L beats S, but M is cheaper than both.
-  input = `
-    {
-      "date": "2027-01-07",
-      "products": [
-        {"sku": "S", "name": "Gasa", "category": "C", "contents": {"amount": 1, "unit": "m"},
-         "prices": [{"from": "2026-06-01", "price": 10}]},
-        {"sku": "M", "name": "GASA", "category": "C", "contents": {"amount": 2, "unit": "m"},
-         "prices": [{"from": "2026-06-01", "price": 12}]},
-        {"sku": "L", "name": "Rollo", "category": "C", "contents": {"amount": 4, "unit": "m"},
-         "prices": [{"from": "2026-06-01", "price": 32}], "better_value_than": [{"sku": "S"}]}
-      ]
-    }
-    `
-
-  stdout = run_tool("-", input).stdout
-  expect stdout.contains("  | Cuesta menos por metro que Gasa (SKU S)\n")
-}
-
 test "a group with no headline names the products that prevent one" {
   input = shampoo.replace(`"price": 180`, `"price": 200`)
   expect run_tool("-", input).stdout.contains("  no headline: nothing is saved on L\n")
@@ -163,13 +109,6 @@ test "a group's claims, true or corrected, don't offer a mixed basket" {
   expect stdout.lines().any(line => line.contains(`"printed"`) and line.contains(ending))
 }
 
-test "a bigger pack that saves under 1% loses its figure" {
-  input = shampoo.replace(`"price": 180`, `"price": 168`).replace(`"S"}`, `"S", "percent": 33}`)
-  stdout = run_tool("-", input).stdout
-  expect stdout.contains("  | Cuesta menos por 100 ml que Chico\n")
-  expect stdout.contains("1 × L for $168.00 is under 1% cheaper per unit than 4 × S for $269.97\n")
-}
-
 test "products that each save something may have no saving in common" {
   // L only saves in threes. A pair of S saves a peso, but three round to $269 either way.
   input = shampoo
@@ -181,142 +120,9 @@ test "products that each save something may have no saving in common" {
   expect stdout.contains("  no headline: no saving holds for every product\n")
 }
 
-test "--json gives the same labels, with their figures" {
-  run = run_tool("--json shampoo.json")
-  expect run.exit_code == 1
-
-  report = json.parse(run.stdout)
-  expect report.at("false_claims").int() == 4
-  expect report.at("groups").item(0).at("deal").at("percent").int() == 10
-
-  small = report.at("categories").item(0).at("products").item(0)
-  expect small.at("label").item(0).text() == "$89.99 · $22.50 por 100 ml"
-  expect small.at("prices").item(1).at("unit_price").text() == "16.88"
-  expect small.at("prices").item(0).at("before").opt_float() is none
-  expect small.at("prices").item(1).at("packs").int() == 2
-  expect small.at("prices").item(1).at("total").decode<Pesos>() == 134.99
-  expect small.at("prices").item(1).at("before").decode<Pesos>() == 179.98
-  expect small.at("claims").item(0).at("percent").int() == 49
-  expect small.at("findings").item(1).at("outcome").text() == "withdrawn"
-}
-
 test "it exits with 0 if no claim is false" {
   expect run_tool("-", `{"date": "2027-01-07", "products": []}`)
     == CommandResult { stdout: "Labels for 2027-01-07\n\nFalse claims: 0 of 0\n" }
-}
-
-test "every category is reported, and a false claim in the last one counts" {
-  input = `
-    {
-      "date": "2027-01-07",
-      "products": [
-        {"sku": "J1", "name": "Barra", "category": "Jabón", "contents": {"amount": 90, "unit": "g"},
-         "prices": [{"from": "2026-06-01", "price": 18}]},
-        {"sku": "G", "name": "Gasa", "category": "Gasas", "contents": {"amount": 5, "unit": "m"},
-         "prices": [{"from": "2026-06-01", "price": 30}],
-         "claims": [{"type": "percent_off", "percent": 10}]},
-        {"sku": "J2", "name": "Caja", "category": "jabón", "contents": {"amount": 1, "unit": "kg"},
-         "prices": [{"from": "2026-06-01", "price": 150}]}
-      ],
-      "offers": [{"skus": ["G"], "from": "2027-01-01", "until": "2027-01-06",
-                  "terms": {"type": "percent_off", "percent": 10}}]
-    }
-    `
-
-  stdout = `
-    Labels for 2027-01-07
-
-    == Jabón ==
-
-    J1  Barra
-      | $18.00 · $20.00 por 100 g
-
-    J2  Caja
-      | $150.00 · $15.00 por 100 g
-
-    == Gasas ==
-
-    G  Gasa
-      | $30.00 · $6.00 por metro
-      withdrawn: "10% de descuento"
-        1 × G costs $30.00 against $30.00 before, which saves nothing
-
-    False claims: 1 of 1
-
-    `
-
-  expect run_tool("-", input) == CommandResult { exit_code: 1, stdout }
-}
-
-test "a no-break space in a category's name doesn't reverse its unit prices" {
-  input = `
-    {
-      "date": "2027-01-07",
-      "products": [
-        {"sku": "S", "name": "Chico", "category": "Paracetamol 500\u00a0mg",
-         "contents": {"amount": 100, "unit": "piece"},
-         "prices": [{"from": "2026-06-01", "price": 249.10}]},
-        {"sku": "M", "name": "Mediano", "category": "Paracetamol 500 mg",
-         "contents": {"amount": 200, "unit": "piece"},
-         "prices": [{"from": "2026-06-01", "price": 499}]},
-        {"sku": "L", "name": "Grande", "category": "Paracetamol 500 mg",
-         "contents": {"amount": 300, "unit": "piece"},
-         "prices": [{"from": "2026-06-01", "price": 750}]}
-      ]
-    }
-    `
-
-  stdout = run_tool("-", input).stdout
-  expect stdout.contains("$249.10 · $2.491 por pieza")
-  expect stdout.contains("$499.00 · $2.495 por pieza")
-}
-
-test "an accent in a category's name doesn't reverse its unit prices" {
-  input = `
-    {
-      "date": "2027-01-07",
-      "products": [
-        {"sku": "A", "name": "Jabón Azul", "category": "Jabón",
-         "contents": {"amount": 10, "unit": "piece"},
-         "prices": [{"from": "2026-01-01", "price": 24.91}]},
-        {"sku": "B", "name": "Jabón Verde", "category": "JABON",
-         "contents": {"amount": 20, "unit": "piece"},
-         "prices": [{"from": "2026-01-01", "price": 49.90}]},
-        {"sku": "C", "name": "Lima", "category": "Uñas", "contents": {"amount": 1, "unit": "piece"},
-         "prices": [{"from": "2026-01-01", "price": 20}]},
-        {"sku": "D", "name": "Crema D", "category": "Unas",
-         "contents": {"amount": 100, "unit": "ml"},
-         "prices": [{"from": "2026-01-01", "price": 30}]}
-      ]
-    }
-    `
-
-  stdout = `
-    Labels for 2027-01-07
-
-    == Jabón ==
-
-    A  Jabón Azul
-      | $24.91 · $2.491 por pieza
-
-    B  Jabón Verde
-      | $49.90 · $2.495 por pieza
-
-    == Uñas ==
-
-    C  Lima
-      | $20.00 · $20.00 por pieza
-
-    == Unas ==
-
-    D  Crema D
-      | $30.00 · $30.00 por 100 ml
-
-    False claims: 0 of 0
-
-    `
-
-  expect run_tool("-", input) == CommandResult { stdout }
 }
 
 test "an earlier offer in the window lowers the before total" {
@@ -584,26 +390,6 @@ test "an amount off is given in pesos, unless a percentage comes to more" {
   expect run_tool("-", input) == CommandResult { stdout }
 }
 
-fn refusal(message: Str) -> CommandResult {
-  CommandResult { exit_code: 2, stderr: "honest-labels: {message}\n" }
-}
-
-test "bad input prints no labels, and says where the mistake is" {
-  expect run_tool("none") == refusal(`"none": no such file or folder`)
-  expect run_tool("-", shampoo.replace(`["L"]`, `["X"]`)) == refusal(`"X": no product has this SKU`)
-  expect run_tool("-", shampoo.replace("89.99", "-1"))
-    == refusal(`"products[0].prices[0].price": must be 0.01 to 10000000`)
-  expect run_tool("").exit_code == 2
-}
-
-test "a mixing offer of one pack is refused, even if it isn't running" {
-  from = each("2027-01-02", "2027-02-01")
-  products = [cream("A"), cream("B")]
-  offers = [offer(["A", "B"], percent_off(10), from, mix: true)]
-  input = CatalogDraft { products, offers }.json()
-  expect run_tool("-", input) == refusal(`"offers[0]": an offer of one pack can't mix`)
-}
-
 test "a group that can mix gets a mixed headline, or the reason why not" {
   offers = [
     offer(["A", "B", "C"], second_item(50), mix: true),
@@ -639,13 +425,6 @@ test "a mixed claim counts in the tally and the exit code" {
   input = CatalogDraft { products, offers, groups }.json()
   run = run_tool("-", input)
   expect run.exit_code == exit_code and run.stdout.ends_with("False claims: {exit_code} of 1\n")
-}
-
-test "a mixed claim of one pack is refused" {
-  groups = [group("AB", ["A", "B"], mixed_claims: [percent_off(10)])]
-  products = [cream("A"), cream("B")]
-  input = CatalogDraft { products, groups }.json()
-  expect run_tool("-", input) == refusal(`"groups[0]": a mixed claim needs more than one pack`)
 }
 
 test "a second item at half price isn't 25% off a mix" {
@@ -949,41 +728,6 @@ test "a group with too many mixes gets no mixed deal, though part of it may" {
   expect run_tool("-", input) == CommandResult { exit_code: 1, stdout }
 }
 
-test "--json gives the mixed headline and its deal after the plain ones" {
-  groups = [group("Cremas", ["A", "B"], mixed_claims: [buy_pay(2, 1)])]
-  products = [cream("A", 100), cream("B", 20)]
-  offers = [offer(["A", "B"], buy_pay(2, 1), mix: true)]
-  input = CatalogDraft { products, offers, groups }.json()
-  report = `
-    {"date":"2027-01-07","categories":[{"name":"Cremas","basis":"100 ml","decimals":2,"products":[
-    {"sku":"A","name":"Crema A",
-    "label":["$100.00 · $100.00 por 100 ml",
-    "2 por $100.00 (antes $200.00) · $50.00 por 100 ml","2x1"],
-    "prices":[{"packs":1,"total":100.00,"unit_price":"100.00"},
-    {"packs":2,"total":100.00,"before":200.00,"unit_price":"50.00"}],
-    "claims":[{"type":"buy_pay","buy":2,"pay":1}],"findings":[],"short_history":false},
-    {"sku":"B","name":"Crema B",
-    "label":["$20.00 · $20.00 por 100 ml",
-    "2 por $20.00 (antes $40.00) · $10.00 por 100 ml","2x1"],
-    "prices":[{"packs":1,"total":20.00,"unit_price":"20.00"},
-    {"packs":2,"total":20.00,"before":40.00,"unit_price":"10.00"}],
-    "claims":[{"type":"buy_pay","buy":2,"pay":1}],"findings":[],"short_history":false}]}],
-    "groups":[{"name":"Cremas",
-    "headline":"Cremas: 2x1, en piezas del mismo producto",
-    "deal":{"type":"buy_pay","buy":2,"pay":1},
-    "mixed_headline":"Cremas: 2x1 al combinar 2 piezas; se descuenta lo de menor precio",
-    "mixed_deal":{"type":"buy_pay","buy":2,"pay":1},
-    "without_saving":[],
-    "findings":[{"advertised":"Cremas: 2x1 al combinar 2 piezas; se descuenta lo de menor precio",
-    "outcome":"holds",
-    "printed":"Cremas: 2x1 al combinar 2 piezas; se descuenta lo de menor precio"}]}],
-    "advertised_claims":1,"false_claims":0}
-    `
-
-  stdout = json.pretty(report.replace("\n", "")) + "\n"
-  expect run_tool("--json -", input) == CommandResult { stdout }
-}
-
 test "a label with a deal says when its offer ends, even if that's today" {
   products = [
     cream("A", claims: [percent_off(20)]),
@@ -1263,37 +1007,6 @@ test "a group's last day follows the reason that it has no mixed headline" {
     `
 
   expect run_tool("-", input) == CommandResult { stdout }
-}
-
-test "--json ends a product or a group with valid_until, if it prints a day" {
-  offers = [offer(["A"], percent_off(20), until: "2027-01-31"), offer(["B"], percent_off(10))]
-  groups = [group("Todo", ["A", "B"]), group("Pies", ["B"])]
-  products = [cream("A", 100), cream("B", 50)]
-  input = CatalogDraft { products, offers, groups }.json()
-  report = `
-    {"date":"2027-01-07","categories":[{"name":"Cremas","basis":"100 ml","decimals":2,"products":[
-    {"sku":"A","name":"Crema A",
-    "label":["$80.00 (antes $100.00) · $80.00 por 100 ml","20% de descuento",
-    "Vigencia hasta el 31/01/2027"],
-    "prices":[{"packs":1,"total":80.00,"before":100.00,"unit_price":"80.00"}],
-    "claims":[{"type":"percent_off","percent":20,"packs":1}],
-    "findings":[],"short_history":false,"valid_until":"2027-01-31"},
-    {"sku":"B","name":"Crema B",
-    "label":["$45.00 (antes $50.00) · $45.00 por 100 ml","10% de descuento"],
-    "prices":[{"packs":1,"total":45.00,"before":50.00,"unit_price":"45.00"}],
-    "claims":[{"type":"percent_off","percent":10,"packs":1}],
-    "findings":[],"short_history":false}]}],
-    "groups":[{"name":"Todo","headline":"Todo: 10% de descuento en cada producto",
-    "deal":{"type":"percent_off","percent":10,"packs":1},
-    "without_saving":[],"findings":[],"valid_until":"2027-01-31"},
-    {"name":"Pies","headline":"Pies: 10% de descuento en cada producto",
-    "deal":{"type":"percent_off","percent":10,"packs":1},
-    "without_saving":[],"findings":[]}],
-    "advertised_claims":0,"false_claims":0}
-    `
-
-  stdout = json.pretty(report.replace("\n", "")) + "\n"
-  expect run_tool("--json -", input) == CommandResult { stdout }
 }
 
 test "a last day comes before the shelf price rises or falls" {
@@ -1599,17 +1312,6 @@ test "a group has no 2x1 or second item if an offer in it is for one pack" {
   expect run_tool("-", input) == CommandResult { exit_code: 1, stdout }
 }
 
-test "a mistyped SKU in an ended offer is refused, so it can't inflate antes" {
-  offers = [
-    offer(["sh-400"], percent_off(30), "2026-12-10", "2026-12-20"),
-    offer(["SH-400"], percent_off(20)),
-  ]
-
-  products = [cream("SH-400")]
-  input = CatalogDraft { products, offers }.json()
-  expect run_tool("-", input) == refusal(`"sh-400": no product has this SKU, but one has SH-400`)
-}
-
 test "a product that will have two offers running ends with a warning" {
   products = [cream("A"), cream("B"), cream("C"), cream("D", since: "2026-12-20"), cream("E")]
   offers = [
@@ -1661,29 +1363,4 @@ test "a product that will have two offers running ends with a warning" {
     `
 
   expect run_tool("-", input) == CommandResult { stdout }
-}
-
-test "--json gives clash_on between short_history and valid_until" {
-  offers = [
-    offer(["A"], percent_off(50), until: "2027-01-31"),
-    offer(["A"], percent_off(5), "2027-01-11"),
-  ]
-
-  products = [cream("A", claims: [buy_pay(2, 1)])]
-  input = CatalogDraft { products, offers }.json()
-  report = `
-    {"date":"2027-01-07","categories":[{"name":"Cremas","basis":"100 ml","decimals":2,"products":[
-    {"sku":"A","name":"Crema A",
-    "label":["$50.00 (antes $100.00) · $50.00 por 100 ml","50% de descuento",
-    "Vigencia hasta el 10/01/2027"],
-    "prices":[{"packs":1,"total":50.00,"before":100.00,"unit_price":"50.00"}],
-    "claims":[{"type":"percent_off","percent":50,"packs":1}],
-    "findings":[{"advertised":"2x1","outcome":"withdrawn",
-    "reason":"the offer on A is for one pack"}],
-    "short_history":false,"clash_on":"2027-01-11","valid_until":"2027-01-10"}]}],
-    "groups":[],"advertised_claims":1,"false_claims":1}
-    `
-
-  stdout = json.pretty(report.replace("\n", "")) + "\n"
-  expect run_tool("--json -", input) == CommandResult { exit_code: 1, stdout }
 }
