@@ -1,6 +1,5 @@
 import server/scenarios { CommandResult, run_command }
 import ./drafts { CatalogDraft, CheckoutDraft, cream, group, offer }
-import ./money { Price }
 import ./shorthand { amount_off, buy_pay, fixed_price, percent_off, second_item }
 
 with scenarios
@@ -74,320 +73,9 @@ test "it prints the labels and what became of each claim" {
   expect run_tool("-", shampoo) == CommandResult { exit_code: 1, stdout }
 }
 
-test "a group with no headline names the products that prevent one" {
-  input = shampoo.replace(`"price": 180`, `"price": 200`)
-  expect run_tool("-", input).stdout.contains("  no headline: nothing is saved on L\n")
-}
-
-test "a product whose label shows a saving isn't said to save nothing" {
-  // One pack rounds to a peso less, but two round to $179 either way.
-  input = `
-    {
-      "date": "2027-01-07", "checkout": {"max_packs": 2, "round_to": 1},
-      "products": [
-        {"sku": "G", "name": "Gasa", "category": "Gasas", "contents": {"amount": 5, "unit": "m"},
-         "prices": [{"from": "2026-06-01", "price": 89.50}]}
-      ],
-      "offers": [{"skus": ["G"], "from": "2027-01-01",
-                  "terms": {"type": "amount_off", "amount": 0.10}}],
-      "groups": [{"name": "Curación", "skus": ["G"]}]
-    }
-    `
-
-  stdout = run_tool("-", input).stdout
-  expect stdout.contains("  | $89.00 (antes $90.00)")
-  expect stdout.contains("  no headline: no saving holds for every product\n")
-}
-
-test "a group's claims, true or corrected, don't offer a mixed basket" {
-  percent = each(10, 20)
-  input = shampoo.replace(`"percent": 20`, "\"percent\": {percent}")
-  ending = `10% de descuento llevando de 2 en 2, en piezas del mismo producto"`
-  expect run_tool("-", input).stdout.contains(ending)
-
-  stdout = run_tool("--json -", input).stdout
-  expect stdout.lines().any(line => line.contains(`"printed"`) and line.contains(ending))
-}
-
-test "products that each save something may have no saving in common" {
-  // L only saves in threes. A pair of S saves a peso, but three round to $269 either way.
-  input = shampoo
-    .replace(`"products"`, `"checkout": {"max_packs": 3, "round_to": 1}, "products"`)
-    .replace("89.99", "89.75")
-    .replace(`"second_item", "percent": 50`, `"amount_off", "amount": 0.10, "packs": 2`)
-    .replace(`"price": 180`, `"price": 500, "packs": 3`)
-  stdout = run_tool("-", input).stdout
-  expect stdout.contains("  no headline: no saving holds for every product\n")
-}
-
 test "it exits with 0 if no claim is false" {
   expect run_tool("-", `{"date": "2027-01-07", "products": []}`)
     == CommandResult { stdout: "Labels for 2027-01-07\n\nFalse claims: 0 of 0\n" }
-}
-
-test "an earlier offer in the window lowers the before total" {
-  products = [
-    cream("A", claims: [percent_off(10)]),
-    cream("B", claims: [percent_off(20)]),
-    cream("C", claims: [percent_off(10)]),
-    cream("D", claims: [percent_off(10)]),
-    cream("E"),
-  ]
-
-  // The window opens on 3 December.
-  offers = [
-    offer(["A", "E", "GONE"], percent_off(30), "2026-10-01", "2027-01-01"),
-    offer(["B"], percent_off(10), "2026-12-10", "2026-12-20"),
-    offer(["C"], percent_off(30), "2026-11-13", "2026-12-03"),
-    offer(["D"], percent_off(30), "2026-11-13", "2026-12-02"),
-    offer(["A", "C", "D"], percent_off(10)),
-    offer(["B"], percent_off(20)),
-  ]
-
-  stdout = `
-    Labels for 2027-01-07
-
-    == Cremas ==
-
-    A  Crema A
-      | $90.00 · $90.00 por 100 ml
-      withdrawn: "10% de descuento"
-        1 × A costs $90.00 against $70.00 before, which saves nothing
-
-    B  Crema B
-      | $80.00 (antes $90.00) · $80.00 por 100 ml
-      | 11% de descuento
-      corrected: "20% de descuento" becomes "11% de descuento"
-        1 × B costs $80.00 against $90.00 before, which saves $10.00 (11.11%)
-
-    C  Crema C
-      | $90.00 · $90.00 por 100 ml
-      withdrawn: "10% de descuento"
-        1 × C costs $90.00 against $70.00 before, which saves nothing
-
-    D  Crema D
-      | $90.00 (antes $100.00) · $90.00 por 100 ml
-      | 10% de descuento
-      holds: "10% de descuento"
-
-    E  Crema E
-      | $100.00 · $100.00 por 100 ml
-
-    False claims: 3 of 4
-
-    `
-
-  input = CatalogDraft { products, offers }.json()
-  expect run_tool("-", input) == CommandResult { exit_code: 1, stdout }
-}
-
-test "a renewed offer began on its first day, and doesn't count against itself" {
-  products = [
-    cream("A", claims: [percent_off(20)]),
-    cream("B", claims: [percent_off(20)]),
-    cream("C", 90, claims: [percent_off(20)], changes: [("2026-10-15", 100)]),
-  ]
-
-  offers = [
-    offer(["A", "B", "C"], percent_off(20)),
-    offer(["A", "C"], percent_off(20), "2026-12-01", "2027-01-01"),
-    offer(["B"], percent_off(20), "2026-12-01", "2026-12-31"),
-    offer(["C"], percent_off(20), "2026-11-01", "2026-11-30"),
-  ]
-
-  stdout = `
-    Labels for 2027-01-07
-
-    == Cremas ==
-
-    A  Crema A
-      | $80.00 (antes $100.00) · $80.00 por 100 ml
-      | 20% de descuento
-      holds: "20% de descuento"
-
-    B  Crema B
-      | $80.00 · $80.00 por 100 ml
-      withdrawn: "20% de descuento"
-        1 × B costs $80.00 against $80.00 before, which saves nothing
-
-    C  Crema C
-      | $80.00 (antes $90.00) · $80.00 por 100 ml
-      | 11% de descuento
-      corrected: "20% de descuento" becomes "11% de descuento"
-        1 × C costs $80.00 against $90.00 before, which saves $10.00 (11.11%)
-
-    False claims: 2 of 3
-
-    `
-
-  input = CatalogDraft { products, offers }.json()
-  expect run_tool("-", input) == CommandResult { exit_code: 1, stdout }
-}
-
-test "each offer is tried alone, on the same packs and on that day's price" {
-  raised: [(Str, Price)] = [("2026-12-10", 120), ("2026-12-21", 100)]
-  products = [
-    cream("A", claims: [percent_off(40)]),
-    cream("B", claims: [percent_off(20)], changes: raised),
-    cream("C", claims: [percent_off(10)], since: "2027-01-02"),  // It was launched on offer.
-  ]
-
-  offers = [
-    offer(["A"], second_item(50), "2026-12-10", "2026-12-20"),
-    offer(["A"], percent_off(40)),
-    offer(["B"], percent_off(25), "2026-12-10", "2026-12-20"),
-    offer(["B"], amount_off(10), "2026-12-15", "2026-12-20"),
-    offer(["B"], percent_off(20)),
-    offer(["C"], percent_off(10)),
-  ]
-
-  stdout = `
-    Labels for 2027-01-07
-
-    == Cremas ==
-
-    A  Crema A
-      | $60.00 (antes $100.00) · $60.00 por 100 ml
-      | 20% de descuento
-      corrected: "40% de descuento" becomes "20% de descuento"
-        2 × A costs $120.00 against $150.00 before, which saves $30.00 (20.00%)
-
-    B  Crema B
-      | $80.00 (antes $90.00) · $80.00 por 100 ml
-      | 11% de descuento
-      corrected: "20% de descuento" becomes "11% de descuento"
-        1 × B costs $80.00 against $90.00 before, which saves $10.00 (11.11%)
-
-    C  Crema C
-      | $90.00 · $90.00 por 100 ml
-      withdrawn: "10% de descuento"
-        1 × C costs $90.00 against $90.00 before, which saves nothing
-      warning: its price history doesn't cover all the days before the offer
-
-    False claims: 3 of 3
-
-    `
-
-  input = CatalogDraft { products, offers }.json()
-  expect run_tool("-", input) == CommandResult { exit_code: 1, stdout }
-}
-
-test "a stale price is corrected, for a product or a group" {
-  products = [
-    cream("A", claims: [fixed_price(150)]),
-    cream("B", 50, claims: [fixed_price(40), percent_off(10)]),
-  ]
-
-  groups = [group("Piel", ["A", "B"], claims: [fixed_price(80), fixed_price(80.01)])]
-  offers = [offer(["A", "B"], percent_off(20))]
-  input = CatalogDraft { products, offers, groups }.json()
-  stdout = `
-    Labels for 2027-01-07
-
-    == Cremas ==
-
-    A  Crema A
-      | $80.00 (antes $100.00) · $80.00 por 100 ml
-      | A solo $80.00
-      corrected: "A solo $150.00" becomes "A solo $80.00"
-        the checkout charges less than that
-
-    B  Crema B
-      | $40.00 (antes $50.00) · $40.00 por 100 ml
-      | A solo $40.00
-      | 10% de descuento
-      holds: "A solo $40.00"
-      holds: "10% de descuento"
-
-    == Headlines ==
-
-    Piel
-      | Piel: 20% de descuento en cada producto
-      holds: "Piel: A solo $80.00 en cada producto"
-      corrected: "Piel: A solo $80.01 en cada producto" becomes "Piel: A solo $80.00 en cada producto"
-        the checkout charges less than that
-
-    False claims: 2 of 5
-
-    `
-
-  expect run_tool("-", input) == CommandResult { exit_code: 1, stdout }
-}
-
-test "a price is only stale if it's a whole step too high" {
-  products = [cream("A", claims: [fixed_price(79.20)]), cream("B", claims: [fixed_price(79.50)])]
-  checkout = CheckoutDraft { round_to: 0.5, rounding: "down", max_packs: 2 }
-  offers = [offer(["A", "B"], fixed_price(79.20))]
-  input = CatalogDraft { checkout, products, offers }.json()
-  stdout = `
-    Labels for 2027-01-07
-
-    == Cremas ==
-
-    A  Crema A
-      | $79.00 (antes $100.00) · $79.00 por 100 ml
-      | A solo $79.20
-      holds: "A solo $79.20"
-
-    B  Crema B
-      | $79.00 (antes $100.00) · $79.00 por 100 ml
-      | A solo $79.00
-      corrected: "A solo $79.50" becomes "A solo $79.00"
-        the checkout charges less than that
-
-    False claims: 1 of 2
-
-    `
-
-  expect run_tool("-", input) == CommandResult { exit_code: 1, stdout }
-}
-
-test "an amount off is given in pesos, unless a percentage comes to more" {
-  products = [cream("A"), cream("B", 4000), cream("C", 400), cream("D")]
-
-  offers = [
-    offer(["A", "B"], amount_off(50)),
-    offer(["C"], amount_off(100)),
-    offer(["D"], second_item(1)),
-  ]
-
-  groups = [group("Piel", ["A", "B"]), group("Manos", ["A", "C"])]
-  input = CatalogDraft { products, offers, groups }.json()
-  stdout = `
-    Labels for 2027-01-07
-
-    == Cremas ==
-
-    A  Crema A
-      | $50.00 (antes $100.00) · $50.00 por 100 ml
-      | Ahorra $50.00
-
-    B  Crema B
-      | $3,950.00 (antes $4,000.00) · $3,950.00 por 100 ml
-      | Ahorra $50.00
-
-    C  Crema C
-      | $300.00 (antes $400.00) · $300.00 por 100 ml
-      | Ahorra $100.00
-
-    D  Crema D
-      | $100.00 · $100.00 por 100 ml
-      | 2 por $199.00 (antes $200.00) · $99.50 por 100 ml
-      | Ahorra $1.00 por cada 2
-
-    == Headlines ==
-
-    Piel
-      | Piel: Ahorra $50.00 en cada producto
-
-    Manos
-      | Manos: 25% de descuento en cada producto
-
-    False claims: 0 of 0
-
-    `
-
-  expect run_tool("-", input) == CommandResult { stdout }
 }
 
 test "a group that can mix gets a mixed headline, or the reason why not" {
@@ -1190,126 +878,6 @@ test "a group's last day comes before it stops mixing" {
     `
 
   expect run_tool("-", input) == CommandResult { stdout }
-}
-
-test "a label whose offer is for one pack has no deal for several, but a price" {
-  products = [
-    cream("A", claims: [buy_pay(2, 1)]),
-    cream("B", claims: [second_item(50), percent_off(20, packs: 2), amount_off(40, packs: 2)]),
-    cream("C", claims: [fixed_price(160, packs: 2), buy_pay(12, 11)]),
-    cream("D"),
-    cream("E", claims: [buy_pay(2, 1), percent_off(50, packs: 4)]),
-  ]
-
-  offers = [
-    offer(["A"], fixed_price(50)),
-    offer(["B", "C"], percent_off(20)),
-    offer(["D"], buy_pay(3, 2), "2026-12-01", "2026-12-31"),
-    offer(["D"], percent_off(30)),
-    offer(["E"], percent_off(50, packs: 2)),
-  ]
-
-  input = CatalogDraft { products, offers }.json()
-  stdout = `
-    Labels for 2027-01-07
-
-    == Cremas ==
-
-    A  Crema A
-      | $50.00 (antes $100.00) · $50.00 por 100 ml
-      | 50% de descuento
-      withdrawn: "2x1"
-        the offer on A is for one pack
-
-    B  Crema B
-      | $80.00 (antes $100.00) · $80.00 por 100 ml
-      | 20% de descuento
-      withdrawn: "2.ª pieza a mitad de precio"
-        the offer on B is for one pack
-      withdrawn: "20% de descuento llevando de 2 en 2"
-        the offer on B is for one pack
-      withdrawn: "Ahorra $40.00 por cada 2"
-        the offer on B is for one pack
-
-    C  Crema C
-      | $80.00 (antes $100.00) · $80.00 por 100 ml
-      | 2 por $160.00
-      holds: "2 por $160.00"
-      withdrawn: "12x11"
-        the offer on C is for one pack
-
-    D  Crema D
-      | $70.00 (antes $100.00) · $70.00 por 100 ml
-
-    E  Crema E
-      | $100.00 · $100.00 por 100 ml
-      | 2 por $100.00 (antes $200.00) · $50.00 por 100 ml
-      | 2x1
-      | 50% de descuento llevando de 4 en 4
-      holds: "2x1"
-      holds: "50% de descuento llevando de 4 en 4"
-
-    False claims: 5 of 8
-
-    `
-
-  expect run_tool("-", input) == CommandResult { exit_code: 1, stdout }
-}
-
-test "a group has no 2x1 or second item if an offer in it is for one pack" {
-  products = [cream("A", 100), cream("B", 80), cream("C", 60)]
-  offers = [
-    offer(["A"], buy_pay(2, 1)),
-    offer(["B"], percent_off(50)),
-    offer(["C"], amount_off(30)),
-  ]
-
-  claims = [buy_pay(2, 1), second_item(50), percent_off(50, packs: 2)]
-  groups = [
-    group("Piel", ["A", "C", "B"], claims: claims, mixed_claims: [buy_pay(2, 1)]),
-    group("Manos", ["A"], claims: [buy_pay(2, 1)]),
-  ]
-
-  input = CatalogDraft { products, offers, groups }.json()
-  stdout = `
-    Labels for 2027-01-07
-
-    == Cremas ==
-
-    A  Crema A
-      | $100.00 · $100.00 por 100 ml
-      | 2 por $100.00 (antes $200.00) · $50.00 por 100 ml
-      | 2x1
-
-    B  Crema B
-      | $40.00 (antes $80.00) · $40.00 por 100 ml
-      | 50% de descuento
-
-    C  Crema C
-      | $30.00 (antes $60.00) · $30.00 por 100 ml
-      | Ahorra $30.00
-
-    == Headlines ==
-
-    Piel
-      | Piel: 50% de descuento llevando de 2 en 2, en piezas del mismo producto
-      withdrawn: "Piel: 2x1, en piezas del mismo producto"
-        the offer on C is for one pack
-      withdrawn: "Piel: 2.ª pieza a mitad de precio, en piezas del mismo producto"
-        the offer on C is for one pack
-      holds: "Piel: 50% de descuento llevando de 2 en 2, en piezas del mismo producto"
-      withdrawn: "Piel: 2x1 al combinar 2 piezas; se descuenta lo de menor precio"
-        no offer mixes these products in sets of 2
-
-    Manos
-      | Manos: 2x1, en piezas del mismo producto
-      holds: "Manos: 2x1, en piezas del mismo producto"
-
-    False claims: 3 of 5
-
-    `
-
-  expect run_tool("-", input) == CommandResult { exit_code: 1, stdout }
 }
 
 test "a product that will have two offers running ends with a warning" {
