@@ -1,9 +1,9 @@
 // What a saving is measured against.
 import server/scenarios { CommandResult }
-import ../drafts { CatalogDraft, cream, offer }
+import ../drafts { CatalogDraft, CheckoutDraft, cream, offer }
 import ../main { run_tool }
 import ../money { Price }
-import ../shorthand { amount_off, percent_off, second_item }
+import ../shorthand { amount_off, buy_pay, percent_off, second_item }
 
 with scenarios
 
@@ -151,5 +151,57 @@ test "each offer is tried alone, on the same packs and on that day's price" {
     `
 
   input = CatalogDraft { products, offers }.json()
+  expect run_tool("-", input) == CommandResult { exit_code: 1, stdout }
+}
+
+test "a catalog can set its own lookback and checkout" {
+  products = [
+    cream("A", 80, claims: [percent_off(20)], changes: [("2026-12-26", 100)]),
+    cream("B", 90, claims: [percent_off(20)], changes: [("2026-12-27", 100)]),
+    cream("C", 50.10, claims: [percent_off(10)]),
+    cream("D", claims: [buy_pay(5, 4)]),
+  ]
+
+  offers = [
+    offer(["A", "B"], percent_off(20)),
+    offer(["C"], percent_off(10)),
+    offer(["D"], buy_pay(2, 1)),
+  ]
+
+  checkout = CheckoutDraft { round_to: 0.10, rounding: "up", max_packs: 4 }
+  input = CatalogDraft { lookback_days: 7, checkout, products, offers }.json()
+  stdout = `
+    Labels for 2027-01-07
+
+    == Cremas ==
+
+    A  Crema A
+      | $80.00 (antes $100.00) · $80.00 por 100 ml
+      | 20% de descuento
+      holds: "20% de descuento"
+
+    B  Crema B
+      | $80.00 (antes $90.00) · $80.00 por 100 ml
+      | 11% de descuento
+      corrected: "20% de descuento" becomes "11% de descuento"
+        1 × B costs $80.00 against $90.00 before, which saves $10.00 (11.11%)
+
+    C  Crema C
+      | $45.10 (antes $50.10) · $45.10 por 100 ml
+      | 9% de descuento
+      corrected: "10% de descuento" becomes "9% de descuento"
+        1 × C costs $45.10 against $50.10 before, which saves $5.00 (9.98%)
+
+    D  Crema D
+      | $100.00 · $100.00 por 100 ml
+      | 2 por $100.00 (antes $200.00) · $50.00 por 100 ml
+      | 2x1
+      withdrawn: "5x4"
+        the checkout doesn't sell that many packs at once
+
+    False claims: 3 of 4
+
+    `
+
   expect run_tool("-", input) == CommandResult { exit_code: 1, stdout }
 }

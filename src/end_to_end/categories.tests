@@ -1,5 +1,6 @@
 // Categories, and the unit prices that are printed in them.
 import server/scenarios { CommandResult }
+import ../drafts { CatalogDraft, cream }
 import ../main { run_tool }
 
 with scenarios
@@ -139,6 +140,57 @@ test "an accent in a category's name doesn't reverse its unit prices" {
       | $30.00 · $30.00 por 100 ml
 
     False claims: 0 of 0
+
+    `
+
+  expect run_tool("-", input) == CommandResult { stdout }
+}
+
+test "a multipack, and a pack in another unit, are priced on their category's basis" {
+  products = [
+    cream("J1", 18).named("Barra", "Jabón").holding(90, "g"),
+    cream("J3", 51).named("Tres barras", "Jabón").holding(90, "g", count: 3).beating("J1"),
+    cream("JK", 240).named("Caja", "Jabón").holding(1.5, "kg").beating("J1", percent: 20),
+    cream("SU", 30).named("Suero", "Sueros").holding(0.625, "l"),
+    cream("GA", 10).named("Gasa", "Gasas").holding(3, "m"),
+    cream("IN", 150).named("Inhalador", "Inhaladores").holding(200, "dose"),
+  ]
+
+  input = CatalogDraft { products }.json()
+  stdout = `
+    Labels for 2027-01-07
+
+    == Jabón ==
+
+    J1  Barra
+      | $18.00 · $20.00 por 100 g
+
+    J3  Tres barras
+      | $51.00 · $18.89 por 100 g
+      | Cuesta menos por 100 g que Barra
+      holds: "Cuesta menos por 100 g que Barra"
+
+    JK  Caja
+      | $240.00 · $16.00 por 100 g
+      | Cuesta 20% menos por 100 g que Barra
+      holds: "Cuesta 20% menos por 100 g que Barra"
+
+    == Sueros ==
+
+    SU  Suero
+      | $30.00 · $4.80 por 100 ml
+
+    == Gasas ==
+
+    GA  Gasa
+      | $10.00 · $3.34 por metro
+
+    == Inhaladores ==
+
+    IN  Inhalador
+      | $150.00 · $0.75 por dosis
+
+    False claims: 0 of 2
 
     `
 

@@ -1,8 +1,8 @@
 // The deal that's chosen for a group, and why it may have none.
 import server/scenarios { CommandResult }
-import ../drafts { CatalogDraft, cream, group, offer }
+import ../drafts { CatalogDraft, CheckoutDraft, cream, group, offer }
 import ../main { run_tool, shampoo }
-import ../shorthand { amount_off, second_item }
+import ../shorthand { amount_off, percent_off, second_item }
 
 with scenarios
 
@@ -98,4 +98,37 @@ test "products that each save something may have no saving in common" {
     .replace(`"price": 180`, `"price": 500, "packs": 3`)
   stdout = run_tool("-", input).stdout
   expect stdout.contains("  no headline: no saving holds for every product\n")
+}
+
+test "rounding can leave a group with no headline, and a group's name is printed untested" {
+  checkout = CheckoutDraft { round_to: 1, max_packs: 2 }
+  products = [cream("A", 89.50), cream("B")]
+  offers = [offer(["A"], amount_off(0.10)), offer(["B"], percent_off(10))]
+  groups = [group("Piel", ["A", "B"]), group("Mitad de precio", ["B", "B"])]
+  input = CatalogDraft { checkout, products, offers, groups }.json()
+  stdout = `
+    Labels for 2027-01-07
+
+    == Cremas ==
+
+    A  Crema A
+      | $89.00 (antes $90.00) · $89.00 por 100 ml
+
+    B  Crema B
+      | $90.00 (antes $100.00) · $90.00 por 100 ml
+      | 10% de descuento
+
+    == Headlines ==
+
+    Piel
+      no headline: no saving holds for every product
+
+    Mitad de precio
+      | Mitad de precio: 10% de descuento en cada producto
+
+    False claims: 0 of 0
+
+    `
+
+  expect run_tool("-", input) == CommandResult { stdout }
 }

@@ -2,7 +2,7 @@
 import server/scenarios { CommandResult }
 import ../drafts { CatalogDraft, cream, group, offer }
 import ../main { run_tool, shampoo }
-import ../shorthand { percent_off }
+import ../shorthand { buy_pay, percent_off }
 
 with scenarios
 
@@ -42,4 +42,30 @@ test "a mistyped SKU in an ended offer is refused, so it can't inflate antes" {
   products = [cream("SH-400")]
   input = CatalogDraft { products, offers }.json()
   expect run_tool("-", input) == refusal(`"sh-400": no product has this SKU, but one has SH-400`)
+}
+
+test "a coming offer of too many packs gets no warning, and is refused on its first day" {
+  offers = [
+    offer(["A"], percent_off(20), until: "2027-01-31"),
+    offer(["A"], buy_pay(12, 10), "2027-02-01"),
+  ]
+
+  draft = CatalogDraft { products: [cream("A")], offers }
+  stdout = `
+    Labels for 2027-01-07
+
+    == Cremas ==
+
+    A  Crema A
+      | $80.00 (antes $100.00) · $80.00 por 100 ml
+      | 20% de descuento
+      | Vigencia hasta el 31/01/2027
+
+    False claims: 0 of 0
+
+    `
+
+  expect run_tool("-", draft.json()) == CommandResult { stdout }
+  expect run_tool("-", CatalogDraft { ..draft, date: "2027-02-01" }.json())
+    == refusal(`"A": its offer needs more packs than the checkout's max_packs`)
 }

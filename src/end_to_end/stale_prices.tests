@@ -2,7 +2,7 @@
 import server/scenarios { CommandResult }
 import ../drafts { CatalogDraft, CheckoutDraft, cream, group, offer }
 import ../main { run_tool }
-import ../shorthand { fixed_price, percent_off }
+import ../shorthand { amount_off, fixed_price, percent_off, second_item }
 
 with scenarios
 
@@ -70,6 +70,49 @@ test "a price is only stale if it's a whole step too high" {
         the checkout charges less than that
 
     False claims: 1 of 2
+
+    `
+
+  expect run_tool("-", input) == CommandResult { exit_code: 1, stdout }
+}
+
+test "an offer that makes a basket free or dearer gets no warning" {
+  products = [
+    cream("A", 40, claims: [fixed_price(10)]),
+    cream("B", 60, claims: [fixed_price(150, packs: 2)]),
+    cream("C", 70),
+  ]
+
+  offers = [
+    offer(["A"], amount_off(50)),
+    offer(["B"], fixed_price(150, packs: 2)),
+    offer(["C"], second_item(100)),
+  ]
+
+  input = CatalogDraft { products, offers }.json()
+  stdout = `
+    Labels for 2027-01-07
+
+    == Cremas ==
+
+    A  Crema A
+      | $0.00 (antes $40.00) · $0.00 por 100 ml
+      | A solo $0.01
+      corrected: "A solo $10.00" becomes "A solo $0.01"
+        the checkout charges less than that
+
+    B  Crema B
+      | $60.00 · $60.00 por 100 ml
+      | 2 por $150.00 · $75.00 por 100 ml
+      withdrawn: "2 por $150.00"
+        2 × B costs $150.00 against $120.00 before, which saves nothing
+
+    C  Crema C
+      | $70.00 · $70.00 por 100 ml
+      | 2 por $70.00 (antes $140.00) · $35.00 por 100 ml
+      | 2.ª pieza gratis
+
+    False claims: 2 of 2
 
     `
 

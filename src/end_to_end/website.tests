@@ -1,12 +1,15 @@
 // The report that --json prints.
 import json
 import server/scenarios { CommandResult }
-import ../drafts { CatalogDraft, cream, group, offer }
+import ../drafts { CatalogDraft, CheckoutDraft, cream, group, offer }
 import ../main { run_tool }
 import ../money { Pesos }
 import ../shorthand { buy_pay, percent_off }
 
 with scenarios
+
+// Lays out compact JSON as the program prints it.
+fn indented(report: Str) -> Text { json.pretty(report.replace("\n", "")) + "\n" }
 
 test "--json gives the same labels, with their figures" {
   run = run_tool("--json shampoo.json")
@@ -58,8 +61,7 @@ test "--json gives the mixed headline and its deal after the plain ones" {
     "advertised_claims":1,"false_claims":0}
     `
 
-  stdout = json.pretty(report.replace("\n", "")) + "\n"
-  expect run_tool("--json -", input) == CommandResult { stdout }
+  expect run_tool("--json -", input) == CommandResult { stdout: indented(report) }
 }
 
 test "--json ends a product or a group with valid_until, if it prints a day" {
@@ -89,8 +91,7 @@ test "--json ends a product or a group with valid_until, if it prints a day" {
     "advertised_claims":0,"false_claims":0}
     `
 
-  stdout = json.pretty(report.replace("\n", "")) + "\n"
-  expect run_tool("--json -", input) == CommandResult { stdout }
+  expect run_tool("--json -", input) == CommandResult { stdout: indented(report) }
 }
 
 test "--json gives clash_on between short_history and valid_until" {
@@ -114,6 +115,51 @@ test "--json gives clash_on between short_history and valid_until" {
     "groups":[],"advertised_claims":1,"false_claims":1}
     `
 
-  stdout = json.pretty(report.replace("\n", "")) + "\n"
-  expect run_tool("--json -", input) == CommandResult { exit_code: 1, stdout }
+  expect run_tool("--json -", input) == CommandResult { exit_code: 1, stdout: indented(report) }
+}
+
+test "--json gives a correction, a short history, and why a group has no headline" {
+  products = [
+    cream("A", claims: [percent_off(60, packs: 2)], since: "2026-12-20"),
+    cream("B", 50),
+    cream("C", 30),
+  ]
+
+  offers = [
+    offer(["A", "B"], buy_pay(2, 1), mix: true),
+    offer(["B"], percent_off(5, packs: 3), "2026-12-10", "2026-12-20", mix: true),
+  ]
+
+  groups = [group("Manos", ["A", "B"]), group("Pies", ["B", "C"])]
+  input = CatalogDraft { checkout: CheckoutDraft { max_packs: 2 }, products, offers, groups }.json()
+  report = `
+    {"date":"2027-01-07","categories":[{"name":"Cremas","basis":"100 ml","decimals":2,"products":[
+    {"sku":"A","name":"Crema A",
+    "label":["$100.00 · $100.00 por 100 ml","2 por $100.00 (antes $200.00) · $50.00 por 100 ml",
+    "50% de descuento llevando de 2 en 2"],
+    "prices":[{"packs":1,"total":100.00,"unit_price":"100.00"},
+    {"packs":2,"total":100.00,"before":200.00,"unit_price":"50.00"}],
+    "claims":[{"type":"percent_off","percent":50,"packs":2}],
+    "findings":[{"advertised":"60% de descuento llevando de 2 en 2","outcome":"corrected",
+    "printed":"50% de descuento llevando de 2 en 2",
+    "reason":"2 × A costs $100.00 against $200.00 before, which saves $100.00 (50.00%)"}],
+    "short_history":true},
+    {"sku":"B","name":"Crema B",
+    "label":["$50.00 · $50.00 por 100 ml",
+    "2 por $50.00 (antes $100.00) · $25.00 por 100 ml","2x1"],
+    "prices":[{"packs":1,"total":50.00,"unit_price":"50.00"},
+    {"packs":2,"total":50.00,"before":100.00,"unit_price":"25.00"}],
+    "claims":[{"type":"buy_pay","buy":2,"pay":1}],"findings":[],"short_history":false},
+    {"sku":"C","name":"Crema C","label":["$30.00 · $30.00 por 100 ml"],
+    "prices":[{"packs":1,"total":30.00,"unit_price":"30.00"}],
+    "claims":[],"findings":[],"short_history":false}]}],
+    "groups":[{"name":"Manos","headline":"Manos: 2x1, en piezas del mismo producto",
+    "deal":{"type":"buy_pay","buy":2,"pay":1},
+    "no_mixed_headline":"another mixing offer ran in the lookback",
+    "without_saving":[],"findings":[]},
+    {"name":"Pies","without_saving":["C"],"findings":[]}],
+    "advertised_claims":1,"false_claims":1}
+    `
+
+  expect run_tool("--json -", input) == CommandResult { exit_code: 1, stdout: indented(report) }
 }
