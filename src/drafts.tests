@@ -2,6 +2,7 @@
 // that a draft can hold a mistake, and so that a change to the file's format fails a test. A field
 // that's none is left out of the JSON.
 import json { Json }
+import ./catalog { Catalog, Product }
 import ./contents { Thousandths }
 import ./deals { Deal }
 import ./money { Price }
@@ -18,6 +19,15 @@ pub data CatalogDraft {
 CatalogDraft is Json
 
 pub fn CatalogDraft.json(self) -> Text { json.encode(self) }
+pub fn CatalogDraft.read(self) -> Catalog { catalog.read(@json()) }
+
+pub fn CatalogDraft.read_products(self) -> List<Product> {
+  @read().categories.flat_map(category => category.products)
+}
+
+pub fn CatalogDraft.with_offer(self, added: OfferDraft) -> CatalogDraft {
+  CatalogDraft { ..self, offers: [added] + @offers }
+}
 
 pub data CheckoutDraft { round_to: Price? = none, rounding: Text? = none, max_packs: Int? = none }
 
