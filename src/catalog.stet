@@ -1,11 +1,12 @@
 // Reads the digital team's catalog, checks that it makes sense, and works out what's in force on
 // its date.
-import json { Json }
+import json
 import time { Date }
-import ./checkout { Checkout }
-import ./contents { Contents, Measure }
-import ./deals { Deal, Percent }
-import ./history { PriceChange, price_on, was_price_on }
+import ./catalog/format { CatalogFile, GroupEntry, Offer, ProductEntry, applies_to }
+import ./catalog/refusals { Invalid, refuse_mistyped_skus, spells_skus_exactly }
+import ./contents { Measure }
+import ./deals { Deal }
+import ./history { price_on, was_price_on }
 import ./last_days { is_last_day, is_within }
 import ./lookback { Lookback, Run, before_is_lowest }
 import ./money { Packs, Price }
@@ -17,47 +18,6 @@ import ./outlook {
 import ./packs { Pack, PackClaim }
 import ./ranges { Range }
 import ./savings { Pricing }
-
-data CatalogFile {
-  date: Date,
-  lookback_days: Days = 30,
-  checkout: Checkout = Checkout {},
-  products: List<ProductEntry>,
-  offers: List<Offer> = [],
-  groups: List<GroupEntry> = [],
-}
-
-CatalogFile is Json
-
-type Days = Size where it >= 1
-
-data ProductEntry {
-  sku: Name,
-  name: Name,
-  category: Name,
-  contents: Contents,
-  prices: List<PriceChange>,
-  claims: List<Deal> = [],
-  better_value_than: List<Comparison> = [],
-}
-
-data Comparison { sku: Name, percent: Percent? = none }
-
-data GroupEntry {
-  name: Name,
-  skus: List<Name>,
-  claims: List<Deal> = [],
-  mixed_claims: List<Deal> = [],
-}
-  where not skus.is_empty(), "a group needs at least one SKU",
-    mixed_claims.all(deal => deal.packs() > 1), "a mixed claim needs more than one pack"
-
-// An offer runs on both of its dates.
-data Offer { skus: List<Name>, from: Date, until: Date? = none, terms: Deal, mix: Bool = false }
-  where from <= (until else from), "until is before from",
-    not mix or terms.packs() > 1, "an offer of one pack can't mix"
-
-fn Offer.is_running(self, date: Date) -> Bool { @from <= date <= (@until else date) }
 
 pub data Product {
   pack: Pack,
@@ -80,39 +40,6 @@ pub data Group {
 }
 
 pub data Catalog { date: Date, categories: List<Category>, groups: List<Group> }
-
-pub table Problem | message: LogLine {
-  repeated_sku    | "two products have this SKU"
-  unknown_sku     | "no product has this SKU"
-  no_price        | "it has no price on the catalog's date"
-  repeated_date   | "it has two prices from the same date"
-  pack_too_large  | "its pack holds more than 100,000 times the basis of its unit price"
-  other_measure   | "its unit can't be compared with the others in its category"
-  other_category  | "it's compared with a product in another category"
-  two_offers      | "two offers are running on it at once"
-  offer_too_big   | "its offer needs more packs than the checkout's max_packs"
-}
-
-pub data Invalid { sku: Text, problem: Problem }
-
-// An offer's SKU that no product has, though it reads like the one that was probably meant.
-pub data Mistyped { sku: Text, meant: Text }
-
-fn Offer.run(self) -> Run {
-  claim result.terms == @terms and result.mix == @mix
-  claim every day: Int {
-    result.covers(day)
-      == (@from.day_number() <= day and if @until is some(last) { day <= last.day_number() })
-  }
-
-  Run { first_day: @from.day_number(), last_day: @until?.day_number(), terms: @terms, mix: @mix }
-}
-
-spec fn applies_to(offer: Offer, sku: Name, date: Date) -> Bool {
-  offer.skus.has(sku)
-    and offer.from.day_number() <= date.day_number()
-    and if offer.until is some(last) { date.day_number() <= last.day_number() }
-}
 
 // Whether this is the position of the one offer that's running on a product, or none if none is.
 spec fn is_offer_on(running: Size?, sku: Name, offers: [Offer], date: Date) -> Bool {
@@ -561,9 +488,6 @@ fn has_position(positions: Map<Text, Set<Size>>, sku: Name, at: Size) -> Bool {
   positions.get(sku) is some(found) and found.has(at)
 }
 
-// Whether it mixes, and hasn't ended.
-fn Offer.will_mix(self, date: Date) -> Bool { @mix and date <= (@until else date) }
-
 // Whether these are the positions of the offers that will mix, for each SKU.
 spec fn are_mixing_offers(positions: Map<Text, Set<Size>>, offers: [Offer], date: Date) -> Bool {
   every sku: Name, at: Size {
@@ -730,46 +654,6 @@ fn groups_of(file: CatalogFile, listings: Map<Text, Listing>) -> List<Group> {
   }
 
   groups
-}
-
-// Whether no offer is lost to a product by the way that it spells the SKU.
-spec fn spells_skus_exactly(offer: Offer, products: [ProductEntry]) -> Bool {
-  every sku in offer.skus {
-    products.any(entry => entry.sku == sku)
-      or products.all(entry => name_key(entry.sku) != name_key(sku))
-  }
-}
-
-// An offer that isn't running may name a product that's gone, but a slip there could inflate
-// "antes".
-fn refuse_mistyped_skus(file: CatalogFile) {
-  claim succeeds == every offer in file.offers { spells_skus_exactly(offer, file.products) }
-
-  skus = Set.of(file.products.map(entry => entry.sku))
-  unknown = Set.of(file.offers.flat_map(offer => offer.skus.filter(sku => not skus.has(sku))))
-  prove every sku: Name {
-    unknown.has(sku) == (not skus.has(sku) and file.offers.any(offer => offer.skus.has(sku)))
-  }
-
-  if unknown.is_empty() { return }
-
-  var skus_by_key = Map<Text, Text>()
-  for at, entry in file.products {
-    invariant every key: Text {
-      skus_by_key.has(key) == file.products[..at].any(done => name_key(done.sku) == key)
-    }
-
-    _ = skus_by_key.get_or_insert(name_key(entry.sku), entry.sku)
-  }
-
-  for sku in unknown {
-    invariant every done in unknown { _rest.has(done) or not skus_by_key.has(name_key(done)) }
-
-    if skus_by_key.get(name_key(sku)) is some(meant) { fail Mistyped { sku, meant } }
-  }
-
-  prove every sku in unknown { not skus_by_key.has(name_key(sku)) }
-  prove every entry in file.products { skus_by_key.has(name_key(entry.sku)) }
 }
 
 pub fn read(source: [u8]) -> Catalog {

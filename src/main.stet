@@ -5,6 +5,7 @@ import io
 import json
 import ./audit { audit_of }
 import ./catalog
+import ./catalog/refusals { Invalid, Mistyped }
 import ./json_report { json_report }
 import ./text_report { text_report }
 
@@ -42,8 +43,8 @@ fn main() -> u8 {
     message: LogLine = match e {
       io.Error(cause) => "{cause}"
       json.Error(cause) => "{cause}"
-      catalog.Invalid(invalid) => "{invalid.sku}: {invalid.problem.message}"
-      catalog.Mistyped(slip) => "{slip.sku}: no product has this SKU, but one has {slip.meant}"
+      Invalid(invalid) => "{invalid.sku}: {invalid.problem.message}"
+      Mistyped(slip) => "{slip.sku}: no product has this SKU, but one has {slip.meant}"
     }
 
     io.report(2, "honest-labels: {message}")
