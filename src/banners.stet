@@ -1,6 +1,6 @@
 // Makes the banner for a group of products that are advertised together.
 import time { Date }
-import ./catalog { Group }
+import ./catalog/groups { Group }
 import ./deals { Deal }
 import ./headlines { strongest }
 import ./last_days { earlier, is_within }

@@ -2,7 +2,8 @@
 // that a draft can hold a mistake, and so that a change to the file's format fails a test. A field
 // that's none is left out of the JSON.
 import json { Json }
-import ./catalog { Catalog, Product }
+import ./catalog { Catalog }
+import ./catalog/categories { Product }
 import ./contents { Thousandths }
 import ./deals { Deal }
 import ./money { Price }

@@ -1,6 +1,6 @@
 // Makes the labels for a category of comparable products.
 import time { Date }
-import ./catalog { Category, Product }
+import ./catalog/categories { Category, Product }
 import ./contents { Measure }
 import ./deals { Deal }
 import ./headlines { strongest_for_label }
