@@ -5,7 +5,7 @@ import io
 import json
 import ./audit { audit_of }
 import ./catalog
-import ./catalog/refusals { Invalid, Mistyped }
+import ./catalog/refusals { Refusal }
 import ./json_report { json_report }
 import ./text_report { text_report }
 
@@ -43,8 +43,7 @@ fn main() -> u8 {
     message: LogLine = match e {
       io.Error(cause) => "{cause}"
       json.Error(cause) => "{cause}"
-      Invalid(invalid) => "{invalid.sku}: {invalid.problem.message}"
-      Mistyped(slip) => "{slip.sku}: no product has this SKU, but one has {slip.meant}"
+      Refusal(refusal) => refusal.message()
     }
 
     io.report(2, "honest-labels: {message}")

@@ -8,7 +8,7 @@ import ../packs { Pack, PackClaim }
 import ./format { CatalogFile, ProductEntry }
 import ./listings { Listing, are_listings_of, is_pack_of }
 import ./offers { runs_on }
-import ./refusals { Invalid }
+import ./refusals { Refusal }
 
 pub data Product {
   pack: Pack,
@@ -44,9 +44,9 @@ fn product_of(
 ) -> Product {
   pack_claims = entry.better_value_than.map(comparison => {
     other = listings.get(comparison.sku)
-      else fail Invalid { sku: comparison.sku, problem: :unknown_sku }
+      else fail Refusal { sku: comparison.sku, problem: :unknown_sku }
     if other.category_key != listing.category_key {
-      fail Invalid { sku: entry.sku, problem: :other_category }
+      fail Refusal { sku: entry.sku, problem: :other_category }
     }
 
     is_name_shared = shared_names.has(name_key(other.pack.name))
@@ -99,7 +99,7 @@ pub fn categories_of(file: CatalogFile, listings: Map<Text, Listing>) -> List<Ca
       products: [],
     })
 
-    if category.measure != measure { fail Invalid { sku: entry.sku, problem: :other_measure } }
+    if category.measure != measure { fail Refusal { sku: entry.sku, problem: :other_measure } }
     product = product_of(entry, listing, listings, shared_names)
     prove is_product_of(product, entry, file)
     category.products.push(product)

@@ -14,7 +14,7 @@ test "a category is known by the words that a reader sees" (before: List<Gap>, i
   expect draft.read().categories.map(category => category.name) == ["Jabón neutro"]
 
   draft.products[0].category = each("Jabónneutro", "Jabóñ neutro", "Jabón")
-  expect draft.read() fails Invalid { problem: :other_category, .. }
+  expect draft.read() fails Refusal { problem: :other_category, .. }
 }
 
 test "a bigger pack is compared with the smaller one as it's sold today" {

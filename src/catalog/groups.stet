@@ -5,7 +5,7 @@ import ../savings { Pricing }
 import ./format { CatalogFile, GroupEntry }
 import ./listings { Listing, are_listings_of, is_pricing_of }
 import ./mixing { is_range_of, mixing_offers_by_sku, range_of }
-import ./refusals { Invalid }
+import ./refusals { Refusal }
 
 // Products that share a headline. They may be from any categories.
 pub data Group {
@@ -52,7 +52,7 @@ pub fn groups_of(file: CatalogFile, listings: Map<Text, Listing>) -> List<Group>
     invariant every at, group in groups { is_group_of(group, file.groups[at], file) }
 
     products = Set.of(entry.skus).map(sku => {
-      listing = listings.get(sku) else fail Invalid { sku, problem: :unknown_sku }
+      listing = listings.get(sku) else fail Refusal { sku, problem: :unknown_sku }
       listing.pack.pricing
     })
 

@@ -13,7 +13,7 @@ import ../packs { Pack }
 import ../savings { Pricing }
 import ./format { CatalogFile, Offer, ProductEntry, applies_to }
 import ./offers { is_offer_on, running_offers, runs_by_sku, runs_on }
-import ./refusals { Invalid }
+import ./refusals { Refusal }
 
 // A product as it's sold today, before any claims about it.
 pub data Listing {
@@ -104,11 +104,11 @@ fn listing_of(entry: ProductEntry, offer_at: Size?, runs: [Run], file: CatalogFi
 
   sku = entry.sku
   if Set.of(entry.prices.map(change => change.from)).size < entry.prices.size {
-    fail Invalid { sku, problem: :repeated_date }
+    fail Refusal { sku, problem: :repeated_date }
   }
 
-  parts = entry.contents.parts() else fail Invalid { sku, problem: :pack_too_large }
-  shelf_price = price_on(entry.prices, file.date) else fail Invalid { sku, problem: :no_price }
+  parts = entry.contents.parts() else fail Refusal { sku, problem: :pack_too_large }
+  shelf_price = price_on(entry.prices, file.date) else fail Refusal { sku, problem: :no_price }
   today = file.date.day_number()
   terms = offer_at.map(at => file.offers[at].terms)
   var pricing = Pricing {
@@ -125,7 +125,7 @@ fn listing_of(entry: ProductEntry, offer_at: Size?, runs: [Run], file: CatalogFi
   if offer_at is some(at) {
     running = file.offers[at]
     if running.terms.packs() > file.checkout.max_packs {
-      fail Invalid { sku, problem: :offer_too_big }
+      fail Refusal { sku, problem: :offer_too_big }
     }
 
     lookback = Lookback {

@@ -3,7 +3,7 @@ import time { Date }
 import ../lookback { Run }
 import ../names { Name }
 import ./format { CatalogFile, Offer, applies_to }
-import ./refusals { Invalid }
+import ./refusals { Refusal }
 
 // Whether this is the position of the one offer that's running on a product, or none if none is.
 pub spec fn is_offer_on(running: Size?, sku: Name, offers: [Offer], date: Date) -> Bool {
@@ -19,7 +19,7 @@ pub fn running_offers(file: CatalogFile) -> Map<Text, Size> {
 
   var skus = Set<Text>()
   for entry in file.products {
-    if skus.has(entry.sku) { fail Invalid { sku: entry.sku, problem: :repeated_sku } }
+    if skus.has(entry.sku) { fail Refusal { sku: entry.sku, problem: :repeated_sku } }
     skus.add(entry.sku)
   }
 
@@ -41,8 +41,8 @@ pub fn running_offers(file: CatalogFile) -> Map<Text, Size> {
         }
       }
 
-      if not skus.has(sku) { fail Invalid { sku, problem: :unknown_sku } }
-      if running.has(sku) { fail Invalid { sku, problem: :two_offers } }
+      if not skus.has(sku) { fail Refusal { sku, problem: :unknown_sku } }
+      if running.has(sku) { fail Refusal { sku, problem: :two_offers } }
       running[sku] = at
     }
   }

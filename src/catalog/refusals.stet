@@ -2,22 +2,36 @@
 import ../names { Name, name_key }
 import ./format { CatalogFile, Offer, ProductEntry }
 
-pub table Problem | message: LogLine {
-  repeated_sku    | "two products have this SKU"
-  unknown_sku     | "no product has this SKU"
-  no_price        | "it has no price on the catalog's date"
-  repeated_date   | "it has two prices from the same date"
-  pack_too_large  | "its pack holds more than 100,000 times the basis of its unit price"
-  other_measure   | "its unit can't be compared with the others in its category"
-  other_category  | "it's compared with a product in another category"
-  two_offers      | "two offers are running on it at once"
-  offer_too_big   | "its offer needs more packs than the checkout's max_packs"
+pub type Problem =
+  | mistyped_sku(meant: Text)
+  | repeated_sku
+  | unknown_sku
+  | two_offers
+  | repeated_date
+  | pack_too_large
+  | no_price
+  | offer_too_big
+  | other_measure
+  | other_category
+
+fn Problem.message(self) -> LogLine {
+  match self {
+    :mistyped_sku(meant) => "no product has this SKU, but one has {meant}"
+    :repeated_sku => "two products have this SKU"
+    :unknown_sku => "no product has this SKU"
+    :two_offers => "two offers are running on it at once"
+    :repeated_date => "it has two prices from the same date"
+    :pack_too_large => "its pack holds more than 100,000 times the basis of its unit price"
+    :no_price => "it has no price on the catalog's date"
+    :offer_too_big => "its offer needs more packs than the checkout's max_packs"
+    :other_measure => "its unit can't be compared with the others in its category"
+    :other_category => "it's compared with a product in another category"
+  }
 }
 
-pub data Invalid { sku: Text, problem: Problem }
+pub data Refusal { sku: Text, problem: Problem }
 
-// An offer's SKU that no product has, though it reads like the one that was probably meant.
-pub data Mistyped { sku: Text, meant: Text }
+pub fn Refusal.message(self) -> LogLine { "{@sku}: {@problem.message()}" }
 
 // Whether no offer is lost to a product by the way that it spells the SKU.
 pub spec fn spells_skus_exactly(offer: Offer, products: [ProductEntry]) -> Bool {
@@ -52,7 +66,9 @@ pub fn refuse_mistyped_skus(file: CatalogFile) {
   for sku in unknown {
     invariant every done in unknown { _rest.has(done) or not skus_by_key.has(name_key(done)) }
 
-    if skus_by_key.get(name_key(sku)) is some(meant) { fail Mistyped { sku, meant } }
+    if skus_by_key.get(name_key(sku)) is some(meant) {
+      fail Refusal { sku, problem: :mistyped_sku(meant) }
+    }
   }
 
   prove every sku in unknown { not skus_by_key.has(name_key(sku)) }

@@ -4,6 +4,7 @@ import ../shorthand { buy_pay, percent_off }
 
 // These are in the order that they're reported, each with the SKU that its message names.
 table Mistake           | sku: Str | problem: Problem {
+  mistyped_sku          | "b"      | :mistyped_sku("B")
   repeated_sku          | "A"      | :repeated_sku
   unknown_in_offer      | "C"      | :unknown_sku
   two_offers            | "A"      | :two_offers
@@ -21,7 +22,8 @@ fn soaps_with(mistakes: [Mistake]) -> CatalogDraft {
   var draft = soaps()
   for mistake in mistakes {
     match mistake {
-      :repeated_sku => draft.products[1].sku = "A"
+      :mistyped_sku => draft.offers[1].skus.push("b")
+      :repeated_sku => draft.products.push(cream("A"))
       :unknown_in_offer => draft.offers[0].skus.push("C")
       :two_offers => draft.offers.push(offer(["A"], buy_pay(3, 2), "2027-01-07"))
       :repeated_date => draft.products[0].prices[1].from = "2026-06-01"
@@ -40,13 +42,13 @@ fn soaps_with(mistakes: [Mistake]) -> CatalogDraft {
 
 test "a catalog that makes no sense is refused" {
   mistake = each(Mistake.all)
-  expect soaps_with([mistake]).read() fails Invalid { sku: mistake.sku, problem: mistake.problem }
+  expect soaps_with([mistake]).read() fails Refusal { sku: mistake.sku, problem: mistake.problem }
 }
 
 test "of two mistakes, the first is reported" {
   first = each(Mistake.all)
   for second in Mistake.all[Int(first) + 1..] {
-    expect soaps_with([first, second]).read() fails Invalid {
+    expect soaps_with([first, second]).read() fails Refusal {
       sku: first.sku,
       problem: first.problem,
     }
@@ -68,7 +70,7 @@ test "an offer's SKU that only reads like a product's is refused" (gaps: List<Ga
   if sku == "JABÓN 1" {
     _ = draft.read()
   } else {
-    expect draft.read() fails Mistyped { sku, meant: "JABÓN 1" }
+    expect draft.read() fails Refusal { sku, problem: :mistyped_sku("JABÓN 1") }
   }
 }
 
