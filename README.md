@@ -200,7 +200,7 @@ holds one product, and at most `max_packs` of it.
   producto".
 
 The program's own arithmetic and indexes can't fail, apart from its two counts of claims. Those, and
-three lookups that can't miss, are checked at run time.
+two lookups that can't miss, are checked at run time.
 
 ## What's only tested
 

@@ -6,10 +6,14 @@ import ./catalog/categories { Category, are_categories_of, categories_of }
 import ./catalog/format { CatalogFile }
 import ./catalog/groups { Group, are_groups_of, groups_of }
 import ./catalog/listings { listings_of }
-import ./catalog/refusals { refuse_mistyped_skus, spells_skus_exactly }
+import ./catalog/offers { running_offers }
+import ./catalog/refusals {
+  refuse_bad_categories, refuse_bad_products, refuse_bad_skus, spells_skus_exactly,
+}
 
 pub data Catalog { date: Date, categories: List<Category>, groups: List<Group> }
 
+// Only the first mistake is reported, so a user would notice a change in the order of these steps.
 pub fn read(source: [u8]) -> Catalog {
   claim if succeeds {
     given = json.decode_strict<CatalogFile>(source)
@@ -25,8 +29,11 @@ pub fn read(source: [u8]) -> Catalog {
   }
 
   file = json.decode_strict<CatalogFile>(source)
-  refuse_mistyped_skus(file)
-  listings = listings_of(file)
+  refuse_bad_skus(file)
+  running = running_offers(file)
+  refuse_bad_products(file, running)
+  listings = listings_of(file, running)
+  refuse_bad_categories(file.products, listings)
   Catalog {
     date: file.date,
     categories: categories_of(file, listings),

@@ -1,6 +1,7 @@
-// Samples for the tests of the modules that read a catalog.
 import ./drafts { CatalogDraft, cream, group, offer }
 import ./shorthand { buy_pay, percent_off, second_item }
+
+// Samples for the tests of the modules that read a catalog.
 
 // A's offer ends today, and B's begins tomorrow.
 pub fn soaps() -> CatalogDraft {

@@ -8,7 +8,6 @@ import ../packs { Pack, PackClaim }
 import ./format { CatalogFile, ProductEntry }
 import ./listings { Listing, are_listings_of, is_pack_of }
 import ./offers { runs_on }
-import ./refusals { Refusal }
 
 pub data Product {
   pack: Pack,
@@ -36,19 +35,30 @@ spec fn is_product_of(product: Product, entry: ProductEntry, file: CatalogFile) 
     }
 }
 
+// Whether each pack that the product is compared with is listed, in the product's own category.
+pub spec fn compares_within_category(entry: ProductEntry, listings: Map<Text, Listing>) -> Bool {
+  every comparison in entry.better_value_than {
+    listings.get(entry.sku) is some(listing)
+      and listings.get(comparison.sku) is some(other)
+      and other.category_key == listing.category_key
+  }
+}
+
 fn product_of(
   entry: ProductEntry,
   listing: Listing,
   listings: Map<Text, Listing>,
   shared_names: Set<Text>,
 ) -> Product {
-  pack_claims = entry.better_value_than.map(comparison => {
-    other = listings.get(comparison.sku)
-      else fail Refusal { sku: comparison.sku, problem: :unknown_sku }
-    if other.category_key != listing.category_key {
-      fail Refusal { sku: entry.sku, problem: :other_category }
+  proved require listings.get(entry.sku) == listing and compares_within_category(entry, listings)
+  claim every file: CatalogFile {
+    if are_listings_of(listings, file) and file.products.has(entry) {
+      is_product_of(result, entry, file)
     }
+  }
 
+  pack_claims = entry.better_value_than.map(comparison => {
+    other = listings.get(comparison.sku) else never
     is_name_shared = shared_names.has(name_key(other.pack.name))
     PackClaim { smaller: other.pack, is_name_shared, percent: comparison.percent }
   })
@@ -77,29 +87,44 @@ pub spec fn are_categories_of(categories: [Category], file: CatalogFile) -> Bool
     }
 }
 
+// Whether the products in each category are all measured in the same way.
+pub spec fn measures_agree(products: [ProductEntry]) -> Bool {
+  every a in products {
+    every b in products {
+      if name_key(a.category) == name_key(b.category) {
+        a.contents.unit.measure == b.contents.unit.measure
+      }
+    }
+  }
+}
+
 pub fn categories_of(file: CatalogFile, listings: Map<Text, Listing>) -> List<Category> {
   proved require are_listings_of(listings, file)
-  claim if succeeds { are_categories_of(result, file) }
+  proved require file.products.all(entry => compares_within_category(entry, listings))
+  proved require measures_agree(file.products)
+  claim are_categories_of(result, file)
 
   shared_names = repeated_keys(file.products.map(entry => entry.name))
   var categories = Map<Text, Category>()
   for at, entry in file.products {
     invariant categories.values().sum(category => category.products.size) == at
     invariant every key, category in categories { key == name_key(category.name) }
+    invariant every listed in file.products {
+      if categories.get(name_key(listed.category)) is some(category) {
+        category.measure == listed.contents.unit.measure
+      }
+    }
+
     invariant every done in file.products[..at] {
       categories.get(name_key(done.category)) is some(category)
         and is_filed_in(category, done, file)
     }
 
-    listing = listings.get(entry.sku) else panic("every entry is listed")
-    measure = entry.contents.unit.measure
-    edit category = categories.get_or_insert(listing.category_key, Category {
-      name: entry.category,
-      measure,
-      products: [],
+    listing = listings.get(entry.sku) else never
+    edit category = categories.get_or_insert_by(listing.category_key, () => {
+      Category { name: entry.category, measure: entry.contents.unit.measure, products: [] }
     })
 
-    if category.measure != measure { fail Refusal { sku: entry.sku, problem: :other_measure } }
     product = product_of(entry, listing, listings, shared_names)
     prove is_product_of(product, entry, file)
     category.products.push(product)

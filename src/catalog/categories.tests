@@ -1,4 +1,5 @@
 import ../catalog { Gap, soaps }
+import ./refusals { Refusal }
 
 test "a category's name is matched whatever its case and spaces" {
   categories = soaps().read().categories

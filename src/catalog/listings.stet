@@ -12,8 +12,7 @@ import ../outlook { before_lasts, first_clash, is_first_clash, is_sold_on, last_
 import ../packs { Pack }
 import ../savings { Pricing }
 import ./format { CatalogFile, Offer, ProductEntry, applies_to }
-import ./offers { is_offer_on, running_offers, runs_by_sku, runs_on }
-import ./refusals { Refusal }
+import ./offers { are_running_offers, is_offer_on, runs_by_sku, runs_on }
 
 // A product as it's sold today, before any claims about it.
 pub data Listing {
@@ -50,6 +49,7 @@ spec fn has_its_last_day(pricing: Pricing, entry: ProductEntry, file: CatalogFil
 // Whether the product is priced as the file says, on the file's date. A saving is measured against
 // the lowest total from `lookback_days` before its offer began.
 pub spec fn is_pricing_of(pricing: Pricing, entry: ProductEntry, file: CatalogFile) -> Bool {
+  opaque
   today = file.date.day_number()
   has_its_offer = every offer in file.offers {
     if applies_to(offer, entry.sku, file.date) {
@@ -97,22 +97,25 @@ spec fn is_listing_of(listing: Listing, entry: ProductEntry, file: CatalogFile) 
     and is_mixing_of(listing.mixing, entry, file)
 }
 
+// Whether its pack fits, and it has one price a day, from that date or earlier.
+pub spec fn can_be_priced(entry: ProductEntry, date: Date) -> Bool {
+  entry.contents.parts() is not none
+    and entry.prices.all_distinct(change => change.from)
+    and entry.prices.any(change => change.from.day_number() <= date.day_number())
+}
+
 fn listing_of(entry: ProductEntry, offer_at: Size?, runs: [Run], file: CatalogFile) -> Listing {
   proved require is_offer_on(offer_at, entry.sku, file.offers, file.date)
   proved require runs == runs_on(entry.sku, file.offers)
-  claim if succeeds { is_listing_of(result, entry, file) }
+  proved require can_be_priced(entry, file.date)
+  claim is_listing_of(result, entry, file)
 
-  sku = entry.sku
-  if Set.of(entry.prices.map(change => change.from)).size < entry.prices.size {
-    fail Refusal { sku, problem: :repeated_date }
-  }
-
-  parts = entry.contents.parts() else fail Refusal { sku, problem: :pack_too_large }
-  shelf_price = price_on(entry.prices, file.date) else fail Refusal { sku, problem: :no_price }
+  parts = entry.contents.parts() else never
+  shelf_price = price_on(entry.prices, file.date) else never
   today = file.date.day_number()
   terms = offer_at.map(at => file.offers[at].terms)
   var pricing = Pricing {
-    sku,
+    sku: entry.sku,
     checkout: file.checkout,
     shelf_price,
     reference_price: shelf_price,
@@ -124,10 +127,6 @@ fn listing_of(entry: ProductEntry, offer_at: Size?, runs: [Run], file: CatalogFi
   var mixing: Mixing? = none
   if offer_at is some(at) {
     running = file.offers[at]
-    if running.terms.packs() > file.checkout.max_packs {
-      fail Refusal { sku, problem: :offer_too_big }
-    }
-
     lookback = Lookback {
       prices: entry.prices,
       runs,
@@ -163,11 +162,12 @@ pub spec fn are_listings_of(listings: Map<Text, Listing>, file: CatalogFile) -> 
   }
 }
 
-pub fn listings_of(file: CatalogFile) -> Map<Text, Listing> {
-  claim if succeeds { file.products.all_distinct(entry => entry.sku) }
-  claim if succeeds { are_listings_of(result, file) }
+pub fn listings_of(file: CatalogFile, running: Map<Text, Size>) -> Map<Text, Listing> {
+  proved require are_running_offers(running, file)
+  proved require file.products.all_distinct(entry => entry.sku)
+  proved require file.products.all(entry => can_be_priced(entry, file.date))
+  claim are_listings_of(result, file)
 
-  offers = running_offers(file)
   runs = runs_by_sku(file)
   var listings = Map<Text, Listing>()
   for at, entry in file.products {
@@ -179,7 +179,7 @@ pub fn listings_of(file: CatalogFile) -> Map<Text, Listing> {
     invariant every sku, _ in listings { file.products[..at].any(done => done.sku == sku) }
 
     listings[entry.sku] =
-      listing_of(entry, offers.get(entry.sku), runs.get(entry.sku) else [], file)
+      listing_of(entry, running.get(entry.sku), runs.get(entry.sku) else [], file)
   }
 
   listings

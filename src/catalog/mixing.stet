@@ -32,7 +32,11 @@ fn has_position(positions: Map<Text, Set<Size>>, sku: Name, at: Size) -> Bool {
 }
 
 // Whether these are the positions of the offers that will mix, for each SKU.
-spec fn are_mixing_offers(positions: Map<Text, Set<Size>>, offers: [Offer], date: Date) -> Bool {
+pub spec fn are_mixing_offers(
+  positions: Map<Text, Set<Size>>,
+  offers: [Offer],
+  date: Date,
+) -> Bool {
   every sku: Name, at: Size {
     has_position(positions, sku, at)
       == (at < offers.size and offers[at].will_mix(date) and offers[at].skus.has(sku))

@@ -3,7 +3,6 @@ import time { Date }
 import ../lookback { Run }
 import ../names { Name }
 import ./format { CatalogFile, Offer, applies_to }
-import ./refusals { Refusal }
 
 // Whether this is the position of the one offer that's running on a product, or none if none is.
 pub spec fn is_offer_on(running: Size?, sku: Name, offers: [Offer], date: Date) -> Bool {
@@ -11,17 +10,25 @@ pub spec fn is_offer_on(running: Size?, sku: Name, offers: [Offer], date: Date) 
     and every at, offer in offers { applies_to(offer, sku, date) == (running == at) }
 }
 
-pub fn running_offers(file: CatalogFile) -> Map<Text, Size> {
-  claim if succeeds { file.products.all_distinct(entry => entry.sku) }
-  claim if succeeds {
-    every sku: Name { is_offer_on(result.get(sku), sku, file.offers, file.date) }
-  }
+pub spec fn are_running_offers(running: Map<Text, Size>, file: CatalogFile) -> Bool {
+  every sku: Name { is_offer_on(running.get(sku), sku, file.offers, file.date) }
+}
 
-  var skus = Set<Text>()
-  for entry in file.products {
-    if skus.has(entry.sku) { fail Refusal { sku: entry.sku, problem: :repeated_sku } }
-    skus.add(entry.sku)
+// Whether no product has two of these offers running on that date.
+pub spec fn run_one_at_a_time(offers: [Offer], date: Date) -> Bool {
+  every at, offer in offers {
+    every earlier in offers[..at] {
+      every sku: Name {
+        not (applies_to(earlier, sku, date) and applies_to(offer, sku, date))
+      }
+    }
   }
+}
+
+// Returns the position of each SKU's running offer.
+pub fn running_offers(file: CatalogFile) -> Map<Text, Size> {
+  proved require run_one_at_a_time(file.offers, file.date)
+  claim are_running_offers(result, file)
 
   var running = Map<Text, Size>()
   for at, offer in file.offers {
@@ -31,18 +38,11 @@ pub fn running_offers(file: CatalogFile) -> Map<Text, Size> {
 
     if not offer.is_running(file.date) { continue }
     spec earlier = running
-    offered = Set.of(offer.skus)
-    for sku in offered {
+    for done, sku in offer.skus {
       invariant every other: Name {
-        if offer.skus.has(other) and not _rest.has(other) {
-          not earlier.has(other) and running.get(other) == at
-        } else {
-          running.get(other) == earlier.get(other)
-        }
+        running.get(other) == if offer.skus[..done].has(other) { at } else { earlier.get(other) }
       }
 
-      if not skus.has(sku) { fail Refusal { sku, problem: :unknown_sku } }
-      if running.has(sku) { fail Refusal { sku, problem: :two_offers } }
       running[sku] = at
     }
   }
