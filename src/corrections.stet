@@ -1,6 +1,6 @@
 // Weakens a false claim just enough to make it true, and keeps its kind and its number of packs.
 import ./deals { AmountOff, BuyPay, Deal, FixedPrice, Percent, PercentOff, SecondItem }
-import ./money { Packs, Pesos, Price }
+import ./money { Packs, Pesos, Price, max_price }
 import ./savings { Basket, Pricing, is_delivered, is_true_of, is_true_of_all }
 
 // The number that a correction changes. Of two deals that are alike, the one with the higher figure
@@ -23,6 +23,26 @@ pub fn are_alike(a: Deal, b: Deal) -> Bool {
     :second_item(_) => b is :second_item(_)
     :buy_pay(_) => b is :buy_pay(_)
     :price(_) => b is :price(_)
+  }
+}
+
+// The boldest deal of a kind promises the most that one can. Correcting it gives the strongest
+// that's true.
+pub fn boldest_percentage(packs: Packs) -> Deal { :percent_off(PercentOff { percent: 100, packs }) }
+pub fn boldest_amount(packs: Packs) -> Deal { :amount_off(AmountOff { amount: max_price, packs }) }
+
+pub fn boldest_like(deal: Deal) -> Deal {
+  claim are_alike(result, deal)
+  claim every other: Deal {
+    if are_alike(other, deal) { figure(other) <= figure(result) }
+  }
+
+  match deal {
+    :percent_off(off) => boldest_percentage(off.packs)
+    :amount_off(off) => boldest_amount(off.packs)
+    :second_item(_) => :second_item(SecondItem { percent: 100 })
+    :buy_pay(multi) => :buy_pay(BuyPay { ..multi, pay: 1 })
+    :price(fixed) => :price(FixedPrice { ..fixed, price: 0.01 })
   }
 }
 

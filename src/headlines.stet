@@ -1,8 +1,10 @@
 // Chooses the strongest claim that's true of every one of some products.
 import ./checkout { lower_price_costs_no_more }
-import ./corrections { are_alike, corrected, figure }
-import ./deals { AmountOff, BuyPay, Deal, Percent, PercentOff, SecondItem }
-import ./money { Packs, max_price }
+import ./corrections {
+  are_alike, boldest_amount, boldest_like, boldest_percentage, corrected, figure,
+}
+import ./deals { AmountOff, Deal, Percent, PercentOff }
+import ./money { Packs }
 import ./savings { Pricing, holds, is_delivered, is_true_of_all }
 
 fn centavo_off(packs: Packs) -> Deal { :amount_off(AmountOff { amount: 0.01, packs }) }
@@ -88,8 +90,7 @@ fn highest_percentage(products: [Pricing], most: Packs) -> PercentOff? {
 
   var best: PercentOff? = none
   for packs in 1..most + 1 {
-    boldest = Deal.percent_off(PercentOff { percent: 100, packs })
-    some(:percent_off(off)) = corrected(boldest, products) else continue
+    some(:percent_off(off)) = corrected(boldest_percentage(packs), products) else continue
     if off.percent > (best?.percent else 0) { best = off }
   }
 
@@ -126,15 +127,11 @@ fn in_shared_words(products: [Pricing]) -> Deal? {
     }
   }
 
-  boldest: Deal = match try products.first()?.offer {
-    :second_item(_) => :second_item(SecondItem { percent: 100 })
-    :buy_pay(multi) => :buy_pay(BuyPay { ..multi, pay: 1 })
-    :amount_off(off) => :amount_off(AmountOff { ..off, amount: max_price })
-    :percent_off(_) | :price(_) => return none
-  }
+  shared = try products.first()?.offer
+  if shared is :percent_off(_) | :price(_) { return none }
 
-  is_shared = products.all(product => product.offer is some(terms) and are_alike(terms, boldest))
-  if is_shared { corrected(boldest, products) } else { none }
+  is_shared = products.all(product => product.offer is some(terms) and are_alike(terms, shared))
+  if is_shared { corrected(boldest_like(shared), products) } else { none }
 }
 
 // For a saving of under 1%, which can still be given in pesos.
@@ -152,8 +149,7 @@ fn amount_saved(products: [Pricing], most: Packs) -> Deal? {
   }
 
   for packs in 1..=most {
-    boldest = Deal.amount_off(AmountOff { amount: max_price, packs })
-    if corrected(boldest, products) is some(deal) { return deal }
+    if corrected(boldest_amount(packs), products) is some(deal) { return deal }
   }
 
   none

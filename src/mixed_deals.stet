@@ -1,8 +1,8 @@
 // What a group may say about mixing its products: its mixed headline, and its mixed claims.
-import ./corrections { are_alike, figure }
-import ./deals { AmountOff, BuyPay, Deal, FixedPrice, PercentOff, SecondItem }
+import ./corrections { are_alike, boldest_amount, boldest_like, boldest_percentage, figure }
+import ./deals { Deal, FixedPrice, SecondItem }
 import ./mixes { Part, mixed_basket }
-import ./money { Packs, max_price }
+import ./money { Packs }
 import ./ranges { Range }
 import ./savings { Obstacle, Shortfall, find_shortfall }
 import ./verdicts { Verdict, withdrawn }
@@ -38,15 +38,7 @@ fn strongest_like(deal: Deal, range: Range) -> Deal? {
     }
   }
 
-  boldest: Deal = match deal {
-    :percent_off(off) => :percent_off(PercentOff { ..off, percent: 100 })
-    :amount_off(off) => :amount_off(AmountOff { ..off, amount: max_price })
-    :second_item(_) => :second_item(SecondItem { percent: 100 })
-    :buy_pay(multi) => :buy_pay(BuyPay { ..multi, pay: 1 })
-    :price(fixed) => :price(FixedPrice { ..fixed, price: 0.01 })
-  }
-
-  range.trial(boldest).printed
+  range.trial(boldest_like(deal)).printed
 }
 
 pub type MixedHeadline = deal(Deal) | ruled_out(Obstacle)
@@ -91,8 +83,8 @@ pub fn mixed_headline(range: Range) -> MixedHeadline {
     return :deal(deal)
   }
 
-  deal = strongest_like(:percent_off(PercentOff { percent: 1, packs }), range)
-    else strongest_like(:amount_off(AmountOff { amount: 0.01, packs }), range)
+  deal = strongest_like(boldest_percentage(packs), range)
+    else strongest_like(boldest_amount(packs), range)
     else return :ruled_out(:no_saving)
   :deal(deal)
 }

@@ -1,5 +1,5 @@
 // What becomes of the claims that were advertised for a product or a group.
-import ./corrections { are_alike, corrected, figure }
+import ./corrections { are_alike, boldest_like, corrected, figure }
 import ./deals { Deal, FixedPrice }
 import ./savings { Pricing, Shortfall, find_shortfall, is_true_of_all }
 
@@ -22,7 +22,7 @@ pub spec fn is_stale(deal: Deal, products: [Pricing]) -> Bool {
 }
 
 // Whether `printed` is true, and promises the most of all the true deals that are like `deal`.
-spec fn is_boldest_like(printed: Deal, deal: Deal, products: [Pricing]) -> Bool {
+spec fn is_strongest_like(printed: Deal, deal: Deal, products: [Pricing]) -> Bool {
   are_alike(printed, deal) and is_true_of_all(printed, products) and every other: Deal {
     if are_alike(other, deal) and is_true_of_all(other, products) {
       figure(other) <= figure(printed)
@@ -33,11 +33,10 @@ spec fn is_boldest_like(printed: Deal, deal: Deal, products: [Pricing]) -> Bool 
 // Returns the lowest price that holds for the deal's packs, if the deal names one that's stale.
 fn fresh_price(deal: Deal, products: [Pricing]) -> Deal? {
   claim (result is not none) == is_stale(deal, products)
-  claim if result is some(fresh) { is_boldest_like(fresh, deal, products) }
+  claim if result is some(fresh) { is_strongest_like(fresh, deal, products) }
 
   :price(named) = deal else return none
-  boldest = Deal.price(FixedPrice { ..named, price: 0.01 })
-  some(:price(lowest)) = corrected(boldest, products) else return none
+  some(:price(lowest)) = corrected(boldest_like(deal), products) else return none
   excess = named.price - lowest.price
   if products.any(product => excess >= product.checkout.round_to) { :price(lowest) } else { none }
 }
@@ -47,7 +46,7 @@ fn judge(advertised: Deal, products: [Pricing]) -> Verdict {
   claim (result.shortfall is none)
     == (is_true_of_all(advertised, products) and not is_stale(advertised, products))
   claim if is_stale(advertised, products) {
-    result.printed is some(deal) and is_boldest_like(deal, advertised, products)
+    result.printed is some(deal) and is_strongest_like(deal, advertised, products)
   } else {
     result.printed == corrected(advertised, products)
   }
