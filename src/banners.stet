@@ -78,8 +78,8 @@ pub fn banner_for(group: Group) -> Banner {
 
   // A headline lasts until any of the products changes, or the group can no longer mix.
   claim every day: Int {
-    is_unchanged = is_within(day, group.range?.last_day)
-      and every product in group.products { is_within(day, product.last_day) }
+    is_unchanged = is_within(day, group.range?.mixes_until)
+      and every product in group.products { is_within(day, product.unchanged_until) }
     is_within(day, result.valid_until) == (result.headline is none or is_unchanged)
   }
 
@@ -88,7 +88,7 @@ pub fn banner_for(group: Group) -> Banner {
     .filter(product => headline is none and product.saves_nothing())
     .map(product => product.sku)
   verdicts = group.claims.map(deal => judge_for_group(deal, group.products))
-  last_days = group.products.filter_map(product => product.last_day)
+  last_days = group.products.filter_map(product => product.unchanged_until)
   Banner {
     name: group.name,
     headline,
@@ -99,7 +99,7 @@ pub fn banner_for(group: Group) -> Banner {
     valid_until: if headline is none {
       none
     } else {
-      earlier(last_days.min(), group.range?.last_day)
+      earlier(last_days.min(), group.range?.mixes_until)
     },
   }
 }

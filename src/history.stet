@@ -74,7 +74,7 @@ pub fn lowest_price(history: [PriceChange], first_day: Int, last_day: Int) -> Pr
 }
 
 // Returns the day before today's shelf price rises or falls, or none if it never does.
-pub fn last_day_at(history: [PriceChange], price: Price, today: DayNumber) -> Date? {
+pub fn last_day_before_new_price(history: [PriceChange], price: Price, today: DayNumber) -> Date? {
   proved require was_price_on(history, price, today)
   proved require history.all_distinct(change => change.from)
   claim is_last_day(result, today, day => was_price_on(history, price, day))

@@ -28,8 +28,8 @@ pub data Label {
 
 // Whether neither its product nor the smaller pack in a printed comparison changes by that day.
 spec fn Label.is_unchanged_on(self, day: Int) -> Bool {
-  is_within(day, @product.pack.pricing.last_day) and every verdict in @pack_verdicts {
-    if verdict.printed is some(printed) { is_within(day, printed.smaller.pricing.last_day) }
+  is_within(day, @product.pack.pricing.unchanged_until) and every verdict in @pack_verdicts {
+    if verdict.printed is some(printed) { is_within(day, printed.smaller.pricing.unchanged_until) }
   }
 }
 
@@ -41,8 +41,8 @@ pub fn Label.valid_until(self) -> Date? {
 
   if @claims.is_empty() { return none }
 
-  compared = @pack_verdicts.filter_map(verdict => verdict.printed?.smaller.pricing.last_day)
-  earlier(@product.pack.pricing.last_day, compared.min())
+  compared = @pack_verdicts.filter_map(verdict => verdict.printed?.smaller.pricing.unchanged_until)
+  earlier(@product.pack.pricing.unchanged_until, compared.min())
 }
 
 pub data Shelf { name: Text, measure: Measure, decimals: Decimals, labels: List<Label> }

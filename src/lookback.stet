@@ -192,7 +192,7 @@ pub fn Lookback.put_on_offer(self, take product: Pricing) -> Pricing {
   proved require was_price_on(@prices, product.shelf_price, @today)
   claim result.sku == product.sku and result.checkout == product.checkout
   claim result.shelf_price == product.shelf_price and result.offer == @terms
-  claim result.last_day == product.last_day
+  claim result.unchanged_until == product.unchanged_until
   claim @measures(result)
 
   began = @began()

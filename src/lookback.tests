@@ -11,7 +11,7 @@ test "a running offer is measured against the lowest recent price" {
     shelf_price: 25,
     reference_price: 20,
     offer: percent_off(30),
-    last_day: Date.of(2027, 1, 7),
+    unchanged_until: Date.of(2027, 1, 7),
   }
 
   shorter = CatalogDraft { ..soaps(), lookback_days: 4 }

@@ -1,7 +1,7 @@
 // What the catalog already knows of the days after the labels' date.
 import time { Date, DayNumber }
 import ./deals { Deal }
-import ./history { PriceChange, last_day_at, was_price_on }
+import ./history { PriceChange, last_day_before_new_price, was_price_on }
 import ./last_days { earlier, is_last_day }
 import ./lookback { Lookback, Run }
 import ./money { Packs, Price }
@@ -12,7 +12,7 @@ pub spec fn is_covered(runs: [Run], day: Int) -> Bool {
 }
 
 // Whether two of the offers run on that day.
-pub spec fn clash_on(runs: [Run], day: Int) -> Bool { runs.count(run => run.covers(day)) > 1 }
+pub spec fn has_clash(runs: [Run], day: Int) -> Bool { runs.count(run => run.covers(day)) > 1 }
 
 // Returns the offers that run on some day after today, in the order that they begin.
 fn still_to_run(runs: [Run], today: DayNumber) -> List<Run> {
@@ -20,7 +20,7 @@ fn still_to_run(runs: [Run], today: DayNumber) -> List<Run> {
 }
 
 // Returns the last day before a gap in these offers, or none if they never stop.
-pub fn last_day_of(runs: [Run], today: DayNumber) -> Date? {
+pub fn last_day_before_gap(runs: [Run], today: DayNumber) -> Date? {
   claim is_last_day(result, today, day => is_covered(runs, day))
 
   earliest_first = runs.sorted_by(run => run.first_day)
@@ -37,7 +37,7 @@ pub fn last_day_of(runs: [Run], today: DayNumber) -> Date? {
 }
 
 // Returns the last day before any of these offers runs, or none if they're all over.
-fn last_day_without(runs: [Run], today: DayNumber) -> Date? {
+fn last_day_before_any_offer(runs: [Run], today: DayNumber) -> Date? {
   claim is_last_day(result, today, day => not is_covered(runs, day))
 
   next = try still_to_run(runs, today).first()
@@ -46,11 +46,11 @@ fn last_day_without(runs: [Run], today: DayNumber) -> Date? {
 
 // Returns the last day before two of these offers run at once, or none if they never will.
 fn last_day_before_clash(runs: [Run], today: DayNumber) -> Date? {
-  claim is_last_day(result, today, day => not clash_on(runs, day))
+  claim is_last_day(result, today, day => not has_clash(runs, day))
 
   coming = still_to_run(runs, today)
   prove every day: Int {
-    if day > today { clash_on(runs, day) == clash_on(coming, day) }
+    if day > today { has_clash(runs, day) == has_clash(coming, day) }
   }
 
   if coming.is_empty() { return none }
@@ -61,7 +61,7 @@ fn last_day_before_clash(runs: [Run], today: DayNumber) -> Date? {
     }
 
     invariant every day: Int {
-      if day > today { not clash_on(coming[..at], day) }
+      if day > today { not has_clash(coming[..at], day) }
     }
 
     begins = max(coming[at].first_day, today + 1)
@@ -75,11 +75,11 @@ fn last_day_before_clash(runs: [Run], today: DayNumber) -> Date? {
 pub spec fn is_first_clash(clash: Date?, runs: [Run], today: Int) -> Bool {
   opaque
   is_real = if clash is some(date) {
-    date.day_number() > today and clash_on(runs, date.day_number())
+    date.day_number() > today and has_clash(runs, date.day_number())
   }
 
   is_real and every day: DayNumber {
-    if day > today and clash_on(runs, day) { clash is some(date) and date.day_number() <= day }
+    if day > today and has_clash(runs, day) { clash is some(date) and date.day_number() <= day }
   }
 }
 
@@ -99,7 +99,7 @@ pub spec fn is_sold_on(
   offer: Deal?,
 ) -> Bool {
   was_price_on(prices, price, day)
-    and not clash_on(runs, day)
+    and not has_clash(runs, day)
     and is_covered(runs, day) == (offer is not none)
     and every run in runs {
       if run.covers(day) { offer == run.terms }
@@ -120,10 +120,10 @@ pub fn last_unchanged_day(
 
   same = runs.filter(run => offer == run.terms)
   others = runs.filter(run => offer != run.terms)
-  offer_ends = if offer is none { none } else { last_day_of(same, today) }
+  offer_ends = if offer is none { none } else { last_day_before_gap(same, today) }
   earlier(
-    earlier(last_day_at(prices, price, today), offer_ends),
-    earlier(last_day_without(others, today), last_day_before_clash(runs, today)),
+    earlier(last_day_before_new_price(prices, price, today), offer_ends),
+    earlier(last_day_before_any_offer(others, today), last_day_before_clash(runs, today)),
   )
 }
 

@@ -8,7 +8,7 @@ fn last_day_with(from: Str, until: Text?, percent: Percent = 30) -> Text? {
   var draft = soaps()
   draft.offers[0].until = "2027-01-15"
   products = draft.with_offer(offer(["A"], percent_off(percent), from, until)).read_products()
-  products[0].pack.pricing.last_day?.text()
+  products[0].pack.pricing.unchanged_until?.text()
 }
 
 test "a renewal moves the last day on, and an earlier one doesn't move it back" {
@@ -36,11 +36,11 @@ test "the last day comes before two offers run at once, even with the same terms
 
 test "a product has no last day if neither its price nor its offer will change" {
   next_day = CatalogDraft { ..soaps(), date: "2027-01-08" }
-  expect next_day.read_products().all(product => product.pack.pricing.last_day is none)
+  expect next_day.read_products().all(product => product.pack.pricing.unchanged_until is none)
 }
 
 test "a product with no offer changes when one begins" {
-  expect soaps().read_products()[1].pack.pricing.last_day == Date.of(2027, 1, 7)
+  expect soaps().read_products()[1].pack.pricing.unchanged_until == Date.of(2027, 1, 7)
 }
 
 test "a clash is found up to the calendar's last day" {

@@ -17,8 +17,8 @@ pub data Range {
   checkout: Checkout,
   terms: Deal,
   products: List<Pricing>,
-  had_other_offer: Bool,   // Another mixing offer counts toward some product's "before" totals.
-  last_day: Date? = none,  // the day before the group can no longer mix
+  had_other_offer: Bool,      // Another mixing offer counts toward some product's "before" totals.
+  mixes_until: Date? = none,  // the day before the group can no longer mix
 }
 
 // Whether these parts are of the range's products, each at most once and in the group's order.

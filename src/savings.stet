@@ -14,7 +14,7 @@ pub data Pricing {
   shelf_price: Price,
   reference_price: Price,
   offer: Deal?,
-  last_day: Date? = none,  // the day before its shelf price or its offer changes
+  unchanged_until: Date? = none,  // the day before its shelf price or its offer changes
   past_offers: List<PastOffer> = [],
 } where reference_price <= shelf_price
 

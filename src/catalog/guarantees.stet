@@ -50,8 +50,8 @@ pub proof fn nothing_changes_until_last_day(
 
   require is_pricing_of(pricing, entry, file)
 
-  claim is_within(today, pricing.last_day)
-  claim if today <= day and is_within(day, pricing.last_day) {
+  claim is_within(today, pricing.unchanged_until)
+  claim if today <= day and is_within(day, pricing.unchanged_until) {
     was_price_on(entry.prices, pricing.shelf_price, day)
       and (pricing.offer is none
         or any offer in file.offers { applies_to(offer, entry.sku, visit) })
@@ -81,7 +81,7 @@ pub proof fn totals_last_until_last_day(
   spec today = file.date.day_number()
   spec day = visit.day_number()
 
-  require is_pricing_of(pricing, entry, file), today <= day, is_within(day, pricing.last_day)
+  require is_pricing_of(pricing, entry, file), today <= day, is_within(day, pricing.unchanged_until)
   require is_pricing_of(later, entry, CatalogFile { ..file, date: visit })
 
   claim later.basket(packs) == pricing.basket(packs)

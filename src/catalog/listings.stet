@@ -41,7 +41,7 @@ spec fn has_its_last_day(pricing: Pricing, entry: ProductEntry, file: CatalogFil
   opaque
   runs = runs_on(entry.sku, file.offers)
   entry.prices.all_distinct(change => change.from)
-    and is_last_day(pricing.last_day, file.date.day_number(), day => {
+    and is_last_day(pricing.unchanged_until, file.date.day_number(), day => {
       is_sold_on(day, entry.prices, runs, pricing.shelf_price, pricing.offer)
     })
 }
@@ -120,7 +120,7 @@ fn listing_of(entry: ProductEntry, offer_at: Size?, runs: [Run], file: CatalogFi
     shelf_price,
     reference_price: shelf_price,
     offer: none,
-    last_day: last_unchanged_day(today, entry.prices, runs, shelf_price, terms),
+    unchanged_until: last_unchanged_day(today, entry.prices, runs, shelf_price, terms),
   }
 
   var has_short_history = false

@@ -2,7 +2,7 @@
 import time { Date }
 import ../last_days { is_last_day }
 import ../names { Name }
-import ../outlook { is_covered, last_day_of }
+import ../outlook { is_covered, last_day_before_gap }
 import ../ranges { Range }
 import ../savings { Pricing }
 import ./format { CatalogFile, GroupEntry, Offer, applies_to }
@@ -89,7 +89,7 @@ fn last_mixing_day(
     if day > file.date.day_number() { is_covered(runs, day) == mixes_on(day, entry, file.offers) }
   }
 
-  last_day_of(runs, file.date.day_number())
+  last_day_before_gap(runs, file.date.day_number())
 }
 
 pub spec fn is_range_of(range: Range?, entry: GroupEntry, file: CatalogFile) -> Bool {
@@ -101,7 +101,7 @@ pub spec fn is_range_of(range: Range?, entry: GroupEntry, file: CatalogFile) -> 
 
   found.checkout == file.checkout
     and found.had_other_offer == had_other_offer
-    and is_last_mixing_day(found.last_day, entry, file)
+    and is_last_mixing_day(found.mixes_until, entry, file)
     and any offer in file.offers {
       mixes_group(offer, entry, file.date) and offer.terms == found.terms
     }
@@ -143,6 +143,6 @@ pub fn range_of(
     terms: file.offers[at].terms,
     products,
     had_other_offer,
-    last_day: last_mixing_day(entry, file, mixing_offers),
+    mixes_until: last_mixing_day(entry, file, mixing_offers),
   }
 }

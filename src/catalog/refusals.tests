@@ -77,5 +77,5 @@ test "an offer's SKU that only reads like a product's is refused" (gaps: List<Ga
 test "an offer that isn't running may name any other SKU" {
   offers = [offer([each("JABÓN1", "JABÓÑ 1", "JABÓN 2")], buy_pay(3, 2), "2027-01-08")]
   products = CatalogDraft { products: [cream("JABÓN 1")], offers }.read_products()
-  expect products[0].pack.pricing.last_day is none
+  expect products[0].pack.pricing.unchanged_until is none
 }
