@@ -155,7 +155,9 @@ fn amount_saved(products: [Pricing], most: Packs) -> Deal? {
   none
 }
 
-// The offers' shared words, if they have any, have to ask for no more than `most` packs.
+// Returns the strongest true deal that asks for at most `most` packs. That's the highest
+// percentage, or the offers' shared words if they promise as much, or pesos if no percentage is
+// true. Shared words aren't held to the limit here, so it has to allow a set of those offers.
 fn strongest_up_to(products: [Pricing], most: Packs) -> Deal? {
   best = highest_percentage(products, most) else return amount_saved(products, most)
   if in_shared_words(products) is some(deal) and promises_percent(deal, best.percent, products) {

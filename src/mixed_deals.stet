@@ -1,7 +1,7 @@
 // What a group may say about mixing its products: its mixed headline, and its mixed claims.
 import ./corrections { are_alike, boldest_amount, boldest_like, boldest_percentage, figure }
 import ./deals { Deal, FixedPrice, SecondItem }
-import ./mixes { Part, mixed_basket }
+import ./mixes { Pick, mixed_basket }
 import ./money { Packs }
 import ./ranges { Range }
 import ./savings { Obstacle, Shortfall, find_shortfall }
@@ -109,10 +109,10 @@ fn fresh_price(deal: Deal, range: Range) -> Deal? {
   if named.price - lowest.price >= range.checkout.round_to { :price(lowest) } else { none }
 }
 
-fn mix_shortfall(mix: [Part], range: Range) -> Shortfall {
+fn mix_shortfall(mix: [Pick], range: Range) -> Shortfall {
   proved require range.has_mix(mix)
 
-  contents = mix.map(part => (part.packs, copy range.products[part.at].sku))
+  contents = mix.map(pick => (pick.packs, copy range.products[pick.at].sku))
   :mix(contents, mixed_basket(mix, range.terms, range.checkout))
 }
 

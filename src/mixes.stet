@@ -6,8 +6,8 @@ import ./deals { Deal }
 import ./money { Packs, Price, Total }
 import ./savings { Basket, Pricing }
 
-// The packs of one product in a mix.
-pub data Part {
+// The packs of one product that a customer picks for a mix.
+pub data Pick {
   at: Size,  // the product's position in its group
   packs: Packs,
   shelf_price: Price,
@@ -15,12 +15,12 @@ pub data Part {
   before: Exact,      // that of all of them, before rounding
 } where before <= packs * 100_000_000_000
 
-pub fn part_of(product: Pricing, at: Size, packs: Packs) -> Part {
+pub fn pick_of(product: Pricing, at: Size, packs: Packs) -> Pick {
   claim result.at == at and result.packs == packs and result.shelf_price == product.shelf_price
   claim result.one_before == product.basket(1).before
   claim result.before == product.exact_before(packs)
 
-  Part {
+  Pick {
     at,
     packs,
     shelf_price: product.shelf_price,
@@ -29,12 +29,12 @@ pub fn part_of(product: Pricing, at: Size, packs: Packs) -> Part {
   }
 }
 
-pub spec fn packs_in(mix: [Part]) -> Int { mix.sum(part => part.packs) }
+pub spec fn packs_in(mix: [Pick]) -> Int { mix.sum(pick => pick.packs) }
 
 // The checkout ranks a mix's packs by their shelf prices, and a promise by what they cost before.
 pub type Ranking = shelf_price | one_before
 
-fn Part.centavos(self, ranking: Ranking) -> Int {
+fn Pick.centavos(self, ranking: Ranking) -> Int {
   match ranking {
     :shelf_price => @shelf_price.units
     :one_before => @one_before.units
@@ -42,7 +42,7 @@ fn Part.centavos(self, ranking: Ranking) -> Int {
 }
 
 // The price of each pack, in centavos.
-spec fn prices_in(mix: [Part], ranking: Ranking) -> [Int] {
+spec fn prices_in(mix: [Pick], ranking: Ranking) -> [Int] {
   claim result.size == packs_in(mix)
   claim every price in result { price >= 0 }
 
@@ -52,7 +52,7 @@ spec fn prices_in(mix: [Part], ranking: Ranking) -> [Int] {
 }
 
 // What this many of the cheapest packs come to, in centavos.
-pub spec fn lowest_sum(mix: [Part], ranking: Ranking, count: Packs) -> Int {
+pub spec fn lowest_sum(mix: [Pick], ranking: Ranking, count: Packs) -> Int {
   opaque
 
   require packs_in(mix) <= 100
@@ -64,12 +64,12 @@ pub spec fn lowest_sum(mix: [Part], ranking: Ranking, count: Packs) -> Int {
 
 // This runs for every mix, so it doesn't sort. It finds the price of the dearest pack that counts,
 // and takes off what the others are cheaper by.
-pub fn cheapest(mix: [Part], ranking: Ranking, count: Packs) -> Int {
+pub fn sum_of_cheapest(mix: [Pick], ranking: Ranking, count: Packs) -> Int {
   proved require count <= packs_in(mix) <= 100
   claim result == lowest_sum(mix, ranking, count)
 
-  for part in mix {
-    limit = part.centavos(ranking)
+  for pick in mix {
+    limit = pick.centavos(ranking)
     below = mix.sum(other => if other.centavos(ranking) < limit { other.packs } else { 0 })
     up_to = mix.sum(other => if other.centavos(ranking) <= limit { other.packs } else { 0 })
     if below <= count <= up_to {
@@ -82,7 +82,7 @@ pub fn cheapest(mix: [Part], ranking: Ranking, count: Packs) -> Int {
 }
 
 // What a mix costs before rounding, in hundredths of a centavo.
-spec fn exact_mix_total(mix: [Part], terms: Deal) -> Int {
+spec fn exact_mix_total(mix: [Pick], terms: Deal) -> Int {
   require packs_in(mix) == terms.packs()
 
   full = 100 * prices_in(mix, :shelf_price).sum()
@@ -95,27 +95,27 @@ spec fn exact_mix_total(mix: [Part], terms: Deal) -> Int {
   }
 }
 
-fn cost_of_mix(mix: [Part], terms: Deal) -> Exact {
+fn cost_of_mix(mix: [Pick], terms: Deal) -> Exact {
   proved require packs_in(mix) == terms.packs()
   claim result == exact_mix_total(mix, terms)
 
   prove mix.size <= packs_in(mix)
   proof totals_fit(mix)
-  shelf = mix.sum(part => part.packs * part.centavos(:shelf_price))
+  shelf = mix.sum(pick => pick.packs * pick.centavos(:shelf_price))
   proof sum_over_packs(mix, :shelf_price, price => price)
   prove shelf == prices_in(mix, :shelf_price).sum()
   prove 0 <= shelf <= 100_000_000_000
   match terms {
     :percent_off(off) => shelf * (100 - off.percent)
     :amount_off(off) => 100 * max(shelf - off.amount.units, 0)
-    :second_item(off) => 100 * shelf - cheapest(mix, :shelf_price, 1) * off.percent
-    :buy_pay(multi) => 100 * (shelf - cheapest(mix, :shelf_price, multi.buy - multi.pay))
+    :second_item(off) => 100 * shelf - sum_of_cheapest(mix, :shelf_price, 1) * off.percent
+    :buy_pay(multi) => 100 * (shelf - sum_of_cheapest(mix, :shelf_price, multi.buy - multi.pay))
     :price(fixed) => 100 * fixed.price.units
   }
 }
 
 // What the checkout charges for a mix, in centavos.
-pub spec fn mix_paid(mix: [Part], terms: Deal, checkout: Checkout) -> Int {
+pub spec fn mix_paid(mix: [Pick], terms: Deal, checkout: Checkout) -> Int {
   opaque
 
   require packs_in(mix) == terms.packs()
@@ -124,24 +124,24 @@ pub spec fn mix_paid(mix: [Part], terms: Deal, checkout: Checkout) -> Int {
 }
 
 // A mix's "before" total, in centavos.
-pub spec fn mix_before(mix: [Part], checkout: Checkout) -> Int {
+pub spec fn mix_before(mix: [Pick], checkout: Checkout) -> Int {
   opaque
-  rounded(mix.sum(part => part.before), checkout)
+  rounded(mix.sum(pick => pick.before), checkout)
 }
 
-pub fn mixed_basket(mix: [Part], terms: Deal, checkout: Checkout) -> Basket {
+pub fn mixed_basket(mix: [Pick], terms: Deal, checkout: Checkout) -> Basket {
   proved require packs_in(mix) == terms.packs()
   claim result.packs == terms.packs()
   claim result.paid.units == mix_paid(mix, terms, checkout)
   claim result.before.units == mix_before(mix, checkout)
   claim is_rounding_of(result.paid, exact_mix_total(mix, terms), checkout)
-  claim is_rounding_of(result.before, mix.sum(part => part.before), checkout)
+  claim is_rounding_of(result.before, mix.sum(pick => pick.before), checkout)
 
   prove mix.size <= packs_in(mix)
   proof totals_fit(mix)
   Basket {
     packs: terms.packs(),
-    before: checkout.round(mix.sum(part => part.before)),
+    before: checkout.round(mix.sum(pick => pick.before)),
     paid: checkout.round(cost_of_mix(mix, terms)),
   }
 }

@@ -1,8 +1,8 @@
 import ./savings { PastOffer }
 import ./shorthand { amount_off, buy_pay, fixed_price, percent_off, product, second_item }
 
-fn mix_of(picks: [(Pricing, Packs)]) -> List<Part> {
-  List.filled_by(picks.size, at => part_of(picks[at].0, at, picks[at].1))
+fn mix_of(choices: [(Pricing, Packs)]) -> List<Pick> {
+  List.filled_by(choices.size, at => pick_of(choices[at].0, at, choices[at].1))
 }
 
 test "each kind of offer, on a $120 shampoo and a $40 rinse" {
@@ -45,12 +45,12 @@ test "an earlier offer counts for just the packs of its product that are in the 
 }
 
 type Few = Int where 1 <= it <= 4
-type Picks = List<(Few, Few)> where 1 <= it.size <= 6
+type Choices = List<(Few, Few)> where 1 <= it.size <= 6
 
-test "the cheapest packs are the first in sorted order, ties included" (picks: Picks) {
-  mix = mix_of(picks.map(((pesos, packs)) => (product(Price(pesos)), Packs(packs))))
-  prices = picks.flat_map(((pesos, packs)) => List.filled(packs, 100 * Int(pesos))).sorted()
+test "the cheapest packs are the first in sorted order, ties included" (choices: Choices) {
+  mix = mix_of(choices.map(((pesos, packs)) => (product(Price(pesos)), Packs(packs))))
+  prices = choices.flat_map(((pesos, packs)) => List.filled(packs, 100 * Int(pesos))).sorted()
   for count in 1..=prices.size {
-    expect cheapest(mix, :shelf_price, count) == prices[..count].sum()
+    expect sum_of_cheapest(mix, :shelf_price, count) == prices[..count].sum()
   }
 }

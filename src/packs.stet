@@ -3,7 +3,7 @@ import ./contents { Parts }
 import ./deals { Percent }
 import ./money { Packs }
 import ./savings { Pricing }
-import ./unit_prices { Rate, cheapest, dearest, is_cheaper }
+import ./unit_prices { Rate, cheapest_rate, dearest_rate, is_cheaper }
 
 pub data Pack { name: Text, parts: Parts, pricing: Pricing }
 
@@ -105,8 +105,8 @@ pub fn judge_pack(bigger: Pack, advertised: PackClaim) -> PackVerdict {
     return PackVerdict { advertised, shortfall: :not_bigger, printed: none }
   }
 
-  worst = dearest(bigger.rates())
-  best = cheapest(advertised.smaller.rates())
+  worst = dearest_rate(bigger.rates())
+  best = cheapest_rate(advertised.smaller.rates())
   prove every percent in 0..=100 {
     every big in 1..=bigger.pricing.checkout.max_packs {
       every small in 1..=smaller.pricing.checkout.max_packs {

@@ -5,12 +5,12 @@ import time { Date }
 import ./checkout { Checkout, exact_total, rounded }
 import ./corrections { Figure, are_alike, basket_figure, corrected, figure, with_figure }
 import ./deals { Deal }
-import ./lookback { Lookback, before_is_lowest }
+import ./lookback { Lookback }
 import ./mixes {
-  Part, cheapest, lowest_sum, mix_before, mix_paid, mixed_basket, more_packs_come_to_more, packs_in,
-  part_of,
+  Pick, lowest_sum, mix_before, mix_paid, mixed_basket, more_packs_come_to_more, packs_in, pick_of,
+  sum_of_cheapest,
 }
-import ./money { Packs, Price }
+import ./money { Price }
 import ./savings { Pricing, is_true_of_all }
 
 pub data Range {
@@ -21,22 +21,22 @@ pub data Range {
   mixes_until: Date? = none,  // the day before the group can no longer mix
 }
 
-// Whether these parts are of the range's products, each at most once and in the group's order.
-spec fn Range.has_parts(self, parts: [Part]) -> Bool {
+// Whether these picks are of the range's products, each at most once and in the group's order.
+spec fn Range.has_picks(self, picks: [Pick]) -> Bool {
   opaque
-  are_priced = every part in parts {
-    part.at < @products.size and part == part_of(@products[part.at], part.at, part.packs)
+  are_priced = every pick in picks {
+    pick.at < @products.size and pick == pick_of(@products[pick.at], pick.at, pick.packs)
   }
 
-  are_priced and every at in 1..parts.size { parts[at - 1].at < parts[at].at }
+  are_priced and every at in 1..picks.size { picks[at - 1].at < picks[at].at }
 }
 
-pub spec fn Range.has_mix(self, mix: [Part]) -> Bool {
-  @has_parts(mix) and mix.size >= 2 and packs_in(mix) == @terms.packs()
+pub spec fn Range.has_mix(self, mix: [Pick]) -> Bool {
+  @has_picks(mix) and mix.size >= 2 and packs_in(mix) == @terms.packs()
 }
 
 // Whether a customer who buys this mix gets all that the deal promises.
-pub spec fn Range.delivers(self, deal: Deal, mix: [Part]) -> Bool {
+pub spec fn Range.delivers(self, deal: Deal, mix: [Pick]) -> Bool {
   opaque
   if packs_in(mix) != @terms.packs() { return false }
 
@@ -54,7 +54,7 @@ pub spec fn Range.delivers(self, deal: Deal, mix: [Part]) -> Bool {
 
 spec fn Range.always_delivers(self, deal: Deal) -> Bool {
   opaque
-  every mix: List<Part> {
+  every mix: List<Pick> {
     if @has_mix(mix) { @delivers(deal, mix) }
   }
 }
@@ -70,7 +70,7 @@ pub spec data Sale { lookback: Lookback, began: Int, day: Int, price: Price, off
 
 // A mix's "before" total is never more than its packs would have cost together, even if each
 // product had been bought on its best day.
-pub proof fn mixed_before_is_never_inflated(range: Range, mix: [Part], sales: [Sale]) {
+pub proof fn mixed_before_is_never_inflated(range: Range, mix: [Pick], sales: [Sale]) {
   spec would_pay = range_list(0, mix.size)
     .sum(at => { exact_total(sales[at].price, sales[at].offer, mix[at].packs) })
 
@@ -88,11 +88,11 @@ pub proof fn mixed_before_is_never_inflated(range: Range, mix: [Part], sales: [S
     mix[at].before <= exact_total(sale.price, sale.offer, mix[at].packs)
   }
 
-  prove 0 <= mix.sum(part => part.before) <= would_pay
+  prove 0 <= mix.sum(pick => pick.before) <= would_pay
 }
 
 // Returns the highest figure, up to `most`, that the mix delivers, or none if it saves nothing.
-fn Range.mix_figure(self, deal: Deal, most: Figure, mix: [Part]) -> Figure? {
+fn Range.mix_figure(self, deal: Deal, most: Figure, mix: [Pick]) -> Figure? {
   proved require packs_in(mix) == @terms.packs() == deal.packs() and most <= figure(deal)
   claim if result is some(highest) { highest <= most }
   claim every other: Deal {
@@ -107,12 +107,12 @@ fn Range.mix_figure(self, deal: Deal, most: Figure, mix: [Part]) -> Figure? {
 
   match deal {
     :second_item(_) => {
-      lowest = cheapest(mix, :one_before, 1)
+      lowest = sum_of_cheapest(mix, :one_before, 1)
       if lowest == 0 { most } else { min(most, 100 * saving / lowest) }
     }
     :buy_pay(_) => {
       var free = most
-      while free > 0 and cheapest(mix, :one_before, free) > saving { free -= 1 }
+      while free > 0 and sum_of_cheapest(mix, :one_before, free) > saving { free -= 1 }
 
       proof more_packs_come_to_more(mix, :one_before)
       free
@@ -127,13 +127,13 @@ fn Range.lowest_figure(
   self,
   deal: Deal,
   most: Figure,
-  parts: [List<Part>],
-  edit chosen: List<Part>,
+  picks: [List<Pick>],
+  edit chosen: List<Pick>,
   left: Int,
-  edit first_short: List<Part>?,
+  edit first_short: List<Pick>?,
 ) -> Figure? {
-  proved require deal.packs() == @terms.packs() and most <= figure(deal) and @is_table(parts)
-  proved require @has_parts(chosen) and left == deal.packs() - packs_in(chosen) >= 0
+  proved require deal.packs() == @terms.packs() and most <= figure(deal) and @is_table(picks)
+  proved require @has_picks(chosen) and left == deal.packs() - packs_in(chosen) >= 0
   proved require if first_short is some(mix) { @has_mix(mix) }
   decreases left
   claim if result is some(highest) { highest <= most and chosen == old chosen }
@@ -154,7 +154,7 @@ fn Range.lowest_figure(
   var lowest = most
   next = if chosen.last() is some(last) { last.at + 1 } else { 0 }
   spec start = chosen
-  for at in next..parts.size {
+  for at in next..picks.size {
     // Each round puts `chosen` back, and lowers the figure only as far as some mix needs.
     invariant chosen == start and lowest <= most and @is_needed(deal, most, lowest)
     invariant if first_short is some(mix) { @has_mix(mix) }
@@ -163,17 +163,17 @@ fn Range.lowest_figure(
     invariant @allows_up_to(deal, lowest, start, at, left + 1)
 
     // The last product has to complete the set.
-    fewest = if at == parts.size - 1 { left } else { 1 }
+    fewest = if at == picks.size - 1 { left } else { 1 }
     for packs in reverse fewest..left + 1 {
       invariant chosen == start and lowest <= most and @is_needed(deal, most, lowest)
       invariant @allows_up_to(deal, lowest, start, at, packs)
 
       spec earlier = lowest
-      proof one_more_part(self, start, parts[at][packs - 1])
-      chosen.push(parts[at][packs - 1])
-      lowest = try @lowest_figure(deal, lowest, parts, edit chosen, left - packs, edit first_short)
+      proof one_more_pick(self, start, picks[at][packs - 1])
+      chosen.push(picks[at][packs - 1])
+      lowest = try @lowest_figure(deal, lowest, picks, edit chosen, left - packs, edit first_short)
       _ = chosen.pop()
-      proof part_is_done(self, deal, earlier, lowest, start, parts[at][packs - 1])
+      proof pick_is_done(self, deal, earlier, lowest, start, picks[at][packs - 1])
     }
 
     proof product_is_done(self, deal, lowest, start, at, fewest)
@@ -184,7 +184,7 @@ fn Range.lowest_figure(
 }
 
 // What may be printed in place of a mixed deal, and the first mix that made it weaker.
-pub data Trial { printed: Deal?, first_short: List<Part>? }
+pub data Trial { printed: Deal?, first_short: List<Pick>? }
 
 // Weakens a deal just enough to make it true as a mixed deal.
 pub fn Range.trial(self, deal: Deal) -> Trial {
@@ -206,13 +206,13 @@ pub fn Range.trial(self, deal: Deal) -> Trial {
 
   alone = corrected(deal, @products) else return Trial { printed: none, first_short: none }
   packs = @terms.packs()
-  parts = List.filled_by(@products.size, at => {
-    List.filled_by(packs, fewer => part_of(@products[at], at, fewer + 1))
+  picks = List.filled_by(@products.size, at => {
+    List.filled_by(packs, fewer => pick_of(@products[at], at, fewer + 1))
   })
 
-  var chosen = List<Part>()
-  var first_short: List<Part>? = none
-  lowest = @lowest_figure(alone, figure(alone), parts, edit chosen, packs, edit first_short)
+  var chosen = List<Pick>()
+  var first_short: List<Pick>? = none
+  lowest = @lowest_figure(alone, figure(alone), picks, edit chosen, packs, edit first_short)
   prove if lowest is some(held) {
     every other: Deal {
       if are_alike(other, alone) and figure(other) <= held { @always_delivers(other) }

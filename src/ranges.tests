@@ -41,11 +41,11 @@ test "a pack that was once free promises nothing, but the mix still has to save"
     == if price < 100 { 100 } else { none }
 }
 
-fn spelling(mix: [Part]) -> Text {
-  mix.map(part => ["A", "B", "C"][part.at].repeat(part.packs)).join("")
+fn spelling(mix: [Pick]) -> Text {
+  mix.map(pick => ["A", "B", "C"][pick.at].repeat(pick.packs)).join("")
 }
 
 // One pack of each of the first two products.
-fn mix_of(range: Range) -> List<Part> {
-  [part_of(range.products[0], 0, 1), part_of(range.products[1], 1, 1)]
+fn mix_of(range: Range) -> List<Pick> {
+  [pick_of(range.products[0], 0, 1), pick_of(range.products[1], 1, 1)]
 }

@@ -159,7 +159,7 @@ pub fn fewest_decimals(rates: [Rate]) -> Decimals {
   most_decimals
 }
 
-pub fn cheapest(rates: [Rate]) -> Rate {
+pub fn cheapest_rate(rates: [Rate]) -> Rate {
   require not rates.is_empty()
   claim rates.has(result) and every rate in rates { not is_cheaper(rate, result) }
 
@@ -171,7 +171,7 @@ pub fn cheapest(rates: [Rate]) -> Rate {
   best
 }
 
-pub fn dearest(rates: [Rate]) -> Rate {
+pub fn dearest_rate(rates: [Rate]) -> Rate {
   require not rates.is_empty()
   claim rates.has(result) and every rate in rates { not is_cheaper(result, rate) }
 

@@ -1,8 +1,8 @@
-// Relates sums over a mix's parts to sums over its packs, one at a time and in sorted order.
+// Relates sums over a mix's picks to sums over its packs, one at a time and in sorted order.
 part of mixes
 
-proof fn sum_over_packs(mix: [Part], ranking: Ranking, f: fn(Int) -> Int) {
-  claim prices_in(mix, ranking).sum(f) == mix.sum(part => part.packs * f(part.centavos(ranking)))
+proof fn sum_over_packs(mix: [Pick], ranking: Ranking, f: fn(Int) -> Int) {
+  claim prices_in(mix, ranking).sum(f) == mix.sum(pick => pick.packs * f(pick.centavos(ranking)))
 
   if mix.last() is some(last) {
     rest = mix[..mix.size - 1]
@@ -10,16 +10,16 @@ proof fn sum_over_packs(mix: [Part], ranking: Ranking, f: fn(Int) -> Int) {
   }
 }
 
-proof fn totals_fit(mix: [Part]) {
+proof fn totals_fit(mix: [Pick]) {
   claim 0
-    <= mix.sum(part => part.packs * part.centavos(:shelf_price))
+    <= mix.sum(pick => pick.packs * pick.centavos(:shelf_price))
     <= packs_in(mix) * 1_000_000_000
-  claim 0 <= mix.sum(part => part.before) <= packs_in(mix) * 100_000_000_000
+  claim 0 <= mix.sum(pick => pick.before) <= packs_in(mix) * 100_000_000_000
 
   if not mix.is_empty() { totals_fit(mix[..mix.size - 1]) }
 }
 
-proof fn first_prices_fit(mix: [Part], ranking: Ranking, count: Packs) {
+proof fn first_prices_fit(mix: [Pick], ranking: Ranking, count: Packs) {
   spec prices = prices_in(mix, ranking)
 
   require packs_in(mix) <= 100
@@ -61,12 +61,12 @@ proof fn sum_below(prices: [Int], limit: Int) {
   if not prices.is_empty() { sum_below(prices[..prices.size - 1], limit) }
 }
 
-proof fn lowest_sum_at(mix: [Part], ranking: Ranking, count: Packs, limit: Int) {
+proof fn lowest_sum_at(mix: [Pick], ranking: Ranking, count: Packs, limit: Int) {
   require count <= packs_in(mix) <= 100
-  require mix.sum(part => if part.centavos(ranking) < limit { part.packs } else { 0 }) <= count
-  require count <= mix.sum(part => if part.centavos(ranking) <= limit { part.packs } else { 0 })
+  require mix.sum(pick => if pick.centavos(ranking) < limit { pick.packs } else { 0 }) <= count
+  require count <= mix.sum(pick => if pick.centavos(ranking) <= limit { pick.packs } else { 0 })
   claim lowest_sum(mix, ranking, count)
-    == count * limit - mix.sum(part => part.packs * max(limit - part.centavos(ranking), 0))
+    == count * limit - mix.sum(pick => pick.packs * max(limit - pick.centavos(ranking), 0))
 
   prices = prices_in(mix, ranking)
   prove prices.size == packs_in(mix) by { sum_over_packs(mix, ranking, _ => 1) }
@@ -85,7 +85,7 @@ proof fn lowest_sum_at(mix: [Part], ranking: Ranking, count: Packs, limit: Int) 
   permutation_sum(prices.sorted(), prices, price => max(limit - price, 0))
 }
 
-pub proof fn more_packs_come_to_more(mix: [Part], ranking: Ranking) {
+pub proof fn more_packs_come_to_more(mix: [Pick], ranking: Ranking) {
   require packs_in(mix) <= 100
   claim every fewer: Packs, more: Packs {
     if fewer <= more {

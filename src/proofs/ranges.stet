@@ -1,11 +1,11 @@
 // Shows that the search in `Range.lowest_figure` leaves out no mix.
 part of ranges
 
-// Whether there's a row for each product, with its part for each number of packs.
-spec fn Range.is_table(self, parts: [List<Part>]) -> Bool {
-  parts.size == @products.size and every at, row in parts {
-    row.size == @terms.packs() and every fewer, part in row {
-      part.at == at and part.packs == fewer + 1 and part == part_of(@products[at], at, part.packs)
+// Whether there's a row for each product, with its pick for each number of packs.
+spec fn Range.is_table(self, picks: [List<Pick>]) -> Bool {
+  picks.size == @products.size and every at, row in picks {
+    row.size == @terms.packs() and every fewer, pick in row {
+      pick.at == at and pick.packs == fewer + 1 and pick == pick_of(@products[at], at, pick.packs)
     }
   }
 }
@@ -20,32 +20,32 @@ spec fn Range.is_needed(self, deal: Deal, most: Figure, lowest: Figure?) -> Bool
 }
 
 // Whether the mix delivers every deal like this one, up to that figure.
-spec fn Range.allows(self, deal: Deal, most: Figure, mix: [Part]) -> Bool {
+spec fn Range.allows(self, deal: Deal, most: Figure, mix: [Pick]) -> Bool {
   opaque
   every other: Deal {
     if are_alike(other, deal) and figure(other) <= most { @delivers(other, mix) }
   }
 }
 
-spec fn Range.allows_all_after(self, deal: Deal, most: Figure, chosen: [Part]) -> Bool {
+spec fn Range.allows_all_after(self, deal: Deal, most: Figure, chosen: [Pick]) -> Bool {
   opaque
-  every mix: List<Part> {
+  every mix: List<Pick> {
     if @has_mix(mix) and chosen.is_prefix_of(mix) { @allows(deal, most, mix) }
   }
 }
 
-// The same, of just the mixes whose next part is of an earlier product than `at`, or is at least
+// The same, of just the mixes whose next pick is of an earlier product than `at`, or is at least
 // this many packs of that one.
 spec fn Range.allows_up_to(
   self,
   deal: Deal,
   most: Figure,
-  chosen: [Part],
+  chosen: [Pick],
   at: Int,
   packs: Int,
 ) -> Bool {
   opaque
-  every mix: List<Part> {
+  every mix: List<Pick> {
     if @has_mix(mix) and chosen.is_prefix_of(mix) and chosen.size < mix.size {
       next = mix[chosen.size]
       if next.at < at or (next.at == at and next.packs >= packs) { @allows(deal, most, mix) }
@@ -53,44 +53,44 @@ spec fn Range.allows_up_to(
   }
 }
 
-spec fn position_after(chosen: [Part]) -> Int {
+spec fn position_after(chosen: [Pick]) -> Int {
   if chosen.last() is some(last) { last.at + 1 } else { 0 }
 }
 
-proof fn only_itself_follows(range: Range, chosen: [Part]) {
+proof fn only_itself_follows(range: Range, chosen: [Pick]) {
   require packs_in(chosen) == range.terms.packs()
-  claim every mix: List<Part> {
+  claim every mix: List<Pick> {
     if range.has_mix(mix) and chosen.is_prefix_of(mix) { mix == chosen }
   }
 }
 
-proof fn one_more_part(range: Range, chosen: [Part], part: Part) {
-  require range.has_parts(chosen), position_after(chosen) <= part.at < range.products.size
-  require part == part_of(range.products[part.at], part.at, part.packs)
-  claim range.has_parts(chosen + [part])
-  claim packs_in(chosen + [part]) == packs_in(chosen) + part.packs
+proof fn one_more_pick(range: Range, chosen: [Pick], pick: Pick) {
+  require range.has_picks(chosen), position_after(chosen) <= pick.at < range.products.size
+  require pick == pick_of(range.products[pick.at], pick.at, pick.packs)
+  claim range.has_picks(chosen + [pick])
+  claim packs_in(chosen + [pick]) == packs_in(chosen) + pick.packs
 }
 
-proof fn part_is_done(
+proof fn pick_is_done(
   range: Range,
   deal: Deal,
   earlier: Figure,
   lowest: Figure,
-  chosen: [Part],
-  part: Part,
+  chosen: [Pick],
+  pick: Pick,
 ) {
-  require part.at < range.products.size
-  require part == part_of(range.products[part.at], part.at, part.packs)
-  require lowest <= earlier, range.allows_up_to(deal, earlier, chosen, part.at, part.packs + 1)
-  require range.allows_all_after(deal, lowest, chosen + [part])
-  claim range.allows_up_to(deal, lowest, chosen, part.at, part.packs)
+  require pick.at < range.products.size
+  require pick == pick_of(range.products[pick.at], pick.at, pick.packs)
+  require lowest <= earlier, range.allows_up_to(deal, earlier, chosen, pick.at, pick.packs + 1)
+  require range.allows_all_after(deal, lowest, chosen + [pick])
+  claim range.allows_up_to(deal, lowest, chosen, pick.at, pick.packs)
 }
 
 proof fn product_is_done(
   range: Range,
   deal: Deal,
   lowest: Figure,
-  chosen: [Part],
+  chosen: [Pick],
   at: Int,
   fewest: Int,
 ) {
@@ -102,7 +102,7 @@ proof fn product_is_done(
   claim range.allows_up_to(deal, lowest, chosen, at + 1, left + 1)
 }
 
-proof fn all_are_done(range: Range, deal: Deal, lowest: Figure, chosen: [Part]) {
+proof fn all_are_done(range: Range, deal: Deal, lowest: Figure, chosen: [Pick]) {
   spec left = range.terms.packs() - packs_in(chosen)
   spec end = max(range.products.size, position_after(chosen))
 
