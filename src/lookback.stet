@@ -125,6 +125,14 @@ fn Lookback.began(self) -> DayNumber {
   began
 }
 
+// Returns the lowest shelf price that the run was applied to in the lookback, or none if it never
+// was. Today's offer and its renewals are left out, unless `counts_itself` is true.
+fn Lookback.lowest_price_under(self, run: Run, began: DayNumber, counts_itself: Bool) -> Price? {
+  first_day = max(run.first_day, began - @days)
+  limit = if run.terms == @terms and not counts_itself { began - 1 } else { @today }
+  lowest_price(@prices, first_day, run.last_day_up_to(limit))
+}
+
 // Whether the run counts toward the "before" totals, and is neither today's offer nor a renewal.
 spec fn Lookback.counts_other(self, run: Run, began: Int) -> Bool {
   any day in began - @days..=@today {
@@ -146,11 +154,9 @@ pub fn Lookback.had_other_mixing_offer(self) -> Bool {
   claim result == @counts_other_mixing()
 
   began = @began()
-  @runs.any(run => {
-    first_day = max(run.first_day, began - @days)
-    last_day = run.last_day_up_to(if run.terms == @terms { began - 1 } else { @today })
-    run.mix and lowest_price(@prices, first_day, last_day) is not none
-  })
+
+  // Today's offer is never "another", even for a product that was launched with it.
+  @runs.any(run => run.mix and @lowest_price_under(run, began, counts_itself: false) is not none)
 }
 
 // Returns each offer that counts, with the lowest shelf price that it was applied to.
@@ -166,7 +172,8 @@ fn Lookback.past_offers(self, began: DayNumber) -> List<PastOffer> {
     }
   }
 
-  had_price = @prices.any(change => change.from.day_number() < began)
+  // A product that was launched on offer never sold without it, so its offer counts against itself.
+  is_launch = @prices.all(change => change.from.day_number() >= began)
   var offers = List<PastOffer>()
   for at, run in @runs {
     invariant every done in @runs[..at] {
@@ -177,10 +184,7 @@ fn Lookback.past_offers(self, began: DayNumber) -> List<PastOffer> {
       }
     }
 
-    first_day = max(run.first_day, began - @days)
-    last_day =
-      run.last_day_up_to(if run.terms == @terms and had_price { began - 1 } else { @today })
-    shelf_price = lowest_price(@prices, first_day, last_day) else continue
+    shelf_price = @lowest_price_under(run, began, counts_itself: is_launch) else continue
     offers.push(PastOffer { shelf_price, terms: run.terms })
   }
 
