@@ -1,7 +1,7 @@
 // When a product's running offer began, and what the product has cost, offers included, on the days
 // that the offer is measured against.
 import time { DayNumber }
-import ./checkout { exact_total, lower_price_costs_no_more, lower_price_is_exactly_no_more }
+import ./checkout { exact_total, lower_price_is_exactly_no_more }
 import ./deals { Deal }
 import ./history { PriceChange, lowest_price, was_price_on }
 import ./money { Packs, Price }
@@ -75,6 +75,18 @@ pub spec fn Lookback.sets_exact_totals_of(self, pricing: Pricing, began: Int) ->
     was_charged and every day: Int, price: Price, offer: Deal? {
       if @counts(began, day, price, offer) { before <= exact_total(price, offer, packs) }
     }
+  }
+}
+
+// The lowest exact total is still the lowest once they're all rounded.
+proof fn rounding_keeps_the_lowest(lookback: Lookback, pricing: Pricing, began: Int) {
+  require lookback.sets_exact_totals_of(pricing, began)
+  claim lookback.sets_totals_of(pricing, began)
+
+  prove every packs: Packs, price: Price, offer: Deal? {
+    (exact_before, exact) = (pricing.exact_before(packs), exact_total(price, offer, packs))
+    (before, total) = (pricing.basket(packs).before, pricing.checkout.total(price, offer, packs))
+    (if exact_before <= exact { before <= total }) and if exact_before == exact { before == total }
   }
 }
 
@@ -206,22 +218,6 @@ pub fn Lookback.put_on_offer(self, take product: Pricing) -> Pricing {
 
   prove every packs: Packs, day: Int, price: Price, offer: Deal? {
     if @counts(began, day, price, offer) {
-      pricing.basket(packs).before <= pricing.checkout.total(price, offer, packs)
-    }
-  } by {
-    lower_price_costs_no_more(pricing.checkout, reference_price, price, none, packs)
-    prove every past in pricing.past_offers {
-      if past.shelf_price <= price {
-        pricing.checkout.total(past.shelf_price, offer, packs)
-          <= pricing.checkout.total(price, offer, packs)
-      }
-    } by {
-      lower_price_costs_no_more(pricing.checkout, past.shelf_price, price, offer, packs)
-    }
-  }
-
-  prove every packs: Packs, day: Int, price: Price, offer: Deal? {
-    if @counts(began, day, price, offer) {
       pricing.exact_before(packs) <= exact_total(price, offer, packs)
     }
   } by {
@@ -235,6 +231,7 @@ pub fn Lookback.put_on_offer(self, take product: Pricing) -> Pricing {
     }
   }
 
+  proof rounding_keeps_the_lowest(self, pricing, began)
   pricing
 }
 
