@@ -18,52 +18,45 @@ pub data Banner {
   valid_until: Date?,
 }
 
-spec fn may_offer_mixed(group: Group, deal: Deal) -> Bool {
-  group.range is some(range)
-    and not range.had_other_offer
-    and range.makes_true(deal)
-    and not is_stale_mixed(deal, range)
+// Whether the deal is its headline, or one of its claims as corrected.
+spec fn Banner.prints(self, deal: Deal) -> Bool {
+  @headline == deal or @verdicts.any(verdict => verdict.printed == deal)
+}
+
+spec fn Banner.prints_mixed(self, deal: Deal) -> Bool {
+  @mixed_headline == :deal(deal) or @mixed_verdicts.any(verdict => verdict.printed == deal)
+}
+
+// An empty banner would be honest too, so this says what it has to show.
+spec fn is_complete(banner: Banner, group: Group) -> Bool {
+  banner.name == group.name
+    and banner.headline == strongest(group.products)
+    and banner.mixed_headline == group.range.map(range => mixed_headline(range))
+    and banner.verdicts == group.claims.map(deal => judge_for_group(deal, group.products))
+    and banner.mixed_verdicts == group.mixed_claims.map(deal => judge_mixed(deal, group.range))
 }
 
 pub fn banner_for(group: Group) -> Banner {
-  claim result.name == group.name
-  claim result.headline == strongest(group.products)
-  claim result.mixed_headline == group.range.map(range => mixed_headline(range))
-  claim result.verdicts == group.claims.map(deal => judge_for_group(deal, group.products))
-  claim result.mixed_verdicts == group.mixed_claims.map(deal => judge_mixed(deal, group.range))
+  claim is_complete(result, group)
 
-  // Whichever product a customer picks, all that the banner may say is true of it.
-  claim every product in group.products {
-    if result.headline is some(deal) { is_true_of(deal, product) }
-  }
-
-  claim every product in group.products {
-    every verdict in result.verdicts {
-      if verdict.printed is some(deal) { is_true_of(deal, product) }
+  // Whichever product a customer picks, each deal is true of it, and doesn't count a discount that
+  // one pack already gets. No price is stale.
+  claim every deal: Deal {
+    if result.prints(deal) {
+      not is_stale(deal, group.products) and every product in group.products {
+        is_true_of(deal, product) and not counts_twice(deal, product)
+      }
     }
   }
 
-  // It never counts a discount that one pack already gets.
-  claim every product in group.products {
-    if result.headline is some(deal) { not counts_twice(deal, product) }
-  }
-
-  claim every product in group.products {
-    every verdict in result.verdicts {
-      if verdict.printed is some(deal) { not counts_twice(deal, product) }
+  // Whichever set a customer puts together, each mixed deal is true, and isn't stale.
+  claim every deal: Deal {
+    if result.prints_mixed(deal) {
+      group.range is some(range)
+        and not range.had_other_offer
+        and range.makes_true(deal)
+        and not is_stale_mixed(deal, range)
     }
-  }
-
-  // It never prints a stale price.
-  claim if result.headline is some(deal) { not is_stale(deal, group.products) }
-  claim every verdict in result.verdicts {
-    if verdict.printed is some(deal) { not is_stale(deal, group.products) }
-  }
-
-  // Whichever set a customer puts together, all that it says about mixing is true, and isn't stale.
-  claim if result.mixed_headline is some(:deal(deal)) { may_offer_mixed(group, deal) }
-  claim every verdict in result.mixed_verdicts {
-    if verdict.printed is some(deal) { may_offer_mixed(group, deal) }
   }
 
   // If there's no headline, it names just the products on which no basket saves anything.

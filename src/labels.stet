@@ -59,10 +59,20 @@ fn rates_shown(pack: Pack) -> List<Rate> {
   if set_packs == 1 { [pack.rate(1)] } else { [pack.rate(1), pack.rate(set_packs)] }
 }
 
+spec fn may_print(deal: Deal, pricing: Pricing) -> Bool {
+  opaque
+  is_true_of_all(deal, [pricing])
+    and not is_stale(deal, [pricing])
+    and not counts_twice(deal, pricing)
+    and suits_label(deal, pricing)
+}
+
 // Whether a label has just the claims that survived, or if none did, the strongest true one.
 spec fn are_claims_for(claims: [Deal], verdicts: [Verdict], pricing: Pricing) -> Bool {
   if verdicts.any(verdict => verdict.printed is not none) {
-    every deal in claims { verdicts.any(verdict => verdict.printed == deal) }
+    every deal: Deal {
+      claims.has(deal) == verdicts.any(verdict => verdict.printed == deal)
+    }
   } else {
     claims.size <= 1 and claims.first() == strongest_for_label(pricing)
   }
@@ -71,14 +81,11 @@ spec fn are_claims_for(claims: [Deal], verdicts: [Verdict], pricing: Pricing) ->
 // The advertised claims as corrected. If none is left, the strongest true one takes their place.
 fn claims_shown(verdicts: [Verdict], pricing: Pricing) -> List<Deal> {
   proved require every verdict in verdicts {
-    if verdict.printed is some(deal) { is_true_of_all(deal, [pricing]) }
+    if verdict.printed is some(deal) { may_print(deal, pricing) }
   }
 
-  claim every deal in result { is_true_of_all(deal, [pricing]) }
+  claim every deal in result { may_print(deal, pricing) }
   claim are_claims_for(result, verdicts, pricing)
-  claim every verdict in verdicts {
-    if verdict.printed is some(deal) { result.has(deal) }
-  }
 
   var claims = List<Deal>()
   for verdict in verdicts {
@@ -99,13 +106,7 @@ spec fn is_honest(label: Label) -> Bool {
       and is_rounded_up(line.unit_price, line.rate)
   }
 
-  has_true_savings = every deal in label.claims {
-    is_true_of_all(deal, [pack.pricing])
-      and not is_stale(deal, [pack.pricing])
-      and not counts_twice(deal, pack.pricing)
-      and suits_label(deal, pack.pricing)
-  }
-
+  has_true_savings = every deal in label.claims { may_print(deal, pack.pricing) }
   has_true_comparisons = every verdict in label.pack_verdicts {
     if verdict.printed is some(printed) {
       is_better_value(pack, printed.smaller, printed.percent else 0)
@@ -118,12 +119,7 @@ spec fn is_honest(label: Label) -> Bool {
 // An empty label would be honest too, so this says what it has to show.
 spec fn is_complete(label: Label) -> Bool {
   product = label.product
-  shows_what_survived = every verdict in label.verdicts {
-    if verdict.printed is some(deal) { label.claims.has(deal) }
-  }
-
-  shows_what_survived
-    and are_claims_for(label.claims, label.verdicts, product.pack.pricing)
+  are_claims_for(label.claims, label.verdicts, product.pack.pricing)
     and label.lines.map(line => line.rate) == rates_shown(product.pack)
     and label.verdicts == product.claims.map(deal => judge_for_label(deal, product.pack.pricing))
     and label.pack_verdicts == product.pack_claims.map(other => judge_pack(product.pack, other))
