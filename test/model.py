@@ -28,10 +28,16 @@ BASES = {"100 g": (100, "g"), "100 ml": (100, "ml"), "metro": (1, "m"), "pieza":
 
 
 @functools.cache
-def days_ago(days):
-    return str(TODAY - timedelta(days))
+def date_of(day):
+    """Days always count forward: 0 is today, 1 is tomorrow and -1 is yesterday."""
+    return str(TODAY + timedelta(day))
 
 
+def day_of(text):
+    return (date.fromisoformat(text) - TODAY).days
+
+
+@functools.cache
 def pesos(value):
     return F(str(value).replace(",", ""))
 
@@ -68,21 +74,21 @@ def random_deal(rng, most_packs):
 
 def random_product(rng, sku, category, units):
     usual = rng.choice([50, 1003, 8999, rng.randint(20, 30000), rng.randint(1, 900_000_000)])
-    starts = rng.sample(range(-5, 60), rng.randint(0, 3)) + [rng.choice([60, 400])]
+    ages = rng.sample(range(-5, 60), rng.randint(0, 3)) + [rng.choice([60, 400])]
     if rng.random() < 0.1:  # A new product, whose history may start inside the window.
-        starts = [rng.randint(0, 40)]
-    rng.shuffle(starts)
+        ages = [rng.randint(0, 40)]
+    rng.shuffle(ages)
     return {
         "sku": sku, "name": f"Loción {sku}", "category": respelled(rng, rng.choice([category, f" {category} "])),
         "contents": {"count": rng.randint(1, 3), "amount": rng.choice([0.125, 1, 7, 10, 399]), "unit": rng.choice(units)},
-        "prices": [{"from": days_ago(n), "price": (usual + rng.choice([0, 0, 1, usual // 9])) / 100} for n in starts],
+        "prices": [{"from": date_of(-age), "price": (usual + rng.choice([0, 0, 1, usual // 9])) / 100} for age in ages],
     }
 
 
 def random_offers(rng, skus, max_packs):
     """Most products get one running offer, which they may share, among others that aren't running."""
     def offer(skus, began, ends, terms=None):
-        return {"skus": skus, "from": days_ago(began), "until": ends if ends is None else days_ago(ends),
+        return {"skus": skus, "from": date_of(began), "until": ends if ends is None else date_of(ends),
                 "terms": terms or random_deal(rng, min(3, max_packs))}
 
     offers, left = [], rng.sample(skus, len(skus))
@@ -90,23 +96,23 @@ def random_offers(rng, skus, max_packs):
         size = rng.choice([1, 1, 2, 3])
         sharing, left = left[:size], left[size:]
         if rng.random() < 0.9:
-            began = rng.choice([0, rng.randint(1, 20)])
-            offers.append(running := offer(sharing, began, rng.choice([None, 0, -3])))
+            began = -rng.choice([0, rng.randint(1, 20)])
+            offers.append(running := offer(sharing, began, rng.choice([None, 0, 3])))
             # Each earlier offer overlaps the next, leads straight into it, or leaves a day's gap.
             for _ in range(rng.choice([0, 0, 1, 3])):
-                ends = max(began + rng.choice([-4, 1, 1, 1, 2]), 1)
-                began = ends + rng.choice([0, 2, 15])
+                ends = min(began - rng.choice([-4, 1, 1, 1, 2]), -1)
+                began = ends - rng.choice([0, 2, 15])
                 terms = running["terms"] if rng.random() < 0.8 else None
                 offers.append(offer(rng.choices(sharing, k=2), began, ends, terms))
             # So does each later one, which may have no end.
-            ends = (TODAY - date.fromisoformat(running["until"] or str(TODAY))).days
+            ends = day_of(running["until"]) if running["until"] else 0
             for _ in range(rng.choice([0, 0, 1, 3])):
-                began = min(ends - rng.choice([-4, 1, 1, 1, 2]), -1)
-                ends = began - rng.choice([0, 2, 15])
+                began = max(ends + rng.choice([-4, 1, 1, 1, 2]), 1)
+                ends = began + rng.choice([0, 2, 15])
                 terms = running["terms"] if rng.random() < 0.8 else None
                 offers.append(offer(rng.choices(sharing, k=2), began, ends if rng.random() < 0.7 else None, terms))
-    offers.append(offer(rng.sample(skus, 3) + ["DISCONTINUED"], 25, rng.choice([1, 10])))
-    offers.append(offer(rng.sample(skus, 3), -1, rng.choice([None, -3])))
+    offers.append(offer(rng.sample(skus, 3) + ["DISCONTINUED"], -25, rng.choice([-1, -10])))
+    offers.append(offer(rng.sample(skus, 3), 1, rng.choice([None, 3])))
     rng.shuffle(offers)
     return offers
 
@@ -138,7 +144,7 @@ def random_catalog(rng):
     for part in rng.sample(products + catalog["groups"], 3):
         members = [Product(entry, catalog) for entry in products if entry["sku"] in part.get("skus", [part.get("sku")])]
         packs = rng.choice(members).set_size
-        price = max(member.paid[packs] for member in members) + members[0].step + F(rng.randint(-1, 1), 100)
+        price = max(member.paid[packs] for member in members) + members[0].checkout.step + F(rng.randint(-1, 1), 100)
         if 0 < price <= 10_000_000:
             part["claims"].append({"type": "price", "price": float(price), "packs": packs})
     return catalog
@@ -160,10 +166,10 @@ def mixing_catalog(rng):
             offer["skus"] = [sku for sku in offer["skus"] if sku not in skus]
         if set_size(offer["terms"]) > 1:
             offer["mix"] = rng.random() < 0.3
-    offers.append({"skus": skus, "from": days_ago(5), "until": rng.choice([None, days_ago(-3)]),
+    offers.append({"skus": skus, "from": date_of(-5), "until": rng.choice([None, date_of(3)]),
                    "terms": terms, "mix": rng.random() < 0.95})
     if rng.random() < 0.3:  # It's renewed for some of them, or ran until a day before.
-        offers.append({"skus": rng.sample(skus, 2), "from": days_ago(12), "until": days_ago(rng.choice([6, 6, 7])),
+        offers.append({"skus": rng.sample(skus, 2), "from": date_of(-12), "until": date_of(rng.choice([-6, -6, -7])),
                        "terms": terms, "mix": rng.random() < 0.7})
     if rng.random() < 0.7:  # Close prices tie, and may rank differently now and before.
         usual = rng.choice([150, 6000])
@@ -184,28 +190,28 @@ def mixing_catalog(rng):
         percent = min(100 - math.ceil(100 * member.paid[packs] / (member.before[packs] or 1)) for member in members)
         if percent > 0:
             group["mixed_claims"].append({"type": "percent_off", "percent": percent, "packs": packs})
-        price = max(member.paid[packs] for member in members) + members[0].step + F(rng.randint(-1, 1), 100)
+        price = max(member.paid[packs] for member in members) + members[0].checkout.step + F(rng.randint(-1, 1), 100)
         if 0 < price <= 10_000_000:
             group["mixed_claims"].append({"type": "price", "price": float(price), "packs": packs})
     if running_offer(offers, skus[0])["until"]:  # Its renewals may split the range, or stop mixing.
-        for began, ends in [(-4, -5), (-6, rng.choice([None, -9]))][:rng.randint(0, 2)]:
+        for began, ends in [(4, 5), (6, rng.choice([None, 9]))][:rng.randint(0, 2)]:
             cut = rng.choice([0, 0, 1, 2])
-            offers += [{"skus": part, "from": days_ago(began), "until": ends and days_ago(ends),
+            offers += [{"skus": part, "from": date_of(began), "until": ends and date_of(ends),
                         "terms": terms, "mix": rng.random() < 0.7} for part in (skus[:cut], skus[cut:])]
     return catalog
 
 
 def offers_on(offers, sku, day):
-    return [o for o in offers if sku in o["skus"] and o["from"] <= days_ago(day) <= (o["until"] or "9999")]
+    return [o for o in offers if sku in o["skus"] and o["from"] <= date_of(day) <= (o["until"] or "9999")]
 
 
 def running_offer(offers, sku):
     return next(iter(offers_on(offers, sku, 0)), None)
 
 
-def day_before(has_changed):
+def last_date_before(has_changed):
     """Walks on from today until something changes."""
-    return next((days_ago(1 - ahead) for ahead in range(1, HORIZON) if has_changed(-ahead)), None)
+    return next((date_of(day - 1) for day in range(1, HORIZON) if has_changed(day)), None)
 
 
 def earliest(days):
@@ -214,6 +220,11 @@ def earliest(days):
 
 def can_mix(offers, skus, day):
     return len(skus) > 1 and any(o.get("mix") and set(skus) <= set(o["skus"]) for o in offers_on(offers, skus[0], day))
+
+
+def size_of(contents):
+    scale, unit = UNITS[contents["unit"]]
+    return contents["count"] * F(str(contents["amount"])) * scale, unit
 
 
 def set_size(deal):
@@ -233,69 +244,127 @@ def cost_under(deal, packs, price):
     }[deal["type"]]()
 
 
-class Product:
-    """A product as it's sold today, or that many days ahead."""
+def exact_total(packs, price, terms):
+    return cost_under(terms, packs, price) if terms else packs * price
 
-    def __init__(self, entry, catalog, ahead=0):
-        def price_on(day):
-            earlier = [(p["from"], p["price"]) for p in entry["prices"] if p["from"] <= days_ago(day - ahead)]
-            return pesos(max(earlier)[1]) if earlier else None
 
-        def rounded(amount):
-            step = pesos(checkout["round_to"])
-            rule = {"up": math.ceil, "down": math.floor, "nearest": lambda x: math.floor(x + F(1, 2))}
-            return rule[checkout["rounding"]](amount / step) * step
+class Checkout:
+    def __init__(self, settings):
+        self.step, self.rounding = pesos(settings["round_to"]), settings["rounding"]
+        self.baskets = range(1, settings["max_packs"] + 1)
 
-        def running_on(day):
-            return offers_on(catalog["offers"], entry["sku"], day - ahead)
+    def rounded(self, amount):
+        rule = {"up": math.ceil, "down": math.floor, "nearest": lambda x: math.floor(x + F(1, 2))}
+        return rule[self.rounding](amount / self.step) * self.step
 
-        def terms_on(day):
-            return [o["terms"] for o in running_on(day)]
+    def total(self, packs, price, terms):
+        return self.rounded(exact_total(packs, price, terms))
 
-        def exact(n, price, terms):
-            return cost_under(terms, n, price) if terms else n * price
 
-        def total(n, price, terms):
-            return rounded(exact(n, price, terms))
+class Timeline:
+    """One product's shelf price and offers, day by day."""
 
-        checkout, contents = catalog["checkout"], entry["contents"]
-        assert len(running_on(0)) <= 1, f"{entry['sku']} has no one price on {days_ago(-ahead)}"
-        offer = next(iter(running_on(0)), None)
-        began = 0  # Days are counted back from today.
-        while offer and offer["terms"] in terms_on(began + 1):
-            began += 1
-        window = began + catalog["lookback_days"] if offer else 0
-        sales = []
-        for day in filter(price_on, range(window + 1)):
-            for terms in [None] + terms_on(day):
-                is_let_off = offer and terms == offer["terms"] and day <= began and price_on(began + 1)
-                if not is_let_off and (price_on(day), terms) not in sales:
-                    sales.append((price_on(day), terms))
-        self.had_other_mixing_offer = any(
-            other.get("mix") and not (offer and other["terms"] == offer["terms"] and day <= began)
-            for day in filter(price_on, range(window + 1)) for other in running_on(day))
-        self.running, self.shelf_price, self.rounded = offer, price_on(0), rounded
-        self.changes = lambda day: price_on(day) != price_on(0) or terms_on(day) != terms_on(0)
-        self.has_short_history = price_on(window) is None
-        self.entry, self.catalog, self.set_size = entry, catalog, set_size(offer["terms"]) if offer else 1
-        self.offer = offer and offer["terms"]
-        self.has_one_pack_offer = bool(offer) and self.set_size == 1
-        scale, self.unit = UNITS[contents["unit"]]
-        self.size = contents["count"] * F(str(contents["amount"])) * scale
-        self.step = pesos(checkout["round_to"])
-        self.baskets = range(1, checkout["max_packs"] + 1)
-        self.before = {n: min(total(n, *sale) for sale in sales) for n in self.baskets}
-        self.exact_before = {n: min(exact(n, *sale) for sale in sales) for n in self.baskets}
-        self.paid = {n: total(n, price_on(0), self.offer) for n in self.baskets}
-        self.unit_price = {n: self.paid[n] / n / self.size for n in self.baskets}
+    def __init__(self, entry, offers):
+        self.entry, self.offers = entry, offers
+
+    def price_on(self, day):
+        earlier = [(p["from"], p["price"]) for p in self.entry["prices"] if p["from"] <= date_of(day)]
+        return pesos(max(earlier)[1]) if earlier else None
+
+    def offers_on(self, day):
+        return offers_on(self.offers, self.entry["sku"], day)
+
+    def terms_on(self, day):
+        return [offer["terms"] for offer in self.offers_on(day)]
 
     @functools.cached_property
-    def last_day(self):
-        return day_before(self.changes)
+    def unchanged_until(self):
+        today = self.price_on(0), self.terms_on(0)
+        return last_date_before(lambda day: (self.price_on(day), self.terms_on(day)) != today)
+
+    def first_clash(self):
+        return next((date_of(day) for day in range(1, HORIZON) if len(self.offers_on(day)) > 1), None)
+
+
+class Lookback:
+    """The days that a product's saving on one day is measured against. With no offer, that's just the day itself."""
+
+    def __init__(self, timeline, terms, day, length):
+        self.timeline, self.terms, self.began = timeline, terms, day
+        while terms in timeline.terms_on(self.began - 1):
+            self.began -= 1
+        opens = self.began - length if terms else day
+        self.days = list(filter(timeline.price_on, range(opens, day + 1)))
+        self.has_short_history = timeline.price_on(opens) is None
+
+    def is_running_offer(self, terms, day):
+        return terms == self.terms and day >= self.began
+
+    def sales(self):
+        """Each shelf price that counts, with the terms of an offer that counts on its day, or with none."""
+        is_launch = self.timeline.price_on(self.began - 1) is None
+        sales = []
+        for day in self.days:
+            offers = [terms for terms in self.timeline.terms_on(day) if is_launch or not self.is_running_offer(terms, day)]
+            for terms in [None] + offers:
+                if (sale := (self.timeline.price_on(day), terms)) not in sales:
+                    sales.append(sale)
+        return sales
+
+    @functools.cached_property
+    def had_other_mixing_offer(self):
+        return any(offer.get("mix") and not self.is_running_offer(offer["terms"], day)
+                   for day in self.days for offer in self.timeline.offers_on(day))
+
+
+class Product:
+    """A product as it's sold on one day, and what each basket of it costs."""
+
+    def __init__(self, entry, catalog, day=0):
+        self.entry, self.catalog = entry, catalog
+        self.checkout, self.timeline = Checkout(catalog["checkout"]), Timeline(entry, catalog["offers"])
+        self.size, self.unit = size_of(entry["contents"])
+
+        running = self.timeline.terms_on(day)
+        assert len(running) <= 1, f"{entry['sku']} has no one price on {date_of(day)}"
+        self.shelf_price, self.offer = self.timeline.price_on(day), next(iter(running), None)
+        self.lookback = Lookback(self.timeline, self.offer, day, catalog["lookback_days"])
+
+    @property
+    def baskets(self):
+        return self.checkout.baskets
+
+    @property
+    def set_size(self):
+        return set_size(self.offer) if self.offer else 1
+
+    @property
+    def has_one_pack_offer(self):
+        return bool(self.offer) and self.set_size == 1
+
+    @functools.cached_property
+    def paid(self):
+        return {n: self.checkout.total(n, self.shelf_price, self.offer) for n in self.baskets}
+
+    @functools.cached_property
+    def unit_price(self):
+        return {n: self.paid[n] / n / self.size for n in self.baskets}
+
+    def lowest_in_lookback(self, total):
+        sales = self.lookback.sales()
+        return {n: min(total(n, *sale) for sale in sales) for n in self.baskets}
+
+    @functools.cached_property
+    def before(self):
+        return self.lowest_in_lookback(self.checkout.total)
+
+    @functools.cached_property
+    def exact_before(self):
+        return self.lowest_in_lookback(exact_total)
 
     @functools.cache
-    def later(self, ahead):
-        return Product(self.entry, self.catalog, ahead)
+    def on(self, day):
+        return Product(self.entry, self.catalog, day)
 
     def delivers(self, deal, n):
         saving = self.before[n] - self.paid[n]
@@ -312,7 +381,7 @@ class Product:
 
     def counts_twice(self, deal):
         """Whether the deal offers a cheaper or free pack, on top of a discount that one pack gets."""
-        return deal["type"] in ("second_item", "buy_pay") and self.paid[1] < self.rounded(self.shelf_price)
+        return deal["type"] in ("second_item", "buy_pay") and self.paid[1] < self.checkout.rounded(self.shelf_price)
 
     def centavos_a_set(self, packs):
         return min(100 * (self.before[n] - self.paid[n]) // (n // packs) for n in self.baskets if n % packs == 0)
@@ -332,8 +401,8 @@ class Mix:
             cost = sum(shelf[-terms["pay"]:])
         else:
             cost = cost_under(terms, len(packs), sum(shelf) / len(packs))
-        self.packs, self.paid = packs, packs[0].rounded(cost)
-        self.before = packs[0].rounded(sum(product.exact_before[n] for product, n in Counter(packs).items()))
+        self.packs, self.paid = packs, packs[0].checkout.rounded(cost)
+        self.before = packs[0].checkout.rounded(sum(product.exact_before[n] for product, n in Counter(packs).items()))
         self.contents = " + ".join(f"{n} × {product.entry['sku']}" for product, n in Counter(packs).items())
 
     def delivers(self, deal):
@@ -352,7 +421,7 @@ class Range:
 
     def __init__(self, members):
         self.members, self.terms, self.packs = members, members[0].offer, members[0].set_size
-        self.had_other_offer = any(member.had_other_mixing_offer for member in members)
+        self.had_other_offer = any(member.lookback.had_other_mixing_offer for member in members)
         sets = itertools.combinations_with_replacement(members, self.packs)
         self.mixes = [Mix(packs) for packs in sets if len(set(packs)) > 1]
 
@@ -414,7 +483,7 @@ def fresh_price(deal, members):
         return None
     dearest = max(member.paid[n] / n * deal["packs"] for member in members for n in member.qualifying(deal))
     lowest = F(max(math.ceil(100 * dearest), 1), 100)
-    return deal | {"price": lowest} if pesos(deal["price"]) - lowest >= members[0].step else None
+    return deal | {"price": lowest} if pesos(deal["price"]) - lowest >= members[0].checkout.step else None
 
 
 def check_finding(finding, deal, members, read, needs_full_price):
@@ -458,7 +527,7 @@ def mixed_verdict(deal, mixable):
         return None, OTHER_OFFER
     best = mixable.strongest(deal["type"])
     if mixable.keeps(deal):
-        is_stale = deal["type"] == "price" and deal["price"] - best["price"] >= mixable.members[0].step
+        is_stale = deal["type"] == "price" and deal["price"] - best["price"] >= mixable.members[0].checkout.step
         return (best, STALE) if is_stale else (deal, None)
     short_mixes = [basket_text(mix.contents, mix.paid, mix.before) for mix in mixable.mixes if not mix.delivers(deal)]
     return best, (short_baskets(deal, mixable.members) + short_mixes)[0]
@@ -520,24 +589,21 @@ def valid_until_line(report):
 
 def days_promised(report, members):
     """The last day that a label or a banner promises, and each earlier one on which the catalog has news of
-    these products, in days ahead. With no "Vigencia", it promises them all."""
-    def ahead(text):
-        return (date.fromisoformat(text) - TODAY).days
-
+    these products. With no "Vigencia", it promises them all."""
     offers = [o for member in members for o in member.catalog["offers"] if member.entry["sku"] in o["skus"]]
-    days = {ahead(part["from"]) for part in offers + [p for member in members for p in member.entry["prices"]]}
-    days |= {ahead(o["until"]) + 1 for o in offers if o["until"]}
-    last = ahead(report["valid_until"]) if "valid_until" in report else max(days)
+    days = {day_of(part["from"]) for part in offers + [p for member in members for p in member.entry["prices"]]}
+    days |= {day_of(o["until"]) + 1 for o in offers if o["until"]}
+    last = day_of(report["valid_until"]) if "valid_until" in report else max(days)
     return sorted(day for day in days | {last} if 0 < day <= last)
 
 
 def check_label_lasts(report, product, deals, comparisons):
     """A customer who comes later finds every total, deal and comparison true."""
-    for ahead in days_promised(report, [product] + [other for other, _ in comparisons]):
-        later = product.later(ahead)
-        assert (later.paid, later.before) == (product.paid, product.before), (ahead, report)
-        assert all(later.keeps(deal) for deal in deals), (ahead, report)
-        assert all(later.undercuts(other.later(ahead), percent) for other, percent in comparisons), (ahead, report)
+    for day in days_promised(report, [product] + [other for other, _ in comparisons]):
+        later = product.on(day)
+        assert (later.paid, later.before) == (product.paid, product.before), (day, report)
+        assert all(later.keeps(deal) for deal in deals), (day, report)
+        assert all(later.undercuts(other.on(day), percent) for other, percent in comparisons), (day, report)
 
 
 def printed_deals(report):
@@ -549,21 +615,20 @@ def printed_deals(report):
 
 def check_banner_lasts(report, group, members):
     """The same goes for a group's headlines and printed claims, mixed or not."""
-    for ahead in days_promised(report, members):
-        later = [member.later(ahead) for member in members]
+    for day in days_promised(report, members):
+        later = [member.on(day) for member in members]
         for deal, is_mixed in printed_deals(report):
             if is_mixed:
-                assert can_mix(members[0].catalog["offers"], group["skus"], -ahead), (ahead, report)
-                assert Range(later).keeps(deal), (ahead, report)
+                assert can_mix(members[0].catalog["offers"], group["skus"], day), (day, report)
+                assert Range(later).keeps(deal), (day, report)
             else:
-                assert all(member.keeps(deal) for member in later), (ahead, report)
+                assert all(member.keeps(deal) for member in later), (day, report)
 
 
 def check_label(report, product, products, decimals, basis):
     """Returns the true and the printed unit price of each of the label's baskets."""
-    assert (report["name"], report["short_history"]) == (product.entry["name"], product.has_short_history)
-    clash_on = next((days_ago(-ahead) for ahead in range(1, HORIZON)
-                     if len(offers_on(product.catalog["offers"], report["sku"], -ahead)) > 1), None)
+    assert (report["name"], report["short_history"]) == (product.entry["name"], product.lookback.has_short_history)
+    clash_on = product.timeline.first_clash()
     assert report.get("clash_on") == clash_on, f"no warning of {clash_on} on {report['sku']}"
     assert not clash_on or list(report).index("clash_on") == list(report).index("short_history") + 1
     size_of_basis, unit = BASES[basis]
@@ -606,7 +671,7 @@ def check_label(report, product, products, decimals, basis):
         check_pack_finding(finding, other["percent"] or 0, product, products[other["sku"]], products, basis)
     compared = [products[other["sku"]] for finding, other in zip(report["findings"][len(claims):], product.entry["better_value_than"])
                 if "printed" in finding]
-    assert report.get("valid_until") == (earliest(each.last_day for each in [product] + compared) if deals else None), report
+    assert report.get("valid_until") == (earliest(each.timeline.unchanged_until for each in [product] + compared) if deals else None), report
     assert all(finding["printed"] in report["label"] for finding in report["findings"] if "printed" in finding)
     return unit_prices
 
@@ -667,7 +732,7 @@ def check_group(report, group, members):
     assert report["without_saving"] == [member.entry["sku"] for member in members
                                         if not deal and all(member.paid[n] >= member.before[n] for n in member.baskets)]
     mixes_on = functools.partial(can_mix, members[0].catalog["offers"], group["skus"])
-    last_days = [member.last_day for member in members] + [day_before(lambda day: mixes_on(0) and not mixes_on(day))]
+    last_days = [member.timeline.unchanged_until for member in members] + [last_date_before(lambda day: mixes_on(0) and not mixes_on(day))]
     assert report.get("valid_until") == (earliest(last_days) if deal else None), report
     return deal["type"] if deal else "no headline"
 
@@ -748,13 +813,13 @@ def check(catalog):
     assert (report["date"], report["advertised_claims"]) == (catalog["date"], len(outcomes))
     assert report["false_claims"] == len(outcomes) - outcomes.count("holds")
     assert exit_code == (report["false_claims"] > 0)
-    renewals = ["made endless" if not product.last_day
-                else "extended" if product.last_day > (product.running["until"] or "9999") else "cut short"
-                for product in products.values() if product.running and product.last_day != product.running["until"]]
+    ends = [(product.timeline.unchanged_until, running_offer(catalog["offers"], sku)["until"]) for sku, product in products.items() if product.offer]
+    renewals = ["made endless" if not last else "extended" if last > (until or "9999") else "cut short"
+                for last, until in ends if last != until]
     dated = ["dated group" for group in report["groups"] if "valid_until" in group]
     dated += ["stops mixing" for part, group in zip(report["groups"], catalog["groups"])
-              if part.get("valid_until") not in (None, earliest(products[sku].last_day for sku in group["skus"]))]
-    dated += ["smaller pack changes" for label in labels if label.get("valid_until") not in (None, products[label["sku"]].last_day)]
+              if part.get("valid_until") not in (None, earliest(products[sku].timeline.unchanged_until for sku in group["skus"]))]
+    dated += ["smaller pack changes" for label in labels if label.get("valid_until") not in (None, products[label["sku"]].timeline.unchanged_until)]
     dated += ["clash" for label in labels if "clash_on" in label]
     return outcomes + headlines + renewals + dated + [finding.get("reason") for finding in findings]
 
