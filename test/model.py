@@ -477,6 +477,24 @@ def read_mixed(text, group_name):
     return deal
 
 
+def read_label(report, basis):
+    """Returns a label's prices and deals as the JSON gives them, and the name and percentage in each comparison."""
+    prices, deals, comparisons = [], [], []
+    lines = list(report["label"])
+    if "valid_until" in report:
+        last_line = lines.pop()
+        assert last_line == valid_until_line(report), last_line
+    for line in lines:
+        if m := re.fullmatch(rf"(?:(\d+) por )?\$(\S+)(?: \(antes \$(\S+)\))? · \$([\d,]+\.\d+) por {basis}", line):
+            prices.append({"packs": int(m[1] or 1), "total": pesos(m[2]), "unit_price": m[4].replace(",", "")}
+                          | ({"before": pesos(m[3])} if m[3] else {}))
+        elif m := re.fullmatch(rf"Cuesta (?:(\d+)% )?menos por {basis} que (.+)", line):
+            comparisons.append((m[2], int(m[1] or 0)))
+        else:
+            deals.append(read_deal(line))
+    return prices, deals, comparisons
+
+
 def fresh_price(deal, members):
     """The lowest price that holds for the deal's packs, if the deal names one that's stale."""
     if deal["type"] != "price" or not all(member.keeps(deal) for member in members):
@@ -534,7 +552,6 @@ def mixed_verdict(deal, mixable):
 
 
 def check_mixing(report, group, members):
-    """Returns the kind of the group's mixed headline, or why it has none."""
     mixable = Range(members) if can_mix(members[0].catalog["offers"], group["skus"], 0) else None
     for finding, deal in zip(report["findings"][len(group["claims"]):], group.get("mixed_claims", []), strict=True):
         deal = {key: pesos(value) if key in ("amount", "price") else value for key, value in deal.items()}
@@ -547,13 +564,13 @@ def check_mixing(report, group, members):
     said = {key: value for key, value in report.items() if "mixed" in key}
     if not mixable:
         assert not said, said
-        return None
-    if deal := not mixable.had_other_offer and mixable.headline():
+    elif mixable.had_other_offer:
+        assert said == {"no_mixed_headline": OTHER_OFFER}, said
+    elif deal := mixable.headline():
         assert said == {"mixed_headline": said["mixed_headline"], "mixed_deal": deal}, (said, deal)
         assert read_mixed(said["mixed_headline"], group["name"]) == deal, said
-        return f"mixed {deal['type']}" if deal["type"] == mixable.terms["type"] else f"{deal['type']} instead"
-    assert said == {"no_mixed_headline": OTHER_OFFER if mixable.had_other_offer else NO_MIXED_SAVING}, said
-    return said["no_mixed_headline"]
+    else:
+        assert said == {"no_mixed_headline": NO_MIXED_SAVING}, said
 
 
 def products_called(words, products):
@@ -625,65 +642,80 @@ def check_banner_lasts(report, group, members):
                 assert all(member.keeps(deal) for member in later), (day, report)
 
 
-def check_label(report, product, products, decimals, basis):
-    """Returns the true and the printed unit price of each of the label's baskets."""
-    assert (report["name"], report["short_history"]) == (product.entry["name"], product.lookback.has_short_history)
+def check_warnings(report, product):
+    assert report["short_history"] == product.lookback.has_short_history
     clash_on = product.timeline.first_clash()
     assert report.get("clash_on") == clash_on, f"no warning of {clash_on} on {report['sku']}"
     assert not clash_on or list(report).index("clash_on") == list(report).index("short_history") + 1
-    size_of_basis, unit = BASES[basis]
-    assert unit == product.unit
-    unit_prices, prices, deals, comparisons = [], [], [], []
-    lines = list(report["label"])
-    if "valid_until" in report:
-        last_line = lines.pop()
-        assert last_line == valid_until_line(report), last_line
-    for line in lines:
-        if m := re.fullmatch(rf"(?:(\d+) por )?\$(\S+)(?: \(antes \$(\S+)\))? · \$(\S+) por {basis}", line):
-            n = int(m[1] or 1)
-            assert pesos(m[2]) == product.paid[n], line
-            assert (m[3] and pesos(m[3])) == (product.before[n] if product.before[n] > product.paid[n] else None), line
-            assert len(m[4].split(".")[1]) == decimals, line
-            true_price = product.unit_price[n] * size_of_basis
-            assert 0 <= pesos(m[4]) - true_price < F(1, 10**decimals), line
-            unit_prices.append((true_price, pesos(m[4])))
-            prices.append({"packs": n, "total": pesos(m[2]), "unit_price": m[4].replace(",", "")}
-                          | ({"before": pesos(m[3])} if m[3] else {}))
-        elif m := re.fullmatch(rf"Cuesta (?:(\d+)% )?menos por {basis} que (.+)", line):
-            meant = products_called(m[2], products)
-            assert meant and all(product.undercuts(other, int(m[1] or 0)) for other in meant), line
-            comparisons += [(other, int(m[1] or 0)) for other in meant]
-        else:
-            deals.append(read_deal(line))
-            assert product.keeps(deals[-1]) and not fresh_price(deals[-1], [product]), line
-            assert not product.counts_twice(deals[-1]), report["label"]
-    assert [price["packs"] for price in prices] == sorted({1, product.set_size})
-    assert (report["prices"], report["claims"]) == (prices, deals), "the figures differ from the text"
-    if deals:
-        check_label_lasts(report, product, deals, comparisons)
 
-    claims = product.entry["claims"]
-    for finding, deal in zip(report["findings"][:len(claims)], claims, strict=True):
+
+def check_prices(prices, product):
+    assert [price["packs"] for price in prices] == sorted({1, product.set_size})
+    for price in prices:
+        paid, before = product.paid[price["packs"]], product.before[price["packs"]]
+        assert (price["total"], price.get("before")) == (paid, before if before > paid else None), price
+
+
+def check_label_deals(findings, deals, product):
+    for deal in deals:
+        assert product.keeps(deal) and not fresh_price(deal, [product]) and not product.counts_twice(deal), deal
+    for finding, deal in zip(findings, product.entry["claims"], strict=True):
         check_finding(finding, deal, [product], read_deal, set_size(deal) > 1 and deal["type"] != "price")
-    if not any("printed" in finding for finding in report["findings"][:len(claims)]):
+    if not any("printed" in finding for finding in findings):
         assert (deals or [None]) == [strongest([product], 1 if product.has_one_pack_offer else None)], deals
-    for finding, other in zip(report["findings"][len(claims):], product.entry["better_value_than"], strict=True):
+
+
+def check_comparisons(findings, comparisons, product, products, basis):
+    for words, percent in comparisons:
+        meant = products_called(words, products)
+        assert meant and all(product.undercuts(other, percent) for other in meant), words
+    for finding, other in zip(findings, product.entry["better_value_than"], strict=True):
         check_pack_finding(finding, other["percent"] or 0, product, products[other["sku"]], products, basis)
-    compared = [products[other["sku"]] for finding, other in zip(report["findings"][len(claims):], product.entry["better_value_than"])
+
+
+def label_valid_until(pack_findings, product, products):
+    compared = [products[other["sku"]] for finding, other in zip(pack_findings, product.entry["better_value_than"])
                 if "printed" in finding]
-    assert report.get("valid_until") == (earliest(each.timeline.unchanged_until for each in [product] + compared) if deals else None), report
+    return earliest(each.timeline.unchanged_until for each in [product] + compared)
+
+
+def check_label(report, product, products, basis):
+    prices, deals, comparisons = read_label(report, basis)
+    assert report["name"] == product.entry["name"]
+    assert (report["prices"], report["claims"]) == (prices, deals), "the figures differ from the text"
     assert all(finding["printed"] in report["label"] for finding in report["findings"] if "printed" in finding)
-    return unit_prices
+
+    advertised = len(product.entry["claims"])
+    deal_findings, pack_findings = report["findings"][:advertised], report["findings"][advertised:]
+    check_warnings(report, product)
+    check_prices(prices, product)
+    check_label_deals(deal_findings, deals, product)
+    check_comparisons(pack_findings, comparisons, product, products, basis)
+    assert report.get("valid_until") == (label_valid_until(pack_findings, product, products) if deals else None), report
+    if deals:
+        compared = [(other, percent) for words, percent in comparisons for other in products_called(words, products)]
+        check_label_lasts(report, product, deals, compared)
+
+
+def check_unit_prices(report, members):
+    """Each is rounded up, they keep their true order, and fewer decimals wouldn't."""
+    decimals, (size_of_basis, unit) = report["decimals"], BASES[report["basis"]]
+    assert all(member.unit == unit for member in members)
+    pairs = [(member.unit_price[price["packs"]] * size_of_basis, price["unit_price"])
+             for label, member in zip(report["products"], members) for price in label["prices"]]
+    for true_price, printed in pairs:
+        assert len(printed.split(".")[1]) == decimals and 0 <= pesos(printed) - true_price < F(1, 10**decimals), printed
+    assert all((a < b) == (pesos(printed_a) < pesos(printed_b)) for a, printed_a in pairs for b, printed_b in pairs)
+    true_prices = {price for price, _ in pairs}
+    assert decimals == 2 or len({math.ceil(price * 10 ** (decimals - 1)) for price in true_prices}) < len(true_prices)
 
 
 def check_category(report, members, products):
-    decimals, labels = report["decimals"], report["products"]
     assert report["name"] == members[0].entry["category"]
-    assert [label["sku"] for label in labels] == [member.entry["sku"] for member in members]
-    pairs = [pair for label, member in zip(labels, members) for pair in check_label(label, member, products, decimals, report["basis"])]
-    assert all((a < b) == (printed_a < printed_b) for a, printed_a in pairs for b, printed_b in pairs)
-    true_prices = {price for price, _ in pairs}
-    assert decimals == 2 or len({math.ceil(price * 10 ** (decimals - 1)) for price in true_prices}) < len(true_prices)
+    assert [label["sku"] for label in report["products"]] == [member.entry["sku"] for member in members]
+    for label, member in zip(report["products"], members):
+        check_label(label, member, products, report["basis"])
+    check_unit_prices(report, members)
 
 
 def share_promised(deal):
@@ -734,7 +766,6 @@ def check_group(report, group, members):
     mixes_on = functools.partial(can_mix, members[0].catalog["offers"], group["skus"])
     last_days = [member.timeline.unchanged_until for member in members] + [last_date_before(lambda day: mixes_on(0) and not mixes_on(day))]
     assert report.get("valid_until") == (earliest(last_days) if deal else None), report
-    return deal["type"] if deal else "no headline"
 
 
 def text_of(report):
@@ -790,11 +821,27 @@ def check_notice(catalog, labels):
         assert not str(TODAY) < day < (first or "9999") or not refusal_on(day), f"it's refused on {day} without notice"
 
 
-def check(catalog):
+def labels_in(report):
+    return [label for category in report["categories"] for label in category["products"]]
+
+
+def findings_in(report):
+    return [finding for part in labels_in(report) + report["groups"] for finding in part["findings"]]
+
+
+def check_tally(report, exit_code):
+    outcomes = [finding["outcome"] for finding in findings_in(report)]
+    assert report["advertised_claims"] == len(outcomes)
+    assert report["false_claims"] == len(outcomes) - outcomes.count("holds")
+    assert exit_code == (report["false_claims"] > 0)
+
+
+def checked_report(catalog, products):
+    """Runs the program, checks all that it says, and returns its JSON report."""
     exit_code, output = run_program(catalog, "--json")
     report = json.loads(output, parse_float=F)
     assert run_program(catalog) == (exit_code, text_of(report))
-    products = {entry["sku"]: Product(entry, catalog) for entry in catalog["products"]}
+    assert report["date"] == catalog["date"]
 
     categories = {}
     for product in products.values():
@@ -802,53 +849,92 @@ def check(catalog):
     for category_report, members in zip(report["categories"], categories.values(), strict=True):
         check_category(category_report, members, products)
 
-    headlines = [check_part(group_report, group, [products[sku] for sku in group["skus"]])
-                 for group_report, group in zip(report["groups"], catalog["groups"], strict=True)
-                 for check_part in (check_group, check_mixing)]
+    for group_report, group in zip(report["groups"], catalog["groups"], strict=True):
+        members = [products[sku] for sku in group["skus"]]
+        check_group(group_report, group, members)
+        check_mixing(group_report, group, members)
 
-    labels = [label for category in report["categories"] for label in category["products"]]
-    check_notice(catalog, labels)
-    findings = [finding for part in labels + report["groups"] for finding in part["findings"]]
-    outcomes = [finding["outcome"] for finding in findings]
-    assert (report["date"], report["advertised_claims"]) == (catalog["date"], len(outcomes))
-    assert report["false_claims"] == len(outcomes) - outcomes.count("holds")
-    assert exit_code == (report["false_claims"] > 0)
-    ends = [(product.timeline.unchanged_until, running_offer(catalog["offers"], sku)["until"]) for sku, product in products.items() if product.offer]
-    renewals = ["made endless" if not last else "extended" if last > (until or "9999") else "cut short"
-                for last, until in ends if last != until]
-    dated = ["dated group" for group in report["groups"] if "valid_until" in group]
-    dated += ["stops mixing" for part, group in zip(report["groups"], catalog["groups"])
-              if part.get("valid_until") not in (None, earliest(products[sku].timeline.unchanged_until for sku in group["skus"]))]
-    dated += ["smaller pack changes" for label in labels if label.get("valid_until") not in (None, products[label["sku"]].timeline.unchanged_until)]
-    dated += ["clash" for label in labels if "clash_on" in label]
-    return outcomes + headlines + renewals + dated + [finding.get("reason") for finding in findings]
+    check_notice(catalog, labels_in(report))
+    check_tally(report, exit_code)
+    return report
+
+
+class Coverage:
+    """Counts the cases that the catalogs reach, so that no check passes only for want of one."""
+
+    def __init__(self):
+        self.outcomes, self.reasons, self.last_days = Counter(), Counter(), Counter()
+        self.headlines, self.mixed_headlines = Counter(), Counter()
+
+    def add_finding(self, finding):
+        reason = finding.get("reason", "")
+        self.outcomes[finding["outcome"]] += 1
+        self.reasons["stale"] += reason == STALE
+        self.reasons["one pack"] += reason.endswith(ONE_PACK)
+        self.reasons["short mix"] += " + " in reason
+
+    def add_label(self, label, product):
+        last = product.timeline.unchanged_until
+        self.last_days["smaller pack changes"] += label.get("valid_until") not in (None, last)
+        self.last_days["clash"] += "clash_on" in label
+        offer = running_offer(product.catalog["offers"], label["sku"])
+        if offer and last != offer["until"]:
+            self.last_days["made endless" if not last else "extended" if last > (offer["until"] or "9999") else "cut short"] += 1
+
+    def add_banner(self, banner, members):
+        last = earliest(member.timeline.unchanged_until for member in members)
+        self.last_days["dated group"] += "valid_until" in banner
+        self.last_days["stops mixing"] += banner.get("valid_until") not in (None, last)
+        self.headlines[banner["deal"]["type"] if "deal" in banner else "no headline"] += 1
+        if deal := banner.get("mixed_deal"):
+            self.mixed_headlines[deal["type"] if deal["type"] == members[0].offer["type"] else f"{deal['type']} instead"] += 1
+        elif reason := banner.get("no_mixed_headline"):
+            self.mixed_headlines[reason] += 1
+
+    def add(self, report, catalog, products):
+        for finding in findings_in(report):
+            self.add_finding(finding)
+        for label in labels_in(report):
+            self.add_label(label, products[label["sku"]])
+        for banner, group in zip(report["groups"], catalog["groups"]):
+            self.add_banner(banner, [products[sku] for sku in group["skus"]])
 
 
 def check_seeds(make_catalog, count):
-    seen = []
+    coverage = Coverage()
     for seed in range(count):
         try:
-            seen += check(make_catalog(random.Random(seed)))
+            catalog = make_catalog(random.Random(seed))
+            products = {entry["sku"]: Product(entry, catalog) for entry in catalog["products"]}
+            coverage.add(checked_report(catalog, products), catalog, products)
         except Exception:
             print(f"seed {seed} of {make_catalog.__name__} failed")
             raise
-    return seen
+    return coverage
 
 
-seen = check_seeds(random_catalog, 500)
-counts = {outcome: seen.count(outcome) for outcome in ("holds", "corrected", "withdrawn")}
-assert min(counts.values()) > 1000, counts
-assert seen.count(STALE) > 200, seen.count(STALE)
-assert sum(reason.endswith(ONE_PACK) for reason in seen if reason) > 200
-headlines = {kind: seen.count(kind) for kind in ("percent_off", "amount_off", "second_item", "buy_pay", "no headline")}
-assert min(headlines.values()) > 20, headlines
-last_days = {kind: seen.count(kind) for kind in ("extended", "made endless", "cut short", "dated group", "smaller pack changes", "clash")}
-assert min(last_days.values()) > 50, last_days
-print(counts, headlines, last_days)
+def check_reached(counter, cases, more_than):
+    counts = {case: counter[case] for case in cases}
+    assert min(counts.values()) > more_than, counts
+    print(counts)
 
-seen = check_seeds(mixing_catalog, 300)
-kinds = [f"mixed {kind}" for kind in ("percent_off", "amount_off", "second_item", "buy_pay", "price")]
-mixed = {kind: seen.count(kind) for kind in kinds + ["percent_off instead", "amount_off instead", OTHER_OFFER, NO_MIXED_SAVING, "stops mixing"]}
-mixed["short mixes"] = sum(" + " in reason for reason in seen if reason)
-assert min(mixed.values()) > 5, mixed
-print(mixed)
+
+def main():
+    kinds = ["percent_off", "amount_off", "second_item", "buy_pay"]
+
+    plain = check_seeds(random_catalog, 500)
+    check_reached(plain.outcomes, ["holds", "corrected", "withdrawn"], more_than=1000)
+    check_reached(plain.reasons, ["stale", "one pack"], more_than=200)
+    check_reached(plain.headlines, kinds + ["no headline"], more_than=20)
+    check_reached(plain.last_days, ["extended", "made endless", "cut short", "dated group", "smaller pack changes", "clash"],
+                  more_than=50)
+
+    mixing = check_seeds(mixing_catalog, 300)
+    check_reached(mixing.mixed_headlines, kinds + ["price", "percent_off instead", "amount_off instead", OTHER_OFFER, NO_MIXED_SAVING],
+                  more_than=5)
+    check_reached(mixing.reasons, ["short mix"], more_than=5)
+    check_reached(mixing.last_days, ["stops mixing"], more_than=5)
+
+
+if __name__ == "__main__":
+    main()
