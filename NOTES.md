@@ -19,30 +19,22 @@
     total, deal and comparison above it stays true through that day, as far as the catalog knows.
 
 ## Other rules
-- The checkout works out a basket exactly, with IVA already in the prices, and rounds the total once.
 - A lower shelf price isn't an offer. To advertise a markdown, keep the usual price in the history
   and add an offer with `price` terms.
-- A claim has to hold for every whole multiple of the packs that it names, up to `max_packs`, since
-  each rounds differently. A larger basket may fall short.
 - Except in a mixed deal, a basket holds one product, and a second item is a second pack of it. "10%
   de descuento en cada producto" is true of each product bought alone, and a mixed basket may fall
   short by a rounding.
 - Half a centavo makes a claim false, so 15% off $89.90, which rounds up to $76.42, is printed as
   14%. If totals round to 50 centavos, a real 2x1 at $49.75 is withdrawn, since $50.00 is more than
   half of $99.50.
-- A basket's "before" total is the lowest rounded total of those same packs on any day from
-  `lookback_days` before its offer began up to the labels' date: at that day's shelf price, or with
-  another offer that ran that day. Each offer is tried alone, on that day's shelf price, and a day
-  with no shelf price doesn't count. A product with no offer running is measured against today.
-- Offers on a product with the same type and figures, and no day's gap between them, are one offer
-  renewed, whether or not they mix. It began on the earliest one's first day, and keeps its "antes"
-  however long it has run. It only counts against itself if the product had no price before it
-  began, so nothing is saved.
+- In the lookback, each earlier offer is tried alone, on that day's shelf price, and a day with no
+  shelf price doesn't count. A product with no offer running is measured against today.
+- A renewal has the same type and figures as the offer before it, whether or not either mixes. The
+  offer keeps its "antes" however long it has run.
+- An offer counts against itself if the product had no price before it began, so nothing is saved.
 - Ended offers may overlap.
 - Every deal has to save something, even one that only names a price.
-- An advertised price, for a product or a group, is stale if it's a whole `round_to` step or more
-  above the lowest price that holds for the same packs. It's corrected to that, and counts as false.
-  A free product's becomes "A solo $0.01", the lowest price that a deal can name.
+- A free product's stale price becomes "A solo $0.01", the lowest price that a deal can name.
 - A label prices one pack, and one set if the offer needs several. Those totals, their "before"
   totals and their unit prices are for just those baskets, as the checkout rounds them.
 - Unit prices are per 100 g, 100 ml, metre, piece or dose. A category shares one number of decimals.
@@ -56,9 +48,10 @@
 - A headline asks for no more packs than it takes to complete a set of every offer in the group and
   still save something after rounding, and a tie goes to the fewest. It says "3x2" or "2.ª pieza"
   only if every offer is of that kind and no percentage says more.
-- When the program chooses the deal, a saving of under 1% is given in pesos. A corrected claim keeps
-  its kind, so it may still say "2.ª pieza con 1% de descuento".
-- A history that starts inside the lookback is used as far as it goes.
+- A group with no headline names just the products that save nothing on any basket.
+- When the program chooses the deal, a saving of under 1% is given in pesos, for the fewest packs
+  that get it. A corrected claim may still say "2.ª pieza con 1% de descuento".
+- A history that starts inside the lookback is used as far as it goes, with a warning.
 - Two offers on one product clash even if they have the same terms. A product is warned of a coming
   clash whether or not it's on offer today.
 - No warning changes the count of false claims or the exit code.
@@ -68,7 +61,7 @@
 - In JSON, `clash_on` comes directly after `short_history`, and `valid_until` is the last field.
 - Names are matched by their words, whatever their case, spacing and invisible marks. The letters
   á, é, í, ó, ú and ü match the plain vowel, whether typed as one character or two, but ñ isn't n.
-  A category prints as its first product spells it. SKUs are matched exactly.
+  A category prints as its first product spells it.
 - A catalog is refused whole, at its first mistake. Mistakes are looked for in this order:
   1. a field that can't be read, or a mixed claim or mixing offer of one pack, running or not;
   2. an offer's SKU that only reads like a product's, where the error also names the first such
@@ -89,11 +82,9 @@
   one pack", with the first such SKU in the group's order, and it comes before any other.
 
 ### Mixing
-- A mix is one set of a mixing offer, with at least two different products. The checkout takes a
-  second item's discount, or the free packs, from the lowest shelf prices. Other terms apply to the
-  set's sum, never going below zero. It rounds once.
-- A mix's "before" total takes, for each product, the lowest that its packs cost in that product's
-  own lookback, before rounding. Their sum is rounded once.
+- On a mix, the checkout takes a second item's discount, or the free packs, from the lowest shelf
+  prices. Other terms apply to the set's sum, never going below zero.
+- A mix's total and its "antes" are each rounded once, and not for each product.
 - A group can mix if it has two or more different products, all in one running mixing offer. Two
   offers with the same terms don't mix with each other.
 - A mixed deal is true if it's true of each product alone, and every mix delivers it. On a mix, "2.ª

@@ -1,57 +1,136 @@
 # Honest Discount Labels
 
-Tests a pharmacy's advertised savings against what its checkout charges, and prints corrected labels,
-unit prices and the strongest true headline for each group. Labels are in Spanish, and the findings
-for the digital team are in English.
+This command checks the savings that a Mexican pharmacy advertises against what its checkout really
+charges. The pharmacy's digital team gives it a catalog of products, prices, offers and advertised
+claims. It prints a corrected label with a unit price for each product, and the strongest true
+headline for each group of products. What customers read is in Spanish, and what the team reads is
+in English.
 
-    stet build
-    tmp/main examples/enero.json          # a report to read
-    tmp/main --json examples/enero.json   # the same for the website
-    tmp/main - < examples/enero.json
+## Running it
 
-It exits with 0 if every advertised claim is true, 1 if any is false (as in this example), and 2 if
-the input is wrong or the output can't be written. A mixed claim that can't be tested counts as
-false. In the report, customers see the lines after `|`:
+Build it with `stet build`, and then give it a catalog in JSON:
 
-    SH-1000  Shampoo Herbal 1 l
-      | $171.75 (antes $199.00) · $17.18 por 100 ml
-      | 13% de descuento
-      | Vigencia hasta el 31/01/2027
-      corrected: "25% de descuento" becomes "13% de descuento"
-        1 × SH-1000 costs $171.75 against $199.00 before, which saves $27.25 (13.69%)
-      withdrawn: "Cuesta menos por 100 ml que Shampoo Herbal 400 ml"
-        1 × SH-1000 for $171.75 is no cheaper per unit than 4 × SH-400 for $269.97
+```sh
+tmp/main - <<'END'
+{
+  "date": "2027-01-07",
+  "products": [
+    {"sku": "SH-400", "name": "Shampoo chico", "category": "Shampoo",
+     "contents": {"amount": 400, "unit": "ml"},
+     "prices": [{"from": "2026-06-01", "price": 100}],
+     "claims": [{"type": "percent_off", "percent": 25}]},
+    {"sku": "SH-1000", "name": "Shampoo grande", "category": "Shampoo",
+     "contents": {"amount": 1, "unit": "l"},
+     "prices": [{"from": "2026-06-01", "price": 200}, {"from": "2026-12-26", "price": 240}],
+     "claims": [{"type": "percent_off", "percent": 25}]}
+  ],
+  "offers": [
+    {"skus": ["SH-400", "SH-1000"], "from": "2027-01-02", "until": "2027-01-31",
+     "terms": {"type": "percent_off", "percent": 25}}
+  ],
+  "groups": [{"name": "Cabello", "skus": ["SH-400", "SH-1000"]}]
+}
+END
+```
 
-A label with a deal gives the last day before its product changes, by a new shelf price or by an
-offer that ends, begins or overlaps another. It stops sooner if a pack that it's compared with
-changes. A group with a headline gives the last day before any of its products changes, or it stops
-mixing. If the catalog has no such change, there's no line. In JSON, that day is also `valid_until`.
+It prints this report, in which customers see the lines after `|`:
+
+```text
+Labels for 2027-01-07
+
+== Shampoo ==
+
+SH-400  Shampoo chico
+  | $75.00 (antes $100.00) · $18.75 por 100 ml
+  | 25% de descuento
+  | Vigencia hasta el 31/01/2027
+  holds: "25% de descuento"
+
+SH-1000  Shampoo grande
+  | $180.00 (antes $200.00) · $18.00 por 100 ml
+  | 10% de descuento
+  | Vigencia hasta el 31/01/2027
+  corrected: "25% de descuento" becomes "10% de descuento"
+    1 × SH-1000 costs $180.00 against $200.00 before, which saves $20.00 (10.00%)
+
+== Headlines ==
+
+Cabello
+  | Cabello: 10% de descuento en cada producto
+  | Vigencia hasta el 31/01/2027
+
+False claims: 1 of 2
+```
+
+Both shampoos are 25% off at the checkout, but the big one went up from $200 to $240 a week before
+the offer began. A customer really saves 10% on it, so its claim is corrected, and 10% is all that
+the group's headline can promise. A false claim is withdrawn if nothing like it is true.
+
+The `-` stands for standard input. You can name a file instead, and `--json` prints the same report
+for the website:
+
+    tmp/main examples/enero.json
+    tmp/main --json examples/enero.json
+
+The command exits with 0 if every advertised claim is true, and with 1 if any is false, as it is
+above. It exits with 2 if it refuses the catalog or can't write the report.
+
+## Reading a label
+
+**"Antes" means "before", and every saving is measured against it.** It's the lowest total that the
+same packs cost during the *lookback*, at that day's shelf price or under another offer. The
+lookback runs up to the catalog's date, and by default opens 30 days before the current offer began.
+Renewing an offer on the same terms, with no gap, doesn't change when it began.
+
+A *deal* is a promise such as "25% de descuento", "2.ª pieza a mitad de precio" (the second pack at
+half price) or "3x2" (three for the price of two). An *offer* is a deal that the checkout applies,
+and a *claim* is one that's advertised. A *set* is the packs that a deal needs, such as three for a
+3x2, and a *basket* is the packs that a customer buys at once. A claim is true only if every whole
+number of its sets delivers it, after the checkout has rounded the total.
+
+An advertised price can also be *stale*, which means that it's a whole rounding step or more above
+the lowest price that holds for those packs. "A solo $150.00" is stale if the checkout charges $80.
+It's corrected to the lower price, and counts as false.
+
+**"Vigencia" gives the last day of a label that has a deal.** That's the day before its product
+changes, by a new shelf price or by an offer that ends, begins or overlaps another. A renewal that
+starts the day after an offer ends isn't a change. The label stops sooner if it prints a comparison
+with a smaller pack, and that pack changes. A group with a headline gives the last day before any of
+its products changes. If the catalog has no such change, there's no line. In JSON, the day is also
+`valid_until`.
+
+### Mixing products
+
+An offer may let customers make up a set from different products, such as two shampoos and a rinse
+in a 3x2. Such a set is a *mix*. If one offer mixes all of a group's products, the program tests every
+mix of them, and gives the group a second, mixed headline if one holds:
+
+    Cabello
+      | Cabello: 3x2, en piezas del mismo producto
+      | Cabello: 3x2 al combinar 3 piezas; se descuenta lo de menor precio
+
+A mixed deal is for one set, so mixed baskets of several sets aren't offered or tested. A mixed claim
+that can't be tested counts as false. The group's "Vigencia" also ends when it stops mixing. In JSON,
+such a group has `mixed_headline` and `mixed_deal`, or else `no_mixed_headline` with the reason.
+
+### Offers for one pack
+
+A product whose offer is for one pack, such as 25% off, already shows that discount in its price. A
+deal for several packs would read as a further saving. So its label has no such deal, other than a
+price, and its groups have no "2.ª pieza" or "3x2". Those claims are withdrawn, and count as false.
+
+### Two offers at once
 
 On a day when two offers run on one product, the whole catalog is refused. Until then, that product
 ends with a warning of the first such day, which is `clash_on` in JSON:
 
     warning: two offers will be running on it on 2027-01-11
 
-A product whose offer is for one pack already shows that discount in its price. So its label has no
-deal for several packs, other than a price, and its groups have no "2.ª pieza" or "3x2". Such claims
-are withdrawn, and count as false.
-
-If one offer lets customers mix a group's products, the group also gets a mixed headline:
-
-    Cabello
-      | Cabello: 3x2, en piezas del mismo producto
-      | Cabello: 3x2 al combinar 3 piezas; se descuenta lo de menor precio
-
-A mixed deal is for one set. **Mixed baskets of several sets aren't offered or tested.** In JSON,
-such a group has `mixed_headline` and `mixed_deal`, or else `no_mixed_headline` with the reason.
-
-NOTES.md says what it assumes about the checkout, and what a saving is measured against.
-
 ## The catalog
 
-One JSON object, as in [examples/enero.json](examples/enero.json). A field with `?` is optional, and
-an unknown field is an error. Amounts are pesos with IVA, from 0.01 to 10,000,000. Percentages are
-whole numbers.
+A catalog is one JSON object, as in [examples/enero.json](examples/enero.json). A field with `?` is
+optional, and an unknown field is an error. Amounts are pesos with tax (IVA) included, from 0.01 to
+10,000,000. Percentages are whole numbers.
 
 | Field | What it holds |
 |-|-|
@@ -95,114 +174,55 @@ or a mixed claim needs at least 2.
 
 ## What's proved
 
-The proofs start from a catalog that's been decoded and accepted. They cover the figures that are
-worked out from it, and the exit code. Turning those figures into printed lines is only tested, apart
-from the wording under "The website's figures".
+`stet prove` proves these rules for every catalog that the program accepts. They're about the figures
+that it works out. Reading the catalog and putting those figures into words are only tested. Unless
+a rule says otherwise, it's about the catalog's date, and baskets of one product up to `max_packs`.
 
-Except under "Last days", figures are proved for the catalog's date. Except under "Mixing", a basket
-holds one product, and at most `max_packs` of it.
-
-**Nothing is left out**
-- Every product gets a label, in the one category with its name, and every group has just the
-  products that it names. Each advertised claim is judged. The exit code is 0 only if all are true,
-  and is 2 if the catalog is refused or the report can't be written.
-- A label prices one pack, and one set if its offer needs several. It has just the deals that
-  survived, or else the strongest true one, which is for one pack if its offer is.
-- No offer in an accepted catalog has an unknown SKU that matches a product's as names do.
-
-**Totals**
-- A product has the shelf price, and the offer if any, that are in force on the catalog's date.
-- A basket costs the shelf price of its packs, less what its kind of offer takes off each complete
-  set. That's rounded once, to the checkout's step and in its direction. No offer but a fixed price
-  can make a basket dearer.
-- With an offer running, a "before" total is the lowest that the same packs cost on any day of the
-  lookback, at that day's shelf price or under another offer. The lookback runs from `lookback_days`
-  before the offer began up to the catalog's date. Renewing an offer doesn't change when it began.
-- If a product had no price before its offer began, its total with that offer counts as a "before"
-  total too, so nothing is saved.
-
-**Claims, other than mixed ones**
-- Every deal on a label is delivered by the rounded total of any whole number of its sets, such as 3,
-  6 or 9 packs for a 3x2. So are a group's headline and printed claims, for every product in it.
-- No label or group prints a stale price, which is a whole `round_to` step or more above the lowest
-  that holds for its packs. It counts as false, and is corrected to that price, at least $0.01.
-- No label or group says "2.ª pieza" or "3x2" of a product if one pack of it costs less than its
-  rounded shelf price.
-- If a product's offer is for one pack, its label's claims for several packs, other than prices, are
-  withdrawn and count as false. So are its groups' "2.ª pieza" and "3x2" claims. A deal that the
-  program chooses for that label is for one pack, and no true one of its kind, nor any true
-  percentage off one pack, promises more. There's none only if no percentage or amount off one pack
-  is true.
-- Any other claim is called false only if it is. A true one is kept, and a false one is weakened no
-  more than it has to be, keeping its kind and its number of packs. Failing that, it's withdrawn.
-- A bigger pack's printed claim holds for any basket of it against any basket of the smaller pack,
-  offers included. What either pack would cost in a mix isn't compared.
-
-**Unit prices**
-- A pack's contents are converted exactly to the basis of its category.
-- Within a category, printed unit prices compare just as the true ones do, ties included. Each is
-  its basket's true unit price rounded up, and fewer decimals (down to two) wouldn't keep the order.
-
-**Headlines, other than mixed ones**
-- If any deal is true of every product, there's a headline. If there's none, the products that are
-  named are just those that save nothing on any basket.
-- A headline has a limit on packs. It asks for no more than the checkout sells, or than it takes to
-  complete a set of every offer and save a centavo a set.
-- No true deal of its kind and number of packs promises more, though one of another kind may.
-- If every offer is an amount off the same number of packs, the headline is the most pesos that hold
-  for those packs, if any do. A true percentage within the limit wins only if it comes to more on
-  some product.
-- Otherwise no true percentage within the limit beats the headline, and a tie between percentages
-  goes to the fewest packs.
-- A saving of under 1% is given in pesos. A headline in pesos asks for the fewest packs that it can.
-- It says "3x2" or "2.ª pieza" only if every offer is of that kind.
-
-**Mixing**
-- A group can mix just if it has two or more products and one running mixing offer has them all.
-- A mix costs its shelf prices, less what the offer takes off their sum or off the cheapest packs,
+**No label promises more than the checkout delivers.**
+- A basket costs the shelf price in force, less what the running offer takes off each complete set,
   rounded once.
-- A mix's "before" total adds up the lowest that each product's packs cost in that product's own
-  lookback, earlier offers included, and is rounded once.
-- If another mixing offer counts toward any product's "before" totals, no mixed deal is printed.
-- A mixed headline or printed mixed claim is true of each product alone, is delivered by the rounded
-  total of every mix of one set, and is never a stale price. On a mix, "2.ª pieza" and "3x2" promise
-  their discount on the packs with the lowest "before" prices.
-- Unless another mixing offer or the number of mixes rules it out, a group that can mix has its
-  mixes tested. Its mixed headline is then the strongest true deal of the offer's kind, other than
-  "2.ª pieza con 1%", or else the highest percentage, or else the most pesos. There's none only if
-  none of those is true.
-- In such a group, a mixed claim for the offer's packs is kept if it's true and isn't stale, and is
-  otherwise corrected or withdrawn as other claims are. Any other mixed claim is withdrawn and counts
-  as false, even if the checkout would deliver it.
+- With an offer running, its "antes" is the lowest that the same packs cost on any day of the
+  lookback. If the product had no price before its offer began, nothing counts as saved.
+- Every deal on a label is delivered on any whole number of its sets, and no printed price is stale.
+- No label, and no unmixed deal for a group, says "2.ª pieza" or "3x2" of a product if one pack of
+  it is already discounted.
+- A true claim that isn't mixed is kept, unless it's stale or an offer for one pack rules it out. A
+  claim that has to be weakened keeps its kind and its packs, and loses no more than it must.
+- A printed claim that a bigger pack is better value holds for any basket of it against any basket
+  of the smaller pack, offers included.
 
-**Last days**
-- A product's last day is never before the catalog's date. On every day up to it, the catalog gives
-  the product today's shelf price, and just one offer with today's terms, or none if it has none
-  today. On the day after, it doesn't. A product has no last day only if that day never comes.
-- If the catalog is read again on any of those days, each basket of that product has the same total
-  and the same "before" total. Its deals and comparisons are tested on just those figures.
-- A label with a deal has the earliest last day of its product and the smaller packs in its printed
-  comparisons.
-- A group with a headline has the earliest of its products' last days and, if it can mix, the last
-  day on which one mixing offer still has them all. That its mixed deals stay true until then is
-  only tested.
-- No other label or group has one.
+**Unit prices keep their true order.**
+- Within a category, printed unit prices compare just as the true ones do, ties included.
+- Each is the true unit price rounded up, to the fewest decimals, from two, that keep that order.
 
-**Clashes**
-- A product's `clash_on` is the first later day on which two offers run on it. It has none only if
-  there's no such day.
+**A headline holds for every product in its group.**
+- A group's headline and printed claims are true of each of its products.
+- If any deal is true of them all, there's a headline. No true deal of the same kind and number of
+  packs promises more, though one of another kind, or for more packs, may.
+- A mixed headline or printed mixed claim is also delivered by every mix of one set. A mix's "antes"
+  adds up the lowest that each product's packs cost in its own lookback. If another mixing offer
+  counts toward that, no mixed deal is printed.
 
-**The website's figures**
-- What `--json` encodes has every product and group. Its totals, "before" totals, label deals,
-  headline deals, and `valid_until` and `clash_on` days are the ones above.
-- There, a group's true or corrected claim is worded as a headline is, and a mixed one as a mixed
-  headline is. If a headline needs several packs and isn't mixed, it ends with ", en piezas del mismo
-  producto".
+**A label's totals last through its "Vigencia".**
+- The last day of a label or a group is the one described above, and is never in the past.
+- If the catalog is read again on any day up to then, each basket of those products has the same
+  total and the same "antes".
+- A product's `clash_on` is the first later day with two offers on it, if there is one.
+
+**Nothing is left out.**
+- Every product gets a label, every group has just the products that it names, and every advertised
+  claim is judged.
+- The exit code for a report is 0 only if no claim is false. It's 2 if the catalog is refused or the
+  report can't be written.
+- The totals, deals and days that `--json` encodes are the ones that these rules are about.
 
 The program's own arithmetic and indexes can't fail, apart from its two counts of claims. Those, and
-two lookups that can't miss, are checked at run time.
+two lookups that can't miss, are checked at run time. `stet prove --list-claims` gives each claim
+exactly, along with finer ones, such as how a headline is chosen.
 
 ## What's only tested
+
+`stet test --scripts` checks the rest by examples and random catalogs:
 
 - Decoding the catalog and its defaults, and which catalogs are accepted or refused.
 - Which names count as the same: for a category, for the pack that a comparison names, and for a
@@ -211,19 +231,20 @@ two lookups that can't miss, are checked at run time.
   and the basis that's printed beside it, and that the "Vigencia" line is in its place and gives the
   same day as `valid_until`.
 - That a headline keeps "3x2" or "2.ª pieza" when no percentage says more.
-- The outcome and the reason in each finding, including which mix is the first to fall short, and
-  the warning about a short history.
+- The outcome and the reason that are given for each claim, including which mix is the first to fall
+  short, and the warning about a short history.
 - That the text report warns of a clash, with the same day as `clash_on`.
 - That a mixed "2.ª pieza" or "3x2" never counts a discount that one pack already gets.
-- Whether a group has over 50,000,000 mixes.
+- That a group's mixed deals stay true through its "Vigencia".
+- Whether a group has over 50,000,000 mixes, which is the most that are tested.
 - That a catalog without mixing has nothing about mixes in its text report.
 
 test/model.py reads both reports for 800 random catalogs, and checks them against a separate model
 in exact fractions. The catalogs have up to three categories, offers that are shared, renewed, over or
 yet to begin, and baskets of up to 10 packs. In 300 of them, up to five products share an offer that
-usually mixes. Each label and banner is also priced and tested again on the later days that it
+usually mixes. Each label and headline is also priced and tested again on the later days that it
 promises.
 
 test/size.sh runs 50,000 products, which takes about a second, or a few with a year of monthly offers
 on each. It also runs the largest groups that can mix. Each mixed deal is tried on every mix, which
-takes about a second for a 3x2 across 500 products, and about 6 s for 45,000,000 mixes of 38 packs.
+takes about a second for a 3x2 across 500 products, and 6 to 12 s for 45,000,000 mixes of 38 packs.
