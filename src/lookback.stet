@@ -221,7 +221,6 @@ pub fn Lookback.put_on_offer(self, take product: Pricing) -> Pricing {
       pricing.exact_before(packs) <= exact_total(price, offer, packs)
     }
   } by {
-    lower_price_is_exactly_no_more(reference_price, price, none, packs)
     prove every past in pricing.past_offers {
       if past.shelf_price <= price {
         exact_total(past.shelf_price, offer, packs) <= exact_total(price, offer, packs)

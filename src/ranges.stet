@@ -179,6 +179,7 @@ fn Range.lowest_figure(
     proof product_is_done(self, deal, lowest, start, at, fewest)
   }
 
+  // No product is left, so every mix that begins with these picks has been tested.
   proof all_are_done(self, deal, lowest, start)
   lowest
 }

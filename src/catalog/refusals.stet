@@ -98,7 +98,6 @@ fn refuse_bad_running_offers(file: CatalogFile, skus: Set<Name>) {
 
   var on_offer = Set<Text>()
   for at, offer in file.offers {
-    invariant run_one_at_a_time(file.offers[..at], file.date)
     invariant every sku: Name {
       on_offer.has(sku) == file.offers[..at].any(done => applies_to(done, sku, file.date))
     }
